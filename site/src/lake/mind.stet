@@ -1,0 +1,134 @@
+// What one duck knows, and how it chooses where to feed. It's all in whole numbers, so that the
+// rule for changing banks can be proved.
+//
+// A duck's life is a series of looks. During each, it watches one bank and counts the peas that
+// land there. When the look ends, it compares its likely share of those with its own recent
+// catches.
+import ./shore { Bank, bank_count }
+
+pub const look_seconds = 3
+
+// A duck plans this far ahead, so a move has to pay for itself within that time.
+pub const plan_seconds = 45
+
+// Food is counted in crumbs, which are thousandths of a pea, so that small shares don't round to 0.
+pub const crumbs_per_pea = 1000
+
+// A second of hard swimming burns this many crumbs.
+const effort = 10
+
+// A duck's luck is an average over about this many looks.
+const memory_looks = 10
+
+// A duck gives a bank this many looks before it thinks of leaving.
+pub const patience_looks = 4
+
+// How much of the food a duck can grab, compared with its neighbors.
+pub type Clout = Int where 1 <= it <= 3
+
+// What a duck makes of a move to another bank. `expected` is in crumbs for each look. `gain` is how
+// many more crumbs that comes to over the whole plan, and `cost` is the crumbs that the swim takes.
+pub data Prospect { bank: Bank, expected: Int, gain: Int, cost: Int }
+
+// `luck` is the crumbs that the duck has lately been catching in each look, and `impressions` has
+// the peas that it believes land at each bank in that time. `caught` and `counted` are the peas
+// that it has eaten and watched in this look. `reason` is why it came to this bank, unless it began
+// here.
+pub type Mind {
+  pub readonly clout: Clout,
+  pub readonly bank: Bank,
+  pub readonly reason: Prospect? = none,
+  pub readonly watching: Bank,
+  pub readonly luck: Int = 0,
+  pub readonly looks_here: Int = 0,
+  impressions: [Int; bank_count] = [0; bank_count],
+  caught: Int = 0,
+  counted: Int = 0,
+}
+  claim if @reason is some(move) { move.bank == @bank and move.gain >= move.cost > 0 }
+  claim @luck >= 0 and @looks_here >= 0 and @caught >= 0 and @counted >= 0
+  claim every peas in @impressions { peas >= 0 }
+
+// A duck starts out knowing nothing of any bank.
+pub fn Mind.new(clout: Clout, bank: Bank) -> Mind {
+  claim result.counted == 0 and every peas in result.impressions { peas == 0 }
+
+  Mind { clout, bank, watching: bank }
+}
+
+pub fn Mind.catch_pea(edit self) {
+  claim identical(self, Mind { ..old self, caught: @caught })
+
+  @caught += 1
+}
+
+// `landed` has the peas that have just hit the water from each bank. The duck misses all but those
+// of the bank that it's watching.
+pub fn Mind.see(edit self, landed: [Size; bank_count]) {
+  claim @counted == old @counted + landed[@watching]
+  claim identical(self, Mind { ..old self, counted: @counted })
+
+  @counted += landed[@watching]
+}
+
+// Ends a look, and turns to watch `next`. A duck that's still on its way can't yet judge its luck.
+pub fn Mind.end_look(edit self, has_arrived: Bool, next: Bank) {
+  spec watched = old @watching
+
+  claim @bank == old @bank and @watching == next and @counted == 0
+
+  // It never believes in more peas than it has just seen, nor learns of a bank that it didn't
+  // watch.
+  claim old @counted / 2 <= @impressions[watched] <= old @counted
+  claim every bank in 0..bank_count {
+    bank == watched or @impressions[bank] == (old @impressions)[bank]
+  }
+
+  // A duck is slow to be impressed and quick to be disappointed.
+  @impressions[@watching] = min(@counted, (@impressions[@watching] + @counted + 1) / 2)
+  if has_arrived {
+    @looks_here += 1
+    weight = min(@looks_here, memory_looks)
+    @luck = (@luck * (weight - 1) + @caught * crumbs_per_pea) / weight
+  }
+
+  (@watching, @caught, @counted) = (next, 0, 0)
+}
+
+// Weighs a move to a bank that's `swim_seconds` away, where the ducks' clout adds up to `rivals`.
+pub fn Mind.weigh(self, bank: Bank, rivals: Size, swim_seconds: Size) -> Prospect {
+  claim result.bank == bank
+  claim result.expected == @impressions[bank] * crumbs_per_pea * @clout / (rivals + @clout)
+  claim result.gain == (result.expected - @luck) * plan_seconds / look_seconds
+
+  // A swim is never free, and costs at least the meals that are missed on the way.
+  claim result.cost > result.expected * swim_seconds / look_seconds
+
+  expected = @impressions[bank] * crumbs_per_pea * @clout / (rivals + @clout)
+  gain = (expected - @luck) * plan_seconds / look_seconds
+  cost = expected * swim_seconds / look_seconds + effort * max(swim_seconds, 1)
+  Prospect { bank, expected, gain, cost }
+}
+
+// Moves to a bank if that looks worth the swim, and says whether it did. Nothing else changes a
+// duck's bank.
+pub fn Mind.consider(edit self, bank: Bank, rivals: Size, swim_seconds: Size) -> Bool {
+  spec prospect = (old self).weigh(bank, rivals, swim_seconds)
+  spec is_free_to_go = bank != old @bank and old @looks_here >= patience_looks
+
+  claim result == (is_free_to_go and prospect.gain >= prospect.cost)
+  claim if result { @bank == bank and @reason == prospect } else { identical(self, old self) }
+  claim @impressions == old @impressions and @counted == old @counted and @clout == old @clout
+
+  // It never sets out for a bank where it has seen nothing thrown, or where it expects to do no
+  // better, or that's too far to reach within its plan.
+  claim if result { @impressions[bank] > 0 }
+  claim if result { prospect.expected > old @luck }
+  claim if result { swim_seconds < plan_seconds }
+
+  if bank == @bank or @looks_here < patience_looks { return false }
+  move = @weigh(bank, rivals, swim_seconds)
+  if move.gain < move.cost { return false }
+  (@bank, @reason, @looks_here) = (bank, move, 0)
+  true
+}

@@ -1,0 +1,74 @@
+fn landing_at(bank: Bank, peas: Size) -> [Size; bank_count] {
+  var landed: [Size; bank_count] = [0; bank_count]
+  landed[bank] = peas
+  landed
+}
+
+// A duck at bank 0 that has long caught one pea in each look, and seen 200 land at bank 1.
+fn settled_duck(clout: Clout) -> Mind {
+  var mind = Mind.new(clout, 0)
+  mind.end_look(false, 1)
+  for _ in 0..12 {
+    mind.catch_pea()
+    mind.see(landing_at(1, 200))
+    mind.end_look(true, 1)
+  }
+
+  mind
+}
+
+test "a duck weighs its share of what it saw against its luck and the swim" {
+  // Its share is 2 peas, which is 1 more than now, in each of 15 looks. The swim takes 4 looks'
+  // meals, and 12 seconds of effort.
+  prospect = settled_duck(1).weigh(1, 99, 12)
+  expect prospect == Prospect { bank: 1, expected: 2000, gain: 15_000, cost: 8120 }
+}
+
+test "the same bank is worth a short swim and not a long one" {
+  var mind = settled_duck(1)
+  expect not mind.consider(1, 99, 23) and mind.bank == 0
+  expect mind.consider(1, 99, 22) and mind.bank == 1
+}
+
+test "a crowd that puts off a meek duck doesn't put off a pushy one" {
+  var meek = settled_duck(1), pushy = settled_duck(3)
+  expect not meek.consider(1, 297, 12)
+  expect pushy.consider(1, 297, 12)
+}
+
+test "a starving duck stays put if it was looking the other way" {
+  var mind = Mind.new(1, 0)
+  for _ in 0..12 {
+    mind.see(landing_at(2, 5000))
+    mind.end_look(true, 1)
+  }
+
+  expect not mind.consider(2, 0, 0)
+}
+
+test "one look at an empty bank undoes a good impression" {
+  var mind = settled_duck(1)
+  mind.end_look(true, 1)
+  expect mind.weigh(1, 0, 5).expected == 0
+}
+
+test "luck fades when the catches stop, but not during a swim" {
+  var mind = settled_duck(1)
+  mind.end_look(false, 1)
+  expect mind.luck == 1000
+  mind.end_look(true, 1)
+  expect mind.luck == 900
+}
+
+test "a duck gives a new bank a fair trial, and judges it by its catches there alone" {
+  var mind = settled_duck(1)
+  expect mind.consider(1, 0, 5)
+  mind.end_look(false, 0)
+  for _ in 0..patience_looks {
+    expect not mind.consider(0, 0, 5)
+    mind.see(landing_at(0, 200))
+    mind.end_look(true, 0)
+  }
+
+  expect mind.luck == 0 and mind.consider(0, 0, 5)
+}
