@@ -1,0 +1,86 @@
+// A duck's body: how it swims, lunges and gulps. Where it wants to be is up to its mind.
+import math { tau }
+import random { Rng }
+import shading { Vec2, direction, sin, smoothstep }
+import ./clock { tick_seconds }
+import ./mind { Clout, Mind }
+import ./shore
+
+// These speeds are in feet a second.
+pub const crossing_speed: F32 = 9
+const lunging_speed: F32 = 4.5
+const jostling_speed: F32 = 2.2
+
+// `size` is how long a duck is in feet, and `gulp_ticks` is how long it takes to swallow a pea.
+pub table Manner | clout: Clout | size: F32 | gulp_ticks: Int {
+  meek           | 1            | 1.75      | 24
+  pushy          | 2            | 2.25      | 15
+}
+
+// Where a bank's ducks gather: round the place where its peas have been landing.
+pub data Patch { center: Vec2, radius: F32, is_fed: Bool }
+
+// `quirk` is a number from 0 to 1 that sets this duck apart in its looks and its timing. `lure` is
+// the way to the nearest pea that it can see, and `ate` is the tick of its last catch.
+pub data Duck {
+  manner: Manner,
+  quirk: F32,
+  mind: Mind,
+  at: Vec2,
+  heading: Vec2,
+  velocity: Vec2 = Vec2.zero(),
+  lure: Vec2? = none,
+  is_crossing: Bool = false,
+  ate: Int = -1000,
+}
+
+pub fn Duck.new(manner: Manner, at: Vec2, edit rng: Rng) -> Duck {
+  (quirk, turn) = rng.float32_pair()
+  mind = Mind(manner.clout, shore.nearest_bank(at))
+  Duck { manner, quirk, mind, at, heading: direction(turn * tau) }
+}
+
+pub fn Duck.can_peck(self, tick: Int) -> Bool { tick - @ate >= @manner.gulp_ticks }
+
+pub fn Duck.notice(edit self, way_to_pea: Vec2) {
+  if @lure is some(way) and way.length_squared() < way_to_pea.length_squared() { return }
+  @lure = way_to_pea
+}
+
+// Moves on by one tick. `shove` is the velocity that its neighbors force on it.
+pub fn Duck.swim(edit self, patch: Patch, shove: Vec2, tick: Int) {
+  if (patch.center - @at).length() < patch.radius { @is_crossing = false }
+  wish = @wish(patch, clock.seconds(tick))
+  @lure = none
+  @velocity = @velocity.mix(wish + shove, tick_seconds * 4)
+  @at = shore.afloat(@at + @velocity * tick_seconds, 0.8)
+
+  // It faces the way that it's trying to go, even while the crowd carries it backward.
+  turned = @heading + (wish + @velocity * 0.5) * (tick_seconds * 1.6)
+  @heading = turned.normalize() else @heading
+}
+
+// The velocity that it would have if it were alone.
+fn Duck.wish(self, patch: Patch, time: F32) -> Vec2 {
+  homeward = (patch.center - @at).normalize_or_zero()
+  weave = sin(time * (0.5 + @quirk * 0.4) + @quirk * 90)
+  if @is_crossing {
+    // Each bears a little to its right, so that ducks going opposite ways pass in lanes.
+    return homeward.rotate(direction(0.16 + weave * 0.14)) * (crossing_speed * (0.9 + @quirk * 0.2))
+  }
+
+  if @lure is some(way) { return way.normalize_or_zero() * lunging_speed }
+
+  // Where there's no food, the crowd loosens and loafs about.
+  room = if patch.is_fed { patch.radius } else { patch.radius + 25 }
+  straying = smoothstep(room * 0.45, room * 1.5, (patch.center - @at).length())
+  @heading.rotate(direction(weave * 0.7)) * 0.7 + homeward * (straying * 2 * jostling_speed)
+}
+
+// How hard a neighbor, which is `offset` away, shoves this duck. The one with less clout gives way.
+pub fn Duck.shove_from(self, other: Duck, offset: Vec2) -> Vec2 {
+  overlap = (@manner.size + other.manner.size) * 0.48 - offset.length()
+  if overlap <= 0 { return Vec2.zero() }
+  give = F32(other.manner.clout) / F32(@manner.clout + other.manner.clout)
+  offset.normalize_or_zero() * (overlap * give * -16)
+}

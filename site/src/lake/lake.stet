@@ -1,0 +1,173 @@
+// The ducks and the peas on the water. All that the lake hears of the people round it is `splash`,
+// so nothing in it can depend on who they are or what they mean to throw.
+import math { pi }
+import random { Rng }
+import shading { Vec2, sqrt, vec2 }
+import ./cells { Cells }
+import ./clock { ticks_per_second }
+import ./duck { Duck, Manner, Patch }
+import ./mind
+import ./peas { Peas }
+import ./shore { Bank, bank_count }
+
+pub const float_ticks = 9 * ticks_per_second
+const look_ticks = mind.look_seconds * ticks_per_second
+
+// One duck in this many is pushy.
+pub const pushy_one_in = 8
+
+// These distances are in feet.
+const sight: F32 = 4
+const reach: F32 = 1.1
+const elbow_room: F32 = 2.2
+const square_feet_per_duck: F32 = 2.9
+
+// The chance, for each unit of clout, that a duck grabs a pea that's in reach during one tick.
+const peck_chance = 0.035
+
+// What anyone can see at a bank. `ducks` and `clout` include those that are on their way to it.
+pub data Crowd { center: Vec2, ducks: Size = 0, clout: Size = 0, last_splash: Int = -1000 }
+
+// `landed` counts the peas from each bank that have come down since the last tick.
+pub type Lake {
+  pub readonly tick: Int = 0,
+  pub readonly ducks: List<Duck>,
+  pub readonly peas: Peas,
+  pub readonly crowds: List<Crowd>,
+  landed: [Size; bank_count] = [0; bank_count],
+  rng: Rng,
+}
+
+pub fn Lake.new(seed: Int, duck_count: Size) -> Lake {
+  var rng = random.new(seed), ducks = List<Duck>()
+  for k in 0..duck_count {
+    manner: Manner = if k % pushy_one_in == 0 { :pushy } else { :meek }
+    at = open_water(edit rng)
+    ducks.push(Duck(manner, at, edit rng))
+  }
+
+  var crowds = shore.banks().map(bank => Crowd { center: shore.offshore(bank, 14) })
+  for bird in ducks { crowds[bird.mind.bank].join(bird.mind.clout) }
+  Lake { ducks, peas: Peas(duck_count), crowds, rng }
+}
+
+fn open_water(edit rng: Rng) -> Vec2 {
+  loop {
+    (x, y) = rng.float32_pair()
+    at = vec2(x * 2 - 1, y * 2 - 1) * shore.radii
+    if shore.inland(at) < -2 { return at }
+  }
+}
+
+// A pea that was thrown from `bank` hits the water.
+pub fn Lake.splash(edit self, bank: Bank, at: Vec2) {
+  @peas.land(at, @tick)
+  @landed[bank] += 1
+  edit crowd = @crowds[bank]
+  (crowd.center, crowd.last_splash) = (crowd.center.mix(at, 0.004), @tick)
+}
+
+pub fn Lake.step(edit self) {
+  @tick += 1
+  cells = Cells.of(@ducks.map(bird => bird.at))
+  @share_out_peas(cells)
+  @think()
+  @swim(cells)
+}
+
+// ## Eating
+
+fn Lake.share_out_peas(edit self, cells: Cells) {
+  // Going backward, a pea that's moved into a gap has already had its turn.
+  for k in reverse 0..@peas.floating.size {
+    pea = @peas.floating[k]
+    if @tick - pea.landed > float_ticks {
+      @peas.sink(k)
+    } else if @scramble_for(pea.at, cells) is some(winner) {
+      @peas.feed(k, winner)
+      @ducks[winner].mind.catch_pea()
+      @ducks[winner].ate = @tick
+    }
+  }
+}
+
+// Lures the ducks that can see a pea, and returns the one that grabs it, if any does. Of those in
+// reach, each one's chance is in proportion to its clout.
+fn Lake.scramble_for(edit self, pea: Vec2, cells: Cells) -> Int? {
+  var luck_needed = @rng.float(), winner: Int? = none
+  cells.each_near(pea, sight, (k, offset) => {
+    edit bird = @ducks[k]
+    if not bird.can_peck(@tick) { return }
+    bird.notice(-offset)
+    if winner is none and offset.length() < reach {
+      luck_needed -= peck_chance * F64(bird.mind.clout)
+      if luck_needed < 0 { winner = k }
+    }
+  })
+
+  winner
+}
+
+// ## Choosing
+
+// The ducks' looks are staggered, so that a few end at each tick.
+fn Lake.think(edit self) {
+  for edit bird in @ducks { bird.mind.see(@landed) }
+  @landed = [0; bank_count]
+  for k in @tick % look_ticks..@ducks.size by look_ticks { @reconsider(k) }
+}
+
+fn Lake.reconsider(edit self, k: Size) {
+  next = @bank_to_watch()
+  swim = @swim_seconds(@ducks[k], @ducks[k].mind.watching)
+  edit bird = @ducks[k]
+  (home, watched) = (bird.mind.bank, bird.mind.watching)
+  bird.mind.end_look(not bird.is_crossing, next)
+  if bird.mind.consider(watched, @crowds[watched].clout, swim) {
+    bird.is_crossing = true
+    @crowds[home].leave(bird.mind.clout)
+    @crowds[watched].join(bird.mind.clout)
+  }
+}
+
+// Splashes catch a duck's eye, but now and then it glances at a quiet bank too.
+fn Lake.bank_to_watch(edit self) -> Bank {
+  weights = @crowds.map(crowd => if crowd.is_fed(@tick) { 5.0 } else { 1.0 })
+  @rng.weighted(weights) else panic("every weight is above 0")
+}
+
+fn Lake.swim_seconds(self, bird: Duck, bank: Bank) -> Size {
+  feet = (@crowds[bank].center - bird.at).length()
+  (feet / duck.crossing_speed).ceil().to_int_clamped(1, 1000)
+}
+
+// ## Swimming
+
+fn Lake.swim(edit self, cells: Cells) {
+  patches = @crowds.map(crowd => Patch {
+    center: crowd.center,
+    radius: crowd.radius(),
+    is_fed: crowd.is_fed(@tick),
+  })
+
+  for k in 0..@ducks.size {
+    var shove = Vec2.zero()
+    cells.each_near(@ducks[k].at, elbow_room, (other, offset) => {
+      shove += @ducks[k].shove_from(@ducks[other], offset)
+    })
+
+    edit bird = @ducks[k]
+    bird.swim(patches[bird.mind.bank], shove, @tick)
+  }
+}
+
+// ## Crowds
+
+// The radius of a circle that these ducks would fill.
+pub fn Crowd.radius(self) -> F32 { sqrt(F32(@ducks) * square_feet_per_duck / F32(pi) + 25) }
+
+fn Crowd.is_fed(self, tick: Int) -> Bool { tick - @last_splash < 2 * look_ticks }
+
+fn Crowd.join(edit self, clout: Size) { (@ducks, @clout) = (@ducks + 1, @clout + clout) }
+
+fn Crowd.leave(edit self, clout: Size) { (@ducks, @clout) = (@ducks - 1, @clout - clout) }

@@ -1,0 +1,70 @@
+// Drops peas evenly over the crowd at each of these banks, at so many a second.
+fn rain(edit lake: Lake, rates: [(Bank, Int)], seconds: Int) {
+  var rng = random.new(lake.tick)
+  for _ in 0..seconds * ticks_per_second {
+    for (bank, rate) in rates {
+      if rng.below(ticks_per_second) >= rate { continue }
+      radius = lake.crowds[bank].radius()
+      (turn, area) = rng.float32_pair()
+      at = shore.offshore(bank, radius + 2) + shading.direction(turn * 6.28) * (sqrt(area) * radius)
+      lake.splash(bank, shore.afloat(at, 1))
+    }
+
+    lake.step()
+  }
+}
+
+test "with no peas, no duck changes banks" {
+  var lake = Lake.new(1, 100)
+  before = lake.ducks.map(bird => bird.mind.bank)
+  rain(edit lake, [], 30)
+  expect lake.ducks.map(bird => bird.mind.bank) == before
+}
+
+test "a pea that nobody eats sinks after nine seconds" {
+  var lake = Lake.new(1, 0)
+  lake.splash(0, Vec2.zero())
+  rain(edit lake, [], 9)
+  expect lake.peas.floating.size == 1
+  lake.step()
+  expect lake.peas.floating.is_empty() and lake.peas.sunk == 1
+}
+
+test "a pea goes to the duck that's beside it, who counts it as luck" {
+  var lake = Lake.new(1, 5)
+  lake.splash(0, lake.ducks[3].at)
+  rain(edit lake, [], 6)
+  expect lake.peas.bellies == [0, 0, 0, 1, 0]
+  expect lake.ducks.map(bird => bird.mind.luck > 0) == [false, false, false, true, false]
+}
+
+test "twice the peas draw about twice the ducks" {
+  var lake = Lake.new(1, 240)
+  rain(edit lake, [(0, 30), (5, 15)], 120)
+  expect 145 <= lake.crowds[0].ducks <= 175
+  expect 65 <= lake.crowds[5].ducks <= 95
+}
+
+test "pushy ducks take more than their share, but not all" {
+  var lake = Lake.new(1, 160)
+  rain(edit lake, [(0, 30)], 90)
+  var pushy = 0
+  for k, belly in lake.peas.bellies {
+    if lake.ducks[k].manner == :pushy { pushy += belly }
+  }
+
+  // They're an eighth of the ducks.
+  expect lake.peas.eaten() / 6 < pushy < lake.peas.eaten() / 3
+}
+
+test "the ducks stay on the water, and each is counted in its own bank's crowd" {
+  var lake = Lake.new(2, 120)
+  for _ in 0..40 {
+    rain(edit lake, [(2, 20), (3, 10)], 1)
+    expect lake.ducks.all(bird => shore.inland(bird.at) < 0)
+    for bank, crowd in lake.crowds {
+      here = lake.ducks.filter(bird => bird.mind.bank == bank)
+      expect crowd.ducks == here.size and crowd.clout == here.sum(bird => bird.mind.clout)
+    }
+  }
+}
