@@ -1,4 +1,6 @@
 // The world moves in ticks of equal length, and keeps its times as a count of them.
+pub module
+
 pub const ticks_per_second = 30
 pub const tick_seconds: F32 = 1.0 / 30.0
 

@@ -1,4 +1,6 @@
 // A duck's body: how it swims, lunges and gulps. Where it wants to be is up to its mind.
+pub module
+
 import math { tau }
 import random { Rng }
 import shading { Vec2, direction, sin, smoothstep }
@@ -11,10 +13,11 @@ pub const crossing_speed: F32 = 9
 const lunging_speed: F32 = 4.5
 const jostling_speed: F32 = 2.2
 
-// `size` is how long a duck is in feet, and `gulp_ticks` is how long it takes to swallow a pea.
-pub table Manner | clout: Clout | size: F32 | gulp_ticks: Int {
-  meek           | 1            | 1.75      | 24
-  pushy          | 2            | 2.25      | 15
+// `size` is a duck's length and `reach` is how far it can peck, both in feet. `gulp_ticks` is how
+// long it takes to swallow a pea.
+pub table Manner | clout: Clout | size: F32 | reach: F32 | gulp_ticks: Int {
+  meek           | 1            | 1.75      | 1.1        | 24
+  pushy          | 2            | 2.25      | 1.45       | 15
 }
 
 // Where a bank's ducks gather: round the place where its peas have been landing.
@@ -72,7 +75,7 @@ fn Duck.wish(self, patch: Patch, time: F32) -> Vec2 {
   if @lure is some(way) { return way.normalize_or_zero() * lunging_speed }
 
   // Where there's no food, the crowd loosens and loafs about.
-  room = if patch.is_fed { patch.radius } else { patch.radius + 25 }
+  room = if patch.is_fed { patch.radius } else { patch.radius + 16 }
   straying = smoothstep(room * 0.45, room * 1.5, (patch.center - @at).length())
   @heading.rotate(direction(weave * 0.7)) * 0.7 + homeward * (straying * 2 * jostling_speed)
 }

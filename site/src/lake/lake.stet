@@ -1,5 +1,7 @@
 // The ducks and the peas on the water. All that the lake hears of the people round it is `splash`,
 // so nothing in it can depend on who they are or what they mean to throw.
+pub module
+
 import math { pi }
 import random { Rng }
 import shading { Vec2, sqrt, vec2 }
@@ -18,7 +20,7 @@ pub const pushy_one_in = 8
 
 // These distances are in feet.
 const sight: F32 = 4
-const reach: F32 = 1.1
+
 const elbow_room: F32 = 2.2
 const square_feet_per_duck: F32 = 2.9
 
@@ -99,7 +101,7 @@ fn Lake.scramble_for(edit self, pea: Vec2, cells: Cells) -> Int? {
     edit bird = @ducks[k]
     if not bird.can_peck(@tick) { return }
     bird.notice(-offset)
-    if winner is none and offset.length() < reach {
+    if winner is none and offset.length() < bird.manner.reach {
       luck_needed -= peck_chance * F64(bird.mind.clout)
       if luck_needed < 0 { winner = k }
     }

@@ -68,3 +68,23 @@ test "the ducks stay on the water, and each is counted in its own bank's crowd" 
     }
   }
 }
+
+test "a duck that changes banks has paid for the real distance, and then swims it" {
+  var lake = Lake.new(3, 120), moves = 0
+  for tick in 0..40 * ticks_per_second {
+    lake.splash(tick % 2 * 4, shore.offshore(tick % 2 * 4, 6))
+    before = copy lake.ducks
+    lake.step()
+    for k, bird in lake.ducks {
+      expect (bird.at - before[k].at).length() < 1
+      if bird.mind.bank == before[k].mind.bank { continue }
+      move = bird.mind.reason else panic("it moved for no reason")
+      swim = (lake.crowds[move.bank].center - before[k].at).length() / duck.crossing_speed
+      expect F32(move.gain) >= F32(move.expected) * swim / F32(mind.look_seconds)
+      expect move.bank == before[k].mind.watching
+      moves += 1
+    }
+  }
+
+  expect moves > 80
+}

@@ -4,6 +4,8 @@
 // A duck's life is a series of looks. During each, it watches one bank and counts the peas that
 // land there. When the look ends, it compares its likely share of those with its own recent
 // catches.
+pub module
+
 import ./shore { Bank, bank_count }
 
 pub const look_seconds = 3
@@ -49,11 +51,13 @@ pub type Mind {
   claim @luck >= 0 and @looks_here >= 0 and @caught >= 0 and @counted >= 0
   claim every peas in @impressions { peas >= 0 }
 
-// A duck starts out knowing nothing of any bank.
+pub Mind is Equal
+
+// A duck starts out hungry and ready to move, but knowing nothing of any bank.
 pub fn Mind.new(clout: Clout, bank: Bank) -> Mind {
   claim result.counted == 0 and every peas in result.impressions { peas == 0 }
 
-  Mind { clout, bank, watching: bank }
+  Mind { clout, bank, watching: bank, looks_here: patience_looks }
 }
 
 pub fn Mind.catch_pea(edit self) {

@@ -7,7 +7,7 @@ fn landing_at(bank: Bank, peas: Size) -> [Size; bank_count] {
 // A duck at bank 0 that has long caught one pea in each look, and seen 200 land at bank 1.
 fn settled_duck(clout: Clout) -> Mind {
   var mind = Mind.new(clout, 0)
-  mind.end_look(false, 1)
+  (mind.watching, mind.luck) = (1, 1000)
   for _ in 0..12 {
     mind.catch_pea()
     mind.see(landing_at(1, 200))

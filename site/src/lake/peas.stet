@@ -1,5 +1,7 @@
 // Where every pea is. A pea joins the count when it hits the water, and from then on it's floating,
 // sunk or inside one duck. Other modules can only change that through the methods here.
+pub module
+
 import shading { Vec2 }
 
 // Peas are numbered in the order that they land. `landed` is the tick at which this one did.

@@ -1,12 +1,14 @@
 // The shape of the lake, and the banks where people can stand. Places are in feet from the middle
 // of the lake, with y running down. The ducks and the shaders both go by this one outline.
+pub module
+
 import shading { Vec2, direction, sin, vec2 }
 
 pub const bank_count = 8
 
 pub type Bank = Int where 0 <= it < bank_count
 
-pub const radii = vec2(104, 50)
+pub const radii: Vec2 = vec2(104, 50)
 
 // Each bank is a round terrace that just touches the water.
 pub const terrace_radius: F32 = 9

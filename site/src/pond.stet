@@ -1,0 +1,69 @@
+// The whole world: the lake, the people round it, and the peas in the air between them.
+import random { Rng }
+import lake/lake { Lake }
+import lake/shore { Bank, bank_count }
+import ./people/feeder { Feeder, Temper }
+import ./people/throws { Flight, Throw }
+
+pub const flock_size = 2400
+
+// `feeders` has an entry for each bank.
+pub type Pond {
+  pub readonly lake: Lake,
+  pub readonly flying: List<Flight> = [],
+  feeders: List<Feeder?>,
+  rng: Rng,
+}
+
+// A pond with nobody round it.
+pub fn Pond.new(seed: Int, duck_count: Size = flock_size) -> Pond {
+  Pond {
+    lake: Lake(seed, duck_count),
+    feeders: List.filled(bank_count, none),
+    rng: random.stream(seed, 1),
+  }
+}
+
+// The pond as the viewer finds it, with one feeder of each temper.
+pub fn Pond.opening(seed: Int) -> Pond {
+  var pond = Pond(seed)
+  pond.set_feeder(3, :generous)
+  pond.set_feeder(5, :stingy)
+  pond.set_feeder(0, :erratic)
+  pond
+}
+
+pub fn Pond.temper_at(self, bank: Bank) -> Temper? { @feeders[bank]?.temper }
+
+// Puts a new feeder on a bank, or with none, sends its feeder home.
+pub fn Pond.set_feeder(edit self, bank: Bank, temper: Temper?) {
+  @feeders[bank] = if temper is some(chosen) { Feeder(chosen, edit @rng) } else { none }
+}
+
+pub fn Pond.step(edit self) {
+  for bank in shore.banks() {
+    if @feeders_throw(bank) is some(throw) { @release(throw) }
+  }
+
+  @land_peas()
+  @lake.step()
+}
+
+fn Pond.feeders_throw(edit self, bank: Bank) -> Throw? {
+  if edit @feeders[bank] is some(person) {
+    return person.act(bank, @lake.crowds[bank].radius(), @lake.tick, edit @rng)
+  }
+
+  none
+}
+
+fn Pond.release(edit self, throw: Throw) { @flying.append(throw.release(@lake.tick, edit @rng)) }
+
+fn Pond.land_peas(edit self) {
+  now = @lake.tick
+  for pea in @flying {
+    if pea.lands <= now { @lake.splash(pea.bank, pea.to) }
+  }
+
+  @flying.retain(pea => pea.lands > now)
+}
