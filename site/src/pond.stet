@@ -28,7 +28,7 @@ pub fn Pond.new(seed: Int, duck_count: Size = flock_size) -> Pond {
 pub fn Pond.opening(seed: Int) -> Pond {
   var pond = Pond(seed)
   pond.set_feeder(3, :generous)
-  pond.set_feeder(5, :stingy)
+  pond.set_feeder(6, :stingy)
   pond.set_feeder(0, :erratic)
   pond
 }

@@ -16,8 +16,8 @@ const jostling_speed: F32 = 2.2
 // `size` is a duck's length and `reach` is how far it can peck, both in feet. `gulp_ticks` is how
 // long it takes to swallow a pea.
 pub table Manner | clout: Clout | size: F32 | reach: F32 | gulp_ticks: Int {
-  meek           | 1            | 1.75      | 1.1        | 24
-  pushy          | 2            | 2.25      | 1.45       | 15
+  meek           | 1            | 1.5       | 1.0        | 24
+  pushy          | 2            | 1.95      | 1.3        | 15
 }
 
 // Where a bank's ducks gather: round the place where its peas have been landing.
@@ -82,8 +82,8 @@ fn Duck.wish(self, patch: Patch, time: F32) -> Vec2 {
 
 // How hard a neighbor, which is `offset` away, shoves this duck. The one with less clout gives way.
 pub fn Duck.shove_from(self, other: Duck, offset: Vec2) -> Vec2 {
-  overlap = (@manner.size + other.manner.size) * 0.48 - offset.length()
+  overlap = (@manner.size + other.manner.size) * 0.5 - offset.length()
   if overlap <= 0 { return Vec2.zero() }
   give = F32(other.manner.clout) / F32(@manner.clout + other.manner.clout)
-  offset.normalize_or_zero() * (overlap * give * -16)
+  offset.normalize_or_zero() * (overlap * give * -26)
 }

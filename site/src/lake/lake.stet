@@ -21,8 +21,8 @@ pub const pushy_one_in = 8
 // These distances are in feet.
 const sight: F32 = 4
 
-const elbow_room: F32 = 2.2
-const square_feet_per_duck: F32 = 2.9
+const elbow_room: F32 = 1.95
+const square_feet_per_duck: F32 = 2.3
 
 // The chance, for each unit of clout, that a duck grabs a pea that's in reach during one tick.
 const peck_chance = 0.035

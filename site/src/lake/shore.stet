@@ -8,7 +8,7 @@ pub const bank_count = 8
 
 pub type Bank = Int where 0 <= it < bank_count
 
-pub const radii: Vec2 = vec2(104, 50)
+pub const radii: Vec2 = vec2(107, 53)
 
 // Each bank is a round terrace that just touches the water.
 pub const terrace_radius: F32 = 9

@@ -32,7 +32,7 @@ pub fn Feeder.new(temper: Temper, edit rng: Rng) -> Feeder {
 pub fn Feeder.act(edit self, bank: Bank, crowd_radius: F32, tick: Int, edit rng: Rng) -> Throw? {
   if @is_distracted(tick, edit rng) or tick < @next_throw { return none }
   @next_throw = tick + @pause + rng.between(-2, 2)
-  aim = throws.water_near(shore.offshore(bank, crowd_radius * 0.6 + 2), crowd_radius, edit rng)
+  aim = throws.water_near(shore.offshore(bank, crowd_radius * 0.4 + 2), crowd_radius, edit rng)
   Throw { bank, aim, spread: 3 + crowd_radius * 0.3, peas: @handful }
 }
 

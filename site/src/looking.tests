@@ -1,0 +1,53 @@
+// Helpers for tests that open the page with a GPU and look at its picture.
+import shading { Vec2, direction, sqrt, vec2 }
+import test_tabs { BrowserTab, TestColor, css, open_blank_tab, wait }
+import ./picture/framing { Framing }
+
+const width = 1032
+const height = 608
+
+// The test's GPU is slow, so nothing is drawn until `draw` asks for it.
+pub fn open_pond() -> BrowserTab {
+  tab = open_blank_tab()
+  tab.add_gpu()
+  tab.resize(width, height)
+  tab.set_frame_rate(10)
+  tab.set_gpu_drawing(false)
+  tab.visit("/")
+  wait(300ms)
+  tab
+}
+
+pub fn draw(tab: BrowserTab) {
+  tab.set_gpu_drawing(true)
+  wait(200ms)
+  tab.set_gpu_drawing(false)
+}
+
+// Where a place in the park is in the window, while the whole park is in view.
+pub fn pixel_of(place: Vec2) -> (F64, F64) {
+  var whole = Framing()
+  whole.resize(vec2(F32(width), F32(height)))
+  pixel = whole.to_window(place)
+  (F64(pixel.x), F64(pixel.y))
+}
+
+pub fn color_of(tab: BrowserTab, place: Vec2) -> TestColor {
+  (x, y) = pixel_of(place)
+  tab.color_at(css("canvas"), x, y)
+}
+
+// The colors of places that are spread evenly over a circle, like the seeds of a sunflower.
+pub fn colors_around(tab: BrowserTab, center: Vec2, radius: F32, count: Size) -> List<TestColor> {
+  List.filled_by(count, k => {
+    color_of(tab, center + direction(F32(k) * 2.4) * (sqrt(F32(k) / F32(count)) * radius))
+  })
+}
+
+pub fn is_water(color: TestColor) -> Bool { color.b > color.r + 30 and color.g > color.r + 20 }
+
+pub fn is_grass(color: TestColor) -> Bool { color.g > color.r + 10 and color.g > color.b + 25 }
+
+pub fn is_white(color: TestColor) -> Bool { min(color.r, min(color.g, color.b)) > 195 }
+
+pub fn is_brown(color: TestColor) -> Bool { color.r > color.g + 15 and color.g > color.b + 15 }

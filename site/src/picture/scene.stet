@@ -1,0 +1,36 @@
+// Draws the pond, from the ground up.
+import browser
+import gpu
+import graphics { Frame, RenderPass }
+import shading { black, vec2 }
+
+import ../world { Snapshot }
+import ./brush { Brush }
+import ./ducks
+import ./framing { Framing }
+import ./ground
+
+pub fn draw(canvas: HTMLCanvasElement, seen: Snapshot, framing: Framing) {
+  frame = Frame(canvas)
+  camera = framing.camera()
+  brush = Brush {
+    time: seen.time,
+    pixel: camera.size.y / F32(frame.height),
+    shadow: vec2(0.5, 0.6),
+  }
+
+  frame.render_to_screen(black, (edit pass) => {
+    pass.camera = camera
+    pass.fill(pixel => ground.color_at(pixel.position_2d(), brush))
+    draw_ducks(edit pass, seen.ducks, brush)
+  })
+}
+
+fn draw_ducks(edit pass: RenderPass, flock: [ducks.Sprite], brush: Brush) {
+  pass.draw_quads(
+    gpu.Buffer.of(flock),
+    :premultiplied,
+    bird => bird.quad(),
+    (pixel, bird) => bird.color_at(pixel.position_2d(), brush),
+  )
+}
