@@ -21,3 +21,12 @@ test "a browser with no GPU is told so" {
   wait(1s)
   expect tab.is_visible("This page needs WebGPU.")
 }
+
+test "peas are thrown from a bank, and ducks leave wakes in the color of where they're bound" {
+  set_time_limit(120s)
+  tab = open_pond()
+  wait(8s)
+  draw(tab)
+  expect colors_around(tab, shore.offshore(0, 8), 14, 400).count(looking.is_pea) > 3
+  expect colors_around(tab, shore.offshore(0, 50), 12, 200).count(looking.is_violet) > 3
+}

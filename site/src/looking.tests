@@ -51,3 +51,9 @@ pub fn is_grass(color: TestColor) -> Bool { color.g > color.r + 10 and color.g >
 pub fn is_white(color: TestColor) -> Bool { min(color.r, min(color.g, color.b)) > 195 }
 
 pub fn is_brown(color: TestColor) -> Bool { color.r > color.g + 15 and color.g > color.b + 15 }
+
+pub fn is_pea(color: TestColor) -> Bool {
+  color.g > 190 and color.g > color.r + 25 and color.b < 100
+}
+
+pub fn is_violet(color: TestColor) -> Bool { color.r > color.g and color.b > color.g + 20 }

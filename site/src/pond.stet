@@ -7,6 +7,9 @@ import ./people/throws { Flight, Throw }
 
 pub const flock_size = 2400
 
+// Who can be seen standing on a bank.
+pub type Occupant = nobody | feeder(Temper)
+
 // `feeders` has an entry for each bank.
 pub type Pond {
   pub readonly lake: Lake,
@@ -33,7 +36,9 @@ pub fn Pond.opening(seed: Int) -> Pond {
   pond
 }
 
-pub fn Pond.temper_at(self, bank: Bank) -> Temper? { @feeders[bank]?.temper }
+pub fn Pond.occupant(self, bank: Bank) -> Occupant {
+  if @feeders[bank] is some(person) { :feeder(person.temper) } else { :nobody }
+}
 
 // Puts a new feeder on a bank, or with none, sends its feeder home.
 pub fn Pond.set_feeder(edit self, bank: Bank, temper: Temper?) {

@@ -1,23 +1,43 @@
 // The page's way in to the pond. This module is built as Wasm, which moves thousands of ducks
 // several times faster than JavaScript. The pond stays there, and the page gets snapshots of it.
 import lake/clock
+import lake/shore
 import ./picture/ducks
+import ./picture/palette
+import ./picture/peas
+import ./picture/wake
 import ./pond { Pond }
+import ./wakes { Wakes }
 
-pub unique type World { pond: Pond }
+pub unique type World { pond: Pond, wakes: Wakes }
 
 // All that's needed to draw one frame. `time` is in seconds.
-pub data Snapshot { time: F32, ducks: List<ducks.Sprite> }
+pub data Snapshot {
+  time: F32,
+  wakes: List<wake.Sprite>,
+  floating: List<peas.Sprite>,
+  ducks: List<ducks.Sprite>,
+  flying: List<peas.Sprite>,
+}
 
-export fn open(seed: Int) -> World { World { pond: Pond.opening(seed) } }
+export fn open(seed: Int) -> World {
+  World { pond: Pond.opening(seed), wakes: Wakes(pond.flock_size) }
+}
 
-export fn World.step(edit self) { @pond.step() }
+export fn World.step(edit self) {
+  @pond.step()
+  @wakes.follow(@pond.lake)
+}
 
 // `lead` is how many seconds have passed since the last tick.
 export fn World.snapshot(self, lead: F32) -> Snapshot {
-  lake = @pond.lake
+  (lake, tick) = (@pond.lake, @pond.lake.tick)
+  tints = shore.banks().map(bank => palette.tint(@pond.occupant(bank)))
   Snapshot {
-    time: clock.seconds(lake.tick) + lead,
-    ducks: lake.ducks.map(bird => ducks.Sprite.of(bird, lake.tick, lead)),
+    time: clock.seconds(tick) + lead,
+    wakes: @wakes.stretches().map(part => wake.Sprite.of(part, tints[part.bank], tick, lead)),
+    floating: lake.peas.floating.map(pea => peas.Sprite.floating(pea, tick, lead)),
+    ducks: lake.ducks.map(bird => ducks.Sprite.of(bird, tick, lead)),
+    flying: @pond.flying.map(pea => peas.Sprite.flying(pea, tick, lead)),
   }
 }

@@ -9,6 +9,8 @@ import ./brush { Brush }
 import ./ducks
 import ./framing { Framing }
 import ./ground
+import ./peas
+import ./wake
 
 pub fn draw(canvas: HTMLCanvasElement, seen: Snapshot, framing: Framing) {
   frame = Frame(canvas)
@@ -22,7 +24,10 @@ pub fn draw(canvas: HTMLCanvasElement, seen: Snapshot, framing: Framing) {
   frame.render_to_screen(black, (edit pass) => {
     pass.camera = camera
     pass.fill(pixel => ground.color_at(pixel.position_2d(), brush))
+    draw_wakes(edit pass, seen.wakes, brush)
+    draw_peas(edit pass, seen.floating, brush)
     draw_ducks(edit pass, seen.ducks, brush)
+    draw_peas(edit pass, seen.flying, brush)
   })
 }
 
@@ -32,5 +37,23 @@ fn draw_ducks(edit pass: RenderPass, flock: [ducks.Sprite], brush: Brush) {
     :premultiplied,
     bird => bird.quad(),
     (pixel, bird) => bird.color_at(pixel.position_2d(), brush),
+  )
+}
+
+fn draw_wakes(edit pass: RenderPass, stretches: [wake.Sprite], brush: Brush) {
+  pass.draw_quads(
+    gpu.Buffer.of(stretches),
+    :screen,
+    part => part.quad(),
+    (pixel, part) => part.color_at(pixel.uv, brush),
+  )
+}
+
+fn draw_peas(edit pass: RenderPass, handfuls: [peas.Sprite], brush: Brush) {
+  pass.draw_quads(
+    gpu.Buffer.of(handfuls),
+    :premultiplied,
+    pea => pea.quad(brush),
+    (pixel, pea) => pea.color_at(pixel.position_2d(), brush),
   )
 }

@@ -1,0 +1,13 @@
+// Each kind of person has a color, which marks their hat, their label and the wakes of the ducks
+// that are bound for them.
+import shading { Rgb, srgb }
+import ../pond { Occupant }
+
+pub table hex(occupant: Occupant) -> u32 {
+  :nobody            => 0xc9d6d8
+  :feeder(:generous) => 0xffd53d
+  :feeder(:stingy)   => 0x6fd0ff
+  :feeder(:erratic)  => 0xd58cff
+}
+
+pub fn tint(occupant: Occupant) -> Rgb { srgb(hex(occupant)) }
