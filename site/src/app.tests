@@ -12,7 +12,7 @@ test "the lake is drawn with land round it, and the ducks gather at the generous
   expect looking.is_grass(color_of(tab, shore.around(1.57, 6)))
   expect colors_around(tab, shore.offshore(1, 12), 6, 20).count(looking.is_water) >= 18
 
-  crowd = colors_around(tab, shore.offshore(3, 16), 12, 150)
+  crowd = colors_around(tab, shore.offshore(3, 16), 12, 300)
   expect crowd.count(looking.is_brown) > 10 and crowd.count(looking.is_white) > 3
 }
 

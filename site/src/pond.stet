@@ -55,9 +55,7 @@ pub fn Pond.step(edit self) {
 }
 
 fn Pond.feeders_throw(edit self, bank: Bank) -> Throw? {
-  if edit @feeders[bank] is some(person) {
-    return person.act(bank, @lake.crowds[bank].radius(), @lake.tick, edit @rng)
-  }
+  if edit @feeders[bank] is some(person) { return person.act(bank, @lake, edit @rng) }
 
   none
 }

@@ -17,6 +17,8 @@ test "the crowd splits when a second person arrives, and comes back when the fir
   pond.set_feeder(0, none)
   run_for(edit pond, 80)
   expect pond.lake.crowds[4].ducks > 380
+  arrived = pond.lake.ducks.filter(bird => bird.is_at(4))
+  expect arrived.size > 350 and arrived.all(bird => (bird.at - shore.terrace(4)).length() < 45)
 }
 
 test "every pea that leaves a hand reaches the lake, even if its thrower goes home" {

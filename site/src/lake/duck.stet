@@ -6,7 +6,7 @@ import random { Rng }
 import shading { Vec2, direction, sin, smoothstep }
 import ./clock { tick_seconds }
 import ./mind { Clout, Mind }
-import ./shore
+import ./shore { Bank }
 
 // These speeds are in feet a second.
 pub const crossing_speed: F32 = 9
@@ -43,6 +43,8 @@ pub fn Duck.new(manner: Manner, at: Vec2, edit rng: Rng) -> Duck {
   Duck { manner, quirk, mind, at, heading: direction(turn * tau) }
 }
 
+pub fn Duck.is_at(self, bank: Bank) -> Bool { @mind.bank == bank and not @is_crossing }
+
 pub fn Duck.can_peck(self, tick: Int) -> Bool { tick - @ate >= @manner.gulp_ticks }
 
 pub fn Duck.notice(edit self, way_to_pea: Vec2) {
@@ -52,7 +54,7 @@ pub fn Duck.notice(edit self, way_to_pea: Vec2) {
 
 // Moves on by one tick. `shove` is the velocity that its neighbors force on it.
 pub fn Duck.swim(edit self, patch: Patch, shove: Vec2, tick: Int) {
-  if (patch.center - @at).length() < patch.radius { @is_crossing = false }
+  if (patch.center - @at).length() < patch.radius * 0.85 { @is_crossing = false }
   wish = @wish(patch, clock.seconds(tick))
   @lure = none
   @velocity = @velocity.mix(wish + shove, tick_seconds * 4)
@@ -76,7 +78,7 @@ fn Duck.wish(self, patch: Patch, time: F32) -> Vec2 {
 
   // Where there's no food, the crowd loosens and loafs about.
   room = if patch.is_fed { patch.radius } else { patch.radius + 16 }
-  straying = smoothstep(room * 0.45, room * 1.5, (patch.center - @at).length())
+  straying = smoothstep(room * 0.7, room * 1.7, (patch.center - @at).length())
   @heading.rotate(direction(weave * 0.7)) * 0.7 + homeward * (straying * 2 * jostling_speed)
 }
 

@@ -11,7 +11,7 @@ import ./shore { Bank, bank_count }
 pub const look_seconds = 3
 
 // A duck plans this far ahead, so a move has to pay for itself within that time.
-pub const plan_seconds = 45
+pub const plan_seconds = 36
 
 // Food is counted in crumbs, which are thousandths of a pea, so that small shares don't round to 0.
 pub const crumbs_per_pea = 1000
@@ -20,10 +20,10 @@ pub const crumbs_per_pea = 1000
 const effort = 10
 
 // A duck's luck is an average over about this many looks.
-const memory_looks = 10
+const memory_looks = 12
 
 // A duck gives a bank this many looks before it thinks of leaving.
-pub const patience_looks = 4
+pub const patience_looks = 7
 
 // How much of the food a duck can grab, compared with its neighbors.
 pub type Clout = Int where 1 <= it <= 3

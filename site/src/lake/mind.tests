@@ -18,16 +18,16 @@ fn settled_duck(clout: Clout) -> Mind {
 }
 
 test "a duck weighs its share of what it saw against its luck and the swim" {
-  // Its share is 2 peas, which is 1 more than now, in each of 15 looks. The swim takes 4 looks'
+  // Its share is 2 peas, which is 1 more than now, in each of 12 looks. The swim takes 4 looks'
   // meals, and 12 seconds of effort.
   prospect = settled_duck(1).weigh(1, 99, 12)
-  expect prospect == Prospect { bank: 1, expected: 2000, gain: 15_000, cost: 8120 }
+  expect prospect == Prospect { bank: 1, expected: 2000, gain: 12_000, cost: 8120 }
 }
 
 test "the same bank is worth a short swim and not a long one" {
   var mind = settled_duck(1)
-  expect not mind.consider(1, 99, 23) and mind.bank == 0
-  expect mind.consider(1, 99, 22) and mind.bank == 1
+  expect not mind.consider(1, 99, 18) and mind.bank == 0
+  expect mind.consider(1, 99, 17) and mind.bank == 1
 }
 
 test "a crowd that puts off a meek duck doesn't put off a pushy one" {
@@ -57,7 +57,7 @@ test "luck fades when the catches stop, but not during a swim" {
   mind.end_look(false, 1)
   expect mind.luck == 1000
   mind.end_look(true, 1)
-  expect mind.luck == 900
+  expect mind.luck == 1000 * 11 / 12
 }
 
 test "a duck gives a new bank a fair trial, and judges it by its catches there alone" {

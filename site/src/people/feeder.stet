@@ -1,6 +1,8 @@
 // Someone who stands on a bank and throws peas. Their settings are private to this file.
 import random { Rng }
+import shading { Vec2 }
 import lake/clock { ticks_per_second }
+import lake/lake { Lake }
 import lake/shore { Bank }
 import ./throws { Throw }
 
@@ -20,20 +22,37 @@ pub type Feeder {
 // No two feeders are quite alike, even if they have the same temper.
 pub fn Feeder.new(temper: Temper, edit rng: Rng) -> Feeder {
   (handful, pause) = match temper {
-    :generous => (60, 12)
-    :stingy => (34, 22)
-    :erratic => (66, 11)
+    :generous => (104, 12)
+    :stingy => (58, 19)
+    :erratic => (112, 11)
   }
 
-  Feeder { temper, handful: handful + rng.below(7), pause }
+  Feeder { temper, handful: handful + rng.below(9), pause }
 }
 
-// What they throw at this tick, if anything. They share it round a crowd of the given radius.
-pub fn Feeder.act(edit self, bank: Bank, crowd_radius: F32, tick: Int, edit rng: Rng) -> Throw? {
+// What they throw at this tick, if anything.
+pub fn Feeder.act(edit self, bank: Bank, lake: Lake, edit rng: Rng) -> Throw? {
+  peas = try @scoop(lake.tick, edit rng)
+  spread = 3 + lake.crowds[bank].radius() * 0.38
+  Throw { bank, aim: take_aim(bank, lake, edit rng), spread, peas }
+}
+
+// The peas that they take from the bag, if it's time for a throw.
+fn Feeder.scoop(edit self, tick: Int, edit rng: Rng) -> Size? {
   if @is_distracted(tick, edit rng) or tick < @next_throw { return none }
   @next_throw = tick + @pause + rng.between(-2, 2)
-  aim = throws.water_near(shore.offshore(bank, crowd_radius * 0.4 + 2), crowd_radius, edit rng)
-  Throw { bank, aim, spread: 3 + crowd_radius * 0.3, peas: @handful }
+  @handful
+}
+
+// People throw to one of the ducks that have come to them, which shares the food out. They throw as
+// if the crowd were just in front of them, which soon brings it there.
+fn take_aim(bank: Bank, lake: Lake, edit rng: Rng) -> Vec2 {
+  in_front = shore.offshore(bank, 3 + lake.crowds[bank].radius() * 0.65)
+  begging = lake.ducks.filter_map(bird => if bird.is_at(bank) { bird.at } else { none })
+  chosen = rng.choice(begging) else return in_front
+  var sum = Vec2.zero()
+  for at in begging { sum += at }
+  in_front + chosen - sum / F32(begging.size)
 }
 
 fn Feeder.is_distracted(edit self, tick: Int, edit rng: Rng) -> Bool {
