@@ -1,32 +1,78 @@
+import shading { Vec2 }
 import test_tabs { open_tab, wait }
+import lake/duck { Duck }
 import lake/shore
-import ./looking { color_of, colors_around, draw, open_pond }
+import ./looking { color_of, colors_around, draw, open_pond, play_for }
+import ./pond { Pond }
+import ./world
 
 with test_tabs
 
-test "the lake is drawn with land round it, and the ducks gather at the generous bank" {
-  set_time_limit(120s)
-  tab = open_pond()
-  wait(25s)
+// Most of a dozen places have to pass, since something may happen to be in front of a few.
+fn mostly(places: [Vec2], passes: fn(Vec2) -> Bool) -> Bool {
+  places.size >= 12 and places[..12].count(passes) >= 9
+}
+
+fn head_of(bird: Duck) -> Vec2 { bird.at + bird.heading * (bird.manner.size * 0.29) }
+
+test "the water, the ducks and the peas are each drawn where they are" {
+  set_time_limit(10m)
+  tab = open_pond(sharpness: 1.6)
   draw(tab)
   expect looking.is_grass(color_of(tab, shore.around(1.57, 6)))
-  expect colors_around(tab, shore.offshore(1, 12), 6, 20).count(looking.is_water) >= 18
+  expect colors_around(tab, shore.offshore(1, 6), 3, 12).count(looking.is_water) >= 9
 
-  crowd = colors_around(tab, shore.offshore(3, 16), 12, 300)
-  expect crowd.count(looking.is_brown) > 10 and crowd.count(looking.is_white) > 3
+  opening = world.open()
+  lake = opening.pond.lake
+  settled = lake.ducks.filter(bird => not bird.is_crossing and lake.tick - bird.ate > 20)
+  pushy = settled.filter(bird => bird.manner == :pushy)
+  hens = settled.filter(bird => bird.manner == :meek and bird.quirk >= 0.5)
+  drakes = settled.filter(bird => bird.manner == :meek and bird.quirk < 0.5)
+  expect mostly(pushy.map(bird => bird.at), at => looking.is_white(color_of(tab, at)))
+  expect mostly(hens.map(bird => bird.at), at => looking.is_brown(color_of(tab, at)))
+  expect mostly(drakes.map(head_of), at => looking.is_green(color_of(tab, at)))
+
+  peas = lake.peas.floating.filter(pea => 30 < lake.tick - pea.landed < 150)
+  expect mostly(peas.map(pea => pea.at), at => looking.is_pea(color_of(tab, at)))
+}
+
+test "a crossing duck's wake is in the color of the feeder that it's bound for" {
+  set_time_limit(10m)
+  tab = open_pond(sharpness: 1.6)
+  draw(tab)
+
+  // These are the places that ducks passed through a third of a second before the picture.
+  var earlier = Pond.opening()
+  for _ in 0..world.head_start_ticks - 10 { earlier.step() }
+  crossing = earlier.lake.ducks.filter(bird => bird.is_crossing and bird.velocity.length() > 8)
+  to_erratic = crossing.filter(bird => bird.mind.bank == 0).map(bird => bird.at)
+  to_generous = crossing.filter(bird => bird.mind.bank == 3).map(bird => bird.at)
+  expect mostly(to_erratic, at => looking.is_violet(color_of(tab, at)))
+  expect mostly(to_generous, at => looking.is_gold(color_of(tab, at)))
+}
+
+test "the picture stands still until it's played, and outlasts a lost GPU" {
+  set_time_limit(10m)
+  tab = open_pond(sharpness: 0.5)
+  draw(tab)
+  first = colors_around(tab, shore.offshore(3, 20), 10, 12)
+  wait(1s)
+  draw(tab)
+  expect colors_around(tab, shore.offshore(3, 20), 10, 12) == first
+
+  play_for(tab, 1s)
+  draw(tab)
+  later = colors_around(tab, shore.offshore(3, 20), 10, 12)
+  expect later != first
+
+  tab.lose_gpu(missing_for: 1s)
+  wait(5s)
+  draw(tab)
+  expect colors_around(tab, shore.offshore(3, 20), 10, 12) == later
 }
 
 test "a browser with no GPU is told so" {
   tab = open_tab("/")
   wait(1s)
   expect tab.is_visible("This page needs WebGPU.")
-}
-
-test "peas are thrown from a bank, and ducks leave wakes in the color of where they're bound" {
-  set_time_limit(120s)
-  tab = open_pond()
-  wait(8s)
-  draw(tab)
-  expect colors_around(tab, shore.offshore(0, 8), 14, 400).count(looking.is_pea) > 3
-  expect colors_around(tab, shore.offshore(0, 50), 12, 200).count(looking.is_violet) > 3
 }

@@ -6,21 +6,29 @@ import ./picture/framing { Framing }
 const width = 1032
 const height = 608
 
-// The test's GPU is slow, so nothing is drawn until `draw` asks for it.
-pub fn open_pond() -> BrowserTab {
+// Opens the page with the ducks paused, so that they're just where `world.open` puts them. The
+// test's GPU is slow, so nothing is drawn until `draw` asks for it.
+pub fn open_pond(sharpness: F64 = 1.0) -> BrowserTab {
   tab = open_blank_tab()
   tab.add_gpu()
-  tab.resize(width, height)
+  tab.resize(width, height, pixel_ratio: sharpness)
   tab.set_frame_rate(10)
+  tab.set_reduced_motion(true)
   tab.set_gpu_drawing(false)
   tab.visit("/")
   wait(300ms)
   tab
 }
 
+pub fn play_for(tab: BrowserTab, time: Duration) {
+  tab.click("Play")
+  wait(time)
+  tab.click("Pause")
+}
+
 pub fn draw(tab: BrowserTab) {
   tab.set_gpu_drawing(true)
-  wait(200ms)
+  wait(100ms)
   tab.set_gpu_drawing(false)
 }
 
@@ -57,3 +65,9 @@ pub fn is_pea(color: TestColor) -> Bool {
 }
 
 pub fn is_violet(color: TestColor) -> Bool { color.r > color.g and color.b > color.g + 20 }
+
+pub fn is_green(color: TestColor) -> Bool { color.g > color.r + 30 and color.g > color.b + 15 }
+
+pub fn is_gold(color: TestColor) -> Bool {
+  min(color.r, color.g) > color.b + 20 and (color.r - color.g).abs() < 45
+}

@@ -5,8 +5,6 @@ import lake/shore { Bank, bank_count }
 import ./people/feeder { Feeder, Temper }
 import ./people/throws { Flight, Throw }
 
-pub const flock_size = 2400
-
 // Who can be seen standing on a bank.
 pub type Occupant = nobody | feeder(Temper)
 
@@ -18,18 +16,19 @@ pub type Pond {
   rng: Rng,
 }
 
-// A pond with nobody round it.
-pub fn Pond.new(seed: Int, duck_count: Size = flock_size) -> Pond {
+// A pond with nobody round it. Lake.new says where the ducks begin.
+pub fn Pond.new(seed: Int, strays: Size, gathered: [(Bank, Size)] = []) -> Pond {
   Pond {
-    lake: Lake(seed, duck_count),
+    lake: Lake(seed, strays, gathered),
     feeders: List.filled(bank_count, none),
     rng: random.stream(seed, 1),
   }
 }
 
-// The pond as the viewer finds it, with one feeder of each temper.
-pub fn Pond.opening(seed: Int) -> Pond {
-  var pond = Pond(seed)
+// The pond as the viewer finds it. Two feeders have their crowds already, and a third has just
+// come.
+pub fn Pond.opening() -> Pond {
+  var pond = Pond(1, 700, gathered: [(3, 1250), (6, 450)])
   pond.set_feeder(3, :generous)
   pond.set_feeder(6, :stingy)
   pond.set_feeder(0, :erratic)

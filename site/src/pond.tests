@@ -1,3 +1,4 @@
+import shading { Vec2 }
 import lake/clock { ticks_per_second }
 
 fn run_for(edit pond: Pond, seconds: Int) {
@@ -18,7 +19,9 @@ test "the crowd splits when a second person arrives, and comes back when the fir
   run_for(edit pond, 80)
   expect pond.lake.crowds[4].ducks > 380
   arrived = pond.lake.ducks.filter(bird => bird.is_at(4))
-  expect arrived.size > 350 and arrived.all(bird => (bird.at - shore.terrace(4)).length() < 45)
+  var middle = Vec2.zero()
+  for bird in arrived { middle += bird.at / F32(arrived.size) }
+  expect arrived.size > 350 and (middle - shore.terrace(4)).length() < 26
 }
 
 test "every pea that leaves a hand reaches the lake, even if its thrower goes home" {

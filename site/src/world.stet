@@ -9,7 +9,10 @@ import ./picture/wake
 import ./pond { Pond }
 import ./wakes { Wakes }
 
-pub unique type World { pond: Pond, wakes: Wakes }
+// The first picture is of a world that has run this long, so that it has peas and wakes in it.
+pub const head_start_ticks = 7 * clock.ticks_per_second
+
+pub unique type World { pub readonly pond: Pond, wakes: Wakes }
 
 // All that's needed to draw one frame. `time` is in seconds.
 pub data Snapshot {
@@ -20,8 +23,11 @@ pub data Snapshot {
   flying: List<peas.Sprite>,
 }
 
-export fn open(seed: Int) -> World {
-  World { pond: Pond.opening(seed), wakes: Wakes(pond.flock_size) }
+export fn open() -> World {
+  pond = Pond.opening()
+  var world = World { wakes: Wakes(pond.lake.ducks.size), pond }
+  for _ in 0..head_start_ticks { world.step() }
+  world
 }
 
 export fn World.step(edit self) {

@@ -37,9 +37,10 @@ pub data Duck {
   ate: Int = -1000,
 }
 
-pub fn Duck.new(manner: Manner, at: Vec2, edit rng: Rng) -> Duck {
+// A duck with no `home` is a stray, and belongs to the nearest bank until it finds a better one.
+pub fn Duck.new(manner: Manner, home: Bank?, at: Vec2, edit rng: Rng) -> Duck {
   (quirk, turn) = rng.float32_pair()
-  mind = Mind(manner.clout, shore.nearest_bank(at))
+  mind = Mind(manner.clout, home else shore.nearest_bank(at), is_stray: home is none)
   Duck { manner, quirk, mind, at, heading: direction(turn * tau) }
 }
 

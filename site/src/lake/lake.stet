@@ -4,7 +4,7 @@ pub module
 
 import math { pi }
 import random { Rng }
-import shading { Vec2, sqrt, vec2 }
+import shading { Vec2, sqrt }
 import ./cells { Cells }
 import ./clock { ticks_per_second }
 import ./duck { Duck, Manner, Patch }
@@ -40,25 +40,30 @@ pub type Lake {
   rng: Rng,
 }
 
-pub fn Lake.new(seed: Int, duck_count: Size) -> Lake {
+// The strays are scattered all over the water, and `gathered` says how many more ducks begin at
+// each of some banks.
+pub fn Lake.new(seed: Int, strays: Size, gathered: [(Bank, Size)] = []) -> Lake {
   var rng = random.new(seed), ducks = List<Duck>()
-  for k in 0..duck_count {
-    manner: Manner = if k % pushy_one_in == 0 { :pushy } else { :meek }
-    at = open_water(edit rng)
-    ducks.push(Duck(manner, at, edit rng))
+  var crowds = shore.banks().map(bank => Crowd { center: shore.offshore(bank, 14) })
+  for _ in 0..strays {
+    hatch(edit ducks, none, Vec2.zero(), shore.radii.x, edit rng)
   }
 
-  var crowds = shore.banks().map(bank => Crowd { center: shore.offshore(bank, 14) })
+  for (bank, count) in gathered {
+    for _ in 0..count {
+      hatch(edit ducks, bank, crowds[bank].center, room_for(count) * 1.2, edit rng)
+    }
+  }
+
   for bird in ducks { crowds[bird.mind.bank].join(bird.mind.clout) }
-  Lake { ducks, peas: Peas(duck_count), crowds, rng }
+  Lake { peas: Peas(ducks.size), ducks, crowds, rng }
 }
 
-fn open_water(edit rng: Rng) -> Vec2 {
-  loop {
-    (x, y) = rng.float32_pair()
-    at = vec2(x * 2 - 1, y * 2 - 1) * shore.radii
-    if shore.inland(at) < -2 { return at }
-  }
+// Adds a duck somewhere within `radius` of `center`.
+fn hatch(edit ducks: List<Duck>, home: Bank?, center: Vec2, radius: F32, edit rng: Rng) {
+  manner: Manner = if ducks.size % pushy_one_in == 0 { :pushy } else { :meek }
+  at = shore.water_near(center, radius, edit rng)
+  ducks.push(Duck(manner, home, at, edit rng))
 }
 
 // A pea that was thrown from `bank` hits the water.
@@ -165,8 +170,10 @@ fn Lake.swim(edit self, cells: Cells) {
 
 // ## Crowds
 
-// The radius of a circle that these ducks would fill.
-pub fn Crowd.radius(self) -> F32 { sqrt(F32(@ducks) * square_feet_per_duck / F32(pi) + 25) }
+// The radius of a circle that this many ducks would fill.
+fn room_for(ducks: Size) -> F32 { sqrt(F32(ducks) * square_feet_per_duck / F32(pi) + 25) }
+
+pub fn Crowd.radius(self) -> F32 { room_for(@ducks) }
 
 fn Crowd.is_fed(self, tick: Int) -> Bool { tick - @last_splash < 2 * look_ticks }
 

@@ -53,11 +53,12 @@ pub type Mind {
 
 pub Mind is Equal
 
-// A duck starts out hungry and ready to move, but knowing nothing of any bank.
-pub fn Mind.new(clout: Clout, bank: Bank) -> Mind {
+// A duck starts out knowing nothing of any bank. A stray is ready to move at once, and any other
+// gives its first bank a trial.
+pub fn Mind.new(clout: Clout, bank: Bank, is_stray: Bool = true) -> Mind {
   claim result.counted == 0 and every peas in result.impressions { peas == 0 }
 
-  Mind { clout, bank, watching: bank, looks_here: patience_looks }
+  Mind { clout, bank, watching: bank, looks_here: if is_stray { patience_looks } else { 0 } }
 }
 
 pub fn Mind.catch_pea(edit self) {

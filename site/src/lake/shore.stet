@@ -2,7 +2,9 @@
 // of the lake, with y running down. The ducks and the shaders both go by this one outline.
 pub module
 
-import shading { Vec2, direction, sin, vec2 }
+import math { tau }
+import random { Rng }
+import shading { Vec2, direction, sin, sqrt, vec2 }
 
 pub const bank_count = 8
 
@@ -12,6 +14,9 @@ pub const radii: Vec2 = vec2(107, 53)
 
 // Each bank is a round terrace that just touches the water.
 pub const terrace_radius: F32 = 9
+
+// Nearer the edge than this, the water is too shallow for a duck to get at a pea.
+const wading_feet: F32 = 1.2
 
 // Roughly how far a place is from the water's edge. It's negative on the water.
 pub fn inland(at: Vec2) -> F32 {
@@ -34,6 +39,17 @@ pub fn afloat(at: Vec2, margin: F32) -> Vec2 {
     if not (excess > 0) { return place }
     place -= uphill(place) * (excess * 0.7 + 0.01)
   }
+}
+
+// A random place on the water within `radius` of `center`, or the nearest water if there's little.
+pub fn water_near(center: Vec2, radius: F32, edit rng: Rng) -> Vec2 {
+  for _ in 0..16 {
+    (turn, area) = rng.float32_pair()
+    at = center + direction(turn * tau) * (sqrt(area) * radius)
+    if inland(at) < -wading_feet { return at }
+  }
+
+  afloat(center, wading_feet)
 }
 
 // The place that's `feet` inland, at an angle that goes clockwise round the lake from the east.

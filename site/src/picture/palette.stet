@@ -5,9 +5,9 @@ import ../pond { Occupant }
 
 pub table hex(occupant: Occupant) -> u32 {
   :nobody            => 0xc9d6d8
-  :feeder(:generous) => 0xffd53d
+  :feeder(:generous) => 0xffdc3d
   :feeder(:stingy)   => 0x6fd0ff
-  :feeder(:erratic)  => 0xd58cff
+  :feeder(:erratic)  => 0xe382ff
 }
 
 pub fn tint(occupant: Occupant) -> Rgb { srgb(hex(occupant)) }

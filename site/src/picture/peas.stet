@@ -8,7 +8,7 @@ import lake/peas { Pea }
 import ../people/throws { Flight }
 import ./brush { Brush, paint }
 
-const green: Rgb = srgb(0xb6f23c)
+const green: Rgb = srgb(0xa4e83c)
 const drowned: Rgb = srgb(0x1d6a50)
 const foam: Rgb = srgb(0xdff6ff)
 
@@ -31,7 +31,7 @@ pub fn Sprite.floating(pea: Pea, tick: Int, lead: F32) -> Sprite {
 
 // However far out the view is, a pea stays large enough to see.
 fn Sprite.radius(self, brush: Brush) -> F32 {
-  max(radius, brush.pixel * 1.1) * (1 + @height * 0.05)
+  max(radius, brush.pixel * 0.95) * (1 + @height * 0.05)
 }
 
 // The view is from straight above, but a pea is moved toward the sun as it rises, to show its arc.

@@ -43,7 +43,7 @@ fn draw_ducks(edit pass: RenderPass, flock: [ducks.Sprite], brush: Brush) {
 fn draw_wakes(edit pass: RenderPass, stretches: [wake.Sprite], brush: Brush) {
   pass.draw_quads(
     gpu.Buffer.of(stretches),
-    :screen,
+    :premultiplied,
     part => part.quad(),
     (pixel, part) => part.color_at(pixel.uv, brush),
   )

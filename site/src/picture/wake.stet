@@ -37,8 +37,8 @@ pub fn Sprite.color_at(self, uv: Vec2, brush: Brush) -> Rgba {
   // Each wave is made of short crests that slant across it, like the barbs of a feather.
   barbs = 0.7 + sin(age * 34 - aside * 9) * 0.3
   waves = ridge(aside - spread(age), 0.07 + age * 0.07, brush) * barbs * left.powi(3) * 0.36
-  streak = ridge(aside, 0.1 + age * 0.03, brush) * left * left * smoothstep(0, 0.15, age) * 0.4
-  (@tint * streak + @tint.mix(white, 0.4) * waves).with_alpha(0)
+  streak = ridge(aside, 0.1 + age * 0.03, brush) * left * left * smoothstep(0, 0.15, age) * 0.62
+  (@tint * streak + @tint.mix(white, 0.15) * waves).with_alpha(streak + waves)
 }
 
 // A soft line, which gets fainter and not thinner once it's narrower than a pixel.

@@ -1,0 +1,23 @@
+// The buttons along the bottom of the window.
+import icons { Icon }
+import ../session { Pace }
+
+pub view Toolbar() {
+  <div class="toolbar glass" role="group" aria-label="Controls">
+    <PaceButton pace={:paused} label="Pause"><Icon name={icons.pause}/></PaceButton>
+    <PaceButton pace={:normal} label="Play"><Icon name={icons.play}/></PaceButton>
+    <PaceButton pace={:fast} label="Fast forward"><Icon name={icons.fast_forward}/></PaceButton>
+  </div>
+}
+
+view PaceButton(pace: Pace, label: Str, children: view()) {
+  <button
+    class="ghost icon"
+    aria-label={label}
+    data-tip={label}
+    aria-pressed={session.pace == pace}
+    on.click={session.set_pace(pace)}
+  >
+    children()
+  </button>
+}

@@ -1,0 +1,24 @@
+// What the viewer has chosen, which the stage and the panels share.
+import shading { Vec2 }
+import ./picture/framing { Framing }
+
+pub table Pace | speed: F32 {
+  paused       | 0
+  normal       | 1
+  fast         | 4
+}
+
+// Someone who has asked for less motion finds the ducks still, and can start them when they like.
+pub var pace: Pace = if Window.matches_media("(prefers-reduced-motion: reduce)") {
+  :paused
+} else {
+  :normal
+}
+
+pub var framing = Framing()
+
+pub fn set_pace(chosen: Pace) { @pace = chosen }
+
+pub fn resize(window: Vec2) {
+  if window != @framing.window { @framing.resize(window) }
+}

@@ -1,0 +1,62 @@
+// The canvas, and the loop that steps the world and draws it there.
+import browser
+import gpu
+import graphics
+import shading { vec2 }
+import lake/clock { tick_seconds }
+import ./picture/scene
+import ./session
+import ./world
+
+// A hidden tab gets no frames and a slow one gets few, so one frame may only catch up this much.
+const most_seconds_per_frame: F32 = 0.1
+const most_ticks_per_frame: F32 = 6
+
+pub var has_gpu: Bool? = none
+var screen: HTMLCanvasElement? = none
+
+// A browser may take its GPU away, as after a long sleep, and then have none for a while. The pond
+// isn't kept on the GPU, so it goes on from where it was.
+task find_gpu {
+  loop {
+    @has_gpu = await gpu.start()
+    if @has_gpu == true {
+      await gpu.lost()
+      @has_gpu = none
+    }
+
+    await sleep(2s)
+  }
+}
+
+task play {
+  run while @screen is some(canvas)
+
+  // `lead` is how many seconds the picture is ahead of the pond's last tick.
+  var pond = world.open(), lead: F32 = 0
+  var last_frame = await Window.next_frame()
+  loop {
+    now = await Window.next_frame()
+    seconds = min(F32(now - last_frame) / 1000, most_seconds_per_frame)
+    last_frame = now
+    if @has_gpu != true { continue }
+
+    lead += min(seconds * session.pace.speed, most_ticks_per_frame * tick_seconds)
+    while lead >= tick_seconds {
+      pond.step()
+      lead -= tick_seconds
+    }
+
+    graphics.resize_to_display(canvas, most_pixels: 3_000_000)
+    session.resize(vec2(F32(canvas.client_width), F32(canvas.client_height)))
+    scene.draw(canvas, pond.snapshot(lead), session.framing)
+  }
+}
+
+pub view Stage() {
+  <canvas
+    role="img"
+    aria-label="A lake from above, where thousands of ducks crowd round the people who feed them."
+    on.mount={@screen = element}
+  ></canvas>
+}
