@@ -1,8 +1,10 @@
-import shading { Vec2 }
-import test_tabs { open_tab, wait }
+import math { tau }
+import shading { Vec2, direction, vec2 }
+import test_tabs { BrowserTab, TestColor, open_tab, wait }
 import lake/duck { Duck }
-import lake/shore
+import lake/shore { Bank }
 import ./looking { color_of, colors_around, draw, open_pond, play_for }
+import ./picture/terrace
 import ./pond { Pond }
 import ./world
 
@@ -49,6 +51,35 @@ test "a crossing duck's wake is in the color of the feeder that it's bound for" 
   to_generous = crossing.filter(bird => bird.mind.bank == 3).map(bird => bird.at)
   expect mostly(to_erratic, at => looking.is_violet(color_of(tab, at)))
   expect mostly(to_generous, at => looking.is_gold(color_of(tab, at)))
+}
+
+// The color of a bank's ring, a share of the way round it.
+fn on_ring(tab: BrowserTab, bank: Bank, radius: F32, share: F32) -> TestColor {
+  color_of(tab, shore.terrace(bank) + vec2(0, -radius).rotate(direction(share * tau)))
+}
+
+test "each feeder stands in rings that end at their shares of the food and the ducks" {
+  set_time_limit(10m)
+  tab = open_pond()
+  draw(tab)
+  expect looking.is_gold(color_of(tab, shore.terrace(3)))
+  expect looking.is_violet(color_of(tab, shore.terrace(0)))
+  expect looking.is_stone(color_of(tab, shore.terrace(1)))
+
+  // The pond is under fifteen seconds old, so every pea counts.
+  opening = world.open()
+  lake = opening.pond.lake
+  for bank in [0, 3, 6] {
+    food = F32(lake.crowds[bank].splashes) / F32(lake.peas.thrown)
+    expect looking.is_pea(on_ring(tab, bank, terrace.food_radius, food - 0.015))
+    expect looking.is_dark(on_ring(tab, bank, terrace.food_radius, food + 0.015))
+
+    arrived = F32(lake.ducks.count(bird => bird.is_at(bank))) / 2400
+    ducks = F32(lake.ducks.count(bird => bird.mind.bank == bank)) / 2400
+    expect looking.is_white(on_ring(tab, bank, terrace.duck_radius, arrived - 0.015))
+    expect 130 < on_ring(tab, bank, terrace.duck_radius, (arrived + ducks) / 2).g < 180
+    expect looking.is_dark(on_ring(tab, bank, terrace.duck_radius, ducks + 0.015))
+  }
 }
 
 test "the picture stands still until it's played, and outlasts a lost GPU" {

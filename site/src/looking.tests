@@ -71,3 +71,9 @@ pub fn is_green(color: TestColor) -> Bool { color.g > color.r + 30 and color.g >
 pub fn is_gold(color: TestColor) -> Bool {
   min(color.r, color.g) > color.b + 20 and (color.r - color.g).abs() < 45
 }
+
+pub fn is_stone(color: TestColor) -> Bool {
+  color.b > 140 and color.b < color.g < color.r < color.b + 40
+}
+
+pub fn is_dark(color: TestColor) -> Bool { max(color.r, max(color.g, color.b)) < 90 }

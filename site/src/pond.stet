@@ -1,5 +1,6 @@
 // The whole world: the lake, the people round it, and the peas in the air between them.
 import random { Rng }
+import shading { Vec2 }
 import lake/lake { Lake }
 import lake/shore { Bank, bank_count }
 import ./people/feeder { Feeder, Temper }
@@ -8,10 +9,14 @@ import ./people/throws { Flight, Throw }
 // Who can be seen standing on a bank.
 pub type Occupant = nobody | feeder(Temper)
 
-// `feeders` has an entry for each bank.
+// The latest throw from a bank: its tick, and which way the thrower faced before and after it.
+pub data Swing { tick: Int, from: Vec2, to: Vec2 }
+
+// `swings` and `feeders` have an entry for each bank.
 pub type Pond {
   pub readonly lake: Lake,
   pub readonly flying: List<Flight> = [],
+  pub readonly swings: List<Swing>,
   feeders: List<Feeder?>,
   rng: Rng,
 }
@@ -20,6 +25,10 @@ pub type Pond {
 pub fn Pond.new(seed: Int, strays: Size, gathered: [(Bank, Size)] = []) -> Pond {
   Pond {
     lake: Lake(seed, strays, gathered),
+    swings: shore.banks().map(bank => {
+      lakeward = -shore.uphill(shore.terrace(bank))
+      Swing { tick: -1000, from: lakeward, to: lakeward }
+    }),
     feeders: List.filled(bank_count, none),
     rng: random.stream(seed, 1),
   }
@@ -59,7 +68,12 @@ fn Pond.feeders_throw(edit self, bank: Bank) -> Throw? {
   none
 }
 
-fn Pond.release(edit self, throw: Throw) { @flying.append(throw.release(@lake.tick, edit @rng)) }
+fn Pond.release(edit self, throw: Throw) {
+  @flying.append(throw.release(@lake.tick, edit @rng))
+  edit swing = @swings[throw.bank]
+  to = (throw.aim - shore.terrace(throw.bank)).normalize() else swing.to
+  swing = Swing { tick: @lake.tick, from: swing.to, to }
+}
 
 fn Pond.land_peas(edit self) {
   now = @lake.tick

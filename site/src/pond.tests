@@ -1,4 +1,3 @@
-import shading { Vec2 }
 import lake/clock { ticks_per_second }
 
 fn run_for(edit pond: Pond, seconds: Int) {

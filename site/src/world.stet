@@ -5,14 +5,17 @@ import lake/shore
 import ./picture/ducks
 import ./picture/palette
 import ./picture/peas
+import ./picture/person
+import ./picture/terrace
 import ./picture/wake
 import ./pond { Pond }
+import ./tally { Tally }
 import ./wakes { Wakes }
 
 // The first picture is of a world that has run this long, so that it has peas and wakes in it.
 pub const head_start_ticks = 7 * clock.ticks_per_second
 
-pub unique type World { pub readonly pond: Pond, wakes: Wakes }
+pub unique type World { pub readonly pond: Pond, wakes: Wakes, tally: Tally = Tally() }
 
 // All that's needed to draw one frame. `time` is in seconds.
 pub data Snapshot {
@@ -21,6 +24,8 @@ pub data Snapshot {
   floating: List<peas.Sprite>,
   ducks: List<ducks.Sprite>,
   flying: List<peas.Sprite>,
+  terraces: List<terrace.Sprite>,
+  people: List<person.Sprite>,
 }
 
 export fn open() -> World {
@@ -33,17 +38,24 @@ export fn open() -> World {
 export fn World.step(edit self) {
   @pond.step()
   @wakes.follow(@pond.lake)
+  @tally.follow(@pond.lake)
 }
 
 // `lead` is how many seconds have passed since the last tick.
 export fn World.snapshot(self, lead: F32) -> Snapshot {
   (lake, tick) = (@pond.lake, @pond.lake.tick)
   tints = shore.banks().map(bank => palette.tint(@pond.occupant(bank)))
+  counts = @tally.count(lake)
+  occupied = shore.banks().filter(bank => @pond.occupant(bank) != :nobody)
   Snapshot {
     time: clock.seconds(tick) + lead,
     wakes: @wakes.stretches().map(part => wake.Sprite.of(part, tints[part.bank], tick, lead)),
     floating: lake.peas.floating.map(pea => peas.Sprite.floating(pea, tick, lead)),
     ducks: lake.ducks.map(bird => ducks.Sprite.of(bird, tick, lead)),
     flying: @pond.flying.map(pea => peas.Sprite.flying(pea, tick, lead)),
+    terraces: shore.banks().map(bank => terrace.Sprite.of(bank, counts, occupied.has(bank))),
+    people: occupied.map(
+      bank => person.Sprite.of(bank, @pond.swings[bank], tints[bank], tick, lead)
+    ),
   }
 }

@@ -27,8 +27,15 @@ const square_feet_per_duck: F32 = 2.3
 // The chance, for each unit of clout, that a duck grabs a pea that's in reach during one tick.
 const peck_chance = 0.035
 
-// What anyone can see at a bank. `ducks` and `clout` include those that are on their way to it.
-pub data Crowd { center: Vec2, ducks: Size = 0, clout: Size = 0, last_splash: Int = -1000 }
+// What anyone can see at a bank. `ducks` and `clout` include those that are on their way to it, and
+// `splashes` counts all the peas that have ever landed from it.
+pub data Crowd {
+  center: Vec2,
+  ducks: Size = 0,
+  clout: Size = 0,
+  splashes: Size = 0,
+  last_splash: Int = -1000,
+}
 
 // `landed` counts the peas from each bank that have come down since the last tick.
 pub type Lake {
@@ -71,6 +78,7 @@ pub fn Lake.splash(edit self, bank: Bank, at: Vec2) {
   @peas.land(at, @tick)
   @landed[bank] += 1
   edit crowd = @crowds[bank]
+  crowd.splashes += 1
   (crowd.center, crowd.last_splash) = (crowd.center.mix(at, 0.004), @tick)
 }
 

@@ -27,6 +27,7 @@ pub fn draw(canvas: HTMLCanvasElement, seen: Snapshot, framing: Framing) {
     draw_wakes(edit pass, seen.wakes, brush)
     draw_peas(edit pass, seen.floating, brush)
     draw_ducks(edit pass, seen.ducks, brush)
+    draw_banks(edit pass, seen, brush)
     draw_peas(edit pass, seen.flying, brush)
   })
 }
@@ -55,5 +56,27 @@ fn draw_peas(edit pass: RenderPass, handfuls: [peas.Sprite], brush: Brush) {
     :premultiplied,
     pea => pea.quad(brush),
     (pixel, pea) => pea.color_at(pixel.position_2d(), brush),
+  )
+}
+
+fn draw_banks(edit pass: RenderPass, seen: Snapshot, brush: Brush) {
+  terraces = gpu.Buffer.of(seen.terraces)
+  pass.draw_quads(
+    terraces,
+    :premultiplied,
+    bank => bank.quad(),
+    (pixel, bank) => bank.paving_at(pixel.position_2d(), brush),
+  )
+  pass.draw_quads(
+    terraces,
+    :premultiplied,
+    bank => bank.quad(),
+    (pixel, bank) => bank.rings_at(pixel.position_2d(), brush),
+  )
+  pass.draw_quads(
+    gpu.Buffer.of(seen.people),
+    :premultiplied,
+    one => one.quad(),
+    (pixel, one) => one.color_at(pixel.position_2d(), brush),
   )
 }

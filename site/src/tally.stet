@@ -1,0 +1,67 @@
+// Each bank's share of the food and of the ducks, for the viewer. The ducks never see these
+// figures.
+import lake/clock { ticks_per_second }
+import lake/lake { Lake }
+import lake/shore { bank_count }
+
+// A bank's share of the food is its share of the peas that landed in this many seconds.
+pub const food_seconds = 15
+
+// The peas that have lately landed from each bank, and its ducks, with or without those that are
+// still on their way.
+pub data Counts { peas: List<Size>, ducks: List<Size>, arrived: List<Size> }
+
+// `totals` has each bank's running total of peas at each of the last few seconds, oldest first.
+pub type Tally { totals: List<List<Size>> = [List.filled(bank_count, 0)] }
+
+pub fn Tally.new() -> Tally { Tally {} }
+
+// Call this after each of the lake's ticks.
+pub fn Tally.follow(edit self, lake: Lake) {
+  if lake.tick % ticks_per_second != 0 { return }
+  @totals.push(lake.crowds.map(crowd => crowd.splashes))
+  if @totals.size > food_seconds + 1 { _ = @totals.remove(0) }
+}
+
+pub fn Tally.count(self, lake: Lake) -> Counts {
+  var arrived: List<Size> = List.filled(bank_count, 0)
+  for bird in lake.ducks {
+    if not bird.is_crossing { arrived[bird.mind.bank] += 1 }
+  }
+
+  Counts {
+    peas: List.filled_by(bank_count, bank => lake.crowds[bank].splashes - @totals[0][bank]),
+    ducks: lake.crowds.map(crowd => crowd.ducks),
+    arrived,
+  }
+}
+
+// Each count as a whole percentage of them all. What's rounded off one is carried to the next, so
+// that they add up to 100. If there's nothing to share, they're all 0.
+pub fn percentages(counts: [Size]) -> List<Int> {
+  spec whole = counts.sum()
+
+  claim result.size == counts.size
+  claim if whole > 0 { result.sum() == 100 }
+  claim every k, count in counts {
+    if count == 0 { result[k] == 0 }
+  }
+
+  claim every k, count in counts {
+    if whole > 0 { -whole < result[k] * whole - count * 100 < whole }
+  }
+
+  total = max(counts.sum(), 1)
+  var shares = List<Int>(), carry = 0
+  for at, count in counts {
+    invariant 0 <= carry < total and shares.size == at
+    invariant shares.sum() * total + carry == counts[..at].sum() * 100
+    invariant every k in 0..at { -total < shares[k] * total - counts[k] * 100 < total }
+
+    due = count * 100 + carry
+    shares.push(due / total)
+    carry = due % total
+  }
+
+  shares
+}

@@ -1,0 +1,29 @@
+import lake/shore
+
+expect percentages([1, 0, 1, 1]) == [33, 0, 33, 34]
+expect percentages([0, 0]) == [0, 0]
+expect percentages([]) == []
+
+test "a bank's food is what has landed from it in the last fifteen seconds" {
+  var lake = Lake.new(1, 0), tally = Tally.new()
+  for tick in 0..40 * ticks_per_second {
+    lake.splash(2, shore.offshore(2, 9))
+    if tick < 30 * ticks_per_second { lake.splash(5, shore.offshore(5, 9)) }
+    lake.step()
+    tally.follow(lake)
+  }
+
+  expect tally.count(lake).peas == [0, 0, 450, 0, 0, 150, 0, 0]
+}
+
+test "a duck counts for its new bank as it sets out, but hasn't yet arrived" {
+  var lake = Lake.new(1, 1, gathered: [(6, 3)])
+  far = (lake.ducks[0].mind.bank + 4) % 8
+  while not lake.ducks[0].is_crossing {
+    lake.splash(far, shore.offshore(far, 9))
+    lake.step()
+  }
+
+  counts = Tally.new().count(lake)
+  expect counts.ducks.sum() == 4 and counts.ducks[far] == counts.arrived[far] + 1
+}
