@@ -24,3 +24,23 @@ canvas { position: fixed; inset: 0; width: 100%; height: 100%; touch-action: non
 .toolbar { position: fixed; right: var(--edge); bottom: var(--edge); display: flex; gap: 2px; padding: 4px; }
 .toolbar button { color: inherit; }
 .toolbar [aria-pressed="true"] { background: rgb(255 255 255 / 0.2); }
+
+.dot { display: inline-block; flex: none; width: 0.7em; height: 0.7em; border-radius: 50%; }
+
+.bank { position: fixed; aspect-ratio: 1; translate: -50% -50%; border-radius: 50%; }
+.terrace { display: grid; place-items: center; width: 100%; height: 100%; min-height: 0; padding: 0; border-radius: 50%; color: #5a5446; cursor: pointer; }
+.terrace svg { width: clamp(16px, 2vmax, 30px); height: auto; }
+.terrace:hover, .terrace[aria-expanded="true"] { background: none; box-shadow: 0 0 0 3px rgb(255 255 255 / 0.75); }
+
+.tag { position: absolute; pointer-events: none; display: grid; padding: 5px 10px 6px; font-size: 0.78rem; line-height: 1.3; white-space: nowrap; font-variant-numeric: tabular-nums; }
+.tag strong { display: flex; align-items: center; gap: 0.45em; font-size: 1.1em; }
+.food { color: #b4ee58; }
+.ducks { color: #fff6e6; }
+.tag-left { right: calc(100% + 6px); top: 50%; translate: 0 -50%; }
+.tag-right { left: calc(100% + 6px); top: 50%; translate: 0 -50%; }
+.tag-above { bottom: calc(100% + 6px); left: 50%; translate: -50% 0; }
+.tag-below { top: calc(100% + 6px); left: 50%; translate: -50% 0; }
+
+.ledger { position: fixed; left: var(--edge); bottom: var(--edge); padding: 8px 12px; font-size: 0.78rem; line-height: 1.45; font-variant-numeric: tabular-nums; pointer-events: none; }
+.ledger p { margin: 0; color: #c9d8cf; }
+.ledger b { color: #fff; font-weight: 600; }

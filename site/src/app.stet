@@ -1,7 +1,10 @@
 // The page: the picture of the pond, and the panels that lie over it.
 import site
 import widgets/tooltips { Tooltips }
+import ./panels/banks { BankButton }
+import ./panels/ledger { Ledger }
 import ./panels/toolbar { Toolbar }
+import ./session
 import ./stage { Stage }
 
 const config = site.Config { wasm: ["site/src/world"] }
@@ -13,6 +16,10 @@ view Page() {
       <h1>"Fair Shares at the Pond"</h1>
       if stage.has_gpu == false { <p role="alert">"This page needs WebGPU."</p> }
     </header>
+    if session.figures is some(figures) {
+      for bank in figures.banks { <BankButton seen={bank}/> }
+      <Ledger seen={figures}/>
+    }
     <Toolbar/>
     <Tooltips/>
   </main>

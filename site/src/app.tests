@@ -1,11 +1,12 @@
 import math { tau }
 import shading { Vec2, direction, vec2 }
-import test_tabs { BrowserTab, TestColor, open_tab, wait }
+import test_tabs { BrowserTab, TestColor, css, open_tab, wait }
 import lake/duck { Duck }
 import lake/shore { Bank }
 import ./looking { color_of, colors_around, draw, open_pond, play_for }
 import ./picture/terrace
 import ./pond { Pond }
+import ./report { BankReport }
 import ./world
 
 with test_tabs
@@ -106,4 +107,39 @@ test "a browser with no GPU is told so" {
   tab = open_tab("/")
   wait(1s)
   expect tab.is_visible("This page needs WebGPU.")
+}
+
+fn tag_text(title: Str, seen: BankReport) -> Text {
+  "{title} {seen.food}% of food {seen.ducks}% of ducks"
+}
+
+test "the tags and the ledger give the pond's figures" {
+  set_time_limit(5m)
+  tab = open_pond()
+  opening = world.open()
+  (banks, lake) = (opening.report().banks, opening.pond.lake)
+  expect tab.texts(css(".tag")).filter(text => not text.starts_with("Nobody"))
+    == [tag_text("Erratic", banks[0]), tag_text("Generous", banks[3]), tag_text("Stingy", banks[6])]
+
+  (thrown, eaten) = (lake.peas.thrown.with_commas(), lake.peas.eaten().with_commas())
+  floating = lake.peas.floating.size.with_commas()
+  expect tab.texts(css(".ledger p")) == [
+    "{thrown} peas = {eaten} eaten + {floating} floating + {lake.peas.sunk} sunk",
+    "{lake.ducks.count(bird => bird.is_crossing)} of 2,400 ducks are changing banks",
+    "Pushy white ducks: 12% of the flock, {opening.report().pushy_peas}% of the meals",
+  ]
+}
+
+test "the viewer can bring a feeder to a bank, and send one home" {
+  set_time_limit(10m)
+  tab = open_pond(sharpness: 0.5)
+  tab.click("Who feeds at Reed Bed")
+  tab.click(css("[role=menuitemradio] span", text: "Generous"))
+  tab.click("Who feeds at Old Ferry")
+  tab.click("Nobody")
+  play_for(tab, 4s)
+  draw(tab)
+  expect looking.is_gold(color_of(tab, shore.terrace(1)))
+  expect looking.is_stone(color_of(tab, shore.terrace(3)))
+  expect looking.is_pea(on_ring(tab, 1, terrace.food_radius, 0.05))
 }

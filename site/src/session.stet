@@ -1,6 +1,8 @@
 // What the viewer has chosen, which the stage and the panels share.
 import shading { Vec2 }
 import ./picture/framing { Framing }
+import ./report { Report }
+import ./world { Order }
 
 pub table Pace | speed: F32 {
   paused       | 0
@@ -16,6 +18,17 @@ pub var pace: Pace = if Window.matches_media("(prefers-reduced-motion: reduce)")
 }
 
 pub var framing = Framing()
+pub var figures: Report? = none
+var orders: List<Order> = []
+
+// The stage carries an order out before its next frame, even while the ducks are paused.
+pub fn order(wish: Order) { @orders.push(wish) }
+
+pub fn take_orders() -> List<Order> {
+  if @orders.is_empty() { [] } else { replace(edit @orders, []) }
+}
+
+pub fn publish(latest: Report) { @figures = latest }
 
 pub fn set_pace(chosen: Pace) { @pace = chosen }
 

@@ -12,6 +12,9 @@ import ./world
 const most_seconds_per_frame: F32 = 0.1
 const most_ticks_per_frame: F32 = 6
 
+// Figures that changed on every frame would be too quick to read.
+const report_ms = 250.0
+
 pub var has_gpu: Bool? = none
 var screen: HTMLCanvasElement? = none
 
@@ -34,17 +37,25 @@ task play {
 
   // `lead` is how many seconds the picture is ahead of the pond's last tick.
   var pond = world.open(), lead: F32 = 0
-  var last_frame = await Window.next_frame()
+  var last_frame = await Window.next_frame(), next_report = 0.0
   loop {
     now = await Window.next_frame()
     seconds = min(F32(now - last_frame) / 1000, most_seconds_per_frame)
     last_frame = now
     if @has_gpu != true { continue }
 
+    orders = session.take_orders()
+    for order in orders { pond.obey(order) }
+
     lead += min(seconds * session.pace.speed, most_ticks_per_frame * tick_seconds)
     while lead >= tick_seconds {
       pond.step()
       lead -= tick_seconds
+    }
+
+    if now >= next_report or not orders.is_empty() {
+      session.publish(pond.report())
+      next_report = now + report_ms
     }
 
     graphics.resize_to_display(canvas, most_pixels: 3_000_000)

@@ -1,7 +1,8 @@
 // The page's way in to the pond. This module is built as Wasm, which moves thousands of ducks
 // several times faster than JavaScript. The pond stays there, and the page gets snapshots of it.
 import lake/clock
-import lake/shore
+import lake/shore { Bank }
+import ./people/feeder { Temper }
 import ./picture/ducks
 import ./picture/palette
 import ./picture/peas
@@ -9,6 +10,7 @@ import ./picture/person
 import ./picture/terrace
 import ./picture/wake
 import ./pond { Pond }
+import ./report { Report }
 import ./tally { Tally }
 import ./wakes { Wakes }
 
@@ -16,6 +18,9 @@ import ./wakes { Wakes }
 pub const head_start_ticks = 7 * clock.ticks_per_second
 
 pub unique type World { pub readonly pond: Pond, wakes: Wakes, tally: Tally = Tally() }
+
+// Something that the viewer has asked for.
+pub type Order = set_feeder(Bank, Temper?)
 
 // All that's needed to draw one frame. `time` is in seconds.
 pub data Snapshot {
@@ -34,6 +39,14 @@ export fn open() -> World {
   for _ in 0..head_start_ticks { world.step() }
   world
 }
+
+export fn World.obey(edit self, order: Order) {
+  match order {
+    :set_feeder(bank, temper) => @pond.set_feeder(bank, temper)
+  }
+}
+
+export fn World.report(self) -> Report { Report.of(@pond, @tally) }
 
 export fn World.step(edit self) {
   @pond.step()

@@ -1,0 +1,23 @@
+// How the panels name and color whoever is on a bank.
+import ../people/feeder { Temper }
+import ../picture/palette
+import ../pond { Occupant }
+
+pub table title(occupant: Occupant) -> Str {
+  :nobody            => "Nobody"
+  :feeder(:generous) => "Generous"
+  :feeder(:stingy)   => "Stingy"
+  :feeder(:erratic)  => "Erratic"
+}
+
+pub table habit(temper: Temper) -> Str {
+  :generous => "big handfuls, all day"
+  :stingy   => "a few at a time"
+  :erratic  => "floods, then nothing"
+}
+
+pub view Dot(occupant: Occupant) {
+  hex = Int(palette.hex(occupant))
+
+  <span class="dot" style.background-color="rgb({hex >> 16} {(hex >> 8) & 255} {hex & 255})"></span>
+}

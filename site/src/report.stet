@@ -1,0 +1,54 @@
+// The figures that the panels show.
+import lake/lake { Lake }
+import lake/shore { Bank }
+import ./pond { Occupant, Pond }
+import ./tally { Tally, percentages }
+
+// `food` and `ducks` are the bank's shares, in percent.
+pub data BankReport { key bank: Bank, occupant: Occupant, food: Int, ducks: Int }
+
+// `pushy_ducks` and `pushy_peas` are the pushy ducks' percentages of the flock and of all that it
+// has eaten.
+pub data Report {
+  banks: List<BankReport>,
+  ducks: Int,
+  crossing: Int,
+  thrown: Int,
+  floating: Int,
+  sunk: Int,
+  eaten: Int,
+  pushy_ducks: Int,
+  pushy_peas: Int,
+}
+
+pub fn Report.of(pond: Pond, tally: Tally) -> Report {
+  lake = pond.lake
+  counts = tally.count(lake)
+  (food, ducks) = (percentages(counts.peas), percentages(counts.ducks))
+  Report {
+    banks: shore.banks().map(bank => BankReport {
+      bank,
+      occupant: pond.occupant(bank),
+      food: food[bank],
+      ducks: ducks[bank],
+    }),
+    ducks: lake.ducks.size,
+    crossing: lake.ducks.count(bird => bird.is_crossing),
+    thrown: lake.peas.thrown,
+    floating: lake.peas.floating.size,
+    sunk: lake.peas.sunk,
+    eaten: lake.peas.eaten(),
+    pushy_ducks: pushy_percent(lake, _ => 1),
+    pushy_peas: pushy_percent(lake, k => lake.peas.bellies[k]),
+  }
+}
+
+// The pushy ducks' share of something, where duck number k has `amount(k)` of it.
+fn pushy_percent(lake: Lake, amount: fn(Size) -> Int) -> Int {
+  var pushy = 0, meek = 0
+  for k, bird in lake.ducks {
+    if bird.manner == :pushy { pushy += amount(k) } else { meek += amount(k) }
+  }
+
+  percentages([pushy, meek])[0]
+}
