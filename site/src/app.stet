@@ -14,7 +14,11 @@ view Page() {
     <Stage/>
     <header class="title glass">
       <h1>"Fair Shares at the Pond"</h1>
-      if stage.has_gpu == false { <p role="alert">"This page needs WebGPU."</p> }
+      if stage.has_gpu == false {
+        <p role="alert">"This page needs WebGPU."</p>
+      } else {
+        <p>"Hold the water to throw peas."<br/>"Click a terrace to choose its feeder."</p>
+      }
     </header>
     if session.figures is some(figures) {
       for bank in figures.banks { <BankButton seen={bank}/> }

@@ -143,3 +143,20 @@ test "the viewer can bring a feeder to a bank, and send one home" {
   expect looking.is_stone(color_of(tab, shore.terrace(3)))
   expect looking.is_pea(on_ring(tab, 1, terrace.food_radius, 0.05))
 }
+
+test "holding the water throws peas there, and ducks set out for the viewer" {
+  set_time_limit(10m)
+  tab = open_pond()
+  aim = shore.offshore(2, 12)
+  (x, y) = looking.pixel_of(aim)
+  tab.point_at(css("canvas"), x, y)
+  tab.pointer_down()
+  wait(5s)
+  tab.pointer_up()
+  tab.click("Pause")
+  draw(tab)
+  expect looking.is_coral(color_of(tab, shore.terrace(2)))
+  expect colors_around(tab, aim, 4, 20).count(looking.is_pea) > 5
+  yours = tab.texts(css(".tag")).filter(text => text.starts_with("You "))
+  expect yours.size == 1 and not yours[0].contains(" 0%")
+}

@@ -4,10 +4,11 @@ import shading { Vec2 }
 import lake/lake { Lake }
 import lake/shore { Bank, bank_count }
 import ./people/feeder { Feeder, Temper }
+import ./people/hand { Hand }
 import ./people/throws { Flight, Throw }
 
 // Who can be seen standing on a bank.
-pub type Occupant = nobody | feeder(Temper)
+pub type Occupant = nobody | feeder(Temper) | viewer
 
 // The latest throw from a bank: its tick, and which way the thrower faced before and after it.
 pub data Swing { tick: Int, from: Vec2, to: Vec2 }
@@ -18,6 +19,7 @@ pub type Pond {
   pub readonly flying: List<Flight> = [],
   pub readonly swings: List<Swing>,
   feeders: List<Feeder?>,
+  hand: Hand? = none,
   rng: Rng,
 }
 
@@ -45,24 +47,49 @@ pub fn Pond.opening() -> Pond {
 }
 
 pub fn Pond.occupant(self, bank: Bank) -> Occupant {
+  if @hand?.bank == bank { return :viewer }
   if @feeders[bank] is some(person) { :feeder(person.temper) } else { :nobody }
 }
 
 // Puts a new feeder on a bank, or with none, sends its feeder home.
 pub fn Pond.set_feeder(edit self, bank: Bank, temper: Temper?) {
+  if @hand?.bank == bank { @hand = none }
   @feeders[bank] = if temper is some(chosen) { Feeder(chosen, edit @rng) } else { none }
 }
 
+// The viewer starts to throw at a place. They stay on their bank if the peas are for the crowd that
+// they have there, and otherwise go to the nearest free one. If none is free, a feeder makes way
+// for a while.
+pub fn Pond.start_throwing(edit self, aim: Vec2) {
+  best = shore.banks().min_by(bank => {
+    crowd = @lake.crowds[bank]
+    is_own_crowd = @hand?.bank == bank and (aim - crowd.center).length() < crowd.radius() + 12
+    (not is_own_crowd, @feeders[bank] is not none, (shore.terrace(bank) - aim).length())
+  })
+
+  @hand = Hand(best else panic("there are no banks"), aim, @lake.tick)
+}
+
+pub fn Pond.aim_at(edit self, aim: Vec2) {
+  if edit @hand is some(viewer) { viewer.move_to(aim) }
+}
+
+pub fn Pond.stop_throwing(edit self) {
+  if edit @hand is some(viewer) { viewer.let_go() }
+}
+
 pub fn Pond.step(edit self) {
+  if @hand is some(viewer) and viewer.has_left(@lake.tick) { @hand = none }
   for bank in shore.banks() {
-    if @feeders_throw(bank) is some(throw) { @release(throw) }
+    if @throw_from(bank) is some(throw) { @release(throw) }
   }
 
   @land_peas()
   @lake.step()
 }
 
-fn Pond.feeders_throw(edit self, bank: Bank) -> Throw? {
+fn Pond.throw_from(edit self, bank: Bank) -> Throw? {
+  if edit @hand is some(viewer) and viewer.bank == bank { return viewer.act(@lake) }
   if edit @feeders[bank] is some(person) { return person.act(bank, @lake, edit @rng) }
 
   none

@@ -1,3 +1,4 @@
+import shading { vec2 }
 import lake/clock { ticks_per_second }
 
 fn run_for(edit pond: Pond, seconds: Int) {
@@ -54,4 +55,59 @@ test "the ducks do just the same whoever is behind the throws" {
 
   expect pond.lake.ducks.any(bird => bird.mind.reason is not none)
   expect pond.lake.ducks == replay.ducks
+}
+
+test "a tap throws one handful from the nearest free bank, and the viewer later leaves" {
+  var pond = Pond.new(1, 0)
+  pond.set_feeder(1, :stingy)
+  pond.start_throwing(shore.offshore(1, 10) - vec2(8, 0))
+  pond.stop_throwing()
+  run_for(edit pond, 5)
+  expect pond.occupant(2) == :viewer and pond.lake.crowds[2].splashes == hand.handful
+  run_for(edit pond, 21)
+  expect pond.occupant(2) == :nobody
+}
+
+test "a held hand keeps throwing where it's moved to, and the ducks follow" {
+  var pond = Pond.new(1, 200)
+  pond.start_throwing(shore.offshore(5, 10))
+  run_for(edit pond, 15)
+  pond.aim_at(vec2(40, 10))
+  run_for(edit pond, 30)
+  expect pond.lake.ducks.count(bird => (bird.at - vec2(40, 10)).length() < 20) > 180
+
+  // Pressing again on the same crowd doesn't move the viewer to a nearer bank.
+  pond.stop_throwing()
+  pond.start_throwing(vec2(40, 10))
+  expect pond.occupant(5) == :viewer
+}
+
+test "with every bank taken, a feeder makes way for the viewer and then comes back" {
+  var pond = Pond.new(1, 0)
+  for bank in shore.banks() { pond.set_feeder(bank, :stingy) }
+  pond.start_throwing(shore.offshore(4, 5))
+  pond.stop_throwing()
+  run_for(edit pond, 5)
+  expect pond.occupant(4) == :viewer and pond.lake.crowds[4].splashes == hand.handful
+  run_for(edit pond, 21)
+  expect pond.occupant(4) == :feeder(:stingy)
+}
+
+type Deed = set_feeder(Bank, Temper?) | press(i16, i16) | drag(i8, i8) | lift
+
+test "whatever the viewer does, every duck and pea is on the water" (deeds: [Deed; 10]) {
+  set_time_limit(5m)
+  var pond = Pond.new(1, 12)
+  for deed in deeds {
+    match deed {
+      :set_feeder(bank, temper) => pond.set_feeder(bank, temper)
+      :press(x, y) => pond.start_throwing(vec2(F32(x), F32(y)))
+      :drag(x, y) => pond.aim_at(vec2(F32(x), F32(y)))
+      :lift => pond.stop_throwing()
+    }
+
+    for _ in 0..8 { pond.step() }
+    expect pond.lake.ducks.all(bird => shore.inland(bird.at) < 0)
+    expect pond.lake.peas.floating.all(pea => shore.inland(pea.at) < 0)
+  }
 }

@@ -35,3 +35,9 @@ pub fn set_pace(chosen: Pace) { @pace = chosen }
 pub fn resize(window: Vec2) {
   if window != @framing.window { @framing.resize(window) }
 }
+
+// Nothing can fly while the ducks are paused, so a throw starts them again.
+pub fn throw_at(aim: Vec2) {
+  if @pace == :paused { @pace = :normal }
+  order(:start_throwing(aim))
+}

@@ -5,6 +5,7 @@ import graphics
 import shading { vec2 }
 import lake/clock { tick_seconds }
 import ./picture/scene
+import ./pointer
 import ./session
 import ./world
 
@@ -44,8 +45,7 @@ task play {
     last_frame = now
     if @has_gpu != true { continue }
 
-    orders = session.take_orders()
-    for order in orders { pond.obey(order) }
+    for order in session.take_orders() { pond.obey(order) }
 
     lead += min(seconds * session.pace.speed, most_ticks_per_frame * tick_seconds)
     while lead >= tick_seconds {
@@ -53,7 +53,7 @@ task play {
       lead -= tick_seconds
     }
 
-    if now >= next_report or not orders.is_empty() {
+    if now >= next_report {
       session.publish(pond.report())
       next_report = now + report_ms
     }
@@ -69,5 +69,9 @@ pub view Stage() {
     role="img"
     aria-label="A lake from above, where thousands of ducks crowd round the people who feed them."
     on.mount={@screen = element}
+    on.pointerdown={pointer.press(event)}
+    on.pointermove={pointer.move(event)}
+    on.pointerup={pointer.lift()}
+    on.pointercancel={pointer.lift()}
   ></canvas>
 }

@@ -1,5 +1,6 @@
 // The page's way in to the pond. This module is built as Wasm, which moves thousands of ducks
 // several times faster than JavaScript. The pond stays there, and the page gets snapshots of it.
+import shading { Vec2 }
 import lake/clock
 import lake/shore { Bank }
 import ./people/feeder { Temper }
@@ -20,7 +21,7 @@ pub const head_start_ticks = 7 * clock.ticks_per_second
 pub unique type World { pub readonly pond: Pond, wakes: Wakes, tally: Tally = Tally() }
 
 // Something that the viewer has asked for.
-pub type Order = set_feeder(Bank, Temper?)
+pub type Order = set_feeder(Bank, Temper?) | start_throwing(Vec2) | aim_at(Vec2) | stop_throwing
 
 // All that's needed to draw one frame. `time` is in seconds.
 pub data Snapshot {
@@ -43,6 +44,9 @@ export fn open() -> World {
 export fn World.obey(edit self, order: Order) {
   match order {
     :set_feeder(bank, temper) => @pond.set_feeder(bank, temper)
+    :start_throwing(aim) => @pond.start_throwing(aim)
+    :aim_at(aim) => @pond.aim_at(aim)
+    :stop_throwing => @pond.stop_throwing()
   }
 }
 

@@ -51,11 +51,11 @@ view Tag(seen: BankReport) {
   </div>
 }
 
-// A tag goes along the shore toward the nearest corner of the park, where it hides no water.
+// A tag goes along the shore, where it hides no water and keeps clear of the panels in the corners.
 fn side_for(bank: Bank) -> Side {
   at = shore.terrace(bank)
   if abs(at.x) < shore.radii.x * 0.6 {
-    if at.x < 0 { :left } else { :right }
+    if at.x < 0 { :right } else { :left }
   } else {
     if at.y < 0 { :above } else { :below }
   }

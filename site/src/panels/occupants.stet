@@ -8,6 +8,7 @@ pub table title(occupant: Occupant) -> Str {
   :feeder(:generous) => "Generous"
   :feeder(:stingy)   => "Stingy"
   :feeder(:erratic)  => "Erratic"
+  :viewer            => "You"
 }
 
 pub table habit(temper: Temper) -> Str {

@@ -8,6 +8,7 @@ pub table hex(occupant: Occupant) -> u32 {
   :feeder(:generous) => 0xffdc3d
   :feeder(:stingy)   => 0x6fd0ff
   :feeder(:erratic)  => 0xe382ff
+  :viewer            => 0xff6b57
 }
 
 pub fn tint(occupant: Occupant) -> Rgb { srgb(hex(occupant)) }
