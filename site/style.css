@@ -11,7 +11,7 @@ canvas { position: fixed; inset: 0; width: 100%; height: 100%; touch-action: non
 
 .glass {
   color: #f3f6ec;
-  background: rgb(10 28 28 / 0.8);
+  background: rgb(10 28 28 / 0.9);
   border: 1px solid rgb(255 255 255 / 0.12);
   border-radius: 12px;
   box-shadow: 0 4px 18px rgb(0 0 0 / 0.25);

@@ -4,7 +4,9 @@ import test_tabs { BrowserTab, TestColor, css, open_tab, wait }
 import lake/duck { Duck }
 import lake/shore { Bank }
 import ./looking { color_of, colors_around, draw, open_pond, play_for }
+import ./picture/plants
 import ./picture/terrace
+import ./picture/trees
 import ./pond { Pond }
 import ./report { BankReport }
 import ./world
@@ -18,11 +20,11 @@ fn mostly(places: [Vec2], passes: fn(Vec2) -> Bool) -> Bool {
 
 fn head_of(bird: Duck) -> Vec2 { bird.at + bird.heading * (bird.manner.size * 0.29) }
 
-test "the water, the ducks and the peas are each drawn where they are" {
+test "the water, the ducks, the peas and the plants are each drawn where they are" {
   set_time_limit(10m)
   tab = open_pond(sharpness: 1.6)
   draw(tab)
-  expect looking.is_grass(color_of(tab, shore.around(1.57, 6)))
+  expect colors_around(tab, shore.around(1.57, 6), 2, 12).count(looking.is_grass) >= 9
   expect colors_around(tab, shore.offshore(1, 6), 3, 12).count(looking.is_water) >= 9
 
   opening = world.open()
@@ -37,6 +39,18 @@ test "the water, the ducks and the peas are each drawn where they are" {
 
   peas = lake.peas.floating.filter(pea => 30 < lake.tick - pea.landed < 150)
   expect mostly(peas.map(pea => pea.at), at => looking.is_pea(color_of(tab, at)))
+
+  pads = plants.sow().filter(plant => plant.kind == :flowering_pad)
+  expect mostly(pads.map(pad => pad.at), at => color_of(tab, at).r > 180)
+  woods = trees.plant()
+  in_view = woods.filter(tree => tree.at.x.abs() < 125 and tree.at.y.abs() < 72)
+  alone =
+    in_view.filter(tree => woods.count(other => (other.at - tree.at).length() < other.radius) == 1)
+  in_blossom = alone.filter(tree => tree.color.r > tree.color.g).map(tree => color_of(tab, tree.at))
+  expect in_blossom.size >= 5 and in_blossom.all(color => color.r > color.g)
+
+  // A shader that draws a NaN says so in the console.
+  expect tab.browser_messages() == []
 }
 
 test "a crossing duck's wake is in the color of the feeder that it's bound for" {

@@ -38,12 +38,16 @@ task play {
 
   // `lead` is how many seconds the picture is ahead of the pond's last tick.
   var pond = world.open(), lead: F32 = 0
+  var greenery: scene.Greenery? = none
   var last_frame = await Window.next_frame(), next_report = 0.0
   loop {
     now = await Window.next_frame()
     seconds = min(F32(now - last_frame) / 1000, most_seconds_per_frame)
     last_frame = now
-    if @has_gpu != true { continue }
+    if @has_gpu != true {
+      greenery = none
+      continue
+    }
 
     for order in session.take_orders() { pond.obey(order) }
 
@@ -60,7 +64,10 @@ task play {
 
     graphics.resize_to_display(canvas, most_pixels: 3_000_000)
     session.resize(vec2(F32(canvas.client_width), F32(canvas.client_height)))
-    scene.draw(canvas, pond.snapshot(lead), session.framing)
+    if greenery is none { greenery = scene.Greenery() }
+    if greenery is some(grown) {
+      scene.draw(canvas, grown, pond.snapshot(lead), session.framing)
+    }
   }
 }
 

@@ -11,7 +11,7 @@ pub fn Brush.cover(self, outside: F32) -> F32 { saturate(0.5 - outside / (@pixel
 // How brightly the sun lights a dome, at an offset from its top that's 1 long at its rim.
 pub fn Brush.dome(self, offset: Vec2) -> F32 {
   height = sqrt(saturate(1 - offset.length_squared()))
-  0.55 + height * 0.45 - offset.dot(@shadow.normalize_or_zero()) * 0.32
+  max(0.55 + height * 0.45 - offset.dot(@shadow.normalize_or_zero()) * 0.32, 0.15)
 }
 
 // Roughly how far a point is outside an ellipse that's centered on the origin.

@@ -9,8 +9,8 @@ const bed: Rgb = srgb(0x8fae84)
 const sky: Rgb = srgb(0x8fc4de)
 const sand: Rgb = srgb(0xcdbb8e)
 const gravel: Rgb = srgb(0xd9c9a3)
-const lush_grass: Rgb = srgb(0x4a7f3c)
-const dry_grass: Rgb = srgb(0x8fae52)
+const lush_grass: Rgb = srgb(0x4c8448)
+const dry_grass: Rgb = srgb(0x86ab55)
 
 // The middle of the path is this many feet inland.
 pub const path_inland: F32 = 12

@@ -10,9 +10,18 @@ import ./ducks
 import ./framing { Framing }
 import ./ground
 import ./peas
+import ./plants
+import ./trees
 import ./wake
 
-pub fn draw(canvas: HTMLCanvasElement, seen: Snapshot, framing: Framing) {
+// What grows in the park. It never changes, so it's sent to the GPU just once.
+pub type Greenery { plants: gpu.Buffer<plants.Plant>, trees: gpu.Buffer<trees.Tree> }
+
+pub fn Greenery.new() -> Greenery {
+  Greenery { plants: gpu.Buffer.of(plants.sow()), trees: gpu.Buffer.of(trees.plant()) }
+}
+
+pub fn draw(canvas: HTMLCanvasElement, greenery: Greenery, seen: Snapshot, framing: Framing) {
   frame = Frame(canvas)
   camera = framing.camera()
   brush = Brush {
@@ -25,8 +34,10 @@ pub fn draw(canvas: HTMLCanvasElement, seen: Snapshot, framing: Framing) {
     pass.camera = camera
     pass.fill(pixel => ground.color_at(pixel.position_2d(), brush))
     draw_wakes(edit pass, seen.wakes, brush)
+    draw_plants(edit pass, greenery, brush)
     draw_peas(edit pass, seen.floating, brush)
     draw_ducks(edit pass, seen.ducks, brush)
+    draw_trees(edit pass, greenery, brush)
     draw_banks(edit pass, seen, brush)
     draw_peas(edit pass, seen.flying, brush)
   })
@@ -78,5 +89,29 @@ fn draw_banks(edit pass: RenderPass, seen: Snapshot, brush: Brush) {
     :premultiplied,
     one => one.quad(),
     (pixel, one) => one.color_at(pixel.position_2d(), brush),
+  )
+}
+
+fn draw_plants(edit pass: RenderPass, greenery: Greenery, brush: Brush) {
+  pass.draw_quads(
+    greenery.plants,
+    :premultiplied,
+    plant => plant.quad(),
+    (pixel, plant) => plant.color_at(pixel.position_2d(), brush),
+  )
+}
+
+fn draw_trees(edit pass: RenderPass, greenery: Greenery, brush: Brush) {
+  pass.draw_quads(
+    greenery.trees,
+    :premultiplied,
+    tree => tree.shadow_quad(brush),
+    (pixel, tree) => tree.shadow_at(pixel.position_2d(), brush),
+  )
+  pass.draw_quads(
+    greenery.trees,
+    :premultiplied,
+    tree => tree.quad(),
+    (pixel, tree) => tree.color_at(pixel.position_2d(), brush),
   )
 }
