@@ -44,3 +44,19 @@ canvas { position: fixed; inset: 0; width: 100%; height: 100%; touch-action: non
 .ledger { position: fixed; left: var(--edge); bottom: var(--edge); padding: 8px 12px; font-size: 0.78rem; line-height: 1.45; font-variant-numeric: tabular-nums; pointer-events: none; }
 .ledger p { margin: 0; color: #c9d8cf; }
 .ledger b { color: #fff; font-weight: 600; }
+
+.zoom { position: fixed; right: calc(var(--edge) - 8px); bottom: calc(var(--edge) + 42px); }
+
+@media (max-width: 900px), (max-height: 560px) {
+  :root { --edge: 6px; }
+  .title { padding: 6px 10px; }
+  .title h1 { font-size: 1rem; }
+  .title p, .ledger { font-size: 0.7rem; }
+  .tag { padding: 3px 6px; font-size: 0.6rem; border-radius: 8px; }
+  .ledger { padding: 4px 8px; }
+  .ledger p + p, .zoom { display: none; }
+}
+
+@media (max-width: 600px) {
+  .ledger { bottom: calc(var(--edge) + 56px); left: auto; right: var(--edge); }
+}

@@ -4,13 +4,14 @@ import widgets/tooltips { Tooltips }
 import ./panels/banks { BankButton }
 import ./panels/ledger { Ledger }
 import ./panels/toolbar { Toolbar }
+import ./pointer
 import ./session
 import ./stage { Stage }
 
 const config = site.Config { wasm: ["site/src/world"] }
 
 view Page() {
-  <main class="dark">
+  <main class="dark" on.wheel={pointer.wheel(event)}>
     <Stage/>
     <header class="title glass">
       <h1>"Fair Shares at the Pond"</h1>

@@ -174,3 +174,43 @@ test "holding the water throws peas there, and ducks set out for the viewer" {
   yours = tab.texts(css(".tag")).filter(text => text.starts_with("You "))
   expect yours.size == 1 and not yours[0].contains(" 0%")
 }
+
+// The middle of the button that lies over a bank's terrace.
+fn middle_of(tab: BrowserTab, bank: Bank) -> (F64, F64) {
+  box = tab.bounding_box("Who feeds at {shore.name(bank)}")
+  (box.x + box.width / 2.0, box.y + box.height / 2.0)
+}
+
+test "on a phone the park is turned, and the rings still start from the top" {
+  set_time_limit(10m)
+  tab = open_pond()
+  tab.resize(390, 780)
+  wait(200ms)
+  draw(tab)
+  (x, y) = middle_of(tab, 3)
+  expect y < 200.0 and looking.is_gold(tab.color_at(css("canvas"), x, y))
+  expect looking.is_pea(tab.color_at(css("canvas"), x + 6.0, y - 18.0))
+  expect looking.is_dark(tab.color_at(css("canvas"), x - 6.0, y - 18.0))
+  expect tab.bounding_boxes(css(".glass")).all(box => box.x >= 0.0 and box.x + box.width <= 390.0)
+}
+
+test "zooming and dragging move the picture and its buttons together" {
+  set_time_limit(10m)
+  tab = open_pond(sharpness: 0.5)
+  tab.click("Zoom in")
+  expect tab.bounding_box("Who feeds at Orchard").width == 144.0
+
+  // Two fingers drag the view, even from the water.
+  tab.finger_down(css("canvas"), 400.0, 200.0, finger: 1)
+  tab.finger_down(css("canvas"), 600.0, 200.0, finger: 2)
+  tab.finger_move(css("canvas"), 400.0, 480.0, finger: 1)
+  tab.finger_move(css("canvas"), 600.0, 480.0, finger: 2)
+  tab.finger_up(finger: 1)
+  tab.finger_up(finger: 2)
+  draw(tab)
+  (x, y) = middle_of(tab, 6)
+  expect y > 50.0 and looking.is_sky_blue(tab.color_at(css("canvas"), x, y))
+
+  tab.click("Show all")
+  expect tab.bounding_box("Who feeds at Orchard").width == 72.0
+}

@@ -79,3 +79,5 @@ pub fn is_stone(color: TestColor) -> Bool {
 pub fn is_dark(color: TestColor) -> Bool { max(color.r, max(color.g, color.b)) < 90 }
 
 pub fn is_coral(color: TestColor) -> Bool { color.r > color.g + 90 and color.r > color.b + 90 }
+
+pub fn is_sky_blue(color: TestColor) -> Bool { color.b > 190 and color.b > color.r + 80 }

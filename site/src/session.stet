@@ -41,3 +41,7 @@ pub fn throw_at(aim: Vec2) {
   if @pace == :paused { @pace = :normal }
   order(:start_throwing(aim))
 }
+
+pub fn drag_view(from: Vec2, to: Vec2, factor: F32) { @framing.drag(from, to, factor) }
+
+pub fn zoom_by(factor: F32) { drag_view(@framing.window / 2, @framing.window / 2, factor) }

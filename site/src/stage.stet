@@ -78,7 +78,7 @@ pub view Stage() {
     on.mount={@screen = element}
     on.pointerdown={pointer.press(event)}
     on.pointermove={pointer.move(event)}
-    on.pointerup={pointer.lift()}
-    on.pointercancel={pointer.lift()}
+    on.pointerup={pointer.lift(event)}
+    on.pointercancel={pointer.cancel(event)}
   ></canvas>
 }

@@ -5,6 +5,7 @@ import shading { abs, vec2 }
 import lake/shore { Bank }
 import widgets/menus
 import ../people/feeder { Temper }
+import ../picture/framing { Framing }
 import ../report { BankReport }
 import ../session
 import ./occupants { Dot }
@@ -44,7 +45,7 @@ pub view BankButton(seen: BankReport) {
 }
 
 view Tag(seen: BankReport) {
-  <div class="tag glass tag-{side_for(seen.bank).name}">
+  <div class="tag glass tag-{side_for(seen.bank, session.framing).name}">
     <strong><Dot occupant={seen.occupant}/>{occupants.title(seen.occupant)}</strong>
     <span class="food">"{seen.food}% of food"</span>
     <span class="ducks">"{seen.ducks}% of ducks"</span>
@@ -52,11 +53,12 @@ view Tag(seen: BankReport) {
 }
 
 // A tag goes along the shore, where it hides no water and keeps clear of the panels in the corners.
-fn side_for(bank: Bank) -> Side {
+fn side_for(bank: Bank, framing: Framing) -> Side {
   at = shore.terrace(bank)
-  if abs(at.x) < shore.radii.x * 0.6 {
-    if at.x < 0 { :right } else { :left }
+  way = framing.turn(if abs(at.x) < shore.radii.x * 0.6 { vec2(-at.x, 0) } else { vec2(0, at.y) })
+  if abs(way.x) > abs(way.y) {
+    if way.x < 0 { :left } else { :right }
   } else {
-    if at.y < 0 { :above } else { :below }
+    if way.y < 0 { :above } else { :below }
   }
 }

@@ -1,8 +1,17 @@
 // The buttons along the bottom of the window.
 import icons { Icon }
+import extra/zoomable/buttons
+import ../picture/framing { most_zoom }
 import ../session { Pace }
 
 pub view Toolbar() {
+  <div class="zoom">
+    <buttons.Buttons
+      can_zoom_in={session.framing.zoom < most_zoom}
+      can_zoom_out={session.framing.zoom > 1}
+      on.zoom={session.zoom_by(F32(value))}
+    />
+  </div>
   <div class="toolbar glass" role="group" aria-label="Controls">
     <PaceButton pace={:paused} label="Pause"><Icon name={icons.pause}/></PaceButton>
     <PaceButton pace={:normal} label="Play"><Icon name={icons.play}/></PaceButton>

@@ -1,22 +1,62 @@
 // Which part of the park the window shows. Places in the window are in CSS pixels.
-import shading { Camera2d, Vec2, vec2 }
+import shading { Camera2d, Vec2, clamp, vec2 }
 
 // The lake and its terraces fit in a rectangle of this many feet.
 const park: Vec2 = vec2(258, 152)
 
-pub type Framing { pub readonly window: Vec2 = vec2(1280, 800) }
+pub const most_zoom: F32 = 8
+
+// `center` is the place in the middle of the window. At a `zoom` of 1, the whole park is in view.
+pub type Framing {
+  pub readonly window: Vec2 = vec2(1280, 800),
+  pub readonly zoom: F32 = 1,
+  pub readonly center: Vec2 = Vec2.zero(),
+}
 
 pub fn Framing.new() -> Framing { Framing {} }
 
 pub fn Framing.resize(edit self, window: Vec2) { @window = window.max(vec2(1, 1)) }
 
-pub fn Framing.pixels_per_foot(self) -> F32 { min(@window.x / park.x, @window.y / park.y) }
+// A tall window shows the park turned a quarter clockwise, so that the lake fills it.
+pub fn Framing.is_turned(self) -> Bool { @window.y > @window.x }
 
-pub fn Framing.camera(self) -> Camera2d {
-  size = @window / @pixels_per_foot()
-  Camera2d { top_left: size * -0.5, size }
+// A direction in the park, as one in the window.
+pub fn Framing.turn(self, way: Vec2) -> Vec2 {
+  if @is_turned() { vec2(-way.y, way.x) } else { way }
 }
 
-pub fn Framing.to_window(self, place: Vec2) -> Vec2 { @window / 2 + place * @pixels_per_foot() }
+// A direction in the window, as one in the park.
+pub fn Framing.turn_back(self, way: Vec2) -> Vec2 {
+  if @is_turned() { vec2(way.y, -way.x) } else { way }
+}
 
-pub fn Framing.to_park(self, pixel: Vec2) -> Vec2 { (pixel - @window / 2) / @pixels_per_foot() }
+pub fn Framing.pixels_per_foot(self) -> F32 {
+  fits = @turn_back(@window).abs() / park
+  min(fits.x, fits.y) * @zoom
+}
+
+// The part of the park that's in view, before it's turned.
+pub fn Framing.camera(self) -> Camera2d {
+  size = @turn_back(@window).abs() / @pixels_per_foot()
+  Camera2d { top_left: @center - size / 2, size }
+}
+
+pub fn Framing.to_window(self, place: Vec2) -> Vec2 {
+  @window / 2 + @turn(place - @center) * @pixels_per_foot()
+}
+
+pub fn Framing.to_park(self, pixel: Vec2) -> Vec2 {
+  @center + @turn_back(pixel - @window / 2) / @pixels_per_foot()
+}
+
+// Zooms by a factor, and moves what was at one pixel to another, as far as the park's edges allow.
+pub fn Framing.drag(edit self, from: Vec2, to: Vec2, factor: F32) {
+  held = @to_park(from)
+  @zoom = clamp(@zoom * factor, 1, most_zoom)
+  @look_at(@center + held - @to_park(to))
+}
+
+pub fn Framing.look_at(edit self, place: Vec2) {
+  limit = park * ((1 - 1 / @zoom) / 2)
+  @center = place.max(-limit).min(limit)
+}

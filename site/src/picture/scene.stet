@@ -2,7 +2,7 @@
 import browser
 import gpu
 import graphics { Frame, RenderPass }
-import shading { black, vec2 }
+import shading { black, smoothstep, transparent, vec2 }
 
 import ../world { Snapshot }
 import ./brush { Brush }
@@ -22,25 +22,43 @@ pub fn Greenery.new() -> Greenery {
 }
 
 pub fn draw(canvas: HTMLCanvasElement, greenery: Greenery, seen: Snapshot, framing: Framing) {
-  frame = Frame(canvas)
+  var frame = Frame(canvas)
+  is_turned = framing.is_turned()
+  (width, height) = if is_turned {
+    (frame.height, frame.width)
+  } else {
+    (frame.width, frame.height)
+  }
+
   camera = framing.camera()
   brush = Brush {
     time: seen.time,
-    pixel: camera.size.y / F32(frame.height),
-    shadow: vec2(0.5, 0.6),
+    pixel: camera.size.y / F32(height),
+    up: framing.turn_back(vec2(0, -1)),
+    shadow: framing.turn_back(vec2(0.5, 0.6)),
   }
 
-  frame.render_to_screen(black, (edit pass) => {
+  park = frame.render_to_texture(width, height, transparent, (edit pass) => {
     pass.camera = camera
-    pass.fill(pixel => ground.color_at(pixel.position_2d(), brush))
-    draw_wakes(edit pass, seen.wakes, brush)
-    draw_plants(edit pass, greenery, brush)
-    draw_peas(edit pass, seen.floating, brush)
-    draw_ducks(edit pass, seen.ducks, brush)
-    draw_trees(edit pass, greenery, brush)
-    draw_banks(edit pass, seen, brush)
-    draw_peas(edit pass, seen.flying, brush)
+    draw_park(edit pass, greenery, seen, brush)
   })
+
+  // This turns the park for a tall window, and darkens the corners to keep the eye on the water.
+  frame.render_to_screen(black, (edit pass) => pass.fill(pixel => {
+    uv = if is_turned { vec2(pixel.uv.y, 1 - pixel.uv.x) } else { pixel.uv }
+    pixel.sample(park, uv).rgb() * (1.04 - smoothstep(0.4, 0.8, (uv - 0.5).length()) * 0.55)
+  }))
+}
+
+fn draw_park(edit pass: RenderPass, greenery: Greenery, seen: Snapshot, brush: Brush) {
+  pass.fill(pixel => ground.color_at(pixel.position_2d(), brush))
+  draw_wakes(edit pass, seen.wakes, brush)
+  draw_plants(edit pass, greenery, brush)
+  draw_peas(edit pass, seen.floating, brush)
+  draw_ducks(edit pass, seen.ducks, brush)
+  draw_trees(edit pass, greenery, brush)
+  draw_banks(edit pass, seen, brush)
+  draw_peas(edit pass, seen.flying, brush)
 }
 
 fn draw_ducks(edit pass: RenderPass, flock: [ducks.Sprite], brush: Brush) {

@@ -8,7 +8,7 @@ import shading {
 }
 import lake/shore { Bank, terrace_radius }
 import ../tally { Counts }
-import ./brush { Brush, paint }
+import ./brush { Brush, facing, paint }
 
 const stone: Rgb = srgb(0xcfc6b4)
 const slate: Rgb = srgb(0x12262b)
@@ -52,7 +52,7 @@ pub fn Sprite.paving_at(self, at: Vec2, brush: Brush) -> Rgba {
 }
 
 pub fn Sprite.rings_at(self, at: Vec2, brush: Brush) -> Rgba {
-  offset = at - @at
+  offset = facing(at - @at, brush.up.perpendicular())
   band = abs(offset.length() - (food_radius + duck_radius) / 2) - ring_width - 0.6
   var color = paint(transparent, slate, brush.cover(band))
   color = paint(color, food_color, brush.cover(arc(offset, food_radius, 1)) * 0.025)
