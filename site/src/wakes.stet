@@ -8,8 +8,8 @@ import lake/shore { Bank }
 pub const lasting_ticks = 3 * ticks_per_second
 const stretch_ticks = 20
 
-// Where a duck was at a tick.
-pub data Mark { at: Vec2, tick: Int }
+// Where a duck was at a tick, and which way it was moving.
+pub data Mark { at: Vec2, heading: Vec2, tick: Int }
 
 // A straight piece of the path of a duck that was bound for `bank`.
 pub data Stretch { from: Mark, to: Mark, bank: Bank }
@@ -22,7 +22,12 @@ pub fn Wakes.new(duck_count: Size) -> Wakes { Wakes { growing: List.filled(duck_
 // Call this after each of the lake's ticks.
 pub fn Wakes.follow(edit self, lake: Lake) {
   for k, bird in lake.ducks {
-    here = Mark { at: bird.at, tick: lake.tick }
+    here = Mark {
+      at: bird.at,
+      heading: bird.velocity.normalize() else bird.heading,
+      tick: lake.tick,
+    }
+
     if edit @growing[k] is some(stretch) {
       stretch.to = here
       if bird.is_crossing and lake.tick - stretch.from.tick < stretch_ticks { continue }

@@ -59,7 +59,7 @@ fn Feeder.is_distracted(edit self, tick: Int, edit rng: Rng) -> Bool {
   if @temper != :erratic { return false }
   if tick >= @mood_ends {
     @is_in_lull = not @is_in_lull
-    @mood_ends = tick + rng.between(10, 35) * ticks_per_second
+    @mood_ends = tick + rng.between(15, 40) * ticks_per_second
   }
 
   @is_in_lull

@@ -1,6 +1,7 @@
 // Ducks, seen from above. The meek ones are mallards, and the pushy ones are big white farm ducks.
 import shading {
-  Quad, Rgb, Rgba, Vec2, abs, direction, noise, saturate, sin, smoothstep, srgb, transparent, vec2,
+  Quad, Rgb, Rgba, Vec2, abs, direction, fract, noise, saturate, sin, smoothstep, srgb, transparent,
+  vec2,
 }
 import lake/clock
 import lake/duck { Duck }
@@ -36,6 +37,7 @@ const farm_duck = Plumage {
 }
 
 const speculum: Rgb = srgb(0x3a56d8)
+const foam: Rgb = srgb(0xcdeef7)
 const shadow: Rgb = srgb(0x031820)
 
 // `gulp` falls from 1 to 0 as a pea goes down.
@@ -57,7 +59,7 @@ pub fn Sprite.quad(self) -> Quad {
   Quad {
     center: @at,
     across: @heading * (@size * 0.8),
-    down: @heading.perpendicular() * (@size * 0.56),
+    down: @heading.perpendicular() * (@size * 0.6),
   }
 }
 
@@ -69,9 +71,17 @@ pub fn Sprite.color_at(self, at: Vec2, brush: Brush) -> Rgba {
   wag = sin(brush.time * 7 + @quirk * 70) * (0.02 + @gulp * 0.1)
 
   cast = body_outline(local - near.shadow.normalize_or_zero() * 0.12, 0)
-  var color = paint(transparent, shadow, smoothstep(0.12, -0.06, cast) * 0.5)
+  var color = paint(transparent, foam, @ripple(local, near))
+  color = paint(color, shadow, smoothstep(0.12, -0.06, cast) * 0.5)
   color = paint(color, @feathers(local, plumage, near), near.cover(body_outline(local, wag)))
   @paint_head(color, local, plumage, near)
+}
+
+// The ring that spreads from a duck as it bobs, which is only seen up close.
+fn Sprite.ripple(self, at: Vec2, brush: Brush) -> F32 {
+  spread = fract(brush.time * 0.7 + @quirk * 30)
+  ring = abs(ellipse(at, vec2(0.48, 0.28) + spread * 0.3))
+  brush.cover(ring - 0.006) * (1 - spread) * spread * smoothstep(0.1, 0.04, brush.pixel) * 0.7
 }
 
 // An egg that's drawn out into a tail.

@@ -1,5 +1,5 @@
 // The water, and the lawns and the path that go round it.
-import shading { Rgb, Vec2, abs, exp, noise, saturate, sin, smoothstep, srgb, vec2 }
+import shading { Rgb, Vec2, abs, exp, noise, sin, smoothstep, srgb, vec2 }
 import lake/shore
 import ./brush { Brush, mottle }
 
@@ -30,8 +30,10 @@ fn water(at: Vec2, out: F32, brush: Brush) -> Rgb {
   floor = bed * (0.55 + noise(at * 1.6 + ripple) * 0.3 + caustics(at + ripple, brush.time) * 0.7)
   body = deep.mix(shallow, exp(-depth * 0.085)).mix(floor, exp(-depth * 0.42) * 0.8)
 
+  wavelets = noise((at + ripple * 1.6) * vec2(0.5, 1.5) + vec2(brush.time * 0.2, 0))
+  crests = smoothstep(0.72, 0.76 + brush.pixel * 0.5, wavelets + ripple.y * 0.5) + ripple.x * 0.5
   clouds = mottle((at + ripple * 5) * vec2(0.016, 0.024) + vec2(brush.time * 0.007, 3))
-  sheen = smoothstep(0.45, 0.85, clouds) * 0.075 + saturate(ripple.y * 2 - 0.25) * 0.035
+  sheen = smoothstep(0.45, 0.85, clouds) * 0.075 + crests * 0.03
   lapping = smoothstep(0.75, 1, sin(out * 2.6 + brush.time * 1.3 + noise(at * 0.15) * 9))
   body + sky * (sheen + lapping * exp(-out * 0.8) * 0.35)
 }

@@ -71,11 +71,17 @@ fn draw_ducks(edit pass: RenderPass, flock: [ducks.Sprite], brush: Brush) {
 }
 
 fn draw_wakes(edit pass: RenderPass, stretches: [wake.Sprite], brush: Brush) {
-  pass.draw_quads(
-    gpu.Buffer.of(stretches),
+  (parts, camera) = (gpu.Buffer.of(stretches), pass.camera)
+  pass.draw(
+    :triangle_strip,
+    wake.corner_count,
+    stretches.size,
     :premultiplied,
-    part => part.quad(),
-    (pixel, part) => part.color_at(pixel.uv, brush),
+    (number, k) => {
+      point = (try parts.items().get(k)).corner(number)
+      (camera.project(point.at), point)
+    },
+    (_, point, k) => (try parts.items().get(k)).color_at(point, brush),
   )
 }
 
