@@ -45,6 +45,16 @@ canvas { position: fixed; inset: 0; width: 100%; height: 100%; touch-action: non
 .ledger p { margin: 0; color: #c9d8cf; }
 .ledger b { color: #fff; font-weight: 600; }
 
+.duck-card { position: fixed; top: var(--edge); right: var(--edge); width: 17rem; padding: 4px 12px 10px; font-size: 0.78rem; font-variant-numeric: tabular-nums; }
+.duck-card header { display: flex; align-items: center; justify-content: space-between; margin-right: -8px; }
+.duck-card h2 { margin: 0; font-size: 1rem; }
+.duck-card p { margin: 0; color: #c9d8cf; }
+.duck-card b, .duck-card .verdict { color: #fff; font-weight: 600; }
+.bar { display: grid; grid-template-columns: 5.2rem 1fr 4.4rem; align-items: center; gap: 4px; }
+.bar b { text-align: right; }
+.bar i { height: 7px; border-radius: 4px; background: #b4ee58; transition: width 0.25s; }
+.bar + .bar i { background: #8fc4de; }
+
 .zoom { position: fixed; right: calc(var(--edge) - 8px); bottom: calc(var(--edge) + 42px); }
 
 @media (max-width: 900px), (max-height: 560px) {

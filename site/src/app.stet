@@ -2,6 +2,7 @@
 import site
 import widgets/tooltips { Tooltips }
 import ./panels/banks { BankButton }
+import ./panels/duck_card { DuckCard }
 import ./panels/ledger { Ledger }
 import ./panels/toolbar { Toolbar }
 import ./pointer
@@ -24,6 +25,7 @@ view Page() {
     if session.figures is some(figures) {
       for bank in figures.banks { <BankButton seen={bank}/> }
       <Ledger seen={figures}/>
+      if figures.followed is some(duck) { <DuckCard duck={duck}/> }
     }
     <Toolbar/>
     <Tooltips/>

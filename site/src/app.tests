@@ -4,6 +4,7 @@ import test_tabs { BrowserTab, TestColor, css, open_tab, wait }
 import lake/duck { Duck }
 import lake/shore { Bank }
 import ./looking { color_of, colors_around, draw, open_pond, play_for }
+import ./picture/marker
 import ./picture/plants
 import ./picture/terrace
 import ./picture/trees
@@ -213,4 +214,34 @@ test "zooming and dragging move the picture and its buttons together" {
 
   tab.click("Show all")
   expect tab.bounding_box("Who feeds at Orchard").width == 72.0
+}
+
+test "a followed duck is ringed, and its card gives the sums behind its swim" {
+  set_time_limit(10m)
+  opening = world.open()
+  lake = opening.pond.lake
+  k = lake.duck_nearest(Vec2.zero()) else panic("there are no ducks")
+  move = lake.ducks[k].mind.reason else panic("the duck in the middle should be crossing")
+
+  tab = open_pond()
+  (x, y) = looking.pixel_of(lake.ducks[k].at)
+  tab.key_down("shift")
+  tab.point_at(css("canvas"), x, y)
+  tab.pointer_down()
+  tab.pointer_up()
+  tab.key_up("shift")
+  wait(500ms)
+  draw(tab)
+  expect looking.is_white(color_of(tab, lake.ducks[k].at + vec2(marker.radius, 0)))
+  expect tab.has_text(css(".duck-card"), "Bound for {shore.name(move.bank)}")
+  expect tab.texts(css(".bar b"))
+    == [move.gain, move.cost].map(crumbs => "{(F64(crumbs) / 1000.0).to_fixed(1)} peas")
+  expect tab.is_visible("The gain covers the swim, so off it goes.")
+
+  tab.click("Stop following")
+  wait(500ms)
+  expect tab.count(css(".duck-card")) == 0
+  tab.click("Follow a duck")
+  wait(500ms)
+  expect tab.count(css(".duck-card")) == 1
 }

@@ -1,5 +1,5 @@
 // What a mouse or fingers do on the picture. One press on the water throws peas. A drag that starts
-// on land moves the view, and a pinch or the wheel zooms it.
+// on land moves the view, and a pinch or the wheel zooms it. A press with Shift follows a duck.
 import shading { Vec2, vec2 }
 import extra/gestures { Motion }
 import lake/shore
@@ -11,7 +11,9 @@ var is_throwing = false
 pub fn press(event: PointerEvent) {
   @pointers.press(event)
   aim = place_of(event)
-  if @pointers.count() == 1 and event.button == 0 and shore.inland(aim) < 2 {
+  if event.shift {
+    session.order(:follow_duck_near(aim))
+  } else if @pointers.count() == 1 and event.button == 0 and shore.inland(aim) < 2 {
     @is_throwing = true
     session.throw_at(aim)
   } else {

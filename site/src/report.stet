@@ -2,6 +2,7 @@
 import lake/lake { Lake }
 import lake/shore { Bank }
 import ./pond { Occupant, Pond }
+import ./portrait { Portrait }
 import ./tally { Tally, percentages }
 
 // `food` and `ducks` are the bank's shares, in percent.
@@ -19,9 +20,10 @@ pub data Report {
   eaten: Int,
   pushy_ducks: Int,
   pushy_peas: Int,
+  followed: Portrait?,
 }
 
-pub fn Report.of(pond: Pond, tally: Tally) -> Report {
+pub fn Report.of(pond: Pond, tally: Tally, followed: Size? = none) -> Report {
   lake = pond.lake
   counts = tally.count(lake)
   (food, ducks) = (percentages(counts.peas), percentages(counts.ducks))
@@ -40,6 +42,7 @@ pub fn Report.of(pond: Pond, tally: Tally) -> Report {
     eaten: lake.peas.eaten(),
     pushy_ducks: pushy_percent(lake, _ => 1),
     pushy_peas: pushy_percent(lake, k => lake.peas.bellies[k]),
+    followed: followed.map(k => Portrait.of(lake, k)),
   }
 }
 

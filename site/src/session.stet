@@ -1,5 +1,5 @@
 // What the viewer has chosen, which the stage and the panels share.
-import shading { Vec2 }
+import shading { Vec2, vec2 }
 import ./picture/framing { Framing }
 import ./report { Report }
 import ./world { Order }
@@ -45,3 +45,14 @@ pub fn throw_at(aim: Vec2) {
 pub fn drag_view(from: Vec2, to: Vec2, factor: F32) { @framing.drag(from, to, factor) }
 
 pub fn zoom_by(factor: F32) { drag_view(@framing.window / 2, @framing.window / 2, factor) }
+
+// Keeps a moving duck in view. With the whole park showing, there's nowhere to glide to.
+pub fn glide_toward(place: Vec2, seconds: F32) {
+  if @framing.zoom > 1 { @framing.look_at(@framing.center.mix(place, seconds * 3)) }
+}
+
+// Follows a duck from somewhere near the middle of the view.
+pub fn follow_any_duck() {
+  offset = vec2(F32(Random.below(61) - 30), F32(Random.below(61) - 30)) / 100
+  order(:follow_duck_near(@framing.to_park(@framing.window * (offset + 0.5))))
+}

@@ -64,10 +64,10 @@ task play {
 
     graphics.resize_to_display(canvas, most_pixels: 3_000_000)
     session.resize(vec2(F32(canvas.client_width), F32(canvas.client_height)))
+    seen = pond.snapshot(lead)
+    if seen.marker is some(followed) { session.glide_toward(followed.at, seconds) }
     if greenery is none { greenery = scene.Greenery() }
-    if greenery is some(grown) {
-      scene.draw(canvas, grown, pond.snapshot(lead), session.framing)
-    }
+    if greenery is some(grown) { scene.draw(canvas, grown, seen, session.framing) }
   }
 }
 

@@ -5,6 +5,7 @@ import lake/clock
 import lake/shore { Bank }
 import ./people/feeder { Temper }
 import ./picture/ducks
+import ./picture/marker
 import ./picture/palette
 import ./picture/peas
 import ./picture/person
@@ -18,10 +19,21 @@ import ./wakes { Wakes }
 // The first picture is of a world that has run this long, so that it has peas and wakes in it.
 pub const head_start_ticks = 7 * clock.ticks_per_second
 
-pub unique type World { pub readonly pond: Pond, wakes: Wakes, tally: Tally = Tally() }
+pub unique type World {
+  pub readonly pond: Pond,
+  wakes: Wakes,
+  tally: Tally = Tally(),
+  followed: Size? = none,
+}
 
 // Something that the viewer has asked for.
-pub type Order = set_feeder(Bank, Temper?) | start_throwing(Vec2) | aim_at(Vec2) | stop_throwing
+pub type Order =
+  | set_feeder(Bank, Temper?)
+  | start_throwing(Vec2)
+  | aim_at(Vec2)
+  | stop_throwing
+  | follow_duck_near(Vec2)
+  | stop_following
 
 // All that's needed to draw one frame. `time` is in seconds.
 pub data Snapshot {
@@ -32,6 +44,7 @@ pub data Snapshot {
   flying: List<peas.Sprite>,
   terraces: List<terrace.Sprite>,
   people: List<person.Sprite>,
+  marker: marker.Sprite?,
 }
 
 export fn open() -> World {
@@ -47,10 +60,12 @@ export fn World.obey(edit self, order: Order) {
     :start_throwing(aim) => @pond.start_throwing(aim)
     :aim_at(aim) => @pond.aim_at(aim)
     :stop_throwing => @pond.stop_throwing()
+    :follow_duck_near(at) => @followed = @pond.lake.duck_nearest(at)
+    :stop_following => @followed = none
   }
 }
 
-export fn World.report(self) -> Report { Report.of(@pond, @tally) }
+export fn World.report(self) -> Report { Report.of(@pond, @tally, @followed) }
 
 export fn World.step(edit self) {
   @pond.step()
@@ -71,6 +86,7 @@ export fn World.snapshot(self, lead: F32) -> Snapshot {
     ducks: lake.ducks.map(bird => ducks.Sprite.of(bird, tick, lead)),
     flying: @pond.flying.map(pea => peas.Sprite.flying(pea, tick, lead)),
     terraces: shore.banks().map(bank => terrace.Sprite.of(bank, counts, occupied.has(bank))),
+    marker: @followed.map(k => marker.Sprite.of(lake, k, lead)),
     people: occupied.map(
       bank => person.Sprite.of(bank, @pond.swings[bank], tints[bank], tick, lead)
     ),

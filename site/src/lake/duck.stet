@@ -5,7 +5,7 @@ import math { tau }
 import random { Rng }
 import shading { Vec2, direction, sin, smoothstep }
 import ./clock { tick_seconds }
-import ./mind { Clout, Mind }
+import ./mind { Clout, Mind, Prospect }
 import ./shore { Bank }
 
 // These speeds are in feet a second.
@@ -24,7 +24,8 @@ pub table Manner | clout: Clout | size: F32 | reach: F32 | gulp_ticks: Int {
 pub data Patch { center: Vec2, radius: F32, is_fed: Bool }
 
 // `quirk` is a number from 0 to 1 that sets this duck apart in its looks and its timing. `lure` is
-// the way to the nearest pea that it can see, and `ate` is the tick of its last catch.
+// the way to the nearest pea that it can see, and `ate` is the tick of its last catch. `passed_up`
+// is the last move that it decided against at this bank, which is only kept to show the viewer.
 pub data Duck {
   manner: Manner,
   quirk: F32,
@@ -35,6 +36,7 @@ pub data Duck {
   lure: Vec2? = none,
   is_crossing: Bool = false,
   ate: Int = -1000,
+  passed_up: Prospect? = none,
 }
 
 // A duck with no `home` is a stray, and belongs to the nearest bank until it finds a better one.

@@ -90,6 +90,10 @@ pub fn Lake.step(edit self) {
   @swim(cells)
 }
 
+pub fn Lake.duck_nearest(self, at: Vec2) -> Size? {
+  List.filled_by(@ducks.size, k => k).min_by(k => (@ducks[k].at - at).length())
+}
+
 // ## Eating
 
 fn Lake.share_out_peas(edit self, cells: Cells) {
@@ -139,9 +143,11 @@ fn Lake.reconsider(edit self, k: Size) {
   (home, watched) = (bird.mind.bank, bird.mind.watching)
   bird.mind.end_look(not bird.is_crossing, next)
   if bird.mind.consider(watched, @crowds[watched].clout, swim) {
-    bird.is_crossing = true
+    (bird.is_crossing, bird.passed_up) = (true, none)
     @crowds[home].leave(bird.mind.clout)
     @crowds[watched].join(bird.mind.clout)
+  } else if watched != home and not bird.is_crossing {
+    bird.passed_up = bird.mind.weigh(watched, @crowds[watched].clout, swim)
   }
 }
 

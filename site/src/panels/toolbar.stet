@@ -13,6 +13,13 @@ pub view Toolbar() {
     />
   </div>
   <div class="toolbar glass" role="group" aria-label="Controls">
+    <button
+      class="ghost"
+      data-tip="Or hold Shift and click one"
+      on.click={session.follow_any_duck()}
+    >
+      <Icon name={icons.binoculars}/>"Follow a duck"
+    </button>
     <PaceButton pace={:paused} label="Pause"><Icon name={icons.pause}/></PaceButton>
     <PaceButton pace={:normal} label="Play"><Icon name={icons.play}/></PaceButton>
     <PaceButton pace={:fast} label="Fast forward"><Icon name={icons.fast_forward}/></PaceButton>

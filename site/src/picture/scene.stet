@@ -9,6 +9,7 @@ import ./brush { Brush }
 import ./ducks
 import ./framing { Framing }
 import ./ground
+import ./marker
 import ./peas
 import ./plants
 import ./trees
@@ -59,6 +60,7 @@ fn draw_park(edit pass: RenderPass, greenery: Greenery, seen: Snapshot, brush: B
   draw_trees(edit pass, greenery, brush)
   draw_banks(edit pass, seen, brush)
   draw_peas(edit pass, seen.flying, brush)
+  if seen.marker is some(followed) { draw_marker(edit pass, followed, brush) }
 }
 
 fn draw_ducks(edit pass: RenderPass, flock: [ducks.Sprite], brush: Brush) {
@@ -137,5 +139,14 @@ fn draw_trees(edit pass: RenderPass, greenery: Greenery, brush: Brush) {
     :premultiplied,
     tree => tree.quad(),
     (pixel, tree) => tree.color_at(pixel.position_2d(), brush),
+  )
+}
+
+fn draw_marker(edit pass: RenderPass, followed: marker.Sprite, brush: Brush) {
+  pass.draw_quads(
+    gpu.Buffer.of([followed]),
+    :premultiplied,
+    ring => ring.quad(),
+    (pixel, ring) => ring.color_at(pixel.position_2d(), brush),
   )
 }

@@ -1,0 +1,55 @@
+// One duck's figures, for a viewer who is following it. Food is in peas, and not the mind's crumbs.
+import lake/lake { Lake }
+import lake/mind { Prospect, crumbs_per_pea, look_seconds }
+import lake/shore { Bank }
+
+// `too_soon` is for a move that's worth the swim, to a duck that's still trying out its bank.
+pub type Verdict = going | too_soon | not_worth_it
+
+// The move that the duck is making, or else the last that it weighed. `expected` is peas a minute.
+pub data Thought { bank: Bank, expected: F64, gain: F64, cost: F64, verdict: Verdict }
+
+// `luck` is peas a minute.
+pub data Portrait {
+  number: Int,
+  is_pushy: Bool,
+  bank: Bank,
+  is_crossing: Bool,
+  eaten: Int,
+  luck: F64,
+  thought: Thought?,
+}
+
+pub fn Portrait.of(lake: Lake, k: Size) -> Portrait {
+  bird = lake.ducks[k]
+  weighed = if bird.is_crossing { bird.mind.reason } else { bird.passed_up }
+  Portrait {
+    number: k + 1,
+    is_pushy: bird.manner == :pushy,
+    bank: bird.mind.bank,
+    is_crossing: bird.is_crossing,
+    eaten: lake.peas.bellies[k],
+    luck: per_minute(bird.mind.luck),
+    thought: weighed.map(move => Thought.of(move, bird.is_crossing)),
+  }
+}
+
+fn Thought.of(move: Prospect, is_going: Bool) -> Thought {
+  Thought {
+    bank: move.bank,
+    expected: per_minute(move.expected),
+    gain: peas(move.gain),
+    cost: peas(move.cost),
+    verdict: if is_going {
+      :going
+    } else if move.gain >= move.cost {
+      :too_soon
+    } else {
+      :not_worth_it
+    },
+  }
+}
+
+fn peas(crumbs: Int) -> F64 { F64(crumbs) / F64(crumbs_per_pea) }
+
+fn per_minute(crumbs_per_look: Int) -> F64 { peas(crumbs_per_look) * 60.0 / F64(look_seconds) }
