@@ -28,8 +28,8 @@ canvas { position: fixed; inset: 0; width: 100%; height: 100%; touch-action: non
 .dot { display: inline-block; flex: none; width: 0.7em; height: 0.7em; border-radius: 50%; }
 
 .bank { position: fixed; aspect-ratio: 1; translate: -50% -50%; border-radius: 50%; }
-.terrace { display: grid; place-items: center; width: 100%; height: 100%; min-height: 0; padding: 0; border-radius: 50%; color: #5a5446; cursor: pointer; }
-.terrace svg { width: clamp(16px, 2vmax, 30px); height: auto; }
+.terrace { display: grid; place-items: center; width: 100%; height: 100%; min-height: 0; padding: 0; border-radius: 50%; color: #fff; cursor: pointer; }
+.terrace svg { box-sizing: content-box; width: clamp(14px, 1.4vmax, 22px); height: auto; padding: 0.6vmax; border-radius: 50%; background: rgb(10 28 28 / 0.6); }
 .terrace:hover, .terrace[aria-expanded="true"] { background: none; box-shadow: 0 0 0 3px rgb(255 255 255 / 0.75); }
 
 .tag { position: absolute; pointer-events: none; display: grid; padding: 5px 10px 6px; font-size: 0.78rem; line-height: 1.3; white-space: nowrap; font-variant-numeric: tabular-nums; }

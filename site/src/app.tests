@@ -245,3 +245,17 @@ test "a followed duck is ringed, and its card gives the sums behind its swim" {
   wait(500ms)
   expect tab.count(css(".duck-card")) == 1
 }
+
+test "fast forward brings the night, when only the banks with feeders are lit" {
+  set_time_limit(15m)
+  tab = open_pond(sharpness: 0.5)
+  tab.set_frame_rate(20)
+  tab.click("Fast forward")
+  wait(27s)
+  tab.click("Pause")
+  tab.set_frame_rate(10)
+  draw(tab)
+  expect color_of(tab, shore.terrace(4)).r < 120
+  expect color_of(tab, shore.terrace(3)).r > 220
+  expect looking.is_pea(on_ring(tab, 3, terrace.food_radius, 0.1))
+}

@@ -4,6 +4,7 @@ import shading { Vec2 }
 import lake/clock
 import lake/shore { Bank }
 import ./people/feeder { Temper }
+import ./picture/daylight
 import ./picture/ducks
 import ./picture/marker
 import ./picture/palette
@@ -18,6 +19,9 @@ import ./wakes { Wakes }
 
 // The first picture is of a world that has run this long, so that it has peas and wakes in it.
 pub const head_start_ticks = 7 * clock.ticks_per_second
+
+// The shaders' clock starts over after this long, before an F32 gets too coarse for it.
+const calendar_ticks = 15 * daylight.day_seconds * clock.ticks_per_second
 
 pub unique type World {
   pub readonly pond: Pond,
@@ -80,7 +84,7 @@ export fn World.snapshot(self, lead: F32) -> Snapshot {
   counts = @tally.count(lake)
   occupied = shore.banks().filter(bank => @pond.occupant(bank) != :nobody)
   Snapshot {
-    time: clock.seconds(tick) + lead,
+    time: clock.seconds(tick % calendar_ticks) + lead,
     wakes: @wakes.stretches().map(part => wake.Sprite.of(part, tints[part.bank], tick, lead)),
     floating: lake.peas.floating.map(pea => peas.Sprite.floating(pea, tick, lead)),
     ducks: lake.ducks.map(bird => ducks.Sprite.of(bird, tick, lead)),

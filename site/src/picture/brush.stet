@@ -2,8 +2,9 @@
 import shading { Rgb, Rgba, Vec2, noise, saturate, sqrt, vec2 }
 
 // `time` is in seconds, `pixel` is the width of one in feet, `up` points to the top of the window,
-// and `shadow` is where the shadow of something a foot high falls.
-pub data Brush { time: F32, pixel: F32, up: Vec2, shadow: Vec2 }
+// and `shadow` is where the shadow of something a foot high falls. Whatever should glow at night is
+// multiplied by `luminous`.
+pub data Brush { time: F32, pixel: F32, up: Vec2, shadow: Vec2, luminous: Rgb }
 
 // How much of a pixel a shape covers, if the pixel's center is `outside` feet beyond its edge.
 pub fn Brush.cover(self, outside: F32) -> F32 { saturate(0.5 - outside / (@pixel * 1.2)) }

@@ -1,7 +1,7 @@
 // Ducks, seen from above. The meek ones are mallards, and the pushy ones are big white farm ducks.
 import shading {
   Quad, Rgb, Rgba, Vec2, abs, direction, fract, noise, saturate, sin, smoothstep, srgb, transparent,
-  vec2,
+  vec2, white,
 }
 import lake/clock
 import lake/duck { Duck }
@@ -74,7 +74,10 @@ pub fn Sprite.color_at(self, at: Vec2, brush: Brush) -> Rgba {
   var color = paint(transparent, foam, @ripple(local, near))
   color = paint(color, shadow, smoothstep(0.12, -0.06, cast) * 0.5)
   color = paint(color, @feathers(local, plumage, near), near.cover(body_outline(local, wag)))
-  @paint_head(color, local, plumage, near)
+  color = @paint_head(color, local, plumage, near)
+
+  // Ducks catch a little more of the moon than they should, so that they can be seen at night.
+  (color.rgb() * white.mix(brush.luminous, 0.4)).with_alpha(color.a)
 }
 
 // The ring that spreads from a duck as it bobs, which is only seen up close.

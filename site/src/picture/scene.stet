@@ -6,6 +6,7 @@ import shading { black, smoothstep, transparent, vec2 }
 
 import ../world { Snapshot }
 import ./brush { Brush }
+import ./daylight { Daylight }
 import ./ducks
 import ./framing { Framing }
 import ./ground
@@ -32,16 +33,20 @@ pub fn draw(canvas: HTMLCanvasElement, greenery: Greenery, seen: Snapshot, frami
   }
 
   camera = framing.camera()
+  light = daylight.at_time(seen.time)
   brush = Brush {
     time: seen.time,
     pixel: camera.size.y / F32(height),
     up: framing.turn_back(vec2(0, -1)),
-    shadow: framing.turn_back(vec2(0.5, 0.6)),
+    shadow: framing.turn_back(light.shadow),
+    luminous: light.luminous(),
   }
 
   park = frame.render_to_texture(width, height, transparent, (edit pass) => {
     pass.camera = camera
     draw_park(edit pass, greenery, seen, brush)
+    draw_light(edit pass, greenery, seen, light)
+    draw_overlays(edit pass, seen, brush)
   })
 
   // This turns the park for a tall window, and darkens the corners to keep the eye on the water.
@@ -60,6 +65,28 @@ fn draw_park(edit pass: RenderPass, greenery: Greenery, seen: Snapshot, brush: B
   draw_trees(edit pass, greenery, brush)
   draw_banks(edit pass, seen, brush)
   draw_peas(edit pass, seen.flying, brush)
+}
+
+fn draw_light(edit pass: RenderPass, greenery: Greenery, seen: Snapshot, light: Daylight) {
+  (lamps, time) = (seen.people.map(one => one.at), seen.time)
+  pass.fill_with_alpha(:multiply, pixel => light.falling_on(pixel.position_2d(), lamps).opaque())
+  if light.night == 0 { return }
+  pass.draw_quads(
+    greenery.trees,
+    :add,
+    tree => daylight.firefly_quad(tree, time),
+    (pixel, tree) => light.firefly_at(tree, pixel.uv, time),
+  )
+}
+
+// These are for the viewer and aren't part of the park, so they look the same at any hour.
+fn draw_overlays(edit pass: RenderPass, seen: Snapshot, brush: Brush) {
+  pass.draw_quads(
+    gpu.Buffer.of(seen.terraces),
+    :premultiplied,
+    bank => bank.quad(),
+    (pixel, bank) => bank.rings_at(pixel.position_2d(), brush),
+  )
   if seen.marker is some(followed) { draw_marker(edit pass, followed, brush) }
 }
 
@@ -97,19 +124,13 @@ fn draw_peas(edit pass: RenderPass, handfuls: [peas.Sprite], brush: Brush) {
 }
 
 fn draw_banks(edit pass: RenderPass, seen: Snapshot, brush: Brush) {
-  terraces = gpu.Buffer.of(seen.terraces)
   pass.draw_quads(
-    terraces,
+    gpu.Buffer.of(seen.terraces),
     :premultiplied,
     bank => bank.quad(),
     (pixel, bank) => bank.paving_at(pixel.position_2d(), brush),
   )
-  pass.draw_quads(
-    terraces,
-    :premultiplied,
-    bank => bank.quad(),
-    (pixel, bank) => bank.rings_at(pixel.position_2d(), brush),
-  )
+
   pass.draw_quads(
     gpu.Buffer.of(seen.people),
     :premultiplied,

@@ -49,9 +49,8 @@ pub fn Sprite.color_at(self, point: Point, brush: Brush) -> Rgba {
   waves = ridge(aside - spread(age), 0.08 + age * 0.09, brush) * barbs * left.powi(3) * 0.3
   streak =
     ridge(aside, 0.1 + age * 0.03, brush) * bubbles * left * left * smoothstep(0, 0.15, age) * 0.62
-  (@tint * streak + @tint.mix(white, 0.15 + closeness * 0.3) * waves).with_alpha(
-    saturate(streak + waves)
-  )
+  color = @tint * streak + @tint.mix(white, 0.15 + closeness * 0.3) * waves
+  (color * brush.luminous).with_alpha(saturate(streak + waves))
 }
 
 // A soft line, which gets fainter and not thinner once it's narrower than a pixel.
