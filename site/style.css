@@ -34,6 +34,9 @@ canvas { position: fixed; inset: 0; width: 100%; height: 100%; touch-action: non
 
 .tag { position: absolute; pointer-events: none; display: grid; padding: 5px 10px 6px; font-size: 0.78rem; line-height: 1.3; white-space: nowrap; font-variant-numeric: tabular-nums; }
 .tag strong { display: flex; align-items: center; gap: 0.45em; font-size: 1.1em; }
+.tag small { font-size: 0.85em; color: #a9bdb2; }
+.trend { width: 100%; height: 20px; margin-top: 4px; overflow: visible; contain: size; }
+.trend polyline { fill: none; stroke: currentColor; stroke-width: 1.5; stroke-linejoin: round; vector-effect: non-scaling-stroke; }
 .food { color: #b4ee58; }
 .ducks { color: #fff6e6; }
 .tag-left { right: calc(100% + 6px); top: 50%; translate: 0 -50%; }
@@ -64,7 +67,7 @@ canvas { position: fixed; inset: 0; width: 100%; height: 100%; touch-action: non
   .title p, .ledger { font-size: 0.7rem; }
   .tag { padding: 3px 6px; font-size: 0.6rem; border-radius: 8px; }
   .ledger { padding: 4px 8px; }
-  .ledger p + p, .zoom { display: none; }
+  .ledger p + p, .zoom, .trend { display: none; }
 }
 
 @media (max-width: 600px) {

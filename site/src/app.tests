@@ -125,7 +125,7 @@ test "a browser with no GPU is told so" {
 }
 
 fn tag_text(title: Str, seen: BankReport) -> Text {
-  "{title} {seen.food}% of food {seen.ducks}% of ducks"
+  "{shore.name(seen.bank)} {title} {seen.food}% of food {seen.ducks}% of ducks"
 }
 
 test "the tags and the ledger give the pond's figures" {
@@ -133,8 +133,10 @@ test "the tags and the ledger give the pond's figures" {
   tab = open_pond()
   opening = world.open()
   (banks, lake) = (opening.report().banks, opening.pond.lake)
-  expect tab.texts(css(".tag")).filter(text => not text.starts_with("Nobody"))
+  expect tab.texts(css(".tag")).filter(text => not text.contains("Nobody"))
     == [tag_text("Erratic", banks[0]), tag_text("Generous", banks[3]), tag_text("Stingy", banks[6])]
+
+  expect tab.count(css(".trend .food")) == tab.count(css(".tag"))
 
   (thrown, eaten) = (lake.peas.thrown.with_commas(), lake.peas.eaten().with_commas())
   floating = lake.peas.floating.size.with_commas()
@@ -172,7 +174,7 @@ test "holding the water throws peas there, and ducks set out for the viewer" {
   draw(tab)
   expect looking.is_coral(color_of(tab, shore.terrace(2)))
   expect colors_around(tab, aim, 4, 20).count(looking.is_pea) > 5
-  yours = tab.texts(css(".tag")).filter(text => text.starts_with("You "))
+  yours = tab.texts(css(".tag")).filter(text => text.starts_with("Mill Steps You "))
   expect yours.size == 1 and not yours[0].contains(" 0%")
 }
 
@@ -258,4 +260,25 @@ test "fast forward brings the night, when only the banks with feeders are lit" {
   expect color_of(tab, shore.terrace(4)).r < 120
   expect color_of(tab, shore.terrace(3)).r > 220
   expect looking.is_pea(on_ring(tab, 3, terrace.food_radius, 0.1))
+}
+
+test "with a feeder on every bank, no panel covers another or leaves the window" {
+  set_time_limit(5m)
+  tab = open_pond()
+  for bank in shore.banks() {
+    tab.click("Who feeds at {shore.name(bank)}")
+    tab.click(css("[role=menuitemradio] span", text: "Generous"))
+  }
+
+  for (width, height) in [(1920, 950), (1366, 650), (1280, 800), (1024, 768), (390, 780)] {
+    tab.resize(width, height)
+    wait(500ms)
+    boxes = tab.bounding_boxes(css(".glass"))
+    expect boxes.size == 11
+    for box in boxes {
+      expect boxes.count(other => other.overlaps(box)) == 1
+      expect box.x >= 0.0 and box.x + box.width <= F64(width)
+      expect box.y >= 0.0 and box.y + box.height <= F64(height)
+    }
+  }
 }

@@ -5,8 +5,16 @@ import ./pond { Occupant, Pond }
 import ./portrait { Portrait }
 import ./tally { Tally, percentages }
 
-// `food` and `ducks` are the bank's shares, in percent.
-pub data BankReport { key bank: Bank, occupant: Occupant, food: Int, ducks: Int }
+// `food` and `ducks` are the bank's shares, in percent, and the histories are how those have gone
+// over the last minute and a half.
+pub data BankReport {
+  key bank: Bank,
+  occupant: Occupant,
+  food: Int,
+  ducks: Int,
+  food_history: List<Int>,
+  duck_history: List<Int>,
+}
 
 // `pushy_ducks` and `pushy_peas` are the pushy ducks' percentages of the flock and of all that it
 // has eaten.
@@ -25,14 +33,15 @@ pub data Report {
 
 pub fn Report.of(pond: Pond, tally: Tally, followed: Size? = none) -> Report {
   lake = pond.lake
-  counts = tally.count(lake)
-  (food, ducks) = (percentages(counts.peas), percentages(counts.ducks))
+  shares = tally.count(lake).shares()
   Report {
     banks: shore.banks().map(bank => BankReport {
       bank,
       occupant: pond.occupant(bank),
-      food: food[bank],
-      ducks: ducks[bank],
+      food: shares.food[bank],
+      ducks: shares.ducks[bank],
+      food_history: tally.history.map(past => past.food[bank]),
+      duck_history: tally.history.map(past => past.ducks[bank]),
     }),
     ducks: lake.ducks.size,
     crossing: lake.ducks.count(bird => bird.is_crossing),

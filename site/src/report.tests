@@ -1,10 +1,30 @@
 test "the report gives each bank's shares, and the pushy ducks'" {
   var pond = Pond.new(1, 0, gathered: [(2, 30), (5, 10)])
   pond.set_feeder(5, :stingy)
-  for _ in 0..150 { pond.step() }
-  seen = Report.of(pond, Tally.new())
-  expect seen.banks[2] == BankReport { bank: 2, occupant: :nobody, food: 0, ducks: 75 }
-  expect seen.banks[5] == BankReport { bank: 5, occupant: :feeder(:stingy), food: 100, ducks: 25 }
+  var tally = Tally.new()
+  for _ in 0..150 {
+    pond.step()
+    tally.follow(pond.lake)
+  }
+
+  seen = Report.of(pond, tally)
+  expect seen.banks[2] == BankReport {
+    bank: 2,
+    occupant: :nobody,
+    food: 0,
+    ducks: 75,
+    food_history: [0, 0],
+    duck_history: [75, 75],
+  }
+
+  expect seen.banks[5] == BankReport {
+    bank: 5,
+    occupant: :feeder(:stingy),
+    food: 100,
+    ducks: 25,
+    food_history: [100, 100],
+    duck_history: [25, 25],
+  }
 
   // Every eighth duck is pushy, and only the last of those is at the bank that has food.
   expect seen.pushy_ducks == 12

@@ -7,12 +7,25 @@ import lake/shore { bank_count }
 // A bank's share of the food is its share of the peas that landed in this many seconds.
 pub const food_seconds = 15
 
+pub const history_size = 46
+
 // The peas that have lately landed from each bank, and its ducks, with or without those that are
 // still on their way.
 pub data Counts { peas: List<Size>, ducks: List<Size>, arrived: List<Size> }
 
-// `totals` has each bank's running total of peas at each of the last few seconds, oldest first.
-pub type Tally { totals: List<List<Size>> = [List.filled(bank_count, 0)] }
+// Each bank's percentage of the food and of the ducks.
+pub data Shares { food: List<Int>, ducks: List<Int> }
+
+pub fn Counts.shares(self) -> Shares {
+  Shares { food: percentages(@peas), ducks: percentages(@ducks) }
+}
+
+// `totals` has each bank's running total of peas at each of the last few seconds, oldest first, and
+// `history` has the shares at every other second.
+pub type Tally {
+  totals: List<List<Size>> = [List.filled(bank_count, 0)],
+  pub readonly history: List<Shares> = [],
+}
 
 pub fn Tally.new() -> Tally { Tally {} }
 
@@ -21,6 +34,10 @@ pub fn Tally.follow(edit self, lake: Lake) {
   if lake.tick % ticks_per_second != 0 { return }
   @totals.push(lake.crowds.map(crowd => crowd.splashes))
   if @totals.size > food_seconds + 1 { _ = @totals.remove(0) }
+
+  if lake.tick % (2 * ticks_per_second) != 0 { return }
+  @history.push(@count(lake).shares())
+  if @history.size > history_size { _ = @history.remove(0) }
 }
 
 pub fn Tally.count(self, lake: Lake) -> Counts {

@@ -1,0 +1,24 @@
+// A small chart of how a bank's share of the ducks has been chasing its share of the food.
+import ../tally { history_size }
+
+pub view Trend(food: [Int], ducks: [Int]) {
+  // Both lines have one scale, which starts at 0 and never blows a few percent up to look large.
+  top = max(30, max(food.max() else 0, ducks.max() else 0))
+
+  <svg
+    class="trend"
+    viewBox="0 0 {history_size - 1} {top}"
+    preserveAspectRatio="none"
+    aria-hidden="true"
+  >
+    <polyline class="ducks" points={points(ducks, top)}/>
+    <polyline class="food" points={points(food, top)}/>
+  </svg>
+}
+
+// The newest share is at the right edge, however few there are.
+fn points(shares: [Int], top: Int) -> Text {
+  List.filled_by(shares.size, k => "{history_size - shares.size + k},{top - shares[k]}").join(" ")
+}
+
+expect points([0, 10, 30], 30) == "43,30 44,20 45,0"
