@@ -58,6 +58,10 @@ canvas { position: fixed; inset: 0; width: 100%; height: 100%; touch-action: non
 .bar i { height: 7px; border-radius: 4px; background: #b4ee58; transition: width 0.25s; }
 .bar + .bar i { background: #8fc4de; }
 
+.help { width: min(44rem, calc(100vw - 2rem)); max-width: none; font-size: 0.92rem; }
+.help h2 { font-family: var(--font-heading); font-size: 1.4rem; outline: none; }
+.help p, .help dl { margin: 0.7em 0; color: inherit; }
+
 .zoom { position: fixed; right: calc(var(--edge) - 8px); bottom: calc(var(--edge) + 42px); }
 
 @media (max-width: 900px), (max-height: 560px) {

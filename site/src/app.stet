@@ -1,8 +1,11 @@
 // The page: the picture of the pond, and the panels that lie over it.
 import site
 import widgets/tooltips { Tooltips }
+import ./keys
 import ./panels/banks { BankButton }
 import ./panels/duck_card { DuckCard }
+
+import ./panels/help { Help }
 import ./panels/ledger { Ledger }
 import ./panels/toolbar { Toolbar }
 import ./pointer
@@ -12,7 +15,11 @@ import ./stage { Stage }
 const config = site.Config { wasm: ["site/src/world"] }
 
 view Page() {
-  <main class="dark" on.wheel={pointer.wheel(event)}>
+  <main
+    class="dark"
+    on.keydown={keys.press(event)}
+    on.wheel={if not session.is_help_open { pointer.wheel(event) }}
+  >
     <Stage/>
     <header class="title glass">
       <h1>"Fair Shares at the Pond"</h1>
@@ -28,6 +35,7 @@ view Page() {
       if figures.followed is some(duck) { <DuckCard duck={duck}/> }
     }
     <Toolbar/>
+    if session.is_help_open { <Help/> }
     <Tooltips/>
   </main>
 }

@@ -282,3 +282,19 @@ test "with a feeder on every bank, no panel covers another or leaves the window"
     }
   }
 }
+
+test "the keys throw, pause and open the help" {
+  set_time_limit(5m)
+  tab = open_pond()
+  tab.press("t")
+  wait(2s)
+  expect tab.count(css(".tag strong", text: "You")) == 1
+  expect tab.attribute("Play", "aria-pressed") == "true"
+  tab.press("p")
+  expect tab.attribute("Pause", "aria-pressed") == "true"
+
+  tab.press("?")
+  expect tab.is_visible("Nobody tells the ducks where to go")
+  tab.click("Back to the ducks")
+  expect not tab.is_visible("Nobody tells the ducks where to go")
+}

@@ -23,6 +23,14 @@ pub view Toolbar() {
     <PaceButton pace={:paused} label="Pause"><Icon name={icons.pause}/></PaceButton>
     <PaceButton pace={:normal} label="Play"><Icon name={icons.play}/></PaceButton>
     <PaceButton pace={:fast} label="Fast forward"><Icon name={icons.fast_forward}/></PaceButton>
+    <button
+      class="ghost icon"
+      aria-label="How it works"
+      data-tip="How it works"
+      on.click={session.show_help(true)}
+    >
+      <Icon name={icons.info}/>
+    </button>
   </div>
 }
 

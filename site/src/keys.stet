@@ -1,0 +1,33 @@
+// The keyboard's shortcuts. The help dialog lists these same commands.
+import widgets/shortcuts { Command }
+import ./session
+
+pub type Action = throw | pause | hurry | follow | zoom_in | zoom_out | help
+
+pub const commands: List<Command<Action>> = [
+  Command { id: :throw, label: "Throw a handful into the middle of the view", keys: "t" },
+  Command { id: :pause, label: "Pause or play", keys: "p" },
+  Command { id: :hurry, label: "Fast forward, or slow down again", keys: "f" },
+  Command { id: :follow, label: "Follow a duck", keys: "d" },
+  Command { id: :zoom_in, label: "Zoom in", keys: "i" },
+  Command { id: :zoom_out, label: "Zoom out", keys: "o" },
+  Command { id: :help, label: "Show this help", keys: "?" },
+]
+
+var listener = shortcuts.Listener()
+
+pub fn press(event: KeyEvent) {
+  chosen = @listener.press(event, commands) else return
+  match chosen {
+    :throw => {
+      session.throw_at(session.framing.center)
+      session.order(:stop_throwing)
+    }
+    :pause => session.set_pace(if session.pace == :paused { :normal } else { :paused })
+    :hurry => session.set_pace(if session.pace == :fast { :normal } else { :fast })
+    :follow => session.follow_any_duck()
+    :zoom_in => session.zoom_by(2)
+    :zoom_out => session.zoom_by(0.5)
+    :help => session.show_help(true)
+  }
+}
