@@ -7,7 +7,7 @@ import lake/shore { bank_count }
 // A bank's share of the food is its share of the peas that landed in this many seconds.
 pub const food_seconds = 15
 
-pub const history_size = 46
+const history_size = 46
 
 // The peas that have lately landed from each bank, and its ducks, with or without those that are
 // still on their way.

@@ -63,7 +63,7 @@ view Tag(seen: BankReport) {
   </div>
 }
 
-// A tag goes where it hides no water, and keeps clear of the panels in the corners. That's along
+// A tag goes where it hides little water, and keeps clear of the panels in the corners. That's along
 // the shore, unless it's at an end of the lake and the window has room beyond that.
 fn side_for(bank: Bank, framing: Framing) -> Side {
   at = shore.terrace(bank)

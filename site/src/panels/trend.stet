@@ -1,5 +1,4 @@
 // A small chart of how a bank's share of the ducks has been chasing its share of the food.
-import ../tally { history_size }
 
 pub view Trend(food: [Int], ducks: [Int]) {
   // Both lines have one scale, which starts at 0 and never blows a few percent up to look large.
@@ -7,7 +6,7 @@ pub view Trend(food: [Int], ducks: [Int]) {
 
   <svg
     class="trend"
-    viewBox="0 0 {history_size - 1} {top}"
+    viewBox="0 0 {max(food.size - 1, 1)} {top}"
     preserveAspectRatio="none"
     aria-hidden="true"
   >
@@ -16,9 +15,8 @@ pub view Trend(food: [Int], ducks: [Int]) {
   </svg>
 }
 
-// The newest share is at the right edge, however few there are.
 fn points(shares: [Int], top: Int) -> Text {
-  List.filled_by(shares.size, k => "{history_size - shares.size + k},{top - shares[k]}").join(" ")
+  List.filled_by(shares.size, k => "{k},{top - shares[k]}").join(" ")
 }
 
-expect points([0, 10, 30], 30) == "43,30 44,20 45,0"
+expect points([0, 10, 30], 30) == "0,30 1,20 2,0"
