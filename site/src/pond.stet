@@ -67,7 +67,12 @@ pub fn Pond.start_throwing(edit self, aim: Vec2) {
     (not is_own_crowd, @feeders[bank] is not none, (shore.terrace(bank) - aim).length())
   })
 
-  @hand = Hand(best else panic("there are no banks"), aim, @lake.tick)
+  bank = best else panic("there are no banks")
+  if edit @hand is some(viewer) {
+    viewer.press_again(bank, aim)
+  } else {
+    @hand = Hand(bank, aim, @lake.tick)
+  }
 }
 
 pub fn Pond.aim_at(edit self, aim: Vec2) {

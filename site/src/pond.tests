@@ -111,3 +111,17 @@ test "whatever the viewer does, every duck and pea is on the water" (deeds: [Dee
     expect pond.lake.peas.floating.all(pea => shore.inland(pea.at) < 0)
   }
 }
+
+test "tapping as fast as can be throws no more than holding does" {
+  var tapped = Pond.new(1, 0), held = Pond.new(1, 0)
+  held.start_throwing(vec2(0, 0))
+  for _ in 0..100 {
+    tapped.start_throwing(vec2(0, 0))
+    tapped.stop_throwing()
+    tapped.step()
+    held.step()
+  }
+
+  expect held.lake.peas.thrown + held.flying.size == 20 * hand.handful
+  expect tapped.lake.peas.thrown + tapped.flying.size == 20 * hand.handful
+}

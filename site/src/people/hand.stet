@@ -22,12 +22,17 @@ pub fn Hand.new(bank: Bank, aim: Vec2, tick: Int) -> Hand {
   Hand { bank, aim, last_throw: tick - pause_ticks }
 }
 
+// A new press doesn't hurry the next throw, so rapid taps can't bury the lake.
+pub fn Hand.press_again(edit self, bank: Bank, aim: Vec2) {
+  (@bank, @aim, @is_held, @owes_throw) = (bank, aim, true, true)
+}
+
 pub fn Hand.move_to(edit self, aim: Vec2) { @aim = aim }
 
 pub fn Hand.let_go(edit self) { @is_held = false }
 
 // The viewer leaves the bank after a while without a throw.
-pub fn Hand.has_left(self, tick: Int) -> Bool { tick - @last_throw > lingering_ticks }
+pub fn Hand.has_left(self, tick: Int) -> Bool { not @owes_throw and tick - @last_throw > lingering_ticks }
 
 // What's thrown at this tick, if anything. The larger the crowd, the wider it's scattered.
 pub fn Hand.act(edit self, lake: Lake) -> Throw? {
