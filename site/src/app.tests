@@ -298,3 +298,20 @@ test "the keys throw, pause and open the help" {
   tab.click("Back to the ducks")
   expect not tab.is_visible("Nobody tells the ducks where to go")
 }
+
+test "with everyone sent home, the peas run out and the park is still drawn" {
+  set_time_limit(10m)
+  tab = open_pond(sharpness: 0.5)
+  for bank in [0, 3, 6] {
+    tab.click("Who feeds at {shore.name(bank)}")
+    tab.click(css("[role=menuitemradio] span", text: "Nobody"))
+  }
+
+  play_for(tab, 18s)
+  draw(tab)
+  expect tab.has_text(css(".ledger"), " + 0 floating")
+  expect tab.texts(css(".tag span.food")).all(text => text == "0% of food")
+  expect looking.is_stone(color_of(tab, shore.terrace(3)))
+  expect looking.is_white(on_ring(tab, 3, terrace.duck_radius, 0.2))
+  expect tab.browser_messages() == []
+}

@@ -63,8 +63,8 @@ view Tag(seen: BankReport) {
   </div>
 }
 
-// A tag goes where it hides little water, and keeps clear of the panels in the corners. That's along
-// the shore, unless it's at an end of the lake and the window has room beyond that.
+// A tag goes where it hides little water, and keeps clear of the panels in the corners. That's
+// along the shore, unless it's at an end of the lake and the window has room beyond that.
 fn side_for(bank: Bank, framing: Framing) -> Side {
   at = shore.terrace(bank)
   if abs(at.x) < shore.radii.x * 0.6 { return side_toward(framing.turn(vec2(-at.x, 0))) }

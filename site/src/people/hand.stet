@@ -32,7 +32,9 @@ pub fn Hand.move_to(edit self, aim: Vec2) { @aim = aim }
 pub fn Hand.let_go(edit self) { @is_held = false }
 
 // The viewer leaves the bank after a while without a throw.
-pub fn Hand.has_left(self, tick: Int) -> Bool { not @owes_throw and tick - @last_throw > lingering_ticks }
+pub fn Hand.has_left(self, tick: Int) -> Bool {
+  not @owes_throw and tick - @last_throw > lingering_ticks
+}
 
 // What's thrown at this tick, if anything. The larger the crowd, the wider it's scattered.
 pub fn Hand.act(edit self, lake: Lake) -> Throw? {
