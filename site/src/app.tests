@@ -4,6 +4,7 @@ import test_tabs { BrowserTab, TestColor, css, open_tab, wait }
 import lake/duck { Duck }
 import lake/shore { Bank }
 import ./looking { color_of, colors_around, draw, open_pond, play_for }
+import ./picture/daylight
 import ./picture/marker
 import ./picture/plants
 import ./picture/terrace
@@ -40,6 +41,15 @@ test "the water, the ducks, the peas and the plants are each drawn where they ar
 
   peas = lake.peas.floating.filter(pea => 30 < lake.tick - pea.landed < 150)
   expect mostly(peas.map(pea => pea.at), at => looking.is_pea(color_of(tab, at)))
+
+  // A pea in the air is drawn toward the sun from the place below it.
+  seen = opening.snapshot(0)
+  sunward = -daylight.at_time(seen.time).shadow.normalize_or_zero()
+  aloft = seen.flying.filter(pea => pea.at.x < 0 and pea.height > 3)
+  expect mostly(
+    aloft.map(pea => pea.at + sunward * (pea.height * 0.45)),
+    at => looking.is_pea(color_of(tab, at)),
+  )
 
   pads = plants.sow().filter(plant => plant.kind == :flowering_pad)
   expect mostly(pads.map(pad => pad.at), at => color_of(tab, at).r > 180)
@@ -136,7 +146,10 @@ test "the tags and the ledger give the pond's figures" {
   expect tab.texts(css(".tag")).filter(text => not text.contains("Nobody"))
     == [tag_text("Erratic", banks[0]), tag_text("Generous", banks[3]), tag_text("Stingy", banks[6])]
 
-  expect tab.count(css(".trend .food")) == tab.count(css(".tag"))
+  // The erratic feeder's tag comes first. It has much of the food and few of the ducks.
+  (food, ducks) =
+    (tab.bounding_boxes(css(".trend .food"))[0], tab.bounding_boxes(css(".trend .ducks"))[0])
+  expect food.y + food.height < ducks.y and food.width > 50.0
 
   (thrown, eaten) = (lake.peas.thrown.with_commas(), lake.peas.eaten().with_commas())
   floating = lake.peas.floating.size.with_commas()
@@ -222,8 +235,8 @@ test "a followed duck is ringed, and its card gives the sums behind its swim" {
   set_time_limit(10m)
   opening = world.open()
   lake = opening.pond.lake
-  k = lake.duck_nearest(Vec2.zero()) else panic("there are no ducks")
-  move = lake.ducks[k].mind.reason else panic("the duck in the middle should be crossing")
+  k = lake.duck_nearest(vec2(-15, 15)) else panic("there are no ducks")
+  move = lake.ducks[k].mind.reason else panic("a duck in open water should be crossing")
 
   tab = open_pond()
   (x, y) = looking.pixel_of(lake.ducks[k].at)
@@ -239,6 +252,12 @@ test "a followed duck is ringed, and its card gives the sums behind its swim" {
   expect tab.texts(css(".bar b"))
     == [move.gain, move.cost].map(crumbs => "{(F64(crumbs) / 1000.0).to_fixed(1)} peas")
   expect tab.is_visible("The gain covers the swim, so off it goes.")
+
+  // Once the view is zoomed in, it glides over to the duck.
+  tab.click("Zoom in")
+  wait(4s)
+  (bank_x, _) = middle_of(tab, 6)
+  expect (bank_x - 516.0 - F64(shore.terrace(6).x - lake.ducks[k].at.x) * 8.0).abs() < 2.0
 
   tab.click("Stop following")
   wait(500ms)
