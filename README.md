@@ -19,7 +19,7 @@
 - Only tested: that every pea that leaves a hand lands on the water, that the duck who's credited is the one beside the pea, and that a pea sinks after nine seconds.
 
 **A duck changes feeders only when its expected gain covers the swim.** The gain is how much more it expects there than it's been catching, over the next 36 seconds. The swim costs the meals that it misses on the way, and some effort.
-- Proved: a duck that considers another bank moves exactly when the gain covers the cost, once it has given its own bank a trial of seven looks (21 seconds). It never leaves for a bank where it saw nothing in its last look, where it expects to do no better, or that's 36 seconds or more away. Seeing a throw, catching a pea and ending a look never change its bank.
+- Proved: a duck that considers another bank moves exactly when the gain covers the cost, unless it's still giving its own bank a trial, which takes about 21 seconds. It never leaves for a bank where it saw nothing when it last looked, where it expects to do no better, or that's 36 seconds or more away. Seeing a throw, catching a pea and ending a look never change its bank.
 - Only tested: how its catches are averaged into its luck, that the lake tells it the true crowd and distance, and that it then swims there.
 
 **A duck goes by throws that it has seen, and never by a feeder's hidden settings.** It watches one bank at a time, for three seconds, and can see how large the crowd is there.

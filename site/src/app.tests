@@ -334,3 +334,19 @@ test "with everyone sent home, the peas run out and the park is still drawn" {
   expect looking.is_white(on_ring(tab, 3, terrace.duck_radius, 0.2))
   expect tab.browser_messages() == []
 }
+
+test "the wheel zooms, and a drag on the land moves the view and throws nothing" {
+  set_time_limit(5m)
+  tab = open_pond()
+  tab.scroll_by(css("canvas"), 0.0, -30.0)
+  expect tab.bounding_box("Who feeds at Orchard").width > 75.0
+
+  (before, _) = middle_of(tab, 6)
+  tab.point_at(css("canvas"), 516.0, 5.0)
+  tab.pointer_down()
+  tab.point_at(css("canvas"), 536.0, 5.0)
+  tab.pointer_up()
+  wait(1s)
+  expect (middle_of(tab, 6).0 - before - 20.0).abs() < 1.0
+  expect tab.count(css(".tag strong", text: "You")) == 0
+}

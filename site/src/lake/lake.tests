@@ -88,3 +88,15 @@ test "a duck that changes banks has paid for the real distance, and then swims i
 
   expect moves > 80
 }
+
+test "a duck is shown just the peas that land while it looks" {
+  var lake = Lake.new(1, 1)
+  far = (lake.ducks[0].mind.bank + 4) % 8
+  while not lake.ducks[0].is_crossing {
+    lake.splash(far, shore.offshore(far, 9))
+    lake.step()
+  }
+
+  // It has counted 90 peas in one look, believes in half of them, and has no rivals.
+  expect lake.ducks[0].mind.reason?.expected == 45 * mind.crumbs_per_pea
+}
