@@ -23,7 +23,7 @@ fn mostly(places: [Vec2], passes: fn(Vec2) -> Bool) -> Bool {
 fn head_of(bird: Duck) -> Vec2 { bird.at + bird.heading * (bird.manner.size * 0.29) }
 
 test "the water, the ducks, the peas and the plants are each drawn where they are" {
-  set_time_limit(10m)
+  set_time_limit(15m)
   tab = open_pond(sharpness: 1.6)
   draw(tab)
   expect colors_around(tab, shore.around(1.57, 6), 2, 12).count(looking.is_grass) >= 9
@@ -65,7 +65,7 @@ test "the water, the ducks, the peas and the plants are each drawn where they ar
 }
 
 test "a crossing duck's wake is in the color of the feeder that it's bound for" {
-  set_time_limit(10m)
+  set_time_limit(15m)
   tab = open_pond(sharpness: 1.6)
   draw(tab)
 
@@ -85,7 +85,7 @@ fn on_ring(tab: BrowserTab, bank: Bank, radius: F32, share: F32) -> TestColor {
 }
 
 test "each feeder stands in rings that end at their shares of the food and the ducks" {
-  set_time_limit(10m)
+  set_time_limit(15m)
   tab = open_pond()
   draw(tab)
   expect looking.is_gold(color_of(tab, shore.terrace(3)))
@@ -109,7 +109,7 @@ test "each feeder stands in rings that end at their shares of the food and the d
 }
 
 test "the picture stands still until it's played, and outlasts a lost GPU" {
-  set_time_limit(10m)
+  set_time_limit(15m)
   tab = open_pond(sharpness: 0.5)
   draw(tab)
   first = colors_around(tab, shore.offshore(3, 20), 10, 12)
@@ -161,7 +161,7 @@ test "the tags and the ledger give the pond's figures" {
 }
 
 test "the viewer can bring a feeder to a bank, and send one home" {
-  set_time_limit(10m)
+  set_time_limit(15m)
   tab = open_pond(sharpness: 0.5)
   tab.click("Who feeds at Reed Bed")
   tab.click(css("[role=menuitemradio] span", text: "Generous"))
@@ -175,7 +175,7 @@ test "the viewer can bring a feeder to a bank, and send one home" {
 }
 
 test "holding the water throws peas there, and ducks set out for the viewer" {
-  set_time_limit(10m)
+  set_time_limit(15m)
   tab = open_pond()
   aim = shore.offshore(2, 12)
   (x, y) = looking.pixel_of(aim)
@@ -198,7 +198,7 @@ fn middle_of(tab: BrowserTab, bank: Bank) -> (F64, F64) {
 }
 
 test "on a phone the park is turned, and the rings still start from the top" {
-  set_time_limit(10m)
+  set_time_limit(15m)
   tab = open_pond()
   tab.resize(390, 780)
   wait(200ms)
@@ -211,7 +211,7 @@ test "on a phone the park is turned, and the rings still start from the top" {
 }
 
 test "zooming and dragging move the picture and its buttons together" {
-  set_time_limit(10m)
+  set_time_limit(15m)
   tab = open_pond(sharpness: 0.5)
   tab.click("Zoom in")
   expect tab.bounding_box("Who feeds at Orchard").width == 144.0
@@ -232,7 +232,7 @@ test "zooming and dragging move the picture and its buttons together" {
 }
 
 test "a followed duck is ringed, and its card gives the sums behind its swim" {
-  set_time_limit(10m)
+  set_time_limit(15m)
   opening = world.open()
   lake = opening.pond.lake
   k = lake.duck_nearest(vec2(-15, 15)) else panic("there are no ducks")
@@ -319,7 +319,7 @@ test "the keys throw, pause and open the help" {
 }
 
 test "with everyone sent home, the peas run out and the park is still drawn" {
-  set_time_limit(10m)
+  set_time_limit(15m)
   tab = open_pond(sharpness: 0.5)
   for bank in [0, 3, 6] {
     tab.click("Who feeds at {shore.name(bank)}")

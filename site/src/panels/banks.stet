@@ -11,8 +11,8 @@ import ../session
 import ./occupants { Dot }
 import ./trend { Trend }
 
-// About how wide a tag is.
-const tag_pixels: F32 = 110
+// The room that a tag needs, with some to spare for a wide font.
+const tag_pixels: F32 = 125
 
 type Side = left | right | above | below
 
