@@ -29,7 +29,11 @@ pub fn Peas.new(duck_count: Size) -> Peas {
   Peas { bellies: List.filled(duck_count, 0) }
 }
 
-pub fn Peas.eaten(self) -> Int { @bellies.sum() }
+pub fn Peas.eaten(self) -> Int {
+  claim result == @thrown - @floating.size - @sunk
+
+  @bellies.sum()
+}
 
 pub fn Peas.land(edit self, at: Vec2, tick: Int) {
   claim identical(@floating, old @floating + [Pea { number: old @thrown, at, landed: tick }])
@@ -49,8 +53,9 @@ pub fn Peas.feed(edit self, pea: Size, duck: Size) {
 
   claim @sunk == old @sunk and @thrown == old @thrown
 
-  // No other duck can get the same pea.
+  // No other duck can get the same pea, and every other pea stays just as it was.
   claim every left in @floating { left.number != (old @floating)[pea].number }
+  claim identical(@floating, (old @floating).swap_removed(pea))
 
   _ = @floating.swap_remove(pea)
   @bellies[duck] += 1
@@ -62,6 +67,7 @@ pub fn Peas.sink(edit self, pea: Size) {
   claim @sunk == old @sunk + 1
   claim @bellies == old @bellies and @thrown == old @thrown
   claim every left in @floating { left.number != (old @floating)[pea].number }
+  claim identical(@floating, (old @floating).swap_removed(pea))
 
   _ = @floating.swap_remove(pea)
   @sunk += 1
