@@ -43,9 +43,9 @@ pub type Mind {
   pub readonly watching: Bank,
   pub readonly luck: Int = 0,
   pub readonly looks_here: Int = 0,
-  impressions: [Int; bank_count] = [0; bank_count],
-  caught: Int = 0,
-  counted: Int = 0,
+  pub readonly impressions: [Int; bank_count] = [0; bank_count],
+  pub readonly caught: Int = 0,
+  pub readonly counted: Int = 0,
 }
   claim if @reason is some(move) { move.bank == @bank and move.gain >= move.cost > 0 }
   claim @luck >= 0 and @looks_here >= 0 and @caught >= 0 and @counted >= 0
@@ -57,11 +57,15 @@ pub Mind is Equal
 // gives its first bank a trial.
 pub fn Mind.new(clout: Clout, bank: Bank, is_stray: Bool = true) -> Mind {
   claim result.counted == 0 and every peas in result.impressions { peas == 0 }
+  claim result.caught == 0 and result.luck == 0 and result.reason is none
+  claim result.clout == clout and result.bank == bank
+  claim result.looks_here == if is_stray { patience_looks } else { 0 }
 
   Mind { clout, bank, watching: bank, looks_here: if is_stray { patience_looks } else { 0 } }
 }
 
 pub fn Mind.catch_pea(edit self) {
+  claim @caught == old @caught + 1
   claim identical(self, Mind { ..old self, caught: @caught })
 
   @caught += 1
@@ -76,15 +80,40 @@ pub fn Mind.see(edit self, landed: [Size; bank_count]) {
   @counted += landed[@watching]
 }
 
+// A duck's luck after one more look at its own bank, in which it caught `peas`. That's the mean of
+// its looks there, until it has had twelve, and from then on each new one counts for a twelfth.
+pub spec fn Mind.luck_after(self, peas: Int) -> Int {
+  looks = min(@looks_here + 1, 12)
+  (@luck * (looks - 1) + peas * crumbs_per_pea) / looks
+}
+
+// What it believes of the bank that it's watching, after a look in which it counted `peas`.
+pub spec fn Mind.impression_after(self, peas: Int) -> Int {
+  believed = @impressions[@watching]
+  if peas <= believed { peas } else { believed + (peas - believed + 1) / 2 }
+}
+
 // Ends a look, and turns to watch `next`. A duck that's still on its way can't yet judge its luck.
 pub fn Mind.end_look(edit self, has_arrived: Bool, next: Bank) {
   spec watched = old @watching
+  spec crumbs = old @caught * crumbs_per_pea
 
   claim @bank == old @bank and @watching == next and @counted == 0
+  claim @caught == 0 and @clout == old @clout and @reason == old @reason
+
+  // Its luck comes from its own catches, and stands still while it's on its way.
+  claim @looks_here == old @looks_here + (if has_arrived { 1 } else { 0 })
+  claim @luck == if has_arrived { (old self).luck_after(old @caught) } else { old @luck }
+
+  // A look never leaves it feeling better or worse off than both its past and what it just caught,
+  // and its first look at a new bank wipes out the luck that it had at the last.
+  claim min(old @luck, crumbs) <= @luck <= max(old @luck, crumbs)
+  claim if has_arrived and old @looks_here == 0 { @luck == crumbs }
 
   // It never believes in more peas than it has just seen, nor learns of a bank that it didn't
   // watch.
   claim old @counted / 2 <= @impressions[watched] <= old @counted
+  claim @impressions[watched] == (old self).impression_after(old @counted)
   claim every bank in 0..bank_count {
     bank == watched or @impressions[bank] == (old @impressions)[bank]
   }
@@ -100,11 +129,27 @@ pub fn Mind.end_look(edit self, has_arrived: Bool, next: Bank) {
   (@watching, @caught, @counted) = (next, 0, 0)
 }
 
+// The crumbs in each look that would be its share at a bank, where the others' clout is `rivals`.
+pub spec fn Mind.share_at(self, bank: Bank, rivals: Int) -> Int {
+  require rivals >= 0
+
+  @impressions[bank] * crumbs_per_pea * @clout / (rivals + @clout)
+}
+
+// How many more crumbs than now it would catch in 36 seconds, if it had that share.
+pub spec fn Mind.gain_from(self, share: Int) -> Int { (share - @luck) * 36 / 3 }
+
+// The meals that are missed in a swim, and a hundredth of a pea for each second's effort.
+pub spec fn swim_cost(share: Int, seconds: Int) -> Int {
+  share * seconds / 3 + 10 * max(seconds, 1)
+}
+
 // Weighs a move to a bank that's `swim_seconds` away, where the ducks' clout adds up to `rivals`.
 pub fn Mind.weigh(self, bank: Bank, rivals: Size, swim_seconds: Size) -> Prospect {
   claim result.bank == bank
-  claim result.expected == @impressions[bank] * crumbs_per_pea * @clout / (rivals + @clout)
-  claim result.gain == (result.expected - @luck) * plan_seconds / look_seconds
+  claim result.expected == @share_at(bank, rivals)
+  claim result.gain == @gain_from(result.expected)
+  claim result.cost == swim_cost(result.expected, swim_seconds)
 
   // A swim is never free, and costs at least the meals that are missed on the way.
   claim result.cost > result.expected * swim_seconds / look_seconds
@@ -124,6 +169,8 @@ pub fn Mind.consider(edit self, bank: Bank, rivals: Size, swim_seconds: Size) ->
   claim result == (is_free_to_go and prospect.gain >= prospect.cost)
   claim if result { @bank == bank and @reason == prospect } else { identical(self, old self) }
   claim @impressions == old @impressions and @counted == old @counted and @clout == old @clout
+  claim @luck == old @luck and @caught == old @caught and @watching == old @watching
+  claim if result { @looks_here == 0 }
 
   // It never sets out for a bank where it has seen nothing thrown, or where it expects to do no
   // better, or that's too far to reach within its plan.
