@@ -46,10 +46,34 @@ pub type Lake {
   landed: [Size; bank_count] = [0; bank_count],
   rng: Rng,
 }
+  // Each duck has one belly, and the clout that goes with its manner.
+  claim @peas.bellies.size == @ducks.size
+  claim every bird in @ducks { bird.mind.clout == bird.manner.clout }
+  // The crowd that's seen at a bank is the ducks that belong to it.
+  claim are_true_crowds(@crowds, @ducks)
+  // No duck is crossing without a reason, or starts its trial of a bank before it's there.
+  claim every bird in @ducks {
+    if bird.is_crossing { bird.mind.reason is not none and bird.mind.looks_here == 0 }
+  }
+
+spec fn ducks_at(bank: Int, ducks: [Duck]) -> Int { ducks.count(bird => bird.mind.bank == bank) }
+
+spec fn clout_at(bank: Int, ducks: [Duck]) -> Int {
+  ducks.sum(bird => if bird.mind.bank == bank { Int(bird.mind.clout) } else { 0 })
+}
+
+spec fn are_true_crowds(crowds: [Crowd], ducks: [Duck]) -> Bool {
+  crowds.size == bank_count and every bank, crowd in crowds {
+    crowd.ducks == ducks_at(bank, ducks) and crowd.clout == clout_at(bank, ducks)
+  }
+}
 
 // The strays are scattered all over the water, and `gathered` says how many more ducks begin at
 // each of some banks.
 pub fn Lake.new(seed: Int, strays: Size, gathered: [(Bank, Size)] = []) -> Lake {
+  claim result.peas.thrown == 0
+  claim every bird in result.ducks { knows_nothing(bird) }
+
   var rng = random.new(seed), ducks = List<Duck>()
   var crowds = shore.banks().map(bank => Crowd { center: shore.offshore(bank, 14) })
   for _ in 0..strays {
@@ -62,8 +86,18 @@ pub fn Lake.new(seed: Int, strays: Size, gathered: [(Bank, Size)] = []) -> Lake 
     }
   }
 
-  for bird in ducks { crowds[bird.mind.bank].join(bird.mind.clout) }
+  for k, bird in ducks {
+    invariant are_true_crowds(crowds, ducks[..k])
+
+    crowds[bird.mind.bank].join(bird.mind.clout)
+  }
+
   Lake { peas: Peas(ducks.size), ducks, crowds, rng }
+}
+
+spec fn knows_nothing(bird: Duck) -> Bool {
+  mind = bird.mind
+  mind.luck == 0 and mind.caught == 0 and mind.counted == 0 and mind.impressions.all(n => n == 0)
 }
 
 // Adds a duck somewhere within `radius` of `center`.
@@ -75,6 +109,19 @@ fn hatch(edit ducks: List<Duck>, home: Bank?, center: Vec2, radius: F32, edit rn
 
 // A pea that was thrown from `bank` hits the water.
 pub fn Lake.splash(edit self, bank: Bank, at: Vec2) {
+  spec pea = peas.Pea { number: old @peas.thrown, at, landed: old @tick }
+
+  claim identical(@peas.floating, old @peas.floating + [pea])
+  claim @peas.sunk == old @peas.sunk and @peas.bellies == old @peas.bellies
+  claim identical(@ducks, old @ducks) and @tick == old @tick
+
+  // It's there to be seen once, at the bank that it came from.
+  claim every other in 0..bank_count {
+    more = if other == bank { 1 } else { 0 }
+    @landed[other] == (old @landed)[other] + more
+      and @crowds[other].splashes == (old @crowds)[other].splashes + more
+  }
+
   @peas.land(at, @tick)
   @landed[bank] += 1
   edit crowd = @crowds[bank]
