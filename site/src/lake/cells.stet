@@ -7,7 +7,7 @@ const rows = 64
 const nobody = -1
 
 // The ducks in a cell form a chain, which starts at the cell's `first` and goes on by `next`.
-pub type Cells { first: List<Int>, next: List<Int>, places: List<Vec2> }
+pub type Cells { first: List<Int>, next: List<Int>, pub readonly places: List<Vec2> }
 
 pub fn Cells.of(take places: List<Vec2>) -> Cells {
   var first = List.filled(columns * rows, nobody), next = List.filled(places.size, nobody)

@@ -10,6 +10,7 @@ import ./clock { ticks_per_second }
 import ./duck { Duck, Manner, Patch }
 import ./mind
 import ./peas { Peas }
+import ./rules
 import ./shore { Bank, bank_count }
 
 pub const float_ticks = 9 * ticks_per_second
@@ -130,6 +131,11 @@ pub fn Lake.splash(edit self, bank: Bank, at: Vec2) {
 }
 
 pub fn Lake.step(edit self) {
+  claim @tick == old @tick + 1 and @ducks.size == old @ducks.size
+  claim rules.only_sodden_peas_sink(old @peas, @peas, @tick)
+  claim rules.peas_go_to_ducks_in_reach(old @peas, @peas, old @ducks, @tick)
+  claim rules.ducks_eat_what_they_reach(old @peas, @peas, old @ducks, @tick)
+
   @tick += 1
   cells = Cells.of(@ducks.map(bird => bird.at))
   @share_out_peas(cells)
@@ -144,8 +150,35 @@ pub fn Lake.duck_nearest(self, at: Vec2) -> Size? {
 // ## Eating
 
 fn Lake.share_out_peas(edit self, cells: Cells) {
+  proved require has_places_of(cells, @ducks)
+  claim identical(self, Lake { ..old self, ducks: @ducks, peas: @peas, rng: @rng })
+  claim @ducks.size == old @ducks.size
+  claim rules.only_sodden_peas_sink(old @peas, @peas, @tick)
+  claim rules.peas_go_to_ducks_in_reach(old @peas, @peas, old @ducks, @tick)
+  claim rules.ducks_eat_what_they_reach(old @peas, @peas, old @ducks, @tick)
+  claim every k, bird in @ducks {
+    has_only_eaten((old @ducks)[k], bird, rules.meals(old @peas, @peas, k), @tick)
+  }
+
   // Going backward, a pea that's moved into a gap has already had its turn.
   for k in reverse 0..@peas.floating.size {
+    invariant identical(self, Lake { ..old self, ducks: @ducks, peas: @peas, rng: @rng })
+    invariant @ducks.size == old @ducks.size and k <= @peas.floating.size
+    invariant every j, bird in @ducks {
+      has_only_eaten((old @ducks)[j], bird, rules.meals(old @peas, @peas, j), @tick)
+    }
+
+    invariant every j in 0..k { identical(@peas.floating[j], (old @peas.floating)[j]) }
+    invariant @peas.thrown == old @peas.thrown
+    invariant @peas.sunk
+      == old @peas.sunk + (old @peas.floating)[k..].count(pea => rules.is_sodden(pea, @tick))
+    invariant every j in k..@peas.floating.size {
+      rules.floats(@peas.floating[j], old @peas) and not rules.is_sodden(@peas.floating[j], @tick)
+    }
+
+    invariant rules.peas_go_to_ducks_in_reach(old @peas, @peas, old @ducks, @tick)
+    invariant rules.ducks_eat_what_they_reach(old @peas, @peas, old @ducks, @tick)
+
     pea = @peas.floating[k]
     if @tick - pea.landed > float_ticks {
       @peas.sink(k)
@@ -157,11 +190,31 @@ fn Lake.share_out_peas(edit self, cells: Cells) {
   }
 }
 
+spec fn has_places_of(cells: Cells, ducks: [Duck]) -> Bool {
+  cells.places.size == ducks.size and every k, bird in ducks { identical(cells.places[k], bird.at) }
+}
+
+// The duck has counted `meals` more catches, and may have been lured, but is otherwise as it was.
+spec fn has_only_eaten(was: Duck, now: Duck, meals: Int, tick: Int) -> Bool {
+  identical(now, Duck { ..was, mind: now.mind, lure: now.lure, ate: now.ate })
+    and now.ate == (if meals == 0 { was.ate } else { tick })
+    and now.mind.caught == was.mind.caught + meals
+    and now.mind.differs_only_in_catches(was.mind)
+}
+
 // Lures the ducks that can see a pea, and returns the one that grabs it, if any does. Of those in
 // reach, each one's chance is in proportion to its clout.
 fn Lake.scramble_for(edit self, pea: Vec2, cells: Cells) -> Int? {
+  proved require has_places_of(cells, @ducks)
+  claim identical(self, Lake { ..old self, ducks: @ducks, rng: @rng })
+  claim are_only_lured(old @ducks, @ducks)
+  claim if result is some(k) { can_grab(old @ducks, k, pea, @tick) }
+
   var luck_needed = @rng.float(), winner: Int? = none
   cells.each_near(pea, sight, (k, offset) => {
+    invariant are_only_lured(old @ducks, @ducks)
+    invariant if winner is some(j) { can_grab(old @ducks, j, pea, @tick) }
+
     edit bird = @ducks[k]
     if not bird.can_peck(@tick) { return }
     bird.notice(-offset)
@@ -172,6 +225,17 @@ fn Lake.scramble_for(edit self, pea: Vec2, cells: Cells) -> Int? {
   })
 
   winner
+}
+
+spec fn can_grab(ducks: [Duck], k: Int, pea: Vec2, tick: Int) -> Bool {
+  0 <= k < ducks.size
+    and tick - ducks[k].ate >= ducks[k].manner.gulp_ticks
+    and rules.is_in_reach(ducks[k], pea)
+}
+
+spec fn are_only_lured(before: [Duck], after: [Duck]) -> Bool {
+  after.size == before.size
+    and every k, bird in after { identical(bird, Duck { ..before[k], lure: bird.lure }) }
 }
 
 // ## Choosing

@@ -38,6 +38,28 @@ test "a pea goes to the duck that's beside it, who counts it as luck" {
   expect lake.ducks.map(bird => bird.mind.luck > 0) == [false, false, false, true, false]
 }
 
+// The ticks at which a lone duck eats, while it's held `feet` from a heap of a thousand peas.
+fn meals_at(manner: Manner, feet: F32) -> List<Int> {
+  var lake = Lake.new(1, 1), ticks = List<Int>()
+  lake.ducks[0] = Duck(manner, 0, Vec2.zero(), edit lake.rng)
+  for _ in 0..1000 { lake.splash(0, shading.vec2(0.6, -0.8) * feet) }
+  for _ in 0..50 {
+    lake.ducks[0].at = Vec2.zero()
+    lake.step()
+    if lake.peas.eaten() > ticks.size { ticks.push(lake.tick) }
+  }
+
+  expect lake.peas.eaten() == ticks.size
+  ticks
+}
+
+test "a duck eats what's just within its reach, as fast as it can swallow, and nothing beyond" {
+  expect meals_at(:meek, 0.99) == [1, 25, 49]
+  expect meals_at(:meek, 1.01) == []
+  expect meals_at(:pushy, 1.29) == [1, 16, 31, 46]
+  expect meals_at(:pushy, 1.31) == []
+}
+
 test "twice the peas draw about twice the ducks" {
   var lake = Lake.new(1, 240)
   rain(edit lake, [(0, 30), (5, 15)], 120)

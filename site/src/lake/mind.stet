@@ -64,9 +64,13 @@ pub fn Mind.new(clout: Clout, bank: Bank, is_stray: Bool = true) -> Mind {
   Mind { clout, bank, watching: bank, looks_here: if is_stray { patience_looks } else { 0 } }
 }
 
+pub spec fn Mind.differs_only_in_catches(self, other: Mind) -> Bool {
+  identical(self, Mind { ..other, caught: @caught })
+}
+
 pub fn Mind.catch_pea(edit self) {
   claim @caught == old @caught + 1
-  claim identical(self, Mind { ..old self, caught: @caught })
+  claim @differs_only_in_catches(old self)
 
   @caught += 1
 }
