@@ -13,6 +13,8 @@ import ./peas { Peas }
 import ./rules
 import ./shore { Bank, bank_count }
 
+part proofs/lake
+
 pub const float_ticks = 9 * ticks_per_second
 const look_ticks = mind.look_seconds * ticks_per_second
 
@@ -44,36 +46,25 @@ pub type Lake {
   pub readonly ducks: List<Duck>,
   pub readonly peas: Peas,
   pub readonly crowds: List<Crowd>,
-  landed: [Size; bank_count] = [0; bank_count],
+  pub readonly landed: [Size; bank_count] = [0; bank_count],
   rng: Rng,
 }
+  claim @tick >= 0
   // Each duck has one belly, and the clout that goes with its manner.
   claim @peas.bellies.size == @ducks.size
   claim every bird in @ducks { bird.mind.clout == bird.manner.clout }
   // The crowd that's seen at a bank is the ducks that belong to it.
-  claim are_true_crowds(@crowds, @ducks)
+  claim rules.are_true_crowds(@crowds, @ducks)
   // No duck is crossing without a reason, or starts its trial of a bank before it's there.
   claim every bird in @ducks {
     if bird.is_crossing { bird.mind.reason is not none and bird.mind.looks_here == 0 }
   }
 
-spec fn ducks_at(bank: Int, ducks: [Duck]) -> Int { ducks.count(bird => bird.mind.bank == bank) }
-
-spec fn clout_at(bank: Int, ducks: [Duck]) -> Int {
-  ducks.sum(bird => if bird.mind.bank == bank { Int(bird.mind.clout) } else { 0 })
-}
-
-spec fn are_true_crowds(crowds: [Crowd], ducks: [Duck]) -> Bool {
-  crowds.size == bank_count and every bank, crowd in crowds {
-    crowd.ducks == ducks_at(bank, ducks) and crowd.clout == clout_at(bank, ducks)
-  }
-}
-
 // The strays are scattered all over the water, and `gathered` says how many more ducks begin at
 // each of some banks.
 pub fn Lake.new(seed: Int, strays: Size, gathered: [(Bank, Size)] = []) -> Lake {
-  claim result.peas.thrown == 0
-  claim every bird in result.ducks { knows_nothing(bird) }
+  claim result.peas.thrown == 0 and result.landed.all(count => count == 0)
+  claim every bird in result.ducks { rules.knows_nothing(bird.mind) }
 
   var rng = random.new(seed), ducks = List<Duck>()
   var crowds = shore.banks().map(bank => Crowd { center: shore.offshore(bank, 14) })
@@ -88,17 +79,12 @@ pub fn Lake.new(seed: Int, strays: Size, gathered: [(Bank, Size)] = []) -> Lake 
   }
 
   for k, bird in ducks {
-    invariant are_true_crowds(crowds, ducks[..k])
+    invariant rules.are_true_crowds(crowds, ducks[..k])
 
     crowds[bird.mind.bank].join(bird.mind.clout)
   }
 
   Lake { peas: Peas(ducks.size), ducks, crowds, rng }
-}
-
-spec fn knows_nothing(bird: Duck) -> Bool {
-  mind = bird.mind
-  mind.luck == 0 and mind.caught == 0 and mind.counted == 0 and mind.impressions.all(n => n == 0)
 }
 
 // Adds a duck somewhere within `radius` of `center`.
@@ -135,12 +121,35 @@ pub fn Lake.step(edit self) {
   claim rules.only_sodden_peas_sink(old @peas, @peas, @tick)
   claim rules.peas_go_to_ducks_in_reach(old @peas, @peas, old @ducks, @tick)
   claim rules.ducks_eat_what_they_reach(old @peas, @peas, old @ducks, @tick)
+  claim rules.crowds_stay_put(old @crowds, @crowds)
+  claim rules.ducks_think_fairly(old self, self)
+
+  // However those rules are put, no duck leaves for a bank where it has seen nothing thrown, or
+  // where it expects no better luck, and none turns back in the middle of a swim.
+  claim every k, was in old @ducks {
+    now = @ducks[k].mind
+    if now.bank != was.mind.bank {
+      not was.is_crossing
+        and now.impressions[now.bank] > 0
+        and now.reason is some(move)
+        and move.expected > now.luck
+    }
+  }
 
   @tick += 1
   cells = Cells.of(@ducks.map(bird => bird.at))
   @share_out_peas(cells)
-  @think()
+  @show_splashes()
+  spec fed = @ducks
+  @end_looks()
+  spec decided = @ducks
   @swim(cells)
+  prove every k in 0..@ducks.size {
+    rules.rivals_of(k, fed, decided) == rules.rivals_of(k, old @ducks, @ducks)
+  } by {
+    same_clout(fed[k].mind.watching, decided[..k], @ducks[..k])
+    same_clout(fed[k].mind.watching, fed[k..], (old @ducks)[k..])
+  }
 }
 
 pub fn Lake.duck_nearest(self, at: Vec2) -> Size? {
@@ -190,18 +199,6 @@ fn Lake.share_out_peas(edit self, cells: Cells) {
   }
 }
 
-spec fn has_places_of(cells: Cells, ducks: [Duck]) -> Bool {
-  cells.places.size == ducks.size and every k, bird in ducks { identical(cells.places[k], bird.at) }
-}
-
-// The duck has counted `meals` more catches, and may have been lured, but is otherwise as it was.
-spec fn has_only_eaten(was: Duck, now: Duck, meals: Int, tick: Int) -> Bool {
-  identical(now, Duck { ..was, mind: now.mind, lure: now.lure, ate: now.ate })
-    and now.ate == (if meals == 0 { was.ate } else { tick })
-    and now.mind.caught == was.mind.caught + meals
-    and now.mind.differs_only_in_catches(was.mind)
-}
-
 // Lures the ducks that can see a pea, and returns the one that grabs it, if any does. Of those in
 // reach, each one's chance is in proportion to its clout.
 fn Lake.scramble_for(edit self, pea: Vec2, cells: Cells) -> Int? {
@@ -227,27 +224,72 @@ fn Lake.scramble_for(edit self, pea: Vec2, cells: Cells) -> Int? {
   winner
 }
 
-spec fn can_grab(ducks: [Duck], k: Int, pea: Vec2, tick: Int) -> Bool {
-  0 <= k < ducks.size
-    and tick - ducks[k].ate >= ducks[k].manner.gulp_ticks
-    and rules.is_in_reach(ducks[k], pea)
-}
-
-spec fn are_only_lured(before: [Duck], after: [Duck]) -> Bool {
-  after.size == before.size
-    and every k, bird in after { identical(bird, Duck { ..before[k], lure: bird.lure }) }
-}
-
 // ## Choosing
 
-// The ducks' looks are staggered, so that a few end at each tick.
-fn Lake.think(edit self) {
+fn Lake.show_splashes(edit self) {
+  claim identical(self, Lake { ..old self, ducks: @ducks, landed: [0; bank_count] })
+  claim @ducks.size == old @ducks.size
+  claim every k, was in old @ducks {
+    identical(@ducks[k], Duck { ..was, mind: @ducks[k].mind })
+      and @ducks[k].mind.has_seen(was.mind, (old @landed)[was.mind.watching])
+  }
+
   for edit bird in @ducks { bird.mind.see(@landed) }
   @landed = [0; bank_count]
-  for k in @tick % look_ticks..@ducks.size by look_ticks { @reconsider(k) }
+}
+
+// The ducks' looks are staggered, so that a few end at each tick.
+fn Lake.end_looks(edit self) {
+  claim has_only_regrouped(old self, self)
+  claim every k, was in old @ducks {
+    if rules.is_look_over(k, @tick) {
+      has_reconsidered(was, @ducks[k], rules.rivals_of(k, old @ducks, @ducks), old @crowds)
+    } else {
+      identical(@ducks[k], was)
+    }
+  }
+
+  for k in @tick % look_ticks..@ducks.size by look_ticks {
+    invariant has_only_regrouped(old self, self)
+    invariant rules.is_look_over(k, @tick)
+    invariant every j, was in old @ducks {
+      if j >= k or not rules.is_look_over(j, @tick) { identical(@ducks[j], was) }
+    }
+
+    invariant every j, was in old @ducks {
+      if j < k and rules.is_look_over(j, @tick) {
+        has_reconsidered(was, @ducks[j], rules.rivals_of(j, old @ducks, @ducks), old @crowds)
+      }
+    }
+
+    spec earlier = @ducks
+    spec watched = earlier[k].mind.watching
+    prove identical(earlier[k..], (old @ducks)[k..])
+    prove @crowds[watched].clout == rules.rivals_of(k, old @ducks, earlier)
+    @reconsider(k)
+    prove every j in 0..k + 1 { identical(@ducks[..j], earlier[..j]) }
+    prove every j in 0..k + 1 {
+      rules.rivals_of(j, old @ducks, @ducks) == rules.rivals_of(j, old @ducks, earlier)
+    }
+
+    prove has_reconsidered(
+      (old @ducks)[k],
+      @ducks[k],
+      rules.rivals_of(k, old @ducks, @ducks),
+      old @crowds,
+    )
+    prove every j in k + 1..k + look_ticks { not rules.is_look_over(j, @tick) }
+  }
 }
 
 fn Lake.reconsider(edit self, k: Size) {
+  require k < @ducks.size
+  spec was = (old @ducks)[k]
+
+  claim has_only_regrouped(old self, self)
+  claim every j, bird in @ducks { j == k or identical(bird, (old @ducks)[j]) }
+  claim has_reconsidered(was, @ducks[k], (old @crowds)[was.mind.watching].clout, old @crowds)
+
   next = @bank_to_watch()
   swim = @swim_seconds(@ducks[k], @ducks[k].mind.watching)
   edit bird = @ducks[k]
@@ -276,6 +318,9 @@ fn Lake.swim_seconds(self, bird: Duck, bank: Bank) -> Size {
 // ## Swimming
 
 fn Lake.swim(edit self, cells: Cells) {
+  claim identical(self, Lake { ..old self, ducks: @ducks }) and @ducks.size == old @ducks.size
+  claim every k, bird in @ducks { identical(bird.mind, (old @ducks)[k].mind) }
+
   patches = @crowds.map(crowd => Patch {
     center: crowd.center,
     radius: crowd.radius(),

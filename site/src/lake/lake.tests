@@ -21,6 +21,19 @@ test "with no peas, no duck changes banks" {
   expect lake.ducks.map(bird => bird.mind.bank) == before
 }
 
+test "a well-fed duck and a starving one both stay put for an hour, if no other bank has peas" {
+  set_time_limit(2m)
+  var lake = Lake.new(1, 0, gathered: [(2, 2)])
+  for tick in 0..3600 * ticks_per_second {
+    lake.ducks[1].at = Vec2.zero()
+    if tick % 20 == 0 { lake.splash(2, lake.ducks[0].at) }
+    lake.step()
+    expect lake.crowds[2].ducks == 2
+  }
+
+  expect lake.ducks[0].mind.luck > 0 and lake.peas.bellies[1] == 0
+}
+
 test "a pea that nobody eats sinks after nine seconds" {
   var lake = Lake.new(1, 0)
   lake.splash(0, Vec2.zero())
@@ -60,6 +73,41 @@ test "a duck eats what's just within its reach, as fast as it can swallow, and n
   expect meals_at(:pushy, 1.31) == []
 }
 
+test "each pea counts once toward a duck's luck, whether it's pushy or meek" {
+  var lake = Lake.new(1, 0, gathered: [(0, 1), (4, 1)])
+  expect lake.ducks.map(bird => bird.manner) == [:pushy, :meek]
+  rain(edit lake, [], 1)
+  for _ in 0..3 {
+    for bird in copy lake.ducks { lake.splash(bird.mind.bank, bird.at) }
+  }
+
+  // The pushy duck has had four looks by now. The meek one has had a short fifth, at the start.
+  rain(edit lake, [], 12)
+  expect lake.peas.bellies == [3, 3]
+  expect 748 <= lake.ducks[0].mind.luck <= 750 and 598 <= lake.ducks[1].mind.luck <= 600
+}
+
+test "what a duck snatches on its way isn't luck, and its trial starts when it gets there" {
+  var lake = Lake.new(1, 1)
+  far = (lake.ducks[0].mind.bank + 4) % 8
+  while not lake.ducks[0].is_crossing {
+    lake.splash(far, shore.offshore(far, 14))
+    lake.step()
+  }
+
+  // These come from another bank, since the far one's would draw its crowd out to meet the duck.
+  for _ in 0..7 * ticks_per_second {
+    lake.splash((far + 1) % 8, lake.ducks[0].at)
+    lake.step()
+  }
+
+  expect lake.ducks[0].is_crossing and lake.peas.bellies[0] > 3
+  expect lake.ducks[0].mind.luck == 0 and lake.ducks[0].mind.looks_here == 0
+  while lake.ducks[0].is_crossing { lake.step() }
+  rain(edit lake, [], 3)
+  expect lake.ducks[0].mind.looks_here == 1
+}
+
 test "twice the peas draw about twice the ducks" {
   var lake = Lake.new(1, 240)
   rain(edit lake, [(0, 30), (5, 15)], 120)
@@ -91,6 +139,9 @@ test "the ducks stay on the water, and each is counted in its own bank's crowd" 
   }
 }
 
+// Each second of a swim costs a third of a look's meals, and ten crumbs of effort.
+fn seconds_paid_for(move: mind.Prospect) -> Int { (move.cost * 3).ceil_div(move.expected + 30) }
+
 test "a duck that changes banks has paid for the real distance, and then swims it" {
   var lake = Lake.new(3, 120), moves = 0
   for tick in 0..40 * ticks_per_second {
@@ -103,6 +154,9 @@ test "a duck that changes banks has paid for the real distance, and then swims i
       move = bird.mind.reason else panic("it moved for no reason")
       swim = (lake.crowds[move.bank].center - before[k].at).length() / duck.crossing_speed
       expect F32(move.gain) >= F32(move.expected) * swim / F32(mind.look_seconds)
+
+      // It pays for the whole seconds that the distance takes, and not for one more.
+      expect swim - 0.001 < F32(seconds_paid_for(move)) < swim + 1.001
       expect move.bank == before[k].mind.watching
       moves += 1
     }

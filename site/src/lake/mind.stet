@@ -75,6 +75,10 @@ pub fn Mind.catch_pea(edit self) {
   @caught += 1
 }
 
+pub spec fn Mind.has_seen(self, before: Mind, peas: Int) -> Bool {
+  @counted == before.counted + peas and identical(self, Mind { ..before, counted: @counted })
+}
+
 // `landed` has the peas that have just hit the water from each bank. The duck misses all but those
 // of the bank that it's watching.
 pub fn Mind.see(edit self, landed: [Size; bank_count]) {

@@ -5,7 +5,10 @@ pub module
 
 import shading { Vec2 }
 import ./duck { Duck }
+import ./lake { Crowd, Lake }
+import ./mind { Mind, swim_cost }
 import ./peas { Pea, Peas }
+import ./shore { bank_count }
 
 // ## Eating
 
@@ -63,4 +66,127 @@ pub spec fn ducks_eat_what_they_reach(before: Peas, after: Peas, ducks: [Duck], 
         }
     }
   }
+}
+
+// ## Crowds
+
+pub spec fn clout_at(bank: Int, ducks: [Duck]) -> Int {
+  claim result >= 0
+
+  ducks.sum(bird => if bird.mind.bank == bank { Int(bird.mind.clout) } else { 0 })
+}
+
+pub spec fn are_true_crowds(crowds: [Crowd], ducks: [Duck]) -> Bool {
+  crowds.size == bank_count and every bank, crowd in crowds {
+    crowd.ducks == ducks.count(bird => bird.mind.bank == bank)
+      and crowd.clout == clout_at(bank, ducks)
+  }
+}
+
+// Ducks may have joined or left, but only a splash moves a crowd or adds to its food.
+pub spec fn crowds_stay_put(before: [Crowd], after: [Crowd]) -> Bool {
+  after.size == before.size and every bank, crowd in after {
+    identical(crowd, Crowd { ..before[bank], ducks: crowd.ducks, clout: crowd.clout })
+  }
+}
+
+// ## Looking and choosing
+
+pub spec fn knows_nothing(mind: Mind) -> Bool {
+  mind.luck == 0 and mind.caught == 0 and mind.counted == 0 and mind.impressions.all(n => n == 0)
+}
+
+// What really happened round one duck in a tick. `splashes` is the peas that landed from the bank
+// that it was watching, `rivals` is the clout of the ducks there, and `seconds` is the swim to
+// them.
+pub spec data Facts { is_look_over: Bool, meals: Int, splashes: Int, rivals: Int, seconds: Int }
+
+// Each duck's look ends once in three seconds.
+pub spec fn is_look_over(k: Int, tick: Int) -> Bool { k % (3 * 30) == tick % (3 * 30) }
+
+// The ducks choose in order, so each sees the moves that were made ahead of it in the same tick.
+pub spec fn rivals_of(k: Int, before: [Duck], after: [Duck]) -> Int {
+  require 0 <= k < before.size == after.size
+
+  bank = before[k].mind.watching
+  clout_at(bank, after[..k]) + clout_at(bank, before[k..])
+}
+
+// The straight way to the middle of a crowd, at nine feet a second, rounded up to a whole second.
+pub spec fn swim_seconds(bird: Duck, crowd: Crowd) -> Int {
+  ((crowd.center - bird.at).length() / 9).ceil().to_int_clamped(1, 1000)
+}
+
+// Each pea that it eats counts once toward its luck, which it only judges once it has arrived.
+pub spec fn is_luck_honest(was: Duck, now: Mind, facts: Facts) -> Bool {
+  caught = was.mind.caught + facts.meals
+  is_judged = facts.is_look_over and not was.is_crossing
+  now.caught == (if facts.is_look_over { 0 } else { caught })
+    and now.luck == (if is_judged { was.mind.luck_after(caught) } else { was.mind.luck })
+}
+
+// Each splash at the bank that it's watching counts once, and nothing else changes its beliefs.
+pub spec fn are_beliefs_seen(was: Mind, now: Mind, facts: Facts) -> Bool {
+  counted = was.counted + facts.splashes
+  if not facts.is_look_over {
+    return now.counted == counted
+      and now.watching == was.watching
+      and now.impressions == was.impressions
+  }
+
+  now.counted == 0 and every bank, peas in now.impressions {
+    peas == if bank == was.watching { was.impression_after(counted) } else { was.impressions[bank] }
+  }
+}
+
+// It moves exactly when a look at another bank ends, it has given its own a trial of seven looks,
+// and the gain covers the swim.
+pub spec fn is_choice_weighed(was: Duck, now: Mind, facts: Facts) -> Bool {
+  if facts.rivals < 0 { return false }
+  bank = was.mind.watching
+  share = now.share_at(bank, facts.rivals)
+  (gain, cost) = (now.gain_from(share), swim_cost(share, facts.seconds))
+  looks = was.mind.looks_here + (if facts.is_look_over and not was.is_crossing { 1 } else { 0 })
+  if facts.is_look_over and bank != was.mind.bank and looks >= 7 and gain >= cost {
+    now.bank == bank
+      and now.looks_here == 0
+      and now.reason is some(move)
+      and move.expected == share
+      and move.gain == gain
+      and move.cost == cost
+  } else {
+    now.bank == was.mind.bank and now.looks_here == looks and now.reason == was.mind.reason
+  }
+}
+
+pub spec fn has_thought_fairly(was: Duck, now: Mind, facts: Facts) -> Bool {
+  now.clout == was.mind.clout
+    and is_luck_honest(was, now, facts)
+    and are_beliefs_seen(was.mind, now, facts)
+    and is_choice_weighed(was, now, facts)
+}
+
+// The splashes of a tick are those that were waiting at its start, and any that have come since.
+pub spec fn facts_for(k: Int, before: Lake, after: Lake) -> Facts {
+  require 0 <= k < before.ducks.size == after.ducks.size
+
+  bank = before.ducks[k].mind.watching
+  Facts {
+    is_look_over: is_look_over(k, after.tick),
+    meals: meals(before.peas, after.peas, k),
+    splashes: before.landed[bank] + after.crowds[bank].splashes - before.crowds[bank].splashes,
+    rivals: rivals_of(k, before.ducks, after.ducks),
+    seconds: swim_seconds(before.ducks[k], after.crowds[bank]),
+  }
+}
+
+// Every duck's mind has moved on by one tick, by the rules above, and no splash is left to be seen
+// a second time.
+pub spec fn ducks_think_fairly(before: Lake, after: Lake) -> Bool {
+  after.tick == before.tick + 1
+    and after.landed.all(peas => peas == 0)
+    and after.ducks.size == before.ducks.size
+    and every k, was in before.ducks {
+      has_thought_fairly(was, after.ducks[k].mind, facts_for(k, before, after))
+    }
 }
