@@ -123,6 +123,7 @@ pub fn Lake.step(edit self) {
   claim rules.ducks_eat_what_they_reach(old @peas, @peas, old @ducks, @tick)
   claim rules.crowds_stay_put(old @crowds, @crowds)
   claim rules.ducks_think_fairly(old self, self)
+  claim rules.ducks_cross_until_they_arrive(old self, self)
 
   // However those rules are put, no duck leaves for a bank where it has seen nothing thrown, or
   // where it expects no better luck, and none turns back in the middle of a swim.
@@ -311,6 +312,11 @@ fn Lake.bank_to_watch(edit self) -> Bank {
 }
 
 fn Lake.swim_seconds(self, bird: Duck, bank: Bank) -> Size {
+  spec exact = (@crowds[bank].center - bird.at).length() / 9
+
+  // Give or take a millisecond, it's what the distance takes or up to a second more.
+  claim if 0 < exact <= 1000 { exact - 0.001 < F32(result) < exact + 1.001 }
+
   feet = (@crowds[bank].center - bird.at).length()
   (feet / duck.crossing_speed).ceil().to_int_clamped(1, 1000)
 }
@@ -319,7 +325,7 @@ fn Lake.swim_seconds(self, bird: Duck, bank: Bank) -> Size {
 
 fn Lake.swim(edit self, cells: Cells) {
   claim identical(self, Lake { ..old self, ducks: @ducks }) and @ducks.size == old @ducks.size
-  claim every k, bird in @ducks { identical(bird.mind, (old @ducks)[k].mind) }
+  claim every k, was in old @ducks { has_only_swum(was, @ducks[k], @crowds) }
 
   patches = @crowds.map(crowd => Patch {
     center: crowd.center,
@@ -328,6 +334,11 @@ fn Lake.swim(edit self, cells: Cells) {
   })
 
   for k in 0..@ducks.size {
+    invariant @ducks.size == old @ducks.size
+    invariant every j, was in old @ducks {
+      if j < k { has_only_swum(was, @ducks[j], @crowds) } else { identical(@ducks[j], was) }
+    }
+
     var shove = Vec2.zero()
     cells.each_near(@ducks[k].at, elbow_room, (other, offset) => {
       shove += @ducks[k].shove_from(@ducks[other], offset)

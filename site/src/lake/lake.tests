@@ -165,6 +165,27 @@ test "a duck that changes banks has paid for the real distance, and then swims i
   expect moves > 80
 }
 
+// It stops crossing at the edge of the crowd, which is a little short of the middle that it paid
+// for.
+test "the swim that a duck pays for is about as long as the one that it makes" (
+  seed: u8,
+  apart: Bank,
+) {
+  var lake = Lake.new(seed, 1)
+  far = (lake.ducks[0].mind.bank + 1 + apart % 7) % 8
+  while lake.ducks[0].mind.bank != far {
+    lake.splash(far, shore.offshore(far, 14))
+    lake.step()
+  }
+
+  set_out = lake.tick
+  while lake.ducks[0].is_crossing { lake.step() }
+  move = lake.ducks[0].mind.reason else panic("it moved for no reason")
+  (paid, taken) = (F32(seconds_paid_for(move)), clock.seconds(lake.tick - set_out))
+  expect paid * 0.9 - 1.5 < taken < paid * 1.15 + 0.5
+  expect (lake.ducks[0].at - shore.offshore(far, 14)).length() < 5
+}
+
 test "a duck is shown just the peas that land while it looks" {
   var lake = Lake.new(1, 1)
   far = (lake.ducks[0].mind.bank + 4) % 8

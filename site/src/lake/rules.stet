@@ -190,3 +190,20 @@ pub spec fn ducks_think_fairly(before: Lake, after: Lake) -> Bool {
       has_thought_fairly(was, after.ducks[k].mind, facts_for(k, before, after))
     }
 }
+
+// ## Swimming
+
+// A duck has arrived when it's well inside the circle that its bank's crowd would fill.
+pub spec fn is_among(bird: Duck, crowd: Crowd) -> Bool {
+  (crowd.center - bird.at).length() < crowd.radius() * 0.85
+}
+
+// A duck is crossing from when it changes banks until it reaches its new crowd, and at no other
+// time.
+pub spec fn ducks_cross_until_they_arrive(before: Lake, after: Lake) -> Bool {
+  after.ducks.size == before.ducks.size and every k, was in before.ducks {
+    now = after.ducks[k]
+    has_set_out = was.is_crossing or now.mind.bank != was.mind.bank
+    now.is_crossing == (has_set_out and not is_among(was, after.crowds[now.mind.bank]))
+  }
+}

@@ -34,12 +34,21 @@ spec fn has_reconsidered(was: Duck, now: Duck, rivals: Int, crowds: [Crowd]) -> 
   seconds = rules.swim_seconds(was, crowds[was.mind.watching])
   facts = rules.Facts { is_look_over: true, meals: 0, splashes: 0, rivals, seconds }
   rules.has_thought_fairly(was, now.mind, facts)
+    and identical(now.at, was.at)
+    and now.is_crossing == (was.is_crossing or now.mind.bank != was.mind.bank)
 }
 
 spec fn has_only_regrouped(before: Lake, after: Lake) -> Bool {
   identical(after, Lake { ..before, ducks: after.ducks, crowds: after.crowds, rng: after.rng })
     and after.ducks.size == before.ducks.size
     and rules.crowds_stay_put(before.crowds, after.crowds)
+}
+
+spec fn has_only_swum(was: Duck, now: Duck, crowds: [Crowd]) -> Bool {
+  require crowds.size == bank_count
+
+  identical(now.mind, was.mind)
+    and now.is_crossing == (was.is_crossing and not rules.is_among(was, crowds[was.mind.bank]))
 }
 
 // The clout at a bank depends only on which ducks belong to it.
