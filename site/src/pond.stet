@@ -2,6 +2,7 @@
 import random { Rng }
 import shading { Vec2 }
 import lake/lake { Lake }
+import lake/rules
 import lake/shore { Bank, bank_count }
 import ./people/feeder { Feeder, Temper }
 import ./people/hand { Hand }
@@ -13,7 +14,10 @@ pub type Occupant = nobody | feeder(Temper) | viewer
 // The latest throw from a bank: its tick, and which way the thrower faced before and after it.
 pub data Swing { tick: Int, from: Vec2, to: Vec2 }
 
-// `swings` and `feeders` have an entry for each bank.
+spec data Total { peas: Int }
+
+// `swings` and `feeders` have an entry for each bank. `released` is the peas that have left a hand,
+// which only the proof counts.
 pub type Pond {
   pub readonly lake: Lake,
   pub readonly flying: List<Flight> = [],
@@ -21,6 +25,14 @@ pub type Pond {
   feeders: List<Feeder?>,
   hand: Hand? = none,
   rng: Rng,
+  released: ProofOnly<Total> = proof_only(Total { peas: 0 }),
+}
+  // Every pea that has left a hand is in the air or has landed, and no other pea is.
+  claim @released.peas == @flying.size + @lake.peas.thrown
+
+// No duck and no pea, on the water or in the air, has been touched.
+pub spec fn Pond.is_undisturbed_since(self, before: Pond) -> Bool {
+  identical(@lake, before.lake) and identical(@flying, before.flying)
 }
 
 // A pond with nobody round it. Lake.new says where the ducks begin.
@@ -84,8 +96,13 @@ pub fn Pond.stop_throwing(edit self) {
 }
 
 pub fn Pond.step(edit self) {
+  claim rules.ducks_think_fairly(old @lake, @lake)
+  claim rules.ducks_cross_until_they_arrive(old @lake, @lake)
+
   if @hand is some(viewer) and viewer.has_left(@lake.tick) { @hand = none }
   for bank in shore.banks() {
+    invariant identical(@lake, old @lake)
+
     if @throw_from(bank) is some(throw) { @release(throw) }
   }
 
@@ -101,6 +118,9 @@ fn Pond.throw_from(edit self, bank: Bank) -> Throw? {
 }
 
 fn Pond.release(edit self, throw: Throw) {
+  claim @released.peas == old @released.peas + throw.peas
+
+  @released = proof_only(Total { peas: @released.peas + throw.peas })
   @flying.append(throw.release(@lake.tick, edit @rng))
   edit swing = @swings[throw.bank]
   to = (throw.aim - shore.terrace(throw.bank)).normalize() else swing.to
@@ -108,10 +128,35 @@ fn Pond.release(edit self, throw: Throw) {
 }
 
 fn Pond.land_peas(edit self) {
+  spec due = (old @flying).filter(pea => pea.lands <= old @lake.tick)
+
+  claim identical(@flying, (old @flying).filter(pea => pea.lands > old @lake.tick))
+  claim has_received(old @lake, @lake, due)
+
   now = @lake.tick
-  for pea in @flying {
+  for k, pea in @flying {
+    invariant has_received(old @lake, @lake, @flying[..k].filter(flight => flight.lands <= now))
+    invariant @lake.peas.thrown + @flying[..k].filter(flight => flight.lands > now).size
+      == old @lake.peas.thrown + k
+
     if pea.lands <= now { @lake.splash(pea.bank, pea.to) }
   }
 
   @flying.retain(pea => pea.lands > now)
+}
+
+// Each of these peas is on the water where it was bound, and is there to be seen at its own bank.
+spec fn has_received(before: Lake, after: Lake, peas: [Flight]) -> Bool {
+  afloat = before.peas.floating.size
+  identical(after.ducks, before.ducks)
+    and after.tick == before.tick
+    and after.peas.bellies == before.peas.bellies
+    and after.peas.thrown == before.peas.thrown + peas.size
+    and after.peas.floating.size == afloat + peas.size
+    and (every k, pea in peas { identical(after.peas.floating[afloat + k].at, pea.to) })
+    and every bank in 0..bank_count {
+      more = peas.count(pea => pea.bank == bank)
+      after.landed[bank] == before.landed[bank] + more
+        and after.crowds[bank].splashes == before.crowds[bank].splashes + more
+    }
 }

@@ -32,6 +32,13 @@ pub data Report {
 }
 
 pub fn Report.of(pond: Pond, tally: Tally, followed: Size? = none) -> Report {
+  spec peas = pond.lake.peas
+
+  // The ledger gives the lake's own counts, and they add up.
+  claim result.thrown == peas.thrown and result.floating == peas.floating.size
+  claim result.sunk == peas.sunk and result.eaten == peas.bellies.sum()
+  claim result.thrown == result.eaten + result.floating + result.sunk
+
   lake = pond.lake
   shares = tally.count(lake).shares()
   Report {

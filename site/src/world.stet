@@ -2,6 +2,7 @@
 // several times faster than JavaScript. The pond stays there, and the page gets snapshots of it.
 import shading { Vec2 }
 import lake/clock
+import lake/rules
 import lake/shore { Bank }
 import ./people/feeder { Temper }
 import ./picture/daylight
@@ -59,6 +60,9 @@ export fn open() -> World {
 }
 
 export fn World.obey(edit self, order: Order) {
+  // Whatever the viewer does, the ducks have to find it out for themselves.
+  claim @pond.is_undisturbed_since(old @pond)
+
   match order {
     :set_feeder(bank, temper) => @pond.set_feeder(bank, temper)
     :start_throwing(aim) => @pond.start_throwing(aim)
@@ -72,6 +76,9 @@ export fn World.obey(edit self, order: Order) {
 export fn World.report(self) -> Report { Report.of(@pond, @tally, @followed) }
 
 export fn World.step(edit self) {
+  claim rules.ducks_think_fairly(old @pond.lake, @pond.lake)
+  claim rules.ducks_cross_until_they_arrive(old @pond.lake, @pond.lake)
+
   @pond.step()
   @wakes.follow(@pond.lake)
   @tally.follow(@pond.lake)

@@ -14,6 +14,8 @@ pub data Throw { bank: Bank, aim: Vec2, spread: F32, peas: Size }
 pub data Flight { bank: Bank, from: Vec2, to: Vec2, left: Int, lands: Int }
 
 pub fn Throw.release(self, tick: Int, edit rng: Rng) -> List<Flight> {
+  claim result.size == @peas and every pea in result { pea.bank == @bank }
+
   from = shore.terrace(@bank) + (@aim - shore.terrace(@bank)).normalize_or_zero() * arm_feet
   List.filled_by(@peas, _ => {
     to = shore.water_near(@aim, @spread, edit rng)
