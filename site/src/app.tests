@@ -2,6 +2,7 @@ import math { tau }
 import shading { Vec2, direction, vec2 }
 import test_tabs { BrowserTab, TestColor, css, open_tab, wait }
 import lake/duck { Duck }
+import lake/peas { Pea }
 import lake/shore { Bank }
 import ./looking { color_of, colors_around, draw, open_pond, play_for }
 import ./picture/daylight
@@ -53,6 +54,17 @@ test "the water, the ducks, the peas and the plants are each drawn where they ar
 
   pads = plants.sow().filter(plant => plant.kind == :flowering_pad)
   expect mostly(pads.map(pad => pad.at), at => color_of(tab, at).r > 180)
+  reeds = plants.sow().filter(plant => plant.kind == :reeds and shore.inland(plant.at) < -1)
+  expect mostly(reeds.map(clump => clump.at), at => looking.is_reed(color_of(tab, at)))
+
+  // A clump is a star of blades, so a circle drawn through it meets both those and the water.
+  apart = reeds.filter(clump => reeds.count(other => (other.at - clump.at).length() < 3) == 1)
+  expect apart.size >= 3
+  for clump in apart[..3] {
+    colors = looking.colors_on_circle(tab, clump.at, clump.radius * 0.5, 30)
+    expect colors.count(looking.is_reed) >= 4 and colors.count(looking.is_reed) <= 26
+  }
+
   woods = trees.plant()
   in_view = woods.filter(tree => tree.at.x.abs() < 125 and tree.at.y.abs() < 72)
   alone =
@@ -62,6 +74,34 @@ test "the water, the ducks, the peas and the plants are each drawn where they ar
 
   // A shader that draws a NaN says so in the console.
   expect tab.browser_messages() == []
+}
+
+// How much bluer the picture is at `radius` from these peas than just inside and outside that.
+// Peas land so thickly that they cover parts of each other's rings, so this is a mean over many.
+fn foam_around(tab: BrowserTab, peas: [Pea], radius: F32) -> Int {
+  blues = [radius - 0.3, radius, radius + 0.3].map(feet => {
+    peas.sum(pea => looking.colors_on_circle(tab, pea.at, feet, 4).sum(color => color.b))
+  })
+
+  (blues[1] - max(blues[0], blues[2])) / (peas.size * 4)
+}
+
+test "a pea that has just landed has a ring round it, which spreads and is then gone" {
+  set_time_limit(15m)
+  tab = open_pond(sharpness: 1.6)
+  draw(tab)
+  lake = world.open().pond.lake
+  in_the_open = lake.peas.floating
+    .filter(pea => lake.ducks.all(bird => (bird.at - pea.at).length() > 2))
+    .sorted_by(pea => lake.peas.floating.count(other => (other.at - pea.at).length() < 2))
+  young = in_the_open.filter(pea => 9 <= lake.tick - pea.landed <= 11)[..16]
+  older = in_the_open.filter(pea => 14 <= lake.tick - pea.landed <= 16)[..16]
+  settled = in_the_open.filter(pea => lake.tick - pea.landed > 30)[..16]
+
+  // A ring spreads a foot and a half in 27 ticks.
+  expect foam_around(tab, young, 0.56) > 10 and foam_around(tab, young, 0.83) < 0
+  expect foam_around(tab, older, 0.56) < 0 and foam_around(tab, older, 0.83) > 10
+  for feet in [0.56, 0.83, 1.5] { expect foam_around(tab, settled, F32(feet)) < 4 }
 }
 
 test "a crossing duck's wake is in the color of the feeder that it's bound for" {
@@ -239,13 +279,7 @@ test "a followed duck is ringed, and its card gives the sums behind its swim" {
   move = lake.ducks[k].mind.reason else panic("a duck in open water should be crossing")
 
   tab = open_pond()
-  (x, y) = looking.pixel_of(lake.ducks[k].at)
-  tab.key_down("shift")
-  tab.point_at(css("canvas"), x, y)
-  tab.pointer_down()
-  tab.pointer_up()
-  tab.key_up("shift")
-  wait(500ms)
+  looking.follow_duck_at(tab, lake.ducks[k].at)
   draw(tab)
   expect looking.is_white(color_of(tab, lake.ducks[k].at + vec2(marker.radius, 0)))
   expect tab.has_text(css(".duck-card"), "Bound for {shore.name(move.bank)}")
@@ -267,9 +301,34 @@ test "a followed duck is ringed, and its card gives the sums behind its swim" {
   expect tab.count(css(".duck-card")) == 1
 }
 
-test "fast forward brings the night, when only the banks with feeders are lit" {
+// The white dots on the 30 feet of a line that start 5 feet from a place.
+fn dots_toward(tab: BrowserTab, from: Vec2, to: Vec2) -> Int {
+  way = (to - from).normalize_or_zero()
+  is_lit = List.filled_by(150, k => looking.is_chalk(color_of(tab, from + way * (5 + F32(k) / 5))))
+  List.filled_by(149, k => is_lit[k + 1] and not is_lit[k]).count(starts => starts)
+}
+
+test "a dotted line goes from a followed duck to the bank that it's watching, and no other" {
   set_time_limit(15m)
-  tab = open_pond(sharpness: 0.5)
+  lake = world.open().pond.lake
+  watchers = lake.ducks.filter(bird => bird.mind.bank == 0 and bird.mind.watching == 6)
+  bird = watchers.min_by(one => one.at.length()) else panic("no duck looks away from its bank")
+
+  tab = open_pond(sharpness: 1.6)
+  looking.follow_duck_at(tab, bird.at)
+  draw(tab)
+
+  // The dots are 1.4 feet apart, and go all the way to the edge of the bank.
+  edge = shore.offshore(6, -0.5)
+  expect 20 <= dots_toward(tab, bird.at, edge) <= 22
+  expect 20 <= dots_toward(tab, edge, bird.at) <= 22
+  expect dots_toward(tab, bird.at, shore.offshore(0, -0.5)) == 0
+  expect dots_toward(tab, bird.at, bird.at * 2 - edge) == 0
+}
+
+test "fast forward brings the night, when only the fireflies and the banks with feeders are lit" {
+  set_time_limit(15m)
+  tab = open_pond()
   tab.set_frame_rate(20)
   tab.click("Fast forward")
   wait(27s)
@@ -279,6 +338,22 @@ test "fast forward brings the night, when only the banks with feeders are lit" {
   expect color_of(tab, shore.terrace(4)).r < 120
   expect color_of(tab, shore.terrace(3)).r > 220
   expect looking.is_pea(on_ring(tab, 3, terrace.food_radius, 0.1))
+
+  // The pond opened at 7 seconds, and has had four for each of the 27 since.
+  time: F32 = 115
+  flies = trees.plant()
+    .map(
+      tree => (
+        daylight.firefly_quad(tree, time).center,
+        daylight.at_time(time).firefly_at(tree, vec2(0.5, 0.5), time).a,
+      )
+    )
+    .filter(((at, _)) => at.x.abs() < 125 and at.y.abs() < 72)
+  glowing = flies.filter(((_, glow)) => glow > 0.8).map(((at, _)) => at)
+  resting = flies.filter(((_, glow)) => glow == 0).map(((at, _)) => at)
+  expect mostly(glowing, at => looking.is_firefly(color_of(tab, at)))
+  expect mostly(glowing, at => not looking.is_firefly(color_of(tab, at + vec2(1, 0))))
+  expect mostly(resting, at => not looking.is_firefly(color_of(tab, at)))
 }
 
 test "with a feeder on every bank, no panel covers another or leaves the window" {

@@ -1,4 +1,5 @@
 // Helpers for tests that open the page with a GPU and look at its picture.
+import math { tau }
 import shading { Vec2, direction, sqrt, vec2 }
 import test_tabs { BrowserTab, TestColor, css, open_blank_tab, wait }
 import ./picture/framing { Framing }
@@ -24,6 +25,16 @@ pub fn play_for(tab: BrowserTab, time: Duration) {
   tab.click("Play")
   wait(time)
   tab.click("Pause")
+}
+
+pub fn follow_duck_at(tab: BrowserTab, place: Vec2) {
+  (x, y) = pixel_of(place)
+  tab.key_down("shift")
+  tab.point_at(css("canvas"), x, y)
+  tab.pointer_down()
+  tab.pointer_up()
+  tab.key_up("shift")
+  wait(500ms)
 }
 
 pub fn draw(tab: BrowserTab) {
@@ -52,11 +63,29 @@ pub fn colors_around(tab: BrowserTab, center: Vec2, radius: F32, count: Size) ->
   })
 }
 
+pub fn colors_on_circle(
+  tab: BrowserTab,
+  center: Vec2,
+  radius: F32,
+  count: Size,
+) -> List<TestColor> {
+  List.filled_by(count, k => color_of(tab, center + direction(F32(k) / F32(count) * tau) * radius))
+}
+
 pub fn is_water(color: TestColor) -> Bool { color.b > color.r + 30 and color.g > color.r + 20 }
 
 pub fn is_grass(color: TestColor) -> Bool { color.g > color.r + 10 and color.g > color.b + 25 }
 
+// The water is bluer than it's red, even in the shallows, and a reed is not.
+pub fn is_reed(color: TestColor) -> Bool { color.g > color.r > color.b + 15 }
+
+pub fn is_firefly(color: TestColor) -> Bool { min(color.r, color.g) > max(230, color.b + 40) }
+
 pub fn is_white(color: TestColor) -> Bool { min(color.r, min(color.g, color.b)) > 195 }
+
+// The marks that are drawn for the viewer are a pure white, unlike the cream of a pushy duck's
+// wings.
+pub fn is_chalk(color: TestColor) -> Bool { is_white(color) and color.b >= color.r }
 
 pub fn is_brown(color: TestColor) -> Bool { color.r > color.g + 15 and color.g > color.b + 15 }
 
