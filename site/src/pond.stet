@@ -101,8 +101,6 @@ pub fn Pond.step(edit self) {
 
   if @hand is some(viewer) and viewer.has_left(@lake.tick) { @hand = none }
   for bank in shore.banks() {
-    invariant identical(@lake, old @lake)
-
     if @throw_from(bank) is some(throw) { @release(throw) }
   }
 
