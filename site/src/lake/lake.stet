@@ -78,11 +78,7 @@ pub fn Lake.new(seed: Int, strays: Size, gathered: [(Bank, Size)] = []) -> Lake 
     }
   }
 
-  for k, bird in ducks {
-    invariant rules.are_true_crowds(crowds, ducks[..k])
-
-    crowds[bird.mind.bank].join(bird.mind.clout)
-  }
+  for bird in ducks { crowds[bird.mind.bank].join(bird.mind.clout) }
 
   Lake { peas: Peas(ducks.size), ducks, crowds, rng }
 }
@@ -116,6 +112,7 @@ pub fn Lake.splash(edit self, bank: Bank, at: Vec2) {
   (crowd.center, crowd.last_splash) = (crowd.center.mix(at, 0.004), @tick)
 }
 
+// Moves on by one tick. What that may do is set out in rules.stet.
 pub fn Lake.step(edit self) {
   claim @tick == old @tick + 1 and @ducks.size == old @ducks.size
   claim rules.only_sodden_peas_sink(old @peas, @peas, @tick)
@@ -145,6 +142,8 @@ pub fn Lake.step(edit self) {
   @end_looks()
   spec decided = @ducks
   @swim(cells)
+
+  // Eating and swimming move no duck to another bank, so its rivals are the same by either count.
   prove every k in 0..@ducks.size {
     rules.rivals_of(k, fed, decided) == rules.rivals_of(k, old @ducks, @ducks)
   } by {
@@ -172,20 +171,18 @@ fn Lake.share_out_peas(edit self, cells: Cells) {
 
   // Going backward, a pea that's moved into a gap has already had its turn.
   for k in reverse 0..@peas.floating.size {
-    invariant identical(self, Lake { ..old self, ducks: @ducks, peas: @peas, rng: @rng })
-    invariant @ducks.size == old @ducks.size and k <= @peas.floating.size
     invariant every j, bird in @ducks {
       has_only_eaten((old @ducks)[j], bird, rules.meals(old @peas, @peas, j), @tick)
     }
 
     invariant every j in 0..k { identical(@peas.floating[j], (old @peas.floating)[j]) }
-    invariant @peas.thrown == old @peas.thrown
     invariant @peas.sunk
       == old @peas.sunk + (old @peas.floating)[k..].count(pea => rules.is_sodden(pea, @tick))
     invariant every j in k..@peas.floating.size {
       rules.floats(@peas.floating[j], old @peas) and not rules.is_sodden(@peas.floating[j], @tick)
     }
 
+    // Both rules of eating hold after each pea's turn, and not just at the end.
     invariant rules.peas_go_to_ducks_in_reach(old @peas, @peas, old @ducks, @tick)
     invariant rules.ducks_eat_what_they_reach(old @peas, @peas, old @ducks, @tick)
 
@@ -251,7 +248,6 @@ fn Lake.end_looks(edit self) {
   }
 
   for k in @tick % look_ticks..@ducks.size by look_ticks {
-    invariant has_only_regrouped(old self, self)
     invariant rules.is_look_over(k, @tick)
     invariant every j, was in old @ducks {
       if j >= k or not rules.is_look_over(j, @tick) { identical(@ducks[j], was) }
@@ -263,15 +259,13 @@ fn Lake.end_looks(edit self) {
       }
     }
 
+    // The crowd that this duck sees has the moves of those ahead of it, and of none behind.
     spec earlier = @ducks
     spec watched = earlier[k].mind.watching
     prove identical(earlier[k..], (old @ducks)[k..])
     prove @crowds[watched].clout == rules.rivals_of(k, old @ducks, earlier)
     @reconsider(k)
     prove every j in 0..k + 1 { identical(@ducks[..j], earlier[..j]) }
-    prove every j in 0..k + 1 {
-      rules.rivals_of(j, old @ducks, @ducks) == rules.rivals_of(j, old @ducks, earlier)
-    }
 
     prove has_reconsidered(
       (old @ducks)[k],
@@ -279,7 +273,6 @@ fn Lake.end_looks(edit self) {
       rules.rivals_of(k, old @ducks, @ducks),
       old @crowds,
     )
-    prove every j in k + 1..k + look_ticks { not rules.is_look_over(j, @tick) }
   }
 }
 
