@@ -73,6 +73,19 @@ test "a duck eats what's just within its reach, as fast as it can swallow, and n
   expect meals_at(:pushy, 1.31) == []
 }
 
+test "a pushy duck wins twice as many of the peas that it and a meek one can both reach" {
+  var lake = Lake.new(1, 2), wins = [0, 0]
+  for edit bird in lake.ducks { bird.at = Vec2.zero() }
+  cells = Cells.of(lake.ducks.map(bird => bird.at))
+  for _ in 0..30_000 {
+    if lake.scramble_for(Vec2.zero(), cells) is some(k) { wins[k] += 1 }
+  }
+
+  // Their chances in each tick are 7% and 3.5%.
+  expect lake.ducks.map(bird => bird.manner) == [:pushy, :meek]
+  expect 1950 < wins[0] < 2250 and 950 < wins[1] < 1150
+}
+
 test "each pea counts once toward a duck's luck, whether it's pushy or meek" {
   var lake = Lake.new(1, 0, gathered: [(0, 1), (4, 1)])
   expect lake.ducks.map(bird => bird.manner) == [:pushy, :meek]
