@@ -21,3 +21,15 @@ test "a duck that has just arrived shows no thought from before its swim" {
   while lake.ducks[0].is_crossing { lake.step() }
   expect Portrait.of(lake, 0).thought is none
 }
+
+test "a portrait gives that duck's own meals, and its luck in peas a minute" {
+  var lake = Lake.new(1, 0, gathered: [(0, 1), (4, 1)])
+  for _ in 0..2 { lake.splash(0, lake.ducks[0].at) }
+  for _ in 0..180 { lake.step() }
+
+  // The first duck has caught two peas in six seconds.
+  (fed, hungry) = (Portrait.of(lake, 0), Portrait.of(lake, 1))
+  expect (fed.number, fed.is_pushy, fed.bank, fed.eaten, fed.luck) == (1, true, 0, 2, 20.0)
+  expect (hungry.number, hungry.is_pushy, hungry.bank, hungry.eaten, hungry.luck)
+    == (2, false, 4, 0, 0.0)
+}

@@ -284,6 +284,14 @@ fn Lake.reconsider(edit self, k: Size) {
   claim every j, bird in @ducks { j == k or identical(bird, (old @ducks)[j]) }
   claim has_reconsidered(was, @ducks[k], (old @crowds)[was.mind.watching].clout, old @crowds)
 
+  // The move that the viewer is shown as passed up is the one that the duck really weighed.
+  claim if was.mind.watching != @ducks[k].mind.bank and not was.is_crossing {
+    crowd = (old @crowds)[was.mind.watching]
+    @ducks[k].passed_up is some(move)
+      and move.bank == was.mind.watching
+      and rules.is_weighed(move, @ducks[k].mind, crowd.clout, rules.swim_seconds(was, crowd))
+  }
+
   next = @bank_to_watch()
   swim = @swim_seconds(@ducks[k], @ducks[k].mind.watching)
   edit bird = @ducks[k]

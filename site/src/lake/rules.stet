@@ -6,7 +6,7 @@ pub module
 import shading { Vec2 }
 import ./duck { Duck }
 import ./lake { Crowd, Lake }
-import ./mind { Mind, swim_cost }
+import ./mind { Mind, Prospect, swim_cost }
 import ./peas { Pea, Peas }
 import ./shore { bank_count }
 
@@ -139,6 +139,13 @@ pub spec fn are_beliefs_seen(was: Mind, now: Mind, facts: Facts) -> Bool {
   }
 }
 
+pub spec fn is_weighed(move: Prospect, mind: Mind, rivals: Int, seconds: Int) -> Bool {
+  rivals >= 0
+    and move.expected == mind.share_at(move.bank, rivals)
+    and move.gain == mind.gain_from(move.expected)
+    and move.cost == swim_cost(move.expected, seconds)
+}
+
 // It moves exactly when a look at another bank ends, it has given its own a trial of seven looks,
 // and the gain covers the swim.
 pub spec fn is_choice_weighed(was: Duck, now: Mind, facts: Facts) -> Bool {
@@ -151,9 +158,7 @@ pub spec fn is_choice_weighed(was: Duck, now: Mind, facts: Facts) -> Bool {
     now.bank == bank
       and now.looks_here == 0
       and now.reason is some(move)
-      and move.expected == share
-      and move.gain == gain
-      and move.cost == cost
+      and is_weighed(move, now, facts.rivals, facts.seconds)
   } else {
     now.bank == was.mind.bank and now.looks_here == looks and now.reason == was.mind.reason
   }
