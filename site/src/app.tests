@@ -1,6 +1,6 @@
 import math { tau }
 import shading { Vec2, direction, vec2 }
-import test_tabs { BrowserTab, TestColor, css, open_tab, wait }
+import test_tabs { BrowserTab, TestColor, css, open_blank_tab, open_tab, wait }
 import lake/duck { Duck }
 import lake/peas { Pea }
 import lake/shore { Bank }
@@ -172,6 +172,15 @@ test "a browser with no GPU is told so" {
   tab = open_tab("/")
   wait(1s)
   expect tab.is_visible("This page needs WebGPU.")
+}
+
+test "the page opens playing, unless the device asks for reduced motion" {
+  expect open_tab("/").attribute("Play", "aria-pressed") == "true"
+
+  still = open_blank_tab()
+  still.set_reduced_motion(true)
+  still.visit("/")
+  expect still.attribute("Pause", "aria-pressed") == "true"
 }
 
 fn tag_text(title: Str, seen: BankReport) -> Text {
