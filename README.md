@@ -14,28 +14,38 @@
 
 ## The rules
 
+The pond moves 30 times a second. What one such tick may do is written in site/src/lake/rules.stet, apart from the code, and is proved for any lake, of any size or age.
+
 **Every pea is floating, sunk or inside exactly one duck.** A pea joins the count when it hits the water.
-- Proved: the peas that have landed always equal those floating, sunk and in the ducks' bellies. Eating or sinking takes that very pea off the water, so nothing else can have it, and eating adds one pea to just one duck.
-- Only tested: that every pea that leaves a hand lands on the water, that the duck who's credited is the one beside the pea, and that a pea sinks after nine seconds.
+- Proved: every pea that has left a hand is in the air or has landed, and those that have landed always equal those floating, sunk and in the ducks' bellies. The ledger is given those same counts.
+- Proved: in each tick of the lake, the peas that sink are just those that have floated for over nine seconds. Any other stays exactly as it was, unless a duck that could reach it eats. A duck gains at most one pea in a tick, and only if one that it could reach has left the water.
+- Only tested: that a thrown pea does come down, and on the water. That a duck does eat what it can reach, how long it takes to swallow, and who wins a scramble. That its reach is a foot, or 1.3 feet if it's pushy, since the proof takes those from the code.
 
 **A duck changes feeders only when its expected gain covers the swim.** The gain is how much more it expects there than it's been catching, over the next 36 seconds. The swim costs the meals that it misses on the way, and some effort.
-- Proved: a duck that considers another bank moves exactly when the gain covers the cost, unless it's still giving its own bank a trial, which takes about 21 seconds. It never leaves for a bank where it saw nothing when it last looked, where it expects to do no better, or that's 36 seconds or more away. Seeing a throw, catching a pea and ending a look never change its bank.
-- Only tested: how its catches are averaged into its luck, that the lake tells it the true crowd and distance, and that it then swims there.
+- Proved: a duck changes banks exactly when it ends a look at another bank and the gain covers the cost, unless it's still giving its own bank a trial, which takes about 21 seconds from when it arrives. Nothing else in a tick changes its bank, and no order of the viewer's touches a duck or a pea.
+- Proved: it weighs the ducks that really belong to that bank, and the straight way to the middle of their crowd at nine feet a second, rounded up to a whole second.
+- Proved: its luck is a running average of the peas that went into its belly, each counted once. It's crossing from when it sets out until it reaches its new crowd. A look that ends on the way leaves its luck alone, and its first look there replaces the luck that it came with.
+- Proved: it never turns back in the middle of a swim, and never leaves for a bank where it saw nothing when it last looked, where it expects to do no better, or that's 36 seconds or more away.
+- Only tested: that it does swim there, in about the time that it paid for, and that a crowd gathers where its peas land. The proof takes a crowd's middle and width from the code.
 
 **A duck goes by throws that it has seen, and never by a feeder's hidden settings.** It watches one bank at a time, for three seconds, and can see how large the crowd is there.
-- Proved: a duck starts out knowing nothing, counts only the peas of the bank that it's watching, and never believes in more than it counted in its last look there. What it expects is its share of those peas.
+- Proved: a duck starts out knowing nothing. It counts each pea that lands from the bank that it's watching, once, and no other. Nothing else changes what it believes, which is never more than it counted in its last look there. What it expects is its share of those peas.
+- Proved: when the pond lands its peas, each comes down where it was bound, and is counted for the bank that threw it.
 - Checked by the compiler: the ducks' folder, site/src/lake, can't import the feeders or anything else in the page, and a feeder's settings are private to its own file.
-- Only tested: that the lake passes on just the splashes that happened, and that the ducks do the same with a replay of those as with real feeders.
+- Only tested: that the ducks do the same with a replay of the splashes as with real feeders. Which bank a duck watches next is left to chance, and no claim covers it.
 
 It's also proved that the rounding of the tags' percentages adds up to 100 and is never off by a whole point. What's counted for them is only tested.
 
-Everything else is only tested: that the flock splits roughly as the food does, that pushy ducks take more than their share, that ducks stay on the water, and all that's drawn. The page's tests look in the picture for the water, ducks, peas, wakes, people, rings, lilies, trees and lamplight, and read the panels. No test looks for the reeds, the splashes, the fireflies or a followed duck's line of sight. It has only been run on Chromium's software GPU, so its frame rate on a real one is unknown.
+The proofs stop at world.stet. That the page steps that world, passes on the viewer's orders and shows its figures is only tested. They don't say that a tick never panics: an index or a sum that the compiler couldn't show to be safe is checked as it runs.
+
+Everything else is only tested: that the flock splits roughly as the food does, that pushy ducks take more than their share, that ducks stay on the water, and all that's drawn. The page's tests look in the picture for the water, ducks, peas, splashes, wakes, people, rings, lilies, reeds, trees, lamplight, fireflies and a followed duck's line of sight, and read the panels. It has only been run on Chromium's software GPU, so its frame rate on a real one is unknown.
 
 ## Where the brief was silent
 
 - Feeders stand on eight fixed terraces, and a duck belongs to a bank. If its feeder leaves, it has to find that out and decide to move like any other.
 - A bank's ducks gather wherever its peas land. So you can lead your own crowd round the lake, and that isn't a change of feeder. Any duck may snatch a pea that comes within reach, whoever threw it.
 - You leave your bank after 25 seconds without a throw. If all eight are taken, a feeder makes way until then.
+- A duck's first look at a new bank is the one in which it arrives, so that look's luck includes anything that it snatched in the last seconds of its swim.
 - Luck is noisy, so a poor bank keeps a few points more than its share of the ducks, as it does with real ones.
 - One duck in eight is pushy. It reaches farther, swallows faster, shoves harder and expects a double share.
 - The page always opens on the same moment. It opens paused if your device asks for reduced motion.
@@ -46,7 +56,7 @@ It's all in site/src.
 
 | Where | What |
 |-|-|
-| lake/ | The ducks and the peas. The proved rules are in peas.stet and mind.stet |
+| lake/ | The ducks and the peas. The rules of a tick are in rules.stet, and those of one pea or one duck in peas.stet and mind.stet. proofs/ has what's only needed to prove them |
 | people/, pond.stet | The feeders, the viewer's hand, and their throws |
 | wakes.stet, tally.stet, report.stet, portrait.stet | What's recorded and counted for the viewer |
 | world.stet | The page's way in to all of that, which runs as Wasm |
