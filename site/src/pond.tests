@@ -125,3 +125,13 @@ test "tapping as fast as can be throws no more than holding does" {
   expect held.lake.peas.thrown + held.flying.size == 20 * hand.handful
   expect tapped.lake.peas.thrown + tapped.flying.size == 20 * hand.handful
 }
+
+test "the ducks that set out for one handful in the middle of the lake go to where it landed" {
+  var pond = Pond.new(1, 200)
+  pond.start_throwing(vec2(0, 0))
+  pond.stop_throwing()
+  run_for(edit pond, 20)
+  comers = pond.lake.ducks.filter(bird => bird.mind.reason is not none)
+  expect comers.size >= 10
+  expect comers.count(bird => bird.at.length() < 25) == comers.size
+}
