@@ -199,6 +199,34 @@ test "the swim that a duck pays for is about as long as the one that it makes" (
   expect (lake.ducks[0].at - shore.offshore(far, 14)).length() < 5
 }
 
+test "wherever a bank's peas fell before a lull, a duck pays for and swims to where they fall now" (
+  apart: Bank,
+  before: (i8, i8),
+  peas_before: u8,
+  now: (i8, i8),
+) {
+  var lake = Lake.new(1, 1)
+  far = (lake.ducks[0].mind.bank + 1 + apart % 7) % 8
+  places = [before, now].map(((x, y)) => shore.afloat(shading.vec2(F32(x), F32(y)), 3))
+
+  // The duck's first look is at its own bank, so it misses these.
+  for _ in 0..Int(peas_before) * 2 { lake.splash(far, places[0]) }
+  rain(edit lake, [], 2)
+
+  var start = lake.ducks[0].at
+  while lake.ducks[0].mind.bank != far {
+    if lake.tick % 5 == 0 { lake.splash(far, places[1]) }
+    start = lake.ducks[0].at
+    lake.step()
+  }
+
+  move = lake.ducks[0].mind.reason else panic("it moved for no reason")
+  swim = (places[1] - start).length() / 9
+  expect swim - 0.01 < F32(seconds_paid_for(move)) < swim + 1.01
+  while lake.ducks[0].is_crossing { lake.step() }
+  expect (lake.ducks[0].at - places[1]).length() < 5
+}
+
 test "a duck is shown just the peas that land while it looks" {
   var lake = Lake.new(1, 1)
   far = (lake.ducks[0].mind.bank + 4) % 8
