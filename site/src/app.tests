@@ -94,7 +94,7 @@ test "a pea that has just landed has a ring round it, which spreads and is then 
   in_the_open = lake.peas.floating
     .filter(pea => lake.ducks.all(bird => (bird.at - pea.at).length() > 2))
     .sorted_by(pea => lake.peas.floating.count(other => (other.at - pea.at).length() < 2))
-  young = in_the_open.filter(pea => 9 <= lake.tick - pea.landed <= 11)[..16]
+  young = in_the_open.filter(pea => 9 <= lake.tick - pea.landed <= 11)[..11]
   older = in_the_open.filter(pea => 14 <= lake.tick - pea.landed <= 16)[..16]
   settled = in_the_open.filter(pea => lake.tick - pea.landed > 30)[..16]
 

@@ -30,13 +30,19 @@ const square_feet_per_duck: F32 = 2.3
 // The chance, for each unit of clout, that a duck grabs a pea that's in reach during one tick.
 const peck_chance = 0.035
 
-// What anyone can see at a bank. `ducks` and `clout` include those that are on their way to it, and
-// `splashes` counts all the peas that have ever landed from it.
+// A crowd gathers at the middle of about this many of its bank's latest peas, but forgets any that
+// came before a lull. So it's steady under a stream of handfuls, and yet one handful can place it.
+const gathering_peas = 250
+const lull_ticks = ticks_per_second
+
+// What anyone can see at a bank. `ducks` and `clout` include those that are on their way to it.
+// `splashes` counts all the peas that have ever landed from it, and `since_lull` the latest run.
 pub data Crowd {
   center: Vec2,
   ducks: Size = 0,
   clout: Size = 0,
   splashes: Size = 0,
+  since_lull: Size = 0,
   last_splash: Int = -1000,
 }
 
@@ -107,9 +113,7 @@ pub fn Lake.splash(edit self, bank: Bank, at: Vec2) {
 
   @peas.land(at, @tick)
   @landed[bank] += 1
-  edit crowd = @crowds[bank]
-  crowd.splashes += 1
-  (crowd.center, crowd.last_splash) = (crowd.center.mix(at, 0.004), @tick)
+  @crowds[bank].hear_splash(at, @tick)
 }
 
 // Moves on by one tick. What that may do is set out in rules.stet.
@@ -358,6 +362,12 @@ fn room_for(ducks: Size) -> F32 { sqrt(F32(ducks) * square_feet_per_duck / F32(p
 pub fn Crowd.radius(self) -> F32 { room_for(@ducks) }
 
 fn Crowd.is_fed(self, tick: Int) -> Bool { tick - @last_splash < 2 * look_ticks }
+
+fn Crowd.hear_splash(edit self, at: Vec2, tick: Int) {
+  @since_lull = if tick - @last_splash > lull_ticks { 1 } else { @since_lull + 1 }
+  @center = @center.mix(at, 1 / F32(min(@since_lull, gathering_peas)))
+  (@splashes, @last_splash) = (@splashes + 1, tick)
+}
 
 fn Crowd.join(edit self, clout: Size) { (@ducks, @clout) = (@ducks + 1, @clout + clout) }
 
