@@ -20,3 +20,34 @@ test "a pinch on the water zooms, and throws nothing" {
   expect tab.bounding_box("Who feeds at Orchard").width > 120.0
   expect not has_thrown(tab)
 }
+
+test "no touch with two fingers throws, wherever they land and however they end" {
+  set_time_limit(10m)
+  tab = open_pond(sharpness: 0.5)
+  (water, land) = (300.0, 20.0)
+  for (first, second) in [(water, water), (water, land), (land, water)] {
+    for gap in [0ms, 50ms, 120ms] {
+      for first_to_lift in [1, 2] {
+        tab.finger_down(css("canvas"), 490.0, first, finger: 1)
+        wait(gap)
+        tab.finger_down(css("canvas"), 540.0, second, finger: 2)
+        wait(200ms)
+        tab.finger_up(finger: first_to_lift)
+        wait(200ms)
+        if gap == 0ms { tab.cancel_touch() } else { tab.finger_up(finger: 3 - first_to_lift) }
+        expect not has_thrown(tab)
+      }
+    }
+  }
+}
+
+test "one finger throws, whether it taps or holds" {
+  set_time_limit(5m)
+  for is_held in [false, true] {
+    tab = open_pond(sharpness: 0.5)
+    tab.finger_down(css("canvas"), 516.0, 300.0)
+    if not is_held { tab.finger_up() }
+    expect has_thrown(tab) and tab.count(css(".tag strong", text: "You")) == 1
+    tab.close()
+  }
+}
