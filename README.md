@@ -44,6 +44,7 @@ Everything else is only tested: that the flock splits roughly as the food does, 
 
 - Feeders stand on eight fixed terraces, and a duck belongs to a bank. If its feeder leaves, it has to find that out and decide to move like any other.
 - A bank's ducks gather wherever its peas land: at the middle of its last 250 or so, leaving out any from before a pause of over a second. So you can lead your own crowd round the lake, and that isn't a change of feeder. Any duck may snatch a pea that comes within reach, whoever threw it.
+- A finger starts to throw after a fifth of a second, or as it lifts, so that a pinch throws nothing.
 - You leave your bank after 25 seconds without a throw. If all eight are taken, a feeder makes way until then.
 - A duck's first look at a new bank is the one in which it arrives, so that look's luck includes anything that it snatched in the last seconds of its swim.
 - Luck is noisy, so a poor bank keeps a few points more than its share of the ducks, as it does with real ones.

@@ -5,26 +5,35 @@ import extra/gestures { Motion }
 import lake/shore
 import ./session
 
+// A pinch's fingers don't land together, so a finger only throws once it has been alone this long,
+// or as it lifts.
+const pinch_gap = 200ms
+
 var pointers = gestures.Pointers.new()
+
+// `held` is the pixel of a lone press on the water, which may not have begun to throw.
+var held: Vec2? = none
 var is_throwing = false
 
 pub fn press(event: PointerEvent) {
   @pointers.press(event)
-  aim = place_of(event)
+  let_go()
+  place = session.framing.to_park(pixel_of(event))
   if event.shift {
-    session.order(:follow_duck_near(aim))
-  } else if @pointers.count() == 1 and event.button == 0 and shore.inland(aim) < 2 {
-    @is_throwing = true
-    session.throw_at(aim)
-  } else {
-    stop_throwing()
+    session.order(:follow_duck_near(place))
+  } else if @pointers.count() == 1 and event.button == 0 and shore.inland(place) < 2 {
+    @held = pixel_of(event)
+    if event.touch { throw_unless_pinched() } else { start_throwing() }
   }
 }
 
 pub fn move(event: PointerEvent) {
   motion = @pointers.move(event)
-  if @is_throwing {
-    session.order(:aim_at(place_of(event)))
+  if @held is not none {
+    @held = pixel_of(event)
+    if @is_throwing {
+      session.order(:aim_at(session.framing.to_park(pixel_of(event))))
+    }
   } else if motion is some(dragged) {
     move_view(dragged)
   }
@@ -32,12 +41,13 @@ pub fn move(event: PointerEvent) {
 
 pub fn lift(event: PointerEvent) {
   @pointers.lift(event)
-  stop_throwing()
+  start_throwing()
+  let_go()
 }
 
 pub fn cancel(event: PointerEvent) {
   @pointers.cancel(event)
-  stop_throwing()
+  let_go()
 }
 
 pub fn wheel(event: PointerEvent) {
@@ -45,7 +55,22 @@ pub fn wheel(event: PointerEvent) {
   move_view(gestures.wheel(event, always_zooms: true))
 }
 
-fn stop_throwing() {
+action throw_unless_pinched() {
+  restart if running
+
+  await sleep(pinch_gap)
+  start_throwing()
+}
+
+fn start_throwing() {
+  if @held is some(pixel) and not @is_throwing {
+    @is_throwing = true
+    session.throw_at(session.framing.to_park(pixel))
+  }
+}
+
+fn let_go() {
+  @held = none
   if replace(edit @is_throwing, false) { session.order(:stop_throwing) }
 }
 
@@ -54,6 +79,4 @@ fn move_view(motion: Motion) {
   session.drag_view(to - vec2(F32(motion.dx), F32(motion.dy)), to, F32(motion.scale))
 }
 
-fn place_of(event: PointerEvent) -> Vec2 {
-  session.framing.to_park(vec2(F32(event.x), F32(event.y)))
-}
+fn pixel_of(event: PointerEvent) -> Vec2 { vec2(F32(event.x), F32(event.y)) }
