@@ -1,5 +1,5 @@
 import test_tabs { BrowserTab, css, wait }
-import ./looking { open_pond }
+import ./looking { draw, open_pond }
 
 with test_tabs
 
@@ -50,4 +50,34 @@ test "one finger throws, whether it taps or holds" {
     expect has_thrown(tab) and tab.count(css(".tag strong", text: "You")) == 1
     tab.close()
   }
+}
+
+// Holds the water to the right of the middle of a view that's zoomed in, where no peas are falling.
+fn hold_the_water() -> BrowserTab {
+  tab = open_pond(sharpness: 0.5)
+  tab.press("i")
+  tab.point_at(css("canvas"), 700.0, 380.0)
+  tab.pointer_down()
+  tab
+}
+
+fn are_peas_under_the_pointer(tab: BrowserTab) -> Bool {
+  wait(3s)
+  draw(tab)
+  around = List.filled_by(25, k => (692.0 + F64(k % 5 * 4), 372.0 + F64(k / 5 * 4)))
+  around.count(((x, y)) => looking.is_pea(tab.color_at(css("canvas"), x, y))) >= 5
+}
+
+test "peas go on landing under a held pointer when the view moves beneath it" {
+  set_time_limit(5m)
+  tab = hold_the_water()
+  tab.press("o")
+  expect are_peas_under_the_pointer(tab)
+}
+
+test "the key that throws doesn't stop a held pointer" {
+  set_time_limit(5m)
+  tab = hold_the_water()
+  tab.press("t")
+  expect are_peas_under_the_pointer(tab)
 }
