@@ -1,4 +1,5 @@
 import test_tabs { BrowserTab, css, wait }
+import ./keys
 import ./looking { draw, open_pond }
 
 with test_tabs
@@ -52,32 +53,20 @@ test "one finger throws, whether it taps or holds" {
   }
 }
 
-// Holds the water to the right of the middle of a view that's zoomed in, where no peas are falling.
-fn hold_the_water() -> BrowserTab {
+test "whichever key is pressed during a hold, the peas go on landing under the pointer" {
+  set_time_limit(5m)
+  command = each(keys.commands.filter(command => command.id != :pause and command.id != :help))
   tab = open_pond(sharpness: 0.5)
   tab.press("i")
   tab.point_at(css("canvas"), 700.0, 380.0)
   tab.pointer_down()
-  tab
-}
+  tab.press(command.keys)
 
-fn are_peas_under_the_pointer(tab: BrowserTab) -> Bool {
-  wait(3s)
+  // The view glides after a followed duck, and has to come to rest before the peas catch up.
+  wait(1s)
+  if command.id == :follow { tab.press_in("Stop following", "enter") }
+  wait(2s)
   draw(tab)
   around = List.filled_by(25, k => (692.0 + F64(k % 5 * 4), 372.0 + F64(k / 5 * 4)))
-  around.count(((x, y)) => looking.is_pea(tab.color_at(css("canvas"), x, y))) >= 5
-}
-
-test "peas go on landing under a held pointer when the view moves beneath it" {
-  set_time_limit(5m)
-  tab = hold_the_water()
-  tab.press("o")
-  expect are_peas_under_the_pointer(tab)
-}
-
-test "the key that throws doesn't stop a held pointer" {
-  set_time_limit(5m)
-  tab = hold_the_water()
-  tab.press("t")
-  expect are_peas_under_the_pointer(tab)
+  expect around.count(((x, y)) => looking.is_pea(tab.color_at(css("canvas"), x, y))) >= 5
 }
