@@ -1,5 +1,6 @@
 // The keyboard's shortcuts. The help dialog lists these same commands.
 import widgets/shortcuts { Command }
+import ./pointer
 import ./session
 
 pub type Action = throw | pause | hurry | follow | zoom_in | zoom_out | help
@@ -20,6 +21,8 @@ pub fn press(event: KeyEvent) {
   chosen = @listener.press(event, commands) else return
   match chosen {
     :throw => {
+      // The viewer has only one hand, and a held pointer is already throwing with it.
+      if pointer.aim is not none { return }
       session.throw_at(session.framing.center)
       session.order(:stop_throwing)
     }

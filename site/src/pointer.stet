@@ -15,6 +15,9 @@ var pointers = gestures.Pointers.new()
 var held: Vec2? = none
 var is_throwing = false
 
+// The place that's under a throwing pointer. The view may move while the pointer doesn't.
+pub live aim = if @is_throwing { @held.map(pixel => session.framing.to_park(pixel)) } else { none }
+
 pub fn press(event: PointerEvent) {
   @pointers.press(event)
   let_go()
@@ -31,9 +34,6 @@ pub fn move(event: PointerEvent) {
   motion = @pointers.move(event)
   if @held is not none {
     @held = pixel_of(event)
-    if @is_throwing {
-      session.order(:aim_at(session.framing.to_park(pixel_of(event))))
-    }
   } else if motion is some(dragged) {
     move_view(dragged)
   }

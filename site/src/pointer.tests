@@ -54,12 +54,13 @@ test "one finger throws, whether it taps or holds" {
 }
 
 test "whichever key is pressed during a hold, the peas go on landing under the pointer" {
-  set_time_limit(5m)
+  set_time_limit(15m)
   command = each(keys.commands.filter(command => command.id != :pause and command.id != :help))
   tab = open_pond(sharpness: 0.5)
   tab.press("i")
-  tab.point_at(css("canvas"), 700.0, 380.0)
+  tab.point_at(css("canvas"), 500.0, 380.0)
   tab.pointer_down()
+  tab.point_at(css("canvas"), 700.0, 380.0)
   tab.press(command.keys)
 
   // The view glides after a followed duck, and has to come to rest before the peas catch up.

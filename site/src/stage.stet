@@ -50,6 +50,7 @@ task play {
     }
 
     for order in session.take_orders() { pond.obey(order) }
+    if pointer.aim is some(aim) { pond.obey(:aim_at(aim)) }
 
     lead += min(seconds * session.pace.speed, most_ticks_per_frame * tick_seconds)
     while lead >= tick_seconds {
