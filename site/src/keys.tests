@@ -13,3 +13,13 @@ test "P pauses the pond, even if it's held long enough to repeat" {
   hold(tab, "p", 1)
   expect tab.attribute("Pause", "aria-pressed") == "true"
 }
+
+test "holding any key leaves the controls as one press of it does" {
+  set_time_limit(5m)
+  (command, repeats) = (each(commands), each(1, 2))
+  (tapped, held) = (open_tab("/"), open_tab("/", browser: "other"))
+  for tab in [tapped, held] { tab.press("i") }
+  tapped.press(command.keys)
+  hold(held, command.keys, repeats)
+  expect held.screen() == tapped.screen()
+}
