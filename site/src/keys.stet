@@ -19,6 +19,7 @@ var listener = shortcuts.Listener()
 
 pub fn press(event: KeyEvent) {
   chosen = @listener.press(event, commands) else return
+  if event.repeat and chosen != :throw { return }
   match chosen {
     :throw => {
       // The viewer has only one hand, and a held pointer is already throwing with it.
