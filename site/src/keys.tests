@@ -1,4 +1,5 @@
 import test_tabs { BrowserTab, open_tab }
+import ./looking { open_pond }
 
 with test_tabs
 
@@ -22,4 +23,14 @@ test "holding any key leaves the controls as one press of it does" {
   tapped.press(command.keys)
   hold(held, command.keys, repeats)
   expect held.screen() == tapped.screen()
+}
+
+test "an arrow key moves a view that's zoomed in" {
+  set_time_limit(5m)
+  tab = open_pond(sharpness: 0.5)
+  tab.press("i")
+  before = tab.bounding_box("Who feeds at Orchard")
+  tab.press("up")
+  after = tab.bounding_box("Who feeds at Orchard")
+  expect after.y > before.y + 30.0 and after.x == before.x
 }
