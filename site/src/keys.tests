@@ -1,4 +1,5 @@
-import test_tabs { BrowserTab, open_tab }
+import test_tabs { BrowserTab, css, open_tab, wait }
+import lake/shore { Bank }
 import ./looking { open_pond }
 
 with test_tabs
@@ -33,4 +34,35 @@ test "an arrow key moves a view that's zoomed in" {
   tab.press("up")
   after = tab.bounding_box("Who feeds at Orchard")
   expect after.y > before.y + 30.0 and after.x == before.x
+}
+
+// Presses the arrow that leads toward a terrace, until that's near the middle of the window.
+fn steer_to(tab: BrowserTab, bank: Bank, width: Int, height: Int) {
+  for _ in 0..60 {
+    box = tab.bounding_box("Who feeds at {shore.name(bank)}")
+    right = (box.x + box.width / 2.0) / F64(width) - 0.5
+    down = (box.y + box.height / 2.0) / F64(height) - 0.5
+    if max(right.abs(), down.abs()) < 0.25 { return }
+    across = if right > 0.0 { "right" } else { "left" }
+    along = if down > 0.0 { "down" } else { "up" }
+    tab.press(if right.abs() > down.abs() { across } else { along })
+  }
+
+  panic("the arrows didn't bring {shore.name(bank)} to the middle")
+}
+
+test "the keys alone can look at every bank up close, and throw from each free one" {
+  set_time_limit(15m)
+  (width, height) = each((1032, 608), (608, 1032))
+  tab = open_pond(sharpness: 0.5)
+  tab.resize(width, height)
+  wait(200ms)
+  for _ in 0..2 { tab.press("i") }
+  for bank in shore.banks() {
+    steer_to(tab, bank, width, height)
+    if [0, 3, 6].has(bank) { continue }
+    tab.press("t")
+    wait(500ms)
+    expect tab.texts(css(".tag")).any(text => text.starts_with("{shore.name(bank)} You "))
+  }
 }
