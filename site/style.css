@@ -60,6 +60,7 @@ canvas { position: fixed; inset: 0; width: 100%; height: 100%; touch-action: non
 
 .help { width: min(44rem, calc(100vw - 2rem)); max-width: none; font-size: 0.92rem; }
 .help h2 { font-family: var(--font-heading); font-size: 1.4rem; outline: none; }
+.help dl { display: grid; grid-template-columns: repeat(auto-fit, minmax(min(16rem, 100%), 1fr)); column-gap: 2rem; }
 .help p, .help dl { margin: 0.7em 0; color: inherit; }
 
 .zoom { position: fixed; right: calc(var(--edge) - 8px); bottom: calc(var(--edge) + 42px); }

@@ -1,9 +1,10 @@
 // The keyboard's shortcuts. The help dialog lists these same commands.
+import shading { Vec2, vec2 }
 import widgets/shortcuts { Command }
 import ./pointer
 import ./session
 
-pub type Action = throw | pause | hurry | follow | zoom_in | zoom_out | help
+pub type Action = throw | pause | hurry | follow | zoom_in | zoom_out | look(Vec2) | help
 
 pub const commands: List<Command<Action>> = [
   Command { id: :throw, label: "Throw a handful into the middle of the view", keys: "t" },
@@ -12,6 +13,10 @@ pub const commands: List<Command<Action>> = [
   Command { id: :follow, label: "Follow a duck", keys: "d" },
   Command { id: :zoom_in, label: "Zoom in", keys: "i" },
   Command { id: :zoom_out, label: "Zoom out", keys: "o" },
+  Command { id: :look(vec2(-1, 0)), label: "Look left", keys: "left" },
+  Command { id: :look(vec2(1, 0)), label: "Look right", keys: "right" },
+  Command { id: :look(vec2(0, -1)), label: "Look up", keys: "up" },
+  Command { id: :look(vec2(0, 1)), label: "Look down", keys: "down" },
   Command { id: :help, label: "Show this help", keys: "?" },
 ]
 
@@ -19,7 +24,7 @@ var listener = shortcuts.Listener()
 
 pub fn press(event: KeyEvent) {
   chosen = @listener.press(event, commands) else return
-  if event.repeat and chosen != :throw { return }
+  if event.repeat and chosen is not :throw | :look(_) { return }
   match chosen {
     :throw => {
       // The viewer has only one hand, and a held pointer is already throwing with it.
@@ -32,6 +37,7 @@ pub fn press(event: KeyEvent) {
     :follow => session.follow_any_duck()
     :zoom_in => session.zoom_by(2)
     :zoom_out => session.zoom_by(0.5)
+    :look(way) => session.look_toward(way)
     :help => session.show_help(true)
   }
 }

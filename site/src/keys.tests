@@ -66,3 +66,14 @@ test "the keys alone can look at every bank up close, and throw from each free o
     expect tab.texts(css(".tag")).any(text => text.starts_with("{shore.name(bank)} You "))
   }
 }
+
+test "the arrows that work a terrace's menu leave the view alone" {
+  set_time_limit(5m)
+  tab = open_pond(sharpness: 0.5)
+  tab.press("i")
+  before = tab.bounding_box("Who feeds at Orchard")
+  tab.press_in("Who feeds at Orchard", "down")
+  expect tab.count(css("[role=menuitemradio]")) == 4
+  for key in ["down", "left", "down", "escape"] { tab.press(key) }
+  expect tab.bounding_box("Who feeds at Orchard") == before
+}

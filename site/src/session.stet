@@ -49,6 +49,9 @@ pub fn drag_view(from: Vec2, to: Vec2, factor: F32) { @framing.drag(from, to, fa
 
 pub fn zoom_by(factor: F32) { drag_view(@framing.window / 2, @framing.window / 2, factor) }
 
+// Moves the view by a tenth of the window, in one of the window's directions.
+pub fn look_toward(way: Vec2) { drag_view(@framing.window * way / 10, Vec2.zero(), 1) }
+
 // Keeps a moving duck in view. With the whole park showing, there's nowhere to glide to.
 pub fn glide_toward(place: Vec2, seconds: F32) {
   if @framing.zoom > 1 { @framing.look_at(@framing.center.mix(place, seconds * 3)) }
