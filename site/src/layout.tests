@@ -21,3 +21,26 @@ test "on a phone whose browser shows its bars, no panel covers a terrace" {
   resize(tab, 390, 664)
   expect covered_terraces(tab) == 0
 }
+
+// Windows from a small phone's, either way up, to a desktop's, with those just past each size at
+// which the styles change.
+fn windows() -> List<(Int, Int)> {
+  widths = [320, 360, 390, 430, 568, 601, 667, 768, 844, 901, 1032, 1180, 1366, 1920]
+  heights = [320, 390, 480, 561, 608, 664, 768, 900, 1100]
+  widths
+    .flat_map(width => heights.map(height => (width, height)))
+    .filter(((width, height)) => max(width, height) > 560)
+}
+
+test "in any window, no panel covers a terrace, and the lake is still large" {
+  set_time_limit(15m)
+  tab = open_pond()
+  for (width, height) in windows() {
+    resize(tab, width, height)
+    expect (width, height, covered_terraces(tab)) == (width, height, 0)
+
+    // A terrace is 18 feet across, and the whole park is 258 by 152.
+    most = 18.0 * min(F64(max(width, height)) / 258.0, F64(min(width, height)) / 152.0)
+    expect tab.bounding_box("Who feeds at Orchard").width > most * 0.65
+  }
+}
