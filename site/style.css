@@ -44,7 +44,7 @@ canvas { position: fixed; inset: 0; width: 100%; height: 100%; touch-action: non
 .tag-above { bottom: calc(100% + 6px); left: 50%; translate: -50% 0; }
 .tag-below { top: calc(100% + 6px); left: 50%; translate: -50% 0; }
 
-.ledger { position: fixed; left: var(--edge); bottom: var(--edge); padding: 8px 12px; font-size: 0.78rem; line-height: 1.45; font-variant-numeric: tabular-nums; pointer-events: none; }
+.ledger { position: fixed; left: var(--edge); bottom: var(--edge); max-width: calc(100vw - 19rem); padding: 8px 12px; font-size: 0.78rem; line-height: 1.45; font-variant-numeric: tabular-nums; pointer-events: none; }
 .ledger p { margin: 0; color: #c9d8cf; }
 .ledger b { color: #fff; font-weight: 600; }
 
@@ -75,6 +75,6 @@ canvas { position: fixed; inset: 0; width: 100%; height: 100%; touch-action: non
   .ledger p + p, .zoom, .trend { display: none; }
 }
 
-@media (max-width: 600px) {
-  .ledger { bottom: calc(var(--edge) + 56px); left: auto; right: var(--edge); }
+@media (max-width: 600px) and (orientation: portrait) {
+  .ledger { bottom: calc(var(--edge) + 56px); left: auto; right: var(--edge); max-width: none; }
 }

@@ -3,7 +3,7 @@ import ./looking { open_pond }
 
 with test_tabs
 
-const panels = ".title, .ledger, .toolbar, .zoom button"
+const any_panel = ".title, .ledger, .toolbar, .zoom button"
 
 fn resize(tab: BrowserTab, width: Int, height: Int) {
   tab.resize(width, height, pixel_ratio: 0.25)
@@ -11,7 +11,7 @@ fn resize(tab: BrowserTab, width: Int, height: Int) {
 }
 
 fn covered_terraces(tab: BrowserTab) -> Int {
-  boxes = tab.bounding_boxes(css(panels))
+  boxes = tab.bounding_boxes(css(any_panel))
   tab.bounding_boxes(css(".terrace")).count(terrace => boxes.any(box => box.overlaps(terrace)))
 }
 

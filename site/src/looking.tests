@@ -4,8 +4,9 @@ import shading { Vec2, direction, sqrt, vec2 }
 import test_tabs { BrowserTab, TestColor, css, open_blank_tab, wait }
 import ./picture/framing { Framing }
 
+// The park is four pixels to the foot in this window, which leaves the panels room below it.
 const width = 1032
-const height = 608
+const height = 736
 
 // Opens the page with the ducks paused, so that they're just where `world.open` puts them. The
 // test's GPU is slow, so nothing is drawn until `draw` asks for it.

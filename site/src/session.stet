@@ -1,6 +1,7 @@
 // What the viewer has chosen, which the stage and the panels share.
 import shading { Vec2, vec2 }
 import ./picture/framing { Framing }
+import ./picture/rect { Rect }
 import ./report { Report }
 import ./world { Order }
 
@@ -35,9 +36,7 @@ pub fn show_help(is_open: Bool) { @is_help_open = is_open }
 
 pub fn set_pace(chosen: Pace) { @pace = chosen }
 
-pub fn resize(window: Vec2) {
-  if window != @framing.window { @framing.resize(window) }
-}
+pub fn resize(window: Vec2, panels: [Rect]) { @framing.resize(window, panels) }
 
 // Nothing can fly while the ducks are paused, so a throw starts them again.
 pub fn throw_at(aim: Vec2) {

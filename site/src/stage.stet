@@ -4,6 +4,7 @@ import gpu
 import graphics
 import shading { vec2 }
 import lake/clock { tick_seconds }
+import ./layout
 import ./picture/scene
 import ./pointer
 import ./session
@@ -64,7 +65,7 @@ task play {
     }
 
     graphics.resize_to_display(canvas, most_pixels: 3_000_000)
-    session.resize(vec2(F32(canvas.client_width), F32(canvas.client_height)))
+    layout.measure(vec2(F32(canvas.client_width), F32(canvas.client_height)))
     seen = pond.snapshot(lead)
     if seen.marker is some(followed) { session.glide_toward(followed.at, seconds) }
     if greenery is none { greenery = scene.Greenery() }

@@ -1,21 +1,44 @@
 // Which part of the park the window shows. Places in the window are in CSS pixels.
 import shading { Camera2d, Vec2, clamp, vec2 }
+import lake/shore
+import ./rect { Rect }
 
 // The lake and its terraces fit in a rectangle of this many feet.
 const park: Vec2 = vec2(258, 152)
 
 pub const most_zoom: F32 = 8
 
-// `center` is the place in the middle of the window. At a `zoom` of 1, the whole park is in view.
+// In a window that's too small for its panels, it's better to cover a terrace than to lose the
+// lake.
+const least_fit: F32 = 0.5
+
+// `center` is the place in the middle of the window. At a `zoom` of 1, the whole park is in view,
+// at `fit` times the size that would fill the window.
 pub type Framing {
   pub readonly window: Vec2 = vec2(1280, 800),
   pub readonly zoom: F32 = 1,
   pub readonly center: Vec2 = Vec2.zero(),
+  fit: F32 = 1,
 }
 
 pub fn Framing.new() -> Framing { Framing {} }
 
-pub fn Framing.resize(edit self, window: Vec2) { @window = window.max(vec2(1, 1)) }
+// Fits the whole park to a window, as large as it can be with no terrace under one of the panels.
+pub fn Framing.resize(edit self, window: Vec2, panels: [Rect] = []) {
+  var whole = Framing { window: window.max(vec2(1, 1)) }
+  while whole.fit > least_fit and whole.has_terrace_under(panels) { whole.fit -= 0.01 }
+  (@window, @fit) = (whole.window, whole.fit)
+}
+
+fn Framing.has_terrace_under(self, panels: [Rect]) -> Bool {
+  shore.banks().any(bank => panels.any(panel => panel.overlap(@terrace(bank)) > 0))
+}
+
+// The square of the window that a bank's terrace is in.
+pub fn Framing.terrace(self, bank: shore.Bank) -> Rect {
+  width = @pixels_per_foot() * shore.terrace_radius * 2
+  Rect.around(@to_window(shore.terrace(bank)), vec2(width, width))
+}
 
 // A tall window shows the park turned a quarter clockwise, so that the lake fills it.
 pub fn Framing.is_turned(self) -> Bool { @window.y > @window.x }
@@ -32,7 +55,7 @@ pub fn Framing.turn_back(self, way: Vec2) -> Vec2 {
 
 pub fn Framing.pixels_per_foot(self) -> F32 {
   fits = @turn_back(@window).abs() / park
-  min(fits.x, fits.y) * @zoom
+  min(fits.x, fits.y) * @fit * @zoom
 }
 
 // The part of the park that's in view, before it's turned.
