@@ -1,4 +1,5 @@
 import test_tabs { BrowserTab, css, wait }
+import lake/shore
 import ./looking { open_pond }
 
 with test_tabs
@@ -43,4 +44,32 @@ test "in any window, no panel covers a terrace, and the lake is still large" {
     most = 18.0 * min(F64(max(width, height)) / 258.0, F64(min(width, height)) / 152.0)
     expect tab.bounding_box("Who feeds at Orchard").width > most * 0.65
   }
+}
+
+fn open_full_pond() -> BrowserTab {
+  tab = open_pond()
+  for bank in shore.banks() {
+    tab.click("Who feeds at {shore.name(bank)}")
+    tab.click(css("[role=menuitemradio] span", text: "Generous"))
+  }
+
+  tab
+}
+
+// The tags that are partly outside the window, or on a panel, a terrace or another tag.
+fn hidden_tags(tab: BrowserTab, width: Int, height: Int) -> Int {
+  boxes = tab.bounding_boxes(css("{any_panel}, .duck-card, .terrace, .tag"))
+  tags = tab.bounding_boxes(css(".tag"))
+  expect tags.size == 8
+  tags.count(tag => {
+    is_inside = 0.0 <= tag.x <= F64(width) - tag.width and 0.0 <= tag.y <= F64(height) - tag.height
+    not is_inside or boxes.count(box => box.overlaps(tag)) > 1
+  })
+}
+
+test "in a small laptop's window, every tag can be read" {
+  set_time_limit(5m)
+  tab = open_full_pond()
+  resize(tab, 1032, 608)
+  expect hidden_tags(tab, 1032, 608) == 0
 }
