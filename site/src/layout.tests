@@ -1,3 +1,4 @@
+import shading { vec2 }
 import test_tabs { BrowserTab, css, wait }
 import lake/shore
 import ./looking { open_pond }
@@ -72,4 +73,22 @@ test "in a small laptop's window, every tag can be read" {
   tab = open_full_pond()
   resize(tab, 1032, 608)
   expect hidden_tags(tab, 1032, 608) == 0
+}
+
+test "in any window, every tag can be read, and no panel covers another" {
+  set_time_limit(15m)
+  tab = open_full_pond()
+
+  // A duck in open water is crossing, so its card is at its tallest.
+  if each(false, true) {
+    looking.follow_duck_at(tab, vec2(-15, 15))
+    expect tab.is_visible("Cost of swim")
+  }
+
+  for (width, height) in windows() {
+    resize(tab, width, height)
+    expect (width, height, hidden_tags(tab, width, height)) == (width, height, 0)
+    boxes = tab.bounding_boxes(css("{any_panel}, .duck-card"))
+    expect boxes.all(box => boxes.count(other => other.overlaps(box)) == 1)
+  }
 }
