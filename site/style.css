@@ -32,17 +32,13 @@ canvas { position: fixed; inset: 0; width: 100%; height: 100%; touch-action: non
 .terrace svg { box-sizing: content-box; width: clamp(14px, 1.4vmax, 22px); height: auto; padding: 0.6vmax; border-radius: 50%; background: rgb(10 28 28 / 0.6); }
 .terrace:hover, .terrace[aria-expanded="true"] { background: none; box-shadow: 0 0 0 3px rgb(255 255 255 / 0.75); }
 
-.tag { position: absolute; pointer-events: none; display: grid; padding: 5px 10px 6px; font-size: 0.78rem; line-height: 1.3; white-space: nowrap; font-variant-numeric: tabular-nums; }
+.tag { position: absolute; left: 50%; top: 50%; translate: -50% -50%; width: max-content; pointer-events: none; display: grid; padding: 5px 10px 6px; font-size: 0.78rem; line-height: 1.3; white-space: nowrap; font-variant-numeric: tabular-nums; }
 .tag strong { display: flex; align-items: center; gap: 0.45em; font-size: 1.1em; }
 .tag small { font-size: 0.85em; color: #a9bdb2; }
 .trend { width: 100%; height: 20px; margin-top: 4px; overflow: visible; contain: size; }
 .trend polyline { fill: none; stroke: currentColor; stroke-width: 1.5; stroke-linejoin: round; vector-effect: non-scaling-stroke; }
 .food { color: #b4ee58; }
 .ducks { color: #fff6e6; }
-.tag-left { right: calc(100% + 6px); top: 50%; translate: 0 -50%; }
-.tag-right { left: calc(100% + 6px); top: 50%; translate: 0 -50%; }
-.tag-above { bottom: calc(100% + 6px); left: 50%; translate: -50% 0; }
-.tag-below { top: calc(100% + 6px); left: 50%; translate: -50% 0; }
 
 .ledger { position: fixed; left: var(--edge); bottom: var(--edge); max-width: calc(100vw - 19rem); padding: 8px 12px; font-size: 0.78rem; line-height: 1.45; font-variant-numeric: tabular-nums; pointer-events: none; }
 .ledger p { margin: 0; color: #c9d8cf; }
@@ -72,9 +68,15 @@ canvas { position: fixed; inset: 0; width: 100%; height: 100%; touch-action: non
   .title p, .ledger { font-size: 0.7rem; }
   .tag { padding: 3px 6px; font-size: 0.6rem; border-radius: 8px; }
   .ledger { padding: 4px 8px; }
+  .duck-card { width: 15rem; padding: 0 8px 6px; font-size: 0.7rem; line-height: 1.35; }
+  .duck-card h2 { font-size: 0.9rem; }
   .ledger p + p, .zoom, .trend { display: none; }
 }
 
 @media (max-width: 600px) and (orientation: portrait) {
   .ledger { bottom: calc(var(--edge) + 56px); left: auto; right: var(--edge); max-width: none; }
+}
+
+@media (max-width: 520px) {
+  main:has(.duck-card) .title { visibility: hidden; }
 }

@@ -2,7 +2,7 @@
 import site
 import widgets/tooltips { Tooltips }
 import ./keys
-import ./panels/banks { BankButton }
+import ./panels/banks { Banks }
 import ./panels/duck_card { DuckCard }
 
 import ./panels/help { Help }
@@ -30,7 +30,7 @@ view Page() {
       }
     </header>
     if session.figures is some(figures) {
-      for bank in figures.banks { <BankButton seen={bank}/> }
+      <Banks banks={figures.banks}/>
       <Ledger seen={figures}/>
       if figures.followed is some(duck) { <DuckCard duck={duck}/> }
     }

@@ -4,15 +4,26 @@ import shading { Vec2, vec2 }
 import ./picture/rect { Rect }
 import ./session
 
+// The park makes way for the panels that are always there. The tags make way for a duck's card too.
 var panels: List<Rect> = []
+var cards: List<Rect> = []
+pub live in_the_way = @panels + @cards
+
+// The room that the largest tag needs.
+pub var tag_size = Vec2.zero()
 
 // The stage calls this before each frame.
 pub fn measure(window: Vec2) {
-  if window != session.framing.window { @panels = [] }
+  if window != session.framing.window { (@panels, @cards, @tag_size) = ([], [], Vec2.zero()) }
   latest = widened(@panels, rects_of(".title, .toolbar, .zoom button, .ledger"))
   if latest != @panels {
     @panels = latest
     session.resize(window, latest)
+  }
+
+  @cards = widened(@cards, rects_of(".duck-card"))
+  for tag in rects_of(".tag") {
+    @tag_size = @tag_size.max(tag.size().map(side => side.ceil()))
   }
 }
 

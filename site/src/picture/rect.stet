@@ -9,6 +9,8 @@ pub fn Rect.around(center: Vec2, size: Vec2) -> Rect {
 
 pub fn Rect.size(self) -> Vec2 { @bottom_right - @top_left }
 
+pub fn Rect.area(self) -> F32 { @size().x * @size().y }
+
 // The area that the two have in common.
 pub fn Rect.overlap(self, other: Rect) -> F32 {
   shared = @bottom_right.min(other.bottom_right) - @top_left.max(other.top_left)
