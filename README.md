@@ -12,6 +12,15 @@
 - **Follow a duck,** by the button or a Shift-click, to see it weigh each move against the swim.
 - Scroll or pinch to zoom, and drag the land or use the arrow keys to look around. You can pause and fast forward, and `?` lists the keys. A day lasts four minutes.
 
+## Questions for the owner
+
+The rules below allow each of these, and the brief doesn't settle them. The figures are from runs of 200 seconds.
+
+1. **Should a duck allow for traffic?** It prices a straight swim on open water, and most arrive a little early. But crowds get in the way: one swim in ten runs at least 2 seconds over, or 6 if you feed mid-lake, and the worst ran 18 over. Allowing for that would make fewer ducks cross.
+2. **Should a duck expect no more than it can swallow?** That's 75 peas a minute, or 120 if it's pushy, but at a bank that's nearly empty its card can say 350. This is so of 2% of moves in the opening pond, and 11% with eight generous feeders. A cap would slow the first rush to a new feeder.
+3. **Should ducks weigh a swim after their own bank's peas?** They follow those anywhere without weighing it, or having watched them land, even if the thrower is new. So you can send a feeder home, take its bank, and lead its whole crowd across the lake. Otherwise, a new thrower or a far throw could count as another feeder.
+4. **Should peas that are snatched at the end of a swim count as luck at the new bank?** They do, in the look in which a duck arrives, which is one of the seven that it has before it may leave. That's 9% of arrivals in the opening pond, and 44% with eight generous feeders. Skipping that look would add three seconds to each trial.
+
 ## The rules
 
 The pond moves 30 times a second. What one such tick may do is written in site/src/lake/rules.stet, apart from the code, and is proved for any lake, of any size or age.
@@ -23,10 +32,10 @@ The pond moves 30 times a second. What one such tick may do is written in site/s
 
 **A duck changes feeders only when its expected gain covers the swim.** The gain is how much more it expects there than it's been catching, over the next 36 seconds. The swim costs the meals that it misses on the way, and some effort.
 - Proved: a duck changes banks exactly when it ends a look at another bank and the gain covers the cost, unless it's still giving its own bank a trial, which takes about 21 seconds from when it arrives. Nothing else in a tick changes its bank, and no order of the viewer's touches a duck or a pea.
-- Proved: it weighs the ducks that really belong to that bank, and the straight way to the middle of their crowd at nine feet a second, rounded up to a whole second.
+- Proved: it weighs the ducks that really belong to that bank, and the straight way to where they gather, at nine feet a second, rounded up to a whole second.
 - Proved: its luck is a running average of the peas that went into its belly, each counted once. It's crossing from when it sets out until it reaches its new crowd. A look that ends on the way leaves its luck alone, and its first look there replaces the luck that it came with.
 - Proved: it never turns back in the middle of a swim, and never leaves for a bank where it saw nothing when it last looked, where it expects to do no better, or that's 36 seconds or more away.
-- Only tested: that it does swim there, in about the time that it paid for, and that a crowd gathers where its peas land. The proof takes a crowd's middle and width from the code.
+- Only tested: that it does swim there, and that a crowd gathers where its peas land. The proof takes that place and the crowd's width from the code. A lone duck takes about the time that it paid for, but one in traffic can take twice as long.
 
 **A duck goes by throws that it has seen, and never by a feeder's hidden settings.** It watches one bank at a time, for three seconds, and can see how large the crowd is there.
 - Proved: a duck starts out knowing nothing. It counts each pea that lands from the bank that it's watching, once, and no other. Nothing else changes what it believes, which is never more than it counted in its last look there. What it expects is its share of those peas.
@@ -34,11 +43,11 @@ The pond moves 30 times a second. What one such tick may do is written in site/s
 - Checked by the compiler: the ducks' folder, site/src/lake, can't import the feeders or anything else in the page, and a feeder's settings are private to its own file.
 - Only tested: that the ducks do the same with a replay of the splashes as with real feeders. Which bank a duck watches next is left to chance, and no claim covers it.
 
-It's also proved that the rounding of the tags' percentages adds up to 100 and is never off by a whole point. What's counted for them is only tested.
+It's also proved that the eight banks' percentages add up to 100, if there's anything to share, and that rounding never puts one off by a whole point. What's counted for them is only tested. An empty bank with 1% or less has no tag, so those that you see may add up to less.
 
 The proofs stop at world.stet. That the page steps that world, passes on the viewer's orders and shows its figures is only tested. They don't say that a tick never panics: an index or a sum that the compiler couldn't show to be safe is checked as it runs.
 
-Everything else is only tested: that the flock splits roughly as the food does, that pushy ducks take more than their share, that ducks stay on the water, and all that's drawn. The page's tests look in the picture for the water, ducks, peas, splashes, wakes, people, rings, lilies, reeds, trees, lamplight, fireflies and a followed duck's line of sight, and read the panels. It has only been run on Chromium's software GPU, so its frame rate on a real one is unknown.
+Everything else is only tested: that the flock splits roughly as the food does, that pushy ducks take more than their share, that ducks stay on the water, and all that's drawn. The page's tests look in the picture for the water, ducks, peas, splashes, wakes, people, rings, lilies, reeds, trees, lamplight, fireflies and a followed duck's line of sight, and read the panels. They try the mouse, fingers and keys, and look for overlaps in over a hundred sizes of window, from 320 pixels across. It has only been run on Chromium's software GPU, so its frame rate on a real one is unknown.
 
 ## Where the brief was silent
 
@@ -46,9 +55,9 @@ Everything else is only tested: that the flock splits roughly as the food does, 
 - A bank's ducks gather wherever its peas land: at the middle of its last 250 or so, leaving out any from before a pause of over a second. So you can lead your own crowd round the lake, and that isn't a change of feeder. Any duck may snatch a pea that comes within reach, whoever threw it.
 - A finger starts to throw after a fifth of a second, or as it lifts, so that a pinch throws nothing.
 - You leave your bank after 25 seconds without a throw. If all eight are taken, a feeder makes way until then.
-- A duck's first look at a new bank is the one in which it arrives, so that look's luck includes anything that it snatched in the last seconds of its swim.
 - Luck is noisy, so a poor bank keeps a few points more than its share of the ducks, as it does with real ones.
 - One duck in eight is pushy. It reaches farther, swallows faster, shoves harder and expects a double share.
+- In a small window, the park is drawn smaller so that no panel covers a terrace, and the tags move to free places. A followed duck's card may still cover terraces until you close it, and so may any panel once you zoom in.
 - The page always opens on the same moment. It opens paused if your device asks for reduced motion.
 
 ## The code
@@ -62,6 +71,6 @@ It's all in site/src.
 | wakes.stet, tally.stet, report.stet, portrait.stet | What's recorded and counted for the viewer |
 | world.stet | The page's way in to all of that, which runs as Wasm |
 | picture/ | The shaders. Start with scene.stet. There are no images, since each shape is cut out by its shader |
-| app.stet, stage.stet, session.stet, pointer.stet, keys.stet, panels/ | The page |
+| app.stet, stage.stet, session.stet, pointer.stet, keys.stet, layout.stet, panels/ | The page |
 
-The page uses Stet's look, icons, menus, tooltips, dialog, shortcuts, gestures and zoom buttons. It leaves out extra/zoomable's frame, which would stretch the canvas where this draws it again at each zoom, and would take the drag that throws peas. It leaves out extra/data_table, since each bank's figures sit beside its rings and there's no table.
+The page uses Stet's look, icons, menus, tooltips, dialog, shortcuts, gestures and zoom buttons. It leaves out extra/zoomable's frame, which would stretch the canvas where this draws it again at each zoom, and would take the drag that throws peas. It leaves out extra/data_table, since each bank's figures sit beside its rings and there's no table. The tags don't use widgets/floating, which keeps a box in the window but not off the other boxes.
