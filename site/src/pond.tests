@@ -24,6 +24,36 @@ test "the crowd splits when a second person arrives, and comes back when the fir
   expect arrived.size > 350 and (middle - shore.terrace(4)).length() < 26
 }
 
+// The percentage of a full flock that would have to change banks for each to have just its share of
+// the food. It's a mean over two minutes, after two more in which the ducks settle.
+fn misplaced_percent(generous: [Bank], stingy: [Bank]) -> F64 {
+  var pond = Pond.new(1, 2400), ducks = List.filled(bank_count, 0)
+  for bank in generous { pond.set_feeder(bank, :generous) }
+  for bank in stingy { pond.set_feeder(bank, :stingy) }
+  run_for(edit pond, 120)
+  settled = copy pond.lake.crowds
+  for _ in 0..120 {
+    run_for(edit pond, 1)
+    for bank, crowd in pond.lake.crowds { ducks[bank] += crowd.ducks }
+  }
+
+  peas = shore.banks().map(bank => Int(pond.lake.crowds[bank].splashes) - settled[bank].splashes)
+  gaps = shore.banks().map(bank => {
+    (F64(peas[bank]) / F64(peas.sum()) - F64(ducks[bank]) / F64(ducks.sum())).abs()
+  })
+
+  gaps.sum() / 2.0 * 100.0
+}
+
+test "with steady feeders, the flock divides within a few points of the food" {
+  set_time_limit(10m)
+  match each(2, 4, 8) {
+    2 => expect misplaced_percent([3], [6]) < 6.0
+    4 => expect misplaced_percent([0, 6], [2, 5]) < 4.0
+    else => expect misplaced_percent([0, 2, 4, 6], [1, 3, 5, 7]) < 2.5
+  }
+}
+
 test "every pea that leaves a hand reaches the lake, even if its thrower goes home" {
   var pond = Pond.new(1, 50), released = 0
   pond.set_feeder(2, :generous)
