@@ -1,3 +1,7 @@
+import random
+import shading { Vec2 }
+import ./duck { Duck, Manner }
+
 fn landing_at(bank: Bank, peas: Size) -> [Size; bank_count] {
   var landed: [Size; bank_count] = [0; bank_count]
   landed[bank] = peas
@@ -71,4 +75,28 @@ test "a duck gives a new bank a fair trial, and judges it by its catches there a
   }
 
   expect mind.luck == 0 and mind.consider(0, 0, 5)
+}
+
+// A real duck's mind, after its trial at bank 0. It believes that 300 peas land at bank 1 in a
+// look.
+fn tempted_duck(manner: Manner, catches_a_minute: Int) -> Mind {
+  var rng = random.new(1)
+  var mind = Duck(manner, 0, Vec2.zero(), edit rng).mind
+  (mind.luck, mind.looks_here) = (catches_a_minute * 50, patience_looks)
+  mind.impressions[1] = 300
+  mind
+}
+
+test "at a bank that's nearly empty, a duck expects just what it can swallow" {
+  // In each look, 75 a minute is 3.75 peas, and 120 a minute is 6.
+  var meek = tempted_duck(:meek, 20), pushy = tempted_duck(:pushy, 20)
+  expect meek.consider(1, 9, 6) and pushy.consider(1, 9, 6)
+  expect meek.reason == Prospect { bank: 1, expected: 3750, gain: 33_000, cost: 7560 }
+  expect pushy.reason == Prospect { bank: 1, expected: 6000, gain: 60_000, cost: 12_060 }
+}
+
+test "a duck that's catching nearly all that it can swallow doesn't swim for more" {
+  var mind = tempted_duck(:meek, 70)
+  expect mind.weigh(1, 9, 6) == Prospect { bank: 1, expected: 3750, gain: 3000, cost: 7560 }
+  expect not mind.consider(1, 9, 6)
 }
