@@ -59,6 +59,8 @@ pub type Lake {
   // Each duck has one belly, and the clout that goes with its manner.
   claim @peas.bellies.size == @ducks.size
   claim every bird in @ducks { bird.mind.clout == bird.manner.clout }
+  // No duck ever expects more than it can swallow.
+  claim every bird in @ducks { rules.could_swallow_its_hopes(bird) }
   // The crowd that's seen at a bank is the ducks that belong to it.
   claim rules.are_true_crowds(@crowds, @ducks)
   // No duck is crossing without a reason, or starts its trial of a bank before it's there.

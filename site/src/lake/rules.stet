@@ -96,6 +96,17 @@ pub spec fn knows_nothing(mind: Mind) -> Bool {
   mind.luck == 0 and mind.caught == 0 and mind.counted == 0 and mind.impressions.all(n => n == 0)
 }
 
+// A duck can swallow 75 peas a minute, or 120 if it's pushy. These are the crumbs of one look.
+pub spec fn most_swallowed(bird: Duck) -> Int {
+  (if bird.manner == :pushy { 120 } else { 75 }) * 1000 * 3 / 60
+}
+
+// That's the most that it expects, both of the move that it made and of the one that it passed up.
+pub spec fn could_swallow_its_hopes(bird: Duck) -> Bool {
+  (if bird.mind.reason is some(made) { made.expected <= most_swallowed(bird) })
+    and (if bird.passed_up is some(passed) { passed.expected <= most_swallowed(bird) })
+}
+
 // What really happened round one duck in a tick. `splashes` is the peas that landed from the bank
 // that it was watching, `rivals` is the clout of the ducks there, and `seconds` is the swim to
 // them.
