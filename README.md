@@ -17,9 +17,8 @@
 The rules below allow each of these, and the brief doesn't settle them. The figures are from runs of 200 seconds.
 
 1. **Should a duck allow for traffic?** It prices a straight swim on open water, and most arrive a little early. But crowds get in the way: one swim in ten runs at least 2 seconds over, or 6 if you feed mid-lake, and the worst ran 18 over. Allowing for that would make fewer ducks cross.
-2. **Should a duck expect no more than it can swallow?** That's 75 peas a minute, or 120 if it's pushy, but at a bank that's nearly empty its card can say 350. This is so of 2% of moves in the opening pond, and 11% with eight generous feeders. A cap would slow the first rush to a new feeder.
-3. **Should ducks weigh a swim after their own bank's peas?** They follow those anywhere without weighing it, or having watched them land, even if the thrower is new. So you can send a feeder home, take its bank, and lead its whole crowd across the lake. Otherwise, a new thrower or a far throw could count as another feeder.
-4. **Should peas that are snatched at the end of a swim count as luck at the new bank?** They do, in the look in which a duck arrives, which is one of the seven that it has before it may leave. That's 9% of arrivals in the opening pond, and 44% with eight generous feeders. Skipping that look would add three seconds to each trial.
+2. **Should ducks weigh a swim after their own bank's peas?** They follow those anywhere without weighing it, or having watched them land, even if the thrower is new. So you can send a feeder home, take its bank, and lead its whole crowd across the lake. Otherwise, a new thrower or a far throw could count as another feeder.
+3. **Should peas that are snatched at the end of a swim count as luck at the new bank?** They do, in the look in which a duck arrives, which is one of the seven that it has before it may leave. That's 9% of arrivals in the opening pond, and 44% with eight generous feeders. Skipping that look would add three seconds to each trial.
 
 ## The rules
 
@@ -33,12 +32,13 @@ The pond moves 30 times a second. What one such tick may do is written in site/s
 **A duck changes feeders only when its expected gain covers the swim.** The gain is how much more it expects there than it's been catching, over the next 36 seconds. The swim costs the meals that it misses on the way, and some effort.
 - Proved: a duck changes banks exactly when it ends a look at another bank and the gain covers the cost, unless it's still giving its own bank a trial, which takes about 21 seconds from when it arrives. Nothing else in a tick changes its bank, and no order of the viewer's touches a duck or a pea.
 - Proved: it weighs the ducks that really belong to that bank, and the straight way to where they gather, at nine feet a second, rounded up to a whole second.
+- Proved: it never expects more than it can swallow, which is 75 peas a minute, or 120 if it's pushy. Its gain, its cost and its choice all go by that figure.
 - Proved: its luck is a running average of the peas that went into its belly, each counted once. It's crossing from when it sets out until it reaches its new crowd. A look that ends on the way leaves its luck alone, and its first look there replaces the luck that it came with.
 - Proved: it never turns back in the middle of a swim, and never leaves for a bank where it saw nothing when it last looked, where it expects to do no better, or that's 36 seconds or more away.
 - Only tested: that it does swim there, and that a crowd gathers where its peas land. The proof takes that place and the crowd's width from the code. A lone duck takes about the time that it paid for, but one in traffic can take twice as long.
 
 **A duck goes by throws that it has seen, and never by a feeder's hidden settings.** It watches one bank at a time, for three seconds, and can see how large the crowd is there.
-- Proved: a duck starts out knowing nothing. It counts each pea that lands from the bank that it's watching, once, and no other. Nothing else changes what it believes, which is never more than it counted in its last look there. What it expects is its share of those peas.
+- Proved: a duck starts out knowing nothing. It counts each pea that lands from the bank that it's watching, once, and no other. Nothing else changes what it believes, which is never more than it counted in its last look there. What it expects is its share of those peas, up to what it can swallow.
 - Proved: when the pond lands its peas, each comes down where it was bound, and is counted for the bank that threw it.
 - Checked by the compiler: the ducks' folder, site/src/lake, can't import the feeders or anything else in the page, and a feeder's settings are private to its own file.
 - Only tested: that the ducks do the same with a replay of the splashes as with real feeders. Which bank a duck watches next is left to chance, and no claim covers it.

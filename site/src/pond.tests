@@ -18,10 +18,17 @@ test "the crowd splits when a second person arrives, and comes back when the fir
   pond.set_feeder(0, none)
   run_for(edit pond, 80)
   expect pond.lake.crowds[4].ducks > 380
-  arrived = pond.lake.ducks.filter(bird => bird.is_at(4))
+
+  // The crowd sways a few feet with the feeder's aim, so this is its middle over a minute.
   var middle = Vec2.zero()
-  for bird in arrived { middle += bird.at / F32(arrived.size) }
-  expect arrived.size > 350 and (middle - shore.terrace(4)).length() < 26
+  for _ in 0..60 {
+    arrived = pond.lake.ducks.filter(bird => bird.is_at(4))
+    expect arrived.size > 350
+    for bird in arrived { middle += bird.at / F32(arrived.size * 60) }
+    run_for(edit pond, 1)
+  }
+
+  expect (middle - shore.terrace(4)).length() < 26
 }
 
 // The percentage of a full flock that would have to change banks for each to have just its share of

@@ -4,7 +4,7 @@ pub module
 import math { tau }
 import random { Rng }
 import shading { Vec2, direction, sin, smoothstep }
-import ./clock { tick_seconds }
+import ./clock { tick_seconds, ticks_per_second }
 import ./mind { Clout, Mind, Prospect }
 import ./shore { Bank }
 
@@ -18,6 +18,11 @@ const jostling_speed: F32 = 2.2
 pub table Manner | clout: Clout | size: F32 | reach: F32 | gulp_ticks: Int {
   meek           | 1            | 1.5       | 1.0        | 24
   pushy          | 2            | 1.95      | 1.3        | 15
+}
+
+// The crumbs that it can swallow in one look.
+fn Manner.appetite(self) -> Size {
+  mind.look_seconds * ticks_per_second * mind.crumbs_per_pea / @gulp_ticks
 }
 
 // Where a bank's ducks gather: round the place where its peas have been landing.
@@ -42,7 +47,8 @@ pub data Duck {
 // A duck with no `home` is a stray, and belongs to the nearest bank until it finds a better one.
 pub fn Duck.new(manner: Manner, home: Bank?, at: Vec2, edit rng: Rng) -> Duck {
   (quirk, turn) = rng.float32_pair()
-  mind = Mind(manner.clout, home else shore.nearest_bank(at), is_stray: home is none)
+  bank = home else shore.nearest_bank(at)
+  mind = Mind(manner.clout, manner.appetite(), bank, is_stray: home is none)
   Duck { manner, quirk, mind, at, heading: direction(turn * tau) }
 }
 

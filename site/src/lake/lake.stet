@@ -56,9 +56,10 @@ pub type Lake {
   rng: Rng,
 }
   claim @tick >= 0
-  // Each duck has one belly, and the clout that goes with its manner.
+  // Each duck has one belly, and the clout and appetite that go with its manner.
   claim @peas.bellies.size == @ducks.size
   claim every bird in @ducks { bird.mind.clout == bird.manner.clout }
+  claim every bird in @ducks { bird.mind.appetite == rules.most_swallowed(bird) }
   // No duck ever expects more than it can swallow.
   claim every bird in @ducks { rules.could_swallow_its_hopes(bird) }
   // The crowd that's seen at a bank is the ducks that belong to it.

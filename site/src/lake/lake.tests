@@ -235,6 +235,8 @@ test "a duck is shown just the peas that land while it looks" {
     lake.step()
   }
 
-  // It has counted 90 peas in one look, believes in half of them, and has no rivals.
-  expect lake.ducks[0].mind.reason?.expected == 45 * mind.crumbs_per_pea
+  // It has counted 90 peas in one look, and believes in half of them. It has no rivals, so it
+  // expects all that a pushy duck can swallow.
+  expect lake.ducks[0].mind.impressions[far] == 45
+  expect lake.ducks[0].mind.reason?.expected == 6 * mind.crumbs_per_pea
 }

@@ -32,12 +32,13 @@ pub type Clout = Int where 1 <= it <= 3
 // many more crumbs that comes to over the whole plan, and `cost` is the crumbs that the swim takes.
 pub data Prospect { bank: Bank, expected: Int, gain: Int, cost: Int }
 
-// `luck` is the crumbs that the duck has lately been catching in each look, and `impressions` has
-// the peas that it believes land at each bank in that time. `caught` and `counted` are the peas
-// that it has eaten and watched in this look. `reason` is why it came to this bank, unless it began
-// here.
+// `luck` is the crumbs that the duck has lately been catching in each look, `appetite` is the most
+// that it can swallow in that time, and `impressions` has the peas that it believes land at each
+// bank in it. `caught` and `counted` are the peas that it has eaten and watched in this look.
+// `reason` is why it came to this bank, unless it began here.
 pub type Mind {
   pub readonly clout: Clout,
+  pub readonly appetite: Size,
   pub readonly bank: Bank,
   pub readonly reason: Prospect? = none,
   pub readonly watching: Bank,
@@ -55,13 +56,14 @@ pub Mind is Equal
 
 // A duck starts out knowing nothing of any bank. A stray is ready to move at once, and any other
 // gives its first bank a trial.
-pub fn Mind.new(clout: Clout, bank: Bank, is_stray: Bool = true) -> Mind {
+pub fn Mind.new(clout: Clout, appetite: Size, bank: Bank, is_stray: Bool = true) -> Mind {
   claim result.counted == 0 and every peas in result.impressions { peas == 0 }
   claim result.caught == 0 and result.luck == 0 and result.reason is none
-  claim result.clout == clout and result.bank == bank
+  claim result.clout == clout and result.appetite == appetite and result.bank == bank
   claim result.looks_here == if is_stray { patience_looks } else { 0 }
 
-  Mind { clout, bank, watching: bank, looks_here: if is_stray { patience_looks } else { 0 } }
+  looks_here = if is_stray { patience_looks } else { 0 }
+  Mind { clout, appetite, bank, watching: bank, looks_here }
 }
 
 pub spec fn Mind.differs_only_in_catches(self, other: Mind) -> Bool {
@@ -107,7 +109,8 @@ pub fn Mind.end_look(edit self, has_arrived: Bool, next: Bank) {
   spec crumbs = old @caught * crumbs_per_pea
 
   claim @bank == old @bank and @watching == next and @counted == 0
-  claim @caught == 0 and @clout == old @clout and @reason == old @reason
+  claim @caught == 0 and @reason == old @reason
+  claim @clout == old @clout and @appetite == old @appetite
 
   // Its luck comes from its own catches, and stands still while it's on its way.
   claim @looks_here == old @looks_here + (if has_arrived { 1 } else { 0 })
@@ -137,11 +140,12 @@ pub fn Mind.end_look(edit self, has_arrived: Bool, next: Bank) {
   (@watching, @caught, @counted) = (next, 0, 0)
 }
 
-// The crumbs in each look that would be its share at a bank, where the others' clout is `rivals`.
+// The crumbs in each look that would be its share at a bank, where the others' clout is `rivals`,
+// or as much of that as it can swallow.
 pub spec fn Mind.share_at(self, bank: Bank, rivals: Int) -> Int {
   require rivals >= 0
 
-  @impressions[bank] * crumbs_per_pea * @clout / (rivals + @clout)
+  min(@impressions[bank] * crumbs_per_pea * @clout / (rivals + @clout), @appetite)
 }
 
 // How many more crumbs than now it would catch in 36 seconds, if it had that share.
@@ -162,7 +166,7 @@ pub fn Mind.weigh(self, bank: Bank, rivals: Size, swim_seconds: Size) -> Prospec
   // A swim is never free, and costs at least the meals that are missed on the way.
   claim result.cost > result.expected * swim_seconds / look_seconds
 
-  expected = @impressions[bank] * crumbs_per_pea * @clout / (rivals + @clout)
+  expected = min(@impressions[bank] * crumbs_per_pea * @clout / (rivals + @clout), @appetite)
   gain = (expected - @luck) * plan_seconds / look_seconds
   cost = expected * swim_seconds / look_seconds + effort * max(swim_seconds, 1)
   Prospect { bank, expected, gain, cost }
@@ -178,6 +182,7 @@ pub fn Mind.consider(edit self, bank: Bank, rivals: Size, swim_seconds: Size) ->
   claim if result { @bank == bank and @reason == prospect } else { identical(self, old self) }
   claim @impressions == old @impressions and @counted == old @counted and @clout == old @clout
   claim @luck == old @luck and @caught == old @caught and @watching == old @watching
+  claim @appetite == old @appetite
   claim if result { @looks_here == 0 }
 
   // It never sets out for a bank where it has seen nothing thrown, or where it expects to do no

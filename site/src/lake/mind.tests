@@ -10,7 +10,7 @@ fn landing_at(bank: Bank, peas: Size) -> [Size; bank_count] {
 
 // A duck at bank 0 that has long caught one pea in each look, and seen 200 land at bank 1.
 fn settled_duck(clout: Clout) -> Mind {
-  var mind = Mind.new(clout, 0)
+  var mind = Mind.new(clout, 3750, 0)
   (mind.watching, mind.luck) = (1, 1000)
   for _ in 0..12 {
     mind.catch_pea()
@@ -41,7 +41,7 @@ test "a crowd that puts off a meek duck doesn't put off a pushy one" {
 }
 
 test "a starving duck stays put if it was looking the other way" {
-  var mind = Mind.new(1, 0)
+  var mind = Mind.new(1, 3750, 0)
   for _ in 0..12 {
     mind.see(landing_at(2, 5000))
     mind.end_look(true, 1)
