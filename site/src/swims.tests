@@ -57,3 +57,52 @@ test "ducks that are bound for Willows end their swims there, though the pointer
   expect swims.size == bound > 200
   expect swims.count(swim => (swim.to - shore.offshore(willows, 15)).length() > 30) == 0
 }
+
+// For some seconds, peas from one of two banks land off any bank, perhaps after a lull. With no
+// lull, the crowd's place slides over to them, and with one, it jumps.
+data Spell { is_first_bank: Bool, off: Bank, feet: u8, seconds: u8, is_after_lull: Bool }
+
+// Lets a small flock live through these spells and half a minute of calm, and looks at it after
+// each tick.
+fn live_through(seed: u8, spells: [Spell], look: fn(Lake, Onlooker)) {
+  var lake = Lake.new(seed, 8), onlooker = Onlooker(lake)
+  var peas = List<(Bank, Vec2)?>()
+  for spell in spells {
+    bank: Bank = if spell.is_first_bank { willows } else { 0 }
+    at = shore.offshore(spell.off, F32(5 + spell.feet % 50))
+    if spell.is_after_lull { peas.grow_by(2 * ticks_per_second, none) }
+    peas.grow_by((4 + spell.seconds % 16) * ticks_per_second, (bank, at))
+  }
+
+  peas.grow_by(30 * ticks_per_second, none)
+  for pea in peas {
+    if pea is some((bank, at)) { lake.splash(bank, at) }
+    lake.step()
+    onlooker.follow(lake)
+    look(lake, onlooker)
+  }
+
+  expect lake.ducks.all(bird => not bird.is_crossing)
+}
+
+test "a swim ends at its crowd if that's within 40 feet of the place paid for, or else there" (
+  seed: u8,
+  spells: [Spell; 4],
+) {
+  set_time_limit(5m)
+  var seen = 0
+  live_through(seed, spells, (lake, onlooker) => {
+    for swim in onlooker.ended[seen..] {
+      crowd = lake.crowds[swim.bank]
+      goal = if (crowd.center - swim.paid_for).length() <= 40 {
+        crowd.center
+      } else {
+        swim.paid_for
+      }
+
+      expect (swim.to - goal).length() < crowd.radius()
+    }
+
+    seen = onlooker.ended.size
+  })
+}
