@@ -33,7 +33,8 @@ The pond moves 30 times a second. What one such tick may do is written in site/s
 - Proved: a duck changes banks exactly when it ends a look at another bank and the gain covers the cost, unless it's still giving its own bank a trial, which takes about 21 seconds from when it arrives. Nothing else in a tick changes its bank, and no order of the viewer's touches a duck or a pea.
 - Proved: it weighs the ducks that really belong to that bank, and the straight way to where they gather, at nine feet a second, rounded up to a whole second.
 - Proved: it never expects more than it can swallow, which is 75 peas a minute, or 120 if it's pushy. Its gain, its cost and its choice all go by that figure.
-- Proved: its luck is a running average of the peas that went into its belly, each counted once. It's crossing from when it sets out until it reaches its new crowd. A look that ends on the way leaves its luck alone, and its first look there replaces the luck that it came with.
+- Proved: its luck is a running average of the peas that went into its belly, each counted once. A look that ends on the way leaves its luck alone, and its first look there replaces the luck that it came with.
+- Proved: it's crossing from when it sets out until it reaches its new crowd. If that has moved over 40 feet from the place that the duck paid for, the swim ends at that place instead.
 - Proved: it never turns back in the middle of a swim, and never leaves for a bank where it saw nothing when it last looked, where it expects to do no better, or that's 36 seconds or more away.
 - Only tested: that it does swim there, and that a crowd gathers where its peas land. The proof takes that place and the crowd's width from the code. A lone duck takes about the time that it paid for, but one in traffic can take twice as long.
 

@@ -13,6 +13,9 @@ pub const crossing_speed: F32 = 9
 const lunging_speed: F32 = 4.5
 const jostling_speed: F32 = 2.2
 
+// A duck follows peas that move only this many feet without weighing the swim.
+const following_feet: F32 = 40
+
 // `size` is a duck's length and `reach` is how far it can peck, both in feet. `gulp_ticks` is how
 // long it takes to swallow a pea.
 pub table Manner | clout: Clout | size: F32 | reach: F32 | gulp_ticks: Int {
@@ -31,12 +34,14 @@ pub data Patch { center: Vec2, radius: F32, is_fed: Bool }
 // `quirk` is a number from 0 to 1 that sets this duck apart in its looks and its timing. `lure` is
 // the way to the nearest pea that it can see, and `ate` is the tick of its last catch. `passed_up`
 // is the last move that it decided against at this bank, which is only kept to show the viewer.
+// `paid_for` is the place that it priced its latest swim to.
 pub data Duck {
   manner: Manner,
   quirk: F32,
   mind: Mind,
   at: Vec2,
   heading: Vec2,
+  paid_for: Vec2,
   velocity: Vec2 = Vec2.zero(),
   lure: Vec2? = none,
   is_crossing: Bool = false,
@@ -49,7 +54,7 @@ pub fn Duck.new(manner: Manner, home: Bank?, at: Vec2, edit rng: Rng) -> Duck {
   (quirk, turn) = rng.float32_pair()
   bank = home else shore.nearest_bank(at)
   mind = Mind(manner.clout, manner.appetite(), bank, is_stray: home is none)
-  Duck { manner, quirk, mind, at, heading: direction(turn * tau) }
+  Duck { manner, quirk, mind, at, heading: direction(turn * tau), paid_for: at }
 }
 
 pub fn Duck.is_at(self, bank: Bank) -> Bool { @mind.bank == bank and not @is_crossing }
@@ -63,7 +68,7 @@ pub fn Duck.notice(edit self, way_to_pea: Vec2) {
 
 // Moves on by one tick. `shove` is the velocity that its neighbors force on it.
 pub fn Duck.swim(edit self, patch: Patch, shove: Vec2, tick: Int) {
-  if (patch.center - @at).length() < patch.radius * 0.85 { @is_crossing = false }
+  if (@goal(patch) - @at).length() < patch.radius * 0.85 { @is_crossing = false }
   wish = @wish(patch, clock.seconds(tick))
   @lure = none
   @velocity = @velocity.mix(wish + shove, tick_seconds * 4)
@@ -74,9 +79,15 @@ pub fn Duck.swim(edit self, patch: Patch, shove: Vec2, tick: Int) {
   @heading = turned.normalize() else @heading
 }
 
+// The place that it's making for.
+fn Duck.goal(self, patch: Patch) -> Vec2 {
+  if @is_crossing and (patch.center - @paid_for).length() > following_feet { return @paid_for }
+  patch.center
+}
+
 // The velocity that it would have if it were alone.
 fn Duck.wish(self, patch: Patch, time: F32) -> Vec2 {
-  homeward = (patch.center - @at).normalize_or_zero()
+  homeward = (@goal(patch) - @at).normalize_or_zero()
   weave = sin(time * (0.5 + @quirk * 0.4) + @quirk * 90)
   if @is_crossing {
     // Each bears a little to its right, so that ducks going opposite ways pass in lanes.

@@ -305,7 +305,7 @@ fn Lake.reconsider(edit self, k: Size) {
   (home, watched) = (bird.mind.bank, bird.mind.watching)
   bird.mind.end_look(not bird.is_crossing, next)
   if bird.mind.consider(watched, @crowds[watched].clout, swim) {
-    (bird.is_crossing, bird.passed_up) = (true, none)
+    (bird.is_crossing, bird.paid_for, bird.passed_up) = (true, @crowds[watched].center, none)
     @crowds[home].leave(bird.mind.clout)
     @crowds[watched].join(bird.mind.clout)
   } else if watched != home and not bird.is_crossing {

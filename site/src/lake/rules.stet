@@ -209,17 +209,22 @@ pub spec fn ducks_think_fairly(before: Lake, after: Lake) -> Bool {
 
 // ## Swimming
 
-// A duck has arrived when it's well inside the circle that its bank's crowd would fill.
-pub spec fn is_among(bird: Duck, crowd: Crowd) -> Bool {
-  (crowd.center - bird.at).length() < crowd.radius() * 0.85
+// A duck that's on its way makes for its crowd while that's within 40 feet of the place that it paid
+// for, and otherwise for that place. It has arrived when it's well inside the circle that the crowd
+// would fill there.
+pub spec fn has_arrived(at: Vec2, paid_for: Vec2, crowd: Crowd) -> Bool {
+  goal = if (crowd.center - paid_for).length() > 40 { paid_for } else { crowd.center }
+  (goal - at).length() < crowd.radius() * 0.85
 }
 
-// A duck is crossing from when it changes banks until it reaches its new crowd, and at no other
-// time.
+// A duck pays for the place where its new crowd gathers as it changes banks. It's crossing from then
+// until it arrives, and at no other time.
 pub spec fn ducks_cross_until_they_arrive(before: Lake, after: Lake) -> Bool {
   after.ducks.size == before.ducks.size and every k, was in before.ducks {
     now = after.ducks[k]
-    has_set_out = was.is_crossing or now.mind.bank != was.mind.bank
-    now.is_crossing == (has_set_out and not is_among(was, after.crowds[now.mind.bank]))
+    crowd = after.crowds[now.mind.bank]
+    sets_out = now.mind.bank != was.mind.bank
+    identical(now.paid_for, if sets_out { crowd.center } else { was.paid_for })
+      and now.is_crossing == ((was.is_crossing or sets_out) and not has_arrived(was.at, now.paid_for, crowd))
   }
 }

@@ -33,9 +33,11 @@ spec fn has_reconsidered(was: Duck, now: Duck, rivals: Int, crowds: [Crowd]) -> 
 
   seconds = rules.swim_seconds(was, crowds[was.mind.watching])
   facts = rules.Facts { is_look_over: true, meals: 0, splashes: 0, rivals, seconds }
+  sets_out = now.mind.bank != was.mind.bank
   rules.has_thought_fairly(was, now.mind, facts)
     and identical(now.at, was.at)
-    and now.is_crossing == (was.is_crossing or now.mind.bank != was.mind.bank)
+    and identical(now.paid_for, if sets_out { crowds[now.mind.bank].center } else { was.paid_for })
+    and now.is_crossing == (was.is_crossing or sets_out)
 }
 
 spec fn has_only_regrouped(before: Lake, after: Lake) -> Bool {
@@ -47,8 +49,10 @@ spec fn has_only_regrouped(before: Lake, after: Lake) -> Bool {
 spec fn has_only_swum(was: Duck, now: Duck, crowds: [Crowd]) -> Bool {
   require crowds.size == bank_count
 
+  crowd = crowds[was.mind.bank]
   identical(now.mind, was.mind)
-    and now.is_crossing == (was.is_crossing and not rules.is_among(was, crowds[was.mind.bank]))
+    and identical(now.paid_for, was.paid_for)
+    and now.is_crossing == (was.is_crossing and not rules.has_arrived(was.at, was.paid_for, crowd))
 }
 
 // The clout at a bank depends only on which ducks belong to it.
