@@ -204,3 +204,23 @@ test "a swim ends at its crowd if that's within 40 feet of the place paid for, o
     seen = onlooker.ended.size
   })
 }
+
+test "a duck that's over 40 feet from the edge of its crowd stays about there, or pays to swim" (
+  seed: u8,
+  spells: [Spell; 4],
+) {
+  set_time_limit(5m)
+  var left_at: List<Vec2?> = List.filled(8, none)
+  live_through(seed, spells, (lake, _) => {
+    for k, bird in lake.ducks {
+      crowd = lake.crowds[bird.mind.bank]
+      if bird.is_crossing or (bird.at - crowd.center).length() <= crowd.radius() + 40 {
+        left_at[k] = none
+      } else if left_at[k] is some(place) {
+        expect (bird.at - place).length() < 15
+      } else {
+        left_at[k] = bird.at
+      }
+    }
+  })
+}
