@@ -17,8 +17,7 @@
 The rules below allow each of these, and the brief doesn't settle them. The figures are from runs of 200 seconds.
 
 1. **Should a duck allow for traffic?** It prices a straight swim on open water, and most arrive a little early. But crowds get in the way: one swim in ten runs at least 2 seconds over, or 6 if you feed mid-lake, and the worst ran 18 over. Allowing for that would make fewer ducks cross.
-2. **Should ducks weigh a swim after their own bank's peas?** They follow those anywhere without weighing it, or having watched them land, even if the thrower is new. So you can send a feeder home, take its bank, and lead its whole crowd across the lake. Otherwise, a new thrower or a far throw could count as another feeder.
-3. **Should peas that are snatched at the end of a swim count as luck at the new bank?** They do, in the look in which a duck arrives, which is one of the seven that it has before it may leave. That's 9% of arrivals in the opening pond, and 44% with eight generous feeders. Skipping that look would add three seconds to each trial.
+2. **Should peas that are snatched at the end of a swim count as luck at the new bank?** They do, in the look in which a duck arrives, which is one of the seven that it has before it may leave. That's 9% of arrivals in the opening pond, and 44% with eight generous feeders. Skipping that look would add three seconds to each trial.
 
 ## The rules
 
@@ -30,8 +29,8 @@ The pond moves 30 times a second. What one such tick may do is written in site/s
 - Only tested: that a thrown pea does come down, and on the water. That a duck does eat what it can reach, how long it takes to swallow, and who wins a scramble. That its reach is a foot, or 1.3 feet if it's pushy, since the proof takes those from the code.
 
 **A duck changes feeders only when its expected gain covers the swim.** The gain is how much more it expects there than it's been catching, over the next 36 seconds. The swim costs the meals that it misses on the way, and some effort.
-- Proved: a duck changes banks exactly when it ends a look at another bank and the gain covers the cost, unless it's still giving its own bank a trial, which takes about 21 seconds from when it arrives. Nothing else in a tick changes its bank, and no order of the viewer's touches a duck or a pea.
-- Proved: it weighs the ducks that really belong to that bank, and the straight way to where they gather, at nine feet a second, rounded up to a whole second.
+- Proved: a duck sets out exactly when it ends a look at another bank, or at its own if it's left behind, and the gain covers the cost, unless it's still giving its own bank a trial, which takes about 21 seconds from when it arrives. Nothing else in a tick changes its bank, and no order of the viewer's touches a duck or a pea.
+- Proved: it weighs the other ducks that really belong to that bank, and the straight way to where they gather, at nine feet a second, rounded up to a whole second.
 - Proved: it never expects more than it can swallow, which is 75 peas a minute, or 120 if it's pushy. Its gain, its cost and its choice all go by that figure.
 - Proved: its luck is a running average of the peas that went into its belly, each counted once. A look that ends on the way leaves its luck alone, and its first look there replaces the luck that it came with.
 - Proved: it's crossing from when it sets out until it reaches its new crowd. If that has moved over 40 feet from the place that the duck paid for, the swim ends at that place instead.
@@ -53,7 +52,9 @@ Everything else is only tested: that the flock splits roughly as the food does, 
 ## Where the brief was silent
 
 - Feeders stand on eight fixed terraces, and a duck belongs to a bank. If its feeder leaves, it has to find that out and decide to move like any other.
-- A bank's ducks gather wherever its peas land: at the middle of its last 250 or so, leaving out any from before a pause of over a second. So you can lead your own crowd round the lake, and that isn't a change of feeder. Any duck may snatch a pea that comes within reach, whoever threw it.
+- A bank's ducks gather wherever its peas land: at the middle of its last 250 or so, leaving out any from before a pause of over a second. Any duck may snatch a pea that comes within reach, whoever threw it.
+- A duck follows its own bank's peas freely while it's within 40 feet of the edge of their crowd, so you can lead a crowd slowly round the lake. Farther off, it's left behind, whoever is throwing. It still counts for its bank, and loafs and snatches peas within about ten feet of where it is, until the peas come back or it pays for a swim.
+- A feeder doesn't aim at ducks that are left behind.
 - A finger starts to throw after a fifth of a second, or as it lifts, so that a pinch throws nothing.
 - You leave your bank after 25 seconds without a throw. If all eight are taken, a feeder makes way until then.
 - Luck is noisy, so a poor bank keeps a few points more than its share of the ducks, as it does with real ones.

@@ -132,6 +132,23 @@ test "one far handful draws no crowd across the lake, and a new feeder finds it 
   expect onlooker.ended.is_empty() and onlooker.under_way.all(swim => swim is none)
 }
 
+test "a new feeder throws off its own bank, though half of its ducks are across the lake" {
+  var pond = Pond.new(1, 0, gathered: [(old_ferry, 200)]), onlooker = Onlooker(pond.lake)
+  pond.start_throwing(shore.offshore(old_ferry, 10))
+  pond.aim_at(shore.offshore(heron_point, 15))
+  while pond.lake.ducks.count(bird => bird.is_crossing) < 100 { pond.step() }
+  pond.stop_throwing()
+  onlooker.watch(edit pond, 30)
+  across = pond.lake.ducks.count(bird => bird.is_at(old_ferry) and bird.at.x > 0)
+  expect 60 < across < 160
+
+  pond.set_feeder(old_ferry, :generous)
+  for _ in 0..10 * ticks_per_second {
+    pond.step()
+    expect pond.flying.all(pea => (pea.to - shore.offshore(old_ferry, 12)).length() < 45)
+  }
+}
+
 test "a crowd can be led slowly round the lake, with no wakes" {
   set_time_limit(5m)
   var pond = Pond.opening(), onlooker = Onlooker(pond.lake)

@@ -13,8 +13,12 @@ pub const crossing_speed: F32 = 9
 const lunging_speed: F32 = 4.5
 const jostling_speed: F32 = 2.2
 
-// A duck follows peas that move only this many feet without weighing the swim.
+// A duck follows its bank's peas without weighing the swim while it's this near the edge of their
+// crowd, or if it's crossing, while they're this near the place that it paid for.
 const following_feet: F32 = 40
+
+// A duck that's left behind keeps about this near to its haunt.
+const loafing_feet: F32 = 8
 
 // `size` is a duck's length and `reach` is how far it can peck, both in feet. `gulp_ticks` is how
 // long it takes to swallow a pea.
@@ -34,7 +38,8 @@ pub data Patch { center: Vec2, radius: F32, is_fed: Bool }
 // `quirk` is a number from 0 to 1 that sets this duck apart in its looks and its timing. `lure` is
 // the way to the nearest pea that it can see, and `ate` is the tick of its last catch. `passed_up`
 // is the last move that it decided against at this bank, which is only kept to show the viewer.
-// `paid_for` is the place that it priced its latest swim to.
+// `paid_for` is the place that it priced its latest swim to, and `haunt` is where it last was
+// while it wasn't left behind.
 pub data Duck {
   manner: Manner,
   quirk: F32,
@@ -42,6 +47,7 @@ pub data Duck {
   at: Vec2,
   heading: Vec2,
   paid_for: Vec2,
+  haunt: Vec2,
   velocity: Vec2 = Vec2.zero(),
   lure: Vec2? = none,
   is_crossing: Bool = false,
@@ -54,10 +60,15 @@ pub fn Duck.new(manner: Manner, home: Bank?, at: Vec2, edit rng: Rng) -> Duck {
   (quirk, turn) = rng.float32_pair()
   bank = home else shore.nearest_bank(at)
   mind = Mind(manner.clout, manner.appetite(), bank, is_stray: home is none)
-  Duck { manner, quirk, mind, at, heading: direction(turn * tau), paid_for: at }
+  Duck { manner, quirk, mind, at, heading: direction(turn * tau), paid_for: at, haunt: at }
 }
 
 pub fn Duck.is_at(self, bank: Bank) -> Bool { @mind.bank == bank and not @is_crossing }
+
+// `patch` is its own bank's.
+pub fn Duck.is_left_behind(self, patch: Patch) -> Bool {
+  not @is_crossing and (patch.center - @at).length() > patch.radius + following_feet
+}
 
 pub fn Duck.can_peck(self, tick: Int) -> Bool { tick - @ate >= @manner.gulp_ticks }
 
@@ -68,6 +79,7 @@ pub fn Duck.notice(edit self, way_to_pea: Vec2) {
 
 // Moves on by one tick. `shove` is the velocity that its neighbors force on it.
 pub fn Duck.swim(edit self, patch: Patch, shove: Vec2, tick: Int) {
+  if not @is_left_behind(patch) { @haunt = @at }
   if (@goal(patch) - @at).length() < patch.radius * 0.85 { @is_crossing = false }
   wish = @wish(patch, clock.seconds(tick))
   @lure = none
@@ -82,23 +94,35 @@ pub fn Duck.swim(edit self, patch: Patch, shove: Vec2, tick: Int) {
 // The place that it's making for.
 fn Duck.goal(self, patch: Patch) -> Vec2 {
   if @is_crossing and (patch.center - @paid_for).length() > following_feet { return @paid_for }
-  patch.center
+  if @is_left_behind(patch) { @haunt } else { patch.center }
 }
 
 // The velocity that it would have if it were alone.
 fn Duck.wish(self, patch: Patch, time: F32) -> Vec2 {
-  homeward = (@goal(patch) - @at).normalize_or_zero()
+  way_home = @goal(patch) - @at
+  homeward = way_home.normalize_or_zero()
   weave = sin(time * (0.5 + @quirk * 0.4) + @quirk * 90)
   if @is_crossing {
     // Each bears a little to its right, so that ducks going opposite ways pass in lanes.
     return homeward.rotate(direction(0.16 + weave * 0.14)) * (crossing_speed * (0.9 + @quirk * 0.2))
   }
 
-  if @lure is some(way) { return way.normalize_or_zero() * lunging_speed }
+  // A duck that's left behind snatches what's about, but a trail of peas can't lead it away.
+  is_left_behind = @is_left_behind(patch)
+  if @lure is some(way) and not (is_left_behind and way_home.length() > loafing_feet) {
+    return way.normalize_or_zero() * lunging_speed
+  }
 
   // Where there's no food, the crowd loosens and loafs about.
-  room = if patch.is_fed { patch.radius } else { patch.radius + 16 }
-  straying = smoothstep(room * 0.7, room * 1.7, (patch.center - @at).length())
+  room = if is_left_behind {
+    loafing_feet
+  } else if patch.is_fed {
+    patch.radius
+  } else {
+    patch.radius + 16
+  }
+
+  straying = smoothstep(room * 0.7, room * 1.7, way_home.length())
   @heading.rotate(direction(weave * 0.7)) * 0.7 + homeward * (straying * 2 * jostling_speed)
 }
 

@@ -129,15 +129,18 @@ pub fn Lake.step(edit self) {
   claim rules.ducks_think_fairly(old self, self)
   claim rules.ducks_cross_until_they_arrive(old self, self)
 
-  // However those rules are put, no duck leaves for a bank where it has seen nothing thrown, or
-  // where it expects no better luck, and none turns back in the middle of a swim.
+  // However those rules are put, no duck sets out, even for its own bank, unless it has just
+  // watched peas land there, expects better luck, and gains what the swim costs. And none changes
+  // banks in the middle of a swim.
   claim every k, was in old @ducks {
     now = @ducks[k].mind
-    if now.bank != was.mind.bank {
+    if now.bank != was.mind.bank or (@ducks[k].is_crossing and not was.is_crossing) {
       not was.is_crossing
-        and now.impressions[now.bank] > 0
+        and was.mind.watching == now.bank
+        and 0 < now.impressions[now.bank] <= was.mind.counted + (old @landed)[now.bank]
         and now.reason is some(move)
         and move.expected > now.luck
+        and move.gain >= move.cost
     }
   }
 
@@ -155,12 +158,16 @@ pub fn Lake.step(edit self) {
     rules.rivals_of(k, fed, decided) == rules.rivals_of(k, old @ducks, @ducks)
   } by {
     same_clout(fed[k].mind.watching, decided[..k], @ducks[..k])
-    same_clout(fed[k].mind.watching, fed[k..], (old @ducks)[k..])
+    same_clout(fed[k].mind.watching, fed[k + 1..], (old @ducks)[k + 1..])
   }
 }
 
 pub fn Lake.duck_nearest(self, at: Vec2) -> Size? {
   List.filled_by(@ducks.size, k => k).min_by(k => (@ducks[k].at - at).length())
+}
+
+pub fn Lake.is_left_behind(self, bird: Duck) -> Bool {
+  bird.is_left_behind(@crowds[bird.mind.bank].patch(@tick))
 }
 
 // ## Eating
@@ -248,12 +255,20 @@ fn Lake.end_looks(edit self) {
   claim has_only_regrouped(old self, self)
   claim every k, was in old @ducks {
     if rules.is_look_over(k, @tick) {
-      has_reconsidered(was, @ducks[k], rules.rivals_of(k, old @ducks, @ducks), old @crowds)
+      has_reconsidered(
+        was,
+        @ducks[k],
+        rules.rivals_of(k, old @ducks, @ducks),
+        was_left_behind(was, old @crowds),
+        old @crowds,
+      )
     } else {
       identical(@ducks[k], was)
     }
   }
 
+  // Who's left behind goes by the crowds as they were before any of this tick's moves.
+  crowds = copy @crowds
   for k in @tick % look_ticks..@ducks.size by look_ticks {
     invariant rules.is_look_over(k, @tick)
     invariant every j, was in old @ducks {
@@ -262,7 +277,13 @@ fn Lake.end_looks(edit self) {
 
     invariant every j, was in old @ducks {
       if j < k and rules.is_look_over(j, @tick) {
-        has_reconsidered(was, @ducks[j], rules.rivals_of(j, old @ducks, @ducks), old @crowds)
+        has_reconsidered(
+          was,
+          @ducks[j],
+          rules.rivals_of(j, old @ducks, @ducks),
+          was_left_behind(was, old @crowds),
+          old @crowds,
+        )
       }
     }
 
@@ -270,46 +291,53 @@ fn Lake.end_looks(edit self) {
     spec earlier = @ducks
     spec watched = earlier[k].mind.watching
     prove identical(earlier[k..], (old @ducks)[k..])
-    prove @crowds[watched].clout == rules.rivals_of(k, old @ducks, earlier)
-    @reconsider(k)
+    prove rules.clout_at(watched, earlier[k..])
+      == rules.clout_at(watched, earlier[k + 1..])
+        + (if earlier[k].mind.bank == watched { Int(earlier[k].mind.clout) } else { 0 })
+    prove rivals_in(@crowds, earlier[k]) == rules.rivals_of(k, old @ducks, earlier)
+    @reconsider(k, @ducks[k].is_left_behind(crowds[@ducks[k].mind.bank].patch(@tick)))
     prove every j in 0..k + 1 { identical(@ducks[..j], earlier[..j]) }
 
     prove has_reconsidered(
       (old @ducks)[k],
       @ducks[k],
       rules.rivals_of(k, old @ducks, @ducks),
+      was_left_behind((old @ducks)[k], old @crowds),
       old @crowds,
     )
   }
 }
 
-fn Lake.reconsider(edit self, k: Size) {
+fn Lake.reconsider(edit self, k: Size, is_left_behind: Bool) {
   require k < @ducks.size
+  proved require not (is_left_behind and @ducks[k].is_crossing)
   spec was = (old @ducks)[k]
+  spec others = rivals_in(old @crowds, was)
 
   claim has_only_regrouped(old self, self)
   claim every j, bird in @ducks { j == k or identical(bird, (old @ducks)[j]) }
-  claim has_reconsidered(was, @ducks[k], (old @crowds)[was.mind.watching].clout, old @crowds)
+  claim has_reconsidered(was, @ducks[k], others, is_left_behind, old @crowds)
 
   // The move that the viewer is shown as passed up is the one that the duck really weighed.
-  claim if was.mind.watching != @ducks[k].mind.bank and not was.is_crossing {
+  claim if (was.mind.watching != was.mind.bank or is_left_behind) and not @ducks[k].is_crossing {
     crowd = (old @crowds)[was.mind.watching]
     @ducks[k].passed_up is some(move)
       and move.bank == was.mind.watching
-      and rules.is_weighed(move, @ducks[k].mind, crowd.clout, rules.swim_seconds(was, crowd))
+      and rules.is_weighed(move, @ducks[k].mind, others, rules.swim_seconds(was, crowd))
   }
 
   next = @bank_to_watch()
   swim = @swim_seconds(@ducks[k], @ducks[k].mind.watching)
   edit bird = @ducks[k]
   (home, watched) = (bird.mind.bank, bird.mind.watching)
+  rivals = @crowds[watched].clout - (if watched == home { bird.mind.clout } else { 0 })
   bird.mind.end_look(not bird.is_crossing, next)
-  if bird.mind.consider(watched, @crowds[watched].clout, swim) {
+  if bird.mind.consider(watched, rivals, swim, is_left_behind: is_left_behind) {
     (bird.is_crossing, bird.paid_for, bird.passed_up) = (true, @crowds[watched].center, none)
     @crowds[home].leave(bird.mind.clout)
     @crowds[watched].join(bird.mind.clout)
-  } else if watched != home and not bird.is_crossing {
-    bird.passed_up = bird.mind.weigh(watched, @crowds[watched].clout, swim)
+  } else if (watched != home or is_left_behind) and not bird.is_crossing {
+    bird.passed_up = bird.mind.weigh(watched, rivals, swim)
   }
 }
 
@@ -335,12 +363,7 @@ fn Lake.swim(edit self, cells: Cells) {
   claim identical(self, Lake { ..old self, ducks: @ducks }) and @ducks.size == old @ducks.size
   claim every k, was in old @ducks { has_only_swum(was, @ducks[k], @crowds) }
 
-  patches = @crowds.map(crowd => Patch {
-    center: crowd.center,
-    radius: crowd.radius(),
-    is_fed: crowd.is_fed(@tick),
-  })
-
+  patches = @crowds.map(crowd => crowd.patch(@tick))
   for k in 0..@ducks.size {
     invariant @ducks.size == old @ducks.size
     invariant every j, was in old @ducks {
@@ -365,6 +388,10 @@ fn room_for(ducks: Size) -> F32 { sqrt(F32(ducks) * square_feet_per_duck / F32(p
 pub fn Crowd.radius(self) -> F32 { room_for(@ducks) }
 
 fn Crowd.is_fed(self, tick: Int) -> Bool { tick - @last_splash < 2 * look_ticks }
+
+fn Crowd.patch(self, tick: Int) -> Patch {
+  Patch { center: @center, radius: @radius(), is_fed: @is_fed(tick) }
+}
 
 fn Crowd.hear_splash(edit self, at: Vec2, tick: Int) {
   @since_lull = if tick - @last_splash > lull_ticks { 1 } else { @since_lull + 1 }

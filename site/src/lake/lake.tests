@@ -240,3 +240,69 @@ test "a duck is shown just the peas that land while it looks" {
   expect lake.ducks[0].mind.impressions[far] == 45
   expect lake.ducks[0].mind.reason?.expected == 6 * mind.crumbs_per_pea
 }
+
+// A new crowd off Old Ferry, and a place due east of its middle that's `feet` past its edge.
+fn crowd_and_place(ducks: Size, feet: F32) -> (Lake, Vec2) {
+  var lake = Lake.new(1, 0, gathered: [(3, ducks)])
+  for edit bird in lake.ducks { bird.at = lake.crowds[3].center }
+  lake.step()
+  place = lake.crowds[3].center + shading.vec2(lake.crowds[3].radius() + feet, 0)
+  (lake, place)
+}
+
+test "a duck follows peas within 40 feet of the crowd's edge, and again if they come back" {
+  var (lake, place) = crowd_and_place(1, 39.9)
+  lake.splash(3, place)
+  expect not lake.is_left_behind(lake.ducks[0])
+  rain(edit lake, [], 10)
+  expect (lake.ducks[0].at - place).length() < 25
+
+  // This is a little too far.
+  left_at = lake.ducks[0].at
+  lake.splash(3, left_at + shading.vec2(lake.crowds[3].radius() + 40.1, 0))
+  expect lake.is_left_behind(lake.ducks[0])
+
+  // This puts the crowd out of reach, however the duck loafs.
+  lake.splash(3, left_at + shading.vec2(120, 0))
+  rain(edit lake, [], 120)
+  expect (lake.ducks[0].at - left_at).length() < 10 and lake.crowds[3].ducks == 1
+
+  back = lake.ducks[0].at + shading.vec2(44, 0)
+  lake.splash(3, back)
+  rain(edit lake, [], 10)
+  expect (lake.ducks[0].at - back).length() < 25 and lake.ducks[0].mind.reason is none
+}
+
+test "a duck that's left behind weighs its own bank after its trial, and isn't its own rival" {
+  var (lake, place) = crowd_and_place(1, 100)
+  while not lake.ducks[0].is_crossing {
+    expect lake.tick < 21 * ticks_per_second or lake.ducks[0].mind.looks_here >= 7
+    if lake.tick % 30 == 1 { lake.splash(3, place) }
+    lake.step()
+  }
+
+  // It expects all of the three peas that land in a look.
+  move = lake.ducks[0].mind.reason else panic("it moved for no reason")
+  expect lake.tick >= 21 * ticks_per_second
+  expect (move.bank, move.expected, move.gain) == (3, 3000, 36_000)
+  expect seconds_paid_for(move) == ((place - lake.ducks[0].at).length() / 9).ceil().to_int()
+  expect lake.crowds[3].ducks == 1 and lake.crowds[3].clout == 2
+
+  while lake.ducks[0].is_crossing { lake.step() }
+  expect (lake.ducks[0].at - place).length() < 5 and lake.ducks[0].mind.looks_here == 0
+}
+
+test "ducks that are left behind snatch another bank's peas, but a trail of those leads none off" {
+  var (lake, place) = crowd_and_place(2, 150)
+  start = lake.ducks[0].at
+  lake.splash(3, place)
+
+  // Their trial lasts this long, so they can't yet choose that bank.
+  for tick in 0..18 * ticks_per_second {
+    lake.splash(0, start + shading.vec2(clock.seconds(tick) * 1.5, 0))
+    lake.step()
+    expect lake.ducks.all(bird => (bird.at - start).length() < 10)
+  }
+
+  expect lake.peas.bellies.all(peas => peas > 5) and lake.crowds[3].ducks == 2
+}

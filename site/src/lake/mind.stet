@@ -28,14 +28,15 @@ pub const patience_looks = 7
 // How much of the food a duck can grab, compared with its neighbors.
 pub type Clout = Int where 1 <= it <= 3
 
-// What a duck makes of a move to another bank. `expected` is in crumbs for each look. `gain` is how
-// many more crumbs that comes to over the whole plan, and `cost` is the crumbs that the swim takes.
+// What a duck makes of a move to a bank's crowd. `expected` is in crumbs for each look. `gain` is
+// how many more crumbs that comes to over the whole plan, and `cost` is the crumbs that the swim
+// takes.
 pub data Prospect { bank: Bank, expected: Int, gain: Int, cost: Int }
 
 // `luck` is the crumbs that the duck has lately been catching in each look, `appetite` is the most
 // that it can swallow in that time, and `impressions` has the peas that it believes land at each
 // bank in it. `caught` and `counted` are the peas that it has eaten and watched in this look.
-// `reason` is why it came to this bank, unless it began here.
+// `reason` is why it made its latest swim, if it has made one.
 pub type Mind {
   pub readonly clout: Clout,
   pub readonly appetite: Size,
@@ -172,11 +173,17 @@ pub fn Mind.weigh(self, bank: Bank, rivals: Size, swim_seconds: Size) -> Prospec
   Prospect { bank, expected, gain, cost }
 }
 
-// Moves to a bank if that looks worth the swim, and says whether it did. Nothing else changes a
-// duck's bank.
-pub fn Mind.consider(edit self, bank: Bank, rivals: Size, swim_seconds: Size) -> Bool {
+// Moves to a bank if that looks worth the swim, and says whether it did. Only a duck that's left
+// behind can move to its own. Nothing else changes a duck's bank.
+pub fn Mind.consider(
+  edit self,
+  bank: Bank,
+  rivals: Size,
+  swim_seconds: Size,
+  is_left_behind: Bool = false,
+) -> Bool {
   spec prospect = (old self).weigh(bank, rivals, swim_seconds)
-  spec is_free_to_go = bank != old @bank and old @looks_here >= patience_looks
+  spec is_free_to_go = (bank != old @bank or is_left_behind) and old @looks_here >= patience_looks
 
   claim result == (is_free_to_go and prospect.gain >= prospect.cost)
   claim if result { @bank == bank and @reason == prospect } else { identical(self, old self) }
@@ -191,7 +198,7 @@ pub fn Mind.consider(edit self, bank: Bank, rivals: Size, swim_seconds: Size) ->
   claim if result { prospect.expected > old @luck }
   claim if result { swim_seconds < plan_seconds }
 
-  if bank == @bank or @looks_here < patience_looks { return false }
+  if (bank == @bank and not is_left_behind) or @looks_here < patience_looks { return false }
   move = @weigh(bank, rivals, swim_seconds)
   if move.gain < move.cost { return false }
   (@bank, @reason, @looks_here) = (bank, move, 0)

@@ -108,24 +108,37 @@ pub spec fn could_swallow_its_hopes(bird: Duck) -> Bool {
 }
 
 // What really happened round one duck in a tick. `splashes` is the peas that landed from the bank
-// that it was watching, `rivals` is the clout of the ducks there, and `seconds` is the swim to
-// them.
-pub spec data Facts { is_look_over: Bool, meals: Int, splashes: Int, rivals: Int, seconds: Int }
+// that it was watching, `rivals` is the clout of the other ducks there, and `seconds` is the swim
+// to them.
+pub spec data Facts {
+  is_look_over: Bool,
+  meals: Int,
+  splashes: Int,
+  rivals: Int,
+  seconds: Int,
+  is_left_behind: Bool,
+}
 
 // Each duck's look ends once in three seconds.
 pub spec fn is_look_over(k: Int, tick: Int) -> Bool { k % (3 * 30) == tick % (3 * 30) }
 
 // The ducks choose in order, so each sees the moves that were made ahead of it in the same tick.
+// None counts itself.
 pub spec fn rivals_of(k: Int, before: [Duck], after: [Duck]) -> Int {
   require 0 <= k < before.size == after.size
 
   bank = before[k].mind.watching
-  clout_at(bank, after[..k]) + clout_at(bank, before[k..])
+  clout_at(bank, after[..k]) + clout_at(bank, before[k + 1..])
 }
 
 // The straight way to the middle of a crowd, at nine feet a second, rounded up to a whole second.
 pub spec fn swim_seconds(bird: Duck, crowd: Crowd) -> Int {
   ((crowd.center - bird.at).length() / 9).ceil().to_int_clamped(1, 1000)
+}
+
+// It isn't on its way, and it's over 40 feet from the edge of its own crowd's circle.
+pub spec fn is_left_behind(bird: Duck, center: Vec2, radius: F32) -> Bool {
+  not bird.is_crossing and (center - bird.at).length() > radius + 40
 }
 
 // Each pea that it eats counts once toward its luck, which it only judges once it has arrived.
@@ -157,15 +170,16 @@ pub spec fn is_weighed(move: Prospect, mind: Mind, rivals: Int, seconds: Int) ->
     and move.cost == swim_cost(move.expected, seconds)
 }
 
-// It moves exactly when a look at another bank ends, it has given its own a trial of seven looks,
-// and the gain covers the swim.
+// It moves exactly when a look ends at another bank, or at its own if it's left behind, and it has
+// given its own a trial of seven looks, and the gain covers the swim.
 pub spec fn is_choice_weighed(was: Duck, now: Mind, facts: Facts) -> Bool {
   if facts.rivals < 0 { return false }
   bank = was.mind.watching
   share = now.share_at(bank, facts.rivals)
   (gain, cost) = (now.gain_from(share), swim_cost(share, facts.seconds))
   looks = was.mind.looks_here + (if facts.is_look_over and not was.is_crossing { 1 } else { 0 })
-  if facts.is_look_over and bank != was.mind.bank and looks >= 7 and gain >= cost {
+  is_elsewhere = bank != was.mind.bank or facts.is_left_behind
+  if facts.is_look_over and is_elsewhere and looks >= 7 and gain >= cost {
     now.bank == bank
       and now.looks_here == 0
       and now.reason is some(move)
@@ -183,16 +197,22 @@ pub spec fn has_thought_fairly(was: Duck, now: Mind, facts: Facts) -> Bool {
 }
 
 // The splashes of a tick are those that were waiting at its start, and any that have come since.
+// They place a duck's own crowd, whose width is what it was before this tick's moves.
 pub spec fn facts_for(k: Int, before: Lake, after: Lake) -> Facts {
   require 0 <= k < before.ducks.size == after.ducks.size
 
-  bank = before.ducks[k].mind.watching
+  (bank, home) = (before.ducks[k].mind.watching, before.ducks[k].mind.bank)
   Facts {
     is_look_over: is_look_over(k, after.tick),
     meals: meals(before.peas, after.peas, k),
     splashes: before.landed[bank] + after.crowds[bank].splashes - before.crowds[bank].splashes,
     rivals: rivals_of(k, before.ducks, after.ducks),
     seconds: swim_seconds(before.ducks[k], after.crowds[bank]),
+    is_left_behind: is_left_behind(
+      before.ducks[k],
+      after.crowds[home].center,
+      before.crowds[home].radius(),
+    ),
   }
 }
 
@@ -209,22 +229,27 @@ pub spec fn ducks_think_fairly(before: Lake, after: Lake) -> Bool {
 
 // ## Swimming
 
-// A duck that's on its way makes for its crowd while that's within 40 feet of the place that it paid
-// for, and otherwise for that place. It has arrived when it's well inside the circle that the crowd
-// would fill there.
+// Its trial starts over when it chooses to move, whether to another bank or to its own, and at no
+// other time.
+pub spec fn sets_out(was: Mind, now: Mind) -> Bool { now.looks_here < was.looks_here }
+
+// A duck that's on its way makes for its crowd while that's within 40 feet of the place that it
+// paid for, and otherwise for that place. It has arrived when it's well inside the circle that the
+// crowd would fill there.
 pub spec fn has_arrived(at: Vec2, paid_for: Vec2, crowd: Crowd) -> Bool {
   goal = if (crowd.center - paid_for).length() > 40 { paid_for } else { crowd.center }
   (goal - at).length() < crowd.radius() * 0.85
 }
 
-// A duck pays for the place where its new crowd gathers as it changes banks. It's crossing from then
+// A duck pays for the place where its crowd gathers as it sets out. It's crossing from then
 // until it arrives, and at no other time.
 pub spec fn ducks_cross_until_they_arrive(before: Lake, after: Lake) -> Bool {
   after.ducks.size == before.ducks.size and every k, was in before.ducks {
     now = after.ducks[k]
     crowd = after.crowds[now.mind.bank]
-    sets_out = now.mind.bank != was.mind.bank
-    identical(now.paid_for, if sets_out { crowd.center } else { was.paid_for })
-      and now.is_crossing == ((was.is_crossing or sets_out) and not has_arrived(was.at, now.paid_for, crowd))
+    is_off = sets_out(was.mind, now.mind)
+    identical(now.paid_for, if is_off { crowd.center } else { was.paid_for })
+      and now.is_crossing
+        == ((was.is_crossing or is_off) and not has_arrived(was.at, now.paid_for, crowd))
   }
 }

@@ -45,10 +45,14 @@ fn Feeder.scoop(edit self, tick: Int, edit rng: Rng) -> Size? {
 }
 
 // People throw to one of the ducks that have come to them, which shares the food out. They throw as
-// if the crowd were just in front of them, which soon brings it there.
+// if the crowd were just in front of them, which soon brings it there. A duck that's left
+// behind isn't in that crowd, and would send their aim wide.
 fn take_aim(bank: Bank, lake: Lake, edit rng: Rng) -> Vec2 {
   in_front = shore.offshore(bank, 3 + lake.crowds[bank].radius() * 0.65)
-  begging = lake.ducks.filter_map(bird => if bird.is_at(bank) { bird.at } else { none })
+  begging = lake.ducks.filter_map(bird => {
+    if bird.is_at(bank) and not lake.is_left_behind(bird) { bird.at } else { none }
+  })
+
   chosen = rng.choice(begging) else return in_front
   var sum = Vec2.zero()
   for at in begging { sum += at }

@@ -25,15 +25,35 @@ spec fn are_only_lured(before: [Duck], after: [Duck]) -> Bool {
     and every k, bird in after { identical(bird, Duck { ..before[k], lure: bird.lure }) }
 }
 
+// The clout at the bank that the duck is watching, less its own.
+spec fn rivals_in(crowds: [Crowd], bird: Duck) -> Int {
+  require crowds.size == bank_count
+
+  own = if bird.mind.watching == bird.mind.bank { Int(bird.mind.clout) } else { 0 }
+  crowds[bird.mind.watching].clout - own
+}
+
+spec fn was_left_behind(was: Duck, crowds: [Crowd]) -> Bool {
+  require crowds.size == bank_count
+
+  rules.is_left_behind(was, crowds[was.mind.bank].center, crowds[was.mind.bank].radius())
+}
+
 // The duck has ended a look, after it was shown this tick's meals and splashes.
-spec fn has_reconsidered(was: Duck, now: Duck, rivals: Int, crowds: [Crowd]) -> Bool {
+spec fn has_reconsidered(
+  was: Duck,
+  now: Duck,
+  rivals: Int,
+  is_left_behind: Bool,
+  crowds: [Crowd],
+) -> Bool {
   opaque
 
   require crowds.size == bank_count
 
   seconds = rules.swim_seconds(was, crowds[was.mind.watching])
-  facts = rules.Facts { is_look_over: true, meals: 0, splashes: 0, rivals, seconds }
-  sets_out = now.mind.bank != was.mind.bank
+  facts = rules.Facts { is_look_over: true, meals: 0, splashes: 0, rivals, seconds, is_left_behind }
+  sets_out = rules.sets_out(was.mind, now.mind)
   rules.has_thought_fairly(was, now.mind, facts)
     and identical(now.at, was.at)
     and identical(now.paid_for, if sets_out { crowds[now.mind.bank].center } else { was.paid_for })
