@@ -9,7 +9,7 @@
 - **Click a terrace** to put a generous, stingy or erratic feeder on it, or to send one home.
 - **Hold the water** to throw peas yourself, from the nearest free bank.
 - **Read the rings.** Green is a bank's share of the last 15 seconds' peas. White is its share of the ducks, with gray for those still on their way. A wake has the color of the person that its duck is bound for.
-- **Follow a duck,** by the button or a Shift-click, to see it weigh each move against the swim.
+- **Follow a duck,** by the button or a Shift-click, to see it weigh each move against the swim. Its card says if it's been left behind.
 - Scroll or pinch to zoom, and drag the land or use the arrow keys to look around. You can pause and fast forward, and `?` lists the keys. A day lasts four minutes.
 
 ## Questions for the owner

@@ -1,6 +1,6 @@
 import math { tau }
 import shading { Vec2, direction, vec2 }
-import test_tabs { BrowserTab, TestColor, css, open_blank_tab, open_tab, wait }
+import test_tabs { BrowserTab, TestColor, becomes_true, css, open_blank_tab, open_tab, wait }
 import lake/duck { Duck }
 import lake/peas { Pea }
 import lake/shore { Bank }
@@ -308,6 +308,17 @@ test "a followed duck is ringed, and its card gives the sums behind its swim" {
   tab.click("Follow a duck")
   wait(500ms)
   expect tab.count(css(".duck-card")) == 1
+}
+
+test "a duck's card says when it's left behind, and how it weighs its own bank's peas" {
+  set_time_limit(15m)
+  tab = open_pond()
+  looking.strand_a_duck(tab)
+  expect tab.has_text(css(".duck-card"), "Left behind by Old Ferry")
+  tab.press("p")
+  expect becomes_true(30s, () => tab.has_text(css(".duck-card"), " at Old Ferry."))
+  expect tab.has_text(css(".duck-card"), "Left behind by Old Ferry")
+  expect tab.is_visible("Cost of swim")
 }
 
 // The white dots on the 30 feet of a line that start 5 feet from a place.

@@ -2,6 +2,7 @@
 import math { tau }
 import shading { Vec2, direction, sqrt, vec2 }
 import test_tabs { BrowserTab, TestColor, css, open_blank_tab, wait }
+import lake/shore
 import ./picture/framing { Framing }
 
 // The park is four pixels to the foot in this window, which leaves the panels room below it.
@@ -36,6 +37,20 @@ pub fn follow_duck_at(tab: BrowserTab, place: Vec2) {
   tab.pointer_up()
   tab.key_up("shift")
   wait(500ms)
+}
+
+// Takes over Old Ferry, holds the water at the far end of the lake, and follows one of the ducks
+// that this leaves behind. The pond is then paused.
+pub fn strand_a_duck(tab: BrowserTab) {
+  follow_duck_at(tab, shore.offshore(3, 15))
+  tab.click("Who feeds at Old Ferry")
+  tab.click(css("[role=menuitemradio] span", text: "Nobody"))
+  (near, far) = (pixel_of(shore.offshore(3, 10)), pixel_of(shore.offshore(7, 15)))
+  tab.point_at(css("canvas"), near.0, near.1)
+  tab.pointer_down()
+  tab.point_at(css("canvas"), far.0, far.1)
+  wait(5s)
+  tab.press("p")
 }
 
 pub fn draw(tab: BrowserTab) {

@@ -15,6 +15,7 @@ pub data Portrait {
   is_pushy: Bool,
   bank: Bank,
   is_crossing: Bool,
+  is_left_behind: Bool,
   eaten: Int,
   luck: F64,
   thought: Thought?,
@@ -22,12 +23,24 @@ pub data Portrait {
 
 pub fn Portrait.of(lake: Lake, k: Size) -> Portrait {
   bird = lake.ducks[k]
-  weighed = if bird.is_crossing { bird.mind.reason } else { bird.passed_up }
+  is_left_behind = lake.is_left_behind(bird)
+
+  // Once it's following its own bank's peas again, the swim to them is no longer in question.
+  is_moot = bird.passed_up?.bank == bird.mind.bank and not is_left_behind
+  weighed = if bird.is_crossing {
+    bird.mind.reason
+  } else if is_moot {
+    none
+  } else {
+    bird.passed_up
+  }
+
   Portrait {
     number: k + 1,
     is_pushy: bird.manner == :pushy,
     bank: bird.mind.bank,
     is_crossing: bird.is_crossing,
+    is_left_behind,
     eaten: lake.peas.bellies[k],
     luck: per_minute(bird.mind.luck),
     thought: weighed.map(move => Thought.of(move, bird.is_crossing)),

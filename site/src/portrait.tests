@@ -33,3 +33,19 @@ test "a portrait gives that duck's own meals, and its luck in peas a minute" {
   expect (hungry.number, hungry.is_pushy, hungry.bank, hungry.eaten, hungry.luck)
     == (2, false, 4, 0, 0.0)
 }
+
+test "a duck shows its weighing of its own bank only while it's left behind" {
+  var lake = Lake.new(1, 0, gathered: [(3, 1)])
+  expect not Portrait.of(lake, 0).is_left_behind
+  while lake.ducks[0].passed_up?.bank != 3 {
+    lake.splash(3, shore.offshore(7, 15))
+    lake.step()
+  }
+
+  left = Portrait.of(lake, 0)
+  expect left.is_left_behind and left.thought?.bank == 3 and left.thought?.verdict == :too_soon
+
+  for _ in 0..500 { lake.splash(3, lake.ducks[0].at) }
+  back = Portrait.of(lake, 0)
+  expect not back.is_left_behind and back.thought is none
+}

@@ -26,7 +26,7 @@ pub view DuckCard(duck: Portrait) {
       </button>
     </header>
     <p>
-      if duck.is_crossing { "Bound for " } else { "At " }
+      if duck.is_crossing { "Bound for " } else if duck.is_left_behind { "Left behind by " } else { "At " }
       "{shore.name(duck.bank)}, with {duck.eaten.with_noun("pea", "peas")} inside."
     </p>
     <p>"Lately catching " <b>{duck.luck.to_fixed(1)}</b> " a minute."</p>
