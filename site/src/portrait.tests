@@ -1,3 +1,5 @@
+import ./pond { Pond }
+
 test "a thought is given in peas, with the reason that the duck stays or goes" {
   move = Prospect { bank: 1, expected: 500, gain: 3000, cost: 2500 }
   expect Thought.of(move, true)
@@ -48,4 +50,29 @@ test "a duck shows its weighing of its own bank only while it's left behind" {
   for _ in 0..500 { lake.splash(3, lake.ducks[0].at) }
   back = Portrait.of(lake, 0)
   expect not back.is_left_behind and back.thought is none
+}
+
+// The figure as the card gives it.
+fn to_tenths(figure: F64) -> F64 { (figure * 10.0).round() / 10.0 }
+
+// The opening pond's lake after so many seconds, and each of its cards that has a weighing.
+fn weighings_at(seconds: Int) -> (Lake, List<(Portrait, Thought)>) {
+  var pond = Pond.opening()
+  for _ in 0..seconds * 30 { pond.step() }
+  cards = List.filled_by(2400, k => Portrait.of(pond.lake, k))
+  (pond.lake, cards.filter_map(card => card.thought.map(thought => (card, thought))))
+}
+
+test "in the opening pond, every card adds up, and says just got here only during a trial" {
+  set_time_limit(5m)
+  (lake, weighings) = weighings_at(each(30, 100, 200))
+  wrong_sums = weighings.count(((card, thought)) => {
+    (to_tenths(thought.gain) - 0.6 * (to_tenths(thought.expected) - to_tenths(card.luck))).abs()
+      > 0.15
+  })
+
+  newcomers = weighings.filter(((_, thought)) => thought.verdict == :too_soon)
+  old_hands = newcomers.count(((card, _)) => lake.ducks[card.number - 1].mind.looks_here >= 7)
+  expect weighings.size > 2000 and newcomers.size > 0
+  expect (wrong_sums, old_hands) == (0, 0)
 }
