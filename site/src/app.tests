@@ -321,6 +321,26 @@ test "a duck's card says when it's left behind, and how it weighs its own bank's
   expect tab.is_visible("Cost of swim")
 }
 
+// A card's weighing ends with two rates, the gain and the cost.
+test "whenever a card has a weighing, its gain is what its two rates give" {
+  set_time_limit(15m)
+  tab = open_pond()
+  looking.follow_duck_at(tab, each(vec2(-15, 15), shore.offshore(3, 15), shore.offshore(6, 10)))
+  tab.click("Play")
+  var weighings = 0
+  for _ in 0..45 {
+    wait(1s)
+    if tab.count(css(".bar")) == 0 { continue }
+    figures =
+      tab.texts(css(".duck-card b")).filter_map(text => text.replace(" peas", "").to_float())
+    [.., caught, expected, gain, _] = figures else panic("the card lacks a figure")
+    expect (gain - 0.6 * (expected - caught)).abs() <= 0.15
+    weighings += 1
+  }
+
+  expect weighings > 20
+}
+
 // The white dots on the 30 feet of a line that start 5 feet from a place.
 fn dots_toward(tab: BrowserTab, from: Vec2, to: Vec2) -> Int {
   way = (to - from).normalize_or_zero()

@@ -22,6 +22,9 @@ pub data Portrait {
 }
 
 pub fn Portrait.of(lake: Lake, k: Size) -> Portrait {
+  // A duck has only just got here for its first seven looks, and no longer.
+  claim if result.thought?.verdict == :too_soon { lake.ducks[k].mind.looks_here < 7 }
+
   bird = lake.ducks[k]
   is_left_behind = lake.is_left_behind(bird)
 
