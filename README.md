@@ -43,6 +43,8 @@ The pond moves 30 times a second. What one such tick may do is written in site/s
 - Checked by the compiler: the ducks' folder, site/src/lake, can't import the feeders or anything else in the page, and a feeder's settings are private to its own file.
 - Only tested: that the ducks do the same with a replay of the splashes as with real feeders. Which bank a duck watches next is left to chance, and no claim covers it.
 
+A followed duck's card gives the catch rate that each weighing was made from, and the gain is 0.6 times the difference between that and the rate that it expects. It's proved that a weighing adds up in that way, and that the verdict "only just got here" is only given during a duck's trial. Turning those into the card's figures and words is only tested.
+
 It's also proved that the eight banks' percentages add up to 100, if there's anything to share, and that rounding never puts one off by a whole point. What's counted for them is only tested. An empty bank with 1% or less has no tag, so those that you see may add up to less.
 
 The proofs stop at world.stet. That the page steps that world, passes on the viewer's orders and shows its figures is only tested. They don't say that a tick never panics: an index or a sum that the compiler couldn't show to be safe is checked as it runs.

@@ -294,6 +294,9 @@ test "a followed duck is ringed, and its card gives the sums behind its swim" {
   expect tab.has_text(css(".duck-card"), "Bound for {shore.name(move.bank)}")
   expect tab.texts(css(".bar b"))
     == [move.gain, move.cost].map(crumbs => "{(F64(crumbs) / 1000.0).to_fixed(1)} peas")
+  (caught, expected) = (F64(move.luck) / 50.0, F64(move.expected) / 50.0)
+  expect tab.is_visible("Was catching {caught.to_fixed(1)} a minute when it looked.")
+  expect tab.is_visible("Expects {expected.to_fixed(1)} a minute at {shore.name(move.bank)}.")
   expect tab.is_visible("The gain covers the swim, so off it goes.")
 
   // Once the view is zoomed in, it glides over to the duck.

@@ -75,14 +75,24 @@ test "in a small laptop's window, every tag can be read" {
   expect hidden_tags(tab, 1032, 608) == 0
 }
 
+type Card = absent | crossing | left_behind
+
 test "in any window, every tag can be read, and no panel covers another" {
   set_time_limit(15m)
   tab = open_full_pond()
 
-  // A duck in open water is crossing, so its card is at its tallest.
-  if each(false, true) {
-    looking.follow_duck_at(tab, vec2(-15, 15))
-    expect tab.is_visible("Cost of swim")
+  // A card is at its tallest with a weighing, which a duck in open water has, since it's crossing.
+  // The words for one that's left behind may take a line more.
+  match each(Card.absent, :crossing, :left_behind) {
+    :absent => {}
+    :crossing => {
+      looking.follow_duck_at(tab, vec2(-15, 15))
+      expect tab.is_visible("Cost of swim")
+    }
+    :left_behind => {
+      looking.strand_a_duck(tab)
+      expect tab.is_visible("Cost of swim") and tab.has_text(css(".duck-card"), "Left behind")
+    }
   }
 
   for (width, height) in windows() {

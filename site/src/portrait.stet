@@ -1,13 +1,15 @@
 // One duck's figures, for a viewer who is following it. Food is in peas, and not the mind's crumbs.
 import lake/lake { Lake }
-import lake/mind { Prospect, crumbs_per_pea, look_seconds }
+import lake/mind { Prospect, crumbs_per_pea, look_seconds, patience_looks }
 import lake/shore { Bank }
 
-// `too_soon` is for a move that's worth the swim, to a duck that's still trying out its bank.
-pub type Verdict = going | too_soon | not_worth_it
+// `too_soon` is for a move that's worth the swim, to a duck that's still trying out its bank. Once
+// that trial is over, it's `worth_another_look`, since a duck only sets out as a look there ends.
+pub type Verdict = going | too_soon | worth_another_look | not_worth_it
 
-// The move that the duck is making, or else the last that it weighed. `expected` is peas a minute.
-pub data Thought { bank: Bank, expected: F64, gain: F64, cost: F64, verdict: Verdict }
+// The move that the duck is making, or else the last that it weighed. `luck` is what it was
+// catching then, and both that and `expected` are peas a minute.
+pub data Thought { bank: Bank, luck: F64, expected: F64, gain: F64, cost: F64, verdict: Verdict }
 
 // `luck` is peas a minute.
 pub data Portrait {
@@ -38,6 +40,7 @@ pub fn Portrait.of(lake: Lake, k: Size) -> Portrait {
     bird.passed_up
   }
 
+  is_on_trial = bird.mind.looks_here < patience_looks
   Portrait {
     number: k + 1,
     is_pushy: bird.manner == :pushy,
@@ -46,20 +49,21 @@ pub fn Portrait.of(lake: Lake, k: Size) -> Portrait {
     is_left_behind,
     eaten: lake.peas.bellies[k],
     luck: per_minute(bird.mind.luck),
-    thought: weighed.map(move => Thought.of(move, bird.is_crossing)),
+    thought: weighed.map(move => Thought.of(move, bird.is_crossing, is_on_trial)),
   }
 }
 
-fn Thought.of(move: Prospect, is_going: Bool) -> Thought {
+fn Thought.of(move: Prospect, is_going: Bool, is_on_trial: Bool) -> Thought {
   Thought {
     bank: move.bank,
+    luck: per_minute(move.luck),
     expected: per_minute(move.expected),
     gain: peas(move.gain),
     cost: peas(move.cost),
     verdict: if is_going {
       :going
     } else if move.gain >= move.cost {
-      :too_soon
+      if is_on_trial { :too_soon } else { :worth_another_look }
     } else {
       :not_worth_it
     },

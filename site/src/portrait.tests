@@ -1,11 +1,13 @@
 import ./pond { Pond }
 
 test "a thought is given in peas, with the reason that the duck stays or goes" {
-  move = Prospect { bank: 1, expected: 500, gain: 3000, cost: 2500 }
-  expect Thought.of(move, true)
-    == Thought { bank: 1, expected: 10.0, gain: 3.0, cost: 2.5, verdict: :going }
-  expect Thought.of(move, false).verdict == :too_soon
-  expect Thought.of(Prospect { ..move, gain: 2499 }, false).verdict == :not_worth_it
+  move = Prospect { bank: 1, luck: 200, expected: 450, gain: 3000, cost: 2500 }
+  expect Thought.of(move, true, true)
+    == Thought { bank: 1, luck: 4.0, expected: 9.0, gain: 3.0, cost: 2.5, verdict: :going }
+  expect Thought.of(move, false, true).verdict == :too_soon
+  expect Thought.of(move, false, false).verdict == :worth_another_look
+  expect Thought.of(Prospect { ..move, cost: 3001 }, false, each(true, false)).verdict
+    == :not_worth_it
 }
 
 test "a duck that has just arrived shows no thought from before its swim" {
@@ -66,8 +68,8 @@ fn weighings_at(seconds: Int) -> (Lake, List<(Portrait, Thought)>) {
 test "in the opening pond, every card adds up, and says just got here only during a trial" {
   set_time_limit(5m)
   (lake, weighings) = weighings_at(each(30, 100, 200))
-  wrong_sums = weighings.count(((card, thought)) => {
-    (to_tenths(thought.gain) - 0.6 * (to_tenths(thought.expected) - to_tenths(card.luck))).abs()
+  wrong_sums = weighings.count(((_, thought)) => {
+    (to_tenths(thought.gain) - 0.6 * (to_tenths(thought.expected) - to_tenths(thought.luck))).abs()
       > 0.15
   })
 

@@ -28,10 +28,10 @@ pub const patience_looks = 7
 // How much of the food a duck can grab, compared with its neighbors.
 pub type Clout = Int where 1 <= it <= 3
 
-// What a duck makes of a move to a bank's crowd. `expected` is in crumbs for each look. `gain` is
-// how many more crumbs that comes to over the whole plan, and `cost` is the crumbs that the swim
-// takes.
-pub data Prospect { bank: Bank, expected: Int, gain: Int, cost: Int }
+// What a duck makes of a move to a bank's crowd. `luck` is what it was catching as it weighed that,
+// and `expected` is what it would catch there, both in crumbs for each look. `gain` is how many more
+// crumbs that comes to over the whole plan, and `cost` is the crumbs that the swim takes.
+pub data Prospect { bank: Bank, luck: Int, expected: Int, gain: Int, cost: Int }
 
 // `luck` is the crumbs that the duck has lately been catching in each look, `appetite` is the most
 // that it can swallow in that time, and `impressions` has the peas that it believes land at each
@@ -159,7 +159,7 @@ pub spec fn swim_cost(share: Int, seconds: Int) -> Int {
 
 // Weighs a move to a bank that's `swim_seconds` away, where the ducks' clout adds up to `rivals`.
 pub fn Mind.weigh(self, bank: Bank, rivals: Size, swim_seconds: Size) -> Prospect {
-  claim result.bank == bank
+  claim result.bank == bank and result.luck == @luck
   claim result.expected == @share_at(bank, rivals)
   claim result.gain == @gain_from(result.expected)
   claim result.cost == swim_cost(result.expected, swim_seconds)
@@ -170,7 +170,7 @@ pub fn Mind.weigh(self, bank: Bank, rivals: Size, swim_seconds: Size) -> Prospec
   expected = min(@impressions[bank] * crumbs_per_pea * @clout / (rivals + @clout), @appetite)
   gain = (expected - @luck) * plan_seconds / look_seconds
   cost = expected * swim_seconds / look_seconds + effort * max(swim_seconds, 1)
-  Prospect { bank, expected, gain, cost }
+  Prospect { bank, luck: @luck, expected, gain, cost }
 }
 
 // Moves to a bank if that looks worth the swim, and says whether it did. Only a duck that's left

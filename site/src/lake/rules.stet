@@ -107,6 +107,11 @@ pub spec fn could_swallow_its_hopes(bird: Duck) -> Bool {
     and (if bird.passed_up is some(passed) { passed.expected <= most_swallowed(bird) })
 }
 
+// A weighing's gain is what its own two rates give, however the duck's luck has gone since.
+pub spec fn adds_up(weighed: Prospect?) -> Bool {
+  if weighed is some(move) { move.gain == (move.expected - move.luck) * 36 / 3 }
+}
+
 // What really happened round one duck in a tick. `splashes` is the peas that landed from the bank
 // that it was watching, `rivals` is the clout of the other ducks there, and `seconds` is the swim
 // to them.
@@ -165,6 +170,7 @@ pub spec fn are_beliefs_seen(was: Mind, now: Mind, facts: Facts) -> Bool {
 
 pub spec fn is_weighed(move: Prospect, mind: Mind, rivals: Int, seconds: Int) -> Bool {
   rivals >= 0
+    and move.luck == mind.luck
     and move.expected == mind.share_at(move.bank, rivals)
     and move.gain == mind.gain_from(move.expected)
     and move.cost == swim_cost(move.expected, seconds)

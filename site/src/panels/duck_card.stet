@@ -8,6 +8,7 @@ import ../session
 table conclusion(verdict: Verdict) -> Str {
   :going        => "The gain covers the swim, so off it goes."
   :too_soon     => "Tempting, but it has only just got here."
+  :worth_another_look => "Tempting, but it needs another look."
   :not_worth_it => "Not worth the swim, so it stays."
 }
 
@@ -41,6 +42,7 @@ pub view DuckCard(duck: Portrait) {
 view Weighing(thought: Thought) {
   most = max(max(thought.gain, thought.cost), 0.1)
 
+  <p>"Was catching " <b>{thought.luck.to_fixed(1)}</b> " a minute when it looked."</p>
   <p>"Expects " <b>{thought.expected.to_fixed(1)}</b> " a minute at {shore.name(thought.bank)}."</p>
   <Bar label="Gain in {plan_seconds} s" peas={thought.gain} most={most}/>
   <Bar label="Cost of swim" peas={thought.cost} most={most}/>
