@@ -102,3 +102,18 @@ test "in any window, every tag can be read, and no panel covers another" {
     expect boxes.all(box => boxes.count(other => other.overlaps(box)) == 1)
   }
 }
+
+// A test can only read the canvas's colors, and the pointer passes through the title. So this goes
+// by the page's order, in which a later part is painted over an earlier one.
+fn banks_painted_over(tab: BrowserTab, panel: Str) -> Int { tab.count(css("{panel} ~ .bank")) }
+
+test "zoomed in, an empty terrace's icon passes under the title" {
+  set_time_limit(5m)
+  tab = open_pond()
+  resize(tab, 1280, 760)
+  for key in ["i", "up", "up", "up", "up"] { tab.press(key) }
+  wait(300ms)
+  icon = tab.bounding_box(css("[aria-label='Who feeds at Bandstand'] svg"))
+  expect icon.overlaps(tab.bounding_box(css(".title p")))
+  expect banks_painted_over(tab, ".title") == 0
+}
