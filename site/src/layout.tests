@@ -117,3 +117,17 @@ test "zoomed in, an empty terrace's icon passes under the title" {
   expect icon.overlaps(tab.bounding_box(css(".title p")))
   expect banks_painted_over(tab, ".title") == 0
 }
+
+const styles: [u8] = embed "../style.css"
+
+test "the terraces are painted over the picture, and under all else on the page" {
+  set_time_limit(5m)
+  tab = open_pond()
+  looking.follow_duck_at(tab, vec2(-15, 15))
+  expect tab.count(css("main > .duck-card")) == 1 and tab.count(css("main > .bank")) == 8
+  expect banks_painted_over(tab, "canvas") == 8
+  expect banks_painted_over(tab, ":not(canvas, .bank)") == 0
+
+  // Only this could paint the panels in another order.
+  expect not styles.contains("z-index")
+}
