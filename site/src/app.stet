@@ -21,6 +21,8 @@ view Page() {
     on.wheel={if not session.is_help_open { pointer.wheel(event) }}
   >
     <Stage/>
+    // The banks come before every panel, so that they pass under it as their terraces do.
+    if session.figures is some(figures) { <Banks banks={figures.banks}/> }
     <header class="title glass">
       <h1>"Fair Shares at the Pond"</h1>
       if stage.has_gpu == false {
@@ -30,7 +32,6 @@ view Page() {
       }
     </header>
     if session.figures is some(figures) {
-      <Banks banks={figures.banks}/>
       <Ledger seen={figures}/>
       if figures.followed is some(duck) { <DuckCard duck={duck}/> }
     }
