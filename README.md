@@ -12,12 +12,12 @@
 - **Follow a duck,** by the button or a Shift-click, to see it weigh each move against the swim. Its card says if it's been left behind.
 - Scroll or pinch to zoom, and drag the land or use the arrow keys to look around. You can pause and fast forward, and `?` lists the keys. A day lasts four minutes.
 
-## Questions for the owner
+## Limits
 
-The rules below allow each of these, and the brief doesn't settle them. The figures are from runs of 200 seconds.
+The figures are from runs of 200 seconds.
 
-1. **Should a duck allow for traffic?** It prices a straight swim on open water, and most arrive a little early. But crowds get in the way: one swim in ten runs at least 2 seconds over, or 6 if you feed mid-lake, and the worst ran 18 over. Allowing for that would make fewer ducks cross.
-2. **Should peas that are snatched at the end of a swim count as luck at the new bank?** They do, in the look in which a duck arrives, which is one of the seven that it has before it may leave. That's 9% of arrivals in the opening pond, and 44% with eight generous feeders. Skipping that look would add three seconds to each trial.
+- **A duck prices a straight swim on open water,** and most arrive a little early. But crowds get in the way: one swim in ten runs at least 2 seconds over, or 6 if you feed mid-lake, and the worst ran 18 over.
+- **Peas that it snatches at the end of a swim count as luck at the new bank,** in the look in which it arrives, which is one of the seven that it has before it may leave. That's about a tenth of arrivals in the opening pond, and nearly half with eight generous feeders.
 
 ## The rules
 
@@ -28,14 +28,14 @@ The pond moves 30 times a second. What one such tick may do is written in site/s
 - Proved: in each tick of the lake, the peas that sink are just those that have floated for over nine seconds. Any other stays exactly as it was, unless a duck that could reach it eats. A duck gains at most one pea in a tick, and only if one that it could reach has left the water.
 - Only tested: that a thrown pea does come down, and on the water. That a duck does eat what it can reach, how long it takes to swallow, and who wins a scramble. That its reach is a foot, or 1.3 feet if it's pushy, since the proof takes those from the code.
 
-**A duck changes feeders only when its expected gain covers the swim.** The gain is how much more it expects there than it's been catching, over the next 36 seconds. The swim costs the meals that it misses on the way, and some effort.
+**A duck changes feeders, or makes a long swim to its own bank's peas, only when its expected gain covers the swim.** It follows its own bank's peas freely while it's within 40 feet of the edge of their crowd, and farther off, it's left behind. The gain is how much more it expects there than it's been catching, over the next 36 seconds. The swim costs the meals that it misses on the way, and some effort.
 - Proved: a duck sets out exactly when it ends a look at another bank, or at its own if it's left behind, and the gain covers the cost, unless it's still giving its own bank a trial, which takes about 21 seconds from when it arrives. Nothing else in a tick changes its bank, and no order of the viewer's touches a duck or a pea.
 - Proved: it weighs the other ducks that really belong to that bank, and the straight way to where they gather, at nine feet a second, rounded up to a whole second.
 - Proved: it never expects more than it can swallow, which is 75 peas a minute, or 120 if it's pushy. Its gain, its cost and its choice all go by that figure.
 - Proved: its luck is a running average of the peas that went into its belly, each counted once. A look that ends on the way leaves its luck alone, and its first look there replaces the luck that it came with.
 - Proved: it's crossing from when it sets out until it reaches its new crowd. If that has moved over 40 feet from the place that the duck paid for, the swim ends at that place instead.
-- Proved: it never turns back in the middle of a swim, and never leaves for a bank where it saw nothing when it last looked, where it expects to do no better, or that's 36 seconds or more away.
-- Only tested: that it does swim there, and that a crowd gathers where its peas land. The proof takes that place and the crowd's width from the code. A lone duck takes about the time that it paid for, but one in traffic can take twice as long.
+- Proved: it never changes banks in the middle of a swim, and never sets out for a bank where it saw nothing in the look that has just ended, where it expects to do no better, or that's 36 seconds or more away.
+- Only tested: that it does swim there, that a duck that's left behind stays about where it is, and that a crowd gathers where its peas land. The proof takes that place and the crowd's width from the code. A lone duck takes about the time that it paid for, but one in traffic can take twice as long.
 
 **A duck goes by throws that it has seen, and never by a feeder's hidden settings.** It watches one bank at a time, for three seconds, and can see how large the crowd is there.
 - Proved: a duck starts out knowing nothing. It counts each pea that lands from the bank that it's watching, once, and no other. Nothing else changes what it believes, which is never more than it counted in its last look there. What it expects is its share of those peas, up to what it can swallow.
@@ -49,19 +49,20 @@ It's also proved that the eight banks' percentages add up to 100, if there's any
 
 The proofs stop at world.stet. That the page steps that world, passes on the viewer's orders and shows its figures is only tested. They don't say that a tick never panics: an index or a sum that the compiler couldn't show to be safe is checked as it runs.
 
-Everything else is only tested: that the flock splits roughly as the food does, that pushy ducks take more than their share, that ducks stay on the water, and all that's drawn. The page's tests look in the picture for the water, ducks, peas, splashes, wakes, people, rings, lilies, reeds, trees, lamplight, fireflies and a followed duck's line of sight, and read the panels. They try the mouse, fingers and keys, and look for overlaps in over a hundred sizes of window, from 320 pixels across. It has only been run on Chromium's software GPU, so its frame rate on a real one is unknown.
+Everything else is only tested: that the flock splits within a few points of the food among steady feeders, that pushy ducks take more than their share, that ducks stay on the water, and all that's drawn. The page's tests look in the picture for the water, ducks, peas, splashes, wakes, people, rings, lilies, reeds, trees, lamplight, fireflies and a followed duck's line of sight, and read the panels. They try the mouse, fingers and keys, and look for overlaps in over a hundred sizes of window, from 320 pixels across. It has only been run on Chromium's software GPU, so its frame rate on a real one is unknown.
 
 ## Where the brief was silent
 
 - Feeders stand on eight fixed terraces, and a duck belongs to a bank. If its feeder leaves, it has to find that out and decide to move like any other.
 - A bank's ducks gather wherever its peas land: at the middle of its last 250 or so, leaving out any from before a pause of over a second. Any duck may snatch a pea that comes within reach, whoever threw it.
-- A duck follows its own bank's peas freely while it's within 40 feet of the edge of their crowd, so you can lead a crowd slowly round the lake. Farther off, it's left behind, whoever is throwing. It still counts for its bank, and loafs and snatches peas within about ten feet of where it is, until the peas come back or it pays for a swim.
-- A feeder doesn't aim at ducks that are left behind.
+- You can lead a crowd slowly round the lake, but a far throw leaves it behind, whoever is throwing. Such a duck still counts for its bank, and loafs and snatches peas within about ten feet of where it was left, until the peas come back or it pays for a swim. Its bank's feeder doesn't aim at it.
+- A duck that's crossing to its own bank's peas has a wake and a new trial like any other, and the ledger counts it among those that are changing banks.
+- A duck counts a bank's peas wherever they land. So in the look in which a thrower's aim jumps, it credits the new place with peas that fell at the old one.
 - A finger starts to throw after a fifth of a second, or as it lifts, so that a pinch throws nothing.
 - You leave your bank after 25 seconds without a throw. If all eight are taken, a feeder makes way until then.
 - Luck is noisy, so a poor bank keeps a few points more than its share of the ducks, as it does with real ones.
 - One duck in eight is pushy. It reaches farther, swallows faster, shoves harder and expects a double share.
-- In a small window, the park is drawn smaller so that no panel covers a terrace, and the tags move to free places. A followed duck's card may still cover terraces until you close it, and so may any panel once you zoom in.
+- In a small window, the park is drawn smaller so that no panel covers a terrace, and the tags move to free places. A followed duck's card may still cover terraces until you close it, and so may any panel once you zoom in. A terrace's icon passes under a panel with it.
 - The page always opens on the same moment. It opens paused if your device asks for reduced motion.
 
 ## The code
