@@ -63,7 +63,9 @@ pub type Lake {
   // No duck ever expects more than it can swallow.
   claim every bird in @ducks { rules.could_swallow_its_hopes(bird) }
   // Each weighing that a duck keeps, and so that its card may show, adds up.
-  claim every bird in @ducks { rules.adds_up(bird.mind.reason) and rules.adds_up(bird.passed_up) }
+  claim every bird in @ducks {
+    rules.adds_up(bird.mind.reason) and rules.adds_up(bird.passed_up)
+  }
   // The crowd that's seen at a bank is the ducks that belong to it.
   claim rules.are_true_crowds(@crowds, @ducks)
   // No duck is crossing without a reason, or starts its trial of a bank before it's there.

@@ -29,8 +29,8 @@ pub const patience_looks = 7
 pub type Clout = Int where 1 <= it <= 3
 
 // What a duck makes of a move to a bank's crowd. `luck` is what it was catching as it weighed that,
-// and `expected` is what it would catch there, both in crumbs for each look. `gain` is how many more
-// crumbs that comes to over the whole plan, and `cost` is the crumbs that the swim takes.
+// and `expected` is what it would catch there, both in crumbs for each look. `gain` is how many
+// more crumbs that comes to over the whole plan, and `cost` is the crumbs that the swim takes.
 pub data Prospect { bank: Bank, luck: Int, expected: Int, gain: Int, cost: Int }
 
 // `luck` is the crumbs that the duck has lately been catching in each look, `appetite` is the most

@@ -92,11 +92,13 @@ test "at a bank that's nearly empty, a duck expects just what it can swallow" {
   var meek = tempted_duck(:meek, 20), pushy = tempted_duck(:pushy, 20)
   expect meek.consider(1, 9, 6) and pushy.consider(1, 9, 6)
   expect meek.reason == Prospect { bank: 1, luck: 1000, expected: 3750, gain: 33_000, cost: 7560 }
-  expect pushy.reason == Prospect { bank: 1, luck: 1000, expected: 6000, gain: 60_000, cost: 12_060 }
+  expect pushy.reason
+    == Prospect { bank: 1, luck: 1000, expected: 6000, gain: 60_000, cost: 12_060 }
 }
 
 test "a duck that's catching nearly all that it can swallow doesn't swim for more" {
   var mind = tempted_duck(:meek, 70)
-  expect mind.weigh(1, 9, 6) == Prospect { bank: 1, luck: 3500, expected: 3750, gain: 3000, cost: 7560 }
+  expect mind.weigh(1, 9, 6)
+    == Prospect { bank: 1, luck: 3500, expected: 3750, gain: 3000, cost: 7560 }
   expect not mind.consider(1, 9, 6)
 }

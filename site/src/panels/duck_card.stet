@@ -6,10 +6,10 @@ import ../portrait { Portrait, Thought, Verdict }
 import ../session
 
 table conclusion(verdict: Verdict) -> Str {
-  :going        => "The gain covers the swim, so off it goes."
-  :too_soon     => "Tempting, but it has only just got here."
+  :going              => "The gain covers the swim, so off it goes."
+  :too_soon           => "Tempting, but it has only just got here."
   :worth_another_look => "Tempting, but it needs another look."
-  :not_worth_it => "Not worth the swim, so it stays."
+  :not_worth_it       => "Not worth the swim, so it stays."
 }
 
 pub view DuckCard(duck: Portrait) {
@@ -27,7 +27,13 @@ pub view DuckCard(duck: Portrait) {
       </button>
     </header>
     <p>
-      if duck.is_crossing { "Bound for " } else if duck.is_left_behind { "Left behind by " } else { "At " }
+      if duck.is_crossing {
+        "Bound for "
+      } else if duck.is_left_behind {
+        "Left behind by "
+      } else {
+        "At "
+      }
       "{shore.name(duck.bank)}, with {duck.eaten.with_noun("pea", "peas")} inside."
     </p>
     <p>"Lately catching " <b>{duck.luck.to_fixed(1)}</b> " a minute."</p>
