@@ -16,8 +16,8 @@
 
 The figures are from runs of 200 seconds.
 
-- **A duck prices a straight swim on open water,** and most arrive a little early. But crowds get in the way: one swim in ten runs at least 2 seconds over, or 6 if you feed mid-lake, and the worst ran 18 over.
-- **Peas that it snatches at the end of a swim count as luck at the new bank,** in the look in which it arrives, which is one of the seven that it has before it may leave. That's about a tenth of arrivals in the opening pond, and nearly half with eight generous feeders.
+- **A duck prices a straight swim on open water,** and most arrive a little early. But crowds get in the way: one swim in ten runs about 3 seconds over or more, or 6 if you feed mid-lake, and the worst ran 21 over.
+- **Peas that it snatches at the end of a swim count as luck at the new bank,** in the look in which it arrives, which is one of the seven that it has before it may leave. That's 8% of arrivals in the opening pond, and 45% with eight generous feeders.
 
 ## The rules
 
