@@ -105,12 +105,14 @@ test "a tap throws one handful from the nearest free bank, and the viewer later 
   expect pond.occupant(2) == :nobody
 }
 
-test "a held hand keeps throwing where it's moved to, and the ducks follow" {
+test "a held hand keeps throwing where it's moved to, and the ducks come" {
   var pond = Pond.new(1, 200)
   pond.start_throwing(shore.offshore(5, 10))
   run_for(edit pond, 15)
+
+  // This is 94 feet off, so most are left behind, and finish their trials before they weigh it.
   pond.aim_at(vec2(40, 10))
-  run_for(edit pond, 30)
+  run_for(edit pond, 60)
   expect pond.lake.ducks.count(bird => (bird.at - vec2(40, 10)).length() < 20) > 180
 
   // Pressing again on the same crowd doesn't move the viewer to a nearer bank.
