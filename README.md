@@ -6,10 +6,12 @@
     stet test     # runs the tests, which take a few minutes and need Chromium
     stet prove    # proves the claims
 
-- **Click a terrace** to put a generous, stingy or erratic feeder on it, or to send one home.
+- **Click a terrace** to put a generous, stingy, erratic or steady feeder on it, or to send one home. A steady one throws 10 to 400 peas a second, in tens.
 - **Hold the water** to throw peas yourself, from the nearest free bank.
 - **Read the rings.** Green is a bank's share of the last 15 seconds' peas. White is its share of the ducks, with gray for those still on their way. A wake has the color of the person that its duck is bound for.
-- **Follow a duck,** by the button or a Shift-click, to see it weigh each move against the swim. Its card says if it's been left behind.
+- **Follow a duck,** by the button or a Shift-click, to see it weigh each move against the swim. Its card says if it's been left behind, or saw no peas land at the bank that it weighed.
+- **Run an experiment** (E) to start over at 0:00, with a scene, a share of pushy ducks, and a flock number that settles all chance.
+- **Open the record** (R) for a chart and a table of the run's latest hour, and to save it as a CSV file.
 - Scroll or pinch to zoom, and drag the land or use the arrow keys to look around. You can pause and fast forward, and `?` lists the keys. A day lasts four minutes.
 
 ## Limits
@@ -45,6 +47,12 @@ The pond moves 30 times a second. What one such tick may do is written in site/s
 
 A followed duck's card gives the catch rate that each weighing was made from, and the gain is 0.6 times the difference between that and the rate that it expects. It's proved that a weighing adds up in that way, and that the verdict "only just got here" is only given during a duck's trial. Turning those into the card's figures and words is only tested.
 
+**A steady feeder throws exactly its rate in each whole second of the run.** A new feeder or rate begins at the next whole second. It throws nothing while you have its bank, and never makes that up.
+
+**The record is true.** It gains an entry every five seconds, and keeps the latest 720. Each pea that lands is counted in exactly one entry, and each entry's ducks add up to the flock.
+
+**Left alone, the same feeders, pushy share and flock number give the same record,** whatever ran before, and however you pause, hurry, zoom or follow ducks. A run starts with 2,400 scattered ducks that know nothing, and they learn of a rate, a swap or a scene only from throws that they see.
+
 It's also proved that the eight banks' percentages add up to 100, if there's anything to share, and that rounding never puts one off by a whole point. What's counted for them is only tested. An empty bank with 1% or less has no tag, so those that you see may add up to less.
 
 The proofs stop at world.stet. That the page steps that world, passes on the viewer's orders and shows its figures is only tested. They don't say that a tick never panics: an index or a sum that the compiler couldn't show to be safe is checked as it runs.
@@ -56,14 +64,20 @@ Everything else is only tested: that the flock splits within a few points of the
 - Feeders stand on eight fixed terraces, and a duck belongs to a bank. If its feeder leaves, it has to find that out and decide to move like any other.
 - A bank's ducks gather wherever its peas land: at the middle of its last 250 or so, leaving out any from before a pause of over a second. Any duck may snatch a pea that comes within reach, whoever threw it.
 - You can lead a crowd slowly round the lake, but a far throw leaves it behind, whoever is throwing. Such a duck still counts for its bank, and loafs and snatches peas within about ten feet of where it was left, until the peas come back or it pays for a swim. Its bank's feeder doesn't aim at it.
-- A duck that's crossing to its own bank's peas has a wake and a new trial like any other, and the ledger counts it among those that are changing banks.
+- A duck that's crossing to its own bank's peas has a wake and a new trial like any other, and the ledger counts it among those that are on their way.
 - A duck counts a bank's peas wherever they land. So in the look in which a thrower's aim jumps, it credits the new place with peas that fell at the old one.
 - A finger starts to throw after a fifth of a second, or as it lifts, so that a pinch throws nothing.
 - You leave your bank after 25 seconds without a throw. If all eight are taken, a feeder makes way until then.
 - Luck is noisy, so a poor bank keeps a few points more than its share of the ducks, as it does with real ones.
-- One duck in eight is pushy. It reaches farther, swallows faster, shoves harder and expects a double share.
+- One duck in eight is pushy, unless an experiment says otherwise. It reaches farther, swallows faster, shoves harder and expects a double share.
 - In a small window, the park is drawn smaller so that no panel covers a terrace, and the tags move to free places. A followed duck's card may still cover terraces until you close it, and so may any panel once you zoom in. A terrace's icon passes under a panel with it.
-- The page always opens on the same moment. It opens paused if your device asks for reduced motion.
+- The page always opens on the same moment. It opens paused if your device asks for reduced motion. That moment is 0:07 of a run, so its record has one entry.
+- A rate that's set just on a whole second, as at 0:00, begins at once. Otherwise the tag and the record give it up to a second before it's thrown.
+- An entry has whoever is on each bank as its five seconds end. So the swap's entry at 2:00 has the old rates, and its mark is at 2:05.
+- Any change to either of the swap's feeders calls it off, even if you change it back. Choosing the rate that one already has doesn't.
+- "My feeders" includes one that has made way for you. It leaves out a swap that's still to come, and the flock number draws each feeder's quirks afresh.
+- "Experiment" keeps your choices even if you close it without starting, apart from a flock number that isn't allowed.
+- The best fed bank is the one with the most peas in the table when the record opens. The chart then stays on it until you pick another.
 
 ## The code
 
