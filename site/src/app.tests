@@ -204,7 +204,7 @@ test "the tags and the ledger give the pond's figures" {
   floating = lake.peas.floating.size.with_commas()
   expect tab.texts(css(".ledger p")) == [
     "{thrown} peas = {eaten} eaten + {floating} floating + {lake.peas.sunk} sunk",
-    "{lake.ducks.count(bird => bird.is_crossing)} of 2,400 ducks are changing banks",
+    "{lake.ducks.count(bird => bird.is_crossing)} of 2,400 ducks are on their way",
     "Pushy white ducks: 12% of the flock, {opening.report().pushy_peas}% of the meals",
   ]
 }

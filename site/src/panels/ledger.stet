@@ -10,7 +10,7 @@ pub view Ledger(seen: Report) {
       <b>{seen.sunk.with_commas()}</b>" sunk"
     </p>
     <p>
-      <b>{seen.crossing.with_commas()}</b>" of {seen.ducks.with_commas()} ducks are changing banks"
+      <b>{seen.crossing.with_commas()}</b>" of {seen.ducks.with_commas()} ducks are on their way"
     </p>
     <p>
       "Pushy white ducks: "
