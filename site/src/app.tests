@@ -324,6 +324,21 @@ test "a duck's card says when it's left behind, and how it weighs its own bank's
   expect tab.is_visible("Cost of swim")
 }
 
+test "a duck that last weighed Willows, where nobody throws, says that it saw no peas" {
+  set_time_limit(15m)
+  lake = world.open().pond.lake
+  k = lake.ducks.find_where(bird => bird.is_at(3) and bird.passed_up?.bank == 4)
+    else panic("no duck has looked at Willows")
+
+  tab = open_pond()
+  looking.follow_duck_at(tab, lake.ducks[k].at)
+  expect tab.texts(css(".duck-card p")) == [
+    "At Old Ferry, with {lake.peas.bellies[k].with_noun("pea", "peas")} inside.",
+    "Lately catching {(F64(lake.ducks[k].mind.luck) / 50.0).to_fixed(1)} a minute.",
+    "Saw no peas land at Willows, so it stays.",
+  ]
+}
+
 // A card's weighing ends with two rates, the gain and the cost.
 test "whenever a card has a weighing, its gain is what its two rates give" {
   set_time_limit(15m)
@@ -331,7 +346,8 @@ test "whenever a card has a weighing, its gain is what its two rates give" {
   looking.follow_duck_at(tab, each(vec2(-15, 15), shore.offshore(3, 15), shore.offshore(6, 10)))
   tab.click("Play")
   var weighings = 0
-  for _ in 0..45 {
+  for seconds in 0..120 {
+    if seconds >= 45 and weighings > 20 { break }
     wait(1s)
     if tab.count(css(".bar")) == 0 { continue }
     figures =

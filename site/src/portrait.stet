@@ -5,7 +5,7 @@ import lake/shore { Bank }
 
 // `too_soon` is for a move that's worth the swim, to a duck that's still trying out its bank. Once
 // that trial is over, it's `worth_another_look`, since a duck only sets out as a look there ends.
-pub type Verdict = going | too_soon | worth_another_look | not_worth_it
+pub type Verdict = going | too_soon | worth_another_look | not_worth_it | saw_no_peas
 
 // The move that the duck is making, or else the last that it weighed. `luck` is what it was
 // catching then, and both that and `expected` are peas a minute.
@@ -62,6 +62,8 @@ fn Thought.of(move: Prospect, is_going: Bool, is_on_trial: Bool) -> Thought {
     cost: peas(move.cost),
     verdict: if is_going {
       :going
+    } else if not move.saw_peas {
+      :saw_no_peas
     } else if move.gain >= move.cost {
       if is_on_trial { :too_soon } else { :worth_another_look }
     } else {

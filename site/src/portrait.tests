@@ -1,7 +1,7 @@
 import ./pond { Pond }
 
 test "a thought is given in peas, with the reason that the duck stays or goes" {
-  move = Prospect { bank: 1, luck: 200, expected: 450, gain: 3000, cost: 2500 }
+  move = Prospect { bank: 1, saw_peas: true, luck: 200, expected: 450, gain: 3000, cost: 2500 }
   expect Thought.of(move, true, true)
     == Thought { bank: 1, luck: 4.0, expected: 9.0, gain: 3.0, cost: 2.5, verdict: :going }
   expect Thought.of(move, false, true).verdict == :too_soon
@@ -14,7 +14,7 @@ test "a duck that has just arrived shows no thought from before its swim" {
   var lake = Lake.new(1, 1)
   far = (lake.ducks[0].mind.bank + 4) % 8
   while lake.ducks[0].passed_up is none { lake.step() }
-  expect Portrait.of(lake, 0).thought?.verdict == :not_worth_it
+  expect Portrait.of(lake, 0).thought?.verdict == :saw_no_peas
 
   while not lake.ducks[0].is_crossing {
     lake.splash(far, shore.offshore(far, 9))
@@ -24,6 +24,21 @@ test "a duck that has just arrived shows no thought from before its swim" {
   expect Portrait.of(lake, 0).thought?.bank == far
   while lake.ducks[0].is_crossing { lake.step() }
   expect Portrait.of(lake, 0).thought is none
+}
+
+test "a duck that saw one pea keeps its weighing, even if its share of that rounds to nothing" {
+  var lake = Lake.new(1, 0, gathered: [(0, 90), (4, 1000)])
+  var verdicts = List<Verdict>()
+  for tick in 0..20 * 90 {
+    if tick % 90 == 0 { lake.splash(4, shore.offshore(4, 14)) }
+    lake.step()
+    if Portrait.of(lake, 1).thought is some(thought) and thought.bank == 4 {
+      expect thought.expected == 0.0
+      verdicts.push(thought.verdict)
+    }
+  }
+
+  expect verdicts.size > 0 and verdicts.all(verdict => verdict == :not_worth_it)
 }
 
 test "a portrait gives that duck's own meals, and its luck in peas a minute" {

@@ -327,6 +327,7 @@ fn Lake.reconsider(edit self, k: Size, is_left_behind: Bool) {
     crowd = (old @crowds)[was.mind.watching]
     @ducks[k].passed_up is some(move)
       and move.bank == was.mind.watching
+      and move.saw_peas == (was.mind.counted > 0)
       and rules.is_weighed(move, @ducks[k].mind, others, rules.swim_seconds(was, crowd))
   }
 

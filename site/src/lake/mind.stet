@@ -31,7 +31,8 @@ pub type Clout = Int where 1 <= it <= 3
 // What a duck makes of a move to a bank's crowd. `luck` is what it was catching as it weighed that,
 // and `expected` is what it would catch there, both in crumbs for each look. `gain` is how many
 // more crumbs that comes to over the whole plan, and `cost` is the crumbs that the swim takes.
-pub data Prospect { bank: Bank, luck: Int, expected: Int, gain: Int, cost: Int }
+// `saw_peas` is whether any landed in its last look there, since its share of a few may round to 0.
+pub data Prospect { bank: Bank, saw_peas: Bool, luck: Int, expected: Int, gain: Int, cost: Int }
 
 // `luck` is the crumbs that the duck has lately been catching in each look, `appetite` is the most
 // that it can swallow in that time, and `impressions` has the peas that it believes land at each
@@ -125,6 +126,7 @@ pub fn Mind.end_look(edit self, has_arrived: Bool, next: Bank) {
   // It never believes in more peas than it has just seen, nor learns of a bank that it didn't
   // watch.
   claim old @counted / 2 <= @impressions[watched] <= old @counted
+  claim (@impressions[watched] > 0) == (old @counted > 0)
   claim @impressions[watched] == (old self).impression_after(old @counted)
   claim every bank in 0..bank_count {
     bank == watched or @impressions[bank] == (old @impressions)[bank]
@@ -160,6 +162,7 @@ pub spec fn swim_cost(share: Int, seconds: Int) -> Int {
 // Weighs a move to a bank that's `swim_seconds` away, where the ducks' clout adds up to `rivals`.
 pub fn Mind.weigh(self, bank: Bank, rivals: Size, swim_seconds: Size) -> Prospect {
   claim result.bank == bank and result.luck == @luck
+  claim result.saw_peas == (@impressions[bank] > 0)
   claim result.expected == @share_at(bank, rivals)
   claim result.gain == @gain_from(result.expected)
   claim result.cost == swim_cost(result.expected, swim_seconds)
@@ -170,7 +173,7 @@ pub fn Mind.weigh(self, bank: Bank, rivals: Size, swim_seconds: Size) -> Prospec
   expected = min(@impressions[bank] * crumbs_per_pea * @clout / (rivals + @clout), @appetite)
   gain = (expected - @luck) * plan_seconds / look_seconds
   cost = expected * swim_seconds / look_seconds + effort * max(swim_seconds, 1)
-  Prospect { bank, luck: @luck, expected, gain, cost }
+  Prospect { bank, saw_peas: @impressions[bank] > 0, luck: @luck, expected, gain, cost }
 }
 
 // Moves to a bank if that looks worth the swim, and says whether it did. Only a duck that's left

@@ -25,7 +25,8 @@ test "a duck weighs its share of what it saw against its luck and the swim" {
   // Its share is 2 peas, which is 1 more than now, in each of 12 looks. The swim takes 4 looks'
   // meals, and 12 seconds of effort.
   prospect = settled_duck(1).weigh(1, 99, 12)
-  expect prospect == Prospect { bank: 1, luck: 1000, expected: 2000, gain: 12_000, cost: 8120 }
+  expect prospect
+    == Prospect { bank: 1, saw_peas: true, luck: 1000, expected: 2000, gain: 12_000, cost: 8120 }
 }
 
 test "the same bank is worth a short swim and not a long one" {
@@ -91,14 +92,15 @@ test "at a bank that's nearly empty, a duck expects just what it can swallow" {
   // In each look, 75 a minute is 3.75 peas, and 120 a minute is 6.
   var meek = tempted_duck(:meek, 20), pushy = tempted_duck(:pushy, 20)
   expect meek.consider(1, 9, 6) and pushy.consider(1, 9, 6)
-  expect meek.reason == Prospect { bank: 1, luck: 1000, expected: 3750, gain: 33_000, cost: 7560 }
+  expect meek.reason
+    == Prospect { bank: 1, saw_peas: true, luck: 1000, expected: 3750, gain: 33_000, cost: 7560 }
   expect pushy.reason
-    == Prospect { bank: 1, luck: 1000, expected: 6000, gain: 60_000, cost: 12_060 }
+    == Prospect { bank: 1, saw_peas: true, luck: 1000, expected: 6000, gain: 60_000, cost: 12_060 }
 }
 
 test "a duck that's catching nearly all that it can swallow doesn't swim for more" {
   var mind = tempted_duck(:meek, 70)
   expect mind.weigh(1, 9, 6)
-    == Prospect { bank: 1, luck: 3500, expected: 3750, gain: 3000, cost: 7560 }
+    == Prospect { bank: 1, saw_peas: true, luck: 3500, expected: 3750, gain: 3000, cost: 7560 }
   expect not mind.consider(1, 9, 6)
 }

@@ -2,14 +2,17 @@
 import icons { Icon }
 import lake/mind { plan_seconds }
 import lake/shore
-import ../portrait { Portrait, Thought, Verdict }
+import ../portrait { Portrait, Thought }
 import ../session
 
-table conclusion(verdict: Verdict) -> Str {
-  :going              => "The gain covers the swim, so off it goes."
-  :too_soon           => "Tempting, but it has only just got here."
-  :worth_another_look => "Tempting, but it needs another look."
-  :not_worth_it       => "Not worth the swim, so it stays."
+fn conclusion(thought: Thought) -> Text {
+  match thought.verdict {
+    :going => "The gain covers the swim, so off it goes."
+    :too_soon => "Tempting, but it has only just got here."
+    :worth_another_look => "Tempting, but it needs another look."
+    :not_worth_it => "Not worth the swim, so it stays."
+    :saw_no_peas => "Saw no peas land at {shore.name(thought.bank)}, so it stays."
+  }
 }
 
 pub view DuckCard(duck: Portrait) {
@@ -38,7 +41,8 @@ pub view DuckCard(duck: Portrait) {
     </p>
     <p>"Lately catching " <b>{duck.luck.to_fixed(1)}</b> " a minute."</p>
     if duck.thought is some(thought) {
-      <Weighing thought={thought}/>
+      if thought.verdict != :saw_no_peas { <Weighing thought={thought}/> }
+      <p class="verdict">{conclusion(thought)}</p>
     } else {
       <p>"It's looking about."</p>
     }
@@ -52,7 +56,6 @@ view Weighing(thought: Thought) {
   <p>"Expects " <b>{thought.expected.to_fixed(1)}</b> " a minute at {shore.name(thought.bank)}."</p>
   <Bar label="Gain in {plan_seconds} s" peas={thought.gain} most={most}/>
   <Bar label="Cost of swim" peas={thought.cost} most={most}/>
-  <p class="verdict">{conclusion(thought.verdict)}</p>
 }
 
 view Bar(label: Str, peas: F64, most: F64) {
