@@ -32,8 +32,11 @@ canvas { position: fixed; inset: 0; width: 100%; height: 100%; touch-action: non
 .terrace svg { box-sizing: content-box; width: clamp(14px, 1.4vmax, 22px); height: auto; padding: 0.6vmax; border-radius: 50%; background: rgb(10 28 28 / 0.6); }
 .terrace:hover, .terrace[aria-expanded="true"] { background: none; box-shadow: 0 0 0 3px rgb(255 255 255 / 0.75); }
 
+.rates { display: grid; grid-auto-flow: column; grid-template: repeat(10, auto) / repeat(4, 4.4rem); font-variant-numeric: tabular-nums; }
+
 .tag { position: absolute; left: 50%; top: 50%; translate: -50% -50%; width: max-content; pointer-events: none; display: grid; padding: 5px 10px 6px; font-size: 0.78rem; line-height: 1.3; white-space: nowrap; font-variant-numeric: tabular-nums; }
 .tag strong { display: flex; align-items: center; gap: 0.45em; font-size: 1.1em; }
+.tag .rate { margin-left: -0.2em; font-size: 0.8em; font-weight: 400; }
 .tag small { font-size: 0.85em; color: #a9bdb2; }
 .trend { width: 100%; height: 20px; margin-top: 4px; overflow: visible; contain: size; }
 .trend polyline { fill: none; stroke: currentColor; stroke-width: 1.5; stroke-linejoin: round; vector-effect: non-scaling-stroke; }
@@ -67,10 +70,11 @@ canvas { position: fixed; inset: 0; width: 100%; height: 100%; touch-action: non
   .title h1 { font-size: 1rem; }
   .title p, .ledger { font-size: 0.7rem; }
   .tag { padding: 3px 6px; font-size: 0.6rem; border-radius: 8px; }
+  .tag strong:has(.rate) { gap: 0.35em; }
   .ledger { padding: 4px 8px; }
   .duck-card { width: 15rem; padding: 0 8px 6px; font-size: 0.7rem; line-height: 1.35; }
   .duck-card h2 { font-size: 0.9rem; }
-  .ledger p + p, .zoom, .trend { display: none; }
+  .ledger p + p, .zoom, .trend, .rate span { display: none; }
 }
 
 @media (max-width: 600px) and (orientation: portrait) {

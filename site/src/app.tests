@@ -223,6 +223,30 @@ test "the viewer can bring a feeder to a bank, and send one home" {
   expect looking.is_pea(on_ring(tab, 1, terrace.food_radius, 0.05))
 }
 
+test "a steady feeder has its own color, and its tag gives the rate, which is 100 at first" {
+  set_time_limit(15m)
+  tab = open_pond(sharpness: 0.5)
+  tab.click("Who feeds at Willows")
+  tab.click(css("[role=menuitemradio] span", text: "Steady"))
+  wait(300ms)
+  draw(tab)
+  expect looking.is_mint(color_of(tab, shore.terrace(4)))
+  expect tab.count(css(".tag strong", text: "Steady 100/s")) == 1
+
+  // Choosing Steady again keeps the rate.
+  looking.set_rate(tab, 4, 250)
+  wait(300ms)
+  tab.click("Who feeds at Willows")
+  tab.click(css("[role=menuitemradio] span", text: "Steady"))
+  wait(300ms)
+  expect tab.count(css(".tag strong", text: "Steady 250/s")) == 1
+
+  tab.click("Who feeds at Willows")
+  tab.click("Steady rate")
+  expect tab.texts(css(".rates button")) == List.filled_by(40, k => "{k + 1}0")
+  expect tab.texts(css(".rates [aria-checked=true]")) == ["250"]
+}
+
 test "holding the water throws peas there, and ducks set out for the viewer" {
   set_time_limit(15m)
   tab = open_pond()

@@ -73,7 +73,16 @@ test "the arrows that work a terrace's menu leave the view alone" {
   tab.press("i")
   before = tab.bounding_box("Who feeds at Orchard")
   tab.press_in("Who feeds at Orchard", "down")
-  expect tab.count(css("[role=menuitemradio]")) == 4
+  expect tab.count(css("[role=menuitemradio]")) == 5
   for key in ["down", "left", "down", "escape"] { tab.press(key) }
   expect tab.bounding_box("Who feeds at Orchard") == before
+}
+
+test "the keys alone can set a rate" {
+  set_time_limit(5m)
+  tab = open_pond(sharpness: 0.5)
+  tab.press_in("Who feeds at Willows", "down")
+  for key in ["end", "up", "right", "end", "up", "enter"] { tab.press(key) }
+  wait(300ms)
+  expect tab.count(css(".tag strong", text: "Steady 390/s")) == 1
 }

@@ -75,6 +75,17 @@ test "in a small laptop's window, every tag can be read" {
   expect hidden_tags(tab, 1032, 608) == 0
 }
 
+test "in any window, the tags of eight steady feeders can all be read" {
+  set_time_limit(15m)
+  tab = open_pond()
+  for bank in shore.banks() { looking.set_rate(tab, bank, 400) }
+  looking.follow_duck_at(tab, vec2(-15, 15))
+  for (width, height) in windows() {
+    resize(tab, width, height)
+    expect (width, height, hidden_tags(tab, width, height)) == (width, height, 0)
+  }
+}
+
 type Card = absent | crossing | left_behind
 
 test "in any window, every tag can be read, and no panel covers another" {

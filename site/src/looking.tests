@@ -29,6 +29,12 @@ pub fn play_for(tab: BrowserTab, time: Duration) {
   tab.click("Pause")
 }
 
+pub fn set_rate(tab: BrowserTab, bank: shore.Bank, rate: Int) {
+  tab.click("Who feeds at {shore.name(bank)}")
+  tab.click("Steady rate")
+  tab.click("{rate}")
+}
+
 pub fn follow_duck_at(tab: BrowserTab, place: Vec2) {
   (x, y) = pixel_of(place)
   tab.key_down("shift")
@@ -124,5 +130,7 @@ pub fn is_stone(color: TestColor) -> Bool {
 pub fn is_dark(color: TestColor) -> Bool { max(color.r, max(color.g, color.b)) < 90 }
 
 pub fn is_coral(color: TestColor) -> Bool { color.r > color.g + 90 and color.r > color.b + 90 }
+
+pub fn is_mint(color: TestColor) -> Bool { color.g > color.b + 20 and color.b > color.r + 60 }
 
 pub fn is_sky_blue(color: TestColor) -> Bool { color.b > 190 and color.b > color.r + 80 }

@@ -4,12 +4,16 @@ import shading { Vec2 }
 import lake/lake { Lake }
 import lake/rules
 import lake/shore { Bank, bank_count }
-import ./people/feeder { Feeder, Temper }
+import ./people/feeder { Feeder, Rate, Temper }
 import ./people/hand { Hand }
 import ./people/throws { Flight, Throw }
 
 // Who can be seen standing on a bank.
 pub type Occupant = nobody | feeder(Temper) | viewer
+
+pub fn Occupant.rate(self) -> Rate? {
+  if self is :feeder(temper) { temper.rate() } else { none }
+}
 
 // The latest throw from a bank: its tick, and which way the thrower faced before and after it.
 pub data Swing { tick: Int, from: Vec2, to: Vec2 }
@@ -66,7 +70,10 @@ pub fn Pond.occupant(self, bank: Bank) -> Occupant {
 // Puts a new feeder on a bank, or with none, sends its feeder home.
 pub fn Pond.set_feeder(edit self, bank: Bank, temper: Temper?) {
   if @hand?.bank == bank { @hand = none }
-  @feeders[bank] = if temper is some(chosen) { Feeder(chosen, edit @rng) } else { none }
+  before = @feeders[bank].take()
+  var newcomer = Feeder(temper else return, edit @rng)
+  newcomer.take_over(before, @lake.tick)
+  @feeders[bank] = newcomer
 }
 
 // The viewer starts to throw at a place. They stay on their bank if the peas are for the crowd that

@@ -26,6 +26,12 @@ fn has_tag(seen: BankReport) -> Bool { seen.occupant != :nobody or seen.ducks > 
 view BankButton(seen: BankReport, tag_offset: Vec2?) {
   live center = session.framing.to_window(shore.terrace(seen.bank))
   live width = session.framing.pixels_per_foot() * shore.terrace_radius * 2
+  live tempers: List<Temper> = [
+    :generous,
+    :stingy,
+    :erratic,
+    :steady(seen.occupant.rate() else feeder.first_rate),
+  ]
   name = shore.name(seen.bank)
 
   <div class="bank" style.left="{@center.x}px" style.top="{@center.y}px" style.width="{@width}px">
@@ -38,7 +44,7 @@ view BankButton(seen: BankReport, tag_offset: Vec2?) {
       view label() {
         if seen.occupant == :nobody { <Icon name={icons.user_round_plus}/> }
       }
-      for temper in Temper.all {
+      for k, temper in @tempers key k {
         <menus.RadioItem
           checked={seen.occupant == :feeder(temper)}
           on.click={session.order(:set_feeder(seen.bank, temper))}
@@ -48,6 +54,7 @@ view BankButton(seen: BankReport, tag_offset: Vec2?) {
           <small class="muted">{occupants.habit(temper)}</small>
         </menus.RadioItem>
       }
+      <RateMenu seen={seen}/>
       <menus.RadioItem
         checked={seen.occupant == :nobody}
         on.click={session.order(:set_feeder(seen.bank, none))}
@@ -60,10 +67,32 @@ view BankButton(seen: BankReport, tag_offset: Vec2?) {
   </div>
 }
 
+// Picking a rate brings a steady feeder, if the bank doesn't have one.
+view RateMenu(seen: BankReport) {
+  <menus.Submenu popup_label="Peas a second" popup_class="dark">
+    view label() { <span class="dot"></span>"Steady rate" }
+    // In a short window, the wheel scrolls these and doesn't zoom.
+    <div class="rates" role="group" on.wheel={event.stop_propagation()}>
+      for rate in feeder.rates {
+        <menus.RadioItem
+          checked={seen.occupant.rate() == rate}
+          on.click={session.order(:set_feeder(seen.bank, :steady(rate)))}
+        >
+          "{rate}"
+        </menus.RadioItem>
+      }
+    </div>
+  </menus.Submenu>
+}
+
 view Tag(seen: BankReport, offset: Vec2) {
   <div class="tag glass" style.margin-left="{offset.x}px" style.margin-top="{offset.y}px">
     <small>{shore.name(seen.bank)}</small>
-    <strong><Dot occupant={seen.occupant}/>{occupants.title(seen.occupant)}</strong>
+    <strong>
+      <Dot occupant={seen.occupant}/>
+      {occupants.title(seen.occupant)}
+      if seen.occupant.rate() is some(rate) { <span class="rate">" {rate}"<span>"/s"</span></span> }
+    </strong>
     <span class="food">"{seen.food}% of food"</span>
     <span class="ducks">"{seen.ducks}% of ducks"</span>
     <Trend food={seen.food_history} ducks={seen.duck_history}/>

@@ -4,17 +4,21 @@ import ../picture/palette
 import ../pond { Occupant }
 
 pub table title(occupant: Occupant) -> Str {
-  :nobody            => "Nobody"
-  :feeder(:generous) => "Generous"
-  :feeder(:stingy)   => "Stingy"
-  :feeder(:erratic)  => "Erratic"
-  :viewer            => "You"
+  :nobody             => "Nobody"
+  :feeder(:generous)  => "Generous"
+  :feeder(:stingy)    => "Stingy"
+  :feeder(:erratic)   => "Erratic"
+  :feeder(:steady(_)) => "Steady"
+  :viewer             => "You"
 }
 
-pub table habit(temper: Temper) -> Str {
-  :generous => "big handfuls, all day"
-  :stingy   => "a few at a time"
-  :erratic  => "floods, then nothing"
+pub fn habit(temper: Temper) -> Text {
+  match temper {
+    :generous => "big handfuls, all day"
+    :stingy => "a few at a time"
+    :erratic => "floods, then nothing"
+    :steady(rate) => "{rate} peas a second"
+  }
 }
 
 pub view Dot(occupant: Occupant) {

@@ -1,0 +1,79 @@
+// Tests that a steady feeder throws just its rate, by counting the peas that leave each bank.
+import lake/clock { ticks_per_second }
+import lake/shore { Bank }
+import ./people/feeder { Rate, Temper }
+import ./pond { Pond }
+
+const willows = 4
+
+// Runs the pond for so many ticks, and returns the peas that left a bank in them.
+pub fn thrown_in(edit pond: Pond, bank: Bank, ticks: Int) -> Int {
+  var peas = 0
+  for _ in 0..ticks {
+    tick = pond.lake.tick
+    pond.step()
+    peas += pond.flying.count(pea => pea.left == tick and pea.bank == bank)
+  }
+
+  peas
+}
+
+pub fn thrown_each_second(edit pond: Pond, bank: Bank, seconds: Size) -> List<Int> {
+  List.filled_by(seconds, _ => thrown_in(edit pond, bank, ticks_per_second))
+}
+
+test "no rate is below 10, above 400 or between the tens" {
+  expect Rate.of(each(-10, 0, 5, 15, 399, 401, 410)) is none
+  expect feeder.rates.size == 40 and feeder.rates[0] == 10 and feeder.rates[39] == 400
+}
+
+test "a steady feeder throws exactly its rate in each second" {
+  rate = each(feeder.rates)
+  var pond = Pond.new(1, 5)
+  pond.set_feeder(willows, :steady(rate))
+  expect thrown_each_second(edit pond, willows, 3) == [rate, rate, rate]
+}
+
+test "a new steady feeder waits for the next whole second" {
+  var pond = Pond.new(1, 5)
+  pond.set_feeder(willows, each<Temper?>(none, :generous))
+  late = each(1, 15, 29)
+  _ = thrown_in(edit pond, willows, late)
+  pond.set_feeder(willows, :steady(100))
+  expect thrown_in(edit pond, willows, 30 - late) == 0
+  expect thrown_each_second(edit pond, willows, 2) == [100, 100]
+}
+
+type Moment = Int where 0 <= it < 4 * ticks_per_second
+
+test "each second has the last rate that was set before it" (changes: [(Moment, Rate); 6]) {
+  var pond = Pond.new(1, 0), latest: Rate = 100
+  pond.set_feeder(willows, :steady(latest))
+  for second in 0..5 {
+    var due = 0, thrown = 0
+    for tick in 0..30 {
+      for (moment, rate) in changes {
+        if moment != second * 30 + tick { continue }
+        pond.set_feeder(willows, :steady(rate))
+        latest = rate
+      }
+
+      if tick == 0 { due = latest }
+      thrown += thrown_in(edit pond, willows, 1)
+    }
+
+    expect thrown == due
+  }
+}
+
+test "a steady feeder throws nothing while the viewer has its bank, and never makes that up" {
+  var pond = Pond.new(1, 5)
+  for bank in shore.banks() { pond.set_feeder(bank, :steady(100)) }
+  _ = thrown_in(edit pond, willows, 30)
+  pond.start_throwing(shore.offshore(willows, 5))
+  pond.stop_throwing()
+  expect thrown_in(edit pond, willows, 25 * 30) == 60 and pond.occupant(willows) == :viewer
+
+  // The viewer leaves just after the first of the next second's handfuls was due.
+  expect thrown_each_second(edit pond, willows, 4) == [80, 100, 100, 100]
+}
