@@ -1,7 +1,8 @@
 // The whole world: the lake, the people round it, and the peas in the air between them.
 import random { Rng }
 import shading { Vec2 }
-import lake/lake { Lake }
+import lake/clock { ticks_per_second }
+import lake/lake { Lake, PushyShare }
 import lake/rules
 import lake/shore { Bank, bank_count }
 import ./people/feeder { Feeder, Rate, Temper }
@@ -18,6 +19,9 @@ pub fn Occupant.rate(self) -> Rate? {
 // The latest throw from a bank: its tick, and which way the thrower faced before and after it.
 pub data Swing { tick: Int, from: Vec2, to: Vec2 }
 
+// Two banks whose feeders are to change places at a tick.
+data Swap { one: Bank, other: Bank, tick: Int }
+
 spec data Total { peas: Int }
 
 // `swings` and `feeders` have an entry for each bank. `released` is the peas that have left a hand,
@@ -28,6 +32,7 @@ pub type Pond {
   pub readonly swings: List<Swing>,
   feeders: List<Feeder?>,
   hand: Hand? = none,
+  swap: Swap? = none,
   rng: Rng,
   released: ProofOnly<Total> = proof_only(Total { peas: 0 }),
 }
@@ -39,10 +44,24 @@ pub spec fn Pond.is_undisturbed_since(self, before: Pond) -> Bool {
   identical(@lake, before.lake) and identical(@flying, before.flying)
 }
 
+// It's 0:00, no pea has been thrown, the viewer is on no bank, and the ducks know nothing.
+pub spec fn Pond.is_fresh(self) -> Bool {
+  @lake.tick == 0
+    and @lake.peas.thrown == 0
+    and @flying.is_empty()
+    and @hand is none
+    and every bird in @lake.ducks { rules.knows_nothing(bird.mind) }
+}
+
 // A pond with nobody round it. Lake.new says where the ducks begin.
-pub fn Pond.new(seed: Int, strays: Size, gathered: [(Bank, Size)] = []) -> Pond {
+pub fn Pond.new(
+  seed: Int,
+  strays: Size,
+  gathered: [(Bank, Size)] = [],
+  pushy: PushyShare = :eighth,
+) -> Pond {
   Pond {
-    lake: Lake(seed, strays, gathered),
+    lake: Lake(seed, strays, gathered, pushy),
     swings: shore.banks().map(bank => {
       lakeward = -shore.uphill(shore.terrace(bank))
       Swing { tick: -1000, from: lakeward, to: lakeward }
@@ -52,13 +71,13 @@ pub fn Pond.new(seed: Int, strays: Size, gathered: [(Bank, Size)] = []) -> Pond 
   }
 }
 
+pub const opening_feeders: List<(Bank, Temper)> = [(3, :generous), (6, :stingy), (0, :erratic)]
+
 // The pond as the viewer finds it. Two feeders have their crowds already, and a third has just
 // come.
 pub fn Pond.opening() -> Pond {
   var pond = Pond(1, 700, gathered: [(3, 1250), (6, 450)])
-  pond.set_feeder(3, :generous)
-  pond.set_feeder(6, :stingy)
-  pond.set_feeder(0, :erratic)
+  for (bank, temper) in opening_feeders { pond.set_feeder(bank, temper) }
   pond
 }
 
@@ -67,13 +86,23 @@ pub fn Pond.occupant(self, bank: Bank) -> Occupant {
   if @feeders[bank] is some(person) { :feeder(person.temper) } else { :nobody }
 }
 
-// Puts a new feeder on a bank, or with none, sends its feeder home.
+// Each bank's feeder, even one that has made way for the viewer.
+pub fn Pond.tempers(self) -> List<Temper?> { @feeders.map(person => person?.temper) }
+
+// Puts a new feeder on a bank, or with none, sends its feeder home. A change to either feeder of a
+// swap calls that off.
 pub fn Pond.set_feeder(edit self, bank: Bank, temper: Temper?) {
   if @hand?.bank == bank { @hand = none }
+  is_in_swap = @swap?.one == bank or @swap?.other == bank
+  if is_in_swap and temper != @feeders[bank]?.temper { @swap = none }
   before = @feeders[bank].take()
   var newcomer = Feeder(temper else return, edit @rng)
   newcomer.take_over(before, @lake.tick)
   @feeders[bank] = newcomer
+}
+
+pub fn Pond.plan_swap(edit self, one: Bank, other: Bank, second: Int) {
+  @swap = Swap { one, other, tick: second * ticks_per_second }
 }
 
 // The viewer starts to throw at a place. They stay on their bank if the peas are for the crowd that
@@ -107,6 +136,11 @@ pub fn Pond.step(edit self) {
   claim rules.ducks_cross_until_they_arrive(old @lake, @lake)
 
   if @hand is some(viewer) and viewer.has_left(@lake.tick) { @hand = none }
+  if @swap is some(due) and due.tick == @lake.tick {
+    @feeders.swap(due.one, due.other)
+    @swap = none
+  }
+
   for bank in shore.banks() {
     if @throw_from(bank) is some(throw) { @release(throw) }
   }

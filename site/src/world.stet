@@ -4,6 +4,7 @@ import shading { Vec2 }
 import lake/clock
 import lake/rules
 import lake/shore { Bank }
+import ./experiment { Setup }
 import ./people/feeder { Temper }
 import ./picture/daylight
 import ./picture/ducks
@@ -39,6 +40,7 @@ pub type Order =
   | stop_throwing
   | follow_duck_near(Vec2)
   | stop_following
+  | start(Setup)
 
 // All that's needed to draw one frame. `time` is in seconds.
 pub data Snapshot {
@@ -52,16 +54,17 @@ pub data Snapshot {
   marker: marker.Sprite?,
 }
 
+fn World.of(take pond: Pond) -> World { World { wakes: Wakes(pond.lake.ducks.size), pond } }
+
 export fn open() -> World {
-  pond = Pond.opening()
-  var world = World { wakes: Wakes(pond.lake.ducks.size), pond }
+  var world = World.of(Pond.opening())
   for _ in 0..head_start_ticks { world.step() }
   world
 }
 
 export fn World.obey(edit self, order: Order) {
   // Whatever the viewer does, the ducks have to find it out for themselves.
-  claim @pond.is_undisturbed_since(old @pond)
+  claim if order is :start(_) { @pond.is_fresh() } else { @pond.is_undisturbed_since(old @pond) }
 
   match order {
     :set_feeder(bank, temper) => @pond.set_feeder(bank, temper)
@@ -70,6 +73,7 @@ export fn World.obey(edit self, order: Order) {
     :stop_throwing => @pond.stop_throwing()
     :follow_duck_near(at) => @followed = @pond.lake.duck_nearest(at)
     :stop_following => @followed = none
+    :start(setup) => self = World.of(setup.pond(@pond.tempers()))
   }
 }
 

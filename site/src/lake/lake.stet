@@ -18,8 +18,17 @@ part proofs/lake
 pub const float_ticks = 9 * ticks_per_second
 const look_ticks = mind.look_seconds * ticks_per_second
 
-// One duck in this many is pushy.
-pub const pushy_one_in = 8
+// How much of a flock is pushy.
+pub type PushyShare = zero | eighth | quarter | half
+
+fn PushyShare.includes(self, duck_number: Size) -> Bool {
+  match self {
+    :zero => false
+    :eighth => duck_number % 8 == 0
+    :quarter => duck_number % 4 == 0
+    :half => duck_number % 2 == 0
+  }
+}
 
 // These distances are in feet.
 const sight: F32 = 4
@@ -75,19 +84,25 @@ pub type Lake {
 
 // The strays are scattered all over the water, and `gathered` says how many more ducks begin at
 // each of some banks.
-pub fn Lake.new(seed: Int, strays: Size, gathered: [(Bank, Size)] = []) -> Lake {
+pub fn Lake.new(
+  seed: Int,
+  strays: Size,
+  gathered: [(Bank, Size)] = [],
+  pushy: PushyShare = :eighth,
+) -> Lake {
+  claim result.tick == 0
   claim result.peas.thrown == 0 and result.landed.all(count => count == 0)
   claim every bird in result.ducks { rules.knows_nothing(bird.mind) }
 
   var rng = random.new(seed), ducks = List<Duck>()
   var crowds = shore.banks().map(bank => Crowd { center: shore.offshore(bank, 14) })
   for _ in 0..strays {
-    hatch(edit ducks, none, Vec2.zero(), shore.radii.x, edit rng)
+    hatch(edit ducks, pushy, none, Vec2.zero(), shore.radii.x, edit rng)
   }
 
   for (bank, count) in gathered {
     for _ in 0..count {
-      hatch(edit ducks, bank, crowds[bank].center, room_for(count) * 1.2, edit rng)
+      hatch(edit ducks, pushy, bank, crowds[bank].center, room_for(count) * 1.2, edit rng)
     }
   }
 
@@ -97,8 +112,15 @@ pub fn Lake.new(seed: Int, strays: Size, gathered: [(Bank, Size)] = []) -> Lake 
 }
 
 // Adds a duck somewhere within `radius` of `center`.
-fn hatch(edit ducks: List<Duck>, home: Bank?, center: Vec2, radius: F32, edit rng: Rng) {
-  manner: Manner = if ducks.size % pushy_one_in == 0 { :pushy } else { :meek }
+fn hatch(
+  edit ducks: List<Duck>,
+  pushy: PushyShare,
+  home: Bank?,
+  center: Vec2,
+  radius: F32,
+  edit rng: Rng,
+) {
+  manner: Manner = if pushy.includes(ducks.size) { :pushy } else { :meek }
   at = shore.water_near(center, radius, edit rng)
   ducks.push(Duck(manner, home, at, edit rng))
 }
