@@ -15,6 +15,7 @@ import ./picture/person
 import ./picture/terrace
 import ./picture/wake
 import ./pond { Pond }
+import ./record { Entry, Record }
 import ./report { Report }
 import ./tally { Tally }
 import ./wakes { Wakes }
@@ -29,6 +30,7 @@ pub unique type World {
   pub readonly pond: Pond,
   wakes: Wakes,
   tally: Tally = Tally(),
+  record: Record = Record(),
   followed: Size? = none,
 }
 
@@ -79,6 +81,8 @@ export fn World.obey(edit self, order: Order) {
 
 export fn World.report(self) -> Report { Report.of(@pond, @tally, @followed) }
 
+export fn World.entries(self) -> List<Entry> { @record.entries }
+
 export fn World.step(edit self) {
   claim rules.ducks_think_fairly(old @pond.lake, @pond.lake)
   claim rules.ducks_cross_until_they_arrive(old @pond.lake, @pond.lake)
@@ -86,6 +90,7 @@ export fn World.step(edit self) {
   @pond.step()
   @wakes.follow(@pond.lake)
   @tally.follow(@pond.lake)
+  @record.follow(@pond)
 }
 
 // `lead` is how many seconds have passed since the last tick.
