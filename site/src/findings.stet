@@ -1,0 +1,67 @@
+// What the viewer reads from the record: its table, its chart and its file.
+import csv
+import lake/shore { Bank, bank_count }
+import ./panels/occupants
+import ./record { Entry }
+import ./tally { percentages }
+
+const table_entries = 12
+
+// A bank's percentages of the food and of the ducks. `food` is none if no peas landed at all.
+pub data Split { food: Int?, ducks: Int }
+
+// `is_marked` says that some bank's occupant or rate differs from the entry before.
+pub data Point { seconds: Int, split: Split, is_marked: Bool }
+
+// The entries that the table covers.
+pub fn latest(entries: [Entry]) -> [Entry] { entries[max(entries.size - table_entries, 0)..] }
+
+// Each bank's shares over all of these entries together.
+pub fn splits(entries: [Entry]) -> List<Split> {
+  peas = shore.banks().map(bank => Size(peas_at(bank, entries)))
+  ducks = shore.banks().map(bank => Size(entries.sum(entry => entry.banks[bank].ducks)))
+  (food, flock) = (percentages(peas), percentages(ducks))
+  List.filled_by(bank_count, bank => Split {
+    food: if peas.sum() > 0 { food[bank] } else { none },
+    ducks: flock[bank],
+  })
+}
+
+fn peas_at(bank: Bank, entries: [Entry]) -> Int { entries.sum(entry => entry.banks[bank].peas) }
+
+// It goes by the table's entries, and if those tie, by the whole record.
+pub fn best_fed(entries: [Entry]) -> Bank {
+  shore.banks().min_by(bank => (-peas_at(bank, latest(entries)), -peas_at(bank, entries)))
+    else panic("there are no banks")
+}
+
+pub fn points(entries: [Entry], bank: Bank) -> List<Point> {
+  List.filled_by(entries.size, k => Point {
+    seconds: entries[k].seconds,
+    split: splits(entries[k..k + 1])[bank],
+    is_marked: k > 0 and shore.banks().any(other => {
+      entries[k].banks[other].occupant != entries[k - 1].banks[other].occupant
+    }),
+  })
+}
+
+pub fn file_text(entries: [Entry]) -> Text {
+  var file = csv.Writer.for_people(',', line_ending: :lf)
+  file.write_row(["seconds", "bank", "feeder", "rate", "peas", "ducks", "pushy"])
+  for entry in entries {
+    for bank in shore.banks() {
+      at = entry.banks[bank]
+      file.write_row([
+        "{entry.seconds}",
+        shore.name(bank),
+        occupants.title(at.occupant),
+        at.occupant.rate().map(rate => "{rate}") else "",
+        "{at.peas}",
+        "{at.ducks}",
+        "{at.pushy}",
+      ])
+    }
+  }
+
+  file.take_text()
+}

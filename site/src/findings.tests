@@ -1,0 +1,120 @@
+import ./experiment { Setup }
+import ./pond { Occupant }
+import ./record { BankEntry, run_to, started }
+
+const old_ferry = 3
+const orchard = 6
+
+// An entry in which only Old Ferry and Orchard have anything. There are ten ducks.
+fn entry_of(
+  seconds: Int,
+  peas: (Size, Size),
+  ferry_ducks: Size,
+  host: Occupant = :nobody,
+) -> Entry {
+  var banks = List.filled(8, BankEntry { occupant: :nobody, peas: 0, ducks: 0, pushy: 0 })
+  banks[old_ferry] = BankEntry { occupant: :viewer, peas: peas.0, ducks: ferry_ducks, pushy: 1 }
+  banks[orchard] = BankEntry { occupant: host, peas: peas.1, ducks: 10 - ferry_ducks, pushy: 2 }
+  Entry { seconds, banks }
+}
+
+test "the table pools the last twelve entries, or as many as there are" {
+  entries = [entry_of(5, (9000, 0), 1), entry_of(10, (0, 330), 8)]
+    + List.filled_by(11, k => entry_of(15 + 5 * k, (10, 0), 2))
+  expect splits(latest(entries))[old_ferry] == Split { food: 25, ducks: 25 }
+  expect splits(latest(entries))[0] == Split { food: 0, ducks: 0 }
+  expect splits(latest(entries[..1]))[old_ferry] == Split { food: 100, ducks: 10 }
+  expect best_fed(entries) == orchard and best_fed(entries[..12]) == old_ferry
+}
+
+test "if nothing has landed lately, the best fed bank is the whole record's" {
+  expect best_fed([entry_of(5, (1, 2), 5)] + List.filled(12, entry_of(10, (0, 0), 5))) == orchard
+}
+
+test "a point has no food only if no bank had any, and is marked by a change at any bank" {
+  entries = [
+    entry_of(5, (30, 10), 2, host: :feeder(:steady(10))),
+    entry_of(10, (0, 10), 3, host: :feeder(:steady(10))),
+    entry_of(15, (0, 0), 4, host: :feeder(:steady(20))),
+    entry_of(20, (5, 0), 5),
+  ]
+
+  expect points(entries, old_ferry) == [
+    Point { seconds: 5, split: Split { food: 75, ducks: 20 }, is_marked: false },
+    Point { seconds: 10, split: Split { food: 0, ducks: 30 }, is_marked: false },
+    Point { seconds: 15, split: Split { food: none, ducks: 40 }, is_marked: true },
+    Point { seconds: 20, split: Split { food: 100, ducks: 50 }, is_marked: true },
+  ]
+}
+
+test "the file has a line for each bank in each entry, with a rate only for a steady feeder" {
+  entries = [
+    entry_of(5, (1200, 7), 4, host: :feeder(:steady(250))),
+    entry_of(10, (0, 9), 3, host: :feeder(:erratic)),
+  ]
+
+  lines = file_text(entries).lines()
+  expect lines[..9] == [
+    "seconds,bank,feeder,rate,peas,ducks,pushy",
+    "5,Boathouse,Nobody,,0,0,0",
+    "5,Reed Bed,Nobody,,0,0,0",
+    "5,Mill Steps,Nobody,,0,0,0",
+    "5,Old Ferry,You,,1200,4,1",
+    "5,Willows,Nobody,,0,0,0",
+    "5,Bandstand,Nobody,,0,0,0",
+    "5,Orchard,Steady,250,7,6,2",
+    "5,Heron Point,Nobody,,0,0,0",
+  ]
+
+  expect lines.size == 17 and lines[15] == "10,Orchard,Erratic,,9,7,2"
+}
+
+test "fed two to one, the flock divides about two to one" {
+  set_time_limit(5m)
+  var run = started(Setup { scene: :two_to_one, pushy: :eighth, flock: 1 })
+  run_to(edit run, 180)
+  thrown = shore.banks().map(bank => {
+    run.pond.lake.crowds[bank].splashes + run.pond.flying.count(pea => pea.bank == bank)
+  })
+
+  expect thrown == [0, 0, 0, 72_000, 0, 0, 36_000, 0]
+  entries = run.entries()
+  expect entries.size == 36 and entries.all(entry => entry.banks.sum(at => at.ducks) == 2400)
+  expect entries.sum(entry => entry.banks.sum(at => at.peas)) == run.report().thrown
+
+  split = splits(latest(entries))[old_ferry]
+  expect (split.food == 66 or split.food == 67) and 58 <= split.ducks <= 69
+
+  lines = file_text(entries).lines()
+  expect lines.size == 289
+  expect lines[284].starts_with("180,Old Ferry,Steady,400,")
+  expect lines[285].starts_with("180,Willows,Nobody,,0,")
+}
+
+test "the flock follows the swap, which is the chart's one mark" {
+  set_time_limit(5m)
+  var run = started(Setup { scene: :swap })
+  run_to(edit run, 120)
+  expect 62 <= splits(latest(run.entries()))[old_ferry].ducks <= 75
+  run_to(edit run, 300)
+  expect 24 <= splits(latest(run.entries()))[old_ferry].ducks <= 35
+  marked = points(run.entries(), old_ferry).filter(point => point.is_marked)
+  expect marked.map(point => point.seconds) == [125]
+}
+
+test "with no pushy ducks, the ledger and the file have none" {
+  set_time_limit(5m)
+  var run = started(Setup { pushy: :zero })
+  run_to(edit run, 20)
+  seen = run.report()
+  expect seen.eaten > 0 and seen.pushy_ducks == 0 and seen.pushy_peas == 0
+  expect file_text(run.entries()).lines().count(line => line.ends_with(",0")) == 4 * 8
+}
+
+test "when half the ducks are pushy, they have most of the meals" {
+  set_time_limit(5m)
+  var run = started(Setup { pushy: :half })
+  run_to(edit run, 240)
+  expect run.entries().map(entry => entry.banks.sum(at => at.pushy)) == List.filled(48, 1200)
+  expect 65 <= run.report().pushy_peas <= 80
+}
