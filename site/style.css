@@ -21,8 +21,10 @@ canvas { position: fixed; inset: 0; width: 100%; height: 100%; touch-action: non
 .title h1 { margin: 0; font-size: 1.25rem; font-weight: 600; }
 .title p { margin: 2px 0 0; font-size: 0.82rem; }
 
-.toolbar { position: fixed; right: var(--edge); bottom: var(--edge); display: flex; gap: 2px; padding: 4px; }
+.toolbar { position: fixed; right: var(--edge); bottom: var(--edge); display: flex; gap: 2px; max-width: calc(100vw - 2 * var(--edge)); padding: 4px; }
 .toolbar button { color: inherit; }
+.toolbar .clock { flex: none; align-self: center; min-width: 2.9em; padding: 0 4px; text-align: center; font-weight: 600; }
+.clock { font-variant-numeric: tabular-nums; }
 .toolbar [aria-pressed="true"] { background: rgb(255 255 255 / 0.2); }
 
 .dot { display: inline-block; flex: none; width: 0.7em; height: 0.7em; border-radius: 50%; }
@@ -43,7 +45,7 @@ canvas { position: fixed; inset: 0; width: 100%; height: 100%; touch-action: non
 .food { color: #b4ee58; }
 .ducks { color: #fff6e6; }
 
-.ledger { position: fixed; left: var(--edge); bottom: var(--edge); max-width: calc(100vw - 19rem); padding: 8px 12px; font-size: 0.78rem; line-height: 1.45; font-variant-numeric: tabular-nums; pointer-events: none; }
+.ledger { position: fixed; left: var(--edge); bottom: var(--edge); max-width: calc(100vw - 39rem); padding: 8px 12px; font-size: 0.78rem; line-height: 1.45; font-variant-numeric: tabular-nums; pointer-events: none; }
 .ledger p { margin: 0; color: #c9d8cf; }
 .ledger b { color: #fff; font-weight: 600; }
 
@@ -62,7 +64,22 @@ canvas { position: fixed; inset: 0; width: 100%; height: 100%; touch-action: non
 .help dl { display: grid; grid-template-columns: repeat(auto-fit, minmax(min(16rem, 100%), 1fr)); column-gap: 2rem; }
 .help p, .help dl { margin: 0.7em 0; color: inherit; }
 
+.experiment { width: min(44rem, calc(100vw - 1rem)); max-width: none; }
+.experiment h2 { font-family: var(--font-heading); font-size: 1.4rem; }
+.experiment form { gap: 12px; }
+.experiment p { margin: 0; font-size: 0.85rem; }
+.scene { align-items: start; }
+.scene small { display: block; }
+.pair { display: grid; grid-template-columns: 1fr 1fr; gap: 12px; }
+
 .zoom { position: fixed; right: calc(var(--edge) - 8px); bottom: calc(var(--edge) + 42px); }
+
+/* The toolbar's words give way to its icons, but a screen reader still has them. */
+@media (max-width: 1000px) {
+  .words { position: absolute; width: 1px; overflow: hidden; clip-path: inset(50%); }
+  .toolbar button { flex: 0 1 auto; width: 2.25rem; min-width: 0; padding: 0; }
+  .ledger { max-width: calc(100vw - 23rem); }
+}
 
 @media (max-width: 900px), (max-height: 560px) {
   :root { --edge: 6px; }

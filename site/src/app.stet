@@ -4,7 +4,7 @@ import widgets/tooltips { Tooltips }
 import ./keys
 import ./panels/banks { Banks }
 import ./panels/duck_card { DuckCard }
-
+import ./panels/experiment_form { ExperimentForm }
 import ./panels/help { Help }
 import ./panels/ledger { Ledger }
 import ./panels/toolbar { Toolbar }
@@ -37,6 +37,7 @@ view Page() {
     }
     <Toolbar/>
     if session.is_help_open { <Help/> }
+    if session.is_experiment_open { <ExperimentForm/> }
     <Tooltips/>
   </main>
 }

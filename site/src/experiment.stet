@@ -4,7 +4,7 @@ import lake/shore { Bank, bank_count }
 import ./people/feeder { Temper }
 import ./pond { Pond }
 
-pub const flock_size = 2400
+const flock_size = 2400
 
 const old_ferry = 3
 const orchard = 6

@@ -4,13 +4,23 @@ import widgets/shortcuts { Command }
 import ./pointer
 import ./session
 
-pub type Action = throw | pause | hurry | follow | zoom_in | zoom_out | look(Vec2) | help
+pub type Action =
+  | throw
+  | pause
+  | hurry
+  | follow
+  | experiment
+  | zoom_in
+  | zoom_out
+  | look(Vec2)
+  | help
 
 pub const commands: List<Command<Action>> = [
   Command { id: :throw, label: "Throw a handful into the middle of the view", keys: "t" },
   Command { id: :pause, label: "Pause or play", keys: "p" },
   Command { id: :hurry, label: "Fast forward, or slow down again", keys: "f" },
   Command { id: :follow, label: "Follow a duck", keys: "d" },
+  Command { id: :experiment, label: "Run an experiment", keys: "e" },
   Command { id: :zoom_in, label: "Zoom in", keys: "i" },
   Command { id: :zoom_out, label: "Zoom out", keys: "o" },
   Command { id: :look(vec2(-1, 0)), label: "Look left", keys: "left" },
@@ -35,6 +45,7 @@ pub fn press(event: KeyEvent) {
     :pause => session.set_pace(if session.pace == :paused { :normal } else { :paused })
     :hurry => session.set_pace(if session.pace == :fast { :normal } else { :fast })
     :follow => session.follow_any_duck()
+    :experiment => session.show_experiment(true)
     :zoom_in => session.zoom_by(2)
     :zoom_out => session.zoom_by(0.5)
     :look(way) => session.look_toward(way)

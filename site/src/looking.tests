@@ -35,6 +35,16 @@ pub fn set_rate(tab: BrowserTab, bank: shore.Bank, rate: Int) {
   tab.click("{rate}")
 }
 
+pub fn clock_of(tab: BrowserTab) -> Text { tab.texts(css(".toolbar .clock"))[0] }
+
+pub fn start_scene(tab: BrowserTab, scene: Str, flock: Str = "1") {
+  tab.click("Experiment")
+  tab.click(css(".scene b", text: scene))
+  tab.type("Flock number", flock)
+  tab.click("Start")
+  wait(100ms)
+}
+
 pub fn follow_duck_at(tab: BrowserTab, place: Vec2) {
   (x, y) = pixel_of(place)
   tab.key_down("shift")

@@ -69,7 +69,7 @@ fn start_throwing() {
   }
 }
 
-fn let_go() {
+pub fn let_go() {
   @held = none
   if replace(edit @is_throwing, false) { session.order(:stop_throwing) }
 }

@@ -1,4 +1,5 @@
 // The figures that the panels show.
+import lake/clock { ticks_per_second }
 import lake/lake { Lake }
 import lake/shore { Bank }
 import ./pond { Occupant, Pond }
@@ -16,9 +17,10 @@ pub data BankReport {
   duck_history: List<Int>,
 }
 
-// `pushy_ducks` and `pushy_peas` are the pushy ducks' percentages of the flock and of all that it
-// has eaten.
+// `seconds` is the run's clock. `pushy_ducks` and `pushy_peas` are the pushy ducks' percentages of
+// the flock and of all that it has eaten.
 pub data Report {
+  seconds: Int,
   banks: List<BankReport>,
   ducks: Int,
   crossing: Int,
@@ -42,6 +44,7 @@ pub fn Report.of(pond: Pond, tally: Tally, followed: Size? = none) -> Report {
   lake = pond.lake
   shares = tally.count(lake).shares()
   Report {
+    seconds: lake.tick / ticks_per_second,
     banks: shore.banks().map(bank => BankReport {
       bank,
       occupant: pond.occupant(bank),

@@ -21,6 +21,7 @@ pub var pace: Pace = if Window.matches_media("(prefers-reduced-motion: reduce)")
 pub var framing = Framing()
 pub var figures: Report? = none
 pub var is_help_open = false
+pub var is_experiment_open = false
 var orders: List<Order> = []
 
 // The stage carries an order out before its next frame, even while the ducks are paused.
@@ -33,6 +34,8 @@ pub fn take_orders() -> List<Order> {
 pub fn publish(latest: Report) { @figures = latest }
 
 pub fn show_help(is_open: Bool) { @is_help_open = is_open }
+
+pub fn show_experiment(is_open: Bool) { @is_experiment_open = is_open }
 
 pub fn set_pace(chosen: Pace) { @pace = chosen }
 

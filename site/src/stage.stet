@@ -50,7 +50,13 @@ task play {
       continue
     }
 
-    for order in session.take_orders() { pond.obey(order) }
+    for order in session.take_orders() {
+      pond.obey(order)
+
+      // The old run's figures go as its picture does.
+      if order is :start(_) { next_report = now }
+    }
+
     if pointer.aim is some(aim) { pond.obey(:aim_at(aim)) }
 
     lead += min(seconds * session.pace.speed, most_ticks_per_frame * tick_seconds)

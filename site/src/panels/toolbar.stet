@@ -3,6 +3,7 @@ import icons { Icon }
 import extra/zoomable/buttons
 import ../picture/framing { most_zoom }
 import ../session { Pace }
+import ./run_clock { RunClock }
 
 pub view Toolbar() {
   <div class="zoom">
@@ -13,12 +14,16 @@ pub view Toolbar() {
     />
   </div>
   <div class="toolbar glass" role="group" aria-label="Controls">
+    <RunClock/>
+    <button class="ghost" data-tip="Run an experiment" on.click={session.show_experiment(true)}>
+      <Icon name={icons.flask_conical}/><span class="words">"Experiment"</span>
+    </button>
     <button
       class="ghost"
       data-tip="Or hold Shift and click one"
       on.click={session.follow_any_duck()}
     >
-      <Icon name={icons.binoculars}/>"Follow a duck"
+      <Icon name={icons.binoculars}/><span class="words">"Follow a duck"</span>
     </button>
     <PaceButton pace={:paused} label="Pause"><Icon name={icons.pause}/></PaceButton>
     <PaceButton pace={:normal} label="Play"><Icon name={icons.play}/></PaceButton>
