@@ -59,6 +59,17 @@ canvas { position: fixed; inset: 0; width: 100%; height: 100%; touch-action: non
 .bar i { height: 7px; border-radius: 4px; background: #b4ee58; transition: width 0.25s; }
 .bar + .bar i { background: #8fc4de; }
 
+.record { position: fixed; top: var(--edge); right: var(--edge); width: min(24rem, 100vw - 2 * var(--edge)); max-height: calc(100dvh - 2 * var(--edge) - 6.5rem); overflow-y: auto; padding: 6px 12px 10px; background: #0c1e1e; font-size: 0.82rem; font-variant-numeric: tabular-nums; outline: none; }
+.record header { display: flex; align-items: center; gap: 4px; margin-right: -6px; }
+.record h2 { flex: 1; margin: 0; font-size: 1rem; }
+.record h3 { margin: 8px 0 2px; font: inherit; font-weight: 600; }
+.record p { margin: 4px 0 0; color: #c9d8cf; }
+.record td, .record th { height: auto; padding-block: 2px; background: none; font-size: 0.82rem; }
+
+/* While the record is open, a duck's card has the title's place. */
+main:has(.record) .duck-card { right: auto; left: var(--edge); }
+main:has(.record):has(.duck-card) .title { visibility: hidden; }
+
 .help { width: min(44rem, calc(100vw - 2rem)); max-width: none; font-size: 0.92rem; }
 .help h2 { font-family: var(--font-heading); font-size: 1.4rem; outline: none; }
 .help dl { display: grid; grid-template-columns: repeat(auto-fit, minmax(min(16rem, 100%), 1fr)); column-gap: 2rem; }
@@ -96,6 +107,14 @@ canvas { position: fixed; inset: 0; width: 100%; height: 100%; touch-action: non
 
 @media (max-width: 600px) and (orientation: portrait) {
   .ledger { bottom: calc(var(--edge) + 56px); left: auto; right: var(--edge); max-width: none; }
+}
+
+@media (max-height: 560px) and (orientation: landscape) {
+  .record { max-height: calc(100dvh - 2 * var(--edge) - 3.6rem); }
+}
+
+@media (max-width: 640px) {
+  main:has(.record) :is(.title, .duck-card) { visibility: hidden; }
 }
 
 @media (max-width: 520px) {

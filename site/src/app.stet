@@ -7,6 +7,7 @@ import ./panels/duck_card { DuckCard }
 import ./panels/experiment_form { ExperimentForm }
 import ./panels/help { Help }
 import ./panels/ledger { Ledger }
+import ./panels/record_panel { RecordPanel }
 import ./panels/toolbar { Toolbar }
 import ./pointer
 import ./session
@@ -35,6 +36,7 @@ view Page() {
       <Ledger seen={figures}/>
       if figures.followed is some(duck) { <DuckCard duck={duck}/> }
     }
+    if session.is_record_open { <RecordPanel entries={session.entries}/> }
     <Toolbar/>
     if session.is_help_open { <Help/> }
     if session.is_experiment_open { <ExperimentForm/> }

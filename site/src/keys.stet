@@ -10,6 +10,7 @@ pub type Action =
   | hurry
   | follow
   | experiment
+  | record
   | zoom_in
   | zoom_out
   | look(Vec2)
@@ -21,6 +22,7 @@ pub const commands: List<Command<Action>> = [
   Command { id: :hurry, label: "Fast forward, or slow down again", keys: "f" },
   Command { id: :follow, label: "Follow a duck", keys: "d" },
   Command { id: :experiment, label: "Run an experiment", keys: "e" },
+  Command { id: :record, label: "Show or hide the record", keys: "r" },
   Command { id: :zoom_in, label: "Zoom in", keys: "i" },
   Command { id: :zoom_out, label: "Zoom out", keys: "o" },
   Command { id: :look(vec2(-1, 0)), label: "Look left", keys: "left" },
@@ -46,6 +48,7 @@ pub fn press(event: KeyEvent) {
     :hurry => session.set_pace(if session.pace == :fast { :normal } else { :fast })
     :follow => session.follow_any_duck()
     :experiment => session.show_experiment(true)
+    :record => session.show_record(not session.is_record_open)
     :zoom_in => session.zoom_by(2)
     :zoom_out => session.zoom_by(0.5)
     :look(way) => session.look_toward(way)

@@ -4,7 +4,8 @@ import shading { Vec2, vec2 }
 import ./picture/rect { Rect }
 import ./session
 
-// The park makes way for the panels that are always there. The tags make way for a duck's card too.
+// The park makes way for the panels that are always there. The tags make way for a duck's card and
+// the record too.
 var panels: List<Rect> = []
 var cards: List<Rect> = []
 pub live in_the_way = @panels + @cards
@@ -21,7 +22,7 @@ pub fn measure(window: Vec2) {
     session.resize(window, latest)
   }
 
-  @cards = widened(@cards, rects_of(".duck-card"))
+  @cards = widened(@cards, rects_of(".duck-card, .record"))
   for tag in rects_of(".tag") {
     @tag_size = @tag_size.max(tag.size().map(side => side.ceil()))
   }

@@ -2,6 +2,7 @@
 import shading { Vec2, vec2 }
 import ./picture/framing { Framing }
 import ./picture/rect { Rect }
+import ./record { Entry }
 import ./report { Report }
 import ./world { Order }
 
@@ -20,8 +21,10 @@ pub var pace: Pace = if Window.matches_media("(prefers-reduced-motion: reduce)")
 
 pub var framing = Framing()
 pub var figures: Report? = none
+pub var entries: List<Entry> = []
 pub var is_help_open = false
 pub var is_experiment_open = false
+pub var is_record_open = false
 var orders: List<Order> = []
 
 // The stage carries an order out before its next frame, even while the ducks are paused.
@@ -33,9 +36,13 @@ pub fn take_orders() -> List<Order> {
 
 pub fn publish(latest: Report) { @figures = latest }
 
+pub fn publish_entries(take latest: List<Entry>) { @entries = latest }
+
 pub fn show_help(is_open: Bool) { @is_help_open = is_open }
 
 pub fn show_experiment(is_open: Bool) { @is_experiment_open = is_open }
+
+pub fn show_record(is_open: Bool) { @is_record_open = is_open }
 
 pub fn set_pace(chosen: Pace) { @pace = chosen }
 

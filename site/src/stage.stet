@@ -67,6 +67,10 @@ task play {
 
     if now >= next_report {
       session.publish(pond.report())
+      if pond.recorded_until() != session.entries.last()?.seconds {
+        session.publish_entries(pond.entries())
+      }
+
       next_report = now + report_ms
     }
 

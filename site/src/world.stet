@@ -81,7 +81,10 @@ export fn World.obey(edit self, order: Order) {
 
 export fn World.report(self) -> Report { Report.of(@pond, @tally, @followed) }
 
-export fn World.entries(self) -> List<Entry> { @record.entries }
+export fn World.entries(self) -> List<Entry> { copy @record.entries }
+
+// The time of the latest entry, by which the page knows when to fetch them all again.
+export fn World.recorded_until(self) -> Int? { @record.entries.last()?.seconds }
 
 export fn World.step(edit self) {
   claim rules.ducks_think_fairly(old @pond.lake, @pond.lake)

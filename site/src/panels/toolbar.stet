@@ -19,6 +19,15 @@ pub view Toolbar() {
       <Icon name={icons.flask_conical}/><span class="words">"Experiment"</span>
     </button>
     <button
+      id="record-button"
+      class="ghost"
+      data-tip="The run's record"
+      aria-pressed={session.is_record_open}
+      on.click={session.show_record(not session.is_record_open)}
+    >
+      <Icon name={icons.chart_line}/><span class="words">"Record"</span>
+    </button>
+    <button
       class="ghost"
       data-tip="Or hold Shift and click one"
       on.click={session.follow_any_duck()}

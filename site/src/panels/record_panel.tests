@@ -1,0 +1,102 @@
+import shading { vec2 }
+import test_tabs { BrowserTab, becomes_true, css, wait }
+import ../experiment { Setup }
+import ../looking { clock_of, open_pond, play_for, start_scene }
+import ../record { run_to, started }
+
+with test_tabs
+
+// Fast forwards until the table ends at this time, and pauses.
+fn hurry_to(tab: BrowserTab, time: Str) {
+  tab.click("Fast forward")
+  expect becomes_true(1m, () => tab.texts(css(".record h3")).any(h => h.ends_with(" to {time}")))
+  tab.click("Pause")
+  wait(300ms)
+}
+
+fn save(tab: BrowserTab) -> Text {
+  tab.click("Save")
+  tab.downloads().last()?.text() else panic("nothing was saved")
+}
+
+fn column(tab: BrowserTab, number: Int) -> List<Text> {
+  tab.texts(css(".record tbody tr > :nth-child({number})"))
+}
+
+test "a flock number gives one record, however the run is watched, and the table has its shares" {
+  set_time_limit(15m)
+  tab = open_pond(sharpness: 0.25)
+  tab.click("Record")
+  start_scene(tab, "A day in the park", flock: "7")
+  play_for(tab, 60400ms)
+  first = save(tab)
+
+  // The page's file and table are those of a world that's stepped with no page.
+  var run = started(Setup { scene: :day_in_the_park, flock: 7 })
+  run_to(edit run, 60)
+  expect first == findings.file_text(run.entries()) and first.lines().size == 97
+  splits = findings.splits(run.entries())
+  expect column(tab, 1) == shore.banks().map(bank => "{shore.name(bank)}")
+  expect column(tab, 2) == splits.map(split => "{split.food else -1}%")
+  expect column(tab, 3) == splits.map(split => "{split.ducks}%")
+  expect tab.is_visible("Shares from 0:00 to 1:00")
+
+  tab.press("t")
+  wait(200ms)
+  start_scene(tab, "A day in the park", flock: "7")
+  expect tab.texts(css(".ledger p"))[0] == "0 peas = 0 eaten + 0 floating + 0 sunk"
+  expect tab.has_text(css(".record"), "nothing yet") and tab.count(css(".record table")) == 0
+  for key in ["p", "i", "d", "p", "f", "up", "f", "o", "p"] {
+    tab.press(key)
+    wait(1300ms)
+  }
+
+  expect tab.count(css(".duck-card")) == 1
+  hurry_to(tab, "1:00")
+  expect save(tab) == first
+
+  start_scene(tab, "A day in the park", flock: "8")
+  hurry_to(tab, "1:00")
+  other = save(tab)
+  expect other != first and other.lines().size == 97
+}
+
+test "with everyone sent home, the record begins with nothing, and then has no food" {
+  set_time_limit(15m)
+  tab = open_pond(sharpness: 0.25)
+  for bank in [0, 3, 6] {
+    tab.click("Who feeds at {shore.name(bank)}")
+    tab.click(css("[role=menuitemradio] span", text: "Nobody"))
+  }
+
+  start_scene(tab, "My feeders")
+  tab.click("Record")
+  play_for(tab, 4500ms)
+  expect clock_of(tab) == "0:04" and tab.is_disabled("Save")
+  expect tab.is_visible("The record has nothing yet. It gains an entry every five seconds.")
+
+  hurry_to(tab, "1:00")
+  expect column(tab, 2) == List.filled(8, "–")
+  expect column(tab, 3).filter_map(share => share.replace("%", "").to_int()).sum() == 100
+}
+
+test "the keys alone can open the record, save it and close it, while the pond goes on" {
+  set_time_limit(5m)
+  tab = open_pond(sharpness: 0.25)
+  for key in ["r", "p"] { tab.press(key) }
+  wait(3500ms)
+  for key in ["tab", "enter"] { tab.press(key) }
+  expect tab.downloads().map(file => (file.name, file.text().lines().size))
+    == [("pond-record.csv", 17)]
+
+  tab.press(each("escape", "r"))
+  expect tab.count(css(".record")) == 0
+}
+
+test "the wheel over the record doesn't zoom the pond" {
+  set_time_limit(5m)
+  tab = open_pond(sharpness: 0.25)
+  tab.press("r")
+  tab.scroll_by(css(".record"), 0.0, -30.0)
+  expect tab.bounding_box("Who feeds at Orchard").width == 72.0
+}
