@@ -65,6 +65,18 @@ canvas { position: fixed; inset: 0; width: 100%; height: 100%; touch-action: non
 .record h3 { margin: 8px 0 2px; font: inherit; font-weight: 600; }
 .record p { margin: 4px 0 0; color: #c9d8cf; }
 .record td, .record th { height: auto; padding-block: 2px; background: none; font-size: 0.82rem; }
+.legend { display: flex; flex-wrap: wrap; align-items: center; gap: 2px 10px; margin: 6px 0; font-size: 0.75rem; }
+.legend select { width: auto; margin-right: auto; }
+.legend span::before { content: ""; display: inline-block; width: 1em; margin-right: 0.3em; border-top: 2px solid; vertical-align: middle; }
+.legend .mark::before { border-top-style: dotted; }
+.mark { color: #ffb46b; }
+.chart { display: block; width: 100%; }
+.chart text { fill: #c9d8cf; font-size: 12px; text-anchor: middle; }
+.chart .share { text-anchor: end; }
+.chart .rule { stroke: rgb(255 255 255 / 0.14); }
+.chart .mark { stroke: currentColor; stroke-width: 1.5; stroke-dasharray: 2 3; }
+.chart polyline { fill: none; stroke: currentColor; stroke-width: 1.5; stroke-linejoin: round; stroke-linecap: round; }
+.chart circle { fill: currentColor; }
 
 /* While the record is open, a duck's card has the title's place. */
 main:has(.record) .duck-card { right: auto; left: var(--edge); }

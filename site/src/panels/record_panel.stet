@@ -7,6 +7,7 @@ import lake/shore
 import ../findings
 import ../record { Entry, entry_seconds }
 import ../session
+import ./record_chart { RecordChart }
 import ./run_clock
 
 pub view RecordPanel(entries: [Entry]) {
@@ -39,6 +40,7 @@ pub view RecordPanel(entries: [Entry]) {
     if entries.is_empty() {
       <p>"The record has nothing yet. It gains an entry every five seconds."</p>
     } else {
+      <RecordChart entries={entries}/>
       <SplitTable entries={findings.latest(entries)}/>
     }
   </section>

@@ -77,6 +77,7 @@ test "with everyone sent home, the record begins with nothing, and then has no f
 
   hurry_to(tab, "1:00")
   expect column(tab, 2) == List.filled(8, "–")
+  expect tab.count(css(".chart .food > *")) == 0 and tab.count(css(".chart .ducks polyline")) == 1
   expect column(tab, 3).filter_map(share => share.replace("%", "").to_int()).sum() == 100
 }
 
