@@ -34,7 +34,9 @@ canvas { position: fixed; inset: 0; width: 100%; height: 100%; touch-action: non
 .terrace svg { box-sizing: content-box; width: clamp(14px, 1.4vmax, 22px); height: auto; padding: 0.6vmax; border-radius: 50%; background: rgb(10 28 28 / 0.6); }
 .terrace:hover, .terrace[aria-expanded="true"] { background: none; box-shadow: 0 0 0 3px rgb(255 255 255 / 0.75); }
 
-.rates { display: grid; grid-auto-flow: column; grid-template: repeat(10, auto) / repeat(4, 4.4rem); font-variant-numeric: tabular-nums; }
+/* Ten rows have to fit above or below their item, which may be halfway down a phone. */
+.rates { display: grid; grid-auto-flow: column; grid-template: repeat(10, 2.2rem) / repeat(4, 4.4rem); font-variant-numeric: tabular-nums; }
+.rates button { min-height: 0; padding-block: 0; }
 
 .tag { position: absolute; left: 50%; top: 50%; translate: -50% -50%; width: max-content; pointer-events: none; display: grid; padding: 5px 10px 6px; font-size: 0.78rem; line-height: 1.3; white-space: nowrap; font-variant-numeric: tabular-nums; }
 .tag strong { display: flex; align-items: center; gap: 0.45em; font-size: 1.1em; }
@@ -45,7 +47,7 @@ canvas { position: fixed; inset: 0; width: 100%; height: 100%; touch-action: non
 .food { color: #b4ee58; }
 .ducks { color: #fff6e6; }
 
-.ledger { position: fixed; left: var(--edge); bottom: var(--edge); max-width: calc(100vw - 39rem); padding: 8px 12px; font-size: 0.78rem; line-height: 1.45; font-variant-numeric: tabular-nums; pointer-events: none; }
+.ledger { position: fixed; left: var(--edge); bottom: var(--edge); max-width: calc(100vw - 42rem); padding: 8px 12px; font-size: 0.78rem; line-height: 1.45; font-variant-numeric: tabular-nums; pointer-events: none; }
 .ledger p { margin: 0; color: #c9d8cf; }
 .ledger b { color: #fff; font-weight: 600; }
 

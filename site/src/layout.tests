@@ -114,6 +114,59 @@ test "in any window, every tag can be read, and no panel covers another" {
   }
 }
 
+// All that matches is there, and wholly in the window.
+fn is_in_view(tab: BrowserTab, selector: Str, width: Int, height: Int) -> Bool {
+  boxes = tab.bounding_boxes(css(selector))
+  not boxes.is_empty() and boxes.all(box => {
+    0.0 <= box.x <= F64(width) - box.width and 0.0 <= box.y <= F64(height) - box.height
+  })
+}
+
+test "on a phone, a finger can set a rate, start a scene, read the chart's scale and save" {
+  set_time_limit(5m)
+  tab = open_pond(has_touch: true)
+  resize(tab, 390, 800)
+  for bank in shore.banks() {
+    tab.tap("Who feeds at {shore.name(bank)}")
+    tab.tap("Steady rate")
+    expect is_in_view(tab, "[role=menu], .rates button", 390, 800)
+    tab.tap("{(bank + 1) * 50}")
+  }
+
+  tab.tap("Experiment")
+  tab.tap(css(".scene b", text: "My feeders"))
+  tab.type("Flock number", "0")
+  tab.tap("Start")
+  expect is_in_view(tab, ".experiment, .experiment :is(label, p, button)", 390, 800)
+  tab.type("Flock number", "2")
+  tab.tap("Start")
+  tab.tap("Record")
+  looking.play_for(tab, 5500ms)
+  expect is_in_view(tab, ".record, .record :is(button, select, text), .toolbar > *", 390, 800)
+  expect not tab.overflows_horizontally(css(".record"))
+
+  panel = tab.bounding_box(css(".record"))
+  expect tab.bounding_boxes(css(".record tr"))
+    .all(row => row.y + row.height < panel.y + panel.height)
+  expect tab.bounding_boxes(css(".chart text")).all(label => label.height >= 11.0)
+  tab.tap("Save")
+  expect tab.downloads()[0].text().lines()[8].starts_with("5,Heron Point,Steady,400,")
+}
+
+test "in any window, the record leaves the clock, the controls and the ledger in view" {
+  set_time_limit(15m)
+  tab = open_pond(has_touch: each(false, true))
+  looking.follow_duck_at(tab, vec2(-15, 15))
+  tab.press("r")
+  for (width, height) in windows() {
+    resize(tab, width, height)
+    boxes = tab.bounding_boxes(css(".record, .ledger, .toolbar, .title, .duck-card"))
+    is_clear = boxes.all(box => boxes.count(other => other.overlaps(box)) == 1)
+    is_whole = is_in_view(tab, ".record, .toolbar > *", width, height)
+    expect (width, height, is_clear, is_whole) == (width, height, true, true)
+  }
+}
+
 // A test can only read the canvas's colors, and the pointer passes through the title. So this goes
 // by the page's order, in which a later part is painted over an earlier one.
 fn banks_painted_over(tab: BrowserTab, panel: Str) -> Int { tab.count(css("{panel} ~ .bank")) }

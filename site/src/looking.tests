@@ -11,8 +11,9 @@ const height = 736
 
 // Opens the page with the ducks paused, so that they're just where `world.open` puts them. The
 // test's GPU is slow, so nothing is drawn until `draw` asks for it.
-pub fn open_pond(sharpness: F64 = 1.0) -> BrowserTab {
+pub fn open_pond(sharpness: F64 = 1.0, has_touch: Bool = false) -> BrowserTab {
   tab = open_blank_tab()
+  if has_touch { tab.add_touch_screen() }
   tab.add_gpu()
   tab.resize(width, height, pixel_ratio: sharpness)
   tab.set_frame_rate(10)

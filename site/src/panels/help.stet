@@ -22,7 +22,7 @@ pub view Help() {
       " are pushy, and take about twice their share."
     </p>
     <p>
-      "Try out-throwing the generous feeder, and then stop. Or send everyone home but two, and guess how the flock will split. Scroll or pinch to zoom, and drag the land to look around."
+      "Try out-throwing the generous feeder, and then stop. Or send everyone home but two, and guess how the flock will split. To test your guess, start an experiment and open its record. Scroll or pinch to zoom, and drag the land to look around."
     </p>
     <shortcuts.Sheet commands={keys.commands}/>
     <button class="primary" on.click={session.show_help(false)}>"Back to the ducks"</button>
