@@ -21,13 +21,13 @@ pub data Setup { scene: Scene = :two_to_one, pushy: PushyShare = :eighth, flock:
 // new run can know of it.
 pub fn Setup.pond(self, present: [Temper?]) -> Pond {
   require present.size == bank_count
-  claim result.is_fresh()
+  claim result.is_fresh() and result.lake.ducks.size == 2400
 
   var pond = Pond(@flock, flock_size, pushy: @pushy)
 
   // Feeders draw their quirks as they come, so they come in one order whatever the scene.
   for (bank, temper) in @scene.feeders(present).sorted_by(((bank, _)) => bank) {
-    invariant pond.is_fresh()
+    invariant pond.is_fresh() and pond.lake.ducks.size == flock_size
 
     pond.set_feeder(bank, temper)
   }

@@ -48,6 +48,7 @@ pub spec fn Pond.is_undisturbed_since(self, before: Pond) -> Bool {
 pub spec fn Pond.is_fresh(self) -> Bool {
   @lake.tick == 0
     and @lake.peas.thrown == 0
+    and @lake.crowds.all(crowd => crowd.splashes == 0)
     and @flying.is_empty()
     and @hand is none
     and every bird in @lake.ducks { rules.knows_nothing(bird.mind) }

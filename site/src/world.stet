@@ -33,6 +33,7 @@ pub unique type World {
   record: Record = Record(),
   followed: Size? = none,
 }
+  claim @record.is_true_of(@pond.lake)
 
 // Something that the viewer has asked for.
 pub type Order =
@@ -56,7 +57,11 @@ pub data Snapshot {
   marker: marker.Sprite?,
 }
 
-fn World.of(take pond: Pond) -> World { World { wakes: Wakes(pond.lake.ducks.size), pond } }
+fn World.of(take pond: Pond) -> World {
+  proved require pond.is_fresh()
+
+  World { wakes: Wakes(pond.lake.ducks.size), pond }
+}
 
 export fn open() -> World {
   var world = World.of(Pond.opening())

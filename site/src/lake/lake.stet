@@ -77,6 +77,8 @@ pub type Lake {
   }
   // The crowd that's seen at a bank is the ducks that belong to it.
   claim rules.are_true_crowds(@crowds, @ducks)
+  // Each pea that has landed is counted for just one bank.
+  claim @crowds.sum(crowd => crowd.splashes) == @peas.thrown
   // No duck is crossing without a reason, or starts its trial of a bank before it's there.
   claim every bird in @ducks {
     if bird.is_crossing { bird.mind.reason is not none and bird.mind.looks_here == 0 }
@@ -90,7 +92,8 @@ pub fn Lake.new(
   gathered: [(Bank, Size)] = [],
   pushy: PushyShare = :eighth,
 ) -> Lake {
-  claim result.tick == 0
+  claim result.tick == 0 and result.ducks.size == strays + gathered.sum(((_, count)) => count)
+  claim every crowd in result.crowds { crowd.splashes == 0 }
   claim result.peas.thrown == 0 and result.landed.all(count => count == 0)
   claim every bird in result.ducks { rules.knows_nothing(bird.mind) }
 
@@ -106,7 +109,11 @@ pub fn Lake.new(
     }
   }
 
-  for bird in ducks { crowds[bird.mind.bank].join(bird.mind.clout) }
+  for k, bird in ducks {
+    invariant rules.are_true_crowds(crowds, ducks[..k])
+
+    crowds[bird.mind.bank].join(bird.mind.clout)
+  }
 
   Lake { peas: Peas(ducks.size), ducks, crowds, rng }
 }

@@ -1,4 +1,3 @@
-import shading { vec2 }
 import test_tabs { BrowserTab, becomes_true, css, wait }
 import ../experiment { Setup }
 import ../looking { clock_of, open_pond, play_for, start_scene }

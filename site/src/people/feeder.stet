@@ -94,6 +94,16 @@ fn Feeder.steady_scoop(self, tick: Int) -> Size? {
 pub proof fn keeps_its_rate(person: Feeder, second: Size) {
   claim range_list(0, 30).sum(tick => person.steady_scoop(second * 30 + tick) else 0)
     == (person.rate_in(second) else 0)
+
+  throws_so_far(person, second, 30)
+}
+
+proof fn throws_so_far(person: Feeder, second: Size, ticks: Size) {
+  require ticks <= 30
+  claim range_list(0, ticks).sum(tick => person.steady_scoop(second * 30 + tick) else 0)
+    == (person.rate_in(second) else 0) / 5 * ((ticks + 5) / 6)
+
+  if ticks > 0 { throws_so_far(person, second, ticks - 1) }
 }
 
 // People throw to one of the ducks that have come to them, which shares the food out. They throw as
