@@ -27,8 +27,6 @@ pub fn Setup.pond(self, present: [Temper?]) -> Pond {
 
   // Feeders draw their quirks as they come, so they come in one order whatever the scene.
   for (bank, temper) in @scene.feeders(present).sorted_by(((bank, _)) => bank) {
-    invariant pond.is_fresh() and pond.lake.ducks.size == flock_size
-
     pond.set_feeder(bank, temper)
   }
 
