@@ -31,7 +31,7 @@ The pond moves 30 times a second. What one such tick may do is written in site/s
 - Only tested: that a thrown pea does come down, and on the water. That a duck does eat what it can reach, how long it takes to swallow, and who wins a scramble. That its reach is a foot, or 1.3 feet if it's pushy, since the proof takes those from the code.
 
 **A duck changes feeders, or makes a long swim to its own bank's peas, only when its expected gain covers the swim.** It follows its own bank's peas freely while it's within 40 feet of the edge of their crowd, and farther off, it's left behind. The gain is how much more it expects there than it's been catching, over the next 36 seconds. The swim costs the meals that it misses on the way, and some effort.
-- Proved: a duck sets out exactly when it ends a look at another bank, or at its own if it's left behind, and the gain covers the cost, unless it's still giving its own bank a trial, which takes about 21 seconds from when it arrives. Nothing else in a tick changes its bank, and no order of the viewer's touches a duck or a pea.
+- Proved: a duck sets out exactly when it ends a look at another bank, or at its own if it's left behind, and the gain covers the cost, unless it's still giving its own bank a trial, which takes about 21 seconds from when it arrives. Nothing else in a tick changes its bank, and no order of the viewer's touches a duck or a pea, apart from starting over.
 - Proved: it weighs the other ducks that really belong to that bank, and the straight way to where they gather, at nine feet a second, rounded up to a whole second.
 - Proved: it never expects more than it can swallow, which is 75 peas a minute, or 120 if it's pushy. Its gain, its cost and its choice all go by that figure.
 - Proved: its luck is a running average of the peas that went into its belly, each counted once. A look that ends on the way leaves its luck alone, and its first look there replaces the luck that it came with.
@@ -45,19 +45,26 @@ The pond moves 30 times a second. What one such tick may do is written in site/s
 - Checked by the compiler: the ducks' folder, site/src/lake, can't import the feeders or anything else in the page, and a feeder's settings are private to its own file.
 - Only tested: that the ducks do the same with a replay of the splashes as with real feeders. Which bank a duck watches next is left to chance, and no claim covers it.
 
-A followed duck's card gives the catch rate that each weighing was made from, and the gain is 0.6 times the difference between that and the rate that it expects. It's proved that a weighing adds up in that way, and that the verdict "only just got here" is only given during a duck's trial. Turning those into the card's figures and words is only tested.
+A followed duck's card gives the catch rate that each weighing was made from, and the gain is 0.6 times the difference between that and the rate that it expects. It's proved that a weighing adds up in that way, and that the verdict "only just got here" is only given during a duck's trial. It's also proved that a move that it passes up notes whether it counted any peas in that look. Turning those into the card's figures and words is only tested.
 
 **A steady feeder throws exactly its rate in each whole second of the run.** A new feeder or rate begins at the next whole second. It throws nothing while you have its bank, and never makes that up.
+- Proved: the handfuls that it has ready in any whole second add up to that second's rate, and none depends on what it threw or missed before. A new rate holds from the next whole second, and leaves the present one as it began.
+- Only tested: that the pond throws each of those handfuls unless you have the bank, and when the swap happens or is called off.
 
 **The record is true.** It gains an entry every five seconds, and keeps the latest 720. Each pea that lands is counted in exactly one entry, and each entry's ducks add up to the flock.
+- Proved: there's one entry for each five seconds of the latest hour, and none changes once it's made. As each is made, the entries so far, with those that have expired, hold just the peas that have landed from each bank, and the banks' peas add up to the ledger's total.
+- Proved: an entry has each bank's occupant, its ducks and its pushy ducks as they then are, and its ducks add up to the flock.
+- Only tested: the table, the chart and the file that are made from those entries.
 
 **Left alone, the same feeders, pushy share and flock number give the same record,** whatever ran before, and however you pause, hurry, zoom or follow ducks. A run starts with 2,400 scattered ducks that know nothing, and they learn of a rate, a swap or a scene only from throws that they see.
+- Proved: a run begins at 0:00 with 2,400 ducks that know nothing, no peas, no hand and an empty record. The rules for what a duck may learn, above, hold in every scene and through the swap.
+- Only tested: that two runs give the same record, that the ducks begin scattered in the same way whatever the scene, and how many are pushy.
 
-It's also proved that the eight banks' percentages add up to 100, if there's anything to share, and that rounding never puts one off by a whole point. What's counted for them is only tested. An empty bank with 1% or less has no tag, so those that you see may add up to less.
+It's proved that the eight banks' percentages add up to 100, if there's anything to share, and that rounding never puts one off by a whole point. What's counted for them is only tested. An empty bank with 1% or less has no tag, so those that you see may add up to less.
 
 The proofs stop at world.stet. That the page steps that world, passes on the viewer's orders and shows its figures is only tested. They don't say that a tick never panics: an index or a sum that the compiler couldn't show to be safe is checked as it runs.
 
-Everything else is only tested: that the flock splits within a few points of the food among steady feeders, that pushy ducks take more than their share, that ducks stay on the water, and all that's drawn. The page's tests look in the picture for the water, ducks, peas, splashes, wakes, people, rings, lilies, reeds, trees, lamplight, fireflies and a followed duck's line of sight, and read the panels. They try the mouse, fingers and keys, and look for overlaps in over a hundred sizes of window, from 320 pixels across. It has only been run on Chromium's software GPU, so its frame rate on a real one is unknown.
+Everything else is only tested: that the flock splits within a few points of the food among generous, stingy or steady feeders, that pushy ducks take more than their share, that ducks stay on the water, and all that's drawn. The page's tests look in the picture for the water, ducks, peas, splashes, wakes, people, rings, lilies, reeds, trees, lamplight, fireflies and a followed duck's line of sight, and read the panels. They try the mouse, fingers and keys, and look for overlaps in over a hundred sizes of window, from 320 pixels across. It has only been run on Chromium's software GPU, so its frame rate on a real one is unknown.
 
 ## Where the brief was silent
 
@@ -70,8 +77,10 @@ Everything else is only tested: that the flock splits within a few points of the
 - You leave your bank after 25 seconds without a throw. If all eight are taken, a feeder makes way until then.
 - Luck is noisy, so a poor bank keeps a few points more than its share of the ducks, as it does with real ones.
 - One duck in eight is pushy, unless an experiment says otherwise. It reaches farther, swallows faster, shoves harder and expects a double share.
-- In a small window, the park is drawn smaller so that no panel covers a terrace, and the tags move to free places. A followed duck's card may still cover terraces until you close it, and so may any panel once you zoom in. A terrace's icon passes under a panel with it.
+- In a small window, the park is drawn smaller so that no panel covers a terrace, and the tags move to free places. A followed duck's card or the record may still cover terraces until you close it, and so may any panel once you zoom in. A terrace's icon passes under a panel with it.
+- The record opens beside the pond, and a duck's card then takes the title's place. On a phone, the record hides both. In a window up to 1,000 pixels wide, the toolbar has icons and no words, and in a small one a steady feeder's tag leaves off the "/s".
 - The page always opens on the same moment. It opens paused if your device asks for reduced motion. That moment is 0:07 of a run, so its record has one entry.
+- A steady feeder throws five equal handfuls a second. Picking a rate from a terrace's menu brings one, if none is there.
 - A rate that's set just on a whole second, as at 0:00, begins at once. Otherwise the tag and the record give it up to a second before it's thrown.
 - An entry has whoever is on each bank as its five seconds end. So the swap's entry at 2:00 has the old rates, and its mark is at 2:05.
 - Any change to either of the swap's feeders calls it off, even if you change it back. Choosing the rate that one already has doesn't.
@@ -87,9 +96,11 @@ It's all in site/src.
 |-|-|
 | lake/ | The ducks and the peas. The rules of a tick are in rules.stet, and those of one pea or one duck in peas.stet and mind.stet. proofs/ has what's only needed to prove them |
 | people/, pond.stet | The feeders, the viewer's hand, and their throws |
+| experiment.stet | The scenes, and the pond that a run begins with |
+| record.stet, findings.stet | The record, and the table, chart and file that are made from it |
 | wakes.stet, tally.stet, report.stet, portrait.stet | What's recorded and counted for the viewer |
 | world.stet | The page's way in to all of that, which runs as Wasm |
 | picture/ | The shaders. Start with scene.stet. There are no images, since each shape is cut out by its shader |
 | app.stet, stage.stet, session.stet, pointer.stet, keys.stet, layout.stet, panels/ | The page |
 
-The page uses Stet's look, icons, menus, tooltips, dialog, shortcuts, gestures and zoom buttons. It leaves out extra/zoomable's frame, which would stretch the canvas where this draws it again at each zoom, and would take the drag that throws peas. It leaves out extra/data_table, since each bank's figures sit beside its rings and there's no table. The tags don't use widgets/floating, which keeps a box in the window but not off the other boxes.
+The page uses Stet's look, icons, menus, tooltips, dialog, shortcuts, gestures, zoom buttons and data table. It leaves out extra/zoomable's frame, which would stretch the canvas where this draws it again at each zoom, and would take the drag that throws peas. The record isn't a dialog or a sheet, since those are modal and would keep you from pausing or feeding. Its chart is drawn by hand, since Stet has no part for one. The tags don't use widgets/floating, which keeps a box in the window but not off the other boxes.

@@ -52,7 +52,7 @@ fn misplaced_percent(generous: [Bank], stingy: [Bank]) -> F64 {
   gaps.sum() / 2.0 * 100.0
 }
 
-test "with steady feeders, the flock divides within a few points of the food" {
+test "with generous and stingy feeders, the flock divides within a few points of the food" {
   set_time_limit(10m)
   match each(2, 4, 8) {
     2 => expect misplaced_percent([3], [6]) < 6.0
