@@ -1,4 +1,6 @@
-import ./experiment { Setup }
+import codec
+import sha256
+import ./experiment { Scene, Setup }
 import ./pond { Occupant }
 import ./record { BankEntry, run_to, started }
 
@@ -117,4 +119,16 @@ test "when half the ducks are pushy, they have most of the meals" {
   run_to(edit run, 240)
   expect run.entries().map(entry => entry.banks.sum(at => at.pushy)) == List.filled(48, 1200)
   expect 65 <= run.report().pushy_peas <= 80
+}
+
+// Results are quoted by scene and flock number, so only new rules for the pond may alter these.
+test "each scene saves the same file as it always has" {
+  set_time_limit(5m)
+  digests = [Scene.two_to_one, :swap, :day_in_the_park].map(scene => {
+    var run = started(Setup { scene })
+    run_to(edit run, 30)
+    codec.hex(sha256.sha256(file_text(run.entries()))[..8])
+  })
+
+  expect digests == ["3b5a3b0ceb1cd4f7", "587f03e7ec919108", "91872385f927b475"]
 }
