@@ -205,7 +205,7 @@ test "the tags and the ledger give the pond's figures" {
   expect tab.texts(css(".ledger p")) == [
     "{thrown} peas = {eaten} eaten + {floating} floating + {lake.peas.sunk} sunk",
     "{lake.ducks.count(bird => bird.is_crossing)} of 2,400 ducks are on their way",
-    "Pushy white ducks: 12% of the flock, {opening.report().pushy_peas}% of the meals",
+    "Pushy white ducks: 13% of the flock, 24% of the meals",
   ]
 }
 

@@ -71,6 +71,12 @@ test "the file has a line for each bank in each entry, with a rate only for a st
   expect lines.size == 17 and lines[15] == "10,Orchard,Erratic,,9,7,2"
 }
 
+// The table's food and ducks, from the top.
+fn table_of(entries: [Entry]) -> (List<Int>, List<Int>) {
+  rows = splits(latest(entries))
+  (rows.filter_map(row => row.food), rows.map(row => row.ducks))
+}
+
 test "fed two to one, the flock divides about two to one" {
   set_time_limit(5m)
   var run = started(Setup { scene: :two_to_one, pushy: :eighth, flock: 1 })
@@ -84,13 +90,23 @@ test "fed two to one, the flock divides about two to one" {
   expect entries.size == 36 and entries.all(entry => entry.banks.sum(at => at.ducks) == 2400)
   expect entries.sum(entry => entry.banks.sum(at => at.peas)) == run.report().thrown
 
-  split = splits(latest(entries))[old_ferry]
-  expect (split.food == 66 or split.food == 67) and 58 <= split.ducks <= 69
+  expect table_of(entries) == ([0, 0, 0, 67, 0, 0, 33, 0], [0, 0, 0, 63, 1, 0, 36, 0])
+  tags = run.report().banks
+  expect tags[old_ferry].ducks == 63 and tags[orchard].ducks == 36
 
   lines = file_text(entries).lines()
   expect lines.size == 289
-  expect lines[284].starts_with("180,Old Ferry,Steady,400,")
+  expect lines[284].starts_with("180,Old Ferry,Steady,400,1962,1502,")
   expect lines[285].starts_with("180,Willows,Nobody,,0,")
+  expect lines[287].starts_with("180,Orchard,Steady,200,1045,875,")
+}
+
+// The true shares are 62.59, 0.73, 36.66 and 0.01%, and the nearest figures would add up to 101.
+test "a share that's over a half stays down, if larger fractions take the points that are left" {
+  set_time_limit(5m)
+  var run = started(Setup { scene: :two_to_one, pushy: :zero, flock: 999 })
+  run_to(edit run, 180)
+  expect table_of(run.entries()).1 == [0, 0, 0, 62, 1, 0, 37, 0]
 }
 
 test "the flock follows the swap, which is the chart's one mark" {
@@ -99,7 +115,10 @@ test "the flock follows the swap, which is the chart's one mark" {
   run_to(edit run, 120)
   expect 62 <= splits(latest(run.entries()))[old_ferry].ducks <= 75
   run_to(edit run, 300)
-  expect 24 <= splits(latest(run.entries()))[old_ferry].ducks <= 35
+  expect table_of(run.entries()) == ([0, 0, 0, 25, 0, 0, 75, 0], [0, 0, 0, 29, 0, 0, 71, 0])
+  last = run.entries()[59].banks
+  expect (last[old_ferry].peas, last.sum(at => at.peas), last[old_ferry].ducks) == (493, 2059, 667)
+  expect points(run.entries(), old_ferry)[59].split == Split { food: 24, ducks: 28 }
   marked = points(run.entries(), old_ferry).filter(point => point.is_marked)
   expect marked.map(point => point.seconds) == [125]
 }
@@ -118,7 +137,10 @@ test "when half the ducks are pushy, they have most of the meals" {
   var run = started(Setup { pushy: :half })
   run_to(edit run, 240)
   expect run.entries().map(entry => entry.banks.sum(at => at.pushy)) == List.filled(48, 1200)
-  expect 65 <= run.report().pushy_peas <= 80
+
+  // They've had 102,153 of the meals, which is 72.59%.
+  seen = run.report()
+  expect (seen.pushy_ducks, seen.pushy_peas, seen.eaten) == (50, 73, 140_724)
 }
 
 // Results are quoted by scene and flock number, so only new rules for the pond may alter these.

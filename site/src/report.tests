@@ -27,6 +27,7 @@ test "the report gives each bank's shares, and the pushy ducks'" {
   }
 
   // Every eighth duck is pushy, and only the last of those is at the bank that has food.
-  expect seen.pushy_ducks == 12
-  expect seen.pushy_peas == pond.lake.peas.bellies[32] * 100 / pond.lake.peas.eaten() > 0
+  expect seen.pushy_ducks == 13
+  meals = F64(pond.lake.peas.bellies[32]) * 100.0 / F64(pond.lake.peas.eaten())
+  expect F64(seen.pushy_peas) == meals.round() > 0.0
 }

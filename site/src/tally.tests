@@ -1,6 +1,9 @@
 import lake/shore
 
-expect percentages([1, 0, 1, 1]) == [33, 0, 33, 34]
+expect percentages([0, 0, 0, 5999, 0, 0, 18_021, 0]) == [0, 0, 0, 25, 0, 0, 75, 0]
+expect percentages([0, 800, 0, 0, 800, 0, 0, 800]) == [0, 34, 0, 0, 33, 0, 0, 33]
+expect percentages([300; 8]) == [13, 13, 13, 13, 12, 12, 12, 12]
+expect percentages([1, 0, 1, 1]) == [34, 0, 33, 33]
 expect percentages([0, 0]) == [0, 0]
 expect percentages([]) == []
 

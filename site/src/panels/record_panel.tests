@@ -22,6 +22,17 @@ fn column(tab: BrowserTab, number: Int) -> List<Text> {
   tab.texts(css(".record tbody tr > :nth-child({number})"))
 }
 
+test "at 0:07 of the opening pond, the table and the tags round each share by its fraction" {
+  set_time_limit(5m)
+  tab = open_pond(sharpness: 0.25)
+  tab.click("Record")
+  expect column(tab, 2) == ["49%", "0%", "0%", "37%", "0%", "0%", "14%", "0%"]
+  expect column(tab, 3) == ["6%", "3%", "2%", "58%", "1%", "3%", "26%", "1%"]
+  expect tab.texts(css(".tag")).any(tag => {
+    tag.starts_with("Boathouse ") and tag.ends_with(" 9% of ducks")
+  })
+}
+
 test "a flock number gives one record, however the run is watched, and the table has its shares" {
   set_time_limit(15m)
   tab = open_pond(sharpness: 0.25)
