@@ -4,7 +4,7 @@ import lake/lake { Lake }
 import lake/shore { Bank }
 import ./pond { Occupant, Pond }
 import ./portrait { Portrait }
-import ./tally { Tally, percentages }
+import ./tally { Tally, nearest_percent, percentages }
 
 // `food` and `ducks` are the bank's shares, in percent, and the histories are how those have gone
 // over the last minute and a half.
@@ -35,11 +35,19 @@ pub data Report {
 
 pub fn Report.of(pond: Pond, tally: Tally, followed: Size? = none) -> Report {
   spec peas = pond.lake.peas
+  spec flock = pond.lake.ducks
 
   // The ledger gives the lake's own counts, and they add up.
   claim result.thrown == peas.thrown and result.floating == peas.floating.size
   claim result.sunk == peas.sunk and result.eaten == peas.bellies.sum()
   claim result.thrown == result.eaten + result.floating + result.sunk
+
+  // The pushy ducks' two figures are each the nearest whole number.
+  claim result.pushy_ducks == nearest_percent(flock.count(bird => bird.manner == :pushy), flock.size)
+  claim result.pushy_peas == nearest_percent(
+    range_list(0, flock.size).sum(k => if flock[k].manner == :pushy { peas.bellies[k] } else { 0 }),
+    peas.bellies.sum(),
+  )
 
   lake = pond.lake
   shares = tally.count(lake).shares()

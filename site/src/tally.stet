@@ -68,6 +68,27 @@ pub fn percentages(counts: [Size]) -> List<Int> {
     if whole > 0 { -whole < result[k] * whole - count * 100 < whole }
   }
 
+  // Those that go up have larger fractions than those that go down, or the same and come first.
+  tested claim every up, raised in counts {
+    every down, lowered in counts {
+      if result[up] * whole > raised * 100 and result[down] * whole < lowered * 100 {
+        (raised * 100 % whole, down) > (lowered * 100 % whole, up)
+      }
+    }
+  }
+
+  // A reader's own rounding gives the same figures, whenever those add up to 100.
+  tested claim if counts.sum(count => nearest_percent(count, whole)) == 100 {
+    every k, count in counts { result[k] == nearest_percent(count, whole) }
+  }
+
+  // More never shows as less.
+  tested claim every k, count in counts {
+    every j, other in counts {
+      if count > other { result[k] >= result[j] }
+    }
+  }
+
   total = max(counts.sum(), 1)
   var shares = List<Int>(), carry = 0
   for at, count in counts {
@@ -81,4 +102,9 @@ pub fn percentages(counts: [Size]) -> List<Int> {
   }
 
   shares
+}
+
+// The whole percentage that's nearest to a share, where a half goes up.
+pub spec fn nearest_percent(part: Int, whole: Int) -> Int {
+  if whole > 0 { (part * 200 + whole) / (whole * 2) } else { 0 }
 }

@@ -7,6 +7,14 @@ expect percentages([1, 0, 1, 1]) == [34, 0, 33, 33]
 expect percentages([0, 0]) == [0, 0]
 expect percentages([]) == []
 
+type Few = Int where 0 <= it <= 5
+
+// Each call tests the claims. Small counts often tie, and large ones are like an hour's.
+test "any eight banks' shares keep to the rules of rounding" (few: [Few; 8], many: [u32; 8]) {
+  _ = percentages(few.map(count => Size(count)))
+  _ = percentages(many.map(count => Size(count)))
+}
+
 test "a bank's food is what has landed from it in the last fifteen seconds" {
   var lake = Lake.new(1, 0), tally = Tally.new()
   for tick in 0..40 * ticks_per_second {
