@@ -60,7 +60,10 @@ A followed duck's card gives the catch rate that each weighing was made from, an
 - Proved: a run begins at 0:00 with 2,400 ducks that know nothing, no peas, no hand and an empty record. The rules for what a duck may learn, above, hold in every scene and through the swap.
 - Only tested: that two runs give the same record, that the ducks begin scattered in the same way whatever the scene, and how many are pushy.
 
-It's proved that the eight banks' percentages add up to 100, if there's anything to share, and that rounding never puts one off by a whole point. What's counted for them is only tested. An empty bank with 1% or less has no tag, so those that you see may add up to less.
+**The eight banks' shares add up to 100, and each is its true share, rounded down or up.** Those with the largest fractions go up, and of two that tie, the one that's first in the table. That holds in the table, the chart and the tags. An empty bank with 1% or less has no tag, so the tags that you see may add up to less.
+- Proved: they add up to 100 if there's anything to share, none is off by a whole point, and a bank with nothing has 0%.
+- Proved: the pushy ducks' shares of the flock and of all that it has eaten are each the nearest whole number, and a half goes up.
+- Only tested: which shares go up, that a bank with more never shows less, and that the figures are the nearest whole numbers whenever those add up to 100. Stet's `decimal.split_by_weights` picks them, and its proofs don't say which. What's counted for each bank is only tested too.
 
 The proofs stop at world.stet. That the page steps that world, passes on the viewer's orders and shows its figures is only tested. They don't say that a tick never panics: an index or a sum that the compiler couldn't show to be safe is checked as it runs.
 

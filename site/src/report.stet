@@ -4,7 +4,7 @@ import lake/lake { Lake }
 import lake/shore { Bank }
 import ./pond { Occupant, Pond }
 import ./portrait { Portrait }
-import ./tally { Tally, nearest_percent, percentages }
+import ./tally { Tally, nearest_percent, percentage }
 
 // `food` and `ducks` are the bank's shares, in percent, and the histories are how those have gone
 // over the last minute and a half.
@@ -43,7 +43,8 @@ pub fn Report.of(pond: Pond, tally: Tally, followed: Size? = none) -> Report {
   claim result.thrown == result.eaten + result.floating + result.sunk
 
   // The pushy ducks' two figures are each the nearest whole number.
-  claim result.pushy_ducks == nearest_percent(flock.count(bird => bird.manner == :pushy), flock.size)
+  claim result.pushy_ducks
+    == nearest_percent(flock.count(bird => bird.manner == :pushy), flock.size)
   claim result.pushy_peas == nearest_percent(
     range_list(0, flock.size).sum(k => if flock[k].manner == :pushy { peas.bellies[k] } else { 0 }),
     peas.bellies.sum(),
@@ -67,18 +68,17 @@ pub fn Report.of(pond: Pond, tally: Tally, followed: Size? = none) -> Report {
     floating: lake.peas.floating.size,
     sunk: lake.peas.sunk,
     eaten: lake.peas.eaten(),
-    pushy_ducks: pushy_percent(lake, _ => 1),
-    pushy_peas: pushy_percent(lake, k => lake.peas.bellies[k]),
+    pushy_ducks: percentage(lake.ducks.count(bird => bird.manner == :pushy), lake.ducks.size),
+    pushy_peas: percentage(pushy_meals(lake), lake.peas.eaten()),
     followed: followed.map(k => Portrait.of(lake, k)),
   }
 }
 
-// The pushy ducks' share of something, where duck number k has `amount(k)` of it.
-fn pushy_percent(lake: Lake, amount: fn(Size) -> Int) -> Int {
-  var pushy = 0, meek = 0
+fn pushy_meals(lake: Lake) -> Int {
+  var meals = 0
   for k, bird in lake.ducks {
-    if bird.manner == :pushy { pushy += amount(k) } else { meek += amount(k) }
+    if bird.manner == :pushy { meals += lake.peas.bellies[k] }
   }
 
-  percentages([pushy, meek])[0]
+  meals
 }

@@ -1,5 +1,6 @@
 // Each bank's share of the food and of the ducks, for the viewer. The ducks never see these
 // figures.
+import decimal
 import lake/clock { ticks_per_second }
 import lake/lake { Lake }
 import lake/shore { bank_count }
@@ -53,8 +54,8 @@ pub fn Tally.count(self, lake: Lake) -> Counts {
   }
 }
 
-// Each count as a whole percentage of them all. What's rounded off one is carried to the next, so
-// that they add up to 100. If there's nothing to share, they're all 0.
+// Each count as a whole percentage of them all. Each is rounded down or up, so that they add up to
+// 100. If there's nothing to share, they're all 0.
 pub fn percentages(counts: [Size]) -> List<Int> {
   spec whole = counts.sum()
 
@@ -89,19 +90,15 @@ pub fn percentages(counts: [Size]) -> List<Int> {
     }
   }
 
-  total = max(counts.sum(), 1)
-  var shares = List<Int>(), carry = 0
-  for at, count in counts {
-    invariant 0 <= carry < total and shares.size == at
-    invariant shares.sum() * total + carry == counts[..at].sum() * 100
-    invariant every k in 0..at { -total < shares[k] * total - counts[k] * 100 < total }
+  decimal.split_by_weights(100, counts.map(count => Int(count))) else List.filled(counts.size, 0)
+}
 
-    due = count * 100 + carry
-    shares.push(due / total)
-    carry = due % total
-  }
+// A share that stands alone, and so needn't add up with any others.
+pub fn percentage(part: Size, whole: Size) -> Int {
+  claim result == nearest_percent(part, whole)
 
-  shares
+  if whole == 0 { return 0 }
+  Int(part).mul_div(100, whole, :half_up) else panic("a percentage of a Size fits in an Int")
 }
 
 // The whole percentage that's nearest to a share, where a half goes up.

@@ -6,6 +6,7 @@ expect percentages([300; 8]) == [13, 13, 13, 13, 12, 12, 12, 12]
 expect percentages([1, 0, 1, 1]) == [34, 0, 33, 33]
 expect percentages([0, 0]) == [0, 0]
 expect percentages([]) == []
+expect [percentage(1, 8), percentage(1249, 10_000), percentage(0, 0)] == [13, 12, 0]
 
 type Few = Int where 0 <= it <= 5
 
