@@ -7,12 +7,12 @@ with test_tabs
 
 const any_panel = ".title, .ledger, .toolbar, .zoom button"
 
-fn resize(tab: BrowserTab, width: Int, height: Int) {
+pub fn resize(tab: BrowserTab, width: Int, height: Int) {
   tab.resize(width, height, pixel_ratio: 0.25)
   wait(300ms)
 }
 
-fn covered_terraces(tab: BrowserTab) -> Int {
+pub fn covered_terraces(tab: BrowserTab) -> Int {
   boxes = tab.bounding_boxes(css(any_panel))
   tab.bounding_boxes(css(".terrace")).count(terrace => boxes.any(box => box.overlaps(terrace)))
 }
@@ -47,8 +47,8 @@ test "in any window, no panel covers a terrace, and the lake is still large" {
   }
 }
 
-fn open_full_pond() -> BrowserTab {
-  tab = open_pond()
+pub fn open_full_pond(has_touch: Bool = false) -> BrowserTab {
+  tab = open_pond(has_touch: has_touch)
   for bank in shore.banks() {
     tab.click("Who feeds at {shore.name(bank)}")
     tab.click(css("[role=menuitemradio] span", text: "Generous"))
@@ -58,7 +58,7 @@ fn open_full_pond() -> BrowserTab {
 }
 
 // The tags that are partly outside the window, or on a panel, a terrace or another tag.
-fn hidden_tags(tab: BrowserTab, width: Int, height: Int) -> Int {
+pub fn hidden_tags(tab: BrowserTab, width: Int, height: Int) -> Int {
   boxes = tab.bounding_boxes(css("{any_panel}, .duck-card, .terrace, .tag"))
   tags = tab.bounding_boxes(css(".tag"))
   expect tags.size == 8

@@ -3,6 +3,7 @@ import math { tau }
 import shading { Vec2, vec2 }
 import test_tabs { BoundingBox, BrowserTab, css, wait }
 import lake/shore
+import ./layout { covered_terraces, hidden_tags, open_full_pond, resize }
 import ./looking { open_pond }
 
 with test_tabs
@@ -75,4 +76,89 @@ fn peas_around(tab: BrowserTab, x: F64, y: F64) -> Int {
   List
     .filled_by(49, k => (x + F64(k % 7 - 3) * 3.0, y + F64(k / 7 - 3) * 3.0))
     .count(((across, down)) => looking.is_pea(tab.color_at(css("canvas"), across, down)))
+}
+
+// Wide, square and tall windows, from the smallest in which the park makes room.
+fn large_windows() -> List<(Int, Int)> {
+  [1200, 1280, 1440, 1920, 3440].flat_map(
+    width => [700, 760, 900, 1080, 1200, 1300, 2000].map(height => (width, height))
+  )
+}
+
+test "in any large window, all of the park is clear of the record, and goes back as it closes" {
+  set_time_limit(15m)
+  (has_touch, has_card) = each((false, false), (false, true), (true, true))
+  tab = open_full_pond(has_touch: has_touch)
+  if has_card { looking.follow_duck_at(tab, vec2(-15, 15)) }
+  expect tab.is_visible("Cost of swim") == has_card
+  for (width, height) in large_windows() {
+    resize(tab, width, height)
+    before = terraces(tab)
+    toggle_record(tab)
+    expect (width, height, under_record(tab)) == (width, height, (0, 0, 0))
+    expect (width, height, covered_terraces(tab), hidden_tags(tab, width, height))
+      == (width, height, 0, 0)
+
+    // The park is still whole, and gives up little more than the record's width.
+    expect terraces(tab).all(box => {
+      0.0 < box.x < F64(width) - box.width and 0.0 < box.y < F64(height) - box.height
+    })
+
+    expect terraces(tab)[0].width > before[0].width * F64(width - 450) / F64(width)
+    expect tab.is_disabled("Zoom out")
+    toggle_record(tab)
+    expect terraces(tab) == before
+  }
+}
+
+test "the park keeps clear of an open record as the window changes" {
+  set_time_limit(15m)
+  tab = open_pond()
+  toggle_record(tab)
+  for (width, height) in large_windows() {
+    resize(tab, width, height)
+    expect (width, height, under_record(tab), covered_terraces(tab))
+      == (width, height, (0, 0, 0), 0)
+  }
+}
+
+test "opening or closing the record never zooms the viewer out" {
+  set_time_limit(5m)
+  tab = open_pond()
+  resize(tab, 1280, 760)
+  if each(false, true) { toggle_record(tab) }
+  match each(0, 1, 4) {
+    0 => tab.scroll_by(css("canvas"), 0.0, -30.0)
+    presses => for _ in 0..presses { tab.press("i") }
+  }
+
+  for _ in 0..3 {
+    before = terraces(tab)[0].width
+    toggle_record(tab)
+    expect terraces(tab)[0].width > before - 0.1 and not tab.is_disabled("Zoom out")
+  }
+
+  if tab.count(css(".record")) == 0 { toggle_record(tab) }
+  tab.click("Show all")
+  expect under_record(tab) == (0, 0, 0)
+}
+
+test "T throws at the same place whether or not the record is open, so the file is the same" {
+  set_time_limit(5m)
+  keys: List<Text> = each([], ["i", "right"])
+  files = [false, true].map(is_open => {
+    tab = open_pond()
+    resize(tab, 1280, 760)
+    for key in keys { tab.press(key) }
+    if is_open { toggle_record(tab) } else { wait(300ms) }
+    tab.press("t")
+    wait(9s)
+    if not is_open { toggle_record(tab) }
+    tab.click("Save")
+    file = tab.downloads()[0].text()
+    tab.close()
+    file
+  })
+
+  expect files[0] == files[1] and files[0].contains(",You,")
 }
