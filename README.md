@@ -11,7 +11,7 @@
 - **Read the rings.** Green is a bank's share of the last 15 seconds' peas. White is its share of the ducks, with gray for those still on their way. A wake has the color of the person that its duck is bound for.
 - **Follow a duck,** by the button or a Shift-click, to see it weigh each move against the swim. Its card says if it's been left behind, or saw no peas land at the bank that it weighed.
 - **Run an experiment** (E) to start over at 0:00, with a scene, a share of pushy ducks, and a flock number that settles all chance.
-- **Open the record** (R) for a chart and a table of the run's latest hour, and to save it as a CSV file.
+- **Open the record** (R) for a chart and a table of the run's latest hour, and to save it as a CSV file. In a window of at least 1,200 by 700, the park makes room for it.
 - Scroll or pinch to zoom, and drag the land or use the arrow keys to look around. You can pause and fast forward, and `?` lists the keys. A day lasts four minutes.
 
 ## Limits
@@ -67,7 +67,7 @@ A followed duck's card gives the catch rate that each weighing was made from, an
 
 The proofs stop at world.stet. That the page steps that world, passes on the viewer's orders and shows its figures is only tested. They don't say that a tick never panics: an index or a sum that the compiler couldn't show to be safe is checked as it runs.
 
-Everything else is only tested: that the flock splits within a few points of the food among generous, stingy or steady feeders, that pushy ducks take more than their share, that ducks stay on the water, and all that's drawn. The page's tests look in the picture for the water, ducks, peas, splashes, wakes, people, rings, lilies, reeds, trees, lamplight, fireflies and a followed duck's line of sight, and read the panels. They try the mouse, fingers and keys, and look for overlaps in over a hundred sizes of window, from 320 pixels across. It has only been run on Chromium's software GPU, so its frame rate on a real one is unknown.
+Everything else is only tested: that the flock splits within a few points of the food among generous, stingy or steady feeders, that pushy ducks take more than their share, that ducks stay on the water, and all that's drawn. The page's tests look in the picture for the water, ducks, peas, splashes, wakes, people, rings, lilies, reeds, trees, lamplight, fireflies and a followed duck's line of sight, and read the panels. They try the mouse, fingers and keys, and look for overlaps in over a hundred sizes of window, from 320 pixels across. In 35 large ones, they check that the record covers no water, terrace or tag. It has only been run on Chromium's software GPU, so its frame rate on a real one is unknown.
 
 ## Where the brief was silent
 
@@ -80,8 +80,10 @@ Everything else is only tested: that the flock splits within a few points of the
 - You leave your bank after 25 seconds without a throw. If all eight are taken, a feeder makes way until then.
 - Luck is noisy, so a poor bank keeps a few points more than its share of the ducks, as it does with real ones.
 - One duck in eight is pushy, unless an experiment says otherwise. It reaches farther, swallows faster, shoves harder and expects a double share.
-- In a small window, the park is drawn smaller so that no panel covers a terrace, and the tags move to free places. A followed duck's card or the record may still cover terraces until you close it, and so may any panel once you zoom in. A terrace's icon passes under a panel with it.
-- The record opens beside the pond, and a duck's card then takes the title's place. On a phone, the record hides both. In a window up to 1,000 pixels wide, the toolbar has icons and no words, and in a small one a steady feeder's tag leaves off the "/s".
+- In a small window, the park is drawn smaller so that no panel covers a terrace, and the tags move to free places. A followed duck's card may still cover terraces until you close it, as may the record in a window under 1,200 by 700, and any panel once you zoom in. A terrace's icon passes under a panel with it.
+- While the park makes room for the record, the view is the part of the window that's left of it. The zoom buttons, T and a followed duck go by the middle of that.
+- If you've zoomed in, opening or closing the record keeps your scale, and slides what you were looking at to the middle of the view. If closing it at that scale would show the whole park, the picture grows as the park does, so that you stay zoomed in.
+- While the record is open, a duck's card takes the title's place. On a phone, the record hides both. In a window up to 1,000 pixels wide, the toolbar has icons and no words, and in a small one a steady feeder's tag leaves off the "/s".
 - The page always opens on the same moment. It opens paused if your device asks for reduced motion. That moment is 0:07 of a run, so its record has one entry.
 - A steady feeder throws five equal handfuls a second. Picking a rate from a terrace's menu brings one, if none is there.
 - A rate that's set just on a whole second, as at 0:00, begins at once. Otherwise the tag and the record give it up to a second before it's thrown.

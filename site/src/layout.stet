@@ -4,9 +4,10 @@ import shading { Vec2, vec2 }
 import ./picture/rect { Rect }
 import ./session
 
-// The park makes way for the panels that are always there. The tags make way for a duck's card and
-// the record too.
+// The park makes way for the panels that are always there, and in a large window for the record.
+// The tags make way for all of those, and for a duck's card too.
 var panels: List<Rect> = []
+var record: Rect? = none
 var cards: List<Rect> = []
 pub live in_the_way = @panels + @cards
 
@@ -17,9 +18,10 @@ pub var tag_size = Vec2.zero()
 pub fn measure(window: Vec2) {
   if window != session.framing.window { (@panels, @cards, @tag_size) = ([], [], Vec2.zero()) }
   latest = widened(@panels, rects_of(".title, .toolbar, .zoom button, .ledger"))
-  if latest != @panels {
-    @panels = latest
-    session.resize(window, latest)
+  open_record = rects_of(".record").first()
+  if latest != @panels or open_record != @record {
+    (@panels, @record) = (latest, open_record)
+    session.resize(window, latest, open_record)
   }
 
   @cards = widened(@cards, rects_of(".duck-card, .record"))

@@ -46,7 +46,9 @@ pub fn show_record(is_open: Bool) { @is_record_open = is_open }
 
 pub fn set_pace(chosen: Pace) { @pace = chosen }
 
-pub fn resize(window: Vec2, panels: [Rect]) { @framing.resize(window, panels) }
+pub fn resize(window: Vec2, panels: [Rect], record: Rect?) {
+  @framing.resize(window, panels, record: record)
+}
 
 // Nothing can fly while the ducks are paused, so a throw starts them again.
 pub fn throw_at(aim: Vec2) {
@@ -56,18 +58,20 @@ pub fn throw_at(aim: Vec2) {
 
 pub fn drag_view(from: Vec2, to: Vec2, factor: F32) { @framing.drag(from, to, factor) }
 
-pub fn zoom_by(factor: F32) { drag_view(@framing.window / 2, @framing.window / 2, factor) }
+pub fn zoom_by(factor: F32) {
+  drag_view(@framing.view_size / 2, @framing.view_size / 2, factor)
+}
 
 // Moves the view by a tenth of the window, in one of the window's directions.
 pub fn look_toward(way: Vec2) { drag_view(@framing.window * way / 10, Vec2.zero(), 1) }
 
 // Keeps a moving duck in view. With the whole park showing, there's nowhere to glide to.
 pub fn glide_toward(place: Vec2, seconds: F32) {
-  if @framing.zoom > 1 { @framing.look_at(@framing.center.mix(place, seconds * 3)) }
+  if @framing.is_zoomed_in() { @framing.look_at(@framing.center.mix(place, seconds * 3)) }
 }
 
 // Follows a duck from somewhere near the middle of the view.
 pub fn follow_any_duck() {
   offset = vec2(F32(Random.below(61) - 30), F32(Random.below(61) - 30)) / 100
-  order(:follow_duck_near(@framing.to_park(@framing.window * (offset + 0.5))))
+  order(:follow_duck_near(@framing.to_park(@framing.view_size * (offset + 0.5))))
 }

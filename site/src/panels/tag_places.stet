@@ -51,11 +51,11 @@ fn hidden_area(place: Vec2, size: Vec2, taken: [Rect], window: Rect) -> F32 {
   (room.area() - room.overlap(window) + taken.sum(other => room.overlap(other))).round()
 }
 
-// A tag hides least water along the shore, or beyond an end of the lake if the window has room.
+// A tag hides least water along the shore, or beyond an end of the lake if the view has room.
 fn favorite_way(bank: Bank, size: Vec2, framing: Framing) -> Vec2 {
   at = shore.terrace(bank)
   if abs(at.x) < shore.radii.x * 0.6 { return framing.turn(vec2(-at.x / abs(at.x), 0)) }
-  room = framing.window.x / 2 - (abs(at.x) + shore.terrace_radius) * framing.pixels_per_foot()
+  room = framing.view_size.x / 2 - (abs(at.x) + shore.terrace_radius) * framing.pixels_per_foot()
   if room > size.x + gap_pixels * 2 {
     vec2(at.x / abs(at.x), 0)
   } else {

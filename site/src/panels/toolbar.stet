@@ -9,7 +9,7 @@ pub view Toolbar() {
   <div class="zoom">
     <buttons.Buttons
       can_zoom_in={session.framing.zoom < most_zoom}
-      can_zoom_out={session.framing.zoom > 1}
+      can_zoom_out={session.framing.is_zoomed_in()}
       on.zoom={session.zoom_by(F32(value))}
     />
   </div>
