@@ -1,5 +1,5 @@
 import shading { vec2 }
-import test_tabs { BrowserTab, css, wait }
+import test_tabs { BrowserTab, becomes_true, css, wait }
 import lake/shore
 import ./looking { open_pond }
 
@@ -151,6 +151,34 @@ test "on a phone, a finger can set a rate, start a scene, read the chart's scale
   expect tab.bounding_boxes(css(".chart text")).all(label => label.height >= 11.0)
   tab.tap("Save")
   expect tab.downloads()[0].text().lines()[8].starts_with("5,Heron Point,Steady,400,")
+}
+
+test "on a phone, the record says how the pushy ducks did, and nothing in it is cut off" {
+  set_time_limit(15m)
+  tab = open_pond(has_touch: true)
+  resize(tab, 390, 800)
+  tab.tap("Experiment")
+  tab.type("Pushy ducks", "half")
+  tab.tap("Start")
+  tab.tap("Record")
+  tab.tap("Fast forward")
+  expect becomes_true(3m, () => looking.clock_of(tab) == "4:00")
+  tab.tap("Pause")
+  wait(300ms)
+  expect tab.is_visible("Shares from 3:00 to 4:00")
+  expect tab.texts(css(".record p"))
+    == ["Pushy ducks are 50% of the flock. Over the whole run, they've had 73% of the meals."]
+
+  expect is_in_view(tab, ".record", 390, 800) and not tab.overflows_horizontally(css(".record"))
+  panel = tab.bounding_box(css(".record"))
+  for part in ["header button", ".chart", "tr", "p"] {
+    boxes = tab.bounding_boxes(css(".record {part}"))
+    expect not boxes.is_empty()
+    expect boxes.all(box => panel.y < box.y < panel.y + panel.height - box.height)
+  }
+
+  tab.tap("Save")
+  expect tab.downloads()[0].text().lines().size == 1 + 48 * 8
 }
 
 test "in any window, the record leaves the clock, the controls and the ledger in view" {
