@@ -195,6 +195,26 @@ test "in any window, the record leaves the clock, the controls and the ledger in
   }
 }
 
+test "in any window, the record gives the ledger's figures for pushy ducks under its table" {
+  set_time_limit(15m)
+  tab = open_pond(has_touch: each(false, true))
+
+  // The ledger has moved on since the record's only entry, at 0:05.
+  expect tab.is_visible("Pushy white ducks: 13% of the flock, 24% of the meals")
+  tab.press("r")
+  for (width, height) in windows() {
+    resize(tab, width, height)
+    expect (width, height, tab.texts(css(".record p b"))) == (width, height, ["13%", "24%"])
+
+    // A short window's record scrolls.
+    tab.scroll_by(css(".record"), 0.0, 1000.0)
+    (panel, rows) = (tab.bounding_box(css(".record")), tab.bounding_box(css(".record table")))
+    words = tab.bounding_box(css(".record p"))
+    is_in_place = rows.y + rows.height <= words.y < panel.y + panel.height - words.height
+    expect (width, height, is_in_place) == (width, height, true)
+  }
+}
+
 // A test can only read the canvas's colors, and the pointer passes through the title. So this goes
 // by the page's order, in which a later part is painted over an earlier one.
 fn banks_painted_over(tab: BrowserTab, panel: Str) -> Int { tab.count(css("{panel} ~ .bank")) }
