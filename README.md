@@ -11,7 +11,7 @@
 - **Read the rings.** Green is a bank's share of the last 15 seconds' peas. White is its share of the ducks, with gray for those still on their way. A wake has the color of the person that its duck is bound for.
 - **Follow a duck,** by the button or a Shift-click, to see it weigh each move against the swim. Its card says if it's been left behind, or saw no peas land at the bank that it weighed.
 - **Run an experiment** (E) to start over at 0:00, with a scene, a share of pushy ducks, and a flock number that settles all chance.
-- **Open the record** (R) for a chart and a table of the run's latest hour, and to save it as a CSV file. In a window of at least 1,200 by 700, the park makes room for it.
+- **Open the record** (R) for a chart and a table of the run's latest hour, and to save it as a CSV file. Under the table are the ledger's two figures for pushy ducks, whose meals are the whole run's. In a window of at least 1,200 by 700, the park makes room for the record.
 - Scroll or pinch to zoom, and drag the land or use the arrow keys to look around. You can pause and fast forward, and `?` lists the keys. A day lasts four minutes.
 
 ## Limits
@@ -60,7 +60,7 @@ A followed duck's card gives the catch rate that each weighing was made from, an
 - Proved: a run begins at 0:00 with 2,400 ducks that know nothing, no peas, no hand and an empty record. The rules for what a duck may learn, above, hold in every scene and through the swap.
 - Only tested: that two runs give the same record, that the ducks begin scattered in the same way whatever the scene, and how many are pushy.
 
-**The eight banks' shares add up to 100, and each is its true share, rounded down or up.** Those with the largest fractions go up, and of two that tie, the one that's first in the table. That holds in the table, the chart and the tags. An empty bank with 1% or less has no tag, so the tags that you see may add up to less.
+**The eight banks' shares add up to 100, and each is its true share, rounded down or up.** Those with the largest fractions go up, and of two that tie, the one that's first in the table before you sort it. That holds in the table, the chart and the tags. An empty bank with 1% or less has no tag, so the tags that you see may add up to less.
 - Proved: they add up to 100 if there's anything to share, none is off by a whole point, and a bank with nothing has 0%.
 - Proved: the pushy ducks' shares of the flock and of all that it has eaten are each the nearest whole number, and a half goes up.
 - Only tested: which shares go up, that a bank with more never shows less, and that the figures are the nearest whole numbers whenever those add up to 100. Stet's `decimal.split_by_weights` picks them, and its proofs don't say which. What's counted for each bank is only tested too.

@@ -66,6 +66,7 @@ canvas { position: fixed; inset: 0; width: 100%; height: 100%; touch-action: non
 .record h2 { flex: 1; margin: 0; font-size: 1rem; }
 .record h3 { margin: 8px 0 2px; font: inherit; font-weight: 600; }
 .record p { margin: 4px 0 0; color: #c9d8cf; }
+.record b { color: #fff; font-weight: 600; }
 .record td, .record th { height: auto; padding-block: 2px; background: none; font-size: 0.82rem; }
 .legend { display: flex; flex-wrap: wrap; align-items: center; gap: 2px 10px; margin: 6px 0; font-size: 0.75rem; }
 .legend select { width: auto; margin-right: auto; }

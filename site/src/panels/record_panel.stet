@@ -42,6 +42,15 @@ pub view RecordPanel(entries: [Entry]) {
     } else {
       <RecordChart entries={entries}/>
       <SplitTable entries={findings.latest(entries)}/>
+      if session.figures is some(seen) {
+        <p>
+          "Pushy ducks are "
+          <b>"{seen.pushy_ducks}%"</b>
+          " of the flock. Over the whole run, they've had "
+          <b>"{seen.pushy_peas}%"</b>
+          " of the meals."
+        </p>
+      }
     }
   </section>
 }
