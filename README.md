@@ -7,12 +7,17 @@
     stet prove    # proves the claims
 
 - **Click a terrace** to put a generous, stingy, erratic or steady feeder on it, or to send one home. A steady one throws 10 to 400 peas a second, in tens.
+- **Move a feeder** by "Move to" in its terrace's menu, which lists the terraces that have neither a feeder nor you. It's there at once, and its ducks follow as they see where the peas now land.
 - **Hold the water** to throw peas yourself, from the nearest free bank.
 - **Read the rings.** Green is a bank's share of the last 15 seconds' peas. White is its share of the ducks, with gray for those still on their way. A wake has the color of the person that its duck is bound for.
 - **Follow a duck,** by the button or a Shift-click, to see it weigh each move against the swim. Its card says if it's been left behind, or saw no peas land at the bank that it weighed.
 - **Run an experiment** (E) to start over at 0:00, with a scene, a share of pushy ducks, and a flock number that settles all chance.
 - **Open the record** (R) for a chart and a table of the run's latest hour, and to save it as a CSV file. Under the table are the ledger's two figures for pushy ducks, whose meals are the whole run's. In a window of at least 1,200 by 700, the park makes room for the record.
 - Scroll or pinch to zoom, and drag the land or use the arrow keys to look around. You can pause and fast forward, and `?` lists the keys. A day lasts four minutes.
+
+## An open question
+
+**Should a moved feeder's whole crowd be made to go with it?** The ticket says that its crowd goes along. But a duck only changes banks when its own gain covers the swim, it only goes by throws that it has seen, and no order of yours touches it. Sending the crowd over would break all three, so those rules stand, and each duck has to find the feeder again and choose to go.
 
 ## Limits
 
@@ -51,12 +56,14 @@ A followed duck's card gives the catch rate that each weighing was made from, an
 - Proved: the handfuls that it has ready in any whole second add up to that second's rate, and none depends on what it threw or missed before. A new rate holds from the next whole second, and leaves the present one as it began.
 - Only tested: that the pond throws each of those handfuls unless you have the bank, and when the swap happens or is called off.
 
+**A move never adds or loses a feeder, or changes any other one.** The one that's moved keeps its temper, handfuls and rate, and its flood or lull. A steady one throws exactly its rate in that second, counting both banks. Peas in the air land where they were going, and count for the old bank. Moving either of the swap's feeders calls the swap off. A run in which nobody is moved saves the same file as it did before feeders could move.
+
 **The record is true.** It gains an entry every five seconds, and keeps the latest 720. Each pea that lands is counted in exactly one entry, and each entry's ducks add up to the flock.
 - Proved: there's one entry for each five seconds of the latest hour, and none changes once it's made. As each is made, the entries so far, with those that have expired, hold just the peas that have landed from each bank, and the banks' peas add up to the ledger's total.
 - Proved: an entry has each bank's occupant, its ducks and its pushy ducks as they then are, and its ducks add up to the flock.
 - Only tested: the table, the chart and the file that are made from those entries.
 
-**Left alone, the same feeders, pushy share and flock number give the same record,** whatever ran before, and however you pause, hurry, zoom or follow ducks. A run starts with 2,400 scattered ducks that know nothing, and they learn of a rate, a swap or a scene only from throws that they see.
+**Left alone, the same feeders, pushy share and flock number give the same record,** whatever ran before, and however you pause, hurry, zoom or follow ducks. A run starts with 2,400 scattered ducks that know nothing, and they learn of a rate, a swap, a move or a scene only from throws that they see.
 - Proved: a run begins at 0:00 with 2,400 ducks that know nothing, no peas, no hand and an empty record. The rules for what a duck may learn, above, hold in every scene and through the swap.
 - Only tested: that two runs give the same record, that the ducks begin scattered in the same way whatever the scene, and how many are pushy.
 
@@ -89,7 +96,9 @@ Everything else is only tested: that the flock splits within a few points of the
 - A rate that's set just on a whole second, as at 0:00, begins at once. Otherwise the tag and the record give it up to a second before it's thrown.
 - An entry has whoever is on each bank as its five seconds end. So the swap's entry at 2:00 has the old rates, and its mark is at 2:05.
 - Any change to either of the swap's feeders calls it off, even if you change it back. Choosing the rate that one already has doesn't.
-- "My feeders" includes one that has made way for you. It leaves out a swap that's still to come, and the flock number draws each feeder's quirks afresh.
+- A move shows in the record as any change of feeder does, by who is on each bank as an entry ends. So moving a feeder and putting it back between two entries leaves no mark.
+- A feeder that has made way for you can't be moved until you leave. If a terrace is taken just before you pick it, nobody moves, and the swap stays on.
+- "My feeders" takes each feeder where it now stands, and includes one that has made way for you. It leaves out a swap that's still to come, and the flock number draws each feeder's quirks afresh.
 - "Experiment" keeps your choices even if you close it without starting, apart from a flock number that isn't allowed.
 - The best fed bank is the one with the most peas in the table when the record opens. The chart then stays on it until you pick another.
 
