@@ -94,13 +94,23 @@ pub fn Pond.tempers(self) -> List<Temper?> { @feeders.map(person => person?.temp
 // swap calls that off.
 pub fn Pond.set_feeder(edit self, bank: Bank, temper: Temper?) {
   if @hand?.bank == bank { @hand = none }
-  is_in_swap = @swap?.one == bank or @swap?.other == bank
-  if is_in_swap and temper != @feeders[bank]?.temper { @swap = none }
+  if @is_in_swap(bank) and temper != @feeders[bank]?.temper { @swap = none }
   before = @feeders[bank].take()
   var newcomer = Feeder(temper else return, edit @rng)
   newcomer.take_over(before, @lake.tick)
   @feeders[bank] = newcomer
 }
+
+// Takes a feeder, just as it is, to an empty bank. Its ducks aren't told, and follow as they see
+// its peas land there. The viewer's menu can be a moment behind the pond, so a move that's no
+// longer possible does nothing.
+pub fn Pond.move_feeder(edit self, from: Bank, to: Bank) {
+  if @occupant(from) is not :feeder(_) or @occupant(to) != :nobody { return }
+  if @is_in_swap(from) { @swap = none }
+  @feeders.swap(from, to)
+}
+
+fn Pond.is_in_swap(self, bank: Bank) -> Bool { @swap?.one == bank or @swap?.other == bank }
 
 pub fn Pond.plan_swap(edit self, one: Bank, other: Bank, second: Int) {
   @swap = Swap { one, other, tick: second * ticks_per_second }

@@ -81,7 +81,9 @@ test "the ducks do just the same whoever is behind the throws" {
   var pond = Pond.new(7, 100), replay = Lake.new(7, 100)
   pond.set_feeder(1, :erratic)
   pond.set_feeder(5, :stingy)
+  is_moved = each(false, true)
   for tick in 0..30 * ticks_per_second {
+    if is_moved and tick == 10 * ticks_per_second { pond.move_feeder(1, 3) }
     for pea in pond.flying {
       if pea.lands == tick { replay.splash(pea.bank, pea.to) }
     }
@@ -132,7 +134,7 @@ test "with every bank taken, a feeder makes way for the viewer and then comes ba
   expect pond.occupant(4) == :feeder(:stingy)
 }
 
-type Deed = set_feeder(Bank, Temper?) | press(i16, i16) | drag(i8, i8) | lift
+type Deed = set_feeder(Bank, Temper?) | move(Bank, Bank) | press(i16, i16) | drag(i8, i8) | lift
 
 test "whatever the viewer does, every duck and pea is on the water" (deeds: [Deed; 10]) {
   set_time_limit(5m)
@@ -140,6 +142,7 @@ test "whatever the viewer does, every duck and pea is on the water" (deeds: [Dee
   for deed in deeds {
     match deed {
       :set_feeder(bank, temper) => pond.set_feeder(bank, temper)
+      :move(from, to) => pond.move_feeder(from, to)
       :press(x, y) => pond.start_throwing(vec2(F32(x), F32(y)))
       :drag(x, y) => pond.aim_at(vec2(F32(x), F32(y)))
       :lift => pond.stop_throwing()

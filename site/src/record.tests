@@ -26,7 +26,7 @@ test "the opening pond has a record too" {
   expect world.open().entries().map(entry => entry.seconds) == [5]
 }
 
-type Deed = set_feeder(Bank, Temper?) | press(i8, i8) | lift
+type Deed = set_feeder(Bank, Temper?) | move(Bank, Bank) | press(i8, i8) | lift
 
 // This counts the peas by when each is due to land, and the ducks one by one.
 test "whatever the viewer does, each entry has what an onlooker counts" (deeds: [Deed; 8]) {
@@ -37,6 +37,7 @@ test "whatever the viewer does, each entry has what an onlooker counts" (deeds: 
     if tick % 60 == 0 {
       match deeds[tick / 60] {
         :set_feeder(bank, temper) => pond.set_feeder(bank, temper)
+        :move(from, to) => pond.move_feeder(from, to)
         :press(x, y) => pond.start_throwing(vec2(F32(x), F32(y)))
         :lift => pond.stop_throwing()
       }

@@ -38,6 +38,7 @@ pub unique type World {
 // Something that the viewer has asked for.
 pub type Order =
   | set_feeder(Bank, Temper?)
+  | move_feeder(from: Bank, to: Bank)
   | start_throwing(Vec2)
   | aim_at(Vec2)
   | stop_throwing
@@ -75,6 +76,7 @@ export fn World.obey(edit self, order: Order) {
 
   match order {
     :set_feeder(bank, temper) => @pond.set_feeder(bank, temper)
+    :move_feeder(from, to) => @pond.move_feeder(from, to)
     :start_throwing(aim) => @pond.start_throwing(aim)
     :aim_at(aim) => @pond.aim_at(aim)
     :stop_throwing => @pond.stop_throwing()
