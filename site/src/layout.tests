@@ -115,7 +115,7 @@ test "in any window, every tag can be read, and no panel covers another" {
 }
 
 // All that matches is there, and wholly in the window.
-fn is_in_view(tab: BrowserTab, selector: Str, width: Int, height: Int) -> Bool {
+pub fn is_in_view(tab: BrowserTab, selector: Str, width: Int, height: Int) -> Bool {
   boxes = tab.bounding_boxes(css(selector))
   not boxes.is_empty() and boxes.all(box => {
     0.0 <= box.x <= F64(width) - box.width and 0.0 <= box.y <= F64(height) - box.height

@@ -2,7 +2,7 @@
 // figures.
 import icons { Icon }
 import shading { Vec2 }
-import lake/shore
+import lake/shore { Bank }
 import widgets/menus
 import ../layout
 import ../people/feeder { Temper }
@@ -15,15 +15,16 @@ import ./trend { Trend }
 pub view Banks(banks: [BankReport]) {
   live tagged = banks.filter(has_tag).map(seen => seen.bank)
   live offsets = tag_places.offsets(@tagged, layout.tag_size, layout.in_the_way, session.framing)
+  live empty = banks.filter(seen => seen.occupant == :nobody).map(seen => seen.bank)
 
   for seen in banks {
-    <BankButton seen={seen} tag_offset={@offsets.get(seen.bank)}/>
+    <BankButton seen={seen} empty={@empty} tag_offset={@offsets.get(seen.bank)}/>
   }
 }
 
 fn has_tag(seen: BankReport) -> Bool { seen.occupant != :nobody or seen.ducks > 1 or seen.food > 1 }
 
-view BankButton(seen: BankReport, tag_offset: Vec2?) {
+view BankButton(seen: BankReport, empty: [Bank], tag_offset: Vec2?) {
   live center = session.framing.to_window(shore.terrace(seen.bank))
   live width = session.framing.pixels_per_foot() * shore.terrace_radius * 2
   live tempers: List<Temper> = [
@@ -62,6 +63,7 @@ view BankButton(seen: BankReport, tag_offset: Vec2?) {
         <Dot occupant={:nobody}/>
         <span>"Nobody"</span>
       </menus.RadioItem>
+      if seen.occupant is :feeder(_) { <MoveMenu from={seen.bank} empty={empty}/> }
     </menus.Menu>
     if tag_offset is some(offset) { <Tag seen={seen} offset={offset}/> }
   </div>
@@ -82,6 +84,17 @@ view RateMenu(seen: BankReport) {
         </menus.RadioItem>
       }
     </div>
+  </menus.Submenu>
+}
+
+view MoveMenu(from: Bank, empty: [Bank]) {
+  <menus.Submenu popup_label="Empty terraces" popup_class="dark" disabled={empty.is_empty()}>
+    view label() { <span class="dot"></span>"Move to" }
+    for to in empty {
+      <menus.MenuItem on.click={session.order(:move_feeder(from, to))}>
+        {shore.name(to)}
+      </menus.MenuItem>
+    }
   </menus.Submenu>
 }
 

@@ -22,6 +22,10 @@ pub view Help() {
       " are pushy, and take about twice their share."
     </p>
     <p>
+      <b>"Move to"</b>
+      ", in a terrace's menu, takes its feeder to an empty terrace. Nobody tells its ducks, so watch them find it again."
+    </p>
+    <p>
       "Try out-throwing the generous feeder, and then stop. Or send everyone home but two, and guess how the flock will split. To test your guess, start an experiment and open its record. Scroll or pinch to zoom, and drag the land to look around."
     </p>
     <shortcuts.Sheet commands={keys.commands}/>

@@ -1,0 +1,147 @@
+import test_tabs { BrowserTab, becomes_true, css, wait }
+import ../layout { open_full_pond, resize }
+import ../looking { clock_of, color_of, open_pond, play_for, start_scene }
+
+with test_tabs
+
+const listed = "[aria-label='Empty terraces'] [role=menuitem]"
+
+fn open_two_to_one(has_touch: Bool = false) -> BrowserTab {
+  tab = open_pond(sharpness: 0.25, has_touch: has_touch)
+  start_scene(tab, "Two to one")
+  tab
+}
+
+// The names under "Move to" in a terrace's menu, or none if the menu doesn't have that.
+fn places_from(tab: BrowserTab, terrace: Str) -> List<Text>? {
+  tab.click("Who feeds at {terrace}")
+  expect tab.is_visible("Steady rate")
+  var names: List<Text>? = none
+  if tab.is_visible("Move to") {
+    tab.click("Move to")
+    names = tab.texts(css(listed))
+  }
+
+  tab.press("tab")
+  names
+}
+
+// What a terrace's tag says of who is there, if it has a tag.
+fn tag_of(tab: BrowserTab, terrace: Str) -> Text? {
+  k = try tab.texts(css(".tag small")).find_where(name => name == terrace)
+  tab.texts(css(".tag strong"))[k]
+}
+
+test "a feeder can move to the terraces that have neither a feeder nor the viewer" {
+  set_time_limit(5m)
+  tab = open_two_to_one()
+  others: List<Text> = ["Reed Bed", "Mill Steps", "Willows", "Bandstand", "Heron Point"]
+  expect places_from(tab, "Old Ferry") == ["Boathouse"] + others
+  expect places_from(tab, "Willows") is none
+
+  (x, y) = looking.pixel_of(shore.offshore(0, 10))
+  tab.point_at(css("canvas"), x, y)
+  tab.pointer_down()
+  tab.pointer_up()
+  wait(500ms)
+  expect tag_of(tab, "Boathouse") == "You"
+  expect places_from(tab, "Old Ferry") == others
+  expect places_from(tab, "Boathouse") is none
+}
+
+test "with a feeder on all eight terraces, Move to can't be chosen until one goes home" {
+  set_time_limit(5m)
+  tab = open_full_pond()
+  wait(300ms)
+  tab.press_in("Who feeds at Orchard", "down")
+  expect tab.is_visible("Move to") and tab.is_disabled("Move to")
+  for key in ["end", "right"] { tab.press(key) }
+  expect tab.count(css("[role=menu]")) == 1
+  (menu, item) = (tab.bounding_box(css("[role=menu]")), tab.bounding_box("Move to"))
+  tab.point_at(css("[role=menu]"), menu.width / 2.0, item.y - menu.y + item.height / 2.0)
+  wait(1s)
+  tab.pointer_down()
+  tab.pointer_up()
+  expect tab.count(css("[role=menu]")) == 1
+
+  tab.press("escape")
+  tab.click("Who feeds at Willows")
+  tab.click(css("[role=menuitemradio] span", text: "Nobody"))
+  wait(300ms)
+  expect places_from(tab, "Orchard") == ["Willows"]
+}
+
+test "a feeder that's moved while paused is there at once, and the record marks the change" {
+  set_time_limit(15m)
+  tab = open_two_to_one()
+  tab.click("Fast forward")
+  expect becomes_true(2m, () => clock_of(tab) == "2:00")
+  tab.click("Pause")
+  tab.click("Who feeds at Old Ferry")
+  tab.click("Move to")
+  tab.click("Mill Steps")
+  wait(100ms)
+  expect ["Mill Steps", "Old Ferry", "Orchard"].map(terrace => tag_of(tab, terrace) else "")
+    == ["Steady 400/s", "Nobody", "Steady 200/s"]
+
+  // It's night, when only a terrace with someone on it is lit.
+  looking.draw(tab)
+  expect looking.is_mint(color_of(tab, shore.terrace(2)))
+  expect color_of(tab, shore.terrace(3)).g < 120 and clock_of(tab) == "2:00"
+
+  tab.click("Fast forward")
+  expect becomes_true(2m, () => clock_of(tab) == "3:00")
+  tab.click("Pause")
+  tab.click("Record")
+  expect tab.count(css(".chart .mark")) == 1 and tab.value("Bank to chart") == "2"
+  tab.click("Save")
+  lines = tab.downloads()[0].text().lines()
+  for start in [
+    "120,Old Ferry,Steady,400,2026,1562,",
+    "125,Mill Steps,Steady,400,",
+    "125,Old Ferry,Nobody,,",
+    "130,Old Ferry,Nobody,,0,",
+  ] {
+    expect lines.count(line => line.starts_with(start)) == 1
+  }
+}
+
+test "the keys alone can move a feeder, and a name's first letter isn't taken as a shortcut" {
+  set_time_limit(5m)
+  tab = open_two_to_one()
+  tab.press_in("Who feeds at Orchard", "down")
+  for key in ["end", "right", each("down", "r"), "enter"] { tab.press(key) }
+  wait(100ms)
+  expect tag_of(tab, "Reed Bed") == "Steady 200/s" and tag_of(tab, "Orchard") == "Nobody"
+  expect tab.count(css(".record")) == 0 and tab.is_focused("Who feeds at Orchard")
+}
+
+test "on a phone, a finger can reach every name, and move a feeder all round the lake" {
+  set_time_limit(5m)
+  tab = open_two_to_one(has_touch: true)
+  resize(tab, 390, 800)
+
+  // With just one feeder, the list is at its longest.
+  tab.tap("Who feeds at Old Ferry")
+  tab.tap(css("[role=menuitemradio] span", text: "Nobody"))
+  wait(300ms)
+  for step in 0..8 {
+    (from, to) = (shore.name((6 + step) % 8), shore.name((7 + step) % 8))
+    tab.tap("Who feeds at {from}")
+    tab.tap("Move to")
+    list = tab.bounding_box(css("[aria-label='Empty terraces']"))
+    expect layout.is_in_view(tab, "[role=menu]", 390, 800)
+    names = tab.bounding_boxes(css(listed))
+    expect names.size == 7
+    expect names.all(name => list.y <= name.y <= list.y + list.height - name.height)
+    tab.tap(to)
+    wait(100ms)
+    expect tag_of(tab, to) == "Steady 200" and tab.count(css(".tag .rate")) == 1
+  }
+}
+
+test "How it works mentions moving" {
+  tab = test_tabs.open_tab("/")
+  tab.press("?")
+  expect tab.has_text(css(".help"), "takes its feeder to an empty terrace")
+}
