@@ -45,25 +45,28 @@ view BankButton(seen: BankReport, empty: [Bank], tag_offset: Vec2?) {
       view label() {
         if seen.occupant == :nobody { <Icon name={icons.user_round_plus}/> }
       }
-      for k, temper in @tempers key k {
+      // In a short window, the wheel scrolls this menu and its submenus, and doesn't zoom.
+      <div class="choices" role="group" on.wheel={event.stop_propagation()}>
+        for k, temper in @tempers key k {
+          <menus.RadioItem
+            checked={seen.occupant == :feeder(temper)}
+            on.click={session.order(:set_feeder(seen.bank, temper))}
+          >
+            <Dot occupant={:feeder(temper)}/>
+            <span>{occupants.title(:feeder(temper))}</span>
+            <small class="muted">{occupants.habit(temper)}</small>
+          </menus.RadioItem>
+        }
+        <RateMenu seen={seen}/>
         <menus.RadioItem
-          checked={seen.occupant == :feeder(temper)}
-          on.click={session.order(:set_feeder(seen.bank, temper))}
+          checked={seen.occupant == :nobody}
+          on.click={session.order(:set_feeder(seen.bank, none))}
         >
-          <Dot occupant={:feeder(temper)}/>
-          <span>{occupants.title(:feeder(temper))}</span>
-          <small class="muted">{occupants.habit(temper)}</small>
+          <Dot occupant={:nobody}/>
+          <span>"Nobody"</span>
         </menus.RadioItem>
-      }
-      <RateMenu seen={seen}/>
-      <menus.RadioItem
-        checked={seen.occupant == :nobody}
-        on.click={session.order(:set_feeder(seen.bank, none))}
-      >
-        <Dot occupant={:nobody}/>
-        <span>"Nobody"</span>
-      </menus.RadioItem>
-      if seen.occupant is :feeder(_) { <MoveMenu from={seen.bank} empty={empty}/> }
+        if seen.occupant is :feeder(_) { <MoveMenu from={seen.bank} empty={empty}/> }
+      </div>
     </menus.Menu>
     if tag_offset is some(offset) { <Tag seen={seen} offset={offset}/> }
   </div>
@@ -73,8 +76,7 @@ view BankButton(seen: BankReport, empty: [Bank], tag_offset: Vec2?) {
 view RateMenu(seen: BankReport) {
   <menus.Submenu popup_label="Peas a second" popup_class="dark">
     view label() { <span class="dot"></span>"Steady rate" }
-    // In a short window, the wheel scrolls these and doesn't zoom.
-    <div class="rates" role="group" on.wheel={event.stop_propagation()}>
+    <div class="rates" role="group">
       for rate in feeder.rates {
         <menus.RadioItem
           checked={seen.occupant.rate() == rate}

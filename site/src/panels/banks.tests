@@ -145,3 +145,27 @@ test "How it works mentions moving" {
   tab.press("?")
   expect tab.has_text(css(".help"), "takes its feeder to an empty terrace")
 }
+
+// Turns the wheel over the top of a menu, and says whether all of an item is then in its box.
+fn scrolls_to(tab: BrowserTab, menu: Str, item: Str) -> Bool {
+  tab.scroll_by(css("{menu} button:first-of-type"), 0.0, 1000.0)
+  (box, row) = (tab.bounding_box(css(menu)), tab.bounding_box(item))
+  box.y <= row.y <= box.y + box.height - row.height
+}
+
+test "in a short window, the wheel scrolls to Move to and down each list, and doesn't zoom" {
+  set_time_limit(5m)
+  tab = open_two_to_one()
+  (width, height) = each((667, 320), (400, 320))
+  resize(tab, width, height)
+  before = tab.bounding_box("Who feeds at Orchard")
+  tab.click("Who feeds at Old Ferry")
+  expect scrolls_to(tab, "[role=menu]", "Move to")
+  tab.click("Move to")
+  expect scrolls_to(tab, "[aria-label='Empty terraces']", "Heron Point")
+  tab.press("escape")
+  tab.click("Who feeds at Old Ferry")
+  tab.click("Steady rate")
+  expect scrolls_to(tab, "[aria-label='Peas a second']", "100")
+  expect tab.bounding_box("Who feeds at Orchard") == before
+}
