@@ -36,6 +36,7 @@ pub type Pond {
   rng: Rng,
   released: ProofOnly<Total> = proof_only(Total { peas: 0 }),
 }
+  claim @feeders.size == bank_count
   // Every pea that has left a hand is in the air or has landed, and no other pea is.
   claim @released.peas == @flying.size + @lake.peas.thrown
 
@@ -105,6 +106,28 @@ pub fn Pond.set_feeder(edit self, bank: Bank, temper: Temper?) {
 // its peas land there. The viewer's menu can be a moment behind the pond, so a move that's no
 // longer possible does nothing.
 pub fn Pond.move_feeder(edit self, from: Bank, to: Bank) {
+  spec had = old @feeders
+  spec held = (old @hand)?.bank
+  spec is_possible = had[from] is not none and had[to] is none and held != from and held != to
+  spec calls_off = old @swap is some(due) and (due.one == from or due.other == from)
+
+  claim if is_possible {
+    identical(@feeders[to], had[from])
+      and @feeders[from] is none
+      and @swap == (if calls_off { none } else { old @swap })
+  } else {
+    identical(self, old self)
+  }
+
+  // Whatever is asked for, no feeder is added or lost, no other one changes, and nor does anything
+  // else in the pond.
+  claim @feeders.count(person => person is not none) == had.count(person => person is not none)
+  claim every bank, person in had {
+    if person is not none and bank != from { identical(@feeders[bank], person) }
+  }
+
+  claim identical(self, Pond { ..old self, feeders: @feeders, swap: @swap })
+
   if @occupant(from) is not :feeder(_) or @occupant(to) != :nobody { return }
   if @is_in_swap(from) { @swap = none }
   @feeders.swap(from, to)

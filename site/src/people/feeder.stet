@@ -69,6 +69,10 @@ fn Feeder.rate_in(self, second: Int) -> Rate? {
 
 // What they throw at this tick, if anything.
 pub fn Feeder.act(edit self, bank: Bank, lake: Lake, edit rng: Rng) -> Throw? {
+  // A steady feeder's handful is the same from any bank, so a move can't alter its rate.
+  claim if old @temper is :steady(_) { result?.peas == @steady_scoop(lake.tick) }
+  claim if result is some(throw) { throw.bank == bank }
+
   peas = try @scoop(lake.tick, edit rng)
   spread = 3 + lake.crowds[bank].radius() * 0.38
   Throw { bank, aim: take_aim(bank, lake, edit rng), spread, peas }
