@@ -19,6 +19,14 @@
 
 **Should a moved feeder's whole crowd be made to go with it?** The ticket says that its crowd goes along. But a duck only changes banks when its own gain covers the swim, it only goes by throws that it has seen, and no order of yours touches it. Sending the crowd over would break all three, so those rules stand, and each duck has to find the feeder again and choose to go.
 
+The old bank empties within about a minute, and the new one gets its usual share, but not all of the same ducks. These are from moves at 2:00, with flock number 1 and one duck in eight pushy:
+
+| Scene | Move | Its ducks at 2:00 | Those with it at 3:00 | Its whole crowd at 3:00 | Still at the old bank |
+|-|-|-:|-:|-:|-:|
+| Two to one | Old Ferry to Mill Steps | 1,562 | 1,070 | 1,432 | 40 |
+| Two to one | Old Ferry to Heron Point | 1,562 | 998 | 1,472 | 1 |
+| A day in the park | Orchard to Mill Steps | 429 | 146 | 557 | 2 |
+
 ## Limits
 
 The figures are from runs of 200 seconds.
@@ -57,6 +65,9 @@ A followed duck's card gives the catch rate that each weighing was made from, an
 - Only tested: that the pond throws each of those handfuls unless you have the bank, and when the swap happens or is called off.
 
 **A move never adds or loses a feeder, or changes any other one.** The one that's moved keeps its temper, handfuls and rate, and its flood or lull. A steady one throws exactly its rate in that second, counting both banks. Peas in the air land where they were going, and count for the old bank. Moving either of the swap's feeders calls the swap off. A run in which nobody is moved saves the same file as it did before feeders could move.
+- Proved: a feeder is moved exactly when the new bank has no feeder and you're on neither bank. It arrives just as it was, and its old bank has none. The number of feeders, every other feeder, the ducks, the peas and your hand stay as they were. A move calls the swap off if it's of one of the swap's feeders, and otherwise doesn't.
+- Proved: a steady feeder's handful is the same from any bank, and is thrown from the one that it's on.
+- Only tested: that the pond throws each of those handfuls once, that the ducks follow, and what the menu lists. That the file is the same is tested on the first 30 seconds of three scenes.
 
 **The record is true.** It gains an entry every five seconds, and keeps the latest 720. Each pea that lands is counted in exactly one entry, and each entry's ducks add up to the flock.
 - Proved: there's one entry for each five seconds of the latest hour, and none changes once it's made. As each is made, the entries so far, with those that have expired, hold just the peas that have landed from each bank, and the banks' peas add up to the ledger's total.
@@ -64,7 +75,7 @@ A followed duck's card gives the catch rate that each weighing was made from, an
 - Only tested: the table, the chart and the file that are made from those entries.
 
 **Left alone, the same feeders, pushy share and flock number give the same record,** whatever ran before, and however you pause, hurry, zoom or follow ducks. A run starts with 2,400 scattered ducks that know nothing, and they learn of a rate, a swap, a move or a scene only from throws that they see.
-- Proved: a run begins at 0:00 with 2,400 ducks that know nothing, no peas, no hand and an empty record. The rules for what a duck may learn, above, hold in every scene and through the swap.
+- Proved: a run begins at 0:00 with 2,400 ducks that know nothing, no peas, no hand and an empty record. The rules for what a duck may learn, above, hold in every scene, through the swap and after a move.
 - Only tested: that two runs give the same record, that the ducks begin scattered in the same way whatever the scene, and how many are pushy.
 
 **The eight banks' shares add up to 100, and each is its true share, rounded down or up.** Those with the largest fractions go up, and of two that tie, the one that's first in the table before you sort it. That holds in the table, the chart and the tags. An empty bank with 1% or less has no tag, so the tags that you see may add up to less.
@@ -97,6 +108,7 @@ Everything else is only tested: that the flock splits within a few points of the
 - An entry has whoever is on each bank as its five seconds end. So the swap's entry at 2:00 has the old rates, and its mark is at 2:05.
 - Any change to either of the swap's feeders calls it off, even if you change it back. Choosing the rate that one already has doesn't.
 - A move shows in the record as any change of feeder does, by who is on each bank as an entry ends. So moving a feeder and putting it back between two entries leaves no mark.
+- All throws draw on one stream of chance. So after a move, as after any change of feeder, the others' aim and timing, and the lengths of later floods and lulls, aren't what they would have been.
 - A feeder that has made way for you can't be moved until you leave. If a terrace is taken just before you pick it, nobody moves, and the swap stays on.
 - "My feeders" takes each feeder where it now stands, and includes one that has made way for you. It leaves out a swap that's still to come, and the flock number draws each feeder's quirks afresh.
 - "Experiment" keeps your choices even if you close it without starting, apart from a flock number that isn't allowed.
