@@ -19,7 +19,7 @@
 
 **Should a moved feeder's whole crowd be made to go with it?** The ticket says that its crowd goes along. But a duck only changes banks when its own gain covers the swim, it only goes by throws that it has seen, and no order of yours touches it. Sending the crowd over would break all three, so those rules stand, and each duck has to find the feeder again and choose to go.
 
-The old bank empties within about a minute, and the new one gets its usual share, but not all of the same ducks. These are from moves at 2:00, with flock number 1 and one duck in eight pushy:
+In the runs that were tried, the old bank is nearly empty within a minute, and the new one gets its usual share, but not all of the same ducks. These are from moves at 2:00, with flock number 1 and one duck in eight pushy:
 
 | Scene | Move | Its ducks at 2:00 | Those with it at 3:00 | Its whole crowd at 3:00 | Still at the old bank |
 |-|-|-:|-:|-:|-:|
@@ -66,8 +66,8 @@ A followed duck's card gives the catch rate that each weighing was made from, an
 
 **A move never adds or loses a feeder, or changes any other one.** The one that's moved keeps its temper, handfuls and rate, and its flood or lull. A steady one throws exactly its rate in that second, counting both banks. Peas in the air land where they were going, and count for the old bank. Moving either of the swap's feeders calls the swap off. A run in which nobody is moved saves the same file as it did before feeders could move.
 - Proved: a feeder is moved exactly when the new bank has no feeder and you're on neither bank. It arrives just as it was, and its old bank has none. The number of feeders, every other feeder, the ducks, the peas and your hand stay as they were. A move calls the swap off if it's of one of the swap's feeders, and otherwise doesn't.
-- Proved: a steady feeder's handful is the same from any bank, and is thrown from the one that it's on.
-- Only tested: that the pond throws each of those handfuls once, that the ducks follow, and what the menu lists. That the file is the same is tested on the first 30 seconds of three scenes.
+- Proved: a steady feeder's handful is the same from any bank.
+- Only tested: that the pond throws each of those handfuls once, from where the feeder then stands, that the ducks follow, and what the menu lists. That the file is the same is tested on the first 30 seconds of three scenes.
 
 **The record is true.** It gains an entry every five seconds, and keeps the latest 720. Each pea that lands is counted in exactly one entry, and each entry's ducks add up to the flock.
 - Proved: there's one entry for each five seconds of the latest hour, and none changes once it's made. As each is made, the entries so far, with those that have expired, hold just the peas that have landed from each bank, and the banks' peas add up to the ledger's total.
