@@ -36,33 +36,46 @@ The figures are from runs of 200 seconds.
 
 ## The rules
 
-The pond moves 30 times a second. What one such tick may do is written in site/src/lake/rules.stet, apart from the code, and is proved for any lake, of any size or age.
+The pond moves in ticks, 30 to a second. What a tick may do is written in site/src/lake/rules.stet, apart from the code, and is proved for any lake, of any size or age.
+
+The proofs are about the pond, and not the page. For every rule, it's only tested that your clicks and keys reach the pond as the right orders, and that the page shows the pond's figures. Nor is it proved that a tick never panics.
+
+These words are used below:
+- A *look* is three seconds in which a duck watches one bank, counts the peas that land from it, and sees how large its crowd is.
+- A duck's *luck* is the rate at which it has lately been catching peas.
+- A *trial* is a duck's first seven looks after a swim, or about 20 seconds, in which it won't leave. The ducks that begin a run scattered have no trial until they've moved.
+- A duck is *left behind* when it's over 40 feet from the edge of its own bank's crowd. Any nearer, it follows that bank's peas without weighing the swim.
 
 **Every pea is floating, sunk or inside exactly one duck.** A pea joins the count when it hits the water.
 - Proved: every pea that has left a hand is in the air or has landed, and those that have landed always equal those floating, sunk and in the ducks' bellies. The ledger is given those same counts.
-- Proved: in each tick of the lake, the peas that sink are just those that have floated for over nine seconds. Any other stays exactly as it was, unless a duck that could reach it eats. A duck gains at most one pea in a tick, and only if one that it could reach has left the water.
-- Only tested: that a thrown pea does come down, and on the water. That a duck does eat what it can reach, how long it takes to swallow, and who wins a scramble. That its reach is a foot, or 1.3 feet if it's pushy, since the proof takes those from the code.
+- Proved: a pea sinks once it has floated for over nine seconds. Until then it stays where it is, unless a duck that can reach it eats.
+- Proved: a duck eats at most one pea in a tick, and only if one that it could reach has left the water.
+- Only tested: that a thrown pea does come down, and on the water. That a duck does eat what it can reach, how long it takes to swallow, and who wins a scramble. That its reach is a foot, or 1.3 feet if it's pushy.
 
-**A duck changes feeders, or makes a long swim to its own bank's peas, only when its expected gain covers the swim.** It follows its own bank's peas freely while it's within 40 feet of the edge of their crowd, and farther off, it's left behind. The gain is how much more it expects there than it's been catching, over the next 36 seconds. The swim costs the meals that it misses on the way, and some effort.
-- Proved: a duck sets out exactly when it ends a look at another bank, or at its own if it's left behind, and the gain covers the cost, unless it's still giving its own bank a trial, which takes about 21 seconds from when it arrives. Nothing else in a tick changes its bank, and no order of the viewer's touches a duck or a pea, apart from starting over.
-- Proved: it weighs the other ducks that really belong to that bank, and the straight way to where they gather, at nine feet a second, rounded up to a whole second.
+**A duck changes feeders, or makes a long swim to its own bank's peas, only when its expected gain covers the swim.** The gain is how many more peas it expects there than its luck would bring, over the next 36 seconds. The swim costs the meals that it misses on the way, and some effort.
+- Proved: as a look ends, a duck weighs the bank that it watched, if that's another bank or it's left behind. It sets out exactly when the gain covers the cost and its trial is over.
+- Proved: nothing else changes its bank. No order of yours touches a duck or a pea, apart from starting over.
+- Proved: it goes by the ducks that really belong to that bank. It prices a straight swim to them at nine feet a second, rounded up to a whole second.
 - Proved: it never expects more than it can swallow, which is 75 peas a minute, or 120 if it's pushy. Its gain, its cost and its choice all go by that figure.
-- Proved: its luck is a running average of the peas that went into its belly, each counted once. A look that ends on the way leaves its luck alone, and its first look there replaces the luck that it came with.
+- Proved: its luck is a running average of the peas that it eats, and none counts twice. Looks that end during a swim don't count, and the average starts afresh when it arrives.
+- Not proved, and not true today: that its luck is what it has really been catching before its first swim. Early in a run, a scattered duck's luck is far too low, so it may leave for a worse bank. See REVIEWS.md.
 - Proved: it's crossing from when it sets out until it reaches its new crowd. If that has moved over 40 feet from the place that the duck paid for, the swim ends at that place instead.
-- Proved: it never changes banks in the middle of a swim, and never sets out for a bank where it saw nothing in the look that has just ended, where it expects to do no better, or that's 36 seconds or more away.
-- Only tested: that it does swim there, that a duck that's left behind stays about where it is, and that a crowd gathers where its peas land. The proof takes that place and the crowd's width from the code. A lone duck takes about the time that it paid for, but one in traffic can take twice as long.
+- Proved: it never changes banks in the middle of a swim, and never sets out for a bank where it has just seen nothing land, where it expects no more than its luck, or that's 36 seconds or more away.
+- Only tested: that it does swim there, that a duck that's left behind stays about where it is, that a crowd gathers where its peas land, and how wide it is. A lone duck takes about the time that it paid for, but one in traffic can take twice as long.
 
-**A duck goes by throws that it has seen, and never by a feeder's hidden settings.** It watches one bank at a time, for three seconds, and can see how large the crowd is there.
-- Proved: a duck starts out knowing nothing. It counts each pea that lands from the bank that it's watching, once, and no other. Nothing else changes what it believes, which is never more than it counted in its last look there. What it expects is its share of those peas, up to what it can swallow.
-- Proved: when the pond lands its peas, each comes down where it was bound, and is counted for the bank that threw it.
-- Checked by the compiler: the ducks' folder, site/src/lake, can't import the feeders or anything else in the page, and a feeder's settings are private to its own file.
-- Only tested: that the ducks do the same with a replay of the splashes as with real feeders. Which bank a duck watches next is left to chance, and no claim covers it.
+**A duck goes by throws that it has seen, and never by a feeder's hidden settings.**
+- Proved: a duck starts out knowing nothing. It counts each pea that lands from the bank that it's watching, once, and no other. Nothing else changes what it believes of a bank, and it never believes in more peas than it counted in its last look there. It expects its share of those, up to what it can swallow.
+- Proved: when a pea lands, it lands where it was bound, and counts for the bank that it was marked with when thrown.
+- Checked by the compiler: the ducks' folder, site/src/lake, can't import the feeders or anything else in the page.
+- Only tested: that a pea is marked with the bank where its thrower stood, that a pushy duck counts as two in a share, and that the ducks do the same with a replay of the splashes as with real feeders. Which bank a duck watches next is left to chance, and no claim covers it.
 
-A followed duck's card gives the catch rate that each weighing was made from, and the gain is 0.6 times the difference between that and the rate that it expects. It's proved that a weighing adds up in that way, and that the verdict "only just got here" is only given during a duck's trial. It's also proved that a move that it passes up notes whether it counted any peas in that look. Turning those into the card's figures and words is only tested.
+**A followed duck's card adds up.** It gives two rates a minute: what the duck expects, and its luck when it looked. The gain is 0.6 times their difference.
+- Proved: each weighing adds up in that way. A duck that decides to stay notes truly whether it saw any peas land. The verdict "only just got here" is only given during a trial.
+- Only tested: turning those into the card's figures and words.
 
 **A steady feeder throws exactly its rate in each whole second of the run.** A new feeder or rate begins at the next whole second. It throws nothing while you have its bank, and never makes that up.
-- Proved: the handfuls that it has ready in any whole second add up to that second's rate, and none depends on what it threw or missed before. A new rate holds from the next whole second, and leaves the present one as it began.
-- Only tested: that the pond throws each of those handfuls unless you have the bank, and when the swap happens or is called off.
+- Proved: the handfuls that it has ready in any whole second add up to that second's rate, and none depends on what it threw or missed before. Once it's given a new rate, it finishes the present second at the old one, and uses the new one from then on.
+- Only tested: that the pond gives it a new rate when you pick one, that each of those handfuls is thrown unless you have the bank, and when the swap happens or is called off.
 
 **A move never adds or loses a feeder, or changes any other one.** The one that's moved keeps its temper, handfuls and rate, and its flood or lull. A steady one throws exactly its rate in that second, counting both banks. Peas in the air land where they were going, and count for the old bank. Moving either of the swap's feeders calls the swap off. A run in which nobody is moved saves the same file as it did before feeders could move.
 - Proved: a feeder is moved exactly when the new bank has no feeder and you're on neither bank. It arrives just as it was, and its old bank has none. The number of feeders, every other feeder, the ducks, the peas and your hand stay as they were. A move calls the swap off if it's of one of the swap's feeders, and otherwise doesn't.
@@ -70,22 +83,22 @@ A followed duck's card gives the catch rate that each weighing was made from, an
 - Only tested: that the pond throws each of those handfuls once, from where the feeder then stands, that the ducks follow, and what the menu lists. That the file is the same is tested on the first 30 seconds of three scenes.
 
 **The record is true.** It gains an entry every five seconds, and keeps the latest 720. Each pea that lands is counted in exactly one entry, and each entry's ducks add up to the flock.
-- Proved: there's one entry for each five seconds of the latest hour, and none changes once it's made. As each is made, the entries so far, with those that have expired, hold just the peas that have landed from each bank, and the banks' peas add up to the ledger's total.
-- Proved: an entry has each bank's occupant, its ducks and its pushy ducks as they then are, and its ducks add up to the flock.
-- Only tested: the table, the chart and the file that are made from those entries.
+- Proved: there's one entry for each five seconds of the latest hour, and none changes once it's made. Each has just the peas that landed from each bank in its five seconds, so none of the ledger's is missed or counted twice.
+- Proved: an entry has each bank's ducks and pushy ducks as they then are, and its ducks add up to the flock.
+- Only tested: that an entry names the right person and rate for each bank, and the table, the chart and the file that are made from the entries.
 
-**Left alone, the same feeders, pushy share and flock number give the same record,** whatever ran before, and however you pause, hurry, zoom or follow ducks. A run starts with 2,400 scattered ducks that know nothing, and they learn of a rate, a swap, a move or a scene only from throws that they see.
-- Proved: a run begins at 0:00 with 2,400 ducks that know nothing, no peas, no hand and an empty record. The rules for what a duck may learn, above, hold in every scene, through the swap and after a move.
-- Only tested: that two runs give the same record, that the ducks begin scattered in the same way whatever the scene, and how many are pushy.
+**Left alone, the same feeders, pushy share and flock number give the same record,** whatever ran before, and however you pause, hurry, zoom or follow ducks. An experiment starts with 2,400 scattered ducks that know nothing, and they learn of a rate, a swap, a move or a scene only from throws that they see.
+- Proved: an experiment begins at 0:00 with 2,400 ducks that know nothing, no peas, an empty record, and you on no bank. The rules for what a duck may learn, above, hold in every scene, through the swap and after a move.
+- Only tested: that two runs give the same record, that the ducks begin scattered in the same way whatever the scene, how many are pushy, and which feeders a scene has.
 
 **The eight banks' shares add up to 100, and each is its true share, rounded down or up.** Those with the largest fractions go up, and of two that tie, the one that's first in the table before you sort it. That holds in the table, the chart and the tags. An empty bank with 1% or less has no tag, so the tags that you see may add up to less.
 - Proved: they add up to 100 if there's anything to share, none is off by a whole point, and a bank with nothing has 0%.
 - Proved: the pushy ducks' shares of the flock and of all that it has eaten are each the nearest whole number, and a half goes up.
-- Only tested: which shares go up, that a bank with more never shows less, and that the figures are the nearest whole numbers whenever those add up to 100. Stet's `decimal.split_by_weights` picks them, and its proofs don't say which. What's counted for each bank is only tested too.
+- Only tested: which shares go up, that a bank with more never shows less, and that the figures are the nearest whole numbers whenever those add up to 100. What's counted for each bank is only tested too.
 
-The proofs stop at world.stet. That the page steps that world, passes on the viewer's orders and shows its figures is only tested. They don't say that a tick never panics: an index or a sum that the compiler couldn't show to be safe is checked as it runs.
+Everything else is only tested: that the flock splits within a few points of the food among generous, stingy or steady feeders, that pushy ducks take more than their share, that ducks stay on the water, and all that's drawn. For steady feeders, the split is only tested at the scenes' rates, and at low rates it can be 11 points off (see REVIEWS.md).
 
-Everything else is only tested: that the flock splits within a few points of the food among generous, stingy or steady feeders, that pushy ducks take more than their share, that ducks stay on the water, and all that's drawn. The page's tests look in the picture for the water, ducks, peas, splashes, wakes, people, rings, lilies, reeds, trees, lamplight, fireflies and a followed duck's line of sight, and read the panels. They try the mouse, fingers and keys, and look for overlaps in over a hundred sizes of window, from 320 pixels across. In 35 large ones, they check that the record covers no water, terrace or tag. It has only been run on Chromium's software GPU, so its frame rate on a real one is unknown.
+The page's tests look in the picture for the water, ducks, peas, splashes, wakes, people, rings, lilies, reeds, trees, lamplight, fireflies and a followed duck's line of sight, and read the panels. They try the mouse, fingers and keys, and look for overlaps in over a hundred sizes of window, from 320 pixels across. In 35 large ones, they check that the record covers no water, terrace or tag. It has only been run on Chromium's software GPU, so its frame rate on a real one is unknown.
 
 ## Where the brief was silent
 
