@@ -1,5 +1,41 @@
 # Reviews
 
+## 2027-01-09, of 917b2ef
+
+This one looked where the review below didn't: at the built page in real time, with fingers, and at how the flock splits in other layouts. The code is the same, so that review's two bugs still stand. Unless a line says otherwise, one duck in eight is pushy, the flock number is 1, and the page was opened paused.
+
+### Bugs
+
+**1. A pinch with a finger on a terrace doesn't zoom. It throws peas, starts a paused pond, and changes the experiment's record.**
+
+- **Input:** on a touch screen of 390 by 800, start "Two to one". Put two fingers down together, one on Orchard's terrace at (343, 503) and one on the water at (243, 503). Spread them to twice as far apart, in a little under a second. Run to 1:00, and save.
+- **Right:** the park doubles in size and stays paused, and the file is that of a run that was left alone. README.md says "pinch to zoom", that "a pinch throws nothing", and that the record is the same "however you pause, hurry, zoom or follow ducks". All of that holds for the same pinch 70 pixels to the left.
+- **Seen:** nothing zooms, the pond starts, and "You" stand on Heron Point and throw 240 peas. 72 of the file's first 96 lines of figures differ. At 1:00, Orchard has 782 ducks, where it should have 871.
+- It happens in the opening pond too, whichever finger lands first, and in a test's tab, by `finger_down("Who feeds at Orchard", …)`. The rings are on the terraces, so that's a likely place to pinch.
+- **With both fingers on a terrace,** which is 185 pixels wide at four times the zoom, closing them does nothing. Spreading them magnifies the whole page five times instead of the park, which puts the toolbar out of view until you pinch back.
+
+**2. A double click on "Start" throws peas into the new experiment.** This is a lesser one, since the dialog has gone by the second click, and the owner may prefer to call that a click on the water.
+
+- **Input:** in a window of 1,280 by 760, click "Experiment", and double-click "Start". Run to 1:00, and save.
+- **Right:** the same run as after one click, still paused at 0:00. The ticket for experiments says that "Start" takes your hand away and keeps your pace.
+- **Seen:** the pond starts, and "You" stand on Reed Bed for 25 seconds. The file has `5,Reed Bed,You,,60,417,48`, and 76 of its first 96 lines of figures differ.
+- A double click on a menu's item that's over the water throws too, as with "Generous" at Orchard.
+
+### For the owner to decide
+
+- **A generous and a stingy feeder can split 8 points from the food,** so the earlier review's second bug isn't only at low steady rates. Start "My feeders" with Generous at Old Ferry and Stingy at Mill Steps. At 10:00, the table gives Mill Steps 25% of the food and 33% of the ducks. Four other pairs of banks were 4 to 7 points off.
+- **A feeder that has made way for you is hidden from its menu, which can still change it.** Put Steady 400 on all eight banks, and throw from Willows. Its menu has nothing checked, and offers "Steady, 100 peas a second". Picking that cuts the feeder's rate to 100, and "Nobody" sends the feeder home as well as you.
+- **An hour's chart of an erratic feeder can't be read.** In "A day in the park" at 62:00, Boathouse's food line is a nearly solid band that hides most of its duck line.
+- **The down arrow doesn't scroll the record** in a short window, such as 1,280 by 400, though it scrolls "How it works". Page Down does.
+
+### What else was tried, and held
+
+- The built page ran "A day in the park" to 62:00 on fast forward, with the record open. It kept nearly full pace and logged no error, and its JavaScript heap stayed under 10 MB. The file had 720 entries of 2,400 ducks each, and the table matched sums made from it.
+- Mouse and keys: letting go of a throw over the toolbar, over a terrace or outside the window, and a second button during one. Closing a menu by a click or a tap on the water. Shortcuts in menus, with Caps Lock, and with Ctrl or Alt. Holding Enter on "Experiment". A "Move to" list that gains a name while it's open.
+- The table's order and the chart's bank as entries come in, windows from 1 by 1 to 5,120 by 1,440, and a browser with no WebGPU.
+- Without the page: a second feeder that arrives across the lake at 2:00 had its share by 5:00, to within a point if the two were alike, and five points if not. Steady 400 and 200 split within five points, even on neighboring banks or with half the flock pushy.
+- Fingers were Chromium's emulated ones, and drawing was skipped except for pictures. Nothing was run on a real GPU or phone.
+
 ## 2027-01-09, of e1308af
 
 Unless a line says otherwise, one duck in eight is pushy, and the flock number is 1.
