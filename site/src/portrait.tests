@@ -53,6 +53,20 @@ test "a portrait gives that duck's own meals, and its luck in peas a minute" {
     == (2, false, 4, 0, 0.0)
 }
 
+// Runs a lake for one look of its only duck, who is thrown so many peas and catches them.
+fn catch_in_one_look(edit lake: Lake, peas: Size) {
+  before = lake.peas.eaten()
+  for _ in 0..peas { lake.splash(lake.ducks[0].mind.bank, lake.ducks[0].at) }
+  for _ in 0..90 { lake.step() }
+  expect lake.peas.eaten() == before + peas
+}
+
+test "a scattered duck that catches 3 peas and then 4 is catching 70 a minute" {
+  var lake = Lake.new(3, 1)
+  for peas in [3, 4] { catch_in_one_look(edit lake, peas) }
+  expect Portrait.of(lake, 0).luck == 70.0
+}
+
 test "a duck shows its weighing of its own bank only while it's left behind" {
   var lake = Lake.new(1, 0, gathered: [(3, 1)])
   expect not Portrait.of(lake, 0).is_left_behind

@@ -78,6 +78,28 @@ test "a duck gives a new bank a fair trial, and judges it by its catches there a
   expect mind.luck == 0 and mind.consider(0, 0, 5)
 }
 
+test "a scattered duck that has caught 6 peas in three looks doesn't leave for 20.2 a minute" {
+  var mind = Mind.new(1, 3750, 0)
+  mind.watching = 1
+  for peas in [1, 3, 2] {
+    for _ in 0..peas { mind.catch_pea() }
+    mind.end_look(true, 1)
+  }
+
+  // In each look, 40 a minute is 2 peas, and 20.2 a minute is 1.01.
+  mind.impressions[1] = 101
+  expect (mind.luck, mind.weigh(1, 99, 1).expected) == (2000, 1010)
+  expect not mind.consider(1, 99, 1)
+}
+
+test "a scattered duck that has caught nothing may set out as its first look ends" {
+  var mind = Mind.new(1, 3750, 0)
+  mind.watching = 1
+  mind.see(landing_at(1, 200))
+  mind.end_look(true, 1)
+  expect mind.consider(1, 99, 12)
+}
+
 // A real duck's mind, after its trial at bank 0. It believes that 300 peas land at bank 1 in a
 // look.
 fn tempted_duck(manner: Manner, catches_a_minute: Int) -> Mind {
