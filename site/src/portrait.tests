@@ -1,3 +1,4 @@
+import ./experiment { Setup }
 import ./pond { Pond }
 
 test "a thought is given in peas, with the reason that the duck stays or goes" {
@@ -65,6 +66,32 @@ test "a scattered duck that catches 3 peas and then 4 is catching 70 a minute" {
   var lake = Lake.new(3, 1)
   for peas in [3, 4] { catch_in_one_look(edit lake, peas) }
   expect Portrait.of(lake, 0).luck == 70.0
+}
+
+test "until it first sets out, a duck's card gives the mean of its looks, for twelve of them" {
+  set_time_limit(5m)
+  var pond = if each(true, false) {
+    Pond.opening()
+  } else {
+    Setup { scene: :two_to_one }.pond(List.filled(8, none))
+  }
+
+  // Each duck's first look ends at some time in the first three seconds.
+  var cards = 0, wrong_cards = 0
+  for looks in 1..=12 {
+    for _ in 0..90 {
+      pond.step()
+      for k in pond.lake.tick % 90..2400 by 90 {
+        if pond.lake.ducks[k].mind.reason is not none { continue }
+        card = Portrait.of(pond.lake, k)
+        if card.eaten > 0 { cards += 1 }
+        if (card.luck - 20.0 * F64(card.eaten) / F64(looks)).abs() > 0.2 { wrong_cards += 1 }
+      }
+    }
+  }
+
+  expect cards > 1000
+  expect wrong_cards == 0
 }
 
 test "a duck shows its weighing of its own bank only while it's left behind" {

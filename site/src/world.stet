@@ -34,6 +34,8 @@ pub unique type World {
   followed: Size? = none,
 }
   claim @record.is_true_of(@pond.lake)
+  // From the first moment of a run, a duck's luck comes only from looks that it has really had.
+  claim rules.ducks_have_earned_their_luck(@pond.lake)
 
 // Something that the viewer has asked for.
 pub type Order =

@@ -93,7 +93,11 @@ pub spec fn crowds_stay_put(before: [Crowd], after: [Crowd]) -> Bool {
 // ## Looking and choosing
 
 pub spec fn knows_nothing(mind: Mind) -> Bool {
-  mind.luck == 0 and mind.caught == 0 and mind.counted == 0 and mind.impressions.all(n => n == 0)
+  mind.looks_here == 0
+    and mind.luck == 0
+    and mind.caught == 0
+    and mind.counted == 0
+    and mind.impressions.all(n => n == 0)
 }
 
 // A duck can swallow 75 peas a minute, or 120 if it's pushy. These are the crumbs of one look.
@@ -126,6 +130,26 @@ pub spec data Facts {
 
 // Each duck's look ends once in three seconds.
 pub spec fn is_look_over(k: Int, tick: Int) -> Bool { k % (3 * 30) == tick % (3 * 30) }
+
+// How many of its looks have ended by this tick. A short first one counts as a whole one.
+pub spec fn looks_had(k: Int, tick: Int) -> Int { (tick + (90 - k % 90) % 90) / 90 }
+
+// Until it first sets out, a duck counts just the looks that it has had. For twelve of them, its
+// luck is their mean, by the peas in its belly, less a few crumbs that are lost to rounding.
+pub spec fn is_first_luck_earned(mind: Mind, belly: Int, looks: Int) -> Bool {
+  if mind.reason is none {
+    lost = (belly - mind.caught) * 1000 - mind.luck * looks
+    mind.looks_here == looks
+      and (if looks == 0 { mind.luck == 0 })
+      and (if looks <= 12 { 0 <= lost * 2 <= looks * (looks - 1) })
+  }
+}
+
+pub spec fn ducks_have_earned_their_luck(lake: Lake) -> Bool {
+  every k, bird in lake.ducks {
+    is_first_luck_earned(bird.mind, lake.peas.bellies[k], looks_had(k, lake.tick))
+  }
+}
 
 // The ducks choose in order, so each sees the moves that were made ahead of it in the same tick.
 // None counts itself.
