@@ -41,8 +41,8 @@ The pond moves in ticks, 30 to a second. What a tick may do is written in site/s
 The proofs are about the pond, and not the page. For every rule, it's only tested that your clicks and keys reach the pond as the right orders, and that the page shows the pond's figures. Nor is it proved that a tick never panics.
 
 These words are used below:
-- A *look* is three seconds in which a duck watches one bank, counts the peas that land from it, and sees how large its crowd is.
-- A duck's *luck* is the rate at which it has lately been catching peas.
+- A *look* is three seconds in which a duck watches one bank, counts the peas that land from it, and sees how large its crowd is. The ducks' looks are staggered, so most begin a run with a short one, which counts as a whole one.
+- A duck's *luck* is the rate at which it has lately been catching peas. It's the mean of its looks since the run began or it last arrived, up to twelve, and then a running average in which each new look counts for a twelfth.
 - A *trial* is a duck's first seven looks after a swim, or about 20 seconds, in which it won't leave. The ducks that begin a run scattered have no trial until they've moved.
 - A duck is *left behind* when it's over 40 feet from the edge of its own bank's crowd. Any nearer, it follows that bank's peas without weighing the swim.
 
@@ -57,8 +57,8 @@ These words are used below:
 - Proved: nothing else changes its bank. No order of yours touches a duck or a pea, apart from starting over.
 - Proved: it goes by the ducks that really belong to that bank. It prices a straight swim to them at nine feet a second, rounded up to a whole second.
 - Proved: it never expects more than it can swallow, which is 75 peas a minute, or 120 if it's pushy. Its gain, its cost and its choice all go by that figure.
-- Proved: its luck is a running average of the peas that it eats, and none counts twice. Looks that end during a swim don't count, and the average starts afresh when it arrives.
-- Not proved, and not true today: that its luck is what it has really been catching before its first swim. Early in a run, a scattered duck's luck is far too low, so it may leave for a worse bank. See REVIEWS.md.
+- Proved: its luck is that average of the peas that it eats, and none counts twice. Looks that end during a swim don't count, and the average starts afresh when it arrives.
+- Proved: from the first moment of a run, a duck that hasn't yet set out counts just the looks that it has really had. For the first twelve, its luck is the peas that it ate in them over their number, to within 0.2 a minute.
 - Proved: it's crossing from when it sets out until it reaches its new crowd. If that has moved over 40 feet from the place that the duck paid for, the swim ends at that place instead.
 - Proved: it never changes banks in the middle of a swim, and never sets out for a bank where it has just seen nothing land, where it expects no more than its luck, or that's 36 seconds or more away.
 - Only tested: that it does swim there, that a duck that's left behind stays about where it is, that a crowd gathers where its peas land, and how wide it is. A lone duck takes about the time that it paid for, but one in traffic can take twice as long.

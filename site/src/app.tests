@@ -16,9 +16,9 @@ import ./world
 
 with test_tabs
 
-// Most of a dozen places have to pass, since something may happen to be in front of a few.
-fn mostly(places: [Vec2], passes: fn(Vec2) -> Bool) -> Bool {
-  places.size >= 12 and places[..12].count(passes) >= 9
+// Three in four of a sample have to pass, since something may happen to be in front of a few.
+fn mostly(places: [Vec2], passes: fn(Vec2) -> Bool, sample: Size = 12) -> Bool {
+  places.size >= sample and places[..sample].count(passes) * 4 >= sample * 3
 }
 
 fn head_of(bird: Duck) -> Vec2 { bird.at + bird.heading * (bird.manner.size * 0.29) }
@@ -115,8 +115,8 @@ test "a crossing duck's wake is in the color of the feeder that it's bound for" 
   crossing = earlier.lake.ducks.filter(bird => bird.is_crossing and bird.velocity.length() > 8)
   to_erratic = crossing.filter(bird => bird.mind.bank == 0).map(bird => bird.at)
   to_generous = crossing.filter(bird => bird.mind.bank == 3).map(bird => bird.at)
-  expect mostly(to_erratic, at => looking.is_violet(color_of(tab, at)))
-  expect mostly(to_generous, at => looking.is_gold(color_of(tab, at)))
+  expect mostly(to_erratic, at => looking.is_violet(color_of(tab, at)), sample: 48)
+  expect mostly(to_generous, at => looking.is_gold(color_of(tab, at)), sample: 48)
 }
 
 // The color of a bank's ring, a share of the way round it.
@@ -205,7 +205,7 @@ test "the tags and the ledger give the pond's figures" {
   expect tab.texts(css(".ledger p")) == [
     "{thrown} peas = {eaten} eaten + {floating} floating + {lake.peas.sunk} sunk",
     "{lake.ducks.count(bird => bird.is_crossing)} of 2,400 ducks are on their way",
-    "Pushy white ducks: 13% of the flock, 24% of the meals",
+    "Pushy white ducks: 13% of the flock, 25% of the meals",
   ]
 }
 

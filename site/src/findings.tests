@@ -90,23 +90,23 @@ test "fed two to one, the flock divides about two to one" {
   expect entries.size == 36 and entries.all(entry => entry.banks.sum(at => at.ducks) == 2400)
   expect entries.sum(entry => entry.banks.sum(at => at.peas)) == run.report().thrown
 
-  expect table_of(entries) == ([0, 0, 0, 67, 0, 0, 33, 0], [0, 0, 0, 63, 1, 0, 36, 0])
+  expect table_of(entries) == ([0, 0, 0, 67, 0, 0, 33, 0], [0, 0, 0, 61, 2, 0, 37, 0])
   tags = run.report().banks
-  expect tags[old_ferry].ducks == 63 and tags[orchard].ducks == 36
+  expect tags[old_ferry].ducks == 63 and tags[orchard].ducks == 35
 
   lines = file_text(entries).lines()
   expect lines.size == 289
-  expect lines[284].starts_with("180,Old Ferry,Steady,400,1962,1502,")
+  expect lines[284].starts_with("180,Old Ferry,Steady,400,1934,1521,")
   expect lines[285].starts_with("180,Willows,Nobody,,0,")
-  expect lines[287].starts_with("180,Orchard,Steady,200,1045,875,")
+  expect lines[287].starts_with("180,Orchard,Steady,200,996,831,")
 }
 
-// The true shares are 62.59, 0.73, 36.66 and 0.01%, and the nearest figures would add up to 101.
+// The true shares are 62.54, 1.55, 35.88 and 0.03%, and the nearest figures would add up to 101.
 test "a share that's over a half stays down, if larger fractions take the points that are left" {
   set_time_limit(5m)
-  var run = started(Setup { scene: :two_to_one, pushy: :zero, flock: 999 })
+  var run = started(Setup { scene: :two_to_one, pushy: :zero, flock: 998 })
   run_to(edit run, 180)
-  expect table_of(run.entries()).1 == [0, 0, 0, 62, 1, 0, 37, 0]
+  expect table_of(run.entries()).1 == [0, 0, 0, 62, 2, 0, 36, 0]
 }
 
 test "the flock follows the swap, which is the chart's one mark" {
@@ -117,8 +117,8 @@ test "the flock follows the swap, which is the chart's one mark" {
   run_to(edit run, 300)
   expect table_of(run.entries()) == ([0, 0, 0, 25, 0, 0, 75, 0], [0, 0, 0, 29, 0, 0, 71, 0])
   last = run.entries()[59].banks
-  expect (last[old_ferry].peas, last.sum(at => at.peas), last[old_ferry].ducks) == (493, 2059, 667)
-  expect points(run.entries(), old_ferry)[59].split == Split { food: 24, ducks: 28 }
+  expect (last[old_ferry].peas, last.sum(at => at.peas), last[old_ferry].ducks) == (483, 1933, 683)
+  expect points(run.entries(), old_ferry)[59].split == Split { food: 25, ducks: 29 }
   marked = points(run.entries(), old_ferry).filter(point => point.is_marked)
   expect marked.map(point => point.seconds) == [125]
 }
@@ -138,9 +138,9 @@ test "when half the ducks are pushy, they have most of the meals" {
   run_to(edit run, 240)
   expect run.entries().map(entry => entry.banks.sum(at => at.pushy)) == List.filled(48, 1200)
 
-  // They've had 102,153 of the meals, which is 72.59%.
+  // They've had 102,309 of the meals, which is 72.499%.
   seen = run.report()
-  expect (seen.pushy_ducks, seen.pushy_peas, seen.eaten) == (50, 73, 140_724)
+  expect (seen.pushy_ducks, seen.pushy_peas, seen.eaten) == (50, 72, 141_118)
 }
 
 // Results are quoted by scene and flock number, so only new rules for the pond may alter these.
@@ -152,5 +152,5 @@ test "each scene saves the same file as it always has" {
     codec.hex(sha256.sha256(file_text(run.entries()))[..8])
   })
 
-  expect digests == ["3b5a3b0ceb1cd4f7", "587f03e7ec919108", "91872385f927b475"]
+  expect digests == ["e01cc8a6b99ab6b4", "576ac77e42d84af4", "6d86223dbcd61d43"]
 }

@@ -200,11 +200,11 @@ test "in any window, the record gives the ledger's figures for pushy ducks under
   tab = open_pond(has_touch: each(false, true))
 
   // The ledger has moved on since the record's only entry, at 0:05.
-  expect tab.is_visible("Pushy white ducks: 13% of the flock, 24% of the meals")
+  expect tab.is_visible("Pushy white ducks: 13% of the flock, 25% of the meals")
   tab.press("r")
   for (width, height) in windows() {
     resize(tab, width, height)
-    expect (width, height, tab.texts(css(".record p b"))) == (width, height, ["13%", "24%"])
+    expect (width, height, tab.texts(css(".record p b"))) == (width, height, ["13%", "25%"])
 
     // A short window's record scrolls.
     tab.scroll_by(css(".record"), 0.0, 1000.0)

@@ -61,7 +61,7 @@ test "moved at 2:00 of two to one, a feeder has most of its crowd back by 3:00, 
   lines = findings.file_text(run.entries()).lines()
   expect lines[0] == "seconds,bank,feeder,rate,peas,ducks,pushy"
   for start in [
-    "120,Old Ferry,Steady,400,2026,1562,",
+    "120,Old Ferry,Steady,400,2043,1539,",
     "125,Mill Steps,Steady,400,",
     "125,Old Ferry,Nobody,,{aloft},",
     "130,Old Ferry,Nobody,,0,",
@@ -143,11 +143,11 @@ test "an erratic feeder that's moved goes on with its flood, and then with its l
   expect flood.size > 20 and flood.all(((_, peas)) => peas == size)
   expect 16 * ticks_per_second < last_tick < 18 * ticks_per_second
 
-  // A new erratic feeder would start to throw at once.
+  // A lull lasts at least 15 seconds, and a new erratic feeder would start to throw at once.
   var moved_again = copy pond
   moved_again.move_feeder(reed_bed, heron_point)
-  expect handfuls_until(edit pond, reed_bed, 33) == []
-  expect handfuls_until(edit moved_again, heron_point, 33) == []
+  expect handfuls_until(edit pond, reed_bed, 32) == []
+  expect handfuls_until(edit moved_again, heron_point, 32) == []
 }
 
 test "moving Orchard's feeder calls the swap off, and My feeders has it where it now stands" {

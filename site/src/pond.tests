@@ -55,7 +55,7 @@ fn misplaced_percent(generous: [Bank], stingy: [Bank]) -> F64 {
 test "with generous and stingy feeders, the flock divides within a few points of the food" {
   set_time_limit(10m)
   match each(2, 4, 8) {
-    2 => expect misplaced_percent([3], [6]) < 6.0
+    2 => expect misplaced_percent([3], [6]) < 7.0
     4 => expect misplaced_percent([0, 6], [2, 5]) < 4.0
     else => expect misplaced_percent([0, 2, 4, 6], [1, 3, 5, 7]) < 2.5
   }

@@ -1,6 +1,6 @@
 // One duck's figures, for a viewer who is following it. Food is in peas, and not the mind's crumbs.
 import lake/lake { Lake }
-import lake/mind { Prospect, crumbs_per_pea, look_seconds, patience_looks }
+import lake/mind { Prospect, crumbs_per_pea, look_seconds }
 import lake/shore { Bank }
 
 // `too_soon` is for a move that's worth the swim, to a duck that's still trying out its bank. Once
@@ -24,8 +24,10 @@ pub data Portrait {
 }
 
 pub fn Portrait.of(lake: Lake, k: Size) -> Portrait {
-  // A duck has only just got here for its first seven looks, and no longer.
-  claim if result.thought?.verdict == :too_soon { lake.ducks[k].mind.looks_here < 7 }
+  // A duck has only just got here for its first seven looks, and no longer. A stray never has.
+  claim if result.thought?.verdict == :too_soon {
+    lake.ducks[k].mind.looks_here < 7 and not lake.ducks[k].mind.is_stray
+  }
 
   bird = lake.ducks[k]
   is_left_behind = lake.is_left_behind(bird)
@@ -40,7 +42,6 @@ pub fn Portrait.of(lake: Lake, k: Size) -> Portrait {
     bird.passed_up
   }
 
-  is_on_trial = bird.mind.looks_here < patience_looks
   Portrait {
     number: k + 1,
     is_pushy: bird.manner == :pushy,
@@ -49,7 +50,7 @@ pub fn Portrait.of(lake: Lake, k: Size) -> Portrait {
     is_left_behind,
     eaten: lake.peas.bellies[k],
     luck: per_minute(bird.mind.luck),
-    thought: weighed.map(move => Thought.of(move, bird.is_crossing, is_on_trial)),
+    thought: weighed.map(move => Thought.of(move, bird.is_crossing, bird.mind.is_on_trial())),
   }
 }
 

@@ -81,7 +81,9 @@ pub type Lake {
   claim @crowds.sum(crowd => crowd.splashes) == @peas.thrown
   // No duck is crossing without a reason, or starts its trial of a bank before it's there.
   claim every bird in @ducks {
-    if bird.is_crossing { bird.mind.reason is not none and bird.mind.looks_here == 0 }
+    if bird.is_crossing {
+      bird.mind.reason is not none and bird.mind.looks_here == 0 and not bird.mind.is_stray
+    }
   }
 
 // The strays are scattered all over the water, and `gathered` says how many more ducks begin at

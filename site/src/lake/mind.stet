@@ -37,11 +37,13 @@ pub data Prospect { bank: Bank, saw_peas: Bool, luck: Int, expected: Int, gain: 
 // `luck` is the crumbs that the duck has lately been catching in each look, `appetite` is the most
 // that it can swallow in that time, and `impressions` has the peas that it believes land at each
 // bank in it. `caught` and `counted` are the peas that it has eaten and watched in this look.
-// `reason` is why it made its latest swim, if it has made one.
+// `reason` is why it made its latest swim, if it has made one. A stray began the run away from any
+// crowd, and hasn't yet chosen a bank.
 pub type Mind {
   pub readonly clout: Clout,
   pub readonly appetite: Size,
   pub readonly bank: Bank,
+  pub readonly is_stray: Bool,
   pub readonly reason: Prospect? = none,
   pub readonly watching: Bank,
   pub readonly luck: Int = 0,
@@ -62,11 +64,12 @@ pub fn Mind.new(clout: Clout, appetite: Size, bank: Bank, is_stray: Bool = true)
   claim result.counted == 0 and every peas in result.impressions { peas == 0 }
   claim result.caught == 0 and result.luck == 0 and result.reason is none
   claim result.clout == clout and result.appetite == appetite and result.bank == bank
-  claim result.looks_here == if is_stray { patience_looks } else { 0 }
+  claim result.looks_here == 0 and result.is_stray == is_stray
 
-  looks_here = if is_stray { patience_looks } else { 0 }
-  Mind { clout, appetite, bank, watching: bank, looks_here }
+  Mind { clout, appetite, bank, is_stray, watching: bank }
 }
+
+pub fn Mind.is_on_trial(self) -> Bool { not @is_stray and @looks_here < patience_looks }
 
 pub spec fn Mind.differs_only_in_catches(self, other: Mind) -> Bool {
   identical(self, Mind { ..other, caught: @caught })
@@ -111,7 +114,7 @@ pub fn Mind.end_look(edit self, has_arrived: Bool, next: Bank) {
   spec crumbs = old @caught * crumbs_per_pea
 
   claim @bank == old @bank and @watching == next and @counted == 0
-  claim @caught == 0 and @reason == old @reason
+  claim @caught == 0 and @reason == old @reason and @is_stray == old @is_stray
   claim @clout == old @clout and @appetite == old @appetite
 
   // Its luck comes from its own catches, and stands still while it's on its way.
@@ -186,14 +189,14 @@ pub fn Mind.consider(
   is_left_behind: Bool = false,
 ) -> Bool {
   spec prospect = (old self).weigh(bank, rivals, swim_seconds)
-  spec is_free_to_go = (bank != old @bank or is_left_behind) and old @looks_here >= patience_looks
+  spec is_free_to_go = (bank != old @bank or is_left_behind) and not (old self).is_on_trial()
 
   claim result == (is_free_to_go and prospect.gain >= prospect.cost)
   claim if result { @bank == bank and @reason == prospect } else { identical(self, old self) }
   claim @impressions == old @impressions and @counted == old @counted and @clout == old @clout
   claim @luck == old @luck and @caught == old @caught and @watching == old @watching
   claim @appetite == old @appetite
-  claim if result { @looks_here == 0 }
+  claim if result { @looks_here == 0 and not @is_stray }
 
   // It never sets out for a bank where it has seen nothing thrown, or where it expects to do no
   // better, or that's too far to reach within its plan.
@@ -201,9 +204,9 @@ pub fn Mind.consider(
   claim if result { prospect.expected > old @luck }
   claim if result { swim_seconds < plan_seconds }
 
-  if (bank == @bank and not is_left_behind) or @looks_here < patience_looks { return false }
+  if (bank == @bank and not is_left_behind) or @is_on_trial() { return false }
   move = @weigh(bank, rivals, swim_seconds)
   if move.gain < move.cost { return false }
-  (@bank, @reason, @looks_here) = (bank, move, 0)
+  (@bank, @reason, @looks_here, @is_stray) = (bank, move, 0, false)
   true
 }

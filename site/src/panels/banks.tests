@@ -97,7 +97,7 @@ test "a feeder that's moved while paused is there at once, and the record marks 
   tab.click("Save")
   lines = tab.downloads()[0].text().lines()
   for start in [
-    "120,Old Ferry,Steady,400,2026,1562,",
+    "120,Old Ferry,Steady,400,2043,1539,",
     "125,Mill Steps,Steady,400,",
     "125,Old Ferry,Nobody,,",
     "130,Old Ferry,Nobody,,0,",
