@@ -1,6 +1,7 @@
 import test_tabs { BrowserTab, css, wait }
 import ./keys
-import ./looking { draw, open_pond }
+import ./layout { resize }
+import ./looking { clock_of, draw, open_pond, start_scene }
 
 with test_tabs
 
@@ -20,6 +21,38 @@ test "a pinch on the water zooms, and throws nothing" {
   tab.finger_up(finger: 2)
   expect tab.bounding_box("Who feeds at Orchard").width > 120.0
   expect not has_thrown(tab)
+}
+
+const orchard = "Who feeds at Orchard"
+
+// Puts a finger on something, at a pixel of the window.
+fn touch(tab: BrowserTab, target: Str, x: F64, y: F64, finger: Int) {
+  box = tab.bounding_box(target)
+  tab.finger_down(target, x - box.x, y - box.y, finger: finger)
+}
+
+fn open_phone() -> BrowserTab {
+  tab = open_pond(sharpness: 0.25, has_touch: true)
+  resize(tab, 390, 800)
+  start_scene(tab, "Two to one")
+  tab
+}
+
+test "on a phone, a pinch with one finger on a terrace zooms, and leaves the run alone" {
+  set_time_limit(10m)
+  tab = open_phone()
+  before = tab.bounding_box(orchard).width
+  is_terrace_first = each(true, false)
+  if is_terrace_first { touch(tab, orchard, 343.0, 503.0, 1) }
+  touch(tab, css("canvas"), 243.0, 503.0, 2)
+  if not is_terrace_first { touch(tab, orchard, 343.0, 503.0, 1) }
+  wait(400ms)
+  tab.finger_move(css("canvas"), 383.0, 503.0, finger: 1)
+  tab.finger_move(css("canvas"), 183.0, 503.0, finger: 2)
+  for finger in [1, 2] { tab.finger_up(finger: finger) }
+  expect not has_thrown(tab) and clock_of(tab) == "0:00" and tab.count(css("[role=menu]")) == 0
+  expect (tab.bounding_box(orchard).width - before * 2.0).abs() < 0.1
+  expect looking.file_at_one_minute(tab) == looking.file_left_alone(:two_to_one)
 }
 
 test "no touch with two fingers throws, wherever they land and however they end" {
