@@ -1,4 +1,5 @@
 import test_tabs { BrowserTab, css, wait }
+import lake/shore
 import ./keys
 import ./layout { resize }
 import ./looking { clock_of, draw, open_pond, start_scene }
@@ -53,6 +54,85 @@ test "on a phone, a pinch with one finger on a terrace zooms, and leaves the run
   expect not has_thrown(tab) and clock_of(tab) == "0:00" and tab.count(css("[role=menu]")) == 0
   expect (tab.bounding_box(orchard).width - before * 2.0).abs() < 0.1
   expect looking.file_at_one_minute(tab) == looking.file_left_alone(:two_to_one)
+}
+
+// Each has a place for a finger, in feet out from Orchard's waterline.
+table Ground | feet: F32 {
+  water      | 8
+  terrace    | -7.5
+  land       | -21
+}
+
+// Two fingers land side by side, so that they can share any ground.
+fn pixel_on(ground: Ground, finger: Int) -> (F64, F64) {
+  (x, y) = looking.pixel_of(shore.offshore(6, ground.feet))
+  (x + (if finger == 1 { -12.0 } else { 12.0 }), y)
+}
+
+// An open menu lays a clear sheet over the whole park.
+fn target_on(ground: Ground, is_menu_open: Bool) -> Text {
+  if is_menu_open { return css(".floating-backdrop") }
+  if ground == :terrace { orchard } else { css("canvas") }
+}
+
+test "a pinch works the same on water, land and terraces, even beside an open menu" {
+  set_time_limit(10m)
+  tab = open_pond(sharpness: 0.25)
+  is_menu_open = each(false, true)
+  for first in Ground.all {
+    for second in Ground.all {
+      if is_menu_open { tab.click("Who feeds at Old Ferry") }
+      (one, other) = (pixel_on(first, 1), pixel_on(second, 2))
+      touch(tab, target_on(first, is_menu_open), one.0, one.1, 1)
+      wait(100ms)
+      touch(tab, target_on(second, is_menu_open), other.0, other.1, 2)
+      wait(200ms)
+
+      // The upper finger stays, so that the other has room to go twice as far from it.
+      (finger, from, away) = if one.1 > other.1 { (1, one, other) } else { (2, other, one) }
+      tab.finger_move(css("canvas"), from.0 * 2.0 - away.0, from.1 * 2.0 - away.1, finger: finger)
+      for lifted in [finger, 3 - finger] { tab.finger_up(finger: lifted) }
+      expect (first, second, has_thrown(tab)) == (first, second, false)
+      expect (first, second, tab.bounding_box(orchard).width.round()) == (first, second, 144.0)
+      expect tab.attribute(orchard, "aria-expanded") == "false"
+      tab.press("escape")
+      tab.click("Show all")
+    }
+  }
+
+  tab.tap(orchard)
+  expect tab.attribute(orchard, "aria-expanded") == "true" and not has_thrown(tab)
+}
+
+test "a finger on the water throws nothing if another lands with it on any panel" {
+  set_time_limit(10m)
+  tab = open_pond(sharpness: 0.25)
+  for key in ["r", "d"] { tab.press(key) }
+  wait(300ms)
+  for panel in [".toolbar .clock", ".zoom button:first-of-type", ".record h2", ".duck-card h2"] {
+    for is_panel_first in [true, false] {
+      if is_panel_first { tab.finger_down(css(panel), 10.0, 10.0, finger: 1) }
+      tab.finger_down(css("canvas"), 450.0, 380.0, finger: 2)
+      if not is_panel_first { tab.finger_down(css(panel), 10.0, 10.0, finger: 1) }
+      wait(300ms)
+      for finger in [1, 2] { tab.finger_up(finger: finger) }
+      expect (panel, is_panel_first, has_thrown(tab)) == (panel, is_panel_first, false)
+    }
+  }
+}
+
+test "a throw that has begun goes on while another finger taps a panel" {
+  set_time_limit(5m)
+  tab = open_pond(sharpness: 0.25)
+  tab.finger_down(css("canvas"), 450.0, 380.0, finger: 1)
+  wait(300ms)
+  tab.finger_down(css(".toolbar .clock"), 10.0, 10.0, finger: 2)
+  tab.finger_up(finger: 2)
+
+  // The viewer would leave the bank after 25 seconds without a throw.
+  tab.press("f")
+  wait(15s)
+  expect tab.count(css(".tag strong", text: "You")) == 1
 }
 
 test "no touch with two fingers throws, wherever they land and however they end" {
