@@ -107,7 +107,8 @@ The page's tests look in the picture for the water, ducks, peas, splashes, wakes
 - You can lead a crowd slowly round the lake, but a far throw leaves it behind, whoever is throwing. Such a duck still counts for its bank, and loafs and snatches peas within about ten feet of where it was left, until the peas come back or it pays for a swim. Its bank's feeder doesn't aim at it.
 - A duck that's crossing to its own bank's peas has a wake and a new trial like any other, and the ledger counts it among those that are on their way.
 - A duck counts a bank's peas wherever they land. So in the look in which a thrower's aim jumps, it credits the new place with peas that fell at the old one.
-- A finger starts to throw after a fifth of a second, or as it lifts, so that a pinch throws nothing.
+- A finger starts to throw after a fifth of a second, or as it lifts, so that a pinch throws nothing. It doesn't start while another finger is down, even on a panel.
+- A pinch zooms the park from water, land and terraces alike, even while a menu is open. One finger that slides from a terrace moves the view, as it does from the land.
 - You leave your bank after 25 seconds without a throw. If all eight are taken, a feeder makes way until then.
 - Luck is noisy, so a poor bank keeps a few points more than its share of the ducks, as it does with real ones.
 - One duck in eight is pushy, unless an experiment says otherwise. It reaches farther, swallows faster, shoves harder and expects a double share.

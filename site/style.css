@@ -33,6 +33,7 @@ canvas { position: fixed; inset: 0; width: 100%; height: 100%; touch-action: non
 .terrace { display: grid; place-items: center; width: 100%; height: 100%; min-height: 0; padding: 0; border-radius: 50%; color: #fff; cursor: pointer; }
 .terrace svg { box-sizing: content-box; width: clamp(14px, 1.4vmax, 22px); height: auto; padding: 0.6vmax; border-radius: 50%; background: rgb(10 28 28 / 0.6); }
 .terrace:hover, .terrace[aria-expanded="true"] { background: none; box-shadow: 0 0 0 3px rgb(255 255 255 / 0.75); }
+.terrace, .floating-backdrop { touch-action: none; }
 .choices { display: contents; }
 
 /* Ten rows have to fit above or below their item, which may be halfway down a phone. */

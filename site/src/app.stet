@@ -19,6 +19,9 @@ view Page() {
   <main
     class="dark"
     on.keydown={keys.press(event)}
+    on.pointerdown={pointer.press_anywhere(event)}
+    on.pointerup={pointer.lift_anywhere(event)}
+    on.pointercancel={pointer.lift_anywhere(event)}
     on.wheel={if not session.is_help_open { pointer.wheel(event) }}
   >
     <Stage/>

@@ -1,5 +1,6 @@
 // What a mouse or fingers do on the picture. One press on the water throws peas. A drag that starts
 // on land moves the view, and a pinch or the wheel zooms it. A press with Shift follows a duck.
+import browser
 import shading { Vec2, vec2 }
 import extra/gestures { Motion }
 import lake/shore
@@ -50,6 +51,27 @@ pub fn cancel(event: PointerEvent) {
   let_go()
 }
 
+// The whole page calls this, since either of a pinch's fingers may land on something that lies over
+// the picture. On a terrace, or on the clear sheet round an open menu, it moves the view as it
+// would on land. On a panel it's the panel's, but the other finger still mustn't begin to throw.
+pub fn press_anywhere(event: PointerEvent) {
+  if not event.touch { return }
+  finger = browser.event_of(event.handle)?.as<browser.PointerEvent>() else return
+  if finger.target?.as<Element>()?.closest(".terrace, .floating-backdrop") is not none {
+    @pointers.press(in_window(event))
+    let_go()
+  } else if not finger.is_primary and not @is_throwing {
+    let_go()
+  }
+}
+
+pub fn move_over_terrace(event: PointerEvent) {
+  if @pointers.move(in_window(event)) is some(dragged) { move_view(dragged) }
+}
+
+// What a finger landed on may have gone by the time that it lifts.
+pub fn lift_anywhere(event: PointerEvent) { @pointers.cancel(event) }
+
 pub fn wheel(event: PointerEvent) {
   event.prevent_default()
   move_view(gestures.wheel(event, always_zooms: true))
@@ -77,6 +99,11 @@ pub fn let_go() {
 fn move_view(motion: Motion) {
   to = vec2(F32(motion.x), F32(motion.y))
   session.drag_view(to - vec2(F32(motion.dx), F32(motion.dy)), to, F32(motion.scale))
+}
+
+// The same event, measured from the window's corner as the canvas's are.
+fn in_window(event: PointerEvent) -> PointerEvent {
+  PointerEvent { ..event, x: event.client_x, y: event.client_y }
 }
 
 fn pixel_of(event: PointerEvent) -> Vec2 { vec2(F32(event.x), F32(event.y)) }

@@ -6,6 +6,7 @@ import lake/shore { Bank }
 import widgets/menus
 import ../layout
 import ../people/feeder { Temper }
+import ../pointer
 import ../report { BankReport }
 import ../session
 import ./occupants { Dot }
@@ -35,7 +36,13 @@ view BankButton(seen: BankReport, empty: [Bank], tag_offset: Vec2?) {
   ]
   name = shore.name(seen.bank)
 
-  <div class="bank" style.left="{@center.x}px" style.top="{@center.y}px" style.width="{@width}px">
+  <div
+    class="bank"
+    style.left="{@center.x}px"
+    style.top="{@center.y}px"
+    style.width="{@width}px"
+    on.pointermove={pointer.move_over_terrace(event)}
+  >
     <menus.Menu
       class="plain terrace"
       aria-label="Who feeds at {name}"
