@@ -184,3 +184,45 @@ test "whichever key is pressed during a hold, the peas go on landing under the p
   around = List.filled_by(25, k => (692.0 + F64(k % 5 * 4), 372.0 + F64(k / 5 * 4)))
   expect around.count(((x, y)) => looking.is_pea(tab.color_at(css("canvas"), x, y))) >= 5
 }
+
+fn middle_of(tab: BrowserTab, target: Str) -> (F64, F64) {
+  box = tab.bounding_box(target)
+  (box.x + box.width / 2.0, box.y + box.height / 2.0)
+}
+
+fn click_picture(tab: BrowserTab, x: F64, y: F64) {
+  tab.point_at(css("canvas"), x, y)
+  tab.pointer_down()
+  tab.pointer_up()
+}
+
+fn open_laptop() -> BrowserTab {
+  tab = open_pond(sharpness: 0.25)
+  resize(tab, 1280, 760)
+  tab
+}
+
+test "a double click on Start throws nothing, and a click there a second later throws" {
+  set_time_limit(5m)
+  tab = open_laptop()
+  tab.click("Experiment")
+  (x, y) = middle_of(tab, "Start")
+  tab.double_click("Start")
+  expect not has_thrown(tab) and clock_of(tab) == "0:00"
+  wait(500ms)
+  click_picture(tab, x, y)
+  expect has_thrown(tab)
+}
+
+test "a double click on Generous only brings that feeder, and a click 100 pixels off throws" {
+  set_time_limit(5m)
+  tab = open_laptop()
+  tab.click(orchard)
+  generous = css("[role=menuitemradio] span", text: "Generous")
+  (x, y) = middle_of(tab, generous)
+  tab.double_click(generous)
+  is_clicked_again = each(false, true)
+  if is_clicked_again { click_picture(tab, x, y + 100.0) }
+  expect has_thrown(tab) == is_clicked_again
+  expect tab.count(css(".tag strong", text: "Generous")) == 2
+}
