@@ -109,6 +109,7 @@ The page's tests look in the picture for the water, ducks, peas, splashes, wakes
 - A duck counts a bank's peas wherever they land. So in the look in which a thrower's aim jumps, it credits the new place with peas that fell at the old one.
 - A finger starts to throw after a fifth of a second, or as it lifts, so that a pinch throws nothing. It doesn't start while another finger is down, even on a panel.
 - A pinch zooms the park from water, land and terraces alike, even while a menu is open. One finger that slides from a terrace moves the view, as it does from the land.
+- When a click or tap on a button or item closes a dialog, menu or panel, a press within half a second and 20 pixels of it throws nothing, however long it's held. A click on the water that closes one doesn't count, and nor does a key.
 - You leave your bank after 25 seconds without a throw. If all eight are taken, a feeder makes way until then.
 - Luck is noisy, so a poor bank keeps a few points more than its share of the ducks, as it does with real ones.
 - One duck in eight is pushy, unless an experiment says otherwise. It reaches farther, swallows faster, shoves harder and expects a double share.
@@ -141,6 +142,6 @@ It's all in site/src.
 | wakes.stet, tally.stet, report.stet, portrait.stet | What's recorded and counted for the viewer |
 | world.stet | The page's way in to all of that, which runs as Wasm |
 | picture/ | The shaders. Start with scene.stet. There are no images, since each shape is cut out by its shader |
-| app.stet, stage.stet, session.stet, pointer.stet, keys.stet, layout.stet, panels/ | The page |
+| app.stet, stage.stet, session.stet, pointer.stet, double_clicks.stet, keys.stet, layout.stet, panels/ | The page |
 
 The page uses Stet's look, icons, menus, tooltips, dialog, shortcuts, gestures, zoom buttons and data table. It leaves out extra/zoomable's frame, which would stretch the canvas where this draws it again at each zoom, and would take the drag that throws peas. The record isn't a dialog or a sheet, since those are modal and would keep you from pausing or feeding. Its chart is drawn by hand, since Stet has no part for one. The tags don't use widgets/floating, which keeps a box in the window but not off the other boxes.

@@ -1,6 +1,7 @@
 // The page: the picture of the pond, and the panels that lie over it.
 import site
 import widgets/tooltips { Tooltips }
+import ./double_clicks
 import ./keys
 import ./panels/banks { Banks }
 import ./panels/duck_card { DuckCard }
@@ -18,9 +19,13 @@ const config = site.Config { wasm: ["site/src/world"] }
 view Page() {
   <main
     class="dark"
+    on.mount={double_clicks.listen()}
     on.keydown={keys.press(event)}
     on.pointerdown={pointer.press_anywhere(event)}
-    on.pointerup={pointer.lift_anywhere(event)}
+    on.pointerup={
+      pointer.lift_anywhere(event)
+      double_clicks.note_lift(event)
+    }
     on.pointercancel={pointer.lift_anywhere(event)}
     on.wheel={if not session.is_help_open { pointer.wheel(event) }}
   >

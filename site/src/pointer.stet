@@ -4,6 +4,7 @@ import browser
 import shading { Vec2, vec2 }
 import extra/gestures { Motion }
 import lake/shore
+import ./double_clicks
 import ./session
 
 // A pinch's fingers don't land together, so a finger only throws once it has been alone this long,
@@ -26,6 +27,7 @@ pub fn press(event: PointerEvent) {
   if event.shift {
     session.order(:follow_duck_near(place))
   } else if @pointers.count() == 1 and event.button == 0 and shore.inland(place) < 2 {
+    if double_clicks.is_second_press(event) { return }
     @held = pixel_of(event)
     if event.touch { throw_unless_pinched() } else { start_throwing() }
   }

@@ -22,7 +22,7 @@ pub view DuckCard(duck: Portrait) {
         "Duck {duck.number.with_commas()}" if duck.is_pushy { ", who is pushy" }
       </h2>
       <button
-        class="ghost icon small"
+        class="closer ghost icon small"
         aria-label="Stop following"
         on.click={session.order(:stop_following)}
       >

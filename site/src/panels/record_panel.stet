@@ -33,7 +33,7 @@ pub view RecordPanel(entries: [Entry]) {
       >
         <Icon name={icons.download}/>"Save"
       </button>
-      <button class="ghost icon small" aria-label="Close the record" on.click={close()}>
+      <button class="closer ghost icon small" aria-label="Close the record" on.click={close()}>
         <Icon name={icons.x}/>
       </button>
     </header>

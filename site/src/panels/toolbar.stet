@@ -21,6 +21,7 @@ pub view Toolbar() {
     <button
       id="record-button"
       class="ghost"
+      class.closer={session.is_record_open}
       data-tip="The run's record"
       aria-pressed={session.is_record_open}
       on.click={session.show_record(not session.is_record_open)}
