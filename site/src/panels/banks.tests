@@ -1,6 +1,9 @@
 import test_tabs { BrowserTab, becomes_true, css, wait }
+import ../findings
 import ../layout { open_full_pond, resize }
 import ../looking { clock_of, color_of, open_pond, play_for, start_scene }
+import ../record { run_to }
+import ../world
 
 with test_tabs
 
@@ -168,4 +171,34 @@ test "in a short window, the wheel scrolls to Move to and down each list, and do
   tab.click("Steady rate")
   expect scrolls_to(tab, "[aria-label='Peas a second']", "100")
   expect tab.bounding_box("Who feeds at Orchard") == before
+}
+
+fn pick(tab: BrowserTab, terrace: Str, choice: Str) {
+  tab.click("Who feeds at {terrace}")
+  tab.click(css("[role=menuitemradio] span", text: choice))
+}
+
+test "picking the checked tempers leaves the opening pond's file alone, and another is marked" {
+  set_time_limit(10m)
+  tab = open_pond(sharpness: 0.25)
+
+  // At 0:22, Boathouse's feeder is in its first lull.
+  play_for(tab, 15s)
+  for (terrace, temper) in [
+    ("Boathouse", "Erratic"),
+    ("Old Ferry", "Generous"),
+    ("Orchard", "Stingy"),
+  ] {
+    pick(tab, terrace, temper)
+    expect tab.count(css("[role=menu]")) == 0
+  }
+
+  var left_alone = world.open()
+  run_to(edit left_alone, 60)
+  expect looking.file_at_one_minute(tab) == findings.file_text(left_alone.entries())
+  expect tab.count(css(".chart .mark")) == 0
+
+  pick(tab, "Old Ferry", "Stingy")
+  play_for(tab, 5500ms)
+  expect tag_of(tab, "Old Ferry") == "Stingy" and tab.count(css(".chart .mark")) == 1
 }
