@@ -94,6 +94,11 @@ pub fn Pond.tempers(self) -> List<Temper?> { @feeders.map(person => person?.temp
 // Puts a new feeder on a bank, or with none, sends its feeder home. A change to either feeder of a
 // swap calls that off.
 pub fn Pond.set_feeder(edit self, bank: Bank, temper: Temper?) {
+  claim @occupant(bank) == if temper is some(wanted) { :feeder(wanted) } else { :nobody }
+
+  // Unless someone else is then seen on the bank, nothing at all has changed, not even chance.
+  claim if @occupant(bank) == (old self).occupant(bank) { identical(self, old self) }
+
   if @hand?.bank == bank { @hand = none }
   if @is_in_swap(bank) and temper != @feeders[bank]?.temper { @swap = none }
   before = @feeders[bank].take()

@@ -134,6 +134,14 @@ test "with every bank taken, a feeder makes way for the viewer and then comes ba
   expect pond.occupant(4) == :feeder(:stingy)
 }
 
+test "a choice at the viewer's bank replaces the feeder that made way, even with its like" {
+  var pond = Pond.new(1, 0)
+  for bank in shore.banks() { pond.set_feeder(bank, :stingy) }
+  pond.start_throwing(shore.offshore(4, 5))
+  pond.set_feeder(4, :stingy)
+  expect pond.occupant(4) == :feeder(:stingy)
+}
+
 type Deed = set_feeder(Bank, Temper?) | move(Bank, Bank) | press(i16, i16) | drag(i8, i8) | lift
 
 test "whatever the viewer does, every duck and pea is on the water" (deeds: [Deed; 10]) {

@@ -202,3 +202,28 @@ test "picking the checked tempers leaves the opening pond's file alone, and anot
   play_for(tab, 5500ms)
   expect tag_of(tab, "Old Ferry") == "Stingy" and tab.count(css(".chart .mark")) == 1
 }
+
+test "picking what's checked does nothing, even if the menu is a moment behind the pond" {
+  set_time_limit(5m)
+  tab = open_two_to_one()
+  (x, y) = looking.pixel_of(shore.offshore(0, 10))
+  tab.point_at(css("canvas"), x, y)
+  tab.pointer_down()
+  tab.pointer_up()
+  tab.click("Who feeds at Boathouse")
+  tab.click(css("[aria-checked=true] span", text: "Nobody"))
+  wait(500ms)
+  expect tag_of(tab, "Boathouse") == "You"
+}
+
+test "a choice that has just been made is checked at once, so that it can be taken back" {
+  set_time_limit(5m)
+  tab = open_two_to_one()
+  for temper in ["Generous", "Stingy", "Generous", "Nobody"] {
+    pick(tab, "Willows", temper)
+    wait(100ms)
+    tab.click("Who feeds at Willows")
+    expect tab.count(css("[aria-checked=true] span", text: temper)) == 1
+    tab.press("escape")
+  }
+}
