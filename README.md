@@ -6,7 +6,7 @@
     stet test     # runs the tests, which take a few minutes and need Chromium
     stet prove    # proves the claims
 
-- **Click a terrace** to put a generous, stingy, erratic or steady feeder on it, or to send one home. A steady one throws 10 to 400 peas a second, in tens.
+- **Click a terrace** to put a generous, stingy, erratic or steady feeder on it, or to send one home. A steady one throws 10 to 400 peas a second, in tens. Picking what's already checked only closes the menu.
 - **Move a feeder** by "Move to" in its terrace's menu, which lists the terraces that have neither a feeder nor you. It's there at once, and its ducks follow as they see where the peas now land.
 - **Hold the water** to throw peas yourself, from the nearest free bank.
 - **Read the rings.** Green is a bank's share of the last 15 seconds' peas. White is its share of the ducks, with gray for those still on their way. A wake has the color of the person that its duck is bound for.
@@ -82,6 +82,10 @@ These words are used below:
 - Proved: a steady feeder's handful is the same from any bank.
 - Only tested: that the pond throws each of those handfuls once, from where the feeder then stands, that the ducks follow, and what the menu lists. That the file is the same is tested on the first 30 seconds of three scenes.
 
+**Picking what's already checked changes nothing.**
+- Proved: a bank gets the kind of feeder that's asked for, or none. If that's who was already seen there, nothing in the pond changes, not even its chance.
+- Only tested: which item the menu checks, and that picking it does nothing even while the menu is a moment behind the pond.
+
 **The record is true.** It gains an entry every five seconds, and keeps the latest 720. Each pea that lands is counted in exactly one entry, and each entry's ducks add up to the flock.
 - Proved: there's one entry for each five seconds of the latest hour, and none changes once it's made. Each has just the peas that landed from each bank in its five seconds, so none of the ledger's is missed or counted twice.
 - Proved: an entry has each bank's ducks and pushy ducks as they then are, and its ducks add up to the flock.
@@ -121,7 +125,7 @@ The page's tests look in the picture for the water, ducks, peas, splashes, wakes
 - A steady feeder throws five equal handfuls a second. Picking a rate from a terrace's menu brings one, if none is there.
 - A rate that's set just on a whole second, as at 0:00, begins at once. Otherwise the tag and the record give it up to a second before it's thrown.
 - An entry has whoever is on each bank as its five seconds end. So the swap's entry at 2:00 has the old rates, and its mark is at 2:05.
-- Any change to either of the swap's feeders calls it off, even if you change it back. Choosing the rate that one already has doesn't.
+- Any change to either of the swap's feeders calls it off, even if you change it back. Picking what's already checked doesn't.
 - A move shows in the record as any change of feeder does, by who is on each bank as an entry ends. So moving a feeder and putting it back between two entries leaves no mark.
 - All throws draw on one stream of chance. So after a move, as after any change of feeder, the others' aim and timing, and the lengths of later floods and lulls, aren't what they would have been.
 - A feeder that has made way for you can't be moved until you leave. If a terrace is taken just before you pick it, nobody moves, and the swap stays on.

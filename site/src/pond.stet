@@ -12,6 +12,10 @@ import ./people/throws { Flight, Throw }
 // Who can be seen standing on a bank.
 pub type Occupant = nobody | feeder(Temper) | viewer
 
+pub fn Occupant.of(temper: Temper?) -> Occupant {
+  if temper is some(feeding) { :feeder(feeding) } else { :nobody }
+}
+
 pub fn Occupant.rate(self) -> Rate? {
   if self is :feeder(temper) { temper.rate() } else { none }
 }
@@ -91,14 +95,15 @@ pub fn Pond.occupant(self, bank: Bank) -> Occupant {
 // Each bank's feeder, even one that has made way for the viewer.
 pub fn Pond.tempers(self) -> List<Temper?> { @feeders.map(person => person?.temper) }
 
-// Puts a new feeder on a bank, or with none, sends its feeder home. A change to either feeder of a
-// swap calls that off.
+// Puts a new feeder on a bank, or with none, sends its feeder home. Asking for whoever is already
+// seen there does nothing. A change to either feeder of a swap calls that off.
 pub fn Pond.set_feeder(edit self, bank: Bank, temper: Temper?) {
   claim @occupant(bank) == if temper is some(wanted) { :feeder(wanted) } else { :nobody }
 
   // Unless someone else is then seen on the bank, nothing at all has changed, not even chance.
   claim if @occupant(bank) == (old self).occupant(bank) { identical(self, old self) }
 
+  if @occupant(bank) == Occupant.of(temper) { return }
   if @hand?.bank == bank { @hand = none }
   if @is_in_swap(bank) and temper != @feeders[bank]?.temper { @swap = none }
   before = @feeders[bank].take()

@@ -53,8 +53,8 @@ task play {
     for order in session.take_orders() {
       pond.obey(order)
 
-      // The figures change as the picture does, for a new run or for a feeder's new bank.
-      if order is :start(_) | :move_feeder(_, _) { next_report = now }
+      // The figures change as the picture does, for a new run or for any change of feeder.
+      if order is :start(_) | :set_feeder(_, _) | :move_feeder(_, _) { next_report = now }
     }
 
     if pointer.aim is some(aim) { pond.obey(:aim_at(aim)) }

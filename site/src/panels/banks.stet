@@ -7,6 +7,7 @@ import widgets/menus
 import ../layout
 import ../people/feeder { Temper }
 import ../pointer
+import ../pond { Occupant }
 import ../report { BankReport }
 import ../session
 import ./occupants { Dot }
@@ -24,6 +25,11 @@ pub view Banks(banks: [BankReport]) {
 }
 
 fn has_tag(seen: BankReport) -> Bool { seen.occupant != :nobody or seen.ducks > 1 or seen.food > 1 }
+
+// The menu can be a moment behind the pond, so only the menu knows what was checked.
+fn choose(seen: BankReport, temper: Temper?) {
+  if seen.occupant != Occupant.of(temper) { session.order(:set_feeder(seen.bank, temper)) }
+}
 
 view BankButton(seen: BankReport, empty: [Bank], tag_offset: Vec2?) {
   live center = session.framing.to_window(shore.terrace(seen.bank))
@@ -57,7 +63,7 @@ view BankButton(seen: BankReport, empty: [Bank], tag_offset: Vec2?) {
         for k, temper in @tempers key k {
           <menus.RadioItem
             checked={seen.occupant == :feeder(temper)}
-            on.click={session.order(:set_feeder(seen.bank, temper))}
+            on.click={choose(seen, temper)}
           >
             <Dot occupant={:feeder(temper)}/>
             <span>{occupants.title(:feeder(temper))}</span>
@@ -65,10 +71,7 @@ view BankButton(seen: BankReport, empty: [Bank], tag_offset: Vec2?) {
           </menus.RadioItem>
         }
         <RateMenu seen={seen}/>
-        <menus.RadioItem
-          checked={seen.occupant == :nobody}
-          on.click={session.order(:set_feeder(seen.bank, none))}
-        >
+        <menus.RadioItem checked={seen.occupant == :nobody} on.click={choose(seen, none)}>
           <Dot occupant={:nobody}/>
           <span>"Nobody"</span>
         </menus.RadioItem>
@@ -87,7 +90,7 @@ view RateMenu(seen: BankReport) {
       for rate in feeder.rates {
         <menus.RadioItem
           checked={seen.occupant.rate() == rate}
-          on.click={session.order(:set_feeder(seen.bank, :steady(rate)))}
+          on.click={choose(seen, :steady(rate))}
         >
           "{rate}"
         </menus.RadioItem>
