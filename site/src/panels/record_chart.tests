@@ -1,6 +1,6 @@
-import test_tabs { BrowserTab, css, wait }
+import test_tabs { BrowserTab, becomes_true, css, wait }
 import ../findings { Point, Split }
-import ../looking { open_pond, play_for, start_scene }
+import ../looking { clock_of, open_pond, play_for, start_scene }
 
 expect Span { from: 0, to: 5 }.round_times() == [0, 5]
 expect Span { from: 0, to: 185 }.round_times() == [0, 60, 120, 180]
@@ -84,4 +84,44 @@ test "the arrows pick a bank and leave the view alone, and Escape still closes" 
   expect tab.value("Bank to chart") == "1" and tab.bounding_box("Who feeds at Orchard") == before
   tab.press("escape")
   expect tab.count(css(".record")) == 0 and tab.is_focused("Record")
+}
+
+fn hurry_to(tab: BrowserTab, time: Str) {
+  tab.click("Fast forward")
+  expect becomes_true(10m, () => clock_of(tab) == time)
+  tab.click("Pause")
+  wait(300ms)
+}
+
+// The points of the food's line and of the ducks', each as "x,y".
+fn drawn_lines(tab: BrowserTab) -> List<List<Text>> {
+  ["food", "ducks"].map(line => {
+    points = tab.attribute(css(".chart .{line} polyline"), "points") else panic("it has no points")
+    points.split(' ').list().map(point => "{point}")
+  })
+}
+
+test "after 15 minutes the chart is by the minute, and says so" with test_tabs {
+  set_time_limit(30m)
+  tab = open_pond(sharpness: 0.25)
+  start_scene(tab, "A day in the park")
+  hurry_to(tab, "15:00")
+  tab.click("Record")
+  expect drawn_lines(tab).map(line => line.size) == [180, 180]
+  expect not tab.is_visible("Shares by the minute")
+  hurry_to(tab, "15:05")
+  expect drawn_lines(tab).map(line => line.size) == [16, 16]
+  expect tab.is_visible("Shares by the minute")
+
+  hurry_to(tab, "16:32")
+  tab.click("Who feeds at Old Ferry")
+  tab.click(css("[role=menuitemradio] span", text: "Stingy"))
+  hurry_to(tab, "20:00")
+  tab.type("Bank to chart", "0")
+  shares = tab.texts(css(".record tbody tr:first-child > *"))
+    .filter_map(cell => cell.replace("%", "").to_int())
+  expect drawn_lines(tab).map(line => line.size) == [20, 20]
+  expect drawn_lines(tab).map(line => line[19]) == shares.map(share => "{right},{y_of(share)}")
+  expect tab.attribute(css(".chart .mark"), "x1")
+    == "{Span { from: 0, to: 1200 }.x_of(16 * 60 + 35)}"
 }
