@@ -1,6 +1,8 @@
 import codec
+import random
 import sha256
 import ./experiment { Scene, Setup }
+import ./people/feeder
 import ./pond { Occupant }
 import ./record { BankEntry, run_to, started }
 
@@ -47,6 +49,50 @@ test "a point has no food only if no bank had any, and is marked by a change at 
     Point { seconds: 15, split: Split { food: none, ducks: 40 }, is_marked: true },
     Point { seconds: 20, split: Split { food: 100, ducks: 50 }, is_marked: true },
   ]
+}
+
+// The latest hour of a run of so many entries, whose peas, ducks and feeders come by chance. Now
+// and then no peas land for minutes on end.
+fn record_of(made: Size, seed: Int = 1) -> List<Entry> {
+  var rng = random.new(seed), host = Occupant.nobody, is_dry = false
+  entries = List.filled_by(made, k => {
+    if rng.below(10) == 0 { host = :feeder(:steady(feeder.rates[rng.below(40)])) }
+    if rng.below(30) == 0 { is_dry = not is_dry }
+    peas: (Size, Size) = if is_dry { (0, 0) } else { (rng.below(2000), rng.below(500)) }
+    entry_of(5 * (k + 1), peas, rng.below(11), host: host)
+  })
+
+  entries[max(made - 720, 0)..]
+}
+
+fn point_times(made: Size) -> List<Int> {
+  points(record_of(made), old_ferry).map(point => point.seconds)
+}
+
+test "a line has 180 points at 15:00, 16 at 15:05, 20 at 20:00 and 61 at 62:30" {
+  expect point_times(180) == List.filled_by(180, k => 5 * (k + 1))
+  expect point_times(181) == List.filled_by(15, k => 60 * (k + 1)) + [905]
+  expect point_times(240) == List.filled_by(20, k => 60 * (k + 1))
+  expect point_times(750) == List.filled_by(60, k => 60 * (k + 3)) + [3750]
+}
+
+type TwoHours = Int where 0 <= it <= 1440
+
+test "in a run of any length, each point has the table's shares for its own part of the record" (
+  made: TwoHours,
+  seed: u8,
+) {
+  entries = record_of(made, seed: seed)
+  period = if made * 5 > 15 * 60 { 60 } else { 5 }
+  var expected = List<(Int, Split)>()
+  for start in 0..made * 5 by period {
+    part = entries.filter(entry => start < entry.seconds <= start + period)
+    if part.last() is some(last) { expected.push((last.seconds, splits(part)[old_ferry])) }
+  }
+
+  drawn = points(entries, old_ferry)
+  expect drawn.size <= 180
+  expect drawn.map(point => (point.seconds, point.split)) == expected
 }
 
 test "the file has a line for each bank in each entry, with a rate only for a steady feeder" {
