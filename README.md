@@ -12,7 +12,7 @@
 - **Read the rings.** Green is a bank's share of the last 15 seconds' peas. White is its share of the ducks, with gray for those still on their way. A wake has the color of the person that its duck is bound for.
 - **Follow a duck,** by the button or a Shift-click, to see it weigh each move against the swim. Its card says if it's been left behind, or saw no peas land at the bank that it weighed.
 - **Run an experiment** (E) to start over at 0:00, with a scene, a share of pushy ducks, and a flock number that settles all chance.
-- **Open the record** (R) for a chart and a table of the run's latest hour, and to save it as a CSV file. Under the table are the ledger's two figures for pushy ducks, whose meals are the whole run's. In a window of at least 1,200 by 700, the park makes room for the record.
+- **Open the record** (R) for a chart and a table of the run's latest hour, and to save it as a CSV file. Once the record has more than 15 minutes, the chart is by the minute, and says so. Under the table are the ledger's two figures for pushy ducks, whose meals are the whole run's. In a window of at least 1,200 by 700, the park makes room for the record.
 - Scroll or pinch to zoom, and drag the land or use the arrow keys to look around. You can pause and fast forward, and `?` lists the keys. A day lasts four minutes.
 
 ## An open question
@@ -131,6 +131,7 @@ The page's tests look in the picture for the water, ducks, peas, splashes, wakes
 - A feeder that has made way for you can't be moved until you leave. If a terrace is taken just before you pick it, nobody moves, and the swap stays on.
 - "My feeders" takes each feeder where it now stands, and includes one that has made way for you. It leaves out a swap that's still to come, and the flock number draws each feeder's quirks afresh.
 - "Experiment" keeps your choices even if you close it without starting, apart from a flock number that isn't allowed.
+- A chart that's by the minute has a point for each minute of the run, at its last entry, with shares worked out as the table's are. A part of a minute at either end has its own point. Marks keep their own times.
 - The best fed bank is the one with the most peas in the table when the record opens. The chart then stays on it until you pick another.
 
 ## The code

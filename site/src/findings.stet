@@ -2,7 +2,7 @@
 import csv
 import lake/shore { Bank, bank_count }
 import ./panels/occupants
-import ./record { Entry }
+import ./record { Entry, entry_seconds }
 import ./tally { percentages }
 
 const table_entries = 12
@@ -10,8 +10,7 @@ const table_entries = 12
 // A bank's percentages of the food and of the ducks. `food` is none if no peas landed at all.
 pub data Split { food: Int?, ducks: Int }
 
-// `is_marked` says that some bank's occupant or rate differs from the entry before.
-pub data Point { seconds: Int, split: Split, is_marked: Bool }
+pub data Point { seconds: Int, split: Split }
 
 // The entries that the table covers.
 pub fn latest(entries: [Entry]) -> [Entry] { entries[max(entries.size - table_entries, 0)..] }
@@ -35,14 +34,33 @@ pub fn best_fed(entries: [Entry]) -> Bank {
     else panic("there are no banks")
 }
 
+// A line with a point for every entry of a long record would be too dense to read.
+pub fn is_by_the_minute(entries: [Entry]) -> Bool { entries.size * entry_seconds > 15 * 60 }
+
+// A point pools the entries since the one before. The record's last entry always ends one.
 pub fn points(entries: [Entry], bank: Bank) -> List<Point> {
-  List.filled_by(entries.size, k => Point {
-    seconds: entries[k].seconds,
-    split: splits(entries[k..k + 1])[bank],
-    is_marked: k > 0 and shore.banks().any(other => {
-      entries[k].banks[other].occupant != entries[k - 1].banks[other].occupant
-    }),
-  })
+  period = if is_by_the_minute(entries) { 60 } else { entry_seconds }
+  var line = List<Point>(), first = 0
+  for k, entry in entries {
+    if entry.seconds % period != 0 and k < entries.size - 1 { continue }
+    line.push(Point { seconds: entry.seconds, split: splits(entries[first..k + 1])[bank] })
+    first = k + 1
+  }
+
+  line
+}
+
+// The times of the entries in which some bank's occupant or rate differs from the entry before.
+pub fn marks(entries: [Entry]) -> List<Int> {
+  var times = List<Int>()
+  for k in 1..entries.size {
+    (before, entry) = (entries[k - 1], entries[k])
+    if shore.banks().any(bank => entry.banks[bank].occupant != before.banks[bank].occupant) {
+      times.push(entry.seconds)
+    }
+  }
+
+  times
 }
 
 pub fn file_text(entries: [Entry]) -> Text {

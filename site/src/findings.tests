@@ -35,7 +35,7 @@ test "if nothing has landed lately, the best fed bank is the whole record's" {
   expect best_fed([entry_of(5, (1, 2), 5)] + List.filled(12, entry_of(10, (0, 0), 5))) == orchard
 }
 
-test "a point has no food only if no bank had any, and is marked by a change at any bank" {
+test "a point has no food only if no bank had any, and a change at any bank has a mark" {
   entries = [
     entry_of(5, (30, 10), 2, host: :feeder(:steady(10))),
     entry_of(10, (0, 10), 3, host: :feeder(:steady(10))),
@@ -44,11 +44,13 @@ test "a point has no food only if no bank had any, and is marked by a change at 
   ]
 
   expect points(entries, old_ferry) == [
-    Point { seconds: 5, split: Split { food: 75, ducks: 20 }, is_marked: false },
-    Point { seconds: 10, split: Split { food: 0, ducks: 30 }, is_marked: false },
-    Point { seconds: 15, split: Split { food: none, ducks: 40 }, is_marked: true },
-    Point { seconds: 20, split: Split { food: 100, ducks: 50 }, is_marked: true },
+    Point { seconds: 5, split: Split { food: 75, ducks: 20 } },
+    Point { seconds: 10, split: Split { food: 0, ducks: 30 } },
+    Point { seconds: 15, split: Split { food: none, ducks: 40 } },
+    Point { seconds: 20, split: Split { food: 100, ducks: 50 } },
   ]
+
+  expect marks(entries) == [15, 20] and marks([]) == []
 }
 
 // The latest hour of a run of so many entries, whose peas, ducks and feeders come by chance. Now
@@ -74,6 +76,15 @@ test "a line has 180 points at 15:00, 16 at 15:05, 20 at 20:00 and 61 at 62:30" 
   expect point_times(181) == List.filled_by(15, k => 60 * (k + 1)) + [905]
   expect point_times(240) == List.filled_by(20, k => 60 * (k + 1))
   expect point_times(750) == List.filled_by(60, k => 60 * (k + 3)) + [3750]
+}
+
+test "marks keep their own times in a long record, even two in one minute" {
+  entries = List.filled_by(240, k => {
+    seconds = 5 * (k + 1)
+    entry_of(seconds, (1, 1), 5, host: if 992 < seconds < 1012 { :viewer } else { :nobody })
+  })
+
+  expect marks(entries) == [16 * 60 + 35, 16 * 60 + 55]
 }
 
 type TwoHours = Int where 0 <= it <= 1440
@@ -165,8 +176,7 @@ test "the flock follows the swap, which is the chart's one mark" {
   last = run.entries()[59].banks
   expect (last[old_ferry].peas, last.sum(at => at.peas), last[old_ferry].ducks) == (483, 1933, 683)
   expect points(run.entries(), old_ferry)[59].split == Split { food: 25, ducks: 29 }
-  marked = points(run.entries(), old_ferry).filter(point => point.is_marked)
-  expect marked.map(point => point.seconds) == [125]
+  expect marks(run.entries()) == [125]
 }
 
 test "with no pushy ducks, the ledger and the file have none" {

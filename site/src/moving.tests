@@ -69,8 +69,7 @@ test "moved at 2:00 of two to one, a feeder has most of its crowd back by 3:00, 
     expect lines.count(line => line.starts_with(start)) == 1
   }
 
-  points = findings.points(run.entries(), mill_steps)
-  expect points.filter(point => point.is_marked).map(point => point.seconds) == [125]
+  expect findings.marks(run.entries()) == [125]
 }
 
 test "a steady feeder that's moved after two handfuls throws the other three from its new bank" {

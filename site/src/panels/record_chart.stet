@@ -19,6 +19,7 @@ data Reading { seconds: Int, share: Int }
 pub view RecordChart(entries: [Entry]) {
   var bank: Bank = findings.best_fed(entries)
   live points = findings.points(entries, @bank)
+  live marks = findings.marks(entries)
   live span = Span {
     from: (entries.first()?.seconds else entry_seconds) - entry_seconds,
     to: entries.last()?.seconds else entry_seconds,
@@ -34,6 +35,7 @@ pub view RecordChart(entries: [Entry]) {
     <span class="ducks">"Ducks"</span>
     <span class="mark">"Feeder change"</span>
   </div>
+  if findings.is_by_the_minute(entries) { <h3>"Shares by the minute"</h3> }
   <svg
     class="chart"
     viewBox="0 0 360 170"
@@ -56,8 +58,8 @@ pub view RecordChart(entries: [Entry]) {
         {run_clock.reading(seconds)}
       </text>
     }
-    for point in @points.filter(point => point.is_marked) key point.seconds {
-      x = @span.x_of(point.seconds)
+    for seconds in @marks {
+      x = @span.x_of(seconds)
       <line class="mark" x1={x} x2={x} y1={top} y2={bottom}/>
     }
     <g class="ducks">

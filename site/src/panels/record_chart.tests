@@ -9,7 +9,7 @@ expect Span { from: 60, to: 3660 }.round_times() == [600, 1200, 1800, 2400, 3000
 test "the food line has a gap wherever no peas landed" {
   foods: List<Int?> = [none, 40, 0, none, none, 7, none]
   points = List.filled_by(7, k => {
-    Point { seconds: 5 * (k + 1), split: Split { food: foods[k], ducks: 1 }, is_marked: false }
+    Point { seconds: 5 * (k + 1), split: Split { food: foods[k], ducks: 1 } }
   })
 
   expect unbroken(points, split => split.food) == [
