@@ -1,13 +1,13 @@
 # Fair Shares at the Pond
 
-2,400 ducks divide themselves among the people who throw peas from the banks of a lake. Each duck knows only what it has lately caught and what it has seen thrown. Even so, each bank ends up with about the same share of the ducks as of the food. It's written in Stet, and needs a browser that has WebGPU.
+2,400 ducks divide themselves among the people who throw peas from the banks of a lake. Each duck knows only what it has lately caught and what it has seen thrown. Even so, each bank's share of the ducks comes near its share of the food, within the limits that are given below. It's written in Stet, and needs a browser that has WebGPU.
 
     stet run      # serves it at http://127.0.0.1:8080
-    stet test     # runs the tests, which take a few minutes and need Chromium
+    stet test     # runs the tests, which take ten minutes or more and need Chromium
     stet prove    # proves the claims
 
 - **Click a terrace** to put a generous, stingy, erratic or steady feeder on it, or to send one home. A steady one throws 10 to 400 peas a second, in tens. Picking what's already checked only closes the menu.
-- **Move a feeder** by "Move to" in its terrace's menu, which lists the terraces that have neither a feeder nor you. It's there at once, and its ducks follow as they see where the peas now land.
+- **Move a feeder** by "Move to" in its terrace's menu, which lists the terraces that have neither a feeder nor you. It's there at once, but its crowd isn't sent along. Each duck chooses for itself, as it sees where the peas now land.
 - **Hold the water** to throw peas yourself, from the nearest free bank.
 - **Read the rings.** Green is a bank's share of the last 15 seconds' peas. White is its share of the ducks, with gray for those still on their way. A wake has the color of the person that its duck is bound for.
 - **Follow a duck,** by the button or a Shift-click, to see it weigh each move against the swim. Its card says if it's been left behind, or saw no peas land at the bank that it weighed.
@@ -15,24 +15,22 @@
 - **Open the record** (R) for a chart and a table of the run's latest hour, and to save it as a CSV file. Once the record has more than 15 minutes, the chart is by the minute, and says so. Under the table are the ledger's two figures for pushy ducks, whose meals are the whole run's. In a window of at least 1,200 by 700, the park makes room for the record.
 - Scroll or pinch to zoom, and drag the land or use the arrow keys to look around. You can pause and fast forward, and `?` lists the keys. A day lasts four minutes.
 
-## An open question
-
-**Should a moved feeder's whole crowd be made to go with it?** The ticket says that its crowd goes along. But a duck only changes banks when its own gain covers the swim, it only goes by throws that it has seen, and no order of yours touches it. Sending the crowd over would break all three, so those rules stand, and each duck has to find the feeder again and choose to go.
-
-In the runs that were tried, the old bank is nearly empty within a minute, and the new one gets its usual share, but not all of the same ducks. These are from moves at 2:00, with flock number 1 and one duck in eight pushy:
-
-| Scene | Move | Its ducks at 2:00 | Those with it at 3:00 | Its whole crowd at 3:00 | Still at the old bank |
-|-|-|-:|-:|-:|-:|
-| Two to one | Old Ferry to Mill Steps | 1,562 | 1,070 | 1,432 | 40 |
-| Two to one | Old Ferry to Heron Point | 1,562 | 998 | 1,472 | 1 |
-| A day in the park | Orchard to Mill Steps | 429 | 146 | 557 | 2 |
-
 ## Limits
 
-The figures are from runs of 200 seconds.
+The figures are for flock number 1, with one duck in eight pushy.
 
-- **A duck prices a straight swim on open water,** and most arrive a little early. But crowds get in the way: one swim in ten runs about 3 seconds over or more, or 6 if you feed mid-lake, and the worst ran 21 over.
-- **Peas that it snatches at the end of a swim count as luck at the new bank,** in the look in which it arrives, which is one of the seven that it has before it may leave. That's 8% of arrivals in the opening pond, and 45% with eight generous feeders.
+- **A poor bank keeps more than its share of the ducks.** That can be about 11 points more at low steady rates, and 8 for a stingy feeder against a generous one. These are from the record's table at 10:00 of "My feeders":
+
+  | Old Ferry | The poor bank | Its food | Its ducks |
+  |-|-|-:|-:|
+  | Steady 100 | Steady 10 at Orchard | 9% | 20% |
+  | Steady 20 | Steady 10 at Orchard | 33% | 42% |
+  | Generous | Stingy at Mill Steps | 25% | 33% |
+
+- **A very poor feeder that's moved far leaves many ducks behind for good.** Move a lone Steady 10 from Old Ferry to Heron Point at 2:00. Of Old Ferry's 1,852 ducks, 1,042 are still there at 3:00, 879 at 10:00 and 875 at 30:00, with no food. The same move of the Steady 400 in "Two to one" leaves 5 of 1,539 at 3:00.
+- **A feeder that has made way for you isn't shown in its terrace's menu,** and a choice there replaces it.
+- **A duck prices a straight swim on open water,** and most arrive a little early. But crowds get in the way. In runs of 200 seconds, one swim in ten ran about 3 seconds over or more, or 6 with you feeding mid-lake, and the worst ran 19 over.
+- **Peas that it snatches at the end of a swim count as luck at the new bank,** in the look in which it arrives, which is one of the seven that it has before it may leave. In runs of 200 seconds, that's 8% of arrivals in the opening pond, and 46% with eight generous feeders.
 
 ## The rules
 
@@ -80,7 +78,7 @@ These words are used below:
 **A move never adds or loses a feeder, or changes any other one.** The one that's moved keeps its temper, handfuls and rate, and its flood or lull. A steady one throws exactly its rate in that second, counting both banks. Peas in the air land where they were going, and count for the old bank. Moving either of the swap's feeders calls the swap off. A run in which nobody is moved saves the same file as it did before feeders could move.
 - Proved: a feeder is moved exactly when the new bank has no feeder and you're on neither bank. It arrives just as it was, and its old bank has none. The number of feeders, every other feeder, the ducks, the peas and your hand stay as they were. A move calls the swap off if it's of one of the swap's feeders, and otherwise doesn't.
 - Proved: a steady feeder's handful is the same from any bank.
-- Only tested: that the pond throws each of those handfuls once, from where the feeder then stands, that the ducks follow, and what the menu lists. That the file is the same is tested on the first 30 seconds of three scenes.
+- Only tested: that the pond throws each of those handfuls once, from where the feeder then stands, that most ducks follow a Steady 400, and what the menu lists. That the file is the same is tested on the first 30 seconds of three scenes.
 
 **Picking what's already checked changes nothing.**
 - Proved: a bank gets the kind of feeder that's asked for, or none. If that's who was already seen there, nothing in the pond changes, not even its chance.
@@ -100,9 +98,9 @@ These words are used below:
 - Proved: the pushy ducks' shares of the flock and of all that it has eaten are each the nearest whole number, and a half goes up.
 - Only tested: which shares go up, that a bank with more never shows less, and that the figures are the nearest whole numbers whenever those add up to 100. What's counted for each bank is only tested too.
 
-Everything else is only tested: that the flock splits within a few points of the food among generous, stingy or steady feeders, that pushy ducks take more than their share, that ducks stay on the water, and all that's drawn. For steady feeders, the split is only tested at the scenes' rates, and at low rates it can be 11 points off (see REVIEWS.md).
+Everything else is only tested: that the flock splits near the food, that pushy ducks take more than their share, that ducks stay on the water, and all that's drawn. The split is tested at the scenes' steady rates, and with three layouts of generous and stingy feeders. Other feeders can split worse, as the limits say.
 
-The page's tests look in the picture for the water, ducks, peas, splashes, wakes, people, rings, lilies, reeds, trees, lamplight, fireflies and a followed duck's line of sight, and read the panels. They try the mouse, fingers and keys, and look for overlaps in over a hundred sizes of window, from 320 pixels across. In 35 large ones, they check that the record covers no water, terrace or tag. It has only been run on Chromium's software GPU, so its frame rate on a real one is unknown.
+The page's tests look in the picture for the water, ducks, peas, splashes, wakes, people, rings, lilies, reeds, trees, lamplight, fireflies and a followed duck's line of sight, and read the panels. They try the mouse, fingers and keys, with a pinch on each kind of ground and a second press after each kind of closing. They look for overlaps in over a hundred sizes of window, from 320 pixels across. In 35 large ones, they check that the record covers no water, terrace or tag. It has only been run on Chromium's software GPU, so its frame rate on a real one is unknown.
 
 ## Where the brief was silent
 
@@ -115,7 +113,7 @@ The page's tests look in the picture for the water, ducks, peas, splashes, wakes
 - A pinch zooms the park from water, land and terraces alike, even while a menu is open. One finger that slides from a terrace moves the view, as it does from the land.
 - When a click or tap on a button or item closes a dialog, menu or panel, a press within half a second and 20 pixels of it throws nothing, however long it's held. A click on the water that closes one doesn't count, and nor does a key.
 - You leave your bank after 25 seconds without a throw. If all eight are taken, a feeder makes way until then.
-- Luck is noisy, so a poor bank keeps a few points more than its share of the ducks, as it does with real ones.
+- Luck is noisy, so a poor bank keeps more than its share of the ducks, as it does with real ones. The limits say how much.
 - One duck in eight is pushy, unless an experiment says otherwise. It reaches farther, swallows faster, shoves harder and expects a double share.
 - In a small window, the park is drawn smaller so that no panel covers a terrace, and the tags move to free places. A followed duck's card may still cover terraces until you close it, as may the record in a window under 1,200 by 700, and any panel once you zoom in. A terrace's icon passes under a panel with it.
 - While the park makes room for the record, the view is the part of the window that's left of it. The zoom buttons, T and a followed duck go by the middle of that.
