@@ -75,10 +75,10 @@ These words are used below:
 - Proved: the handfuls that it has ready in any whole second add up to that second's rate, and none depends on what it threw or missed before. Once it's given a new rate, it finishes the present second at the old one, and uses the new one from then on.
 - Only tested: that the pond gives it a new rate when you pick one, that each of those handfuls is thrown unless you have the bank, and when the swap happens or is called off.
 
-**A move never adds or loses a feeder, or changes any other one.** The one that's moved keeps its temper, handfuls and rate, and its flood or lull. A steady one throws exactly its rate in that second, counting both banks. Peas in the air land where they were going, and count for the old bank. Moving either of the swap's feeders calls the swap off. A run in which nobody is moved saves the same file as it did before feeders could move.
+**A move never adds or loses a feeder, or changes any other one.** The one that's moved keeps its temper, handfuls and rate, and its flood or lull. A steady one throws exactly its rate in that second, counting both banks. Peas in the air land where they were going, and count for the old bank. Moving either of the swap's feeders calls the swap off.
 - Proved: a feeder is moved exactly when the new bank has no feeder and you're on neither bank. It arrives just as it was, and its old bank has none. The number of feeders, every other feeder, the ducks, the peas and your hand stay as they were. A move calls the swap off if it's of one of the swap's feeders, and otherwise doesn't.
 - Proved: a steady feeder's handful is the same from any bank.
-- Only tested: that the pond throws each of those handfuls once, from where the feeder then stands, that most ducks follow a Steady 400, and what the menu lists. That the file is the same is tested on the first 30 seconds of three scenes.
+- Only tested: that the pond throws each of those handfuls once, from where the feeder then stands, that most ducks follow a Steady 400, and what the menu lists.
 
 **Picking what's already checked changes nothing.**
 - Proved: a bank gets the kind of feeder that's asked for, or none. If that's who was already seen there, nothing in the pond changes, not even its chance.
@@ -91,7 +91,7 @@ These words are used below:
 
 **Left alone, the same feeders, pushy share and flock number give the same record,** whatever ran before, and however you pause, hurry, zoom or follow ducks. An experiment starts with 2,400 scattered ducks that know nothing, and they learn of a rate, a swap, a move or a scene only from throws that they see.
 - Proved: an experiment begins at 0:00 with 2,400 ducks that know nothing, no peas, an empty record, and you on no bank. The rules for what a duck may learn, above, hold in every scene, through the swap and after a move.
-- Only tested: that two runs give the same record, that the ducks begin scattered in the same way whatever the scene, how many are pushy, and which feeders a scene has.
+- Only tested: that two runs give the same record, that the ducks begin scattered in the same way whatever the scene, how many are pushy, and which feeders a scene has. The files of three scenes' first 30 seconds are pinned, so that no change alters them unnoticed.
 
 **The eight banks' shares add up to 100, and each is its true share, rounded down or up.** Those with the largest fractions go up, and of two that tie, the one that's first in the table before you sort it. That holds in the table, the chart and the tags. An empty bank with 1% or less has no tag, so the tags that you see may add up to less.
 - Proved: they add up to 100 if there's anything to share, none is off by a whole point, and a bank with nothing has 0%.

@@ -200,7 +200,7 @@ test "when half the ducks are pushy, they have most of the meals" {
 }
 
 // Results are quoted by scene and flock number, so only new rules for the pond may alter these.
-test "each scene saves the same file as it always has" {
+test "each scene saves just the file that's pinned for it" {
   set_time_limit(5m)
   digests = [Scene.two_to_one, :swap, :day_in_the_park].map(scene => {
     var run = started(Setup { scene })
