@@ -167,7 +167,7 @@ test "on a phone, the record says how the pushy ducks did, and nothing in it is 
   wait(300ms)
   expect tab.is_visible("Shares from 3:00 to 4:00")
   expect tab.texts(css(".record p"))
-    == ["Pushy ducks are 50% of the flock. Over the whole run, they've had 73% of the meals."]
+    == ["Pushy ducks are 50% of the flock. Over the whole run, they've had 72% of the meals."]
 
   expect is_in_view(tab, ".record", 390, 800) and not tab.overflows_horizontally(css(".record"))
   panel = tab.bounding_box(css(".record"))

@@ -180,6 +180,10 @@ test "whichever key is pressed during a hold, the peas go on landing under the p
   wait(1s)
   if command.id == :follow { tab.press_in("Stop following", "enter") }
   wait(2s)
+
+  // Splashes whiten the peas, so the last of those have to fade first.
+  tab.pointer_up()
+  wait(2500ms)
   draw(tab)
   around = List.filled_by(25, k => (692.0 + F64(k % 5 * 4), 372.0 + F64(k / 5 * 4)))
   expect around.count(((x, y)) => looking.is_pea(tab.color_at(css("canvas"), x, y))) >= 5

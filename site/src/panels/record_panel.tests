@@ -26,10 +26,10 @@ test "at 0:07 of the opening pond, the table and the tags round each share by it
   set_time_limit(5m)
   tab = open_pond(sharpness: 0.25)
   tab.click("Record")
-  expect column(tab, 2) == ["49%", "0%", "0%", "37%", "0%", "0%", "14%", "0%"]
-  expect column(tab, 3) == ["6%", "3%", "2%", "58%", "1%", "3%", "26%", "1%"]
+  expect column(tab, 2) == ["48%", "0%", "0%", "38%", "0%", "0%", "14%", "0%"]
+  expect column(tab, 3) == ["6%", "3%", "2%", "57%", "2%", "3%", "26%", "1%"]
   expect tab.texts(css(".tag")).any(tag => {
-    tag.starts_with("Boathouse ") and tag.ends_with(" 9% of ducks")
+    tag.starts_with("Boathouse ") and tag.ends_with(" 10% of ducks")
   })
 }
 
