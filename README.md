@@ -29,6 +29,7 @@ The figures are for flock number 1, with one duck in eight pushy.
 
 - **A very poor feeder that's moved far leaves many ducks behind for good.** Move a lone Steady 10 from Old Ferry to Heron Point at 2:00. Of Old Ferry's 1,852 ducks, 1,042 are still there at 3:00, 879 at 10:00 and 875 at 30:00, with no food. The same move of the Steady 400 in "Two to one" leaves 5 of 1,539 at 3:00.
 - **A feeder that has made way for you isn't shown in its terrace's menu,** and a choice there replaces it.
+- **In a short window, Page Down scrolls the record, and the down arrow doesn't.**
 - **A duck prices a straight swim on open water,** and most arrive a little early. But crowds get in the way. In runs of 200 seconds, one swim in ten ran about 3 seconds over or more, or 6 with you feeding mid-lake, and the worst ran 19 over.
 - **Peas that it snatches at the end of a swim count as luck at the new bank,** in the look in which it arrives, which is one of the seven that it has before it may leave. In runs of 200 seconds, that's 8% of arrivals in the opening pond, and 46% with eight generous feeders.
 
