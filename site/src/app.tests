@@ -4,13 +4,13 @@ import test_tabs { BrowserTab, TestColor, becomes_true, css, open_blank_tab, ope
 import lake/duck { Duck }
 import lake/peas { Pea }
 import lake/shore { Bank }
+import ./experiment
 import ./looking { color_of, colors_around, draw, open_pond, play_for }
 import ./picture/daylight
 import ./picture/marker
 import ./picture/plants
 import ./picture/terrace
 import ./picture/trees
-import ./pond { Pond }
 import ./report { BankReport }
 import ./world
 
@@ -110,7 +110,7 @@ test "a crossing duck's wake is in the color of the feeder that it's bound for" 
   draw(tab)
 
   // These are the places that ducks passed through a third of a second before the picture.
-  var earlier = Pond.opening()
+  var earlier = experiment.opening_pond()
   for _ in 0..world.head_start_ticks - 10 { earlier.step() }
   crossing = earlier.lake.ducks.filter(bird => bird.is_crossing and bird.velocity.length() > 8)
   to_erratic = crossing.filter(bird => bird.mind.bank == 0).map(bird => bird.at)

@@ -1,14 +1,27 @@
-// What the viewer chooses for a new run, and the pond that it begins with.
+// The ponds that a run can begin with: the one that the page opens on, and those that the viewer
+// chooses for an experiment.
 import lake/lake { PushyShare }
-import lake/shore { Bank, bank_count }
+import lake/shore { Bank, bank_count, boathouse, old_ferry, orchard }
 import ./people/feeder { Temper }
 import ./pond { Pond }
 
 const flock_size = 2400
-
-const old_ferry = 3
-const orchard = 6
 const swap_second = 120
+
+// The opening pond's feeders draw their quirks in this order, so another would change its record.
+pub const opening_feeders: List<(Bank, Temper)> = [
+  (old_ferry, :generous),
+  (orchard, :stingy),
+  (boathouse, :erratic),
+]
+
+// The pond as the viewer finds it. Two feeders have their crowds already, and a third has just
+// come.
+pub fn opening_pond() -> Pond {
+  var pond = Pond(1, 700, gathered: [(old_ferry, 1250), (orchard, 450)])
+  for (bank, temper) in opening_feeders { pond.set_feeder(bank, temper) }
+  pond
+}
 
 pub type Scene = two_to_one | swap | day_in_the_park | my_feeders
 
@@ -38,7 +51,7 @@ fn Scene.feeders(self, present: [Temper?]) -> List<(Bank, Temper)> {
   match self {
     :two_to_one => [(old_ferry, :steady(400)), (orchard, :steady(200))]
     :swap => [(old_ferry, :steady(300)), (orchard, :steady(100))]
-    :day_in_the_park => pond.opening_feeders
+    :day_in_the_park => opening_feeders
     :my_feeders => shore.banks().filter_map(bank => present[bank].map(temper => (bank, temper)))
   }
 }

@@ -35,7 +35,7 @@ test "starting over leaves nothing of the old run but the feeders, even one that
   pond.obey(:start_throwing(vec2(0, 0)))
   pond.obey(:follow_duck_near(vec2(0, 0)))
   pond.step()
-  pond.obey(:set_feeder(4, :steady(70)))
+  pond.obey(:set_feeder(shore.willows, :steady(70)))
   pond.obey(:start(Setup { scene: :my_feeders }))
 
   (seen, picture) = (pond.report(), pond.snapshot(0))
@@ -51,7 +51,7 @@ test "the swap's rates change places at 2:00" {
 
   // Neither of these changes the swap's feeders.
   pond.set_feeder(orchard, :steady(100))
-  pond.set_feeder(0, :steady(10))
+  pond.set_feeder(boathouse, :steady(10))
   expect thrown_each_second(edit pond, old_ferry, 122) == List.filled(120, 300) + [100, 100]
   expect thrown_each_second(edit pond, orchard, 1) == [300]
 }

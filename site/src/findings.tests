@@ -1,13 +1,12 @@
 import codec
 import random
 import sha256
+import lake/shore { old_ferry, orchard }
 import ./experiment { Scene, Setup }
 import ./people/feeder
 import ./pond { Occupant }
 import ./record { BankEntry, run_to, started }
-
-const old_ferry = 3
-const orchard = 6
+import ./world
 
 // An entry in which only Old Ferry and Orchard have anything. There are ten ducks.
 fn entry_of(
@@ -209,4 +208,11 @@ test "each scene saves just the file that's pinned for it" {
   })
 
   expect digests == ["e01cc8a6b99ab6b4", "576ac77e42d84af4", "6d86223dbcd61d43"]
+}
+
+test "left alone until 2:00, the opening pond saves just the file that's pinned for it" {
+  set_time_limit(5m)
+  var run = world.open()
+  run_to(edit run, 120)
+  expect codec.hex(sha256.sha256(file_text(run.entries()))[..8]) == "77f8d02f7322d57b"
 }

@@ -1,6 +1,8 @@
 // Tests of moving a feeder from one bank to another, with no page.
 import lake/clock { ticks_per_second }
-import lake/shore { Bank, bank_count }
+import lake/shore {
+  Bank, bank_count, boathouse, heron_point, mill_steps, old_ferry, orchard, reed_bed,
+}
 import ./experiment { Setup }
 import ./findings
 import ./people/feeder { Rate, Temper }
@@ -8,13 +10,6 @@ import ./picture/palette
 import ./pond { Pond }
 import ./record { run_to, started }
 import ./steady { thrown_each_second, thrown_in }
-
-const boathouse = 0
-const reed_bed = 1
-const mill_steps = 2
-const old_ferry = 3
-const orchard = 6
-const heron_point = 7
 
 const nobody: List<Temper?> = List.filled(bank_count, none)
 
@@ -134,7 +129,7 @@ fn handfuls_until(edit pond: Pond, bank: Bank, second: Int) -> List<(Int, Int)> 
 
 test "an erratic feeder that's moved goes on with its flood, and then with its lull" {
   set_time_limit(5m)
-  var pond = Pond.opening()
+  var pond = experiment.opening_pond()
   (_, size) = handfuls_until(edit pond, boathouse, 7)[0]
   pond.move_feeder(boathouse, reed_bed)
   flood = handfuls_until(edit pond, reed_bed, 20)

@@ -77,16 +77,6 @@ pub fn Pond.new(
   }
 }
 
-pub const opening_feeders: List<(Bank, Temper)> = [(3, :generous), (6, :stingy), (0, :erratic)]
-
-// The pond as the viewer finds it. Two feeders have their crowds already, and a third has just
-// come.
-pub fn Pond.opening() -> Pond {
-  var pond = Pond(1, 700, gathered: [(3, 1250), (6, 450)])
-  for (bank, temper) in opening_feeders { pond.set_feeder(bank, temper) }
-  pond
-}
-
 pub fn Pond.occupant(self, bank: Bank) -> Occupant {
   if @hand?.bank == bank { return :viewer }
   if @feeders[bank] is some(person) { :feeder(person.temper) } else { :nobody }

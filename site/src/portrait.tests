@@ -1,5 +1,4 @@
 import ./experiment { Setup }
-import ./pond { Pond }
 
 test "a thought is given in peas, with the reason that the duck stays or goes" {
   move = Prospect { bank: 1, saw_peas: true, luck: 200, expected: 450, gain: 3000, cost: 2500 }
@@ -71,7 +70,7 @@ test "a scattered duck that catches 3 peas and then 4 is catching 70 a minute" {
 test "until it first sets out, a duck's card gives the mean of its looks, for twelve of them" {
   set_time_limit(5m)
   var pond = if each(true, false) {
-    Pond.opening()
+    experiment.opening_pond()
   } else {
     Setup { scene: :two_to_one }.pond(List.filled(8, none))
   }
@@ -115,7 +114,7 @@ fn to_tenths(figure: F64) -> F64 { (figure * 10.0).round() / 10.0 }
 
 // The opening pond's lake after so many seconds, and each of its cards that has a weighing.
 fn weighings_at(seconds: Int) -> (Lake, List<(Portrait, Thought)>) {
-  var pond = Pond.opening()
+  var pond = experiment.opening_pond()
   for _ in 0..seconds * 30 { pond.step() }
   cards = List.filled_by(2400, k => Portrait.of(pond.lake, k))
   (pond.lake, cards.filter_map(card => card.thought.map(thought => (card, thought))))

@@ -1,5 +1,5 @@
 import shading { vec2 }
-import lake/shore { Bank }
+import lake/shore { Bank, willows }
 import ./experiment { Setup }
 import ./people/feeder { Temper }
 import ./steady
@@ -82,7 +82,7 @@ test "the same feeders, pushy share and flock give the same record, whatever ran
   var second = started(Setup { scene: :swap, pushy: :half, flock: 9 })
   second.obey(:start_throwing(vec2(0, 0)))
   run_to(edit second, 6)
-  for (bank, temper) in pond.opening_feeders { second.obey(:set_feeder(bank, temper)) }
+  for (bank, temper) in experiment.opening_feeders { second.obey(:set_feeder(bank, temper)) }
   second.obey(:start(Setup { scene: :my_feeders, flock: 7 }))
   expect second.entries().is_empty()
   run_to(edit second, 20)
@@ -95,7 +95,6 @@ test "the same feeders, pushy share and flock give the same record, whatever ran
 
 test "while the viewer holds a steady feeder's bank, the record has them there, with no rate" {
   set_time_limit(5m)
-  willows = 4
   var run = world.open()
   for bank in shore.banks() { run.obey(:set_feeder(bank, :steady(100))) }
   run.obey(:start(Setup { scene: :my_feeders }))

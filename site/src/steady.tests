@@ -1,10 +1,8 @@
 // Tests that a steady feeder throws just its rate, by counting the peas that leave each bank.
 import lake/clock { ticks_per_second }
-import lake/shore { Bank }
+import lake/shore { Bank, willows }
 import ./people/feeder { Rate, Temper }
 import ./pond { Pond }
-
-const willows = 4
 
 // Runs the pond for so many ticks, and returns the peas that left a bank in them.
 pub fn thrown_in(edit pond: Pond, bank: Bank, ticks: Int) -> Int {

@@ -2,12 +2,9 @@
 import shading { Vec2, vec2 }
 import lake/clock { ticks_per_second }
 import lake/lake { Lake }
-import lake/shore { Bank }
+import lake/shore { Bank, boathouse, heron_point, old_ferry, willows }
+import ./experiment
 import ./pond { Pond }
-
-const old_ferry = 3
-const willows = 4
-const heron_point = 7
 
 // `paid_for` is where the bank's crowd gathered as the duck set out, and `to` is how far it has
 // got.
@@ -64,7 +61,7 @@ fn Onlooker.watch(edit self, edit pond: Pond, seconds: Int) {
 
 test "ducks that are bound for Willows end their swims there, though the pointer jumps away" {
   set_time_limit(5m)
-  var pond = Pond.opening(), onlooker = Onlooker(pond.lake)
+  var pond = experiment.opening_pond(), onlooker = Onlooker(pond.lake)
   onlooker.watch(edit pond, 30)
   pond.start_throwing(shore.offshore(willows, 15))
   onlooker.watch(edit pond, 6)
@@ -81,7 +78,7 @@ test "ducks that are bound for Willows end their swims there, though the pointer
 
 test "ducks don't follow their bank's peas across the lake, unless they weigh it" {
   set_time_limit(5m)
-  var pond = Pond.opening(), onlooker = Onlooker(pond.lake)
+  var pond = experiment.opening_pond(), onlooker = Onlooker(pond.lake)
   onlooker.watch(edit pond, 30)
   moved = pond.lake.tick
   onlooker.places = places_in(pond.lake)
@@ -151,7 +148,7 @@ test "a new feeder throws off its own bank, though half of its ducks are across 
 
 test "a crowd can be led slowly round the lake, with no wakes" {
   set_time_limit(5m)
-  var pond = Pond.opening(), onlooker = Onlooker(pond.lake)
+  var pond = experiment.opening_pond(), onlooker = Onlooker(pond.lake)
   start = shore.offshore(willows, 15)
   pond.start_throwing(start)
   onlooker.watch(edit pond, 60)
@@ -183,7 +180,7 @@ fn live_through(seed: u8, spells: [Spell], look: fn(Lake, Onlooker)) {
   var lake = Lake.new(seed, 8), onlooker = Onlooker(lake)
   var peas = List<(Bank, Vec2)?>()
   for spell in spells {
-    bank: Bank = if spell.is_first_bank { willows } else { 0 }
+    bank: Bank = if spell.is_first_bank { willows } else { boathouse }
     at = shore.offshore(spell.off, F32(5 + spell.feet % 50))
     if spell.is_after_lull { peas.grow_by(2 * ticks_per_second, none) }
     peas.grow_by((4 + spell.seconds % 16) * ticks_per_second, (bank, at))

@@ -67,7 +67,7 @@ fn World.of(take pond: Pond) -> World {
 }
 
 export fn open() -> World {
-  var world = World.of(Pond.opening())
+  var world = World.of(experiment.opening_pond())
   for _ in 0..head_start_ticks { world.step() }
   world
 }

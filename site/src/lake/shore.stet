@@ -59,6 +59,16 @@ pub fn around(angle: F32, feet: F32) -> Vec2 {
   place
 }
 
+// The banks go clockwise round the lake, from the east.
+pub const boathouse: Bank = 0
+pub const reed_bed: Bank = 1
+pub const mill_steps: Bank = 2
+pub const old_ferry: Bank = 3
+pub const willows: Bank = 4
+pub const bandstand: Bank = 5
+pub const orchard: Bank = 6
+pub const heron_point: Bank = 7
+
 const names: List<Text> = [
   "Boathouse",
   "Reed Bed",

@@ -14,3 +14,14 @@ test "any place can be moved onto the water, and one that's there stays put" (x:
   expect inland(afloat(at, 1)) <= -1
   expect inland(at) > -1 or afloat(at, 1) == at
 }
+
+test name {
+  boathouse   => "Boathouse"
+  reed_bed    => "Reed Bed"
+  mill_steps  => "Mill Steps"
+  old_ferry   => "Old Ferry"
+  willows     => "Willows"
+  bandstand   => "Bandstand"
+  orchard     => "Orchard"
+  heron_point => "Heron Point"
+}
