@@ -1,11 +1,9 @@
 import shading { vec2 }
-import ./steady { thrown_each_second, thrown_in }
+import ./helpers/runs { about_to_swap, no_feeders, thrown_by_bank, thrown_each_second }
 import ./world
 
-const nobody: List<Temper?> = List.filled(bank_count, none)
-
 test "each scene has its feeders" {
-  var mine = nobody
+  var mine = no_feeders
   (mine[1], mine[7]) = (:erratic, :steady(30))
   expect Setup { scene: :two_to_one }.pond(mine).tempers()
     == [none, none, none, :steady(400), none, none, :steady(200), none]
@@ -18,7 +16,7 @@ test "each scene has its feeders" {
 
 test "a run has 2,400 scattered ducks, with the chosen share of them pushy" {
   (pushy, count) = each((PushyShare.zero, 0), (:eighth, 300), (:quarter, 600), (:half, 1200))
-  lake = Setup { pushy }.pond(nobody).lake
+  lake = Setup { pushy }.pond(no_feeders).lake
   expect lake.ducks.size == 2400 and lake.ducks.count(bird => bird.manner == :pushy) == count
   quarter = each((false, false), (false, true), (true, false), (true, true))
   expect 500 < lake.ducks.count(bird => (bird.at.x < 0, bird.at.y < 0) == quarter) < 700
@@ -26,7 +24,7 @@ test "a run has 2,400 scattered ducks, with the chosen share of them pushy" {
 
 test "the ducks begin just the same whatever the scene" {
   scene = each(Scene.all)
-  expect Setup { scene, flock: 5 }.pond(nobody).lake.ducks == Pond.new(5, 2400).lake.ducks
+  expect Setup { scene, flock: 5 }.pond(no_feeders).lake.ducks == Pond.new(5, 2400).lake.ducks
 }
 
 test "starting over leaves nothing of the old run but the feeders, even one that made way" {
@@ -47,7 +45,7 @@ test "starting over leaves nothing of the old run but the feeders, even one that
 
 test "the swap's rates change places at 2:00" {
   set_time_limit(5m)
-  var pond = Setup { scene: :swap }.pond(nobody)
+  var pond = Setup { scene: :swap }.pond(no_feeders)
 
   // Neither of these changes the swap's feeders.
   pond.set_feeder(orchard, :steady(100))
@@ -58,21 +56,17 @@ test "the swap's rates change places at 2:00" {
 
 test "a new rate for Orchard begins at the next second, and then nothing swaps" {
   set_time_limit(5m)
-  var pond = Setup { scene: :swap }.pond(nobody)
-  _ = thrown_in(edit pond, orchard, 300)
-  first_half = thrown_in(edit pond, orchard, 15)
+  var pond = Setup { scene: :swap }.pond(no_feeders)
+  _ = thrown_by_bank(edit pond, 300)
+  first_half = thrown_by_bank(edit pond, 15)[orchard]
   pond.set_feeder(orchard, :steady(250))
-  expect first_half + thrown_in(edit pond, orchard, 15) == 100
+  expect first_half + thrown_by_bank(edit pond, 15)[orchard] == 100
   expect thrown_each_second(edit pond, orchard, 111) == List.filled(111, 250)
   expect thrown_each_second(edit pond, old_ferry, 1) == [300]
 }
 
 test "any change to either feeder calls a swap off, even at the last moment or if it's undone" {
-  var pond = Pond.new(1, 0)
-  pond.set_feeder(old_ferry, :steady(300))
-  pond.set_feeder(orchard, :steady(100))
-  pond.plan_swap(old_ferry, orchard, 1)
-  _ = thrown_in(edit pond, orchard, 30)
+  var pond = about_to_swap()
   (bank, before) = (each(old_ferry, orchard), pond.tempers())
   pond.set_feeder(bank, each<Temper?>(none, :generous, :steady(200)))
   pond.set_feeder(bank, before[bank])

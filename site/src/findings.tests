@@ -1,11 +1,10 @@
-import codec
 import random
-import sha256
 import lake/shore { old_ferry, orchard }
 import ./experiment { Scene, Setup }
+import ./helpers/runs { digest, file_left_alone, run_to, started }
 import ./people/feeder
 import ./pond { Occupant }
-import ./record { BankEntry, run_to, started }
+import ./record { BankEntry }
 import ./world
 
 // An entry in which only Old Ferry and Orchard have anything. There are ten ducks.
@@ -201,18 +200,12 @@ test "when half the ducks are pushy, they have most of the meals" {
 // Results are quoted by scene and flock number, so only new rules for the pond may alter these.
 test "each scene saves just the file that's pinned for it" {
   set_time_limit(5m)
-  digests = [Scene.two_to_one, :swap, :day_in_the_park].map(scene => {
-    var run = started(Setup { scene })
-    run_to(edit run, 30)
-    codec.hex(sha256.sha256(file_text(run.entries()))[..8])
-  })
-
+  scenes = [Scene.two_to_one, :swap, :day_in_the_park]
+  digests = scenes.map(scene => digest(file_left_alone(started(Setup { scene }), 30)))
   expect digests == ["e01cc8a6b99ab6b4", "576ac77e42d84af4", "6d86223dbcd61d43"]
 }
 
 test "left alone until 2:00, the opening pond saves just the file that's pinned for it" {
   set_time_limit(5m)
-  var run = world.open()
-  run_to(edit run, 120)
-  expect codec.hex(sha256.sha256(file_text(run.entries()))[..8]) == "77f8d02f7322d57b"
+  expect digest(file_left_alone(world.open(), 120)) == "77f8d02f7322d57b"
 }

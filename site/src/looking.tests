@@ -3,10 +3,7 @@ import math { tau }
 import shading { Vec2, direction, sqrt, vec2 }
 import test_tabs { BrowserTab, TestColor, becomes_true, css, open_blank_tab, wait }
 import lake/shore
-import ./experiment { Scene, Setup }
-import ./findings
 import ./picture/framing { Framing }
-import ./record { run_to, started }
 
 // The park is four pixels to the foot in this window, which leaves the panels room below it.
 const width = 1032
@@ -55,13 +52,6 @@ pub fn file_at_one_minute(tab: BrowserTab) -> Text {
   expect becomes_true(1m, () => clock_of(tab) == "1:00")
   for button in ["Pause", "Record", "Save"] { tab.click(button) }
   tab.downloads()[0].text()
-}
-
-// What that file should be, from a run with no page.
-pub fn file_left_alone(scene: Scene) -> Text {
-  var run = started(Setup { scene })
-  run_to(edit run, 60)
-  findings.file_text(run.entries())
 }
 
 pub fn follow_duck_at(tab: BrowserTab, place: Vec2) {

@@ -5,27 +5,12 @@ import lake/shore {
 }
 import ./experiment { Setup }
 import ./findings
+import ./helpers/runs {
+  about_to_swap, no_feeders, run_to, started, thrown_by_bank, thrown_each_second,
+}
 import ./people/feeder { Rate, Temper }
 import ./picture/palette
 import ./pond { Pond }
-import ./record { run_to, started }
-import ./steady { thrown_each_second, thrown_in }
-
-const nobody: List<Temper?> = List.filled(bank_count, none)
-
-// Runs the pond for so many ticks, and returns the peas that left each bank in them.
-fn thrown_by_bank(edit pond: Pond, ticks: Int) -> List<Int> {
-  var peas = List.filled(bank_count, 0)
-  for _ in 0..ticks {
-    tick = pond.lake.tick
-    pond.step()
-    for pea in pond.flying {
-      if pea.left == tick { peas[pea.bank] += 1 }
-    }
-  }
-
-  peas
-}
 
 test "moved at 2:00 of two to one, a feeder has most of its crowd back by 3:00, on the record" {
   set_time_limit(5m)
@@ -68,7 +53,7 @@ test "moved at 2:00 of two to one, a feeder has most of its crowd back by 3:00, 
 }
 
 test "a steady feeder that's moved after two handfuls throws the other three from its new bank" {
-  var pond = Setup { scene: :two_to_one }.pond(nobody)
+  var pond = Setup { scene: :two_to_one }.pond(no_feeders)
   _ = thrown_by_bank(edit pond, ticks_per_second)
   expect thrown_by_bank(edit pond, 7) == [0, 0, 0, 160, 0, 0, 80, 0]
   pond.move_feeder(old_ferry, mill_steps)
@@ -105,7 +90,7 @@ test "however often it's moved, a steady feeder throws its rate" (
 test "a new rate that's still to begin goes along with its feeder" {
   var pond = Pond.new(1, 0)
   pond.set_feeder(old_ferry, :steady(100))
-  expect thrown_in(edit pond, old_ferry, 7) == 40
+  expect thrown_by_bank(edit pond, 7)[old_ferry] == 40
   pond.set_feeder(old_ferry, :steady(400))
   pond.move_feeder(old_ferry, mill_steps)
 
@@ -120,7 +105,7 @@ fn handfuls_until(edit pond: Pond, bank: Bank, second: Int) -> List<(Int, Int)> 
   var handfuls = List<(Int, Int)>()
   while pond.lake.tick < second * ticks_per_second {
     tick = pond.lake.tick
-    peas = thrown_in(edit pond, bank, 1)
+    peas = thrown_by_bank(edit pond, 1)[bank]
     if peas > 0 { handfuls.push((tick, peas)) }
   }
 
@@ -156,17 +141,6 @@ test "moving Orchard's feeder calls the swap off, and My feeders has it where it
 
   run.obey(:start(Setup { scene: :my_feeders }))
   expect run.pond.tempers() == [none, none, none, :steady(300), none, none, none, :steady(100)]
-}
-
-// It's 0:01, and the swap is due at this very tick.
-fn about_to_swap() -> Pond {
-  var pond = Pond.new(1, 0)
-  pond.set_feeder(old_ferry, :steady(300))
-  pond.set_feeder(orchard, :steady(100))
-  pond.set_feeder(boathouse, :steady(10))
-  pond.plan_swap(old_ferry, orchard, 1)
-  _ = thrown_by_bank(edit pond, ticks_per_second)
-  pond
 }
 
 test "moving either feeder calls a swap off, even at the last moment and if it's put back" {

@@ -1,5 +1,7 @@
 import test_tabs { BrowserTab, css, wait }
 import lake/shore
+import ./experiment { Setup }
+import ./helpers/runs { file_left_alone, started }
 import ./keys
 import ./layout { resize }
 import ./looking { clock_of, draw, open_pond, start_scene }
@@ -53,7 +55,8 @@ test "on a phone, a pinch with one finger on a terrace zooms, and leaves the run
   for finger in [1, 2] { tab.finger_up(finger: finger) }
   expect not has_thrown(tab) and clock_of(tab) == "0:00" and tab.count(css("[role=menu]")) == 0
   expect (tab.bounding_box(orchard).width - before * 2.0).abs() < 0.1
-  expect looking.file_at_one_minute(tab) == looking.file_left_alone(:two_to_one)
+  expect looking.file_at_one_minute(tab)
+    == file_left_alone(started(Setup { scene: :two_to_one }), 60)
 }
 
 // Each has a place for a finger, in feet out from Orchard's waterline.

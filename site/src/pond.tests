@@ -1,5 +1,6 @@
 import shading { vec2 }
 import lake/clock { ticks_per_second }
+import ./helpers/runs { Deed }
 
 fn run_for(edit pond: Pond, seconds: Int) {
   for _ in 0..seconds * ticks_per_second { pond.step() }
@@ -142,20 +143,11 @@ test "a choice at the viewer's bank replaces the feeder that made way, even with
   expect pond.occupant(4) == :feeder(:stingy)
 }
 
-type Deed = set_feeder(Bank, Temper?) | move(Bank, Bank) | press(i16, i16) | drag(i8, i8) | lift
-
 test "whatever the viewer does, every duck and pea is on the water" (deeds: [Deed; 10]) {
   set_time_limit(5m)
   var pond = Pond.new(1, 12)
   for deed in deeds {
-    match deed {
-      :set_feeder(bank, temper) => pond.set_feeder(bank, temper)
-      :move(from, to) => pond.move_feeder(from, to)
-      :press(x, y) => pond.start_throwing(vec2(F32(x), F32(y)))
-      :drag(x, y) => pond.aim_at(vec2(F32(x), F32(y)))
-      :lift => pond.stop_throwing()
-    }
-
+    deed.do_to(edit pond)
     for _ in 0..8 { pond.step() }
     expect pond.lake.ducks.all(bird => shore.inland(bird.at) < 0)
     expect pond.lake.peas.floating.all(pea => shore.inland(pea.at) < 0)

@@ -1,4 +1,5 @@
 import ./experiment { Setup }
+import ./helpers/runs { no_feeders }
 
 test "a thought is given in peas, with the reason that the duck stays or goes" {
   move = Prospect { bank: 1, saw_peas: true, luck: 200, expected: 450, gain: 3000, cost: 2500 }
@@ -72,7 +73,7 @@ test "until it first sets out, a duck's card gives the mean of its looks, for tw
   var pond = if each(true, false) {
     experiment.opening_pond()
   } else {
-    Setup { scene: :two_to_one }.pond(List.filled(8, none))
+    Setup { scene: :two_to_one }.pond(no_feeders)
   }
 
   // Each duck's first look ends at some time in the first three seconds.

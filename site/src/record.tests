@@ -1,19 +1,8 @@
 import shading { vec2 }
 import lake/shore { Bank, willows }
 import ./experiment { Setup }
-import ./people/feeder { Temper }
-import ./steady
-import ./world { World }
-
-pub fn started(setup: Setup) -> World {
-  var run = world.open()
-  run.obey(:start(setup))
-  run
-}
-
-pub fn run_to(edit run: World, seconds: Int) {
-  while run.pond.lake.tick < seconds * ticks_per_second { run.step() }
-}
+import ./helpers/runs { Deed, run_to, started, thrown_each_second }
+import ./world
 
 fn record_for(edit record: Record, edit pond: Pond, seconds: Int) {
   for _ in 0..seconds * ticks_per_second {
@@ -26,23 +15,13 @@ test "the opening pond has a record too" {
   expect world.open().entries().map(entry => entry.seconds) == [5]
 }
 
-type Deed = set_feeder(Bank, Temper?) | move(Bank, Bank) | press(i8, i8) | lift
-
 // This counts the peas by when each is due to land, and the ducks one by one.
 test "whatever the viewer does, each entry has what an onlooker counts" (deeds: [Deed; 8]) {
   set_time_limit(5m)
   var pond = Pond.new(1, 12, pushy: :quarter), record = Record.new()
   var peas: List<Size> = List.filled(bank_count, 0), expected = List<Entry>()
   for tick in 0..450 {
-    if tick % 60 == 0 {
-      match deeds[tick / 60] {
-        :set_feeder(bank, temper) => pond.set_feeder(bank, temper)
-        :move(from, to) => pond.move_feeder(from, to)
-        :press(x, y) => pond.start_throwing(vec2(F32(x), F32(y)))
-        :lift => pond.stop_throwing()
-      }
-    }
-
+    if tick % 60 == 0 { deeds[tick / 60].do_to(edit pond) }
     for pea in pond.flying {
       if pea.lands == tick { peas[pea.bank] += 1 }
     }
@@ -109,5 +88,5 @@ test "while the viewer holds a steady feeder's bank, the record has them there, 
       + [:feeder(:steady(100))]
 
   var rest = copy run.pond
-  expect steady.thrown_each_second(edit rest, willows, 5) == List.filled(5, 100)
+  expect thrown_each_second(edit rest, willows, 5) == List.filled(5, 100)
 }

@@ -1,24 +1,9 @@
 // Tests that a steady feeder throws just its rate, by counting the peas that leave each bank.
 import lake/clock { ticks_per_second }
 import lake/shore { Bank, willows }
+import ./helpers/runs { thrown_by_bank, thrown_each_second }
 import ./people/feeder { Rate, Temper }
 import ./pond { Pond }
-
-// Runs the pond for so many ticks, and returns the peas that left a bank in them.
-pub fn thrown_in(edit pond: Pond, bank: Bank, ticks: Int) -> Int {
-  var peas = 0
-  for _ in 0..ticks {
-    tick = pond.lake.tick
-    pond.step()
-    peas += pond.flying.count(pea => pea.left == tick and pea.bank == bank)
-  }
-
-  peas
-}
-
-pub fn thrown_each_second(edit pond: Pond, bank: Bank, seconds: Size) -> List<Int> {
-  List.filled_by(seconds, _ => thrown_in(edit pond, bank, ticks_per_second))
-}
 
 test "no rate is below 10, above 400 or between the tens" {
   expect Rate.of(each(-10, 0, 5, 15, 399, 401, 410)) is none
@@ -36,9 +21,9 @@ test "a new steady feeder waits for the next whole second" {
   var pond = Pond.new(1, 5)
   pond.set_feeder(willows, each<Temper?>(none, :generous))
   late = each(1, 15, 29)
-  _ = thrown_in(edit pond, willows, late)
+  _ = thrown_by_bank(edit pond, late)
   pond.set_feeder(willows, :steady(100))
-  expect thrown_in(edit pond, willows, 30 - late) == 0
+  expect thrown_by_bank(edit pond, 30 - late)[willows] == 0
   expect thrown_each_second(edit pond, willows, 2) == [100, 100]
 }
 
@@ -57,7 +42,7 @@ test "each second has the last rate that was set before it" (changes: [(Moment, 
       }
 
       if tick == 0 { due = latest }
-      thrown += thrown_in(edit pond, willows, 1)
+      thrown += thrown_by_bank(edit pond, 1)[willows]
     }
 
     expect thrown == due
@@ -67,10 +52,10 @@ test "each second has the last rate that was set before it" (changes: [(Moment, 
 test "a steady feeder throws nothing while the viewer has its bank, and never makes that up" {
   var pond = Pond.new(1, 5)
   for bank in shore.banks() { pond.set_feeder(bank, :steady(100)) }
-  _ = thrown_in(edit pond, willows, 30)
+  _ = thrown_by_bank(edit pond, 30)
   pond.start_throwing(shore.offshore(willows, 5))
   pond.stop_throwing()
-  expect thrown_in(edit pond, willows, 25 * 30) == 60 and pond.occupant(willows) == :viewer
+  expect thrown_by_bank(edit pond, 25 * 30)[willows] == 60 and pond.occupant(willows) == :viewer
 
   // The viewer leaves just after the first of the next second's handfuls was due.
   expect thrown_each_second(edit pond, willows, 4) == [80, 100, 100, 100]

@@ -1,8 +1,7 @@
 import test_tabs { BrowserTab, becomes_true, css, wait }
-import ../findings
+import ../helpers/runs { file_left_alone }
 import ../layout { open_full_pond, resize }
 import ../looking { clock_of, color_of, open_pond, play_for, start_scene }
-import ../record { run_to }
 import ../world
 
 with test_tabs
@@ -193,9 +192,7 @@ test "picking the checked tempers leaves the opening pond's file alone, and anot
     expect tab.count(css("[role=menu]")) == 0
   }
 
-  var left_alone = world.open()
-  run_to(edit left_alone, 60)
-  expect looking.file_at_one_minute(tab) == findings.file_text(left_alone.entries())
+  expect looking.file_at_one_minute(tab) == file_left_alone(world.open(), 60)
   expect tab.count(css(".chart .mark")) == 0
 
   pick(tab, "Old Ferry", "Stingy")

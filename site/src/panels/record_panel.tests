@@ -1,7 +1,7 @@
 import test_tabs { BrowserTab, becomes_true, css, wait }
 import ../experiment { Setup }
+import ../helpers/runs { run_to, started }
 import ../looking { clock_of, open_pond, play_for, start_scene }
-import ../record { run_to, started }
 
 with test_tabs
 
