@@ -1,3 +1,4 @@
+import lake/luring { far_bank, lure }
 import ./experiment { Setup }
 import ./helpers/runs { no_feeders }
 
@@ -13,15 +14,11 @@ test "a thought is given in peas, with the reason that the duck stays or goes" {
 
 test "a duck that has just arrived shows no thought from before its swim" {
   var lake = Lake.new(1, 1)
-  far = (lake.ducks[0].mind.bank + 4) % 8
+  far = far_bank(lake)
   while lake.ducks[0].passed_up is none { lake.step() }
   expect Portrait.of(lake, 0).thought?.verdict == :saw_no_peas
 
-  while not lake.ducks[0].is_crossing {
-    lake.splash(far, shore.offshore(far, 9))
-    lake.step()
-  }
-
+  lure(edit lake, far, 9)
   expect Portrait.of(lake, 0).thought?.bank == far
   while lake.ducks[0].is_crossing { lake.step() }
   expect Portrait.of(lake, 0).thought is none

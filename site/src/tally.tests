@@ -1,3 +1,4 @@
+import lake/luring { far_bank, lure }
 import lake/shore
 
 expect percentages([0, 0, 0, 5999, 0, 0, 18_021, 0]) == [0, 0, 0, 25, 0, 0, 75, 0]
@@ -30,12 +31,8 @@ test "a bank's food is what has landed from it in the last fifteen seconds" {
 
 test "a duck counts for its new bank as it sets out, but hasn't yet arrived" {
   var lake = Lake.new(1, 1, gathered: [(6, 3)])
-  far = (lake.ducks[0].mind.bank + 4) % 8
-  while not lake.ducks[0].is_crossing {
-    lake.splash(far, shore.offshore(far, 9))
-    lake.step()
-  }
-
+  far = far_bank(lake)
+  lure(edit lake, far, 9)
   counts = Tally.new().count(lake)
   expect counts.ducks.sum() == 4 and counts.ducks[far] == counts.arrived[far] + 1
 }

@@ -1,3 +1,4 @@
+import lake/luring { far_bank, lure_and_watch }
 import lake/shore
 
 // Steps a lake of one duck, with peas landing across the water from it if `is_fed`.
@@ -9,11 +10,11 @@ fn run(edit lake: Lake, edit wakes: Wakes, far: Bank, is_fed: Bool) {
 
 test "a crossing duck leaves an unbroken wake, which fades once it has arrived" {
   var lake = Lake.new(1, 1), wakes = Wakes.new(1)
-  far = (lake.ducks[0].mind.bank + 4) % 8
-  while not lake.ducks[0].is_crossing {
+  far = far_bank(lake)
+  lure_and_watch(edit lake, far, 14, seen => {
     expect wakes.stretches().is_empty()
-    run(edit lake, edit wakes, far, true)
-  }
+    wakes.follow(seen)
+  })
 
   for _ in 0..70 { run(edit lake, edit wakes, far, true) }
   path = wakes.stretches()

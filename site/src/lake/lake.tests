@@ -1,3 +1,5 @@
+import ./luring { far_bank, lure }
+
 // Drops peas evenly over the crowd at each of these banks, at so many a second.
 fn rain(edit lake: Lake, rates: [(Bank, Int)], seconds: Int) {
   var rng = random.new(lake.tick)
@@ -102,11 +104,8 @@ test "each pea counts once toward a duck's luck, whether it's pushy or meek" {
 
 test "what a duck snatches on its way isn't luck, and its trial starts when it gets there" {
   var lake = Lake.new(1, 1)
-  far = (lake.ducks[0].mind.bank + 4) % 8
-  while not lake.ducks[0].is_crossing {
-    lake.splash(far, shore.offshore(far, 14))
-    lake.step()
-  }
+  far = far_bank(lake)
+  lure(edit lake, far, 14)
 
   // These come from another bank, since the far one's would draw its crowd out to meet the duck.
   for _ in 0..7 * ticks_per_second {
@@ -186,11 +185,7 @@ test "the swim that a duck pays for is about as long as the one that it makes" (
 ) {
   var lake = Lake.new(seed, 1)
   far = (lake.ducks[0].mind.bank + 1 + apart % 7) % 8
-  while lake.ducks[0].mind.bank != far {
-    lake.splash(far, shore.offshore(far, 14))
-    lake.step()
-  }
-
+  lure(edit lake, far, 14)
   set_out = lake.tick
   while lake.ducks[0].is_crossing { lake.step() }
   move = lake.ducks[0].mind.reason else panic("it moved for no reason")
@@ -229,11 +224,8 @@ test "wherever a bank's peas fell before a lull, a duck pays for and swims to wh
 
 test "a duck is shown just the peas that land while it looks" {
   var lake = Lake.new(1, 1)
-  far = (lake.ducks[0].mind.bank + 4) % 8
-  while not lake.ducks[0].is_crossing {
-    lake.splash(far, shore.offshore(far, 9))
-    lake.step()
-  }
+  far = far_bank(lake)
+  lure(edit lake, far, 9)
 
   // It has counted 90 peas in one look, and believes in half of them. It has no rivals, so it
   // expects all that a pushy duck can swallow.
