@@ -5,7 +5,8 @@ import lake/duck { Duck }
 import lake/peas { Pea }
 import lake/shore { Bank }
 import ./experiment
-import ./looking { color_of, colors_around, draw, open_pond, play_for }
+import ./helpers/looking { color_of, colors_around, draw }
+import ./helpers/tabs { follow_duck_at, middle_of, open_pond, play_for, set_rate, strand_a_duck }
 import ./picture/daylight
 import ./picture/marker
 import ./picture/plants
@@ -234,7 +235,7 @@ test "a steady feeder has its own color, and its tag gives the rate, which is 10
   expect tab.count(css(".tag strong", text: "Steady 100/s")) == 1
 
   // Choosing Steady again keeps the rate.
-  looking.set_rate(tab, 4, 250)
+  set_rate(tab, 4, 250)
   wait(300ms)
   tab.click("Who feeds at Willows")
   tab.click(css("[role=menuitemradio] span", text: "Steady"))
@@ -251,7 +252,7 @@ test "holding the water throws peas there, and ducks set out for the viewer" {
   set_time_limit(15m)
   tab = open_pond()
   aim = shore.offshore(2, 12)
-  (x, y) = looking.pixel_of(aim)
+  (x, y) = tabs.pixel_of(aim)
   tab.point_at(css("canvas"), x, y)
   tab.pointer_down()
   wait(5s)
@@ -264,19 +265,13 @@ test "holding the water throws peas there, and ducks set out for the viewer" {
   expect yours.size == 1 and not yours[0].contains(" 0%")
 }
 
-// The middle of the button that lies over a bank's terrace.
-fn middle_of(tab: BrowserTab, bank: Bank) -> (F64, F64) {
-  box = tab.bounding_box("Who feeds at {shore.name(bank)}")
-  (box.x + box.width / 2.0, box.y + box.height / 2.0)
-}
-
 test "on a phone the park is turned, and the rings still start from the top" {
   set_time_limit(15m)
   tab = open_pond()
   tab.resize(390, 780)
   wait(200ms)
   draw(tab)
-  (x, y) = middle_of(tab, 3)
+  (x, y) = middle_of(tab, "Who feeds at Old Ferry")
   expect y < 200.0 and looking.is_gold(tab.color_at(css("canvas"), x, y))
   expect looking.is_pea(tab.color_at(css("canvas"), x + 6.0, y - 18.0))
   expect looking.is_dark(tab.color_at(css("canvas"), x - 6.0, y - 18.0))
@@ -297,7 +292,7 @@ test "zooming and dragging move the picture and its buttons together" {
   tab.finger_up(finger: 1)
   tab.finger_up(finger: 2)
   draw(tab)
-  (x, y) = middle_of(tab, 6)
+  (x, y) = middle_of(tab, "Who feeds at Orchard")
   expect y > 50.0 and looking.is_sky_blue(tab.color_at(css("canvas"), x, y))
 
   tab.click("Show all")
@@ -312,7 +307,7 @@ test "a followed duck is ringed, and its card gives the sums behind its swim" {
   move = lake.ducks[k].mind.reason else panic("a duck in open water should be crossing")
 
   tab = open_pond()
-  looking.follow_duck_at(tab, lake.ducks[k].at)
+  follow_duck_at(tab, lake.ducks[k].at)
   draw(tab)
   expect looking.is_white(color_of(tab, lake.ducks[k].at + vec2(marker.radius, 0)))
   expect tab.has_text(css(".duck-card"), "Bound for {shore.name(move.bank)}")
@@ -326,7 +321,7 @@ test "a followed duck is ringed, and its card gives the sums behind its swim" {
   // Once the view is zoomed in, it glides over to the duck.
   tab.click("Zoom in")
   wait(4s)
-  (bank_x, _) = middle_of(tab, 6)
+  (bank_x, _) = middle_of(tab, "Who feeds at Orchard")
   expect (bank_x - 516.0 - F64(shore.terrace(6).x - lake.ducks[k].at.x) * 8.0).abs() < 2.0
 
   tab.click("Stop following")
@@ -340,7 +335,7 @@ test "a followed duck is ringed, and its card gives the sums behind its swim" {
 test "a duck's card says when it's left behind, and how it weighs its own bank's peas" {
   set_time_limit(15m)
   tab = open_pond()
-  looking.strand_a_duck(tab)
+  strand_a_duck(tab)
   expect tab.has_text(css(".duck-card"), "Left behind by Old Ferry")
   tab.press("p")
   expect becomes_true(30s, () => tab.has_text(css(".duck-card"), " at Old Ferry."))
@@ -355,7 +350,7 @@ test "a duck that last weighed Willows, where nobody throws, says that it saw no
     else panic("no duck has looked at Willows")
 
   tab = open_pond()
-  looking.follow_duck_at(tab, lake.ducks[k].at)
+  follow_duck_at(tab, lake.ducks[k].at)
   expect tab.texts(css(".duck-card p")) == [
     "At Old Ferry, with {lake.peas.bellies[k].with_noun("pea", "peas")} inside.",
     "Lately catching {(F64(lake.ducks[k].mind.luck) / 50.0).to_fixed(1)} a minute.",
@@ -367,7 +362,7 @@ test "a duck that last weighed Willows, where nobody throws, says that it saw no
 test "whenever a card has a weighing, its gain is what its two rates give" {
   set_time_limit(15m)
   tab = open_pond()
-  looking.follow_duck_at(tab, each(vec2(-15, 15), shore.offshore(3, 15), shore.offshore(6, 10)))
+  follow_duck_at(tab, each(vec2(-15, 15), shore.offshore(3, 15), shore.offshore(6, 10)))
   tab.click("Play")
   var weighings = 0
   for seconds in 0..120 {
@@ -398,7 +393,7 @@ test "a dotted line goes from a followed duck to the bank that it's watching, an
   bird = watchers.min_by(one => one.at.length()) else panic("no duck looks away from its bank")
 
   tab = open_pond(sharpness: 1.6)
-  looking.follow_duck_at(tab, bird.at)
+  follow_duck_at(tab, bird.at)
   draw(tab)
 
   // The dots are 1.4 feet apart, and go all the way to the edge of the bank.
@@ -499,12 +494,12 @@ test "the wheel zooms, and a drag on the land moves the view and throws nothing"
   tab.scroll_by(css("canvas"), 0.0, -30.0)
   expect tab.bounding_box("Who feeds at Orchard").width > 75.0
 
-  (before, _) = middle_of(tab, 6)
+  (before, _) = middle_of(tab, "Who feeds at Orchard")
   tab.point_at(css("canvas"), 516.0, 5.0)
   tab.pointer_down()
   tab.point_at(css("canvas"), 536.0, 5.0)
   tab.pointer_up()
   wait(1s)
-  expect (middle_of(tab, 6).0 - before - 20.0).abs() < 1.0
+  expect (middle_of(tab, "Who feeds at Orchard").0 - before - 20.0).abs() < 1.0
   expect tab.count(css(".tag strong", text: "You")) == 0
 }

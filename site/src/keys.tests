@@ -1,6 +1,6 @@
 import test_tabs { BrowserTab, css, open_tab, wait }
 import lake/shore { Bank }
-import ./looking { open_pond }
+import ./helpers/tabs { open_pond }
 
 with test_tabs
 

@@ -1,21 +1,12 @@
 import shading { vec2 }
 import test_tabs { BrowserTab, becomes_true, css, wait }
 import lake/shore
-import ./looking { open_pond }
+import ./helpers/boxes { any_panel, covered_terraces, hidden_tags, is_in_view }
+import ./helpers/tabs {
+  clock_of, follow_duck_at, open_full_pond, open_pond, play_for, resize, set_rate, strand_a_duck,
+}
 
 with test_tabs
-
-const any_panel = ".title, .ledger, .toolbar, .zoom button"
-
-pub fn resize(tab: BrowserTab, width: Int, height: Int) {
-  tab.resize(width, height, pixel_ratio: 0.25)
-  wait(300ms)
-}
-
-pub fn covered_terraces(tab: BrowserTab) -> Int {
-  boxes = tab.bounding_boxes(css(any_panel))
-  tab.bounding_boxes(css(".terrace")).count(terrace => boxes.any(box => box.overlaps(terrace)))
-}
 
 test "on a phone whose browser shows its bars, no panel covers a terrace" {
   set_time_limit(5m)
@@ -47,27 +38,6 @@ test "in any window, no panel covers a terrace, and the lake is still large" {
   }
 }
 
-pub fn open_full_pond(has_touch: Bool = false) -> BrowserTab {
-  tab = open_pond(has_touch: has_touch)
-  for bank in shore.banks() {
-    tab.click("Who feeds at {shore.name(bank)}")
-    tab.click(css("[role=menuitemradio] span", text: "Generous"))
-  }
-
-  tab
-}
-
-// The tags that are partly outside the window, or on a panel, a terrace or another tag.
-pub fn hidden_tags(tab: BrowserTab, width: Int, height: Int) -> Int {
-  boxes = tab.bounding_boxes(css("{any_panel}, .duck-card, .terrace, .tag"))
-  tags = tab.bounding_boxes(css(".tag"))
-  expect tags.size == 8
-  tags.count(tag => {
-    is_inside = 0.0 <= tag.x <= F64(width) - tag.width and 0.0 <= tag.y <= F64(height) - tag.height
-    not is_inside or boxes.count(box => box.overlaps(tag)) > 1
-  })
-}
-
 test "in a small laptop's window, every tag can be read" {
   set_time_limit(5m)
   tab = open_full_pond()
@@ -78,8 +48,8 @@ test "in a small laptop's window, every tag can be read" {
 test "in any window, the tags of eight steady feeders can all be read" {
   set_time_limit(15m)
   tab = open_pond()
-  for bank in shore.banks() { looking.set_rate(tab, bank, 400) }
-  looking.follow_duck_at(tab, vec2(-15, 15))
+  for bank in shore.banks() { set_rate(tab, bank, 400) }
+  follow_duck_at(tab, vec2(-15, 15))
   for (width, height) in windows() {
     resize(tab, width, height)
     expect (width, height, hidden_tags(tab, width, height)) == (width, height, 0)
@@ -97,11 +67,11 @@ test "in any window, every tag can be read, and no panel covers another" {
   match each(Card.absent, :crossing, :left_behind) {
     :absent => {}
     :crossing => {
-      looking.follow_duck_at(tab, vec2(-15, 15))
+      follow_duck_at(tab, vec2(-15, 15))
       expect tab.is_visible("Cost of swim")
     }
     :left_behind => {
-      looking.strand_a_duck(tab)
+      strand_a_duck(tab)
       expect tab.is_visible("Cost of swim") and tab.has_text(css(".duck-card"), "Left behind")
     }
   }
@@ -112,14 +82,6 @@ test "in any window, every tag can be read, and no panel covers another" {
     boxes = tab.bounding_boxes(css("{any_panel}, .duck-card"))
     expect boxes.all(box => boxes.count(other => other.overlaps(box)) == 1)
   }
-}
-
-// All that matches is there, and wholly in the window.
-pub fn is_in_view(tab: BrowserTab, selector: Str, width: Int, height: Int) -> Bool {
-  boxes = tab.bounding_boxes(css(selector))
-  not boxes.is_empty() and boxes.all(box => {
-    0.0 <= box.x <= F64(width) - box.width and 0.0 <= box.y <= F64(height) - box.height
-  })
 }
 
 test "on a phone, a finger can set a rate, start a scene, read the chart's scale and save" {
@@ -141,7 +103,7 @@ test "on a phone, a finger can set a rate, start a scene, read the chart's scale
   tab.type("Flock number", "2")
   tab.tap("Start")
   tab.tap("Record")
-  looking.play_for(tab, 5500ms)
+  play_for(tab, 5500ms)
   expect is_in_view(tab, ".record, .record :is(button, select, text), .toolbar > *", 390, 800)
   expect not tab.overflows_horizontally(css(".record"))
 
@@ -162,7 +124,7 @@ test "on a phone, the record says how the pushy ducks did, and nothing in it is 
   tab.tap("Start")
   tab.tap("Record")
   tab.tap("Fast forward")
-  expect becomes_true(3m, () => looking.clock_of(tab) == "4:00")
+  expect becomes_true(3m, () => clock_of(tab) == "4:00")
   tab.tap("Pause")
   wait(300ms)
   expect tab.is_visible("Shares from 3:00 to 4:00")
@@ -184,7 +146,7 @@ test "on a phone, the record says how the pushy ducks did, and nothing in it is 
 test "in any window, the record leaves the clock, the controls and the ledger in view" {
   set_time_limit(15m)
   tab = open_pond(has_touch: each(false, true))
-  looking.follow_duck_at(tab, vec2(-15, 15))
+  follow_duck_at(tab, vec2(-15, 15))
   tab.press("r")
   for (width, height) in windows() {
     resize(tab, width, height)
@@ -235,7 +197,7 @@ const styles: [u8] = embed "../style.css"
 test "the terraces are painted over the picture, and under all else on the page" {
   set_time_limit(5m)
   tab = open_pond()
-  looking.follow_duck_at(tab, vec2(-15, 15))
+  follow_duck_at(tab, vec2(-15, 15))
   expect tab.count(css("main > .duck-card")) == 1 and tab.count(css("main > .bank")) == 8
   expect banks_painted_over(tab, "canvas") == 8
   expect banks_painted_over(tab, ":not(canvas, .bank)") == 0

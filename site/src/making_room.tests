@@ -3,8 +3,9 @@ import math { tau }
 import shading { Vec2, vec2 }
 import test_tabs { BoundingBox, BrowserTab, css, wait }
 import lake/shore
-import ./layout { covered_terraces, hidden_tags, open_full_pond, resize }
-import ./looking { open_pond }
+import ./helpers/boxes { covered_terraces, hidden_tags }
+import ./helpers/looking { draw }
+import ./helpers/tabs { follow_duck_at, open_full_pond, open_pond, resize, save, start_scene }
 
 with test_tabs
 
@@ -50,7 +51,7 @@ test "with the record open, Heron Point and the water off Boathouse can be seen 
   expect under_record(tab) == (0, 0, 0)
 
   // In this scene nobody feeds at that end of the lake, so any peas there are the viewer's.
-  looking.start_scene(tab, "Two to one")
+  start_scene(tab, "Two to one")
   [(x, y), (far_x, far_y)] = pixels_of(tab, [shore.offshore(0, 12), shore.offshore(0, 40)])
     else panic("there are two places")
   tab.point_at(css("canvas"), x, y)
@@ -61,7 +62,7 @@ test "with the record open, Heron Point and the water off Boathouse can be seen 
   tab.click("Who feeds at Heron Point")
   tab.click(css("[role=menuitemradio] span", text: "Generous"))
   wait(300ms)
-  looking.draw(tab)
+  draw(tab)
   expect peas_around(tab, x, y) >= 5 and peas_around(tab, far_x, far_y) == 0
   [(hx, hy)] = pixels_of(tab, [shore.terrace(7)]) else panic("there's one place")
   expect looking.is_gold(tab.color_at(css("canvas"), hx, hy))
@@ -89,7 +90,7 @@ test "in any large window, all of the park is clear of the record, and goes back
   set_time_limit(15m)
   (has_touch, has_card) = each((false, false), (false, true), (true, true))
   tab = open_full_pond(has_touch: has_touch)
-  if has_card { looking.follow_duck_at(tab, vec2(-15, 15)) }
+  if has_card { follow_duck_at(tab, vec2(-15, 15)) }
   expect tab.is_visible("Cost of swim") == has_card
   for (width, height) in large_windows() {
     resize(tab, width, height)
@@ -154,8 +155,7 @@ test "T throws at the same place whether or not the record is open, so the file 
     tab.press("t")
     wait(9s)
     if not is_open { toggle_record(tab) }
-    tab.click("Save")
-    file = tab.downloads()[0].text()
+    file = save(tab)
     tab.close()
     file
   })

@@ -1,8 +1,6 @@
 // Tests of moving a feeder from one bank to another, with no page.
 import lake/clock { ticks_per_second }
-import lake/shore {
-  Bank, bank_count, boathouse, heron_point, mill_steps, old_ferry, orchard, reed_bed,
-}
+import lake/shore { Bank, boathouse, heron_point, mill_steps, old_ferry, orchard, reed_bed }
 import ./experiment { Setup }
 import ./findings
 import ./helpers/runs {

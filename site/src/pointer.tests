@@ -1,10 +1,11 @@
 import test_tabs { BrowserTab, css, wait }
-import lake/shore
 import ./experiment { Setup }
+import ./helpers/looking { draw }
 import ./helpers/runs { file_left_alone, started }
+import ./helpers/tabs {
+  clock_of, file_at, middle_of, open_laptop, open_pond, press_on, resize, start_scene,
+}
 import ./keys
-import ./layout { resize }
-import ./looking { clock_of, draw, open_pond, start_scene }
 
 with test_tabs
 
@@ -55,8 +56,7 @@ test "on a phone, a pinch with one finger on a terrace zooms, and leaves the run
   for finger in [1, 2] { tab.finger_up(finger: finger) }
   expect not has_thrown(tab) and clock_of(tab) == "0:00" and tab.count(css("[role=menu]")) == 0
   expect (tab.bounding_box(orchard).width - before * 2.0).abs() < 0.1
-  expect looking.file_at_one_minute(tab)
-    == file_left_alone(started(Setup { scene: :two_to_one }), 60)
+  expect file_at(tab, "1:00") == file_left_alone(started(Setup { scene: :two_to_one }), 60)
 }
 
 // Each has a place for a finger, in feet out from Orchard's waterline.
@@ -68,7 +68,7 @@ table Ground | feet: F32 {
 
 // Two fingers land side by side, so that they can share any ground.
 fn pixel_on(ground: Ground, finger: Int) -> (F64, F64) {
-  (x, y) = looking.pixel_of(shore.offshore(6, ground.feet))
+  (x, y) = tabs.pixel_of(shore.offshore(6, ground.feet))
   (x + (if finger == 1 { -12.0 } else { 12.0 }), y)
 }
 
@@ -192,28 +192,6 @@ test "whichever key is pressed during a hold, the peas go on landing under the p
   expect around.count(((x, y)) => looking.is_pea(tab.color_at(css("canvas"), x, y))) >= 5
 }
 
-fn middle_of(tab: BrowserTab, target: Str) -> (F64, F64) {
-  box = tab.bounding_box(target)
-  (box.x + box.width / 2.0, box.y + box.height / 2.0)
-}
-
-fn press_on(tab: BrowserTab, target: Str, x: F64, y: F64, is_finger: Bool = false) {
-  if is_finger {
-    tab.finger_down(target, x, y)
-    tab.finger_up()
-  } else {
-    tab.point_at(target, x, y)
-    tab.pointer_down()
-    tab.pointer_up()
-  }
-}
-
-fn open_laptop() -> BrowserTab {
-  tab = open_pond(sharpness: 0.25)
-  resize(tab, 1280, 760)
-  tab
-}
-
 test "a double click on Start throws nothing, and a click there a second later throws" {
   set_time_limit(5m)
   tab = open_laptop()
@@ -309,7 +287,7 @@ test "a click that closes a menu keeps the next from throwing only if it's on a 
   // These go across Old Ferry's waterline, and the first is on its terrace.
   for (feet, throws) in [(F32(0), false), (F32(6), true)] {
     (first, second) =
-      (looking.pixel_of(shore.offshore(3, feet)), looking.pixel_of(shore.offshore(3, feet + 4)))
+      (tabs.pixel_of(shore.offshore(3, feet)), tabs.pixel_of(shore.offshore(3, feet + 4)))
     tab.click("Who feeds at Old Ferry")
     press_on(tab, css(".floating-backdrop"), first.0, first.1)
     press_on(tab, css("canvas"), second.0, second.1)

@@ -1,5 +1,5 @@
 import shading { vec2 }
-import lake/shore { Bank, willows }
+import lake/shore { willows }
 import ./experiment { Setup }
 import ./helpers/runs { Deed, run_to, started, thrown_each_second }
 import ./world

@@ -1,6 +1,6 @@
 // Tests that a steady feeder throws just its rate, by counting the peas that leave each bank.
 import lake/clock { ticks_per_second }
-import lake/shore { Bank, willows }
+import lake/shore { willows }
 import ./helpers/runs { thrown_by_bank, thrown_each_second }
 import ./people/feeder { Rate, Temper }
 import ./pond { Pond }

@@ -1,5 +1,4 @@
 import lake/luring { far_bank, lure }
-import lake/shore
 
 expect percentages([0, 0, 0, 5999, 0, 0, 18_021, 0]) == [0, 0, 0, 25, 0, 0, 75, 0]
 expect percentages([0, 800, 0, 0, 800, 0, 0, 800]) == [0, 34, 0, 0, 33, 0, 0, 33]

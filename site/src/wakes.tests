@@ -1,5 +1,4 @@
 import lake/luring { far_bank, lure_and_watch }
-import lake/shore
 
 // Steps a lake of one duck, with peas landing across the water from it if `is_fed`.
 fn run(edit lake: Lake, edit wakes: Wakes, far: Bank, is_fed: Bool) {

@@ -1,7 +1,11 @@
-import test_tabs { BrowserTab, becomes_true, css, wait }
+import test_tabs { BrowserTab, css, wait }
+import ../helpers/boxes { is_in_view }
+import ../helpers/looking { color_of, draw }
 import ../helpers/runs { file_left_alone }
-import ../layout { open_full_pond, resize }
-import ../looking { clock_of, color_of, open_pond, play_for, start_scene }
+import ../helpers/tabs {
+  clock_of, file_at, hurry_to, open_full_pond, open_pond, pick, play_for, resize, save, start_scene,
+  tag_of,
+}
 import ../world
 
 with test_tabs
@@ -28,12 +32,6 @@ fn places_from(tab: BrowserTab, terrace: Str) -> List<Text>? {
   names
 }
 
-// What a terrace's tag says of who is there, if it has a tag.
-fn tag_of(tab: BrowserTab, terrace: Str) -> Text? {
-  k = try tab.texts(css(".tag small")).find_where(name => name == terrace)
-  tab.texts(css(".tag strong"))[k]
-}
-
 test "a feeder can move to the terraces that have neither a feeder nor the viewer" {
   set_time_limit(5m)
   tab = open_two_to_one()
@@ -41,7 +39,7 @@ test "a feeder can move to the terraces that have neither a feeder nor the viewe
   expect places_from(tab, "Old Ferry") == ["Boathouse"] + others
   expect places_from(tab, "Willows") is none
 
-  (x, y) = looking.pixel_of(shore.offshore(0, 10))
+  (x, y) = tabs.pixel_of(shore.offshore(0, 10))
   tab.point_at(css("canvas"), x, y)
   tab.pointer_down()
   tab.pointer_up()
@@ -76,9 +74,7 @@ test "with a feeder on all eight terraces, Move to can't be chosen until one goe
 test "a feeder that's moved while paused is there at once, and the record marks the change" {
   set_time_limit(15m)
   tab = open_two_to_one()
-  tab.click("Fast forward")
-  expect becomes_true(2m, () => clock_of(tab) == "2:00")
-  tab.click("Pause")
+  hurry_to(tab, "2:00", within: 2m)
   tab.click("Who feeds at Old Ferry")
   tab.click("Move to")
   tab.click("Mill Steps")
@@ -87,17 +83,14 @@ test "a feeder that's moved while paused is there at once, and the record marks 
     == ["Steady 400/s", "Nobody", "Steady 200/s"]
 
   // It's night, when only a terrace with someone on it is lit.
-  looking.draw(tab)
+  draw(tab)
   expect looking.is_mint(color_of(tab, shore.terrace(2)))
   expect color_of(tab, shore.terrace(3)).g < 120 and clock_of(tab) == "2:00"
 
-  tab.click("Fast forward")
-  expect becomes_true(2m, () => clock_of(tab) == "3:00")
-  tab.click("Pause")
+  hurry_to(tab, "3:00", within: 2m)
   tab.click("Record")
   expect tab.count(css(".chart .mark")) == 1 and tab.value("Bank to chart") == "2"
-  tab.click("Save")
-  lines = tab.downloads()[0].text().lines()
+  lines = save(tab).lines()
   for start in [
     "120,Old Ferry,Steady,400,2043,1539,",
     "125,Mill Steps,Steady,400,",
@@ -132,7 +125,7 @@ test "on a phone, a finger can reach every name, and move a feeder all round the
     tab.tap("Who feeds at {from}")
     tab.tap("Move to")
     list = tab.bounding_box(css("[aria-label='Empty terraces']"))
-    expect layout.is_in_view(tab, "[role=menu]", 390, 800)
+    expect is_in_view(tab, "[role=menu]", 390, 800)
     names = tab.bounding_boxes(css(listed))
     expect names.size == 7
     expect names.all(name => list.y <= name.y <= list.y + list.height - name.height)
@@ -172,11 +165,6 @@ test "in a short window, the wheel scrolls to Move to and down each list, and do
   expect tab.bounding_box("Who feeds at Orchard") == before
 }
 
-fn pick(tab: BrowserTab, terrace: Str, choice: Str) {
-  tab.click("Who feeds at {terrace}")
-  tab.click(css("[role=menuitemradio] span", text: choice))
-}
-
 test "picking the checked tempers leaves the opening pond's file alone, and another is marked" {
   set_time_limit(10m)
   tab = open_pond(sharpness: 0.25)
@@ -192,7 +180,7 @@ test "picking the checked tempers leaves the opening pond's file alone, and anot
     expect tab.count(css("[role=menu]")) == 0
   }
 
-  expect looking.file_at_one_minute(tab) == file_left_alone(world.open(), 60)
+  expect file_at(tab, "1:00") == file_left_alone(world.open(), 60)
   expect tab.count(css(".chart .mark")) == 0
 
   pick(tab, "Old Ferry", "Stingy")
@@ -203,7 +191,7 @@ test "picking the checked tempers leaves the opening pond's file alone, and anot
 test "picking what's checked does nothing, even if the menu is a moment behind the pond" {
   set_time_limit(5m)
   tab = open_two_to_one()
-  (x, y) = looking.pixel_of(shore.offshore(0, 10))
+  (x, y) = tabs.pixel_of(shore.offshore(0, 10))
   tab.point_at(css("canvas"), x, y)
   tab.pointer_down()
   tab.pointer_up()

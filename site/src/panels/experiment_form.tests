@@ -1,6 +1,6 @@
 import shading { vec2 }
-import test_tabs { BrowserTab, css, open_tab, role, wait }
-import ../looking { clock_of, open_pond, play_for, start_scene }
+import test_tabs { BrowserTab, css, open_tab, wait }
+import ../helpers/tabs { clock_of, follow_duck_at, open_pond, play_for, start_scene }
 
 test read_flock {
   "1"                    => 1
@@ -59,7 +59,7 @@ test "starting clears the peas, the hand and the card, and keeps the view and pa
   set_time_limit(5m)
   tab = open_pond()
   expect clock_of(tab) == "0:07"
-  looking.follow_duck_at(tab, vec2(-15, 15))
+  follow_duck_at(tab, vec2(-15, 15))
   tab.press("t")
   wait(300ms)
   tab.click("Pause")

@@ -1,6 +1,6 @@
-import test_tabs { BrowserTab, becomes_true, css, wait }
+import test_tabs { BrowserTab, css }
 import ../findings { Point, Split }
-import ../looking { clock_of, open_pond, play_for, start_scene }
+import ../helpers/tabs { hurry_to, open_pond, play_for, set_rate, start_scene }
 
 expect Span { from: 0, to: 5 }.round_times() == [0, 5]
 expect Span { from: 0, to: 185 }.round_times() == [0, 60, 120, 180]
@@ -62,7 +62,7 @@ test "the chart marks each change of feeder at its time, and breaks for no food"
   }
 
   play_for(tab, 10s)
-  looking.set_rate(tab, 2, 50)
+  set_rate(tab, 2, 50)
   play_for(tab, 10s)
   tab.click("Record")
   expect tab.texts(css(".chart .time")) == ["0:00", "0:05", "0:10", "0:15", "0:20", "0:25", "0:30"]
@@ -86,13 +86,6 @@ test "the arrows pick a bank and leave the view alone, and Escape still closes" 
   expect tab.count(css(".record")) == 0 and tab.is_focused("Record")
 }
 
-fn hurry_to(tab: BrowserTab, time: Str) {
-  tab.click("Fast forward")
-  expect becomes_true(10m, () => clock_of(tab) == time)
-  tab.click("Pause")
-  wait(300ms)
-}
-
 // The points of the food's line and of the ducks', each as "x,y".
 fn drawn_lines(tab: BrowserTab) -> List<List<Text>> {
   ["food", "ducks"].map(line => {
@@ -105,7 +98,7 @@ test "after 15 minutes the chart is by the minute, and says so" with test_tabs {
   set_time_limit(30m)
   tab = open_pond(sharpness: 0.25)
   start_scene(tab, "A day in the park")
-  hurry_to(tab, "15:00")
+  hurry_to(tab, "15:00", within: 10m)
   tab.click("Record")
   expect drawn_lines(tab).map(line => line.size) == [180, 180]
   expect not tab.is_visible("Shares by the minute")
@@ -116,7 +109,7 @@ test "after 15 minutes the chart is by the minute, and says so" with test_tabs {
   hurry_to(tab, "16:32")
   tab.click("Who feeds at Old Ferry")
   tab.click(css("[role=menuitemradio] span", text: "Stingy"))
-  hurry_to(tab, "20:00")
+  hurry_to(tab, "20:00", within: 10m)
   tab.type("Bank to chart", "0")
   shares = tab.texts(css(".record tbody tr:first-child > *"))
     .filter_map(cell => cell.replace("%", "").to_int())

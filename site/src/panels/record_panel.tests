@@ -1,22 +1,9 @@
-import test_tabs { BrowserTab, becomes_true, css, wait }
+import test_tabs { BrowserTab, css, wait }
 import ../experiment { Setup }
 import ../helpers/runs { run_to, started }
-import ../looking { clock_of, open_pond, play_for, start_scene }
+import ../helpers/tabs { clock_of, hurry_to, open_pond, play_for, save, start_scene }
 
 with test_tabs
-
-// Fast forwards until the table ends at this time, and pauses.
-fn hurry_to(tab: BrowserTab, time: Str) {
-  tab.click("Fast forward")
-  expect becomes_true(1m, () => tab.texts(css(".record h3")).any(h => h.ends_with(" to {time}")))
-  tab.click("Pause")
-  wait(300ms)
-}
-
-fn save(tab: BrowserTab) -> Text {
-  tab.click("Save")
-  tab.downloads().last()?.text() else panic("nothing was saved")
-}
 
 fn column(tab: BrowserTab, number: Int) -> List<Text> {
   tab.texts(css(".record tbody tr > :nth-child({number})"))
@@ -63,10 +50,12 @@ test "a flock number gives one record, however the run is watched, and the table
 
   expect tab.count(css(".duck-card")) == 1
   hurry_to(tab, "1:00")
+  expect tab.is_visible("Shares from 0:00 to 1:00")
   expect save(tab) == first
 
   start_scene(tab, "A day in the park", flock: "8")
   hurry_to(tab, "1:00")
+  expect tab.is_visible("Shares from 0:00 to 1:00")
   other = save(tab)
   expect other != first and other.lines().size == 97
 }
@@ -86,6 +75,7 @@ test "with everyone sent home, the record begins with nothing, and then has no f
   expect tab.is_visible("The record has nothing yet. It gains an entry every five seconds.")
 
   hurry_to(tab, "1:00")
+  expect tab.is_visible("Shares from 0:00 to 1:00")
   expect column(tab, 2) == List.filled(8, "–")
   expect tab.count(css(".chart .food > *")) == 0 and tab.count(css(".chart .ducks polyline")) == 1
   expect column(tab, 3).filter_map(share => share.replace("%", "").to_int()).sum() == 100
