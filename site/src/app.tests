@@ -3,10 +3,13 @@ import shading { Vec2, direction, vec2 }
 import test_tabs { BrowserTab, TestColor, becomes_true, css, open_blank_tab, open_tab, wait }
 import lake/duck { Duck }
 import lake/peas { Pea }
-import lake/shore { Bank }
+import lake/shore { Bank, boathouse, mill_steps, old_ferry, orchard, reed_bed, willows }
 import ./experiment
 import ./helpers/looking { color_of, colors_around, draw }
-import ./helpers/tabs { follow_duck_at, middle_of, open_pond, play_for, set_rate, strand_a_duck }
+import ./helpers/tabs {
+  follow_duck_at, hold_at, middle_of, open_pond, pick, play_for, set_rate, strand_a_duck,
+  tags_saying, terrace_of,
+}
 import ./picture/daylight
 import ./picture/marker
 import ./picture/plants
@@ -29,7 +32,7 @@ test "the water, the ducks, the peas and the plants are each drawn where they ar
   tab = open_pond(sharpness: 1.6)
   draw(tab)
   expect colors_around(tab, shore.around(1.57, 6), 2, 12).count(looking.is_grass) >= 9
-  expect colors_around(tab, shore.offshore(1, 6), 3, 12).count(looking.is_water) >= 9
+  expect colors_around(tab, shore.offshore(reed_bed, 6), 3, 12).count(looking.is_water) >= 9
 
   opening = world.open()
   lake = opening.pond.lake
@@ -114,8 +117,8 @@ test "a crossing duck's wake is in the color of the feeder that it's bound for" 
   var earlier = experiment.opening_pond()
   for _ in 0..world.head_start_ticks - 10 { earlier.step() }
   crossing = earlier.lake.ducks.filter(bird => bird.is_crossing and bird.velocity.length() > 8)
-  to_erratic = crossing.filter(bird => bird.mind.bank == 0).map(bird => bird.at)
-  to_generous = crossing.filter(bird => bird.mind.bank == 3).map(bird => bird.at)
+  to_erratic = crossing.filter(bird => bird.mind.bank == boathouse).map(bird => bird.at)
+  to_generous = crossing.filter(bird => bird.mind.bank == old_ferry).map(bird => bird.at)
   expect mostly(to_erratic, at => looking.is_violet(color_of(tab, at)), sample: 48)
   expect mostly(to_generous, at => looking.is_gold(color_of(tab, at)), sample: 48)
 }
@@ -129,14 +132,14 @@ test "each feeder stands in rings that end at their shares of the food and the d
   set_time_limit(15m)
   tab = open_pond()
   draw(tab)
-  expect looking.is_gold(color_of(tab, shore.terrace(3)))
-  expect looking.is_violet(color_of(tab, shore.terrace(0)))
-  expect looking.is_stone(color_of(tab, shore.terrace(1)))
+  expect looking.is_gold(color_of(tab, shore.terrace(old_ferry)))
+  expect looking.is_violet(color_of(tab, shore.terrace(boathouse)))
+  expect looking.is_stone(color_of(tab, shore.terrace(reed_bed)))
 
   // The pond is under fifteen seconds old, so every pea counts.
   opening = world.open()
   lake = opening.pond.lake
-  for bank in [0, 3, 6] {
+  for bank in [boathouse, old_ferry, orchard] {
     food = F32(lake.crowds[bank].splashes) / F32(lake.peas.thrown)
     expect looking.is_pea(on_ring(tab, bank, terrace.food_radius, food - 0.015))
     expect looking.is_dark(on_ring(tab, bank, terrace.food_radius, food + 0.015))
@@ -153,20 +156,20 @@ test "the picture stands still until it's played, and outlasts a lost GPU" {
   set_time_limit(15m)
   tab = open_pond(sharpness: 0.5)
   draw(tab)
-  first = colors_around(tab, shore.offshore(3, 20), 10, 12)
+  first = colors_around(tab, shore.offshore(old_ferry, 20), 10, 12)
   wait(1s)
   draw(tab)
-  expect colors_around(tab, shore.offshore(3, 20), 10, 12) == first
+  expect colors_around(tab, shore.offshore(old_ferry, 20), 10, 12) == first
 
   play_for(tab, 1s)
   draw(tab)
-  later = colors_around(tab, shore.offshore(3, 20), 10, 12)
+  later = colors_around(tab, shore.offshore(old_ferry, 20), 10, 12)
   expect later != first
 
   tab.lose_gpu(missing_for: 1s)
   wait(5s)
   draw(tab)
-  expect colors_around(tab, shore.offshore(3, 20), 10, 12) == later
+  expect colors_around(tab, shore.offshore(old_ferry, 20), 10, 12) == later
 }
 
 test "a browser with no GPU is told so" {
@@ -193,8 +196,11 @@ test "the tags and the ledger give the pond's figures" {
   tab = open_pond()
   opening = world.open()
   (banks, lake) = (opening.report().banks, opening.pond.lake)
-  expect tab.texts(css(".tag")).filter(text => not text.contains("Nobody"))
-    == [tag_text("Erratic", banks[0]), tag_text("Generous", banks[3]), tag_text("Stingy", banks[6])]
+  expect tab.texts(css(".tag")).filter(text => not text.contains("Nobody")) == [
+    tag_text("Erratic", banks[boathouse]),
+    tag_text("Generous", banks[old_ferry]),
+    tag_text("Stingy", banks[orchard]),
+  ]
 
   // The erratic feeder's tag comes first. It has much of the food and few of the ducks.
   (food, ducks) =
@@ -213,36 +219,32 @@ test "the tags and the ledger give the pond's figures" {
 test "the viewer can bring a feeder to a bank, and send one home" {
   set_time_limit(15m)
   tab = open_pond(sharpness: 0.5)
-  tab.click("Who feeds at Reed Bed")
-  tab.click(css("[role=menuitemradio] span", text: "Generous"))
-  tab.click("Who feeds at Old Ferry")
-  tab.click("Nobody")
+  pick(tab, reed_bed, "Generous")
+  pick(tab, old_ferry, "Nobody")
   play_for(tab, 4s)
   draw(tab)
-  expect looking.is_gold(color_of(tab, shore.terrace(1)))
-  expect looking.is_stone(color_of(tab, shore.terrace(3)))
-  expect looking.is_pea(on_ring(tab, 1, terrace.food_radius, 0.05))
+  expect looking.is_gold(color_of(tab, shore.terrace(reed_bed)))
+  expect looking.is_stone(color_of(tab, shore.terrace(old_ferry)))
+  expect looking.is_pea(on_ring(tab, reed_bed, terrace.food_radius, 0.05))
 }
 
 test "a steady feeder has its own color, and its tag gives the rate, which is 100 at first" {
   set_time_limit(15m)
   tab = open_pond(sharpness: 0.5)
-  tab.click("Who feeds at Willows")
-  tab.click(css("[role=menuitemradio] span", text: "Steady"))
+  pick(tab, willows, "Steady")
   wait(300ms)
   draw(tab)
-  expect looking.is_mint(color_of(tab, shore.terrace(4)))
-  expect tab.count(css(".tag strong", text: "Steady 100/s")) == 1
+  expect looking.is_mint(color_of(tab, shore.terrace(willows)))
+  expect tags_saying(tab, "Steady 100/s") == 1
 
   // Choosing Steady again keeps the rate.
-  set_rate(tab, 4, 250)
+  set_rate(tab, willows, 250)
   wait(300ms)
-  tab.click("Who feeds at Willows")
-  tab.click(css("[role=menuitemradio] span", text: "Steady"))
+  pick(tab, willows, "Steady")
   wait(300ms)
-  expect tab.count(css(".tag strong", text: "Steady 250/s")) == 1
+  expect tags_saying(tab, "Steady 250/s") == 1
 
-  tab.click("Who feeds at Willows")
+  tab.click(terrace_of(willows))
   tab.click("Steady rate")
   expect tab.texts(css(".rates button")) == List.filled_by(40, k => "{k + 1}0")
   expect tab.texts(css(".rates [aria-checked=true]")) == ["250"]
@@ -251,15 +253,14 @@ test "a steady feeder has its own color, and its tag gives the rate, which is 10
 test "holding the water throws peas there, and ducks set out for the viewer" {
   set_time_limit(15m)
   tab = open_pond()
-  aim = shore.offshore(2, 12)
+  aim = shore.offshore(mill_steps, 12)
   (x, y) = tabs.pixel_of(aim)
-  tab.point_at(css("canvas"), x, y)
-  tab.pointer_down()
+  hold_at(tab, x, y)
   wait(5s)
   tab.pointer_up()
   tab.click("Pause")
   draw(tab)
-  expect looking.is_coral(color_of(tab, shore.terrace(2)))
+  expect looking.is_coral(color_of(tab, shore.terrace(mill_steps)))
   expect colors_around(tab, aim, 4, 20).count(looking.is_pea) > 5
   yours = tab.texts(css(".tag")).filter(text => text.starts_with("Mill Steps You "))
   expect yours.size == 1 and not yours[0].contains(" 0%")
@@ -271,7 +272,7 @@ test "on a phone the park is turned, and the rings still start from the top" {
   tab.resize(390, 780)
   wait(200ms)
   draw(tab)
-  (x, y) = middle_of(tab, "Who feeds at Old Ferry")
+  (x, y) = middle_of(tab, terrace_of(old_ferry))
   expect y < 200.0 and looking.is_gold(tab.color_at(css("canvas"), x, y))
   expect looking.is_pea(tab.color_at(css("canvas"), x + 6.0, y - 18.0))
   expect looking.is_dark(tab.color_at(css("canvas"), x - 6.0, y - 18.0))
@@ -282,7 +283,7 @@ test "zooming and dragging move the picture and its buttons together" {
   set_time_limit(15m)
   tab = open_pond(sharpness: 0.5)
   tab.click("Zoom in")
-  expect tab.bounding_box("Who feeds at Orchard").width == 144.0
+  expect tab.bounding_box(terrace_of(orchard)).width == 144.0
 
   // Two fingers drag the view, even from the water.
   tab.finger_down(css("canvas"), 400.0, 200.0, finger: 1)
@@ -292,11 +293,11 @@ test "zooming and dragging move the picture and its buttons together" {
   tab.finger_up(finger: 1)
   tab.finger_up(finger: 2)
   draw(tab)
-  (x, y) = middle_of(tab, "Who feeds at Orchard")
+  (x, y) = middle_of(tab, terrace_of(orchard))
   expect y > 50.0 and looking.is_sky_blue(tab.color_at(css("canvas"), x, y))
 
   tab.click("Show all")
-  expect tab.bounding_box("Who feeds at Orchard").width == 72.0
+  expect tab.bounding_box(terrace_of(orchard)).width == 72.0
 }
 
 test "a followed duck is ringed, and its card gives the sums behind its swim" {
@@ -321,8 +322,8 @@ test "a followed duck is ringed, and its card gives the sums behind its swim" {
   // Once the view is zoomed in, it glides over to the duck.
   tab.click("Zoom in")
   wait(4s)
-  (bank_x, _) = middle_of(tab, "Who feeds at Orchard")
-  expect (bank_x - 516.0 - F64(shore.terrace(6).x - lake.ducks[k].at.x) * 8.0).abs() < 2.0
+  (bank_x, _) = middle_of(tab, terrace_of(orchard))
+  expect (bank_x - 516.0 - F64(shore.terrace(orchard).x - lake.ducks[k].at.x) * 8.0).abs() < 2.0
 
   tab.click("Stop following")
   wait(500ms)
@@ -346,7 +347,7 @@ test "a duck's card says when it's left behind, and how it weighs its own bank's
 test "a duck that last weighed Willows, where nobody throws, says that it saw no peas" {
   set_time_limit(15m)
   lake = world.open().pond.lake
-  k = lake.ducks.find_where(bird => bird.is_at(3) and bird.passed_up?.bank == 4)
+  k = lake.ducks.find_where(bird => bird.is_at(old_ferry) and bird.passed_up?.bank == willows)
     else panic("no duck has looked at Willows")
 
   tab = open_pond()
@@ -362,7 +363,10 @@ test "a duck that last weighed Willows, where nobody throws, says that it saw no
 test "whenever a card has a weighing, its gain is what its two rates give" {
   set_time_limit(15m)
   tab = open_pond()
-  follow_duck_at(tab, each(vec2(-15, 15), shore.offshore(3, 15), shore.offshore(6, 10)))
+  follow_duck_at(
+    tab,
+    each(vec2(-15, 15), shore.offshore(old_ferry, 15), shore.offshore(orchard, 10)),
+  )
   tab.click("Play")
   var weighings = 0
   for seconds in 0..120 {
@@ -389,7 +393,8 @@ fn dots_toward(tab: BrowserTab, from: Vec2, to: Vec2) -> Int {
 test "a dotted line goes from a followed duck to the bank that it's watching, and no other" {
   set_time_limit(15m)
   lake = world.open().pond.lake
-  watchers = lake.ducks.filter(bird => bird.mind.bank == 0 and bird.mind.watching == 6)
+  watchers =
+    lake.ducks.filter(bird => bird.mind.bank == boathouse and bird.mind.watching == orchard)
   bird = watchers.min_by(one => one.at.length()) else panic("no duck looks away from its bank")
 
   tab = open_pond(sharpness: 1.6)
@@ -397,10 +402,10 @@ test "a dotted line goes from a followed duck to the bank that it's watching, an
   draw(tab)
 
   // The dots are 1.4 feet apart, and go all the way to the edge of the bank.
-  edge = shore.offshore(6, -0.5)
+  edge = shore.offshore(orchard, -0.5)
   expect 20 <= dots_toward(tab, bird.at, edge) <= 22
   expect 20 <= dots_toward(tab, edge, bird.at) <= 22
-  expect dots_toward(tab, bird.at, shore.offshore(0, -0.5)) == 0
+  expect dots_toward(tab, bird.at, shore.offshore(boathouse, -0.5)) == 0
   expect dots_toward(tab, bird.at, bird.at * 2 - edge) == 0
 }
 
@@ -413,9 +418,9 @@ test "fast forward brings the night, when only the fireflies and the banks with 
   tab.click("Pause")
   tab.set_frame_rate(10)
   draw(tab)
-  expect color_of(tab, shore.terrace(4)).r < 120
-  expect color_of(tab, shore.terrace(3)).r > 220
-  expect looking.is_pea(on_ring(tab, 3, terrace.food_radius, 0.1))
+  expect color_of(tab, shore.terrace(willows)).r < 120
+  expect color_of(tab, shore.terrace(old_ferry)).r > 220
+  expect looking.is_pea(on_ring(tab, old_ferry, terrace.food_radius, 0.1))
 
   // The pond opened at 7 seconds, and has had four for each of the 27 since.
   time: F32 = 115
@@ -437,10 +442,7 @@ test "fast forward brings the night, when only the fireflies and the banks with 
 test "with a feeder on every bank, no panel covers another or leaves the window" {
   set_time_limit(5m)
   tab = open_pond()
-  for bank in shore.banks() {
-    tab.click("Who feeds at {shore.name(bank)}")
-    tab.click(css("[role=menuitemradio] span", text: "Generous"))
-  }
+  for bank in shore.banks() { pick(tab, bank, "Generous") }
 
   for (width, height) in [(1920, 950), (1366, 650), (1280, 800), (1024, 768), (390, 780)] {
     tab.resize(width, height)
@@ -460,7 +462,7 @@ test "the keys throw, pause and open the help" {
   tab = open_pond()
   tab.press("t")
   wait(2s)
-  expect tab.count(css(".tag strong", text: "You")) == 1
+  expect tags_saying(tab, "You") == 1
   expect tab.attribute("Play", "aria-pressed") == "true"
   tab.press("p")
   expect tab.attribute("Pause", "aria-pressed") == "true"
@@ -474,17 +476,14 @@ test "the keys throw, pause and open the help" {
 test "with everyone sent home, the peas run out and the park is still drawn" {
   set_time_limit(15m)
   tab = open_pond(sharpness: 0.5)
-  for bank in [0, 3, 6] {
-    tab.click("Who feeds at {shore.name(bank)}")
-    tab.click(css("[role=menuitemradio] span", text: "Nobody"))
-  }
+  for bank in [boathouse, old_ferry, orchard] { pick(tab, bank, "Nobody") }
 
   play_for(tab, 18s)
   draw(tab)
   expect tab.has_text(css(".ledger"), " + 0 floating")
   expect tab.texts(css(".tag span.food")).all(text => text == "0% of food")
-  expect looking.is_stone(color_of(tab, shore.terrace(3)))
-  expect looking.is_white(on_ring(tab, 3, terrace.duck_radius, 0.2))
+  expect looking.is_stone(color_of(tab, shore.terrace(old_ferry)))
+  expect looking.is_white(on_ring(tab, old_ferry, terrace.duck_radius, 0.2))
   expect tab.browser_messages() == []
 }
 
@@ -492,14 +491,13 @@ test "the wheel zooms, and a drag on the land moves the view and throws nothing"
   set_time_limit(5m)
   tab = open_pond()
   tab.scroll_by(css("canvas"), 0.0, -30.0)
-  expect tab.bounding_box("Who feeds at Orchard").width > 75.0
+  expect tab.bounding_box(terrace_of(orchard)).width > 75.0
 
-  (before, _) = middle_of(tab, "Who feeds at Orchard")
-  tab.point_at(css("canvas"), 516.0, 5.0)
-  tab.pointer_down()
+  (before, _) = middle_of(tab, terrace_of(orchard))
+  hold_at(tab, 516.0, 5.0)
   tab.point_at(css("canvas"), 536.0, 5.0)
   tab.pointer_up()
   wait(1s)
-  expect (middle_of(tab, "Who feeds at Orchard").0 - before - 20.0).abs() < 1.0
-  expect tab.count(css(".tag strong", text: "You")) == 0
+  expect (middle_of(tab, terrace_of(orchard)).0 - before - 20.0).abs() < 1.0
+  expect tags_saying(tab, "You") == 0
 }

@@ -1,6 +1,6 @@
 import test_tabs { BrowserTab, css, open_tab, wait }
-import lake/shore { Bank }
-import ./helpers/tabs { open_pond }
+import lake/shore { Bank, boathouse, old_ferry, orchard, willows }
+import ./helpers/tabs { middle_of, open_pond, tags_saying, terrace_of }
 
 with test_tabs
 
@@ -30,18 +30,17 @@ test "an arrow key moves a view that's zoomed in" {
   set_time_limit(5m)
   tab = open_pond(sharpness: 0.5)
   tab.press("i")
-  before = tab.bounding_box("Who feeds at Orchard")
+  before = tab.bounding_box(terrace_of(orchard))
   tab.press("up")
-  after = tab.bounding_box("Who feeds at Orchard")
+  after = tab.bounding_box(terrace_of(orchard))
   expect after.y > before.y + 30.0 and after.x == before.x
 }
 
 // Presses the arrow that leads toward a terrace, until that's near the middle of the window.
 fn steer_to(tab: BrowserTab, bank: Bank, width: Int, height: Int) {
   for _ in 0..60 {
-    box = tab.bounding_box("Who feeds at {shore.name(bank)}")
-    right = (box.x + box.width / 2.0) / F64(width) - 0.5
-    down = (box.y + box.height / 2.0) / F64(height) - 0.5
+    (x, y) = middle_of(tab, terrace_of(bank))
+    (right, down) = (x / F64(width) - 0.5, y / F64(height) - 0.5)
     if max(right.abs(), down.abs()) < 0.25 { return }
     across = if right > 0.0 { "right" } else { "left" }
     along = if down > 0.0 { "down" } else { "up" }
@@ -60,7 +59,7 @@ test "the keys alone can look at every bank up close, and throw from each free o
   for _ in 0..2 { tab.press("i") }
   for bank in shore.banks() {
     steer_to(tab, bank, width, height)
-    if [0, 3, 6].has(bank) { continue }
+    if [boathouse, old_ferry, orchard].has(bank) { continue }
     tab.press("t")
     wait(500ms)
     expect tab.texts(css(".tag")).any(text => text.starts_with("{shore.name(bank)} You "))
@@ -71,18 +70,18 @@ test "the arrows that work a terrace's menu leave the view alone" {
   set_time_limit(5m)
   tab = open_pond(sharpness: 0.5)
   tab.press("i")
-  before = tab.bounding_box("Who feeds at Orchard")
-  tab.press_in("Who feeds at Orchard", "down")
+  before = tab.bounding_box(terrace_of(orchard))
+  tab.press_in(terrace_of(orchard), "down")
   expect tab.count(css("[role=menuitemradio]")) == 5
   for key in ["down", "left", "down", "escape"] { tab.press(key) }
-  expect tab.bounding_box("Who feeds at Orchard") == before
+  expect tab.bounding_box(terrace_of(orchard)) == before
 }
 
 test "the keys alone can set a rate" {
   set_time_limit(5m)
   tab = open_pond(sharpness: 0.5)
-  tab.press_in("Who feeds at Willows", "down")
+  tab.press_in(terrace_of(willows), "down")
   for key in ["end", "up", "right", "end", "up", "enter"] { tab.press(key) }
   wait(300ms)
-  expect tab.count(css(".tag strong", text: "Steady 390/s")) == 1
+  expect tags_saying(tab, "Steady 390/s") == 1
 }

@@ -1,9 +1,10 @@
 import shading { vec2 }
 import test_tabs { BrowserTab, becomes_true, css, wait }
-import lake/shore
+import lake/shore { orchard }
 import ./helpers/boxes { any_panel, covered_terraces, hidden_tags, is_in_view }
 import ./helpers/tabs {
   clock_of, follow_duck_at, open_full_pond, open_pond, play_for, resize, set_rate, strand_a_duck,
+  terrace_of,
 }
 
 with test_tabs
@@ -34,7 +35,7 @@ test "in any window, no panel covers a terrace, and the lake is still large" {
 
     // A terrace is 18 feet across, and the whole park is 258 by 152.
     most = 18.0 * min(F64(max(width, height)) / 258.0, F64(min(width, height)) / 152.0)
-    expect tab.bounding_box("Who feeds at Orchard").width > most * 0.65
+    expect tab.bounding_box(terrace_of(orchard)).width > most * 0.65
   }
 }
 
@@ -89,7 +90,7 @@ test "on a phone, a finger can set a rate, start a scene, read the chart's scale
   tab = open_pond(has_touch: true)
   resize(tab, 390, 800)
   for bank in shore.banks() {
-    tab.tap("Who feeds at {shore.name(bank)}")
+    tab.tap(terrace_of(bank))
     tab.tap("Steady rate")
     expect is_in_view(tab, "[role=menu], .rates button", 390, 800)
     tab.tap("{(bank + 1) * 50}")

@@ -2,10 +2,12 @@
 import math { tau }
 import shading { Vec2, vec2 }
 import test_tabs { BoundingBox, BrowserTab, css, wait }
-import lake/shore
+import lake/shore { boathouse, heron_point }
 import ./helpers/boxes { covered_terraces, hidden_tags }
 import ./helpers/looking { draw }
-import ./helpers/tabs { follow_duck_at, open_full_pond, open_pond, resize, save, start_scene }
+import ./helpers/tabs {
+  follow_duck_at, hold_at, open_full_pond, open_pond, pick, resize, save, start_scene,
+}
 
 with test_tabs
 
@@ -52,19 +54,19 @@ test "with the record open, Heron Point and the water off Boathouse can be seen 
 
   // In this scene nobody feeds at that end of the lake, so any peas there are the viewer's.
   start_scene(tab, "Two to one")
-  [(x, y), (far_x, far_y)] = pixels_of(tab, [shore.offshore(0, 12), shore.offshore(0, 40)])
-    else panic("there are two places")
-  tab.point_at(css("canvas"), x, y)
-  tab.pointer_down()
+  [(x, y), (far_x, far_y)] = pixels_of(tab, [
+    shore.offshore(boathouse, 12),
+    shore.offshore(boathouse, 40),
+  ]) else panic("there are two places")
+  hold_at(tab, x, y)
   wait(3s)
   tab.pointer_up()
   tab.press("p")
-  tab.click("Who feeds at Heron Point")
-  tab.click(css("[role=menuitemradio] span", text: "Generous"))
+  pick(tab, heron_point, "Generous")
   wait(300ms)
   draw(tab)
   expect peas_around(tab, x, y) >= 5 and peas_around(tab, far_x, far_y) == 0
-  [(hx, hy)] = pixels_of(tab, [shore.terrace(7)]) else panic("there's one place")
+  [(hx, hy)] = pixels_of(tab, [shore.terrace(heron_point)]) else panic("there's one place")
   expect looking.is_gold(tab.color_at(css("canvas"), hx, hy))
   expect tab.texts(css(".tag")).any(tag => tag.starts_with("Boathouse You "))
   expect under_record(tab) == (0, 0, 0)

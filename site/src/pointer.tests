@@ -1,9 +1,11 @@
 import test_tabs { BrowserTab, css, wait }
+import lake/shore { old_ferry, orchard }
 import ./experiment { Setup }
 import ./helpers/looking { draw }
 import ./helpers/runs { file_left_alone, started }
 import ./helpers/tabs {
-  clock_of, file_at, middle_of, open_laptop, open_pond, press_on, resize, start_scene,
+  clock_of, file_at, hold_at, menu_choice, middle_of, open_laptop, open_pond, press_on, resize,
+  start_scene, tags_saying, terrace_of,
 }
 import ./keys
 
@@ -12,7 +14,7 @@ with test_tabs
 // A throw puts the viewer on a bank, and starts the ducks if they're paused.
 fn has_thrown(tab: BrowserTab) -> Bool {
   wait(500ms)
-  tab.count(css(".tag strong", text: "You")) > 0 or tab.attribute("Pause", "aria-pressed") != "true"
+  tags_saying(tab, "You") > 0 or tab.attribute("Pause", "aria-pressed") != "true"
 }
 
 test "a pinch on the water zooms, and throws nothing" {
@@ -23,11 +25,9 @@ test "a pinch on the water zooms, and throws nothing" {
   tab.finger_move(css("canvas"), 650.0, 300.0, finger: 2)
   tab.finger_up(finger: 1)
   tab.finger_up(finger: 2)
-  expect tab.bounding_box("Who feeds at Orchard").width > 120.0
+  expect tab.bounding_box(terrace_of(orchard)).width > 120.0
   expect not has_thrown(tab)
 }
-
-const orchard = "Who feeds at Orchard"
 
 // Puts a finger on something, at a pixel of the window.
 fn touch(tab: BrowserTab, target: Str, x: F64, y: F64, finger: Int) {
@@ -45,17 +45,17 @@ fn open_phone() -> BrowserTab {
 test "on a phone, a pinch with one finger on a terrace zooms, and leaves the run alone" {
   set_time_limit(10m)
   tab = open_phone()
-  before = tab.bounding_box(orchard).width
+  before = tab.bounding_box(terrace_of(orchard)).width
   is_terrace_first = each(true, false)
-  if is_terrace_first { touch(tab, orchard, 343.0, 503.0, 1) }
+  if is_terrace_first { touch(tab, terrace_of(orchard), 343.0, 503.0, 1) }
   touch(tab, css("canvas"), 243.0, 503.0, 2)
-  if not is_terrace_first { touch(tab, orchard, 343.0, 503.0, 1) }
+  if not is_terrace_first { touch(tab, terrace_of(orchard), 343.0, 503.0, 1) }
   wait(400ms)
   tab.finger_move(css("canvas"), 383.0, 503.0, finger: 1)
   tab.finger_move(css("canvas"), 183.0, 503.0, finger: 2)
   for finger in [1, 2] { tab.finger_up(finger: finger) }
   expect not has_thrown(tab) and clock_of(tab) == "0:00" and tab.count(css("[role=menu]")) == 0
-  expect (tab.bounding_box(orchard).width - before * 2.0).abs() < 0.1
+  expect (tab.bounding_box(terrace_of(orchard)).width - before * 2.0).abs() < 0.1
   expect file_at(tab, "1:00") == file_left_alone(started(Setup { scene: :two_to_one }), 60)
 }
 
@@ -68,14 +68,14 @@ table Ground | feet: F32 {
 
 // Two fingers land side by side, so that they can share any ground.
 fn pixel_on(ground: Ground, finger: Int) -> (F64, F64) {
-  (x, y) = tabs.pixel_of(shore.offshore(6, ground.feet))
+  (x, y) = tabs.pixel_of(shore.offshore(orchard, ground.feet))
   (x + (if finger == 1 { -12.0 } else { 12.0 }), y)
 }
 
 // An open menu lays a clear sheet over the whole park.
 fn target_on(ground: Ground, is_menu_open: Bool) -> Text {
   if is_menu_open { return css(".floating-backdrop") }
-  if ground == :terrace { orchard } else { css("canvas") }
+  if ground == :terrace { terrace_of(orchard) } else { css("canvas") }
 }
 
 test "a pinch works the same on water, land and terraces, even beside an open menu" {
@@ -84,7 +84,7 @@ test "a pinch works the same on water, land and terraces, even beside an open me
   is_menu_open = each(false, true)
   for first in Ground.all {
     for second in Ground.all {
-      if is_menu_open { tab.click("Who feeds at Old Ferry") }
+      if is_menu_open { tab.click(terrace_of(old_ferry)) }
       (one, other) = (pixel_on(first, 1), pixel_on(second, 2))
       touch(tab, target_on(first, is_menu_open), one.0, one.1, 1)
       wait(100ms)
@@ -96,15 +96,16 @@ test "a pinch works the same on water, land and terraces, even beside an open me
       tab.finger_move(css("canvas"), from.0 * 2.0 - away.0, from.1 * 2.0 - away.1, finger: finger)
       for lifted in [finger, 3 - finger] { tab.finger_up(finger: lifted) }
       expect (first, second, has_thrown(tab)) == (first, second, false)
-      expect (first, second, tab.bounding_box(orchard).width.round()) == (first, second, 144.0)
-      expect tab.attribute(orchard, "aria-expanded") == "false"
+      expect (first, second, tab.bounding_box(terrace_of(orchard)).width.round())
+        == (first, second, 144.0)
+      expect tab.attribute(terrace_of(orchard), "aria-expanded") == "false"
       tab.press("escape")
       tab.click("Show all")
     }
   }
 
-  tab.tap(orchard)
-  expect tab.attribute(orchard, "aria-expanded") == "true" and not has_thrown(tab)
+  tab.tap(terrace_of(orchard))
+  expect tab.attribute(terrace_of(orchard), "aria-expanded") == "true" and not has_thrown(tab)
 }
 
 test "a finger on the water throws nothing if another lands with it on any panel" {
@@ -135,7 +136,7 @@ test "a throw that has begun goes on while another finger taps a panel" {
   // The viewer would leave the bank after 25 seconds without a throw.
   tab.press("f")
   wait(15s)
-  expect tab.count(css(".tag strong", text: "You")) == 1
+  expect tags_saying(tab, "You") == 1
 }
 
 test "no touch with two fingers throws, wherever they land and however they end" {
@@ -164,7 +165,7 @@ test "one finger throws, whether it taps or holds" {
     tab = open_pond(sharpness: 0.5)
     tab.finger_down(css("canvas"), 516.0, 300.0)
     if not is_held { tab.finger_up() }
-    expect has_thrown(tab) and tab.count(css(".tag strong", text: "You")) == 1
+    expect has_thrown(tab) and tags_saying(tab, "You") == 1
     tab.close()
   }
 }
@@ -174,8 +175,7 @@ test "whichever key is pressed during a hold, the peas go on landing under the p
   command = each(keys.commands.filter(command => command.id != :pause and command.id != :help))
   tab = open_pond(sharpness: 0.5)
   tab.press("i")
-  tab.point_at(css("canvas"), 500.0, 380.0)
-  tab.pointer_down()
+  hold_at(tab, 500.0, 380.0)
   tab.point_at(css("canvas"), 700.0, 380.0)
   tab.press(command.keys)
 
@@ -207,14 +207,14 @@ test "a double click on Start throws nothing, and a click there a second later t
 test "a double click on Generous only brings that feeder, and a click 100 pixels off throws" {
   set_time_limit(5m)
   tab = open_laptop()
-  tab.click(orchard)
-  generous = css("[role=menuitemradio] span", text: "Generous")
+  tab.click(terrace_of(orchard))
+  generous = menu_choice("Generous")
   (x, y) = middle_of(tab, generous)
   tab.double_click(generous)
   is_clicked_again = each(false, true)
   if is_clicked_again { press_on(tab, css("canvas"), x, y + 100.0) }
   expect has_thrown(tab) == is_clicked_again
-  expect tab.count(css(".tag strong", text: "Generous")) == 2
+  expect tags_saying(tab, "Generous") == 2
 }
 
 // Clicks or taps the top edge of a button, and then the water above that. It says whether that
@@ -260,12 +260,12 @@ test "whatever a click or a tap closes, a press just after it and beside it thro
   }
 
   for (submenu, item) in [("", "Nobody"), ("Steady rate", "50"), ("Move to", "Willows")] {
-    tab.press_in(orchard, "down")
+    tab.press_in(terrace_of(orchard), "down")
     if submenu != "" { tab.click(submenu) }
     expect (item, throws_after(tab, item, is_finger)) == (item, false)
   }
 
-  expect tab.count(css(".tag strong", text: "You")) == 0
+  expect tags_saying(tab, "You") == 0
 }
 
 test "a press that's later or farther, or after a click that closed nothing, does throw" {
@@ -286,9 +286,11 @@ test "a click that closes a menu keeps the next from throwing only if it's on a 
 
   // These go across Old Ferry's waterline, and the first is on its terrace.
   for (feet, throws) in [(F32(0), false), (F32(6), true)] {
-    (first, second) =
-      (tabs.pixel_of(shore.offshore(3, feet)), tabs.pixel_of(shore.offshore(3, feet + 4)))
-    tab.click("Who feeds at Old Ferry")
+    (first, second) = (
+      tabs.pixel_of(shore.offshore(old_ferry, feet)),
+      tabs.pixel_of(shore.offshore(old_ferry, feet + 4)),
+    )
+    tab.click(terrace_of(old_ferry))
     press_on(tab, css(".floating-backdrop"), first.0, first.1)
     press_on(tab, css("canvas"), second.0, second.1)
     expect has_thrown(tab) == throws

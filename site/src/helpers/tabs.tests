@@ -1,7 +1,7 @@
 // Helpers for tests that open the page, and work it as a viewer would.
 import shading { Vec2, vec2 }
 import test_tabs { BrowserTab, becomes_true, css, open_blank_tab, wait }
-import lake/shore { Bank }
+import lake/shore { Bank, heron_point, old_ferry }
 import ../picture/framing { Framing }
 
 // ## Opening the page
@@ -33,11 +33,7 @@ pub fn open_laptop() -> BrowserTab {
 
 pub fn open_full_pond(has_touch: Bool = false) -> BrowserTab {
   tab = open_pond(has_touch: has_touch)
-  for bank in shore.banks() {
-    tab.click("Who feeds at {shore.name(bank)}")
-    tab.click(css("[role=menuitemradio] span", text: "Generous"))
-  }
-
+  for bank in shore.banks() { pick(tab, bank, "Generous") }
   tab
 }
 
@@ -87,22 +83,34 @@ pub fn file_at(tab: BrowserTab, time: Str) -> Text {
 
 // ## Terraces
 
-pub fn pick(tab: BrowserTab, terrace: Str, choice: Str) {
-  tab.click("Who feeds at {terrace}")
-  tab.click(css("[role=menuitemradio] span", text: choice))
+// The label of the button that lies over a bank's terrace, and opens its menu.
+pub fn terrace_of(bank: Bank) -> Text { "Who feeds at {shore.name(bank)}" }
+
+// A temper or "Nobody", in the menu that's open.
+pub fn menu_choice(title: Str) -> Text { css("[role=menuitemradio] span", text: title) }
+
+pub fn pick(tab: BrowserTab, bank: Bank, title: Str, is_finger: Bool = false) {
+  for target in [terrace_of(bank), menu_choice(title)] {
+    if is_finger { tab.tap(target) } else { tab.click(target) }
+  }
 }
 
 pub fn set_rate(tab: BrowserTab, bank: Bank, rate: Int) {
-  tab.click("Who feeds at {shore.name(bank)}")
-  tab.click("Steady rate")
-  tab.click("{rate}")
+  for target in [terrace_of(bank), "Steady rate", "{rate}"] { tab.click(target) }
 }
 
-// What a terrace's tag says of who is there, if it has a tag.
-pub fn tag_of(tab: BrowserTab, terrace: Str) -> Text? {
-  k = try tab.texts(css(".tag small")).find_where(name => name == terrace)
+pub fn move_feeder(tab: BrowserTab, from: Bank, to: Bank) {
+  for target in [terrace_of(from), "Move to", "{shore.name(to)}"] { tab.click(target) }
+}
+
+// What a bank's tag says of who is there, if it has a tag.
+pub fn tag_of(tab: BrowserTab, bank: Bank) -> Text? {
+  k = try tab.texts(css(".tag small")).find_where(name => name == shore.name(bank))
   tab.texts(css(".tag strong"))[k]
 }
+
+// How many tags say that this is who is there.
+pub fn tags_saying(tab: BrowserTab, who: Str) -> Int { tab.count(css(".tag strong", text: who)) }
 
 // ## Pointing
 
@@ -119,6 +127,7 @@ pub fn middle_of(tab: BrowserTab, target: Str) -> (F64, F64) {
   (box.x + box.width / 2.0, box.y + box.height / 2.0)
 }
 
+// Clicks or taps something, at a pixel that's measured from its own corner.
 pub fn press_on(tab: BrowserTab, target: Str, x: F64, y: F64, is_finger: Bool = false) {
   if is_finger {
     tab.finger_down(target, x, y)
@@ -130,12 +139,20 @@ pub fn press_on(tab: BrowserTab, target: Str, x: F64, y: F64, is_finger: Bool = 
   }
 }
 
-pub fn follow_duck_at(tab: BrowserTab, place: Vec2) {
+pub fn click_water(tab: BrowserTab, place: Vec2) {
   (x, y) = pixel_of(place)
-  tab.key_down("shift")
+  press_on(tab, css("canvas"), x, y)
+}
+
+// Presses the mouse's button at a pixel of the picture, and keeps it down until `pointer_up`.
+pub fn hold_at(tab: BrowserTab, x: F64, y: F64) {
   tab.point_at(css("canvas"), x, y)
   tab.pointer_down()
-  tab.pointer_up()
+}
+
+pub fn follow_duck_at(tab: BrowserTab, place: Vec2) {
+  tab.key_down("shift")
+  click_water(tab, place)
   tab.key_up("shift")
   wait(500ms)
 }
@@ -143,12 +160,10 @@ pub fn follow_duck_at(tab: BrowserTab, place: Vec2) {
 // Takes over Old Ferry, holds the water at the far end of the lake, and follows one of the ducks
 // that this leaves behind. The pond is then paused.
 pub fn strand_a_duck(tab: BrowserTab) {
-  follow_duck_at(tab, shore.offshore(3, 15))
-  tab.click("Who feeds at Old Ferry")
-  tab.click(css("[role=menuitemradio] span", text: "Nobody"))
-  (near, far) = (pixel_of(shore.offshore(3, 10)), pixel_of(shore.offshore(7, 15)))
-  tab.point_at(css("canvas"), near.0, near.1)
-  tab.pointer_down()
+  follow_duck_at(tab, shore.offshore(old_ferry, 15))
+  pick(tab, old_ferry, "Nobody")
+  (near, far) = (pixel_of(shore.offshore(old_ferry, 10)), pixel_of(shore.offshore(heron_point, 15)))
+  hold_at(tab, near.0, near.1)
   tab.point_at(css("canvas"), far.0, far.1)
   wait(5s)
   tab.press("p")

@@ -1,10 +1,11 @@
 import test_tabs { BrowserTab, css, wait }
+import lake/shore { boathouse, mill_steps, old_ferry, orchard, reed_bed, willows }
 import ../helpers/boxes { is_in_view }
 import ../helpers/looking { color_of, draw }
 import ../helpers/runs { file_left_alone }
 import ../helpers/tabs {
-  clock_of, file_at, hurry_to, open_full_pond, open_pond, pick, play_for, resize, save, start_scene,
-  tag_of,
+  click_water, clock_of, file_at, hurry_to, move_feeder, open_full_pond, open_pond, pick, play_for,
+  resize, save, start_scene, tag_of, terrace_of,
 }
 import ../world
 
@@ -19,8 +20,8 @@ fn open_two_to_one(has_touch: Bool = false) -> BrowserTab {
 }
 
 // The names under "Move to" in a terrace's menu, or none if the menu doesn't have that.
-fn places_from(tab: BrowserTab, terrace: Str) -> List<Text>? {
-  tab.click("Who feeds at {terrace}")
+fn places_from(tab: BrowserTab, bank: Bank) -> List<Text>? {
+  tab.click(terrace_of(bank))
   expect tab.is_visible("Steady rate")
   var names: List<Text>? = none
   if tab.is_visible("Move to") {
@@ -36,24 +37,21 @@ test "a feeder can move to the terraces that have neither a feeder nor the viewe
   set_time_limit(5m)
   tab = open_two_to_one()
   others: List<Text> = ["Reed Bed", "Mill Steps", "Willows", "Bandstand", "Heron Point"]
-  expect places_from(tab, "Old Ferry") == ["Boathouse"] + others
-  expect places_from(tab, "Willows") is none
+  expect places_from(tab, old_ferry) == ["Boathouse"] + others
+  expect places_from(tab, willows) is none
 
-  (x, y) = tabs.pixel_of(shore.offshore(0, 10))
-  tab.point_at(css("canvas"), x, y)
-  tab.pointer_down()
-  tab.pointer_up()
+  click_water(tab, shore.offshore(boathouse, 10))
   wait(500ms)
-  expect tag_of(tab, "Boathouse") == "You"
-  expect places_from(tab, "Old Ferry") == others
-  expect places_from(tab, "Boathouse") is none
+  expect tag_of(tab, boathouse) == "You"
+  expect places_from(tab, old_ferry) == others
+  expect places_from(tab, boathouse) is none
 }
 
 test "with a feeder on all eight terraces, Move to can't be chosen until one goes home" {
   set_time_limit(5m)
   tab = open_full_pond()
   wait(300ms)
-  tab.press_in("Who feeds at Orchard", "down")
+  tab.press_in(terrace_of(orchard), "down")
   expect tab.is_visible("Move to") and tab.is_disabled("Move to")
   for key in ["end", "right"] { tab.press(key) }
   expect tab.count(css("[role=menu]")) == 1
@@ -65,27 +63,24 @@ test "with a feeder on all eight terraces, Move to can't be chosen until one goe
   expect tab.count(css("[role=menu]")) == 1
 
   tab.press("escape")
-  tab.click("Who feeds at Willows")
-  tab.click(css("[role=menuitemradio] span", text: "Nobody"))
+  pick(tab, willows, "Nobody")
   wait(300ms)
-  expect places_from(tab, "Orchard") == ["Willows"]
+  expect places_from(tab, orchard) == ["Willows"]
 }
 
 test "a feeder that's moved while paused is there at once, and the record marks the change" {
   set_time_limit(15m)
   tab = open_two_to_one()
   hurry_to(tab, "2:00", within: 2m)
-  tab.click("Who feeds at Old Ferry")
-  tab.click("Move to")
-  tab.click("Mill Steps")
+  move_feeder(tab, old_ferry, mill_steps)
   wait(100ms)
-  expect ["Mill Steps", "Old Ferry", "Orchard"].map(terrace => tag_of(tab, terrace) else "")
+  expect [mill_steps, old_ferry, orchard].map(bank => tag_of(tab, bank) else "")
     == ["Steady 400/s", "Nobody", "Steady 200/s"]
 
   // It's night, when only a terrace with someone on it is lit.
   draw(tab)
-  expect looking.is_mint(color_of(tab, shore.terrace(2)))
-  expect color_of(tab, shore.terrace(3)).g < 120 and clock_of(tab) == "2:00"
+  expect looking.is_mint(color_of(tab, shore.terrace(mill_steps)))
+  expect color_of(tab, shore.terrace(old_ferry)).g < 120 and clock_of(tab) == "2:00"
 
   hurry_to(tab, "3:00", within: 2m)
   tab.click("Record")
@@ -104,11 +99,11 @@ test "a feeder that's moved while paused is there at once, and the record marks 
 test "the keys alone can move a feeder, and a name's first letter isn't taken as a shortcut" {
   set_time_limit(5m)
   tab = open_two_to_one()
-  tab.press_in("Who feeds at Orchard", "down")
+  tab.press_in(terrace_of(orchard), "down")
   for key in ["end", "right", each("down", "r"), "enter"] { tab.press(key) }
   wait(100ms)
-  expect tag_of(tab, "Reed Bed") == "Steady 200/s" and tag_of(tab, "Orchard") == "Nobody"
-  expect tab.count(css(".record")) == 0 and tab.is_focused("Who feeds at Orchard")
+  expect tag_of(tab, reed_bed) == "Steady 200/s" and tag_of(tab, orchard) == "Nobody"
+  expect tab.count(css(".record")) == 0 and tab.is_focused(terrace_of(orchard))
 }
 
 test "on a phone, a finger can reach every name, and move a feeder all round the lake" {
@@ -117,19 +112,18 @@ test "on a phone, a finger can reach every name, and move a feeder all round the
   resize(tab, 390, 800)
 
   // With just one feeder, the list is at its longest.
-  tab.tap("Who feeds at Old Ferry")
-  tab.tap(css("[role=menuitemradio] span", text: "Nobody"))
+  pick(tab, old_ferry, "Nobody", is_finger: true)
   wait(300ms)
   for step in 0..8 {
-    (from, to) = (shore.name((6 + step) % 8), shore.name((7 + step) % 8))
-    tab.tap("Who feeds at {from}")
+    (from, to) = ((orchard + step) % 8, (orchard + step + 1) % 8)
+    tab.tap(terrace_of(from))
     tab.tap("Move to")
     list = tab.bounding_box(css("[aria-label='Empty terraces']"))
     expect is_in_view(tab, "[role=menu]", 390, 800)
     names = tab.bounding_boxes(css(listed))
     expect names.size == 7
     expect names.all(name => list.y <= name.y <= list.y + list.height - name.height)
-    tab.tap(to)
+    tab.tap(shore.name(to))
     wait(100ms)
     expect tag_of(tab, to) == "Steady 200" and tab.count(css(".tag .rate")) == 1
   }
@@ -153,16 +147,16 @@ test "in a short window, the wheel scrolls to Move to and down each list, and do
   tab = open_two_to_one()
   (width, height) = each((667, 320), (400, 320))
   resize(tab, width, height)
-  before = tab.bounding_box("Who feeds at Orchard")
-  tab.click("Who feeds at Old Ferry")
+  before = tab.bounding_box(terrace_of(orchard))
+  tab.click(terrace_of(old_ferry))
   expect scrolls_to(tab, "[role=menu]", "Move to")
   tab.click("Move to")
   expect scrolls_to(tab, "[aria-label='Empty terraces']", "Heron Point")
   tab.press("escape")
-  tab.click("Who feeds at Old Ferry")
+  tab.click(terrace_of(old_ferry))
   tab.click("Steady rate")
   expect scrolls_to(tab, "[aria-label='Peas a second']", "100")
-  expect tab.bounding_box("Who feeds at Orchard") == before
+  expect tab.bounding_box(terrace_of(orchard)) == before
 }
 
 test "picking the checked tempers leaves the opening pond's file alone, and another is marked" {
@@ -171,43 +165,36 @@ test "picking the checked tempers leaves the opening pond's file alone, and anot
 
   // At 0:22, Boathouse's feeder is in its first lull.
   play_for(tab, 15s)
-  for (terrace, temper) in [
-    ("Boathouse", "Erratic"),
-    ("Old Ferry", "Generous"),
-    ("Orchard", "Stingy"),
-  ] {
-    pick(tab, terrace, temper)
+  for (bank, temper) in [(boathouse, "Erratic"), (old_ferry, "Generous"), (orchard, "Stingy")] {
+    pick(tab, bank, temper)
     expect tab.count(css("[role=menu]")) == 0
   }
 
   expect file_at(tab, "1:00") == file_left_alone(world.open(), 60)
   expect tab.count(css(".chart .mark")) == 0
 
-  pick(tab, "Old Ferry", "Stingy")
+  pick(tab, old_ferry, "Stingy")
   play_for(tab, 5500ms)
-  expect tag_of(tab, "Old Ferry") == "Stingy" and tab.count(css(".chart .mark")) == 1
+  expect tag_of(tab, old_ferry) == "Stingy" and tab.count(css(".chart .mark")) == 1
 }
 
 test "picking what's checked does nothing, even if the menu is a moment behind the pond" {
   set_time_limit(5m)
   tab = open_two_to_one()
-  (x, y) = tabs.pixel_of(shore.offshore(0, 10))
-  tab.point_at(css("canvas"), x, y)
-  tab.pointer_down()
-  tab.pointer_up()
-  tab.click("Who feeds at Boathouse")
+  click_water(tab, shore.offshore(boathouse, 10))
+  tab.click(terrace_of(boathouse))
   tab.click(css("[aria-checked=true] span", text: "Nobody"))
   wait(500ms)
-  expect tag_of(tab, "Boathouse") == "You"
+  expect tag_of(tab, boathouse) == "You"
 }
 
 test "a choice that has just been made is checked at once, so that it can be taken back" {
   set_time_limit(5m)
   tab = open_two_to_one()
   for temper in ["Generous", "Stingy", "Generous", "Nobody"] {
-    pick(tab, "Willows", temper)
+    pick(tab, willows, temper)
     wait(100ms)
-    tab.click("Who feeds at Willows")
+    tab.click(terrace_of(willows))
     expect tab.count(css("[aria-checked=true] span", text: temper)) == 1
     tab.press("escape")
   }

@@ -1,6 +1,9 @@
 import shading { vec2 }
 import test_tabs { BrowserTab, css, open_tab, wait }
-import ../helpers/tabs { clock_of, follow_duck_at, open_pond, play_for, start_scene }
+import lake/shore { orchard }
+import ../helpers/tabs {
+  clock_of, follow_duck_at, hold_at, open_pond, play_for, start_scene, tags_saying, terrace_of,
+}
 
 test read_flock {
   "1"                    => 1
@@ -52,7 +55,7 @@ test "a wrong flock number is refused, and the run goes on, as after Close" with
 
   wait(300ms)
   expect clock_of(tab) == "0:11"
-  expect tab.count(css(".tag strong", text: "Generous")) == 1
+  expect tags_saying(tab, "Generous") == 1
 }
 
 test "starting clears the peas, the hand and the card, and keeps the view and pace" with test_tabs {
@@ -64,7 +67,7 @@ test "starting clears the peas, the hand and the card, and keeps the view and pa
   wait(300ms)
   tab.click("Pause")
   tab.click("Zoom in")
-  expect tab.count(css(".tag strong", text: "You")) == 1 and tab.count(css(".duck-card")) == 1
+  expect tags_saying(tab, "You") == 1 and tab.count(css(".duck-card")) == 1
 
   start_scene(tab, "Two to one")
   expect clock_of(tab) == "0:00" and tab.attribute("Pause", "aria-pressed") == "true"
@@ -73,7 +76,7 @@ test "starting clears the peas, the hand and the card, and keeps the view and pa
   expect tab.texts(css(".tag strong")).filter(name => name != "Nobody")
     == ["Steady 400/s", "Steady 200/s"]
   expect tab.count(css(".duck-card")) == 0
-  expect tab.bounding_box("Who feeds at Orchard").width == 144.0
+  expect tab.bounding_box(terrace_of(orchard)).width == 144.0
 
   play_for(tab, 2500ms)
   expect clock_of(tab) == "0:02"
@@ -82,8 +85,7 @@ test "starting clears the peas, the hand and the card, and keeps the view and pa
 test "the keys alone can start a scene, and that ends a throw that's still held" with test_tabs {
   set_time_limit(5m)
   tab = open_pond()
-  tab.point_at(css("canvas"), 516.0, 368.0)
-  tab.pointer_down()
+  hold_at(tab, 516.0, 368.0)
   wait(500ms)
   for key in ["e", "down", "tab", "home", "tab", "enter"] { tab.press(key) }
   wait(2s)
@@ -93,5 +95,5 @@ test "the keys alone can start a scene, and that ends a throw that's still held"
 
   tab.press("t")
   wait(500ms)
-  expect tab.count(css(".tag strong", text: "You")) == 1
+  expect tags_saying(tab, "You") == 1
 }

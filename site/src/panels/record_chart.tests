@@ -1,6 +1,7 @@
 import test_tabs { BrowserTab, css }
+import lake/shore { mill_steps, old_ferry, orchard }
 import ../findings { Point, Split }
-import ../helpers/tabs { hurry_to, open_pond, play_for, set_rate, start_scene }
+import ../helpers/tabs { hurry_to, open_pond, pick, play_for, set_rate, start_scene, terrace_of }
 
 expect Span { from: 0, to: 5 }.round_times() == [0, 5]
 expect Span { from: 0, to: 185 }.round_times() == [0, 60, 120, 180]
@@ -37,7 +38,7 @@ test "the chart is of the best fed bank until another is picked, on its scale" w
   play_for(tab, 5500ms)
   expect tab.texts(css(".chart .share")) == ["0%", "25%", "50%", "75%", "100%"]
   expect tab.value("Bank to chart") == "3"
-  for bank in [3, 6] {
+  for bank in [old_ferry, orchard] {
     tab.type("Bank to chart", "{bank}")
     [_, food, ducks] = tab.texts(css(".record tbody tr:nth-child({bank + 1}) > *"))
         .map(cell => cell.replace("%", "").to_float() else -100.0)
@@ -56,13 +57,10 @@ test "the chart marks each change of feeder at its time, and breaks for no food"
   tab = open_pond(sharpness: 0.25)
   start_scene(tab, "Two to one")
   play_for(tab, 11s)
-  for bank in [3, 6] {
-    tab.click("Who feeds at {shore.name(bank)}")
-    tab.click(css("[role=menuitemradio] span", text: "Nobody"))
-  }
+  for bank in [old_ferry, orchard] { pick(tab, bank, "Nobody") }
 
   play_for(tab, 10s)
-  set_rate(tab, 2, 50)
+  set_rate(tab, mill_steps, 50)
   play_for(tab, 10s)
   tab.click("Record")
   expect tab.texts(css(".chart .time")) == ["0:00", "0:05", "0:10", "0:15", "0:20", "0:25", "0:30"]
@@ -79,9 +77,9 @@ test "the arrows pick a bank and leave the view alone, and Escape still closes" 
   set_time_limit(5m)
   tab = open_pond(sharpness: 0.25)
   for key in ["i", "r"] { tab.press(key) }
-  before = tab.bounding_box("Who feeds at Orchard")
+  before = tab.bounding_box(terrace_of(orchard))
   for key in ["tab", "tab", "tab", "down"] { tab.press(key) }
-  expect tab.value("Bank to chart") == "1" and tab.bounding_box("Who feeds at Orchard") == before
+  expect tab.value("Bank to chart") == "1" and tab.bounding_box(terrace_of(orchard)) == before
   tab.press("escape")
   expect tab.count(css(".record")) == 0 and tab.is_focused("Record")
 }
@@ -107,8 +105,7 @@ test "after 15 minutes the chart is by the minute, and says so" with test_tabs {
   expect tab.is_visible("Shares by the minute")
 
   hurry_to(tab, "16:32")
-  tab.click("Who feeds at Old Ferry")
-  tab.click(css("[role=menuitemradio] span", text: "Stingy"))
+  pick(tab, old_ferry, "Stingy")
   hurry_to(tab, "20:00", within: 10m)
   tab.type("Bank to chart", "0")
   shares = tab.texts(css(".record tbody tr:first-child > *"))

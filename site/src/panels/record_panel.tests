@@ -1,7 +1,10 @@
 import test_tabs { BrowserTab, css, wait }
+import lake/shore { boathouse, old_ferry, orchard }
 import ../experiment { Setup }
 import ../helpers/runs { run_to, started }
-import ../helpers/tabs { clock_of, hurry_to, open_pond, play_for, save, start_scene }
+import ../helpers/tabs {
+  clock_of, hurry_to, open_pond, pick, play_for, save, start_scene, terrace_of,
+}
 
 with test_tabs
 
@@ -63,10 +66,7 @@ test "a flock number gives one record, however the run is watched, and the table
 test "with everyone sent home, the record begins with nothing, and then has no food" {
   set_time_limit(15m)
   tab = open_pond(sharpness: 0.25)
-  for bank in [0, 3, 6] {
-    tab.click("Who feeds at {shore.name(bank)}")
-    tab.click(css("[role=menuitemradio] span", text: "Nobody"))
-  }
+  for bank in [boathouse, old_ferry, orchard] { pick(tab, bank, "Nobody") }
 
   start_scene(tab, "My feeders")
   tab.click("Record")
@@ -99,5 +99,5 @@ test "the wheel over the record doesn't zoom the pond" {
   tab = open_pond(sharpness: 0.25)
   tab.press("r")
   tab.scroll_by(css(".record"), 0.0, -30.0)
-  expect tab.bounding_box("Who feeds at Orchard").width == 72.0
+  expect tab.bounding_box(terrace_of(orchard)).width == 72.0
 }
