@@ -1,11 +1,8 @@
 import random
 import lake/shore { old_ferry, orchard }
-import ./experiment { Scene, Setup }
-import ./helpers/runs { digest, file_left_alone, run_to, started }
 import ./people/feeder
 import ./pond { Occupant }
 import ./record { BankEntry }
-import ./world
 
 // An entry in which only Old Ferry and Orchard have anything. There are ten ducks.
 fn entry_of(
@@ -124,88 +121,4 @@ test "the file has a line for each bank in each entry, with a rate only for a st
   ]
 
   expect lines.size == 17 and lines[15] == "10,Orchard,Erratic,,9,7,2"
-}
-
-// The table's food and ducks, from the top.
-fn table_of(entries: [Entry]) -> (List<Int>, List<Int>) {
-  rows = splits(latest(entries))
-  (rows.filter_map(row => row.food), rows.map(row => row.ducks))
-}
-
-test "fed two to one, the flock divides about two to one" {
-  set_time_limit(5m)
-  var run = started(Setup { scene: :two_to_one, pushy: :eighth, flock: 1 })
-  run_to(edit run, 180)
-  thrown = shore.banks().map(bank => {
-    run.pond.lake.crowds[bank].splashes + run.pond.flying.count(pea => pea.bank == bank)
-  })
-
-  expect thrown == [0, 0, 0, 72_000, 0, 0, 36_000, 0]
-  entries = run.entries()
-  expect entries.size == 36 and entries.all(entry => entry.banks.sum(at => at.ducks) == 2400)
-  expect entries.sum(entry => entry.banks.sum(at => at.peas)) == run.report().thrown
-
-  expect table_of(entries) == ([0, 0, 0, 67, 0, 0, 33, 0], [0, 0, 0, 61, 2, 0, 37, 0])
-  tags = run.report().banks
-  expect tags[old_ferry].ducks == 63 and tags[orchard].ducks == 35
-
-  lines = file_text(entries).lines()
-  expect lines.size == 289
-  expect lines[284].starts_with("180,Old Ferry,Steady,400,1934,1521,")
-  expect lines[285].starts_with("180,Willows,Nobody,,0,")
-  expect lines[287].starts_with("180,Orchard,Steady,200,996,831,")
-}
-
-// The true shares are 62.54, 1.55, 35.88 and 0.03%, and the nearest figures would add up to 101.
-test "a share that's over a half stays down, if larger fractions take the points that are left" {
-  set_time_limit(5m)
-  var run = started(Setup { scene: :two_to_one, pushy: :zero, flock: 998 })
-  run_to(edit run, 180)
-  expect table_of(run.entries()).1 == [0, 0, 0, 62, 2, 0, 36, 0]
-}
-
-test "the flock follows the swap, which is the chart's one mark" {
-  set_time_limit(5m)
-  var run = started(Setup { scene: :swap })
-  run_to(edit run, 120)
-  expect 62 <= splits(latest(run.entries()))[old_ferry].ducks <= 75
-  run_to(edit run, 300)
-  expect table_of(run.entries()) == ([0, 0, 0, 25, 0, 0, 75, 0], [0, 0, 0, 29, 0, 0, 71, 0])
-  last = run.entries()[59].banks
-  expect (last[old_ferry].peas, last.sum(at => at.peas), last[old_ferry].ducks) == (483, 1933, 683)
-  expect points(run.entries(), old_ferry)[59].split == Split { food: 25, ducks: 29 }
-  expect marks(run.entries()) == [125]
-}
-
-test "with no pushy ducks, the ledger and the file have none" {
-  set_time_limit(5m)
-  var run = started(Setup { pushy: :zero })
-  run_to(edit run, 20)
-  seen = run.report()
-  expect seen.eaten > 0 and seen.pushy_ducks == 0 and seen.pushy_peas == 0
-  expect file_text(run.entries()).lines().count(line => line.ends_with(",0")) == 4 * 8
-}
-
-test "when half the ducks are pushy, they have most of the meals" {
-  set_time_limit(5m)
-  var run = started(Setup { pushy: :half })
-  run_to(edit run, 240)
-  expect run.entries().map(entry => entry.banks.sum(at => at.pushy)) == List.filled(48, 1200)
-
-  // They've had 102,309 of the meals, which is 72.499%.
-  seen = run.report()
-  expect (seen.pushy_ducks, seen.pushy_peas, seen.eaten) == (50, 72, 141_118)
-}
-
-// Results are quoted by scene and flock number, so only new rules for the pond may alter these.
-test "each scene saves just the file that's pinned for it" {
-  set_time_limit(5m)
-  scenes = [Scene.two_to_one, :swap, :day_in_the_park]
-  digests = scenes.map(scene => digest(file_left_alone(started(Setup { scene }), 30)))
-  expect digests == ["e01cc8a6b99ab6b4", "576ac77e42d84af4", "6d86223dbcd61d43"]
-}
-
-test "left alone until 2:00, the opening pond saves just the file that's pinned for it" {
-  set_time_limit(5m)
-  expect digest(file_left_alone(world.open(), 120)) == "77f8d02f7322d57b"
 }

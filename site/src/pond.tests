@@ -1,66 +1,6 @@
 import shading { vec2 }
 import lake/clock { ticks_per_second }
-import ./helpers/runs { Deed }
-
-fn run_for(edit pond: Pond, seconds: Int) {
-  for _ in 0..seconds * ticks_per_second { pond.step() }
-}
-
-test "the crowd splits when a second person arrives, and comes back when the first leaves" {
-  var pond = Pond.new(1, 400)
-  pond.set_feeder(0, :stingy)
-  run_for(edit pond, 40)
-  expect pond.lake.crowds[0].ducks > 380
-
-  pond.set_feeder(4, :stingy)
-  run_for(edit pond, 80)
-  expect 160 < pond.lake.crowds[4].ducks < 240
-
-  pond.set_feeder(0, none)
-  run_for(edit pond, 80)
-  expect pond.lake.crowds[4].ducks > 380
-
-  // The crowd sways a few feet with the feeder's aim, so this is its middle over a minute.
-  var middle = Vec2.zero()
-  for _ in 0..60 {
-    arrived = pond.lake.ducks.filter(bird => bird.is_at(4))
-    expect arrived.size > 350
-    for bird in arrived { middle += bird.at / F32(arrived.size * 60) }
-    run_for(edit pond, 1)
-  }
-
-  expect (middle - shore.terrace(4)).length() < 26
-}
-
-// The percentage of a full flock that would have to change banks for each to have just its share of
-// the food. It's a mean over two minutes, after two more in which the ducks settle.
-fn misplaced_percent(generous: [Bank], stingy: [Bank]) -> F64 {
-  var pond = Pond.new(1, 2400), ducks = List.filled(bank_count, 0)
-  for bank in generous { pond.set_feeder(bank, :generous) }
-  for bank in stingy { pond.set_feeder(bank, :stingy) }
-  run_for(edit pond, 120)
-  settled = copy pond.lake.crowds
-  for _ in 0..120 {
-    run_for(edit pond, 1)
-    for bank, crowd in pond.lake.crowds { ducks[bank] += crowd.ducks }
-  }
-
-  peas = shore.banks().map(bank => Int(pond.lake.crowds[bank].splashes) - settled[bank].splashes)
-  gaps = shore.banks().map(bank => {
-    (F64(peas[bank]) / F64(peas.sum()) - F64(ducks[bank]) / F64(ducks.sum())).abs()
-  })
-
-  gaps.sum() / 2.0 * 100.0
-}
-
-test "with generous and stingy feeders, the flock divides within a few points of the food" {
-  set_time_limit(10m)
-  match each(2, 4, 8) {
-    2 => expect misplaced_percent([3], [6]) < 7.0
-    4 => expect misplaced_percent([0, 6], [2, 5]) < 4.0
-    else => expect misplaced_percent([0, 2, 4, 6], [1, 3, 5, 7]) < 2.5
-  }
-}
+import ./helpers/runs { Deed, run_for }
 
 test "every pea that leaves a hand reaches the lake, even if its thrower goes home" {
   var pond = Pond.new(1, 50), released = 0

@@ -22,6 +22,10 @@ pub fn run_to(edit run: World, seconds: Int) {
   while run.pond.lake.tick < seconds * ticks_per_second { run.step() }
 }
 
+pub fn run_for(edit pond: Pond, seconds: Int) {
+  for _ in 0..seconds * ticks_per_second { pond.step() }
+}
+
 // The file that a run saves, if it's left alone until so many seconds.
 pub fn file_left_alone(take run: World, seconds: Int) -> Text {
   run_to(edit run, seconds)
