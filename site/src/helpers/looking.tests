@@ -1,7 +1,8 @@
 // Helpers for tests that look at the picture, and tell its colors apart.
 import math { tau }
-import shading { Vec2, direction, sqrt }
+import shading { Vec2, direction, sqrt, vec2 }
 import test_tabs { BrowserTab, TestColor, css, wait }
+import lake/shore { Bank }
 import ./tabs { pixel_of }
 
 pub fn draw(tab: BrowserTab) {
@@ -29,6 +30,11 @@ pub fn colors_on_circle(
   count: Size,
 ) -> List<TestColor> {
   List.filled_by(count, k => color_of(tab, center + direction(F32(k) / F32(count) * tau) * radius))
+}
+
+// The color of a bank's ring, a share of the way round it.
+pub fn on_ring(tab: BrowserTab, bank: Bank, radius: F32, share: F32) -> TestColor {
+  color_of(tab, shore.terrace(bank) + vec2(0, -radius).rotate(direction(share * tau)))
 }
 
 pub fn is_water(color: TestColor) -> Bool { color.b > color.r + 30 and color.g > color.r + 20 }
