@@ -10,6 +10,22 @@ fn hold(tab: BrowserTab, key: Str, repeats: Int) {
   tab.key_up(key)
 }
 
+test "the keys throw, pause and open the help" {
+  set_time_limit(5m)
+  tab = open_pond()
+  tab.press("t")
+  wait(2s)
+  expect tags_saying(tab, "You") == 1
+  expect tab.attribute("Play", "aria-pressed") == "true"
+  tab.press("p")
+  expect tab.attribute("Pause", "aria-pressed") == "true"
+
+  tab.press("?")
+  expect tab.is_visible("Nobody tells the ducks where to go")
+  tab.click("Back to the ducks")
+  expect not tab.is_visible("Nobody tells the ducks where to go")
+}
+
 test "P pauses the pond, even if it's held long enough to repeat" {
   tab = open_tab("/")
   hold(tab, "p", 1)

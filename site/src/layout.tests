@@ -39,6 +39,22 @@ test "in any window, no panel covers a terrace, and the lake is still large" {
   }
 }
 
+test "with a feeder on every bank, no panel covers another or leaves the window" {
+  set_time_limit(5m)
+  tab = open_full_pond()
+  for (width, height) in [(1920, 950), (1366, 650), (1280, 800), (1024, 768), (390, 780)] {
+    tab.resize(width, height)
+    wait(500ms)
+    boxes = tab.bounding_boxes(css(".glass"))
+    expect boxes.size == 11
+    for box in boxes {
+      expect boxes.count(other => other.overlaps(box)) == 1
+      expect box.x >= 0.0 and box.x + box.width <= F64(width)
+      expect box.y >= 0.0 and box.y + box.height <= F64(height)
+    }
+  }
+}
+
 test "in a small laptop's window, every tag can be read" {
   set_time_limit(5m)
   tab = open_full_pond()

@@ -1,7 +1,7 @@
 import test_tabs { BrowserTab, css, wait }
-import lake/shore { old_ferry, orchard }
+import lake/shore { mill_steps, old_ferry, orchard }
 import ./experiment { Setup }
-import ./helpers/looking { draw }
+import ./helpers/looking { color_of, colors_around, draw }
 import ./helpers/runs { file_left_alone, started }
 import ./helpers/tabs {
   clock_of, file_at, hold_at, menu_choice, middle_of, open_laptop, open_pond, press_on, resize,
@@ -15,6 +15,66 @@ with test_tabs
 fn has_thrown(tab: BrowserTab) -> Bool {
   wait(500ms)
   tags_saying(tab, "You") > 0 or tab.attribute("Pause", "aria-pressed") != "true"
+}
+
+test "holding the water throws peas there, and ducks set out for the viewer" {
+  set_time_limit(15m)
+  tab = open_pond()
+  place = shore.offshore(mill_steps, 12)
+  (x, y) = tabs.pixel_of(place)
+  hold_at(tab, x, y)
+  wait(5s)
+  tab.pointer_up()
+  tab.click("Pause")
+  draw(tab)
+  expect looking.is_coral(color_of(tab, shore.terrace(mill_steps)))
+  expect colors_around(tab, place, 4, 20).count(looking.is_pea) > 5
+  yours = tab.texts(css(".tag")).filter(text => text.starts_with("Mill Steps You "))
+  expect yours.size == 1 and not yours[0].contains(" 0%")
+}
+
+test "the wheel zooms, and a drag on the land moves the view and throws nothing" {
+  set_time_limit(5m)
+  tab = open_pond()
+  tab.scroll_by(css("canvas"), 0.0, -30.0)
+  expect tab.bounding_box(terrace_of(orchard)).width > 75.0
+
+  (before, _) = middle_of(tab, terrace_of(orchard))
+  hold_at(tab, 516.0, 5.0)
+  tab.point_at(css("canvas"), 536.0, 5.0)
+  tab.pointer_up()
+  wait(1s)
+  expect (middle_of(tab, terrace_of(orchard)).0 - before - 20.0).abs() < 1.0
+  expect tags_saying(tab, "You") == 0
+}
+
+test "the wheel over the record doesn't zoom the pond" {
+  set_time_limit(5m)
+  tab = open_pond(sharpness: 0.25)
+  tab.press("r")
+  tab.scroll_by(css(".record"), 0.0, -30.0)
+  expect tab.bounding_box(terrace_of(orchard)).width == 72.0
+}
+
+test "zooming and dragging move the picture and its buttons together" {
+  set_time_limit(15m)
+  tab = open_pond(sharpness: 0.5)
+  tab.click("Zoom in")
+  expect tab.bounding_box(terrace_of(orchard)).width == 144.0
+
+  // Two fingers drag the view, even from the water.
+  tab.finger_down(css("canvas"), 400.0, 200.0, finger: 1)
+  tab.finger_down(css("canvas"), 600.0, 200.0, finger: 2)
+  tab.finger_move(css("canvas"), 400.0, 480.0, finger: 1)
+  tab.finger_move(css("canvas"), 600.0, 480.0, finger: 2)
+  tab.finger_up(finger: 1)
+  tab.finger_up(finger: 2)
+  draw(tab)
+  (x, y) = middle_of(tab, terrace_of(orchard))
+  expect y > 50.0 and looking.is_sky_blue(tab.color_at(css("canvas"), x, y))
+
+  tab.click("Show all")
+  expect tab.bounding_box(terrace_of(orchard)).width == 72.0
 }
 
 test "a pinch on the water zooms, and throws nothing" {

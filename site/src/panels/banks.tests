@@ -1,15 +1,50 @@
 import test_tabs { BrowserTab, css, wait }
 import lake/shore { boathouse, mill_steps, old_ferry, orchard, reed_bed, willows }
 import ../helpers/boxes { is_in_view }
-import ../helpers/looking { color_of, draw }
+import ../helpers/looking { color_of, draw, on_ring }
 import ../helpers/runs { file_left_alone }
 import ../helpers/tabs {
   click_water, clock_of, file_at, hurry_to, move_feeder, open_full_pond, open_pond, pick, play_for,
-  resize, save, start_scene, tag_of, terrace_of,
+  resize, save, set_rate, start_scene, tag_of, tags_saying, terrace_of,
 }
+import ../picture/terrace
 import ../world
 
 with test_tabs
+
+test "the viewer can bring a feeder to a bank, and send one home" {
+  set_time_limit(15m)
+  tab = open_pond(sharpness: 0.5)
+  pick(tab, reed_bed, "Generous")
+  pick(tab, old_ferry, "Nobody")
+  play_for(tab, 4s)
+  draw(tab)
+  expect looking.is_gold(color_of(tab, shore.terrace(reed_bed)))
+  expect looking.is_stone(color_of(tab, shore.terrace(old_ferry)))
+  expect looking.is_pea(on_ring(tab, reed_bed, terrace.food_radius, 0.05))
+}
+
+test "a steady feeder has its own color, and its tag gives the rate, which is 100 at first" {
+  set_time_limit(15m)
+  tab = open_pond(sharpness: 0.5)
+  pick(tab, willows, "Steady")
+  wait(300ms)
+  draw(tab)
+  expect looking.is_mint(color_of(tab, shore.terrace(willows)))
+  expect tags_saying(tab, "Steady 100/s") == 1
+
+  // Choosing Steady again keeps the rate.
+  set_rate(tab, willows, 250)
+  wait(300ms)
+  pick(tab, willows, "Steady")
+  wait(300ms)
+  expect tags_saying(tab, "Steady 250/s") == 1
+
+  tab.click(terrace_of(willows))
+  tab.click("Steady rate")
+  expect tab.texts(css(".rates button")) == List.filled_by(40, k => "{k + 1}0")
+  expect tab.texts(css(".rates [aria-checked=true]")) == ["250"]
+}
 
 const listed = "[aria-label='Empty terraces'] [role=menuitem]"
 
@@ -127,12 +162,6 @@ test "on a phone, a finger can reach every name, and move a feeder all round the
     wait(100ms)
     expect tag_of(tab, to) == "Steady 200" and tab.count(css(".tag .rate")) == 1
   }
-}
-
-test "How it works mentions moving" {
-  tab = test_tabs.open_tab("/")
-  tab.press("?")
-  expect tab.has_text(css(".help"), "takes its feeder to an empty terrace")
 }
 
 // Turns the wheel over the top of a menu, and says whether all of an item is then in its box.

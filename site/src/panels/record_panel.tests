@@ -2,9 +2,7 @@ import test_tabs { BrowserTab, css, wait }
 import lake/shore { boathouse, old_ferry, orchard }
 import ../experiment { Setup }
 import ../helpers/runs { run_to, started }
-import ../helpers/tabs {
-  clock_of, hurry_to, open_pond, pick, play_for, save, start_scene, terrace_of,
-}
+import ../helpers/tabs { clock_of, hurry_to, open_pond, pick, play_for, save, start_scene }
 
 with test_tabs
 
@@ -92,12 +90,4 @@ test "the keys alone can open the record, save it and close it, while the pond g
 
   tab.press(each("escape", "r"))
   expect tab.count(css(".record")) == 0
-}
-
-test "the wheel over the record doesn't zoom the pond" {
-  set_time_limit(5m)
-  tab = open_pond(sharpness: 0.25)
-  tab.press("r")
-  tab.scroll_by(css(".record"), 0.0, -30.0)
-  expect tab.bounding_box(terrace_of(orchard)).width == 72.0
 }
