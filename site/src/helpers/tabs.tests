@@ -150,6 +150,12 @@ pub fn hold_at(tab: BrowserTab, x: F64, y: F64) {
   tab.pointer_down()
 }
 
+// A throw puts the viewer on a bank, and starts the ducks if they're paused.
+pub fn has_thrown(tab: BrowserTab) -> Bool {
+  wait(500ms)
+  tags_saying(tab, "You") > 0 or tab.attribute("Pause", "aria-pressed") != "true"
+}
+
 pub fn follow_duck_at(tab: BrowserTab, place: Vec2) {
   tab.key_down("shift")
   click_water(tab, place)
