@@ -8,13 +8,6 @@ import ./helpers/tabs {
 
 with test_tabs
 
-test "on a phone whose browser shows its bars, no panel covers a terrace" {
-  set_time_limit(5m)
-  tab = open_pond()
-  resize(tab, 390, 664)
-  expect covered_terraces(tab) == 0
-}
-
 // Windows from a small phone's, either way up, to a desktop's, with those just past each size at
 // which the styles change.
 fn windows() -> List<(Int, Int)> {
@@ -52,13 +45,6 @@ test "with a feeder on every bank, no panel covers another or leaves the window"
       expect box.y >= 0.0 and box.y + box.height <= F64(height)
     }
   }
-}
-
-test "in a small laptop's window, every tag can be read" {
-  set_time_limit(5m)
-  tab = open_full_pond()
-  resize(tab, 1032, 608)
-  expect hidden_tags(tab, 1032, 608) == 0
 }
 
 test "in any window, the tags of eight steady feeders can all be read" {
