@@ -1,7 +1,7 @@
 // Tests of the page as it opens.
 import test_tabs { css, open_blank_tab, open_tab, wait }
 import lake/shore { boathouse, old_ferry, orchard }
-import ./helpers/tabs { open_pond }
+import ./helpers/tabs { open_laptop, open_pond }
 import ./report { BankReport }
 import ./world
 
@@ -49,4 +49,11 @@ test "the tags and the ledger give the pond's figures" {
     "{lake.ducks.count(bird => bird.is_crossing)} of 2,400 ducks are on their way",
     "Pushy white ducks: 13% of the flock, 25% of the meals",
   ]
+}
+
+test "the opening pond has 4,497 peas, and only its three feeders' banks have tags" {
+  set_time_limit(5m)
+  tab = open_laptop()
+  expect tab.texts(css(".ledger p"))[0] == "4,497 peas = 2,441 eaten + 2,056 floating + 0 sunk"
+  expect tab.texts(css(".tag small")) == ["Boathouse", "Old Ferry", "Orchard"]
 }

@@ -19,6 +19,23 @@ test "a double click on Start throws nothing, and a click there a second later t
   expect has_thrown(tab)
 }
 
+test "if the Enter key works Start, a click where that was throws at once" {
+  set_time_limit(5m)
+  tab = open_laptop()
+  tab.click("Experiment")
+  (form, button) = (tab.bounding_box(css(".experiment")), tab.bounding_box("Start"))
+  (x, y) = (button.x + button.width / 2.0, button.y + 2.0)
+
+  // A click just above the button closes nothing, and mustn't be taken for the one that did.
+  if each(false, true) {
+    press_on(tab, css(".experiment"), x - form.x, y - 6.0 - form.y)
+  }
+
+  tab.press_in("Start", "enter")
+  press_on(tab, css("canvas"), x, y)
+  expect has_thrown(tab)
+}
+
 test "a double click on Generous only brings that feeder, and a click 100 pixels off throws" {
   set_time_limit(5m)
   tab = open_laptop()

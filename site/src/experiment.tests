@@ -1,5 +1,8 @@
 import shading { vec2 }
-import ./helpers/runs { about_to_swap, no_feeders, thrown_by_bank, thrown_each_second }
+import ./findings
+import ./helpers/runs {
+  about_to_swap, no_feeders, run_to, started, thrown_by_bank, thrown_each_second,
+}
 import ./world
 
 test "each scene has its feeders" {
@@ -52,6 +55,16 @@ test "the swap's rates change places at 2:00" {
   pond.set_feeder(boathouse, :steady(10))
   expect thrown_each_second(edit pond, old_ferry, 122) == List.filled(120, 300) + [100, 100]
   expect thrown_each_second(edit pond, orchard, 1) == [300]
+}
+
+test "My feeders leaves out a swap that's still to come" {
+  set_time_limit(5m)
+  var run = started(Setup { scene: :swap })
+  run_to(edit run, 60)
+  run.obey(:start(Setup { scene: :my_feeders }))
+  run_to(edit run, 150)
+  expect run.pond.tempers() == [none, none, none, :steady(300), none, none, :steady(100), none]
+  expect findings.marks(run.entries()) == []
 }
 
 test "a new rate for Orchard begins at the next second, and then nothing swaps" {

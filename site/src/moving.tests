@@ -1,10 +1,12 @@
 // Tests of moving a feeder from one bank to another, with no page.
 import lake/clock { ticks_per_second }
-import lake/shore { Bank, boathouse, heron_point, mill_steps, old_ferry, orchard, reed_bed }
+import lake/shore {
+  Bank, boathouse, heron_point, mill_steps, old_ferry, orchard, reed_bed, willows,
+}
 import ./experiment { Setup }
 import ./findings
 import ./helpers/runs {
-  about_to_swap, no_feeders, run_to, started, thrown_by_bank, thrown_each_second,
+  about_to_swap, file_left_alone, no_feeders, run_to, started, thrown_by_bank, thrown_each_second,
 }
 import ./people/feeder { Rate, Temper }
 import ./picture/palette
@@ -48,6 +50,19 @@ test "moved at 2:00 of two to one, a feeder has most of its crowd back by 3:00, 
   }
 
   expect findings.marks(run.entries()) == [125]
+}
+
+test "a feeder that's moved and put back at 0:11 leaves no mark, and the same file" {
+  set_time_limit(5m)
+  var run = started(Setup { scene: :two_to_one })
+  run_to(edit run, 11)
+  run.obey(:move_feeder(old_ferry, willows))
+  expect run.pond.occupant(willows) == :feeder(:steady(400))
+  run.obey(:move_feeder(willows, old_ferry))
+  run_to(edit run, 30)
+  expect findings.marks(run.entries()) == []
+  expect findings.file_text(run.entries())
+    == file_left_alone(started(Setup { scene: :two_to_one }), 30)
 }
 
 test "a steady feeder that's moved after two handfuls throws the other three from its new bank" {

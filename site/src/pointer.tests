@@ -4,8 +4,8 @@ import ./experiment { Setup }
 import ./helpers/looking { color_of, colors_around, draw }
 import ./helpers/runs { file_left_alone, started }
 import ./helpers/tabs {
-  clock_of, file_at, has_thrown, hold_at, middle_of, open_pond, resize, start_scene, tags_saying,
-  terrace_of,
+  clock_of, file_at, has_thrown, hold_at, middle_of, open_laptop, open_pond, resize, start_scene,
+  tags_saying, terrace_of,
 }
 import ./keys
 
@@ -25,6 +25,15 @@ test "holding the water throws peas there, and ducks set out for the viewer" {
   expect colors_around(tab, place, 4, 20).count(looking.is_pea) > 5
   yours = tab.texts(css(".tag")).filter(text => text.starts_with("Mill Steps You "))
   expect yours.size == 1 and not yours[0].contains(" 0%")
+}
+
+test "a right click on the water throws nothing, and leaves the pond paused" {
+  set_time_limit(5m)
+  tab = open_laptop()
+  tab.right_click(css("canvas"))
+  expect not has_thrown(tab)
+  tab.click(css("canvas"))
+  expect has_thrown(tab)
 }
 
 test "the wheel zooms, and a drag on the land moves the view and throws nothing" {
@@ -48,6 +57,37 @@ test "the wheel over the record doesn't zoom the pond" {
   tab.press("r")
   tab.scroll_by(css(".record"), 0.0, -30.0)
   expect tab.bounding_box(terrace_of(orchard)).width == 72.0
+}
+
+test "the wheel doesn't zoom over either dialog, and does over the toolbar or a terrace" {
+  set_time_limit(5m)
+  tab = open_laptop()
+  whole = tab.bounding_box(terrace_of(orchard))
+  for (button, dialog) in [("How it works", ".help"), ("Experiment", ".experiment")] {
+    tab.click(button)
+    tab.scroll_by(css(dialog), 0.0, -30.0)
+    tab.press("escape")
+    expect tab.bounding_box(terrace_of(orchard)) == whole
+  }
+
+  for target in [css(".toolbar"), terrace_of(orchard)] {
+    tab.scroll_by(target, 0.0, -30.0)
+    expect tab.bounding_box(terrace_of(orchard)).width > whole.width + 3.0
+    tab.click("Show all")
+  }
+}
+
+test "one finger that slides from a terrace moves the view, and opens and throws nothing" {
+  set_time_limit(5m)
+  tab = open_laptop()
+  for key in ["i", "up", "up", "up", "up", "right", "right"] { tab.press(key) }
+  (x, y) = middle_of(tab, terrace_of(orchard))
+  touch(tab, terrace_of(orchard), x, y, 1)
+  tab.finger_move(css("canvas"), x + 60.0, y)
+  tab.finger_up()
+  expect not has_thrown(tab) and tab.count(css("[role=menu]")) == 0
+  (x_after, y_after) = middle_of(tab, terrace_of(orchard))
+  expect (x_after - x - 60.0).abs() < 0.1 and (y_after - y).abs() < 0.1
 }
 
 test "zooming and dragging move the picture and its buttons together" {
@@ -191,6 +231,20 @@ test "a throw that has begun goes on while another finger taps a panel" {
   tab.press("f")
   wait(15s)
   expect tags_saying(tab, "You") == 1
+}
+
+test "a second finger on the water ends a throw that has begun, and the two pinch" {
+  set_time_limit(5m)
+  tab = open_laptop()
+  before = tab.bounding_box(terrace_of(orchard)).width
+  tab.finger_down(css("canvas"), 600.0, 380.0, finger: 1)
+  wait(1s)
+  expect tags_saying(tab, "You") == 1
+  tab.finger_down(css("canvas"), 700.0, 380.0, finger: 2)
+  tab.finger_move(css("canvas"), 800.0, 380.0, finger: 2)
+  expect (tab.bounding_box(terrace_of(orchard)).width - before * 2.0).abs() < 0.1
+  wait(30s)
+  expect tags_saying(tab, "You") == 0
 }
 
 test "no touch with two fingers throws, wherever they land and however they end" {

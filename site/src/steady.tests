@@ -27,6 +27,16 @@ test "a new steady feeder waits for the next whole second" {
   expect thrown_each_second(edit pond, willows, 2) == [100, 100]
 }
 
+test "a steady feeder finishes the second at the last one's rate, even if another came between" {
+  var pond = Pond.new(1, 5)
+  pond.set_feeder(willows, :steady(100))
+  expect thrown_by_bank(edit pond, 7)[willows] == 40
+  pond.set_feeder(willows, each(Temper.generous, :stingy, :erratic))
+  pond.set_feeder(willows, :steady(400))
+  expect thrown_by_bank(edit pond, 23)[willows] == 60
+  expect thrown_each_second(edit pond, willows, 1) == [400]
+}
+
 type Moment = Int where 0 <= it < 4 * ticks_per_second
 
 test "each second has the last rate that was set before it" (changes: [(Moment, Rate); 6]) {

@@ -4,8 +4,9 @@ import ../helpers/boxes { is_in_view }
 import ../helpers/looking { color_of, draw, on_ring }
 import ../helpers/runs { file_left_alone }
 import ../helpers/tabs {
-  click_water, clock_of, file_at, hurry_to, move_feeder, open_full_pond, open_pond, pick, play_for,
-  resize, save, set_rate, start_scene, tag_of, tags_saying, terrace_of,
+  click_water, clock_of, file_at, hurry_to, menu_choice, middle_of, move_feeder, open_full_pond,
+  open_laptop, open_pond, pick, play_for, press_on, resize, save, set_rate, start_scene, tag_of,
+  tags_saying, terrace_of,
 }
 import ../picture/terrace
 import ../world
@@ -101,6 +102,23 @@ test "with a feeder on all eight terraces, Move to can't be chosen until one goe
   pick(tab, willows, "Nobody")
   wait(300ms)
   expect places_from(tab, orchard) == ["Willows"]
+}
+
+test "a feeder that has made way isn't in its menu, and Nobody sends it home with the viewer" {
+  set_time_limit(5m)
+  tab = open_laptop()
+  for bank in shore.banks() { set_rate(tab, bank, 400) }
+  wait(600ms)
+  (x, y) = middle_of(tab, terrace_of(willows))
+  press_on(tab, css("canvas"), x + 70.0, y + 70.0)
+  wait(500ms)
+  expect tag_of(tab, willows) == "You"
+
+  tab.click(terrace_of(willows))
+  expect tab.count(css("[aria-checked=true]")) == 0 and not tab.is_visible("Move to")
+  tab.click(menu_choice("Nobody"))
+  wait(30s)
+  expect tags_saying(tab, "Steady 400/s") == 7 and tags_saying(tab, "You") == 0
 }
 
 test "a feeder that's moved while paused is there at once, and the record marks the change" {
