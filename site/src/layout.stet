@@ -4,27 +4,30 @@ import shading { Vec2, vec2 }
 import ./picture/rect { Rect }
 import ./session
 
-// The park makes way for the panels that are always there, and in a large window for the record.
-// The tags make way for all of those, and for a duck's card too.
-var panels: List<Rect> = []
+// The fixed panels are always there, and the opened ones are the record and a duck's card. The park
+// makes way for the fixed ones, and in a large window for the record. The tags make way for all.
+var fixed_panels: List<Rect> = []
+var opened_panels: List<Rect> = []
 var record: Rect? = none
-var cards: List<Rect> = []
-pub live in_the_way = @panels + @cards
+pub live in_the_way = @fixed_panels + @opened_panels
 
 // The room that the largest tag needs.
 pub var tag_size = Vec2.zero()
 
 // The stage calls this before each frame.
 pub fn measure(window: Vec2) {
-  if window != session.framing.window { (@panels, @cards, @tag_size) = ([], [], Vec2.zero()) }
-  latest = widened(@panels, rects_of(".title, .toolbar, .zoom button, .ledger"))
+  if window != session.framing.window {
+    (@fixed_panels, @opened_panels, @tag_size) = ([], [], Vec2.zero())
+  }
+
+  latest = widened(@fixed_panels, rects_of(".title, .toolbar, .zoom button, .ledger"))
   open_record = rects_of(".record").first()
-  if latest != @panels or open_record != @record {
-    (@panels, @record) = (latest, open_record)
+  if latest != @fixed_panels or open_record != @record {
+    (@fixed_panels, @record) = (latest, open_record)
     session.resize(window, latest, open_record)
   }
 
-  @cards = widened(@cards, rects_of(".duck-card, .record"))
+  @opened_panels = widened(@opened_panels, rects_of(".duck-card, .record"))
   for tag in rects_of(".tag") {
     @tag_size = @tag_size.max(tag.size().map(side => side.ceil()))
   }

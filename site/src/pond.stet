@@ -62,12 +62,12 @@ pub spec fn Pond.is_fresh(self) -> Bool {
 // A pond with nobody round it. Lake.new says where the ducks begin.
 pub fn Pond.new(
   seed: Int,
-  strays: Size,
+  scattered: Size,
   gathered: [(Bank, Size)] = [],
   pushy: PushyShare = :eighth,
 ) -> Pond {
   Pond {
-    lake: Lake(seed, strays, gathered, pushy),
+    lake: Lake(seed, scattered, gathered, pushy),
     swings: shore.banks().map(bank => {
       lakeward = -shore.uphill(shore.terrace(bank))
       Swing { tick: -1000, from: lakeward, to: lakeward }

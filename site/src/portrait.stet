@@ -24,9 +24,10 @@ pub data Portrait {
 }
 
 pub fn Portrait.of(lake: Lake, k: Size) -> Portrait {
-  // A duck has only just got here for its first seven looks, and no longer. A stray never has.
+  // A duck has only just got here for its first seven looks, and no longer. A scattered one never
+  // has.
   claim if result.thought?.verdict == :too_soon {
-    lake.ducks[k].mind.looks_here < 7 and not lake.ducks[k].mind.is_stray
+    lake.ducks[k].mind.looks_here < 7 and not lake.ducks[k].mind.is_scattered
   }
 
   bird = lake.ducks[k]

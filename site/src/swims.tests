@@ -170,9 +170,9 @@ test "a crowd can be led slowly round the lake, with no wakes" {
   expect loyal.size > 300 and close.size * 4 > loyal.size * 3
 }
 
-// For some seconds, peas from one of two banks land off any bank, perhaps after a lull. With no
-// lull, the crowd's place slides over to them, and with one, it jumps.
-data Spell { is_first_bank: Bool, off: Bank, feet: u8, seconds: u8, is_after_lull: Bool }
+// For some seconds, peas from one of two banks land off any bank, perhaps after a gap. With no
+// gap, the crowd's place slides over to them, and with one, it jumps.
+data Spell { is_first_bank: Bool, off: Bank, feet: u8, seconds: u8, is_after_gap: Bool }
 
 // Lets a small flock live through these spells and half a minute of calm, and looks at it after
 // each tick.
@@ -182,7 +182,7 @@ fn live_through(seed: u8, spells: [Spell], look: fn(Lake, Onlooker)) {
   for spell in spells {
     bank: Bank = if spell.is_first_bank { willows } else { boathouse }
     at = shore.offshore(spell.off, F32(5 + spell.feet % 50))
-    if spell.is_after_lull { peas.grow_by(2 * ticks_per_second, none) }
+    if spell.is_after_gap { peas.grow_by(2 * ticks_per_second, none) }
     peas.grow_by((4 + spell.seconds % 16) * ticks_per_second, (bank, at))
   }
 

@@ -55,11 +55,11 @@ pub data Duck {
   passed_up: Prospect? = none,
 }
 
-// A duck with no `home` is a stray, and belongs to the nearest bank until it finds a better one.
+// A duck with no `home` is scattered, and belongs to the nearest bank until it finds a better one.
 pub fn Duck.new(manner: Manner, home: Bank?, at: Vec2, edit rng: Rng) -> Duck {
   (quirk, turn) = rng.float32_pair()
   bank = home else shore.nearest_bank(at)
-  mind = Mind(manner.clout, manner.appetite(), bank, is_stray: home is none)
+  mind = Mind(manner.clout, manner.appetite(), bank, is_scattered: home is none)
   Duck { manner, quirk, mind, at, heading: direction(turn * tau), paid_for: at, haunt: at }
 }
 
@@ -122,8 +122,8 @@ fn Duck.wish(self, patch: Patch, time: F32) -> Vec2 {
     patch.radius + 16
   }
 
-  straying = smoothstep(room * 0.7, room * 1.7, way_home.length())
-  @heading.rotate(direction(weave * 0.7)) * 0.7 + homeward * (straying * 2 * jostling_speed)
+  pull = smoothstep(room * 0.7, room * 1.7, way_home.length())
+  @heading.rotate(direction(weave * 0.7)) * 0.7 + homeward * (pull * 2 * jostling_speed)
 }
 
 // How hard a neighbor, which is `offset` away, shoves this duck. The one with less clout gives way.

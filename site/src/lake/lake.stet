@@ -40,18 +40,19 @@ const square_feet_per_duck: F32 = 2.3
 const peck_chance = 0.035
 
 // A crowd gathers at the middle of about this many of its bank's latest peas, but forgets any that
-// came before a lull. So it's steady under a stream of handfuls, and yet one handful can place it.
+// came before a gap of over a second. So it's steady under a stream of handfuls, and yet one
+// handful can place it.
 const gathering_peas = 250
-const lull_ticks = ticks_per_second
+const gap_ticks = ticks_per_second
 
 // What anyone can see at a bank. `ducks` and `clout` include those that are on their way to it.
-// `splashes` counts all the peas that have ever landed from it, and `since_lull` the latest run.
+// `splashes` counts all the peas that have ever landed from it, and `since_gap` the latest of them.
 pub data Crowd {
   center: Vec2,
   ducks: Size = 0,
   clout: Size = 0,
   splashes: Size = 0,
-  since_lull: Size = 0,
+  since_gap: Size = 0,
   last_splash: Int = -1000,
 }
 
@@ -82,26 +83,26 @@ pub type Lake {
   // No duck is crossing without a reason, or starts its trial of a bank before it's there.
   claim every bird in @ducks {
     if bird.is_crossing {
-      bird.mind.reason is not none and bird.mind.looks_here == 0 and not bird.mind.is_stray
+      bird.mind.reason is not none and bird.mind.looks_here == 0 and not bird.mind.is_scattered
     }
   }
 
-// The strays are scattered all over the water, and `gathered` says how many more ducks begin at
-// each of some banks.
+// So many ducks are `scattered` all over the water, and `gathered` says how many more begin at each
+// of some banks.
 pub fn Lake.new(
   seed: Int,
-  strays: Size,
+  scattered: Size,
   gathered: [(Bank, Size)] = [],
   pushy: PushyShare = :eighth,
 ) -> Lake {
-  claim result.tick == 0 and result.ducks.size == strays + gathered.sum(((_, count)) => count)
+  claim result.tick == 0 and result.ducks.size == scattered + gathered.sum(((_, count)) => count)
   claim every crowd in result.crowds { crowd.splashes == 0 }
   claim result.peas.thrown == 0 and result.landed.all(count => count == 0)
   claim every bird in result.ducks { rules.knows_nothing(bird.mind) }
 
   var rng = random.new(seed), ducks = List<Duck>()
   var crowds = shore.banks().map(bank => Crowd { center: shore.offshore(bank, 14) })
-  for _ in 0..strays {
+  for _ in 0..scattered {
     hatch(edit ducks, pushy, none, Vec2.zero(), shore.radii.x, edit rng)
   }
 
@@ -430,8 +431,8 @@ fn Crowd.patch(self, tick: Int) -> Patch {
 }
 
 fn Crowd.hear_splash(edit self, at: Vec2, tick: Int) {
-  @since_lull = if tick - @last_splash > lull_ticks { 1 } else { @since_lull + 1 }
-  @center = @center.mix(at, 1 / F32(min(@since_lull, gathering_peas)))
+  @since_gap = if tick - @last_splash > gap_ticks { 1 } else { @since_gap + 1 }
+  @center = @center.mix(at, 1 / F32(min(@since_gap, gathering_peas)))
   (@splashes, @last_splash) = (@splashes + 1, tick)
 }
 

@@ -194,7 +194,7 @@ test "the swim that a duck pays for is about as long as the one that it makes" (
   expect (lake.ducks[0].at - shore.offshore(far, 14)).length() < 5
 }
 
-test "wherever a bank's peas fell before a lull, a duck pays for and swims to where they fall now" (
+test "wherever a bank's peas fell before a gap, a duck pays for and swims to where they fall now" (
   apart: Bank,
   before: (i8, i8),
   peas_before: u8,

@@ -22,8 +22,8 @@ const effort = 10
 // A duck's luck is an average over about this many looks.
 const memory_looks = 12
 
-// A duck gives a bank this many looks before it thinks of leaving.
-pub const patience_looks = 7
+// A duck gives a bank a trial of this many looks before it thinks of leaving.
+pub const trial_looks = 7
 
 // How much of the food a duck can grab, compared with its neighbors.
 pub type Clout = Int where 1 <= it <= 3
@@ -37,13 +37,13 @@ pub data Prospect { bank: Bank, saw_peas: Bool, luck: Int, expected: Int, gain: 
 // `luck` is the crumbs that the duck has lately been catching in each look, `appetite` is the most
 // that it can swallow in that time, and `impressions` has the peas that it believes land at each
 // bank in it. `caught` and `counted` are the peas that it has eaten and watched in this look.
-// `reason` is why it made its latest swim, if it has made one. A stray began the run away from any
-// crowd, and hasn't yet chosen a bank.
+// `reason` is why it made its latest swim, if it has made one. A scattered duck began the run away
+// from any crowd, and hasn't yet chosen a bank.
 pub type Mind {
   pub readonly clout: Clout,
   pub readonly appetite: Size,
   pub readonly bank: Bank,
-  pub readonly is_stray: Bool,
+  pub readonly is_scattered: Bool,
   pub readonly reason: Prospect? = none,
   pub readonly watching: Bank,
   pub readonly luck: Int = 0,
@@ -58,18 +58,18 @@ pub type Mind {
 
 pub Mind is Equal
 
-// A duck starts out knowing nothing of any bank. A stray is ready to move at once, and any other
-// gives its first bank a trial.
-pub fn Mind.new(clout: Clout, appetite: Size, bank: Bank, is_stray: Bool = true) -> Mind {
+// A duck starts out knowing nothing of any bank. A scattered one is ready to move at once, and any
+// other gives its first bank a trial.
+pub fn Mind.new(clout: Clout, appetite: Size, bank: Bank, is_scattered: Bool = true) -> Mind {
   claim result.counted == 0 and every peas in result.impressions { peas == 0 }
   claim result.caught == 0 and result.luck == 0 and result.reason is none
   claim result.clout == clout and result.appetite == appetite and result.bank == bank
-  claim result.looks_here == 0 and result.is_stray == is_stray
+  claim result.looks_here == 0 and result.is_scattered == is_scattered
 
-  Mind { clout, appetite, bank, is_stray, watching: bank }
+  Mind { clout, appetite, bank, is_scattered, watching: bank }
 }
 
-pub fn Mind.is_on_trial(self) -> Bool { not @is_stray and @looks_here < patience_looks }
+pub fn Mind.is_on_trial(self) -> Bool { not @is_scattered and @looks_here < trial_looks }
 
 pub spec fn Mind.differs_only_in_catches(self, other: Mind) -> Bool {
   identical(self, Mind { ..other, caught: @caught })
@@ -114,7 +114,7 @@ pub fn Mind.end_look(edit self, has_arrived: Bool, next: Bank) {
   spec crumbs = old @caught * crumbs_per_pea
 
   claim @bank == old @bank and @watching == next and @counted == 0
-  claim @caught == 0 and @reason == old @reason and @is_stray == old @is_stray
+  claim @caught == 0 and @reason == old @reason and @is_scattered == old @is_scattered
   claim @clout == old @clout and @appetite == old @appetite
 
   // Its luck comes from its own catches, and stands still while it's on its way.
@@ -196,7 +196,7 @@ pub fn Mind.consider(
   claim @impressions == old @impressions and @counted == old @counted and @clout == old @clout
   claim @luck == old @luck and @caught == old @caught and @watching == old @watching
   claim @appetite == old @appetite
-  claim if result { @looks_here == 0 and not @is_stray }
+  claim if result { @looks_here == 0 and not @is_scattered }
 
   // It never sets out for a bank where it has seen nothing thrown, or where it expects to do no
   // better, or that's too far to reach within its plan.
@@ -207,6 +207,6 @@ pub fn Mind.consider(
   if (bank == @bank and not is_left_behind) or @is_on_trial() { return false }
   move = @weigh(bank, rivals, swim_seconds)
   if move.gain < move.cost { return false }
-  (@bank, @reason, @looks_here, @is_stray) = (bank, move, 0, false)
+  (@bank, @reason, @looks_here, @is_scattered) = (bank, move, 0, false)
   true
 }

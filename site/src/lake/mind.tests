@@ -36,9 +36,9 @@ test "the same bank is worth a short swim and not a long one" {
 }
 
 test "a crowd that puts off a meek duck doesn't put off a pushy one" {
-  var meek = settled_duck(1), pushy = settled_duck(3)
-  expect not meek.consider(1, 297, 12)
-  expect pushy.consider(1, 297, 12)
+  var meek = settled_duck(Manner.meek.clout), pushy = settled_duck(Manner.pushy.clout)
+  expect not meek.consider(1, 198, 12)
+  expect pushy.consider(1, 198, 12)
 }
 
 test "a starving duck stays put if it was looking the other way" {
@@ -69,7 +69,7 @@ test "a duck gives a new bank a fair trial, and judges it by its catches there a
   var mind = settled_duck(1)
   expect mind.consider(1, 0, 5)
   mind.end_look(false, 0)
-  for _ in 0..patience_looks {
+  for _ in 0..trial_looks {
     expect not mind.consider(0, 0, 5)
     mind.see(landing_at(0, 200))
     mind.end_look(true, 0)
@@ -105,7 +105,7 @@ test "a scattered duck that has caught nothing may set out as its first look end
 fn tempted_duck(manner: Manner, catches_a_minute: Int) -> Mind {
   var rng = random.new(1)
   var mind = Duck(manner, 0, Vec2.zero(), edit rng).mind
-  (mind.luck, mind.looks_here) = (catches_a_minute * 50, patience_looks)
+  (mind.luck, mind.looks_here) = (catches_a_minute * 50, trial_looks)
   mind.impressions[1] = 300
   mind
 }

@@ -200,8 +200,8 @@ pub spec fn is_weighed(move: Prospect, mind: Mind, rivals: Int, seconds: Int) ->
     and move.cost == swim_cost(move.expected, seconds)
 }
 
-// It moves exactly when a look ends at another bank, or at its own if it's left behind, and it's a
-// stray or has given its own a trial of seven looks, and the gain covers the swim.
+// It moves exactly when a look ends at another bank, or at its own if it's left behind, and it's
+// scattered or has given its own a trial of seven looks, and the gain covers the swim.
 pub spec fn is_choice_weighed(was: Duck, now: Mind, facts: Facts) -> Bool {
   if facts.rivals < 0 { return false }
   bank = was.mind.watching
@@ -209,15 +209,18 @@ pub spec fn is_choice_weighed(was: Duck, now: Mind, facts: Facts) -> Bool {
   (gain, cost) = (now.gain_from(share), swim_cost(share, facts.seconds))
   looks = was.mind.looks_here + (if facts.is_look_over and not was.is_crossing { 1 } else { 0 })
   is_elsewhere = bank != was.mind.bank or facts.is_left_behind
-  if facts.is_look_over and is_elsewhere and (was.mind.is_stray or looks >= 7) and gain >= cost {
+  if facts.is_look_over
+      and is_elsewhere
+      and (was.mind.is_scattered or looks >= 7)
+      and gain >= cost {
     now.bank == bank
-      and not now.is_stray
+      and not now.is_scattered
       and now.looks_here == 0
       and now.reason is some(move)
       and is_weighed(move, now, facts.rivals, facts.seconds)
   } else {
     now.bank == was.mind.bank
-      and now.is_stray == was.mind.is_stray
+      and now.is_scattered == was.mind.is_scattered
       and now.looks_here == looks
       and now.reason == was.mind.reason
   }
@@ -264,9 +267,9 @@ pub spec fn ducks_think_fairly(before: Lake, after: Lake) -> Bool {
 // ## Swimming
 
 // Its trial starts over when it chooses to move, whether to another bank or to its own, and at no
-// other time. A stray's first move begins its first trial.
+// other time. A scattered duck's first move begins its first trial.
 pub spec fn sets_out(was: Mind, now: Mind) -> Bool {
-  now.looks_here < was.looks_here or (was.is_stray and not now.is_stray)
+  now.looks_here < was.looks_here or (was.is_scattered and not now.is_scattered)
 }
 
 // A duck that's on its way makes for its crowd while that's within 40 feet of the place that it

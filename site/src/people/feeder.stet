@@ -22,9 +22,10 @@ pub fn Temper.rate(self) -> Rate? {
   if self is :steady(rate) { rate } else { none }
 }
 
-// A feeder throws `handful` peas every `pause` ticks. An erratic one only does so in fits, and the
-// present fit or lull lasts until the tick `mood_ends`. A steady one goes by the clock instead: it
-// throws at `earlier_rate` until the run's second number `first_second`, and then at its own.
+// A feeder throws `handful` peas every `pause` ticks. An erratic one only does so in floods, and
+// the present flood or lull lasts until the tick `mood_ends`. A steady one goes by the clock
+// instead: it throws at `earlier_rate` until the run's second number `first_second`, and then at
+// its own.
 pub type Feeder {
   pub readonly temper: Temper,
   handful: Size,

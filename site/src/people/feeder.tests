@@ -14,7 +14,7 @@ test "a generous feeder throws steadily, and far more than a stingy one" (seed: 
   expect spells(:stingy, seed).all(peas => 390 < peas < 610)
 }
 
-test "an erratic feeder starts at once, and then has both fits and lulls" (seed: u8) {
+test "an erratic feeder starts at once, and then has both floods and lulls" (seed: u8) {
   peas = spells(:erratic, seed)
   expect peas[0] > 1300
   expect peas.count(n => n > 1300) > 10 and peas.count(n => n == 0) > 10

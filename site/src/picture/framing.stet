@@ -9,8 +9,9 @@ const park: Vec2 = vec2(258, 152)
 pub const most_zoom: F32 = 8
 
 // In a window that's too small for its panels, it's better to cover a terrace than to lose the
-// lake.
+// lake. So the park shrinks no further than this for the fixed panels, nor then for the record.
 const least_fit: F32 = 0.5
+const least_zoom_beside_record: F32 = 0.5
 
 // A smaller window than this has too little room to give the record a side of its own.
 const least_shared_window: Vec2 = vec2(1200, 700)
@@ -39,7 +40,9 @@ pub fn Framing.resize(edit self, window: Vec2, panels: [Rect] = [], record: Rect
   if record is some(box) and size.x >= least_shared_window.x and size.y >= least_shared_window.y {
     whole.view_size.x = box.top_left.x
     whole.zoom = min(whole.scale_to_fill(whole.view_size) / whole.pixels_per_foot(), 1)
-    while whole.zoom > least_fit and whole.has_terrace_under(panels) { whole.zoom -= 0.01 }
+    while whole.zoom > least_zoom_beside_record and whole.has_terrace_under(panels) {
+      whole.zoom -= 0.01
+    }
   }
 
   // Someone who has zoomed in keeps their scale, unless that would now show the whole park. Then
