@@ -79,11 +79,11 @@ pub fn Pond.new(
 
 pub fn Pond.occupant(self, bank: Bank) -> Occupant {
   if @hand?.bank == bank { return :viewer }
-  if @feeders[bank] is some(person) { :feeder(person.temper) } else { :nobody }
+  if @feeders[bank] is some(person) { :feeder(person.temper()) } else { :nobody }
 }
 
 // Each bank's feeder, even one that has made way for the viewer.
-pub fn Pond.tempers(self) -> List<Temper?> { @feeders.map(person => person?.temper) }
+pub fn Pond.tempers(self) -> List<Temper?> { @feeders.map(person => person?.temper()) }
 
 // Puts a new feeder on a bank, or with none, sends its feeder home. Asking for whoever is already
 // seen there does nothing. A change to either feeder of a swap calls that off.
@@ -95,7 +95,7 @@ pub fn Pond.set_feeder(edit self, bank: Bank, temper: Temper?) {
 
   if @occupant(bank) == Occupant.of(temper) { return }
   if @hand?.bank == bank { @hand = none }
-  if @is_in_swap(bank) and temper != @feeders[bank]?.temper { @swap = none }
+  if @is_in_swap(bank) and temper != @feeders[bank]?.temper() { @swap = none }
   before = @feeders[bank].take()
   var newcomer = Feeder(temper else return, edit @rng)
   newcomer.take_over(before, @lake.tick)

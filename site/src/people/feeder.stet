@@ -22,40 +22,47 @@ pub fn Temper.rate(self) -> Rate? {
   if self is :steady(rate) { rate } else { none }
 }
 
-// A feeder throws `handful` peas every `pause` ticks. An erratic one only does so in floods, and
-// the present flood or lull lasts until the tick `mood_ends`. A steady one goes by the clock
-// instead: it throws at `earlier_rate` until the run's second number `first_second`, and then at
-// its own.
-pub type Feeder {
-  pub readonly temper: Temper,
-  handful: Size,
-  pause: Int,
-  next_throw: Int = 0,
-  is_in_lull: Bool = true,
-  mood_ends: Int = 0,
-  earlier_rate: Rate? = none,
-  first_second: Int = 0,
-}
+// Someone who goes by feel throws `handful` peas about every `pause` ticks.
+type Rhythm { handful: Size, pause: Int, next_throw: Int = 0 }
+
+// An erratic feeder only throws during a flood. Each flood or lull lasts until a tick.
+type Mood = just_come | flood(until: Int) | lull(until: Int)
+
+// A temper, with all that it takes to throw in that way. A steady feeder goes by the clock.
+type Style = generous(Rhythm) | stingy(Rhythm) | erratic(Rhythm, Mood) | steady(Rate)
+
+// Until the run's second number `first_second`, their bank's steady rate is `earlier_rate`. Only a
+// steady feeder throws that, but any other hands it on if they're replaced within the second.
+pub type Feeder { style: Style, earlier_rate: Rate? = none, first_second: Int = 0 }
 
 // No two feeders are quite alike, even if they have the same temper, unless they're steady.
 pub fn Feeder.new(temper: Temper, edit rng: Rng) -> Feeder {
-  (handful, pause) = match temper {
-    :generous => (104, 12)
-    :stingy => (58, 19)
-    :erratic => (112, 11)
-    :steady(_) => return Feeder { temper, handful: 0, pause: 0 }
+  style: Style = match temper {
+    :generous => :generous(Rhythm(104, 12, edit rng))
+    :stingy => :stingy(Rhythm(58, 19, edit rng))
+    :erratic => :erratic(Rhythm(112, 11, edit rng), :just_come)
+    :steady(rate) => :steady(rate)
   }
 
-  Feeder { temper, handful: handful + rng.below(9), pause }
+  Feeder { style }
+}
+
+pub fn Feeder.temper(self) -> Temper {
+  match @style {
+    :generous(_) => :generous
+    :stingy(_) => :stingy
+    :erratic(_, _) => :erratic
+    :steady(rate) => :steady(rate)
+  }
 }
 
 // They come at this tick, in place of whoever was there before. A steady feeder finishes the second
-// at the rate that it began with, which is nothing unless the last one was steady too.
+// at the rate that it began with, which is nothing unless a steady feeder began it.
 pub fn Feeder.take_over(edit self, before: Feeder?, tick: Int) {
   require tick >= 0
-  claim @temper == old @temper
+  claim @temper() == old @temper()
   claim every second: Int {
-    if second * 30 >= tick { @rate_in(second) == @temper.rate() }
+    if second * 30 >= tick { @rate_in(second) == @temper().rate() }
   }
 
   claim if tick % 30 != 0 { @rate_in(tick / 30) == before?.rate_in(tick / 30) }
@@ -65,13 +72,13 @@ pub fn Feeder.take_over(edit self, before: Feeder?, tick: Int) {
 }
 
 fn Feeder.rate_in(self, second: Int) -> Rate? {
-  if second < @first_second { @earlier_rate } else { @temper.rate() }
+  if second < @first_second { @earlier_rate } else { @temper().rate() }
 }
 
 // What they throw at this tick, if anything.
 pub fn Feeder.act(edit self, bank: Bank, lake: Lake, edit rng: Rng) -> Throw? {
   // A steady feeder's handful is the same from any bank, so a move can't alter its rate.
-  claim if old @temper is :steady(_) { result?.peas == @steady_scoop(lake.tick) }
+  claim if old @temper() is :steady(_) { result?.peas == @steady_scoop(lake.tick) }
   claim if result is some(throw) { throw.bank == bank }
 
   peas = try @scoop(lake.tick, edit rng)
@@ -82,12 +89,35 @@ pub fn Feeder.act(edit self, bank: Bank, lake: Lake, edit rng: Rng) -> Throw? {
 // The peas that they take from the bag, if it's time for a throw.
 fn Feeder.scoop(edit self, tick: Int, edit rng: Rng) -> Size? {
   // Nothing that a steady feeder does or misses at one tick changes what it throws at another.
-  claim if old @temper is :steady(_) { identical(self, old self) and result == @steady_scoop(tick) }
+  claim if old @temper() is :steady(_) {
+    identical(self, old self) and result == @steady_scoop(tick)
+  }
 
-  if @temper is :steady(_) { return @steady_scoop(tick) }
-  if @is_distracted(tick, edit rng) or tick < @next_throw { return none }
+  match edit @style {
+    :generous(rhythm) | :stingy(rhythm) => rhythm.scoop(tick, edit rng)
+    :erratic(rhythm, mood) => {
+      mood.move_on(tick, edit rng)
+      if mood is :flood(_) { rhythm.scoop(tick, edit rng) } else { none }
+    }
+    :steady(_) => @steady_scoop(tick)
+  }
+}
+
+fn Rhythm.new(least_handful: Size, pause: Int, edit rng: Rng) -> Rhythm {
+  Rhythm { handful: least_handful + rng.below(9), pause }
+}
+
+fn Rhythm.scoop(edit self, tick: Int, edit rng: Rng) -> Size? {
+  if tick < @next_throw { return none }
   @next_throw = tick + @pause + rng.between(-2, 2)
   @handful
+}
+
+// A feeder that has just come begins with a flood, and then lulls and floods take turns.
+fn Mood.move_on(edit self, tick: Int, edit rng: Rng) {
+  if self is :flood(until) | :lull(until) and tick < until { return }
+  ends = tick + rng.between(15, 40) * ticks_per_second
+  self = if self is :flood(_) { :lull(ends) } else { :flood(ends) }
 }
 
 fn Feeder.steady_scoop(self, tick: Int) -> Size? {
@@ -124,14 +154,4 @@ fn take_aim(bank: Bank, lake: Lake, edit rng: Rng) -> Vec2 {
   var sum = Vec2.zero()
   for at in begging { sum += at }
   in_front + chosen - sum / F32(begging.size)
-}
-
-fn Feeder.is_distracted(edit self, tick: Int, edit rng: Rng) -> Bool {
-  if @temper != :erratic { return false }
-  if tick >= @mood_ends {
-    @is_in_lull = not @is_in_lull
-    @mood_ends = tick + rng.between(15, 40) * ticks_per_second
-  }
-
-  @is_in_lull
 }
