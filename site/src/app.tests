@@ -23,7 +23,7 @@ test "the page opens playing, unless the device asks for reduced motion" {
 }
 
 fn tag_text(title: Str, seen: BankReport) -> Text {
-  "{shore.name(seen.bank)} {title} {seen.food}% of food {seen.ducks}% of ducks"
+  "{shore.name(seen.bank)} {title} {seen.shares.food_or_zero()}% of food {seen.shares.ducks}% of ducks"
 }
 
 test "the tags and the ledger give the pond's figures" {

@@ -2,10 +2,11 @@
 import shading { Vec2 }
 import lake/shore { Bank, bank_count, old_ferry, orchard }
 import ./experiment { Setup }
-import ./findings { Split, file_text, latest, marks, points, splits }
+import ./findings { file_text, latest, marks, points, shares_over }
 import ./helpers/runs { run_for, run_to, started }
 import ./pond { Pond }
 import ./record { Entry }
+import ./shares { Shares }
 
 test "the crowd splits when a second person arrives, and comes back when the first leaves" {
   var pond = Pond.new(1, 400)
@@ -65,7 +66,7 @@ test "with generous and stingy feeders, the flock divides within a few points of
 
 // The table's food and ducks, from the top.
 fn table_of(entries: [Entry]) -> (List<Int>, List<Int>) {
-  rows = splits(latest(entries))
+  rows = shares_over(latest(entries))
   (rows.filter_map(row => row.food), rows.map(row => row.ducks))
 }
 
@@ -84,7 +85,7 @@ test "fed two to one, the flock divides about two to one" {
 
   expect table_of(entries) == ([0, 0, 0, 67, 0, 0, 33, 0], [0, 0, 0, 61, 2, 0, 37, 0])
   tags = run.report().banks
-  expect tags[old_ferry].ducks == 63 and tags[orchard].ducks == 35
+  expect tags[old_ferry].shares.ducks == 63 and tags[orchard].shares.ducks == 35
 
   lines = file_text(entries).lines()
   expect lines.size == 289
@@ -105,12 +106,12 @@ test "the flock follows the swap, which is the chart's one mark" {
   set_time_limit(5m)
   var run = started(Setup { scene: :swap })
   run_to(edit run, 120)
-  expect 62 <= splits(latest(run.entries()))[old_ferry].ducks <= 75
+  expect 62 <= shares_over(latest(run.entries()))[old_ferry].ducks <= 75
   run_to(edit run, 300)
   expect table_of(run.entries()) == ([0, 0, 0, 25, 0, 0, 75, 0], [0, 0, 0, 29, 0, 0, 71, 0])
   last = run.entries()[59].banks
   expect (last[old_ferry].peas, last.sum(at => at.peas), last[old_ferry].ducks) == (483, 1933, 683)
-  expect points(run.entries(), old_ferry)[59].split == Split { food: 25, ducks: 29 }
+  expect points(run.entries(), old_ferry)[59].shares == Shares { food: 25, ducks: 29 }
   expect marks(run.entries()) == [125]
 }
 

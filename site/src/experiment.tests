@@ -42,7 +42,7 @@ test "starting over leaves nothing of the old run but the feeders, even one that
   (seen, picture) = (pond.report(), pond.snapshot(0))
   expect seen.banks.map(bank => bank.occupant.rate() else 0) == [50, 50, 50, 50, 70, 50, 50, 50]
   expect seen.thrown == 0 and seen.crossing == 0 and seen.followed is none
-  expect seen.banks.all(bank => bank.food == 0 and bank.food_history.is_empty())
+  expect seen.banks.all(bank => bank.shares.food is none and bank.history.is_empty())
   expect picture.wakes.is_empty() and picture.flying.is_empty() and picture.floating.is_empty()
 }
 

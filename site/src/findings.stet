@@ -1,29 +1,22 @@
 // What the viewer reads from the record: its table, its chart and its file.
 import csv
-import lake/shore { Bank, bank_count }
+import lake/shore { Bank }
 import ./panels/occupants
 import ./record { Entry, entry_seconds }
-import ./tally { percentages }
+import ./shares { Shares }
 
 const table_entries = 12
 
-// A bank's percentages of the food and of the ducks. `food` is none if no peas landed at all.
-pub data Split { food: Int?, ducks: Int }
-
-pub data Point { seconds: Int, split: Split }
+pub data Point { seconds: Int, shares: Shares }
 
 // The entries that the table covers.
 pub fn latest(entries: [Entry]) -> [Entry] { entries[max(entries.size - table_entries, 0)..] }
 
 // Each bank's shares over all of these entries together.
-pub fn splits(entries: [Entry]) -> List<Split> {
+pub fn shares_over(entries: [Entry]) -> List<Shares> {
   peas = shore.banks().map(bank => Size(peas_at(bank, entries)))
   ducks = shore.banks().map(bank => Size(entries.sum(entry => entry.banks[bank].ducks)))
-  (food, flock) = (percentages(peas), percentages(ducks))
-  List.filled_by(bank_count, bank => Split {
-    food: if peas.sum() > 0 { food[bank] } else { none },
-    ducks: flock[bank],
-  })
+  shares.of_banks(peas, ducks)
 }
 
 fn peas_at(bank: Bank, entries: [Entry]) -> Int { entries.sum(entry => entry.banks[bank].peas) }
@@ -43,7 +36,7 @@ pub fn points(entries: [Entry], bank: Bank) -> List<Point> {
   var line = List<Point>(), first = 0
   for k, entry in entries {
     if entry.seconds % period != 0 and k < entries.size - 1 { continue }
-    line.push(Point { seconds: entry.seconds, split: splits(entries[first..k + 1])[bank] })
+    line.push(Point { seconds: entry.seconds, shares: shares_over(entries[first..k + 1])[bank] })
     first = k + 1
   }
 

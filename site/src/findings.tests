@@ -20,9 +20,9 @@ fn entry_of(
 test "the table pools the last twelve entries, or as many as there are" {
   entries = [entry_of(5, (9000, 0), 1), entry_of(10, (0, 330), 8)]
     + List.filled_by(11, k => entry_of(15 + 5 * k, (10, 0), 2))
-  expect splits(latest(entries))[old_ferry] == Split { food: 25, ducks: 25 }
-  expect splits(latest(entries))[0] == Split { food: 0, ducks: 0 }
-  expect splits(latest(entries[..1]))[old_ferry] == Split { food: 100, ducks: 10 }
+  expect shares_over(latest(entries))[old_ferry] == Shares { food: 25, ducks: 25 }
+  expect shares_over(latest(entries))[0] == Shares { food: 0, ducks: 0 }
+  expect shares_over(latest(entries[..1]))[old_ferry] == Shares { food: 100, ducks: 10 }
   expect best_fed(entries) == orchard and best_fed(entries[..12]) == old_ferry
 }
 
@@ -39,10 +39,10 @@ test "a point has no food only if no bank had any, and a change at any bank has 
   ]
 
   expect points(entries, old_ferry) == [
-    Point { seconds: 5, split: Split { food: 75, ducks: 20 } },
-    Point { seconds: 10, split: Split { food: 0, ducks: 30 } },
-    Point { seconds: 15, split: Split { food: none, ducks: 40 } },
-    Point { seconds: 20, split: Split { food: 100, ducks: 50 } },
+    Point { seconds: 5, shares: Shares { food: 75, ducks: 20 } },
+    Point { seconds: 10, shares: Shares { food: 0, ducks: 30 } },
+    Point { seconds: 15, shares: Shares { food: none, ducks: 40 } },
+    Point { seconds: 20, shares: Shares { food: 100, ducks: 50 } },
   ]
 
   expect marks(entries) == [15, 20] and marks([]) == []
@@ -90,15 +90,15 @@ test "in a run of any length, each point has the table's shares for its own part
 ) {
   entries = record_of(made, seed: seed)
   period = if made * 5 > 15 * 60 { 60 } else { 5 }
-  var expected = List<(Int, Split)>()
+  var expected = List<(Int, Shares)>()
   for start in 0..made * 5 by period {
     part = entries.filter(entry => start < entry.seconds <= start + period)
-    if part.last() is some(last) { expected.push((last.seconds, splits(part)[old_ferry])) }
+    if part.last() is some(last) { expected.push((last.seconds, shares_over(part)[old_ferry])) }
   }
 
   drawn = points(entries, old_ferry)
   expect drawn.size <= 180
-  expect drawn.map(point => (point.seconds, point.split)) == expected
+  expect drawn.map(point => (point.seconds, point.shares)) == expected
 }
 
 test "the file has a line for each bank in each entry, with a rate only for a steady feeder" {

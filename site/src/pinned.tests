@@ -4,6 +4,7 @@ import lake/shore { boathouse, old_ferry, reed_bed, willows }
 import ./experiment { Scene, Setup }
 import ./findings
 import ./helpers/runs { digest, file_left_alone, run_to, started }
+import ./shares { Shares }
 import ./world
 
 test "each scene saves just the file that's pinned for it" {
@@ -30,7 +31,6 @@ test "a run whose feeders are moved and changed saves just the file that's pinne
   run_to(edit run, 120)
   entries = run.entries()
   expect run.report().thrown == 64_417
-  expect findings.splits(findings.latest(entries))[willows]
-    == findings.Split { food: 29, ducks: 26 }
+  expect findings.shares_over(findings.latest(entries))[willows] == Shares { food: 29, ducks: 26 }
   expect digest(findings.file_text(entries)) == "defdcd2769d75062"
 }

@@ -4,18 +4,11 @@ import lake/lake { Lake }
 import lake/shore { Bank }
 import ./pond { Occupant, Pond }
 import ./portrait { Portrait }
-import ./tally { Tally, nearest_percent, percentage }
+import ./shares { Shares, nearest_percent, percentage }
+import ./tally { Tally }
 
-// `food` and `ducks` are the bank's shares, in percent, and the histories are how those have gone
-// over the last minute and a half.
-pub data BankReport {
-  key bank: Bank,
-  occupant: Occupant,
-  food: Int,
-  ducks: Int,
-  food_history: List<Int>,
-  duck_history: List<Int>,
-}
+// `history` is how the bank's shares have gone over the last minute and a half.
+pub data BankReport { key bank: Bank, occupant: Occupant, shares: Shares, history: List<Shares> }
 
 // `seconds` is the run's clock. `pushy_ducks` and `pushy_peas` are the pushy ducks' percentages of
 // the flock and of all that it has eaten.
@@ -51,16 +44,14 @@ pub fn Report.of(pond: Pond, tally: Tally, followed: Size? = none) -> Report {
   )
 
   lake = pond.lake
-  shares = tally.count(lake).shares()
+  latest = tally.count(lake).shares()
   Report {
     seconds: lake.tick / ticks_per_second,
     banks: shore.banks().map(bank => BankReport {
       bank,
       occupant: pond.occupant(bank),
-      food: shares.food[bank],
-      ducks: shares.ducks[bank],
-      food_history: tally.history.map(past => past.food[bank]),
-      duck_history: tally.history.map(past => past.ducks[bank]),
+      shares: latest[bank],
+      history: tally.history.map(past => past[bank]),
     }),
     ducks: lake.ducks.size,
     crossing: lake.ducks.count(bird => bird.is_crossing),

@@ -8,23 +8,11 @@ test "the report gives each bank's shares, and the pushy ducks'" {
   }
 
   seen = Report.of(pond, tally)
-  expect seen.banks[2] == BankReport {
-    bank: 2,
-    occupant: :nobody,
-    food: 0,
-    ducks: 75,
-    food_history: [0, 0],
-    duck_history: [75, 75],
-  }
-
-  expect seen.banks[5] == BankReport {
-    bank: 5,
-    occupant: :feeder(:stingy),
-    food: 100,
-    ducks: 25,
-    food_history: [100, 100],
-    duck_history: [25, 25],
-  }
+  (unfed, fed) = (Shares { food: 0, ducks: 75 }, Shares { food: 100, ducks: 25 })
+  expect seen.banks[2]
+    == BankReport { bank: 2, occupant: :nobody, shares: unfed, history: [unfed, unfed] }
+  expect seen.banks[5]
+    == BankReport { bank: 5, occupant: :feeder(:stingy), shares: fed, history: [fed, fed] }
 
   // Every eighth duck is pushy, and only the last of those is at the bank that has food.
   expect seen.pushy_ducks == 13

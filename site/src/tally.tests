@@ -1,21 +1,5 @@
 import lake/luring { far_bank, lure }
 
-expect percentages([0, 0, 0, 5999, 0, 0, 18_021, 0]) == [0, 0, 0, 25, 0, 0, 75, 0]
-expect percentages([0, 800, 0, 0, 800, 0, 0, 800]) == [0, 34, 0, 0, 33, 0, 0, 33]
-expect percentages([300; 8]) == [13, 13, 13, 13, 12, 12, 12, 12]
-expect percentages([1, 0, 1, 1]) == [34, 0, 33, 33]
-expect percentages([0, 0]) == [0, 0]
-expect percentages([]) == []
-expect [percentage(1, 8), percentage(1249, 10_000), percentage(0, 0)] == [13, 12, 0]
-
-type Few = Int where 0 <= it <= 5
-
-// Each call tests the claims. Small counts often tie, and large ones are like an hour's.
-test "any eight banks' shares keep to the rules of rounding" (few: [Few; 8], many: [u32; 8]) {
-  _ = percentages(few.map(count => Size(count)))
-  _ = percentages(many.map(count => Size(count)))
-}
-
 test "a bank's food is what has landed from it in the last fifteen seconds" {
   var lake = Lake.new(1, 0), tally = Tally.new()
   for tick in 0..40 * ticks_per_second {
@@ -26,6 +10,15 @@ test "a bank's food is what has landed from it in the last fifteen seconds" {
   }
 
   expect tally.count(lake).peas == [0, 0, 450, 0, 0, 150, 0, 0]
+}
+
+test "the history has a point every two seconds, for the last minute and a half" {
+  var lake = Lake.new(1, 0), tally = Tally.new()
+  for tick in 1..=100 * ticks_per_second {
+    lake.step()
+    tally.follow(lake)
+    expect tally.history.size == min(tick / 60, 46)
+  }
 }
 
 test "a duck counts for its new bank as it sets out, but hasn't yet arrived" {

@@ -24,7 +24,9 @@ pub view Banks(banks: [BankReport]) {
   }
 }
 
-fn has_tag(seen: BankReport) -> Bool { seen.occupant != :nobody or seen.ducks > 1 or seen.food > 1 }
+fn has_tag(seen: BankReport) -> Bool {
+  seen.occupant != :nobody or seen.shares.ducks > 1 or seen.shares.food_or_zero() > 1
+}
 
 // The menu can be a moment behind the pond, so only the menu knows what was checked.
 fn choose(seen: BankReport, temper: Temper?) {
@@ -118,8 +120,8 @@ view Tag(seen: BankReport, offset: Vec2) {
       {occupants.title(seen.occupant)}
       if seen.occupant.rate() is some(rate) { <span class="rate">" {rate}"<span>"/s"</span></span> }
     </strong>
-    <span class="food">"{seen.food}% of food"</span>
-    <span class="ducks">"{seen.ducks}% of ducks"</span>
-    <Trend food={seen.food_history} ducks={seen.duck_history}/>
+    <span class="food">"{seen.shares.food_or_zero()}% of food"</span>
+    <span class="ducks">"{seen.shares.ducks}% of ducks"</span>
+    <Trend history={seen.history}/>
   </div>
 }

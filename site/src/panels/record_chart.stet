@@ -2,6 +2,7 @@
 import lake/shore { Bank }
 import ../findings
 import ../record { Entry, entry_seconds }
+import ../shares { Shares }
 import ./run_clock
 
 // The edges of the plot, within a drawing that's 360 by 170.
@@ -63,9 +64,9 @@ pub view RecordChart(entries: [Entry]) {
       <line class="mark" x1={x} x2={x} y1={top} y2={bottom}/>
     }
     <g class="ducks">
-      <Line span={@span} stretches={unbroken(@points, split => some(split.ducks))}/>
+      <Line span={@span} stretches={unbroken(@points, both => some(both.ducks))}/>
     </g>
-    <g class="food"><Line span={@span} stretches={unbroken(@points, split => split.food)}/></g>
+    <g class="food"><Line span={@span} stretches={unbroken(@points, both => both.food)}/></g>
   </svg>
 }
 
@@ -81,10 +82,10 @@ view Line(span: Span, stretches: [List<Reading>]) {
 }
 
 // The stretches of a line, which has a gap wherever there's no share.
-fn unbroken(points: [findings.Point], share_of: fn(findings.Split) -> Int?) -> List<List<Reading>> {
+fn unbroken(points: [findings.Point], share_of: fn(Shares) -> Int?) -> List<List<Reading>> {
   var stretches: List<List<Reading>> = [[]]
   for point in points {
-    if share_of(point.split) is some(share) {
+    if share_of(point.shares) is some(share) {
       stretches[stretches.size - 1].push(Reading { seconds: point.seconds, share })
     } else {
       stretches.push([])

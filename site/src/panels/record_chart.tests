@@ -1,6 +1,6 @@
 import test_tabs { BrowserTab, css }
 import lake/shore { mill_steps, old_ferry, orchard }
-import ../findings { Point, Split }
+import ../findings { Point }
 import ../helpers/tabs { hurry_to, open_pond, pick, play_for, set_rate, start_scene, terrace_of }
 
 expect Span { from: 0, to: 5 }.round_times() == [0, 5]
@@ -10,10 +10,10 @@ expect Span { from: 60, to: 3660 }.round_times() == [600, 1200, 1800, 2400, 3000
 test "the food line has a gap wherever no peas landed" {
   foods: List<Int?> = [none, 40, 0, none, none, 7, none]
   points = List.filled_by(7, k => {
-    Point { seconds: 5 * (k + 1), split: Split { food: foods[k], ducks: 1 } }
+    Point { seconds: 5 * (k + 1), shares: Shares { food: foods[k], ducks: 1 } }
   })
 
-  expect unbroken(points, split => split.food) == [
+  expect unbroken(points, both => both.food) == [
     [Reading { seconds: 10, share: 40 }, Reading { seconds: 15, share: 0 }],
     [Reading { seconds: 30, share: 7 }],
   ]

@@ -41,7 +41,7 @@ pub view RecordPanel(entries: [Entry]) {
       <p>"The record has nothing yet. It gains an entry every five seconds."</p>
     } else {
       <RecordChart entries={entries}/>
-      <SplitTable entries={findings.latest(entries)}/>
+      <ShareTable entries={findings.latest(entries)}/>
       if session.figures is some(seen) {
         <p>
           "Pushy ducks are "
@@ -58,10 +58,10 @@ pub view RecordPanel(entries: [Entry]) {
 data Row { bank: Text, food: Int?, ducks: Int }
 Row is fields.Fields
 
-view SplitTable(entries: [Entry]) {
-  live splits = findings.splits(entries)
+view ShareTable(entries: [Entry]) {
+  live pooled = findings.shares_over(entries)
   live rows = shore.banks().map(bank => {
-    Row { bank: shore.name(bank), food: @splits[bank].food, ducks: @splits[bank].ducks }
+    Row { bank: shore.name(bank), food: @pooled[bank].food, ducks: @pooled[bank].ducks }
   })
 
   live columns = [

@@ -33,10 +33,10 @@ test "a flock number gives one record, however the run is watched, and the table
   var run = started(Setup { scene: :day_in_the_park, flock: 7 })
   run_to(edit run, 60)
   expect first == findings.file_text(run.entries()) and first.lines().size == 97
-  splits = findings.splits(run.entries())
+  pooled = findings.shares_over(run.entries())
   expect column(tab, 1) == shore.banks().map(bank => "{shore.name(bank)}")
-  expect column(tab, 2) == splits.map(split => "{split.food else -1}%")
-  expect column(tab, 3) == splits.map(split => "{split.ducks}%")
+  expect column(tab, 2) == pooled.map(both => "{both.food else -1}%")
+  expect column(tab, 3) == pooled.map(both => "{both.ducks}%")
   expect tab.is_visible("Shares from 0:00 to 1:00")
 
   tab.press("t")

@@ -1,6 +1,10 @@
 // A small chart of how a bank's share of the ducks has been chasing its share of the food.
+import ../shares { Shares }
 
-pub view Trend(food: [Int], ducks: [Int]) {
+pub view Trend(history: [Shares]) {
+  food = history.map(past => past.food_or_zero())
+  ducks = history.map(past => past.ducks)
+
   // Both lines have one scale, which starts at 0 and never blows a few percent up to look large.
   top = max(30, max(food.max() else 0, ducks.max() else 0))
 
@@ -15,8 +19,8 @@ pub view Trend(food: [Int], ducks: [Int]) {
   </svg>
 }
 
-fn points(shares: [Int], top: Int) -> Text {
-  List.filled_by(shares.size, k => "{k},{top - shares[k]}").join(" ")
+fn points(line: [Int], top: Int) -> Text {
+  List.filled_by(line.size, k => "{k},{top - line[k]}").join(" ")
 }
 
 expect points([0, 10, 30], 30) == "0,30 1,20 2,0"
