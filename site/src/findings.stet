@@ -1,7 +1,6 @@
 // What the viewer reads from the record: its table, its chart and its file.
 import csv
 import lake/shore { Bank }
-import ./panels/occupants
 import ./record { Entry, entry_seconds }
 import ./shares { Shares }
 
@@ -65,7 +64,7 @@ pub fn file_text(entries: [Entry]) -> Text {
       file.write_row([
         "{entry.seconds}",
         shore.name(bank),
-        occupants.title(at.occupant),
+        at.occupant.title(),
         at.occupant.rate().map(rate => "{rate}") else "",
         "{at.peas}",
         "{at.ducks}",

@@ -12,6 +12,16 @@ import ./people/throws { Flight, Throw }
 // Who can be seen standing on a bank.
 pub type Occupant = nobody | feeder(Temper) | viewer
 
+// What the tags, the menus and the saved file call them.
+pub table Occupant.title(self) -> Str {
+  :nobody             => "Nobody"
+  :feeder(:generous)  => "Generous"
+  :feeder(:stingy)    => "Stingy"
+  :feeder(:erratic)   => "Erratic"
+  :feeder(:steady(_)) => "Steady"
+  :viewer             => "You"
+}
+
 pub fn Occupant.of(temper: Temper?) -> Occupant {
   if temper is some(feeding) { :feeder(feeding) } else { :nobody }
 }

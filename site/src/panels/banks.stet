@@ -68,7 +68,7 @@ view BankButton(seen: BankReport, empty: [Bank], tag_offset: Vec2?) {
             on.click={choose(seen, temper)}
           >
             <Dot occupant={:feeder(temper)}/>
-            <span>{occupants.title(:feeder(temper))}</span>
+            <span>{Occupant.feeder(temper).title()}</span>
             <small class="muted">{occupants.habit(temper)}</small>
           </menus.RadioItem>
         }
@@ -117,7 +117,7 @@ view Tag(seen: BankReport, offset: Vec2) {
     <small>{shore.name(seen.bank)}</small>
     <strong>
       <Dot occupant={seen.occupant}/>
-      {occupants.title(seen.occupant)}
+      {seen.occupant.title()}
       if seen.occupant.rate() is some(rate) { <span class="rate">" {rate}"<span>"/s"</span></span> }
     </strong>
     <span class="food">"{seen.shares.food_or_zero()}% of food"</span>

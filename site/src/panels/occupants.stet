@@ -1,16 +1,7 @@
-// How the panels name and color whoever is on a bank.
+// How the panels describe and color whoever is on a bank.
 import ../people/feeder { Temper }
 import ../picture/palette
 import ../pond { Occupant }
-
-pub table title(occupant: Occupant) -> Str {
-  :nobody             => "Nobody"
-  :feeder(:generous)  => "Generous"
-  :feeder(:stingy)    => "Stingy"
-  :feeder(:erratic)   => "Erratic"
-  :feeder(:steady(_)) => "Steady"
-  :viewer             => "You"
-}
 
 pub fn habit(temper: Temper) -> Text {
   match temper {
