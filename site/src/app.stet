@@ -21,13 +21,10 @@ view Page() {
     class="dark"
     on.mount={double_clicks.listen()}
     on.keydown={keys.press(event)}
-    on.pointerdown={pointer.press_anywhere(event)}
-    on.pointerup={
-      pointer.lift_anywhere(event)
-      double_clicks.note_lift(event)
-    }
-    on.pointercancel={pointer.lift_anywhere(event)}
-    on.wheel={if not session.is_help_open { pointer.wheel(event) }}
+    on.pointerdown={pointer.press_on_page(event)}
+    on.pointerup={pointer.lift_from_page(event)}
+    on.pointercancel={pointer.cancel_on_page(event)}
+    on.wheel={pointer.wheel_on_page(event)}
   >
     <Stage/>
     // The banks come before every panel, so that they pass under it as their terraces do.

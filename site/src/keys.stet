@@ -41,8 +41,7 @@ pub fn press(event: KeyEvent) {
     :throw => {
       // The viewer has only one hand, and a held pointer is already throwing with it.
       if pointer.aim is not none { return }
-      session.throw_at(session.framing.center)
-      session.order(:stop_throwing)
+      session.throw_once_at(session.framing.center)
     }
     :pause => session.set_pace(if session.pace == :paused { :normal } else { :paused })
     :hurry => session.set_pace(if session.pace == :fast { :normal } else { :fast })

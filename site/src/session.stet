@@ -56,6 +56,11 @@ pub fn throw_at(aim: Vec2) {
   order(:start_throwing(aim))
 }
 
+pub fn throw_once_at(aim: Vec2) {
+  throw_at(aim)
+  order(:stop_throwing)
+}
+
 pub fn drag_view(from: Vec2, to: Vec2, factor: F32) { @framing.drag(from, to, factor) }
 
 pub fn zoom_by(factor: F32) {

@@ -88,9 +88,9 @@ pub view Stage() {
     role="img"
     aria-label="A lake from above, where thousands of ducks crowd round the people who feed them."
     on.mount={@screen = element}
-    on.pointerdown={pointer.press(event)}
-    on.pointermove={pointer.move(event)}
-    on.pointerup={pointer.lift(event)}
-    on.pointercancel={pointer.cancel(event)}
+    on.pointerdown={pointer.press_on_picture(event)}
+    on.pointermove={pointer.move_on_picture(event)}
+    on.pointerup={pointer.lift_from_picture(event)}
+    on.pointercancel={pointer.cancel_on_picture(event)}
   ></canvas>
 }

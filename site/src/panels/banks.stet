@@ -49,7 +49,7 @@ view BankButton(seen: BankReport, empty: [Bank], tag_offset: Vec2?) {
     style.left="{@center.x}px"
     style.top="{@center.y}px"
     style.width="{@width}px"
-    on.pointermove={pointer.move_over_terrace(event)}
+    on.pointermove={pointer.move_on_terrace(event)}
   >
     <menus.Menu
       class="plain terrace"
@@ -61,7 +61,7 @@ view BankButton(seen: BankReport, empty: [Bank], tag_offset: Vec2?) {
         if seen.occupant == :nobody { <Icon name={icons.user_round_plus}/> }
       }
       // In a short window, the wheel scrolls this menu and its submenus, and doesn't zoom.
-      <div class="choices" role="group" on.wheel={event.stop_propagation()}>
+      <div class="choices" role="group" on.wheel={pointer.keep_wheel(event)}>
         for k, temper in @tempers key k {
           <menus.RadioItem
             checked={seen.occupant == :feeder(temper)}

@@ -59,7 +59,7 @@ pub view ExperimentForm() {
     class="experiment"
     aria-label="Run an experiment"
     on.close={close()}
-    on.wheel={event.stop_propagation()}
+    on.wheel={pointer.keep_wheel(event)}
   >
     <h2>"Run an experiment"</h2>
     <form on.submit={start()}>

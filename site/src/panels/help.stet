@@ -2,11 +2,17 @@
 import widgets/dialog { Dialog }
 import widgets/shortcuts
 import ../keys
+import ../pointer
 import ../session
 import ../tally { food_seconds }
 
 pub view Help() {
-  <Dialog class="help" aria-label="How the pond works" on.close={session.show_help(false)}>
+  <Dialog
+    class="help"
+    aria-label="How the pond works"
+    on.close={session.show_help(false)}
+    on.wheel={pointer.keep_wheel(event)}
+  >
     <h2 tabindex="-1" autofocus>"Nobody tells the ducks where to go"</h2>
     <p>
       "Each duck knows how many peas it has lately caught. It watches one bank at a time, counts the peas that land there, and sizes up the crowd. If its share there would beat its luck here by enough to pay for the swim, it goes. That's all, and yet each bank ends up with about the same share of the ducks as of the food."

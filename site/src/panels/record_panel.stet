@@ -5,6 +5,7 @@ import icons { Icon }
 import extra/data_table
 import lake/shore
 import ../findings
+import ../pointer
 import ../record { Entry, entry_seconds }
 import ../session
 import ./record_chart { RecordChart }
@@ -22,7 +23,7 @@ pub view RecordPanel(entries: [Entry]) {
     tabindex="-1"
     autofocus
     on.keydown.escape={close()}
-    on.wheel={event.stop_propagation()}
+    on.wheel={pointer.keep_wheel(event)}
   >
     <header>
       <h2>"The record"</h2>
