@@ -2,7 +2,9 @@ import test_tabs { BrowserTab, css, wait }
 import lake/shore { boathouse, old_ferry, orchard }
 import ../experiment { Setup }
 import ../helpers/runs { run_to, started }
-import ../helpers/tabs { clock_of, hurry_to, open_pond, pick, play_for, save, start_scene }
+import ../helpers/tabs {
+  clock_of, hurry_to, open_laptop, open_pond, pick, play_for, save, start_scene,
+}
 
 with test_tabs
 
@@ -19,6 +21,17 @@ test "at 0:07 of the opening pond, the table and the tags round each share by it
   expect tab.texts(css(".tag")).any(tag => {
     tag.starts_with("Boathouse ") and tag.ends_with(" 10% of ducks")
   })
+}
+
+test "README.md's first experiment gives the table that it shows" {
+  set_time_limit(10m)
+  tab = open_laptop()
+  for button in ["Play", "Experiment", "Start", "Record"] { tab.click(button) }
+  hurry_to(tab, "2:55", within: 3m)
+  play_for(tab, 6s)
+  expect tab.is_visible("Shares from 2:00 to 3:00")
+  expect column(tab, 2) == ["0%", "0%", "0%", "67%", "0%", "0%", "33%", "0%"]
+  expect column(tab, 3) == ["0%", "0%", "0%", "61%", "2%", "0%", "37%", "0%"]
 }
 
 test "a flock number gives one record, however the run is watched, and the table has its shares" {
