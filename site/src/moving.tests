@@ -8,7 +8,7 @@ import ./findings
 import ./helpers/runs {
   about_to_swap, file_left_alone, no_feeders, run_to, started, thrown_by_bank, thrown_each_second,
 }
-import ./people/feeder { Rate, Temper }
+import ./people/feeder { Rate }
 import ./picture/palette
 import ./pond { Pond }
 

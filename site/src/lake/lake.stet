@@ -46,7 +46,7 @@ const gathering_peas = 250
 const gap_ticks = ticks_per_second
 
 // What anyone can see at a bank. `ducks` and `clout` include those that are on their way to it.
-// `splashes` counts all the peas that have ever landed from it, and `since_gap` the latest of them.
+// `splashes` counts all the peas that have ever landed from it, and `since_gap` those since a gap.
 pub data Crowd {
   center: Vec2,
   ducks: Size = 0,
